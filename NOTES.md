@@ -1,0 +1,17 @@
+# Notes
+
+## Open questions
+SPEC.md leaves these open. Each is settled for now in the way that lists more animals, since a missed contact costs more than an extra examination.
+
+- **Can an animal pass the disease on from the day that it's exposed?** Yes. There's no incubation period, and nobody recovers.
+- **Does a day's order matter?** Records have dates and no times, so an animal that arrives on the day that another leaves is a contact, and a chain may have several links on one day.
+- **What if an animal is recorded in two paddocks at once?** Both stays count. A stay with no leaving date lasts forever, even if the animal has later stays.
+- **Can two ranches use one name for different paddocks, or one tag for different animals?** No. A name means the same thing in every file, so private paddocks need names such as "Alder home".
+
+## Rules that must always hold
+1. **No contact is missed.** Every animal that a chain of contacts can reach from the sick one is listed.
+2. **A contact needs shared days.** An animal is listed only if it was in a paddock while an exposed animal was there, or within the lingering period after it left. Sharing a week, or a group on another stay, isn't enough.
+3. **Chains never run backward in time.** An animal exposes nobody before its own exposure, and contaminates no ground that it left before then.
+4. **Each animal is listed once, with its earliest possible exposure.**
+5. **Every printed chain really happened.** It starts at the sick animal, and the records bear out each link.
+6. **A bad record is never skipped.** It stops the run, with its file and line, since a trace without it could miss a herd.
