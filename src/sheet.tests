@@ -1,0 +1,70 @@
+const header = "animal,herd,paddock,arrived,left\n"
+
+// Returns a line for each stay in the file.
+fn rows_of(file: [u8]) -> List<Text> {
+  var sheet = Sheet.new(), rows = List<Text>()
+  for line in file.split('\n') {
+    sheet.add_line(line, row => {
+      dates = "{stays.date_of(row.stay.first)}|{stays.date_of(row.stay.last)}"
+      rows.push("{row.animal}|{row.herd}|{row.paddock}|{dates}")
+    })
+  }
+
+  sheet.end()
+  rows
+}
+
+fn refusal(file: [u8]) -> Text {
+  _ = rows_of(file) catch bad { return "{bad.line}: {bad.problem.message()}" }
+  "accepted"
+}
+
+test "columns are found by name, and cells are trimmed" {
+  file = "\n Left,note,ARRIVED,paddock,herd,animal\n,,,,,\n"
+    + "2026-03-09 ,x, 2026-03-01,\"Creek, upper\",Alder\u{a0}, A1\n"
+  expect rows_of(file) == ["A1|Alder|Creek, upper|2026-03-01|2026-03-09"]
+}
+
+test "a stay with no leaving date hasn't ended" {
+  expect rows_of(header + "A1,Alder,Creek,2026-03-01,") == ["A1|Alder|Creek|2026-03-01|9999-12-31"]
+}
+
+test "a bad header is refused" {
+  expect refusal("") == "1: expected the header animal,herd,paddock,arrived,left"
+  expect refusal("animal,herd,paddock,arrived") == `1: the header has no "left" column`
+  expect refusal("animal,Herd,herd") == `1: the header has more than one "herd" column`
+}
+
+test "a bad row is refused with its line" {
+  start = header + "A1,Alder,\"Two\nlines\",2026-03-01,2026-03-01\n\n"
+  expect refusal(start) == "accepted"
+  expect refusal(start + "A,H,P,2026-03-01") == "5: the row has 4 cells, but the header has 5"
+  expect refusal(start + "A,H,P,2026-03-01,,") == "5: the row has 6 cells, but the header has 5"
+  expect refusal(start + " ,H,P,2026-03-01,") == `5: "animal" is blank`
+  expect refusal(start + "A,,P,2026-03-01,") == `5: "herd" is blank`
+  expect refusal(start + "A,H,,2026-03-01,") == `5: "paddock" is blank`
+  expect refusal(start + "A,H,P,,") == `5: "arrived" is blank`
+  expect refusal(start + "A,H,P,2026-02-29,") == `5: "arrived" isn't a date written as YYYY-MM-DD`
+  expect refusal(start + "A,H,P,2026-03-01,3/4/26")
+    == `5: "left" isn't a date written as YYYY-MM-DD`
+  expect refusal(start + "A,H,P,2026-03-02,2026-03-01") == `5: "left" is before "arrived"`
+}
+
+test "a file that isn't CSV in UTF-8 is refused" {
+  expect rows_of(header + "A,H,\"P,2026-03-01,\nB,H,P,2026-03-01,\n") fails BadLine {
+    line: 2,
+    problem: :not_csv(:unclosed_quote),
+  }
+
+  expect rows_of(concat([header, "A,H,", [u8(0xff)], ",2026-03-01,"])) fails BadLine {
+    line: 2,
+    problem: :not_csv(:invalid_utf8),
+  }
+}
+
+test "damage never loses a row without a refusal" (position: u8, new_byte: u8) {
+  var rows = copy "A1,Alder,\"Creek\",2026-03-01,2026-03-09\nB1,Birch,Creek,2026-03-09,\n".bytes
+  rows[Int(position) % rows.size] = new_byte
+  found = rows_of(concat([header, rows])) catch _ { return }
+  expect found.size == 2
+}
