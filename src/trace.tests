@@ -1,0 +1,103 @@
+import ./helpers { Stay, World, records_of, stay }
+import ./model
+
+// Traces from the animal A, and describes each contact as "source>animal paddock day".
+fn contacts_of(all: [Stay], since: Day = 0, linger: Linger = 0) -> List<Text> {
+  records = records_of(all)
+  sick = records.find_animal("A") else panic("A has a stay")
+  find_contacts(records, Index.new(records), Assumption { sick, since, linger }).map(each => {
+    place = records.paddock_name(each.paddock)
+    "{records.tag(each.source)}>{records.tag(each.animal)} {place} {each.day}"
+  })
+}
+
+test "sharing a week isn't enough, but lingering bridges the gap" {
+  start = i32(each(0..7))
+  all = [stay("A", "creek", start, start + 1), stay("B", "creek", start + 3, start + 4)]
+  expect contacts_of(all, linger: 1).is_empty()
+  expect contacts_of(all, linger: 2) == ["A>B creek {start + 3}"]
+}
+
+test "lingering doesn't reach an animal that left before the sick one came" {
+  expect contacts_of([stay("A", "creek", 10, 20), stay("B", "creek", 1, 9)], linger: 99).is_empty()
+}
+
+test "a contact doesn't expose those that it met earlier, or ground that it had left" {
+  all = [
+    stay("B", "ridge", 1, 9),
+    stay("C", "ridge", 1, 30),
+    stay("A", "creek", 10, 20),
+    stay("B", "creek", 10, 20),
+  ]
+
+  expect contacts_of(all, linger: 99) == ["A>B creek 10"]
+}
+
+test "companions from before the sickness aren't contacts" {
+  all = [stay("A", "creek", 1, 9), stay("B", "creek", 1, 9)]
+  expect contacts_of(all, since: 9) == ["A>B creek 9"]
+  expect contacts_of(all, since: 10, linger: 5).is_empty()
+}
+
+test "an animal that splits from its group doesn't expose the group" {
+  all = [
+    stay("B", "home", 1, 9),
+    stay("C", "home", 1, 9),
+    stay("C", "ridge", 10, 20),
+    stay("B", "creek", 10, 20),
+    stay("A", "creek", 15, 20),
+  ]
+
+  expect contacts_of(all) == ["A>B creek 15"]
+}
+
+test "a longer chain wins if it's earlier, and a shorter one if it's on the same day" {
+  start = [stay("A", "home", 0, 0), stay("B", "home", 0, 0), stay("B", "creek", 1, 30)]
+  expect contacts_of(start + [stay("A", "creek", 6, 9), stay("C", "creek", 5, 9)])
+    == ["A>B home 0", "B>C creek 5"]
+  expect contacts_of(start + [stay("A", "creek", 5, 9), stay("C", "creek", 5, 9)])
+    == ["A>B home 0", "A>C creek 5"]
+}
+
+test "lingering may outlast the calendar" {
+  all = [stay("A", "creek", 0, 0), stay("B", "creek", stays.last_day, stays.last_day)]
+  expect contacts_of(all, stays.first_day, Int.max_value()) == ["A>B creek {stays.last_day}"]
+}
+
+// Checks each link against the stays, and each day and chain length against the model.
+fn check_against_model(all: [Stay], sick_tag: Str, since: Day, linger: Linger) {
+  records = records_of(all)
+  sick = records.find_animal(sick_tag) else panic("the sick animal has a stay")
+  var listed = Map<Text, model.Exposure>()
+  listed[sick_tag] = model.Exposure { day: since, links: 0 }
+  for contact in find_contacts(records, Index.new(records), Assumption { sick, since, linger }) {
+    tag = records.tag(contact.animal)
+    source_tag = records.tag(contact.source)
+    source = listed.get(source_tag) else panic("a source comes before its contacts")
+    expect not listed.has(tag) and contact.links == source.links + 1 and contact.day >= source.day
+
+    there = all.filter(each => each.paddock == records.paddock_name(contact.paddock))
+    expect there.any(
+      from => from.animal == source_tag and there.any(to => {
+        to.animal == tag and model.exposes(from, source.day, to, contact.day, linger)
+      })
+    )
+
+    listed[tag] = model.Exposure { day: contact.day, links: contact.links }
+  }
+
+  expect listed == model.exposures(all, sick_tag, since, linger)
+}
+
+test "it agrees with the model" (world: World, since: u8, linger: u8) {
+  all = world.stays()
+  check_against_model(all, all[0].animal, i32(since % 80) - 35, linger % 40)
+}
+
+// Generated worlds lean toward small ones, where few chains compete.
+test "it agrees with the model in busy worlds" {
+  for seed in 0..300 {
+    all = World { seed: u64(seed), size: 200 }.stays()
+    check_against_model(all, all[0].animal, i32(seed % 50) - 35, seed % 4 * (seed % 7))
+  }
+}
