@@ -3,6 +3,7 @@ import cli
 import io
 import system
 import time
+import ./herds
 import ./index { Index }
 import ./records { Builder, Records }
 import ./report
@@ -19,6 +20,7 @@ data Options {
   sick: Text,         // the sick animal's tag
   linger: Linger,     // days that ground stays contaminated after an animal leaves
   since: time.Date?,  // when it became contagious, as YYYY-MM-DD (default: its first stay)
+  herds_only: Bool,   // list the herds, without each contact and its chain
 }
 
 Options is cli.Cli {
@@ -63,10 +65,10 @@ fn run(options: Options) {
   index = Index.new(records)
   since = options.since.map(date => stays.day_of(date)) else records.first_arrival(sick)
   assumption = Assumption { sick, since, linger: options.linger }
-  contacts = trace.find_contacts(records, index, assumption)
+  ranked = herds.rank(records, trace.find_contacts(records, index, assumption))
   io.with_stdout(write => {
-    write(report.heading(records, assumption, contacts))
-    if not contacts.is_empty() { report.write_contacts(records, sick, contacts, write) }
+    write(report.summary(records, assumption, ranked))
+    if not options.herds_only { report.write_contacts(records, sick, ranked, write) }
   }) catch e {
     fail Failure { exit_code: output_lost, message: "the output is incomplete: {e}" }
   }

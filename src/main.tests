@@ -11,13 +11,17 @@ fn with_tool(scene: fn()) {
   })
 }
 
-test "it prints each contact with its chain" with scenarios {
+test "it prints the herds, and then each contact with its chain" with scenarios {
   with_tool(() => {
     expect run_command("demo --sick a1 --since 2026-03-04 --linger 2") == CommandResult {
       stdout: """
         Sick animal: A1, of Alder
         Assuming: contagious from 2026-03-04, and lingering for 2 days
-        4 possible contacts.
+        4 possible contacts in 2 herds, earliest exposure first.
+
+        herd     first exposed  contacts  herd size
+        Birch    2026-03-08            2          3
+        Dogwood  2026-03-27            2          2
 
         herd     animal  exposed     chain
         Birch    B1      2026-03-08  A1 > B1 (Creek, 2026-03-08)
@@ -27,6 +31,20 @@ test "it prints each contact with its chain" with scenarios {
 
         """,
     }
+  })
+}
+
+test "--herds-only leaves out the chains" with scenarios {
+  with_tool(() => {
+    expect run_command("demo --sick D1 --linger 0 --herds-only").stdout == """
+      Sick animal: D1, of Dogwood
+      Assuming: contagious from 2026-03-27, and lingering for 0 days
+      1 possible contact in 1 herd, earliest exposure first.
+
+      herd     first exposed  contacts  herd size
+      Dogwood  2026-04-06            1          2
+
+      """
   })
 }
 

@@ -1,26 +1,44 @@
 // Words the result of a trace.
 import unicode
+import ./herds { ExposedHerd }
 import ./records { AnimalId, Records }
 import ./stays { date_of }
-import ./trace { Assumption, Contact }
+import ./trace { Assumption }
 
-// States the assumption, and how many contacts it gives.
-pub fn heading(records: Records, assumption: Assumption, contacts: [Contact]) -> Text {
+// States the assumption, and lists the herds to examine.
+pub fn summary(records: Records, assumption: Assumption, ranked: [ExposedHerd]) -> Text {
   sick = assumption.sick
-  outcome = if not contacts.is_empty() {
-    contacts.size.with_noun("possible contact", "possible contacts")
+  linger = assumption.linger.with_noun("day", "days")
+  var text = "Sick animal: {records.tag(sick)}, of {records.herd_name(sick.herd)}\n"
+  text.add("Assuming: contagious from {date_of(assumption.since)}, and lingering for {linger}\n")
+  if not ranked.is_empty() {
+    text.add(herd_table(records, ranked))
   } else if records.groups_of(sick).all(group => group.stay.last < assumption.since) {
-    "No possible contacts, but the sick animal has no recorded stay on or after that day"
+    text.add(
+      "No possible contacts, but the sick animal has no recorded stay on or after that day.\n"
+    )
   } else {
-    "No possible contacts"
+    text.add("No possible contacts.\n")
   }
 
-  """
-    Sick animal: {records.tag(sick)}, of {records.herd_name(sick.herd)}
-    Assuming: contagious from {date_of(assumption.since)}, and lingering for {assumption.linger.with_noun("day", "days")}
-    {outcome}.
+  text
+}
 
-    """
+fn herd_table(records: Records, ranked: [ExposedHerd]) -> Text {
+  var rows: List<List<Text>> = [["herd", "first exposed", "contacts", "herd size"]]
+  for each in ranked {
+    rows.push([
+      records.herd_name(each.herd),
+      "{date_of(each.contacts[0].day)}",
+      each.contacts.size.with_commas(),
+      each.size.with_commas(),
+    ])
+  }
+
+  contacts =
+    ranked.sum(each => each.contacts.size).with_noun("possible contact", "possible contacts")
+  heading = "{contacts} in {ranked.size.with_noun("herd", "herds")}, earliest exposure first."
+  "{heading}\n\n{unicode.format_table(rows, [:left, :left, :right, :right])}"
 }
 
 // How an animal was exposed, and the words for that in a chain.
@@ -31,18 +49,21 @@ type Link { source: AnimalId?, text: Text }
 pub fn write_contacts<E>(
   records: Records,
   sick: AnimalId,
-  contacts: [Contact],
+  ranked: [ExposedHerd],
   write: fn([u8]) fails E,
 ) {
+  if ranked.is_empty() { return }
   var links = SideTable<AnimalId, Link>.filled(records.animals, Link { source: none, text: "" })
   var herd_width = "herd".size, tag_width = "animal".size
   links[sick].text = records.tag(sick)
-  for contact in contacts {
-    tag = records.tag(contact.animal)
-    text = " > {tag} ({records.paddock_name(contact.paddock)}, {date_of(contact.day)})"
-    links[contact.animal] = Link { source: contact.source, text }
-    herd_width = max(herd_width, unicode.display_width(records.herd_name(contact.animal.herd)))
-    tag_width = max(tag_width, unicode.display_width(tag))
+  for each in ranked {
+    herd_width = max(herd_width, unicode.display_width(records.herd_name(each.herd)))
+    for contact in each.contacts {
+      tag = records.tag(contact.animal)
+      tag_width = max(tag_width, unicode.display_width(tag))
+      text = " > {tag} ({records.paddock_name(contact.paddock)}, {date_of(contact.day)})"
+      links[contact.animal] = Link { source: contact.source, text }
+    }
   }
 
   var line = "\n", chain = List<AnimalId>()
@@ -50,22 +71,27 @@ pub fn write_contacts<E>(
   add_cell(edit line, "animal", tag_width)
   line.add("exposed     chain\n")
   write(line)
-  for contact in contacts {
-    line.clear()
-    add_cell(edit line, records.herd_name(contact.animal.herd), herd_width)
-    add_cell(edit line, records.tag(contact.animal), tag_width)
-    line.add("{date_of(contact.day)}  ")
-
-    chain.clear()
-    var next: AnimalId? = contact.animal
-    while next is some(animal) {
-      chain.push(animal)
-      next = links[animal].source
+  for each in ranked {
+    for contact in each.contacts {
+      line.clear()
+      add_cell(edit line, records.herd_name(each.herd), herd_width)
+      add_cell(edit line, records.tag(contact.animal), tag_width)
+      line.add("{date_of(contact.day)}  ")
+      follow_back(links, contact.animal, edit chain)
+      for animal in reverse chain { line.add(links[animal].text) }
+      line.push('\n')
+      write(line)
     }
+  }
+}
 
-    for animal in reverse chain { line.add(links[animal].text) }
-    line.push('\n')
-    write(line)
+// Fills chain with the animals from this one back to the sick one.
+fn follow_back(links: SideTable<AnimalId, Link>, last: AnimalId, edit chain: List<AnimalId>) {
+  chain.clear()
+  var next: AnimalId? = last
+  while next is some(animal) {
+    chain.push(animal)
+    next = links[animal].source
   }
 }
 

@@ -1,0 +1,26 @@
+import ./helpers { records_of, stay }
+import ./index { Index }
+import ./trace { Assumption }
+
+test "herds go by earliest exposure, then by most contacts, and then by name" {
+  records = records_of([
+    stay("sick", "creek", 0, 9, "Alder"),
+    stay("E1", "creek", 5, 9, "Elm"),
+    stay("D1", "creek", 5, 9, "Dogwood"),
+    stay("F3", "creek", 5, 9, "Fir"),
+    stay("F1", "creek", 8, 9, "Fir"),
+    stay("F2", "creek", 5, 9, "Fir"),
+    stay("Y1", "creek", 1, 9, "Yew"),
+    stay("Y2", "ridge", 1, 9, "Yew"),
+    stay("B1", "ridge", 1, 9, "Birch"),
+  ])
+
+  sick = records.find_animal("sick") else panic("it has a stay")
+  assumption = Assumption { sick, since: 0, linger: 0 }
+  ranked = rank(records, trace.find_contacts(records, Index.new(records), assumption)).map(each => {
+    tags = each.contacts.map(contact => records.tag(contact.animal))
+    "{records.herd_name(each.herd)} of {each.size}: {tags.join(" ")}"
+  })
+
+  expect ranked == ["Yew of 2: Y1", "Fir of 3: F2 F3 F1", "Dogwood of 1: D1", "Elm of 1: E1"]
+}
