@@ -1,4 +1,4 @@
-// The command: it reads the files, builds the index, and prints the trace.
+// The command: it reads the files, builds the index, and prints a trace for each assumption.
 import cli
 import io
 import system
@@ -12,15 +12,17 @@ import ./stays { Linger }
 import ./trace { Assumption }
 
 type Files = List<cli.FileOrDash> where it.size > 0
+type Lingers = List<Linger> where it.size > 0
 
 // Finds the cattle that shared ground with a sick animal, directly or through others.
 // Each FILE is CSV with the columns animal, herd, paddock, arrived and left.
+// Repeat --linger or --since to try every combination of them.
 data Options {
-  files: Files,       // a list of stays, or - for standard input
-  sick: Text,         // the sick animal's tag
-  linger: Linger,     // days that ground stays contaminated after an animal leaves
-  since: time.Date?,  // when it became contagious, as YYYY-MM-DD (default: its first stay)
-  herds_only: Bool,   // list the herds, without each contact and its chain
+  files: Files,            // a list of stays, or - for standard input
+  sick: Text,              // the sick animal's tag
+  linger: Lingers,         // days that ground stays contaminated after an animal leaves
+  since: List<time.Date>,  // when it became contagious, as YYYY-MM-DD (default: its first stay)
+  herds_only: Bool,        // list the herds, without each contact and its chain
 }
 
 Options is cli.Cli {
@@ -63,12 +65,19 @@ fn run(options: Options) {
   }
 
   index = Index.new(records)
-  since = options.since.map(date => stays.day_of(date)) else records.first_arrival(sick)
-  assumption = Assumption { sick, since, linger: options.linger }
-  ranked = herds.rank(records, trace.find_contacts(records, index, assumption))
+  var start_days = options.since.map(date => stays.day_of(date))
+  if start_days.is_empty() { start_days.push(records.first_arrival(sick)) }
+  assumptions = start_days.flat_map(since => {
+    options.linger.map(linger => Assumption { sick, since, linger })
+  })
+
   io.with_stdout(write => {
-    write(report.summary(records, assumption, ranked))
-    if not options.herds_only { report.write_contacts(records, sick, ranked, write) }
+    for at, assumption in assumptions {
+      if at > 0 { write("\n") }
+      ranked = herds.rank(records, trace.find_contacts(records, index, assumption))
+      write(report.summary(records, assumption, ranked))
+      if not options.herds_only { report.write_contacts(records, sick, ranked, write) }
+    }
   }) catch e {
     fail Failure { exit_code: output_lost, message: "the output is incomplete: {e}" }
   }

@@ -48,6 +48,20 @@ test "--herds-only leaves out the chains" with scenarios {
   })
 }
 
+test "several assumptions give what separate runs do" with scenarios {
+  with_tool(() => {
+    var reports = List<Text>()
+    for since in ["2026-02-01", "2026-03-09"] {
+      for linger in [2, 0] {
+        reports.push(run_command("demo --sick A1 --since {since} --linger {linger}").stdout)
+      }
+    }
+
+    expect run_command("demo --sick A1 --since 2026-02-01 --since 2026-03-09 --linger 2 --linger 0")
+      == CommandResult { stdout: reports.join("\n") }
+  })
+}
+
 test "with no --since, the trace starts at the sick animal's first stay" with scenarios {
   with_tool(() => {
     output = run_command("demo --sick A1 --linger 0").stdout
