@@ -2,6 +2,7 @@
 //
 // This is Dijkstra's algorithm. Events are handled in order of day, and then of the chain's length,
 // and none leads to an earlier one. So the first to reach an animal is its earliest exposure.
+import ./agenda { Agenda }
 import ./index { Index }
 import ./records { AnimalId, GroupId, PaddockId, Records }
 import ./stays { Day, Linger, Span }
@@ -22,10 +23,12 @@ pub fn find_contacts(records: Records, index: Index, assumption: Assumption) -> 
   }
 
   search.expose(records, assumption.sick, assumption.since, 0)
-  while search.events.pop(is_sooner) is some(event) {
-    match event.kind {
-      :contaminate => search.contaminate(records, index, event)
-      :reach => search.reach(records, event)
+  while search.events.take_first() is some((rank, events)) {
+    for event in events {
+      match event.kind {
+        :contaminate => search.contaminate(records, index, rank, event)
+        :reach => search.reach(records, rank, event)
+      }
     }
   }
 
@@ -47,10 +50,8 @@ type Kind =
   | contaminate  // The source, which is in the group, starts to contaminate the group's paddock.
   | reach        // The group meets ground that the source has contaminated.
 
-// The rank's links are those of an animal that this event exposes.
-type Event { rank: Rank, kind: Kind, group: GroupId, source: AnimalId }
-
-fn is_sooner(a: Event, b: Event) -> Bool { a.rank < b.rank }
+// An event is ranked by its day, and the links of an animal that it exposes.
+type Event { kind: Kind, group: GroupId, source: AnimalId }
 
 // The best event of each kind that has been queued for a group. Animals are exposed in order of
 // day, so a second member of a group adds nothing unless its chain is shorter.
@@ -64,7 +65,7 @@ type Search {
   is_exposed: SideTable<AnimalId, Bool>,
   groups: SideTable<GroupId, GroupState>,
   searched: List<List<Searched>>,
-  events: Heap<Event> = Heap(),
+  events: Agenda<Rank, Event> = Agenda.new(),
   contacts: List<Contact> = [],
 }
 
@@ -74,22 +75,21 @@ fn Search.expose(edit self, records: Records, animal: AnimalId, day: Day, links:
     if @groups[group].contaminating_links <= links + 1 { continue }
     days = stays.contaminated_days(group.stay, day, @linger) else continue
     @groups[group].contaminating_links = links + 1
-    rank = rank_of(days.first, links + 1)
-    @events.push(Event { rank, kind: :contaminate, group, source: animal }, is_sooner)
+    @events.add(rank_of(days.first, links + 1), Event { kind: :contaminate, group, source: animal })
   }
 }
 
-fn Search.contaminate(edit self, records: Records, index: Index, event: Event) {
+fn Search.contaminate(edit self, records: Records, index: Index, rank: Rank, event: Event) {
   group = records.groups[event.group]
-  links = event.rank.links()
-  days = stays.contaminated_days(group.stay, event.rank.day(), @linger)
+  links = rank.links()
+  days = stays.contaminated_days(group.stay, rank.day(), @linger)
     else panic("the event's day is in the group's stay")
   new_days = take_unsearched(edit @searched[Int(group.paddock)], days, links) else return
   index.each_visitor(records, group.paddock, new_days, (visitor, day) => {
-    rank = rank_of(day, links)
-    if rank < @groups[visitor].reached {
-      @groups[visitor].reached = rank
-      @events.push(Event { rank, kind: :reach, group: visitor, source: event.source }, is_sooner)
+    reached = rank_of(day, links)
+    if reached < @groups[visitor].reached {
+      @groups[visitor].reached = reached
+      @events.add(reached, Event { kind: :reach, group: visitor, source: event.source })
     }
   })
 }
@@ -113,10 +113,10 @@ fn take_unsearched(edit searched: List<Searched>, days: Span, links: u32) -> Spa
   Span { first, last: days.last }
 }
 
-fn Search.reach(edit self, records: Records, event: Event) {
-  if @groups[event.group].reached < event.rank { return }  // A better event has overtaken it.
-  day = event.rank.day()
-  links = event.rank.links()
+fn Search.reach(edit self, records: Records, rank: Rank, event: Event) {
+  if @groups[event.group].reached < rank { return }  // A better event has overtaken it.
+  day = rank.day()
+  links = rank.links()
   paddock = records.groups[event.group].paddock
   for animal in records.members_of(event.group) {
     if @is_exposed[animal] { continue }
