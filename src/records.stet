@@ -1,4 +1,5 @@
 // All the stays, with the animals that moved together stored as one group.
+import ./buckets { Buckets }
 import ./names { Names }
 import ./sheet { Row }
 import ./stays { Day, Span }
@@ -14,9 +15,7 @@ pub data Animal { herd: HerdId, latest_stay: Span }
 // A stay that's shared by all the animals that entered a paddock on one day and left it on one day.
 pub data Group { paddock: PaddockId, stay: Span }
 
-type Membership { animal: AnimalId, group: GroupId }
-
-// The groups are in order of paddock, and then of arrival.
+// The groups are in order of paddock, then of arrival, and then of leaving.
 pub type Records {
   pub readonly animals: List<Animal>,
   pub readonly groups: List<Group>,
@@ -48,53 +47,44 @@ pub fn Records.first_arrival(self, animal: AnimalId) -> Day {
   arrivals.min() else panic("every animal came from a stay")
 }
 
-// Collects rows in any order. Until `finish`, a group's id is its position in `groups`.
+type Visit { paddock: PaddockId, stay: Span, animal: AnimalId }
+
+// Collects rows in any order.
 pub type Builder {
   tags: Names = Names.new(),
   herds: Names = Names.new(),
   paddocks: Names = Names.new(),
   animals: List<Animal> = [],
-  groups: Map<Group, Bool> = Map(),
-  memberships: List<Membership> = [],
+  visits: List<Visit> = [],
 }
 
 pub fn Builder.new() -> Builder { Builder {} }
 
 pub fn Builder.add(edit self, row: Row) {
   number = @tags.add(row.animal)
-  if number == @animals.size or is_as_late(row.stay, @animals[number].latest_stay) {
+  if number == @animals.size or sort_key(row.stay) >= sort_key(@animals[number].latest_stay) {
     animal = Animal { herd: HerdId(@herds.add(row.herd)), latest_stay: row.stay }
     if number == @animals.size { @animals.push(animal) } else { @animals[number] = animal }
   }
 
-  group = Group { paddock: PaddockId(@paddocks.add(row.paddock)), stay: row.stay }
-  position = @groups.position_or_insert(group, true)
-  @memberships.push(Membership { animal: AnimalId(number), group: GroupId(position) })
+  paddock = PaddockId(@paddocks.add(row.paddock))
+  @visits.push(Visit { paddock, stay: row.stay, animal: AnimalId(number) })
 }
 
-fn is_as_late(stay: Span, other: Span) -> Bool {
-  (stay.first, stay.last) >= (other.first, other.last)
-}
-
-// Orders groups by paddock and then by arrival.
-fn Group.sort_key(self) -> Int {
-  days_in_calendar = Int(stays.last_day) - stays.first_day + 1
-  Int(@paddock) * days_in_calendar + (@stay.first - stays.first_day)
-}
+// Orders stays by arrival, and then by leaving.
+fn sort_key(stay: Span) -> Int { Int(stay.first) * (1 << 32) + stay.last }
 
 pub fn Builder.finish(take self) -> Records {
-  var sorted = List.filled_by(@groups.size, at => (@groups.key_at(at), GroupId(at)))
-  sorted.sort_by_int(((group, _)) => group.sort_key())
+  (groups, members) = form_groups(take @visits, @paddocks.count())
+  itineraries = Buckets.collect(@animals.size, GroupId(0), put => {
+    for group in 0..groups.size {
+      for animal in members.bucket(group) { put(Int(animal), GroupId(group)) }
+    }
+  })
 
-  var new_ids = SideTable<GroupId, GroupId>.filled(sorted, GroupId(0))
-  for at, (_, old_id) in sorted { new_ids[old_id] = GroupId(at) }
-  for edit membership in @memberships { membership.group = new_ids[membership.group] }
-
-  members = Buckets.of(@memberships, sorted.size, each => (Int(each.group), each.animal))
-  itineraries = Buckets.of(@memberships, @animals.size, each => (Int(each.animal), each.group))
   Records {
     animals: take @animals,
-    groups: sorted.map(((group, _)) => group),
+    groups,
     tags: take @tags,
     herds: take @herds,
     paddocks: take @paddocks,
@@ -103,28 +93,24 @@ pub fn Builder.finish(take self) -> Records {
   }
 }
 
-// Many short lists in one allocation. Bucket n is items[bounds[n]..bounds[n + 1]].
-type Buckets<T> { items: List<T>, bounds: List<u32> }
+// Sorts each paddock's visits by their dates, which brings the members of a group together.
+fn form_groups(take visits: List<Visit>, paddock_count: Size) -> (List<Group>, Buckets<AnimalId>) {
+  blank = (Span { first: 0, last: 0 }, AnimalId(0))
+  var by_paddock = Buckets.collect(paddock_count, blank, put => {
+    for visit in visits { put(Int(visit.paddock), (visit.stay, visit.animal)) }
+  })
 
-// A counting sort, in which `place` gives each membership's bucket and the item to put there.
-fn Buckets.of<T: Plain>(
-  memberships: [Membership],
-  count: Size,
-  place: fn(Membership) -> (Int, T),
-) -> Buckets<T> {
-  var bounds = List.filled(count + 1, u32(0))
-  for membership in memberships { bounds[place(membership).0] += 1 }
-  for at in 0..count { bounds[at + 1] += bounds[at] }
+  visits = []
+  by_paddock.sort_each(((stay, _)) => sort_key(stay))
 
-  // Each bound now marks its bucket's end, and moves to its start as the bucket is filled.
-  var items = memberships.map(membership => place(membership).1)
-  for membership in reverse memberships {
-    (bucket, item) = place(membership)
-    bounds[bucket] -= 1
-    items[bounds[bucket]] = item
+  var groups = List<Group>(), members = Buckets.new<AnimalId>()
+  for paddock in 0..paddock_count {
+    for together in by_paddock.bucket(paddock).chunks_by(((stay, _)) => stay) {
+      groups.push(Group { paddock: PaddockId(u32(paddock)), stay: together[0].0 })
+      for (_, animal) in together { members.push(animal) }
+      members.end_bucket()
+    }
   }
 
-  Buckets { items, bounds }
+  (groups, members)
 }
-
-fn Buckets.bucket(self, at: Int) -> [T] { @items[@bounds[at]..@bounds[at + 1]] }
