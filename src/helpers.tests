@@ -1,6 +1,6 @@
 import random
 import ./records { Builder, Records }
-import ./sheet { Row }
+import ./sheet { Row, Rows }
 import ./stays { Day, Span }
 
 pub data Stay { animal: Text, herd: Text, paddock: Text, first: Day, last: Day }
@@ -10,12 +10,13 @@ pub fn stay(animal: Str, paddock: Str, first: Day, last: Day, herd: Str = "herd"
 }
 
 pub fn records_of(all: [Stay]) -> Records {
-  var builder = Builder.new()
+  var builder = Builder.new(), rows = Rows.new()
   for each in all {
     days = Span { first: each.first, last: each.last }
-    builder.add(Row { animal: each.animal, herd: each.herd, paddock: each.paddock, stay: days })
+    rows.push(Row { animal: each.animal, herd: each.herd, paddock: each.paddock, stay: days })
   }
 
+  builder.add(rows)
   builder.finish()
 }
 

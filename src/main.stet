@@ -7,7 +7,7 @@ import ./herds
 import ./index { Index }
 import ./records { Builder, Records }
 import ./report
-import ./sheet { BadLine, Sheet }
+import ./sheet { BadLine, Rows, Sheet }
 import ./stays { Linger }
 import ./trace { Assumption }
 
@@ -29,6 +29,8 @@ Options is cli.Cli {
   files as "FILE", sick as "--sick TAG", linger as "--linger DAYS", since as "--since DATE"
 }
 
+const rows_per_batch = 4096
+
 data Failure { exit_code: u8, message: Text }
 
 const bad_records: u8 = 1
@@ -36,12 +38,15 @@ const unreadable: u8 = 2
 const output_lost: u8 = 3
 
 fn read_records(files: [cli.FileOrDash]) -> Records {
-  var builder = Builder.new()
+  var builder = Builder.new(), rows = Rows.new()
   for file in files {
     var sheet = Sheet.new()
     {
-      io.reader_or_stdin(file.path())
-        .each_line(line => sheet.add_line(line, row => builder.add(row)))
+      io.reader_or_stdin(file.path()).each_line(line => sheet.add_line(line, row => {
+        rows.push(row)
+        if rows.stays.size == rows_per_batch { builder.add(replace(edit rows, Rows.new())) }
+      }))
+
       sheet.end()
     } catch e {
       fail match e {
@@ -54,6 +59,7 @@ fn read_records(files: [cli.FileOrDash]) -> Records {
     }
   }
 
+  builder.add(rows)
   builder.finish()
 }
 

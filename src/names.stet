@@ -6,7 +6,22 @@ import printf
 import unicode
 
 const initial_slots = 16
+const lookups_at_once = 32
 const no_name = u32.max_value()
+
+// Names that are waiting for their numbers, in one allocation.
+pub type NameList { text: Text = "", bounds: List<Size> = [0] }
+
+pub fn NameList.new() -> NameList { NameList {} }
+
+pub fn NameList.count(self) -> Size { @bounds.size - 1 }
+
+pub fn NameList.push(edit self, name: Str) {
+  @text.add(name)
+  @bounds.push(@text.size)
+}
+
+pub fn NameList.get(self, at: Int) -> Str { @text[@bounds[at]..@bounds[at + 1]] }
 
 // With the hash in the slot, a search seldom reads a key that doesn't match.
 type Slot { hash: u32 = 0, number: u32 = no_name }
@@ -33,8 +48,45 @@ pub fn Names.find(self, name: Str) -> u32? {
   if number == no_name { none } else { number }
 }
 
+// Adds each name in turn, and returns their numbers.
+pub fn Names.add_all(edit self, names: NameList) -> List<u32> {
+  var numbers = List<u32>()
+  numbers.reserve(names.count())
+  for start in 0..names.count() by lookups_at_once {
+    end = min(start + lookups_at_once, names.count())
+    @prefetch(names, start, end)
+    for at in start..end { numbers.push(@add(names.get(at))) }
+  }
+
+  numbers
+}
+
+// A lookup reads a slot, then its key's bounds, and then the key, and in a large table each read
+// misses the cache. Taking each step for many names at once lets those waits overlap.
+fn Names.prefetch(self, names: NameList, start: Int, end: Int) {
+  var hashes = [u32(0); lookups_at_once], likely = [no_name; lookups_at_once]
+  mask = @slots.size - 1
+  for k in 0..end - start {
+    hashes[k] = hash_of(names.get(start + k))
+    @slots.prefetch(Int(hashes[k]) & mask)
+  }
+
+  for k in 0..end - start {
+    var at = Int(hashes[k]) & mask
+    while @slots[at].number != no_name and @slots[at].hash != hashes[k] { at = (at + 1) & mask }
+    likely[k] = @slots[at].number
+    if likely[k] != no_name { @key_bounds.prefetch(likely[k]) }
+  }
+
+  for number in likely {
+    if number == no_name { continue }
+    @keys.prefetch(@key_bounds[number])
+    @keys.prefetch(@key_bounds[number + 1] - 1)
+  }
+}
+
 // Returns the name's number, and gives it the next one if it's new. The name must be trimmed.
-pub fn Names.add(edit self, name: Str) -> u32 {
+fn Names.add(edit self, name: Str) -> u32 {
   // The table ignores the case of ASCII letters, so an ASCII name can be its own key.
   if name.is_ascii() { @add_key(name, name) } else { @add_key(unicode.name_key(name), name) }
 }

@@ -20,7 +20,12 @@ test "a spelling can't control the terminal" {
 
 test "no name is lost as the table grows" {
   var names = Names.new()
-  for n in 0..3000 { expect names.add("{"x".repeat(n % 30)}{n}") == n }
+  var list = NameList.new()
+  for n in 0..3000 { list.push("{"x".repeat(n % 30)}{n}") }
+  for _ in 0..2 {
+    expect names.add_all(list) == List.filled_by(3000, n => u32(n))
+  }
+
   for n in 0..3000 { expect names.find("{"X".repeat(n % 30)}{n}") == u32(n) }
 }
 

@@ -1,8 +1,11 @@
 // All the stays, with the animals that moved together stored as one group.
+import parallel
 import ./buckets { Buckets }
 import ./names { Names }
-import ./sheet { Row }
+import ./sheet { Rows }
 import ./stays { Day, Span }
+
+const prefetch_distance = 16
 
 pub type AnimalId = index of Records.animals
 pub type GroupId = index of Records.groups
@@ -60,15 +63,24 @@ pub type Builder {
 
 pub fn Builder.new() -> Builder { Builder {} }
 
-pub fn Builder.add(edit self, row: Row) {
-  number = @tags.add(row.animal)
-  if number == @animals.size or sort_key(row.stay) >= sort_key(@animals[number].latest_stay) {
-    animal = Animal { herd: HerdId(@herds.add(row.herd)), latest_stay: row.stay }
-    if number == @animals.size { @animals.push(animal) } else { @animals[number] = animal }
-  }
+pub fn Builder.add(edit self, rows: Rows) {
+  (animals, (herds, paddocks)) = parallel.both_complete(
+    () => @tags.add_all(rows.animals),
+    () => (@herds.add_all(rows.herds), @paddocks.add_all(rows.paddocks)),
+  )
 
-  paddock = PaddockId(@paddocks.add(row.paddock))
-  @visits.push(Visit { paddock, stay: row.stay, animal: AnimalId(number) })
+  for at, stay in rows.stays {
+    if animals.get(at + prefetch_distance) is some(later) { @animals.prefetch(later) }
+    number = animals[at]
+    animal = Animal { herd: HerdId(herds[at]), latest_stay: stay }
+    if number == @animals.size {
+      @animals.push(animal)
+    } else if sort_key(stay) >= sort_key(@animals[number].latest_stay) {
+      @animals[number] = animal
+    }
+
+    @visits.push(Visit { paddock: PaddockId(paddocks[at]), stay, animal: AnimalId(number) })
+  }
 }
 
 // Orders stays by arrival, and then by leaving.

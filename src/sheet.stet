@@ -3,10 +3,28 @@ import csv
 import system
 import time
 import unicode
+import ./names { NameList }
 import ./stays { Day, Span }
 
 // One animal's stay in one paddock. The names are trimmed, and none is blank.
 pub data Row { animal: Str, herd: Str, paddock: Str, stay: Span }
+
+// A batch of rows, stored by column so that the names can be looked up together.
+pub type Rows {
+  pub readonly animals: NameList = NameList.new(),
+  pub readonly herds: NameList = NameList.new(),
+  pub readonly paddocks: NameList = NameList.new(),
+  pub readonly stays: List<Span> = [],
+}
+
+pub fn Rows.new() -> Rows { Rows {} }
+
+pub fn Rows.push(edit self, row: Row) {
+  @animals.push(row.animal)
+  @herds.push(row.herd)
+  @paddocks.push(row.paddock)
+  @stays.push(row.stay)
+}
 
 pub type Column = animal | herd | paddock | arrived | left
 
