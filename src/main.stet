@@ -7,7 +7,7 @@ import ./herds
 import ./index { Index }
 import ./records { Builder, Records }
 import ./report
-import ./sheet { BadLine, Rows, Sheet }
+import ./sheet { BadLine, Sheet }
 import ./stays { Linger }
 import ./trace { Assumption }
 
@@ -29,7 +29,7 @@ Options is cli.Cli {
   files as "FILE", sick as "--sick TAG", linger as "--linger DAYS", since as "--since DATE"
 }
 
-const rows_per_batch = 4096
+const read_ahead_bytes = 4 << 20
 
 data Failure { exit_code: u8, message: Text }
 
@@ -37,18 +37,22 @@ const bad_records: u8 = 1
 const unreadable: u8 = 2
 const output_lost: u8 = 3
 
-fn read_records(files: [cli.FileOrDash]) -> Records {
-  var builder = Builder.new(), rows = Rows.new()
-  for file in files {
-    var sheet = Sheet.new()
-    {
-      io.reader_or_stdin(file.path()).each_line(line => sheet.add_line(line, row => {
-        rows.push(row)
-        if rows.stays.size == rows_per_batch { builder.add(replace(edit rows, Rows.new())) }
-      }))
+fn read_file(path: Path?, edit builder: Builder) {
+  var input = io.reader_or_stdin(path), sheet = Sheet.new()
+  loop {
+    // Doubling what's left over keeps a very long row from being scanned too many times.
+    wanted = max(read_ahead_bytes, 2 * input.buffered().size)
+    is_end = input.fill(wanted) < wanted
+    used = sheet.read(input.buffered(), is_end, rows => builder.add(rows))
+    if is_end { return }
+    input.skip(used)
+  }
+}
 
-      sheet.end()
-    } catch e {
+fn read_records(files: [cli.FileOrDash]) -> Records {
+  var builder = Builder.new()
+  for file in files {
+    read_file(file.path(), edit builder) catch e {
       fail match e {
         BadLine(bad) => Failure {
           exit_code: bad_records,
@@ -59,7 +63,6 @@ fn read_records(files: [cli.FileOrDash]) -> Records {
     }
   }
 
-  builder.add(rows)
   builder.finish()
 }
 

@@ -1,10 +1,15 @@
-// Reads a CSV file of stays, a line at a time.
+// Reads a CSV file of stays, on all cores.
 import csv
+import parallel
 import system
 import time
 import unicode
+import csv/split
 import ./names { NameList }
 import ./stays { Day, Span }
+
+const default_piece_bytes = 256 * 1024
+const byte_order_mark = "\u{feff}"
 
 // One animal's stay in one paddock. The names are trimmed, and none is blank.
 pub data Row { animal: Str, herd: Str, paddock: Str, stay: Span }
@@ -57,38 +62,77 @@ pub fn Problem.message(self) -> Text {
 // positions has the place of each Column among a row's cells.
 type Header { positions: List<Int>, cell_count: Int }
 
-pub type Sheet { lines: csv.LineReader, header: Header? = none }
+// The state of a file that's being read. Each core takes a piece of about piece_bytes at a time.
+pub type Sheet { piece_bytes: Size where it > 0, header: Header? = none, lines_read: Int = 0 }
 
-pub fn Sheet.new() -> Sheet {
-  var lines = csv.line_reader(',')
-  lines.max_row_bytes = system.no_limit
-  Sheet { lines }
+pub fn Sheet.new(piece_bytes: Size = default_piece_bytes) -> Sheet { Sheet { piece_bytes } }
+
+// Passes on the stays at the start of `bytes`, in order, and returns how many bytes it used. The
+// next call has to begin with the rest. If `is_end` says that the file ends here, it uses them all.
+pub fn Sheet.read(edit self, bytes: [u8], is_end: Bool, visit: fn(Rows)) -> Size {
+  var bounds = [0] + split.split_offsets(bytes, @piece_bytes)
+  if is_end { bounds.push(bytes.size) }
+
+  var next = 0
+  while next < bounds.size - 1 {
+    // Until the header is known, a piece can't be read before the one ahead of it.
+    count = if @header is none { 1 } else { bounds.size - 1 - next }
+    pieces = parallel.filled_by(count, k => {
+      Piece.read(@header, bytes[bounds[next + k]..bounds[next + k + 1]])
+    })
+
+    for piece in pieces {
+      if piece.bad is some(bad) { fail BadLine { ..bad, line: @lines_read + bad.line } }
+      @header = piece.header
+      @lines_read += piece.line_count
+      visit(piece.rows)
+    }
+
+    next += count
+  }
+
+  if is_end and @header is none { fail BadLine { line: 1, problem: :no_header } }
+  bounds[next]
 }
 
-// Calls visit if this line completes a stay.
-pub fn Sheet.add_line(edit self, line: [u8], visit: fn(Row)) {
-  match @lines.add_line(line) {
-    :need_input => {}
-    :invalid(kind) => fail BadLine { line: @lines.error_line(), problem: :not_csv(kind) }
-    :row => @read_cells(visit) catch problem { fail BadLine { line: @lines.line, problem } }
+// What a run of whole rows held, up to any bad one. Its lines are numbered from 1.
+type Piece { header: Header?, rows: Rows = Rows.new(), line_count: Int = 0, bad: BadLine? = none }
+
+fn Piece.read(header: Header?, bytes: [u8]) -> Piece {
+  var piece = Piece { header }
+  piece.add_lines(bytes) catch bad { piece.bad = bad }
+  piece
+}
+
+fn Piece.add_lines(edit self, bytes: [u8]) {
+  var reader = csv.line_reader(','), start = 0
+  reader.max_row_bytes = system.no_limit
+  while start < bytes.size {
+    end = if bytes[start..].find('\n') is some(length) { start + length + 1 } else { bytes.size }
+    @line_count += 1
+
+    // The reader only drops this mark at the start of its piece, and it mustn't get into a name.
+    line = bytes[start..end].strip_prefix(byte_order_mark) else bytes[start..end]
+    match reader.add_line(line) {
+      :need_input => {}
+      :invalid(kind) => fail BadLine { line: reader.error_line(), problem: :not_csv(kind) }
+      :row => @add_cells(reader.row) catch problem { fail BadLine { line: reader.line, problem } }
+    }
+
+    start = end
+  }
+
+  if reader.end() is :invalid(kind) {
+    fail BadLine { line: reader.error_line(), problem: :not_csv(kind) }
   }
 }
 
-// Fails if the file was empty, or ended inside quotes.
-pub fn Sheet.end(edit self) {
-  if @lines.end() is :invalid(kind) {
-    fail BadLine { line: @lines.error_line(), problem: :not_csv(kind) }
-  }
-
-  if @header is none { fail BadLine { line: 1, problem: :no_header } }
-}
-
-fn Sheet.read_cells(edit self, visit: fn(Row)) {
+fn Piece.add_cells(edit self, cells: [Text]) {
   // A spreadsheet saves an empty row as a line of commas.
-  if @lines.row.all(cell => cell.is_blank()) { return }
+  if cells.all(cell => cell.is_blank()) { return }
   match @header {
-    some(header) => visit(header.read_row(@lines.row))
-    none => @header = Header.parse(@lines.row)
+    some(header) => @rows.push(header.read_row(cells))
+    none => @header = Header.parse(cells)
   }
 }
 

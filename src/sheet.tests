@@ -1,21 +1,26 @@
 const header = "animal,herd,paddock,arrived,left\n"
 
-// Returns a line for each stay in the file.
-fn rows_of(file: [u8]) -> List<Text> {
-  var sheet = Sheet.new(), rows = List<Text>()
-  for line in file.split('\n') {
-    sheet.add_line(line, row => {
-      dates = "{stays.date_of(row.stay.first)}|{stays.date_of(row.stay.last)}"
-      rows.push("{row.animal}|{row.herd}|{row.paddock}|{dates}")
+// Returns a line for each stay in the file, which arrives chunk_bytes at a time.
+fn rows_of(file: [u8], piece_bytes: Size = 1000, chunk_bytes: Size = 1000) -> List<Text> {
+  var sheet = Sheet.new(piece_bytes), found = List<Text>(), start = 0, end = 0
+  loop {
+    end = min(end + chunk_bytes, file.size)
+    start += sheet.read(file[start..end], end == file.size, rows => {
+      for at, stay in rows.stays {
+        names = "{rows.animals.get(at)}|{rows.herds.get(at)}|{rows.paddocks.get(at)}"
+        found.push("{names}|{stays.date_of(stay.first)}|{stays.date_of(stay.last)}")
+      }
     })
-  }
 
-  sheet.end()
-  rows
+    if end == file.size { return found }
+  }
 }
 
-fn refusal(file: [u8]) -> Text {
-  _ = rows_of(file) catch bad { return "{bad.line}: {bad.problem.message()}" }
+fn refusal(file: [u8], piece_bytes: Size = 1000, chunk_bytes: Size = 1000) -> Text {
+  _ = rows_of(file, piece_bytes, chunk_bytes) catch bad {
+    return "{bad.line}: {bad.problem.message()}"
+  }
+
   "accepted"
 }
 
@@ -27,6 +32,10 @@ test "columns are found by name, and cells are trimmed" {
 
 test "a stay with no leaving date hasn't ended" {
   expect rows_of(header + "A1,Alder,Creek,2026-03-01,") == ["A1|Alder|Creek|2026-03-01|9999-12-31"]
+}
+
+test "a byte-order mark left by joining files isn't part of a tag" {
+  expect rows_of(header + "\u{feff}A1,H,P,2026-03-01,") == ["A1|H|P|2026-03-01|9999-12-31"]
 }
 
 test "a bad header is refused" {
@@ -67,4 +76,40 @@ test "damage never loses a row without a refusal" (position: u8, new_byte: u8) {
   rows[Int(position) % rows.size] = new_byte
   found = rows_of(concat([header, rows])) catch _ { return }
   expect found.size == 2
+}
+
+table Line | text: Str {
+  plain    | "A1,Alder,Creek,2026-03-01,2026-03-09\n"
+  windows  | "B1,Birch,Cañada,2026-03-09,\r\n"
+  quoted   | "C1,\"Cedar \"\"C\"\"\",\"Two\nlines\",2026-03-09,\n"
+  empty    | "\n"
+  commas   | ",,,,\n"
+}
+
+test "the rows and the first refusal don't depend on where the file is cut" (
+  lines: List<Line>,
+  damage: (u16, u8)?,
+  piece_bytes: u8,
+  chunk_bytes: u8,
+) {
+  var file = concat(["\u{feff}\n\n", header, lines.map(line => line.text).join("")])
+  if damage is some((position, byte)) { file[Int(position) % file.size] = byte }
+  outcome = refusal(file, file.size, file.size)
+  expect refusal(file, Int(piece_bytes) + 1, Int(chunk_bytes) + 1) == outcome
+  if outcome == "accepted" {
+    expect rows_of(file, Int(piece_bytes) + 1, Int(chunk_bytes) + 1)
+      == rows_of(file, file.size, file.size)
+  }
+
+  if damage is none {
+    expect rows_of(file).size == lines.count(line => line is :plain | :windows | :quoted)
+  }
+}
+
+test "a stray quote is reported on its own line, wherever the file is cut" {
+  file = header + "A,H,P,2026-03-01,\nA,H,6\" pen,2026-03-01,\n" + Line.quoted.text.repeat(3)
+  expect rows_of(file, each(1, 20, 50), each(1, 30, 1000)) fails BadLine {
+    line: 3,
+    problem: :not_csv(:bare_quote),
+  }
 }
