@@ -1,0 +1,100 @@
+#!/usr/bin/env python3
+"""Runs the built program, $PROGRAM, on long lists, and checks what it prints against the stays."""
+import datetime
+import os
+import random
+import subprocess
+import time
+from collections import defaultdict
+
+DATES = [str(datetime.date(2025, 1, 1) + datetime.timedelta(day)) for day in range(60_000)]
+DAYS = {date: day for day, date in enumerate(DATES)}
+
+
+def run(title, stays, *arguments):
+    """Each stay is (animal, paddock, first day, last day). An animal's tag begins with its herd."""
+    with open("stays.csv", "w") as file:
+        file.write("animal,herd,paddock,arrived,left\n")
+        for animal, paddock, first, last in stays:
+            file.write(f"{animal},{animal.split('-')[0]},{paddock},{DATES[first]},{DATES[last]}\n")
+
+    start = time.monotonic()
+    command = [os.environ["PROGRAM"], "stays.csv", *arguments]
+    output = subprocess.run(command, check=True, stdout=subprocess.PIPE, timeout=60).stdout
+    print(f"{title}: {len(stays):,} stays in {time.monotonic() - start:.2f} s")
+    return output.decode()
+
+
+def region(herd_count):
+    """A year of mobs of 25 that move between home paddocks and commons, with a few strays."""
+    rng = random.Random(1)
+    stays = []
+    for herd in range(herd_count):
+        for mob in range(4):
+            first = rng.randrange(20)
+            while first < 365:
+                last = first + rng.randrange(10, 60)
+                common = f"common{(herd + rng.randrange(50)) % herd_count}"
+                paddock = common if rng.random() < 0.3 else f"home{herd}.{rng.randrange(8)}"
+                for number in range(25 * mob, 25 * mob + 25):
+                    place = f"common{rng.randrange(herd_count)}" if rng.random() < 0.005 else paddock
+                    stays.append((f"h{herd}-{number}", place, first, last))
+                first = last + 1
+
+    rng.shuffle(stays)
+    return stays
+
+
+def days(first, last):
+    """A set of days, with one bit for each."""
+    return (2 << last) - (1 << first)
+
+
+def check_report(output, stays, sick, since, linger):
+    exposed, chains = {sick: since}, {sick: sick}
+    for line in output.split("\n\n")[2].splitlines()[1:]:
+        herd, animal, date, chain = line.split(None, 3)
+        assert animal not in exposed and animal.startswith(herd + "-"), line
+        exposed[animal], chains[animal] = DAYS[date], chain
+
+    present, fouled_by, fouled = defaultdict(int), defaultdict(int), defaultdict(int)
+    for animal, paddock, first, last in stays:
+        present[animal, paddock] |= days(first, last)
+        if animal in exposed and exposed[animal] <= last:
+            window = days(max(first, exposed[animal]), last + linger)
+            fouled_by[animal, paddock] |= window
+            fouled[paddock] |= window
+
+    # Each chain is its source's chain and one more link, which the stays bear out.
+    for animal, chain in chains.items():
+        if animal == sick:
+            continue
+        before, link = chain.rsplit(" > ", 1)
+        source, paddock = before.split(" > ")[-1].split()[0], link.split()[1].strip("(,")
+        assert before == chains[source], chain
+        assert link == f"{animal} ({paddock}, {DATES[exposed[animal]]})", chain
+        assert (fouled_by[source, paddock] & present[animal, paddock]) >> exposed[animal] & 1, chain
+
+    # Nobody stood on contaminated ground without being listed, or before the day that's listed.
+    for (animal, paddock), there in present.items():
+        if shared := there & fouled[paddock]:
+            assert shared & ((1 << exposed[animal]) - 1) == 0, animal
+
+    return len(exposed) - 1
+
+
+stays = region(900)
+output = run("a region", stays, "--sick", "h0-0", "--since", DATES[60], "--linger", "7")
+contact_count = check_report(output, stays, "h0-0", 60, 7)
+assert contact_count > 10_000 and f"\n{contact_count:,} possible contacts in " in output
+
+# Comparing every pair of visitors to this yard would take minutes.
+stays = [(f"h{n % 50}-{n}", "yard", n % 3650, n % 3650 + n // 3650) for n in range(300_000)]
+lingers = ["--linger", "0", "--linger", "36500"]
+output = run("a sale yard", stays, "--sick", "h0-0", "--herds-only", *lingers)
+assert output.count("\n299,999 possible contacts in 50 herds") == 2
+
+# Each animal meets only the next, so the last chain has 50,000 links.
+stays = [(f"h-{n}", "lane", n, n + 1) for n in range(50_001)]
+output = run("a relay", stays, "--sick", "h-0", "--herds-only", "--linger", "0")
+assert "\n50,000 possible contacts in 1 herd" in output
