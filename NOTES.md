@@ -15,3 +15,11 @@ SPEC.md leaves these open. Each is settled for now in the way that lists more an
 4. **Each animal is listed once, with its earliest possible exposure.**
 5. **Every printed chain really happened.** It starts at the sick animal, and the records bear out each link.
 6. **A bad record is never skipped.** It stops the run, with its file and line, since a trace without it could miss a herd.
+
+## Other rules
+- An animal belongs to the herd of its latest stay, since that's where it can be examined. Latest means by arrival, then by leaving, and then the last row read. A herd's size counts those animals, including the sick one.
+- Herds are in order of earliest exposure, then most contacts, and then name. Within a herd, contacts are in order of exposure and then tag.
+- Every link in a chain is that animal's earliest exposure. Of such chains, one with the fewest links is shown.
+- The sick animal is never listed as a contact, and neither is a herd-mate that shared no ground with it or with a contact.
+- A row is bad if it has more or fewer cells than the header, a blank name or arrival, a date that isn't YYYY-MM-DD, or a leaving date before its arrival. Empty rows and repeated stays are harmless.
+- A name is printed as it was first spelled, with any control character replaced. Accents count in matching names, but how they were typed doesn't.
