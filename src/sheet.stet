@@ -81,8 +81,17 @@ pub fn Sheet.read(edit self, bytes: [u8], is_end: Bool, visit: fn(Rows)) -> Size
       Piece.read(@header, bytes[bounds[next + k]..bounds[next + k + 1]])
     })
 
-    for piece in pieces {
-      if piece.bad is some(bad) { fail BadLine { ..bad, line: @lines_read + bad.line } }
+    for k, piece in pieces {
+      if piece.bad is some(found) {
+        // A row with a stray quote may have been cut in two, so judge it by the rest of the file.
+        start = bounds[next + k]
+        is_cut = found.problem is :not_csv(:unclosed_quote)
+        if is_cut and not is_end { return start }
+        verdict = if is_cut { Piece.read(@header, bytes[start..]).bad } else { piece.bad }
+        bad = verdict else panic("a row is only cut if it's bad")
+        fail BadLine { ..bad, line: @lines_read + bad.line }
+      }
+
       @header = piece.header
       @lines_read += piece.line_count
       visit(piece.rows)

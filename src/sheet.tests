@@ -113,3 +113,11 @@ test "a stray quote is reported on its own line, wherever the file is cut" {
     problem: :not_csv(:bare_quote),
   }
 }
+
+test "a quote that runs into the next row gets one verdict, wherever the file is cut" {
+  file = header + "C1,Cedar,\"Two\nlines,2026-03-09,\n" + Line.quoted.text
+  expect rows_of(file, each(1, 1000), each(1, 1000)) fails BadLine {
+    line: 4,
+    problem: :not_csv(:text_after_quote),
+  }
+}
