@@ -112,7 +112,7 @@ fn form_groups(take visits: List<Visit>, paddock_count: Size) -> (List<Group>, B
     for visit in visits { put(Int(visit.paddock), (visit.stay, visit.animal)) }
   })
 
-  visits = []
+  visits = []  // This frees their memory before the groups need it.
   by_paddock.sort_each(((stay, _)) => sort_key(stay))
 
   var groups = List<Group>(), members = Buckets.new<AnimalId>()
