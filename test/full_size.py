@@ -1,0 +1,35 @@
+#!/usr/bin/env python3
+"""Runs the built program, $PROGRAM, on ten million stays from 400 ranches.
+
+The digests are of what it printed before it was tuned, when it followed every stay of every animal.
+"""
+import hashlib
+import os
+import subprocess
+import time
+
+import ranches
+
+lists = ranches.ranch_lists(400)
+paths = ranches.write_files("ranches", lists)
+
+
+def check(title, arguments, digest):
+    start = time.monotonic()
+    command = [os.environ["PROGRAM"], *paths, "--sick", lists[0][0][0], *arguments.split()]
+    output = subprocess.run(command, check=True, stdout=subprocess.PIPE, timeout=60).stdout
+    print(f"{title}: {len(output):,} bytes in {time.monotonic() - start:.2f} s")
+    assert hashlib.sha256(output).hexdigest() == digest
+
+
+check(
+    "twelve assumptions",
+    "--herds-only --since 2024-02-01 --since 2025-01-15 --since 2026-03-01"
+    " --linger 0 --linger 7 --linger 30 --linger 90",
+    "38cd5c66eb9e5b57418e32a8e8e285ed1af3eb21e33241f202c58f4725335d8d",
+)
+check(
+    "every chain",
+    "--since 2024-02-01 --linger 7",
+    "608a4fe3f9356f8a8211eb865a0f6f65921908db6e5a1964cd23fcf4b2701aab",
+)
