@@ -42,3 +42,39 @@ pub fn World.stays(self) -> List<Stay> {
   rng.shuffle(edit all)
   all
 }
+
+// Makes up a few mobs' moves, and lists them animal by animal. Some animals miss a move, leave for
+// a paddock of their own or join another mob, and a few have their stays listed backward.
+pub fn mob_stays(seed: u64, move_count: Size = 8) -> List<Stay> {
+  var rng = random.new(seed), mobs = List<List<Stay>>(), all = List<Stay>()
+  for _ in 0..2 + rng.below(3) {
+    var moves = List<Stay>(), first = rng.below(3)
+    for _ in 0..move_count {
+      last = first + rng.below(9)
+      moves.push(stay("", "p{rng.below(7)}", i32(first), i32(last)))
+      first = last + rng.below(2)
+    }
+
+    mobs.push(moves)
+  }
+
+  for number in 0..4 + rng.below(14) {
+    var mob = rng.below(mobs.size), own = List<Stay>()
+    for at in 0..move_count {
+      var next = Stay { ..mobs[mob][at], animal: "a{number}", herd: "h{mob}" }
+      match rng.below(3 * move_count) {
+        0 => continue
+        1 => next.paddock = "pen{rng.below(2)}"
+        2 => mob = rng.below(mobs.size)
+        else => {}
+      }
+
+      own.push(next)
+    }
+
+    if rng.below(8) == 0 { own.reverse() }
+    all.append(own)
+  }
+
+  all
+}

@@ -41,3 +41,34 @@ pub fn exposures(all: [Stay], sick: Str, since: Int, linger: Int) -> Map<Text, E
 
   exposed
 }
+
+pub data Link { source: Text, animal: Text, paddock: Text, day: Int }
+
+// Says which of several equally short chains is shown, by exposing one animal at a time. Of all the
+// pairs of stays that could expose somebody next, it takes the one with the least `order`.
+pub fn links(all: [Stay], sick: Str, since: Int, linger: Int) -> List<Link> {
+  var paddocks = List<Text>(), exposed = Map<Text, (Int, Exposure)>(), found = List<Link>()
+  for each in all { paddocks.push_unique(each.paddock) }
+  exposed[sick] = (0, Exposure { day: since, links: 0 })
+  loop {
+    var options = List<(List<Int>, Link)>()
+    for source in all {
+      (turn, from) = exposed.get(source.animal) else continue
+      start = max(from.day, Int(source.first))
+      paddock = paddocks.find(source.paddock) else panic("every paddock is listed")
+      for row, visitor in all {
+        day = max(start, Int(visitor.first))
+        if not exposes(source, from.day, visitor, day, linger) { continue }
+        if exposed.has(visitor.animal) { continue }
+        order: List<Int> = [day, from.links + 1, start, turn, paddock, source.first, source.last]
+        visitor_order: List<Int> = [-Int(visitor.first), -Int(visitor.last), row]
+        link = Link { source: source.animal, animal: visitor.animal, paddock: source.paddock, day }
+        options.push((order + visitor_order, link))
+      }
+    }
+
+    (order, link) = options.min_by(option => option.0[..]) else return found
+    exposed[link.animal] = (exposed.size, Exposure { day: link.day, links: order[1] })
+    found.push(link)
+  }
+}

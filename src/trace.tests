@@ -69,6 +69,7 @@ fn check_against_model(all: [Stay], sick_tag: Str, since: Day, linger: Linger) {
   records = records_of(all)
   sick = records.find_animal(sick_tag) else panic("the sick animal has a stay")
   var listed = Map<Text, model.Exposure>()
+  var links = List<model.Link>()
   listed[sick_tag] = model.Exposure { day: since, links: 0 }
   for contact in find_contacts(records, Index.new(records), Assumption { sick, since, linger }) {
     tag = records.tag(contact.animal)
@@ -76,7 +77,8 @@ fn check_against_model(all: [Stay], sick_tag: Str, since: Day, linger: Linger) {
     source = listed.get(source_tag) else panic("a source comes before its contacts")
     expect not listed.has(tag) and contact.links == source.links + 1 and contact.day >= source.day
 
-    there = all.filter(each => each.paddock == records.paddock_name(contact.paddock))
+    paddock = records.paddock_name(contact.paddock)
+    there = all.filter(each => each.paddock == paddock)
     expect there.any(
       from => from.animal == source_tag and there.any(to => {
         to.animal == tag and model.exposes(from, source.day, to, contact.day, linger)
@@ -84,9 +86,11 @@ fn check_against_model(all: [Stay], sick_tag: Str, since: Day, linger: Linger) {
     )
 
     listed[tag] = model.Exposure { day: contact.day, links: contact.links }
+    links.push(model.Link { source: source_tag, animal: tag, paddock, day: contact.day })
   }
 
   expect listed == model.exposures(all, sick_tag, since, linger)
+  expect links == model.links(all, sick_tag, since, linger)
 }
 
 test "it agrees with the model" (world: World, since: u8, linger: u8) {
@@ -99,5 +103,12 @@ test "it agrees with the model in busy worlds" {
   for seed in 0..300 {
     all = World { seed: u64(seed), size: 200 }.stays()
     check_against_model(all, all[0].animal, i32(seed % 50) - 35, seed % 4 * (seed % 7))
+  }
+}
+
+test "it agrees with the model when mobs are listed animal by animal" {
+  for seed in 0..120 {
+    all = helpers.mob_stays(u64(seed))
+    check_against_model(all, all[0].animal, i32(seed % 5 * 6), seed % 3 * (seed % 7))
   }
 }
