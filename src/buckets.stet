@@ -2,7 +2,7 @@
 import parallel
 
 // Bucket n is items[bounds[n]..bounds[n + 1]].
-pub type Buckets<T: Plain> { items: List<T>, bounds: List<u32> }
+pub type Buckets<T: Plain> { pub readonly items: List<T>, bounds: List<u32> }
 
 pub fn Buckets.new<T: Plain>() -> Buckets<T> { Buckets { items: [], bounds: [0] } }
 
@@ -26,6 +26,8 @@ pub inline fn Buckets.collect<T: Plain>(count: Size, blank: T, fill: fn(fn(Int, 
 
   Buckets { items, bounds }
 }
+
+pub fn Buckets.count(self) -> Int { @bounds.size - 1 }
 
 pub fn Buckets.bucket(self, at: Int) -> [T] { @items[@bounds[at]..@bounds[at + 1]] }
 

@@ -1,6 +1,7 @@
 import ./helpers { records_of, stay }
 import ./index { Index }
-import ./trace { Assumption }
+import ./sweep { Assumption }
+import ./trace
 
 test "herds go by earliest exposure, then by most contacts, and then by name" {
   records = records_of([
@@ -17,10 +18,14 @@ test "herds go by earliest exposure, then by most contacts, and then by name" {
 
   sick = records.find_animal("sick") else panic("it has a stay")
   assumption = Assumption { sick, since: 0, linger: 0 }
-  ranked = rank(records, trace.find_contacts(records, Index.new(records), assumption)).map(each => {
-    tags = each.contacts.map(contact => records.tag(contact.animal))
-    "{records.herd_name(each.herd)} of {each.size}: {tags.join(" ")}"
-  })
+  ranked = rank(
+    records,
+    trace.find_contacts(records, Index.new(records.groups, records.paddock_count()), assumption),
+  )
+    .map(each => {
+      tags = each.contacts.map(contact => records.tag(contact.animal))
+      "{records.herd_name(each.herd)} of {each.size}: {tags.join(" ")}"
+    })
 
   expect ranked == ["Yew of 2: Y1", "Fir of 3: F2 F3 F1", "Dogwood of 1: D1", "Elm of 1: E1"]
 }

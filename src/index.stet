@@ -1,103 +1,104 @@
-// Finds the groups that were in a paddock on given days.
+// Finds the groups that arrive on a given day, and those that are in a given paddock on one.
 //
-// Each group is listed under its paddock and the weeks that it covers. But a stay that hasn't ended
-// covers 400,000 weeks, so two kinds of week are left out: those in which nothing arrives anywhere,
-// and those after a paddock's last arrival. Whoever is there in such a week was also there in the
-// last week that was kept, so a search looks in that one.
-import ./records { Group, GroupId, PaddockId, Records }
+// Each paddock's groups are listed in order of arrival, and a hash table gives the place in that
+// list where each week's groups begin. But a stay that hasn't ended covers 400,000 weeks, so two
+// kinds of week are left out: those in which nothing arrives anywhere, and those after a paddock's
+// last arrival. Whoever is there in such a week was also there in the last week that was kept, so a
+// search looks in that one.
+import ./buckets { Buckets }
+import ./records { Group, GroupId, PaddockId }
 import ./stays { Day, Span }
-import ./week_table { Key, Run, WeekTable }
+import ./week_table { Week, WeekTable }
 
-// The weeks in which something arrives, numbered from 0. numbers[n] is for the nth calendar week
-// after first_week, and is the number of the last such week up to then.
-type Weeks { first_week: Int, numbers: List<u32> }
+// The weeks in which something arrives, numbered from 0. numbers[n] is for the nth week from
+// first_day, and is the number of the last such week up to then.
+type Weeks { first_day: Day, numbers: List<Week> }
 
-fn calendar_week(day: Day) -> Int { (day - stays.first_day) / 7 }
-
-fn Weeks.new(groups: [Group]) -> Weeks {
-  arrivals = groups.map(group => calendar_week(group.stay.first))
-  first_week = arrivals.min() else return Weeks { first_week: 0, numbers: [0] }
-  last_week = arrivals.max() else panic("there is a group")
-  var numbers = List.filled(last_week - first_week + 1, u32(0))
-  for week in arrivals {
-    if week > first_week { numbers[week - first_week] = 1 }
+fn Weeks.new(days: Span, by_day: Buckets<GroupId>) -> Weeks {
+  var numbers = List<Week>.filled((days.last - days.first) / 7 + 1, 0)
+  for at in 7..by_day.count() {
+    if not by_day.bucket(at).is_empty() { numbers[at / 7] = 1 }
   }
 
   for at in 1..numbers.size { numbers[at] += numbers[at - 1] }
-  Weeks { first_week, numbers }
+  Weeks { first_day: days.first, numbers }
 }
 
 // A day before the first arrival goes with the first week, and one after the last with the last.
-fn Weeks.of(self, day: Day) -> u32 {
-  @numbers[(calendar_week(day) - @first_week).clamp(0, @numbers.size - 1)]
+inline fn Weeks.of(self, day: Day) -> Week {
+  @numbers[(Int(day - @first_day) / 7).clamp(0, @numbers.size - 1)]
 }
 
-// Within a run, the entries are in order of arrival. last_weeks has each paddock's last arrival.
-pub type Index { weeks: Weeks, last_weeks: List<u32>, runs: WeekTable, entries: List<GroupId> }
+// `days` runs from the first arrival to the last, and by_day has a bucket for each of them.
+pub type Index {
+  pub readonly days: Span,
+  by_day: Buckets<GroupId>,
+  by_paddock: Buckets<GroupId>,
+  weeks: Weeks,
+  starts: WeekTable,
+}
 
-pub fn Index.new(records: Records) -> Index {
-  groups = records.groups
-  weeks = Weeks.new(groups)
-  var last_weeks = List<u32>(), runs = List<(Key, Run)>(), entries = List<GroupId>()
-  var next = 0
-  for own in groups.chunks_by(group => group.paddock) {
-    end = next + own.size
-    last_week = weeks.of(groups[end - 1].stay.first)
-    last_weeks.push(last_week)
+// Each of the paddocks must have a group.
+pub fn Index.new(groups: [Group], paddock_count: Size) -> Index {
+  days = arrival_days(groups)
+  by_day = Buckets.collect(days.last - days.first + 1, GroupId(0), put => {
+    for id, group in groups { put(group.stay.first - days.first, GroupId(id)) }
+  })
 
-    // A week's run has those of the week before who are still there, and then the new arrivals.
-    var week = weeks.of(groups[next].stay.first), previous = entries.size
-    while week <= last_week {
-      start = entries.size
-      for at in previous..start {
-        id = entries[at]
-        if weeks.of(id.stay.last) >= week { entries.push(id) }
+  by_paddock = Buckets.collect(paddock_count, GroupId(0), put => {
+    for id in by_day.items { put(Int(groups[Int(id)].paddock), id) }
+  })
+
+  weeks = Weeks.new(days, by_day)
+  starts = WeekTable.new(paddock_count, (paddock, edit entries) => {
+    own = by_paddock.bucket(Int(paddock))
+    last_week = weeks.of(groups[Int(own[own.size - 1])].stay.first)
+    var next_week = u32(0)
+    for position, id in own {
+      stay = groups[Int(id)].stay
+      end = min(weeks.of(stay.last), last_week) + 1
+      for week in max(weeks.of(stay.first), next_week)..end {
+        entries.put(paddock, week, u32(position))
       }
 
-      while next < end and weeks.of(groups[next].stay.first) == week {
-        entries.push(GroupId(next))
-        next += 1
-      }
-
-      previous = start
-      if entries.size == start {
-        week = weeks.of(groups[next].stay.first)  // The paddock is empty until then.
-        continue
-      }
-
-      runs.push(
-        (Key { paddock: own[0].paddock, week }, Run { start: u32(start), end: u32(entries.size) })
-      )
-      week += 1
+      next_week = max(next_week, end)
     }
+  })
+
+  Index { days, by_day, by_paddock, weeks, starts }
+}
+
+fn arrival_days(groups: [Group]) -> Span {
+  var first = stays.last_day, last = stays.first_day
+  for group in groups {
+    (first, last) = (min(first, group.stay.first), max(last, group.stay.first))
   }
 
-  var table = WeekTable.new(runs.size)
-  for (key, run) in runs { table.put(key, run) }
-  Index { weeks, last_weeks, runs: table, entries }
+  Span { first: min(first, last), last }
 }
 
-// Calls visit once for each group that was in the paddock on any of the days, with the first such
-// day. The records must be those that the index was built from.
-pub fn Index.each_visitor(
+pub fn Index.arriving(self, day: Day) -> [GroupId] { @by_day.bucket(day - @days.first) }
+
+// Calls visit for each group that's in the paddock on the day. `passed` counts the paddock's groups
+// that arrived by the day of an earlier call, which are left out. The groups must be those that the
+// index was built from.
+pub inline fn Index.each_present(
   self,
-  records: Records,
+  groups: [Group],
   paddock: PaddockId,
-  days: Span,
-  visit: fn(GroupId, Day),
+  day: Day,
+  edit passed: u32,
+  visit: fn(GroupId),
 ) {
-  last_week = min(@weeks.of(days.last), @last_weeks[Int(paddock)])
-  first_week = min(@weeks.of(days.first), last_week)
-  for week in first_week..=last_week {
-    run = @runs.get(Key { paddock, week })
-    for id in reverse @entries[run.start..run.end] {
-      stay = records.groups[id].stay
+  own = @by_paddock.bucket(Int(paddock))
+  week = @weeks.of(min(day, groups[Int(own[own.size - 1])].stay.first))
+  passed = max(passed, @starts.get(paddock, week) else return)
+  for id in own[passed..] {
+    stay = groups[Int(id)].stay
+    if stay.first > day { return }
+    passed += 1
 
-      // The rest of this run were there the week before too.
-      if week > first_week and @weeks.of(stay.first) < week { break }
-
-      // Sharing a week isn't enough.
-      if stay.first_shared_day(days) is some(day) { visit(id, day) }
-    }
+    // Sharing a week isn't enough.
+    if stay.first_shared_day(Span { first: day, last: day }) is not none { visit(id) }
   }
 }

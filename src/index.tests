@@ -1,51 +1,70 @@
 import ./helpers { World, records_of, stay }
+import ./records { Records }
 
-fn visitors(records: Records, index: Index, paddock: u32, days: Span) -> List<(Int, Day)> {
-  var found = List<(Int, Day)>()
-  index.each_visitor(records, PaddockId(paddock), days, (id, day) => found.push((Int(id), day)))
+fn index_of(records: Records) -> Index { Index.new(records.groups, records.paddock_count()) }
+
+fn present(records: Records, index: Index, paddock: Int, day: Day, edit passed: u32) -> List<Int> {
+  var found = List<Int>()
+  id = PaddockId(u32(paddock))
+  index.each_present(records.groups, id, day, edit passed, group => found.push(Int(group)))
   found.sorted()
 }
 
-test "it finds what a search of every group does, once each" (world: World) {
-  records = records_of(world.stays())
-  index = Index.new(records)
-  for paddock in 0..records.paddock_count() {
-    for first in -40..130 by 3 {
-      for length in [0, 1, 6, 7, 20, 200] {
-        days = Span { first: i32(first), last: i32(first + length) }
-        var expected = List<(Int, Day)>()
-        for id, group in records.groups {
-          if Int(group.paddock) == paddock
-              and group.stay.first <= days.last
-              and days.first <= group.stay.last {
-            expected.push((id, max(group.stay.first, days.first)))
-          }
-        }
+fn all_present(records: Records, index: Index, paddock: Int, day: Day) -> List<Int> {
+  var passed = u32(0)
+  present(records, index, paddock, day, edit passed)
+}
 
-        expect visitors(records, index, u32(paddock), days) == expected
-      }
+fn groups_where(records: Records, test: fn(Group) -> Bool) -> List<Int> {
+  List.filled_by(records.groups.size, id => id).filter(id => test(records.groups[id]))
+}
+
+test "it finds what a search of every group does, once each" (world: World, step: u8) {
+  records = records_of(world.stays())
+  index = index_of(records)
+  for paddock in 0..records.paddock_count() {
+    var passed = u32(0), listed = Set<Int>()
+    for day in -40..130 {
+      expected = groups_where(records, group => {
+        Int(group.paddock) == paddock and group.stay.first <= day <= group.stay.last
+      })
+
+      expect all_present(records, index, paddock, i32(day)) == expected
+      if day % (Int(step) % 20 + 1) != 0 { continue }
+      expect present(records, index, paddock, i32(day), edit passed)
+        == expected.filter(id => not listed.has(id))
+      listed.extend(expected)
     }
   }
+
+  for day in index.days.first..=index.days.last {
+    expect index.arriving(day).map(id => Int(id))
+      == groups_where(records, group => group.stay.first == day)
+  }
+
+  expect index.by_day.items.size == records.groups.size
 }
 
-test "a group is listed once for each week that it covers" {
+test "a paddock has a key for each week that a group covers" {
   var all = List.filled_by(70, day => stay("A", "yard", i32(day), i32(day)))
   all.extend([stay("B", "creek", 7, 21), stay("C", "creek", 7, 21), stay("D", "creek", 69, 69)])
-  expect Index.new(records_of(all)).entries.size == 70 + 3 + 1
+  index = index_of(records_of(all))
+  weeks = List.filled_by(11, week => u32(week))
+  expect weeks.filter(week => index.starts.get(PaddockId(1), week) is not none) == [1, 2, 3, 9]
 }
 
-test "stays that span the whole calendar take little room, and are found" {
+test "stays that span the whole calendar take few keys, and are found" {
   records = records_of([
     stay("A", "creek", stays.first_day, stays.last_day),
     stay("B", "creek", 0, stays.last_day),
     stay("C", "creek", stays.last_day, stays.last_day),
   ])
 
-  index = Index.new(records)
-  expect index.entries.size == 1 + 2 + 3
-  expect visitors(records, index, 0, Span { first: 5000, last: 5000 }) == [(0, 5000), (1, 5000)]
-  expect visitors(records, index, 0, Span { first: stays.first_day, last: stays.last_day })
-    == [(0, stays.first_day), (1, 0), (2, stays.last_day)]
+  index = index_of(records)
+  expect index.weeks.of(stays.last_day) == 2
+  expect all_present(records, index, 0, stays.first_day) == [0]
+  expect all_present(records, index, 0, 5000) == [0, 1]
+  expect all_present(records, index, 0, stays.last_day) == [0, 1, 2]
 }
 
-test "there may be no groups" { expect Index.new(records_of([])).entries.is_empty() }
+test "there may be no groups" { expect index_of(records_of([])).by_paddock.items.is_empty() }

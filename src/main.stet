@@ -9,7 +9,8 @@ import ./records { Builder, Records }
 import ./report
 import ./sheet { BadLine, Sheet }
 import ./stays { Linger }
-import ./trace { Assumption }
+import ./sweep { Assumption }
+import ./trace
 
 type Files = List<cli.FileOrDash> where it.size > 0
 type Lingers = List<Linger> where it.size > 0
@@ -73,7 +74,7 @@ fn run(options: Options) {
     message: "no stay is recorded for \"{options.sick}\"",
   }
 
-  index = Index.new(records)
+  index = Index.new(records.groups, records.paddock_count())
   var start_days = options.since.map(date => stays.day_of(date))
   if start_days.is_empty() { start_days.push(records.first_arrival(sick)) }
   assumptions = start_days.flat_map(since => {

@@ -75,16 +75,13 @@ pub fn Builder.add(edit self, rows: Rows) {
     animal = Animal { herd: HerdId(herds[at]), latest_stay: stay }
     if number == @animals.size {
       @animals.push(animal)
-    } else if sort_key(stay) >= sort_key(@animals[number].latest_stay) {
+    } else if stay.sort_key() >= @animals[number].latest_stay.sort_key() {
       @animals[number] = animal
     }
 
     @visits.push(Visit { paddock: PaddockId(paddocks[at]), stay, animal: AnimalId(number) })
   }
 }
-
-// Orders stays by arrival, and then by leaving.
-fn sort_key(stay: Span) -> Int { Int(stay.first) * (1 << 32) + stay.last }
 
 pub fn Builder.finish(take self) -> Records {
   (groups, members) = form_groups(take @visits, @paddocks.count())
@@ -113,7 +110,7 @@ fn form_groups(take visits: List<Visit>, paddock_count: Size) -> (List<Group>, B
   })
 
   visits = []  // This frees their memory before the groups need it.
-  by_paddock.sort_each(((stay, _)) => sort_key(stay))
+  by_paddock.sort_each(((stay, _)) => stay.sort_key())
 
   var groups = List<Group>(), members = Buckets.new<AnimalId>()
   for paddock in 0..paddock_count {

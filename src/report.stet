@@ -3,7 +3,7 @@ import unicode
 import ./herds { ExposedHerd }
 import ./records { AnimalId, Records }
 import ./stays { date_of }
-import ./trace { Assumption }
+import ./sweep { Assumption }
 
 // States the assumption, and lists the herds to examine.
 pub fn summary(records: Records, assumption: Assumption, ranked: [ExposedHerd]) -> Text {

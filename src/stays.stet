@@ -15,6 +15,9 @@ pub type Linger = Int where it >= 0, "can't be negative"
 // A run of days that includes both ends.
 pub data Span { first: Day, last: Day } where first <= last
 
+// Orders stays by arrival, and then by leaving.
+pub fn Span.sort_key(self) -> Int { Int(@first) * (1 << 32) + @last }
+
 pub fn day_of(date: time.Date) -> Day { i32(date.day_number()) }
 
 pub fn date_of(day: Day) -> time.Date { time.Date.from_day_number(day) }

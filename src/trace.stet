@@ -1,126 +1,175 @@
-// Follows contacts forward in time from a sick animal.
+// Follows contacts forward in time from a sick animal, and finds the chain that leads to each.
 //
-// This is Dijkstra's algorithm. Events are handled in order of day, and then of the chain's length,
-// and none leads to an earlier one. So the first to reach an animal is its earliest exposure.
-import ./agenda { Agenda }
+// It goes a day at a time. Within a day, events are handled in order of the chain's length, and
+// none leads to a shorter one. So the first to reach an animal is its earliest exposure, by the
+// fewest links. The rest of the order only chooses among equal chains, as model.tests spells out.
 import ./index { Index }
-import ./records { AnimalId, GroupId, PaddockId, Records }
-import ./stays { Day, Linger, Span }
-
-// The sick animal is taken to be contagious from the day `since`.
-pub data Assumption { sick: AnimalId, since: Day, linger: Linger }
+import ./records { AnimalId, Group, GroupId, PaddockId, Records }
+import ./stays { Day, Linger }
+import ./sweep { Assumption, Sweep }
 
 // The last link of a chain that has `links` in all.
 pub data Contact { animal: AnimalId, day: Day, paddock: PaddockId, source: AnimalId, links: u32 }
 
 // Returns the possible contacts in order of day, and each one after its source.
 pub fn find_contacts(records: Records, index: Index, assumption: Assumption) -> List<Contact> {
+  var sweep = Sweep.new(records, index, assumption.since)
   var search = Search {
     linger: assumption.linger,
-    is_exposed: SideTable.filled(records.animals, false),
-    groups: SideTable.filled(records.groups, GroupState {}),
-    searched: List.filled(records.paddock_count(), []),
+    ranks: List.filled(records.animals.size, unexposed),
+    ground: List.filled(records.paddock_count(), []),
   }
 
-  search.expose(records, assumption.sick, assumption.since, 0)
-  while search.events.take_first() is some((rank, events)) {
-    for event in events {
-      match event.kind {
-        :contaminate => search.contaminate(records, index, rank, event)
-        :reach => search.reach(records, rank, event)
-      }
-    }
+  search.ranks[Int(assumption.sick)] = rank_of(0, 0)
+  var alerts = List<GroupId>()
+  sweep.expose(assumption.sick, edit alerts)
+  search.queue(records, assumption.sick, 0, edit alerts)
+  loop {
+    search.finish_day(records, edit sweep)
+    if not sweep.advance() { return take search.contacts }
+    for id in index.arriving(sweep.today) { search.arrive(records, edit sweep, id) }
   }
-
-  take search.contacts
 }
 
-// A day and a chain's length, packed so that one comparison orders by both.
+// A chain's length, and then a turn that breaks ties, packed so that one comparison orders by both.
 type Rank = distinct u64
 
-const unreached = Rank(u64.max_value())
+const unexposed = Rank(u64.max_value())
 
-fn rank_of(day: Day, links: u32) -> Rank { Rank((u64(day - stays.first_day) << 32) | u64(links)) }
+fn rank_of(links: u32, turn: Int) -> Rank { Rank((u64(links) << 32) | u64(u32(turn))) }
 
-fn Rank.day(self) -> Day { i32(u64(self) >> 32) + stays.first_day }
+fn Rank.links(self) -> u32 { u32(u64(self) >> 32) }
 
-fn Rank.links(self) -> u32 { u32.wrap(u64(self)) }
+// The source contaminates a paddock until a day, and an animal that it exposes has `links`. Turns
+// count these in the order that they began.
+type Contamination { until: Day, links: u32, turn: u32, source: AnimalId }
 
 type Kind =
+  | reach        // The group arrives on ground that the source has contaminated.
   | contaminate  // The source, which is in the group, starts to contaminate the group's paddock.
-  | reach        // The group meets ground that the source has contaminated.
 
-// An event is ranked by its day, and the links of an animal that it exposes.
-type Event { kind: Kind, group: GroupId, source: AnimalId }
-
-// The best event of each kind that has been queued for a group. Animals are exposed in order of
-// day, so a second member of a group adds nothing unless its chain is shorter.
-type GroupState { reached: Rank = unreached, contaminating_links: u32 = u32.max_value() }
-
-// From now until this day, a paddock's visitors have been found for a chain of this length.
-type Searched { until: Day, links: u32 }
+// `links` is for an animal that the event exposes. `turn` is the contamination's, or the source's.
+type Event { links: u32, kind: Kind, turn: u32, group: GroupId, source: AnimalId }
 
 type Search {
   linger: Linger,
-  is_exposed: SideTable<AnimalId, Bool>,
-  groups: SideTable<GroupId, GroupState>,
-  searched: List<List<Searched>>,
-  events: Agenda<Rank, Event> = Agenda.new(),
+  ranks: List<Rank>,                  // for each animal, its links and its turn among the exposed
+  ground: List<List<Contamination>>,  // for each paddock, best first, and each outlasts the last
+  contamination_count: u32 = 0,
+  arrivals: List<Event> = [],   // the events that today begins with
+  knock_ons: List<Event> = [],  // those that today's exposures lead to, in order
   contacts: List<Contact> = [],
 }
 
-fn Search.expose(edit self, records: Records, animal: AnimalId, day: Day, links: u32) {
-  @is_exposed[animal] = true
-  for group in records.groups_of(animal) {
-    if @groups[group].contaminating_links <= links + 1 { continue }
-    days = stays.contaminated_days(group.stay, day, @linger) else continue
-    @groups[group].contaminating_links = links + 1
-    @events.add(rank_of(days.first, links + 1), Event { kind: :contaminate, group, source: animal })
-  }
-}
-
-fn Search.contaminate(edit self, records: Records, index: Index, rank: Rank, event: Event) {
-  group = records.groups[event.group]
-  links = rank.links()
-  days = stays.contaminated_days(group.stay, rank.day(), @linger)
-    else panic("the event's day is in the group's stay")
-  new_days = take_unsearched(edit @searched[Int(group.paddock)], days, links) else return
-  index.each_visitor(records, group.paddock, new_days, (visitor, day) => {
-    reached = rank_of(day, links)
-    if reached < @groups[visitor].reached {
-      @groups[visitor].reached = reached
-      @events.add(reached, Event { kind: :reach, group: visitor, source: event.source })
+fn Search.arrive(edit self, records: Records, edit sweep: Sweep, group: GroupId) {
+  paddock = records.groups[group].paddock
+  if not sweep.is_needed(paddock) { return }
+  sweep.watch(group)
+  if sweep.is_carrying(group) {
+    var best = (unexposed, AnimalId(0))
+    for animal in records.members_of(group) {
+      if @ranks[Int(animal)] < best.0 { best = (@ranks[Int(animal)], animal) }
     }
+
+    (links, turn) = (best.0.links() + 1, u32.wrap(u64(best.0)))
+    @arrivals.push(Event { links, kind: :contaminate, turn, group, source: best.1 })
+  }
+
+  if @best_contamination(paddock, sweep.today) is some(Contamination { links, turn, source, .. }) {
+    @arrivals.push(Event { links, kind: :reach, turn, group, source })
+  }
+}
+
+fn Search.best_contamination(edit self, paddock: PaddockId, today: Day) -> Contamination? {
+  edit ground = @ground[Int(paddock)]
+  ground.remove_range(0, ground.find_where(each => each.until >= today) else ground.size)
+  try ground.first()
+}
+
+// Of one source's groups, the earliest goes first. Of those that it reaches, the latest does.
+fn tie_break(kind: Kind, group: Group) -> (PaddockId, Int) {
+  dates = group.stay.sort_key()
+  (group.paddock, if kind is :reach { -dates } else { dates })
+}
+
+fn Search.finish_day(edit self, records: Records, edit sweep: Sweep) {
+  @arrivals.sort_by(event => {
+    (event.links, Int(event.kind), event.turn, tie_break(event.kind, records.groups[event.group]))
+  })
+
+  var next_arrival = 0, next_knock_on = 0, present = List<GroupId>()
+  while next_arrival < @arrivals.size or next_knock_on < @knock_ons.size {
+    is_arrival = next_knock_on == @knock_ons.size
+      or next_arrival < @arrivals.size
+        and @arrivals[next_arrival].links <= @knock_ons[next_knock_on].links
+    event = if is_arrival { @arrivals[next_arrival] } else { @knock_ons[next_knock_on] }
+    if is_arrival { next_arrival += 1 } else { next_knock_on += 1 }
+    match event.kind {
+      :reach => @reach(records, edit sweep, event.group, event)
+      :contaminate => @contaminate(records, edit sweep, event, edit present)
+    }
+  }
+
+  // On a later day, a member with a shorter chain may be exposed.
+  for event in @knock_ons { sweep.watch(event.group) }
+  @arrivals.clear()
+  @knock_ons.clear()
+}
+
+fn Search.contaminate(
+  edit self,
+  records: Records,
+  edit sweep: Sweep,
+  event: Event,
+  edit present: List<GroupId>,
+) {
+  Group { paddock, stay } = records.groups[event.group]
+  if not sweep.is_needed(paddock) { return }
+  days = stays.contaminated_days(stay, sweep.today, @linger) else panic("the group is here today")
+  is_best =
+    not (@best_contamination(paddock, sweep.today) is some(best) and best.links <= event.links)
+  (links, source) = (event.links, event.source)
+  added = Contamination { until: days.last, links, turn: @contamination_count, source }
+  if insert(edit @ground[Int(paddock)], added) { @contamination_count += 1 }
+  if not is_best { return }
+
+  sweep.take_present(paddock, edit present)
+  present.sort_by(id => tie_break(:reach, records.groups[id]))
+  for id in present { @reach(records, edit sweep, id, event) }
+}
+
+// Adds a contamination unless a better one lasts as long, and drops those that it makes redundant.
+fn insert(edit ground: List<Contamination>, added: Contamination) -> Bool {
+  at = ground.partition_point(each => each.links <= added.links)
+  if at > 0 and ground[at - 1].until >= added.until { return false }
+  ground.remove_range(at, at + ground[at..].partition_point(each => each.until <= added.until))
+  ground.insert(at, added)
+  true
+}
+
+fn Search.reach(edit self, records: Records, edit sweep: Sweep, group: GroupId, event: Event) {
+  (day, paddock) = (sweep.today, records.groups[group].paddock)
+  var alerts = List<GroupId>()
+  sweep.reach(group, edit alerts, (animal, edit found) => {
+    @contacts.push(Contact { animal, day, paddock, source: event.source, links: event.links })
+    @ranks[Int(animal)] = rank_of(event.links, @contacts.size)
+    if not found.is_empty() { @queue(records, animal, event.links, edit found) }
   })
 }
 
-// Marks the days as searched, and returns those that hadn't been for so short a chain. Without
-// this, a busy sale yard would be searched again for every group that passed through it.
-fn take_unsearched(edit searched: List<Searched>, days: Span, links: u32) -> Span? {
-  var first = days.first
-  for earlier in searched {
-    if earlier.links > links { continue }
-    if earlier.until >= days.last { return none }
-    first = max(first, earlier.until + 1)
+// The animal that was last exposed starts to contaminate the paddocks that it's in.
+fn Search.queue(
+  edit self,
+  records: Records,
+  source: AnimalId,
+  links: u32,
+  edit alerts: List<GroupId>,
+) {
+  alerts.sort_by(id => tie_break(:contaminate, records.groups[id]))
+  for group in alerts {
+    turn = u32(@contacts.size)
+    @knock_ons.push(Event { links: links + 1, kind: :contaminate, turn, group, source })
   }
 
-  // Forget the searches that are in the past, and those that this one makes redundant.
-  searched.retain(earlier => {
-    earlier.until >= days.first and (earlier.links < links or earlier.until > days.last)
-  })
-
-  searched.push(Searched { until: days.last, links })
-  Span { first, last: days.last }
-}
-
-fn Search.reach(edit self, records: Records, rank: Rank, event: Event) {
-  if @groups[event.group].reached < rank { return }  // A better event has overtaken it.
-  day = rank.day()
-  links = rank.links()
-  paddock = records.groups[event.group].paddock
-  for animal in records.members_of(event.group) {
-    if @is_exposed[animal] { continue }
-    @contacts.push(Contact { animal, day, paddock, source: event.source, links })
-    @expose(records, animal, day, links)
-  }
+  alerts.clear()
 }

@@ -5,10 +5,15 @@ import ./model
 fn contacts_of(all: [Stay], since: Day = 0, linger: Linger = 0) -> List<Text> {
   records = records_of(all)
   sick = records.find_animal("A") else panic("A has a stay")
-  find_contacts(records, Index.new(records), Assumption { sick, since, linger }).map(each => {
-    place = records.paddock_name(each.paddock)
-    "{records.tag(each.source)}>{records.tag(each.animal)} {place} {each.day}"
+  find_contacts(records, Index.new(records.groups, records.paddock_count()), Assumption {
+    sick,
+    since,
+    linger,
   })
+    .map(each => {
+      place = records.paddock_name(each.paddock)
+      "{records.tag(each.source)}>{records.tag(each.animal)} {place} {each.day}"
+    })
 }
 
 test "sharing a week isn't enough, but lingering bridges the gap" {
@@ -71,7 +76,11 @@ fn check_against_model(all: [Stay], sick_tag: Str, since: Day, linger: Linger) {
   var listed = Map<Text, model.Exposure>()
   var links = List<model.Link>()
   listed[sick_tag] = model.Exposure { day: since, links: 0 }
-  for contact in find_contacts(records, Index.new(records), Assumption { sick, since, linger }) {
+  for contact in find_contacts(
+    records,
+    Index.new(records.groups, records.paddock_count()),
+    Assumption { sick, since, linger },
+  ) {
     tag = records.tag(contact.animal)
     source_tag = records.tag(contact.source)
     source = listed.get(source_tag) else panic("a source comes before its contacts")

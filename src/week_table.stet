@@ -1,40 +1,69 @@
-// A hash table from a paddock and a week to a run of entries in the index. It's sized once, and a
-// slot holds both its key and its value, so most lookups touch one cache line.
-import splitmix
+// A hash table from a paddock and a week to a position in the index.
+//
+// It's made in shards, each for a range of paddocks, so that all cores can fill it and each works
+// within its own cache. A slot holds both its key and its value in eight bytes.
+import parallel
 import ./records { PaddockId }
 
-pub data Key { paddock: PaddockId, week: u32 }
+const paddocks_per_shard = 64
 
-// The positions start..end.
-pub data Run { start: u32, end: u32 } where start <= end
+// The calendar has fewer weeks than this.
+pub type Week = u32 where it < 1 << 20
 
-// No run is empty, so an empty run marks a free slot.
-type Slot { key: Key, run: Run }
+const free = u32.max_value()
 
-// The number of slots is a power of two, and at least a quarter of them stay free.
-pub type WeekTable { slots: List<Slot>, room: Size }
+type Slot { key: u32 = free, position: u32 = 0 }
 
-pub fn WeekTable.new(capacity: Size) -> WeekTable {
-  free = Slot { key: Key { paddock: PaddockId(0), week: 0 }, run: Run { start: 0, end: 0 } }
-  WeekTable { slots: List.filled(1 << (capacity + capacity / 3).bit_width(), free), room: capacity }
+// At least a fifth of each shard's slots are free.
+pub type WeekTable { shards: List<List<Slot>> }
+
+// What one shard will hold.
+pub type Entries { slots: List<Slot> }
+
+pub inline fn Entries.put(edit self, paddock: PaddockId, week: Week, position: u32) {
+  @slots.push(Slot { key: key_of(paddock, week), position })
 }
 
-pub fn WeekTable.put(edit self, key: Key, run: Run) {
-  require @room > 0, run.start < run.end
+// `fill` is called for each paddock, and puts each of that paddock's weeks at most once.
+pub inline fn WeekTable.new(
+  paddock_count: Size,
+  fill: pure fn(PaddockId, edit Entries),
+) -> WeekTable {
+  shards = parallel.filled_by(paddock_count.ceil_div(paddocks_per_shard), shard => {
+    var entries = Entries { slots: [] }
+    first = shard * paddocks_per_shard
+    for number in first..min(first + paddocks_per_shard, paddock_count) {
+      fill(PaddockId(u32(number)), edit entries)
+    }
 
-  @slots[@find_slot(key)] = Slot { key, run }
-  @room -= 1
+    shard_of(entries.slots)
+  })
+
+  WeekTable { shards }
 }
 
-// Returns an empty run if the key isn't in the table.
-pub fn WeekTable.get(self, key: Key) -> Run { @slots[@find_slot(key)].run }
+pub fn WeekTable.get(self, paddock: PaddockId, week: Week) -> u32? {
+  slots = @shards[Int(paddock) / paddocks_per_shard]
+  slot = slots[find_slot(slots, key_of(paddock, week))]
+  if slot.key == free { none } else { slot.position }
+}
+
+fn shard_of(entries: [Slot]) -> List<Slot> {
+  var slots = List.filled(entries.size + entries.size / 4 + 1, Slot {})
+  for entry in entries { slots[find_slot(slots, entry.key)] = entry }
+  slots
+}
+
+inline fn key_of(paddock: PaddockId, week: Week) -> u32 {
+  ((u32(paddock) % paddocks_per_shard) << 20) | week
+}
 
 // Returns the slot that has the key, or else the free one where it belongs.
-inline fn WeekTable.find_slot(self, key: Key) -> Int {
-  mask = @slots.size - 1
-  var at = Int(hash_of(key) & u64(mask))
-  while @slots[at].run.start < @slots[at].run.end and @slots[at].key != key { at = (at + 1) & mask }
+inline fn find_slot(slots: [Slot], key: u32) -> Int {
+  var at = Int((u64(key) *% 0x9e37_79b9_7f4a_7c15).mul_high(u64(slots.size)))
+  while slots[at].key != free and slots[at].key != key {
+    at = if at + 1 == slots.size { 0 } else { at + 1 }
+  }
+
   at
 }
-
-inline fn hash_of(key: Key) -> u64 { splitmix.mix((u64(u32(key.paddock)) << 32) | u64(key.week)) }

@@ -1,20 +1,27 @@
-test "a full table finds what a plain Map does, and nothing else" (keys: List<(u8, u8)>) {
-  var model = Map<Key, Run>()
-  for at, (paddock, week) in keys {
-    key = Key { paddock: PaddockId(paddock % 12), week: week % 12 }
-    model[key] = Run { start: u32(at), end: u32(at + 1) }
-  }
+test "it finds what a plain Map does, and nothing else" (keys: List<(u8, u8)>) {
+  var model = Map<(PaddockId, Week), u32>()
+  for at, (paddock, week) in keys { model[(PaddockId(paddock % 130), week % 12)] = u32(at) }
 
-  var weeks = WeekTable.new(model.size)
-  for key, run in model { weeks.put(key, run) }
-  for paddock in 0..13 {
+  weeks = WeekTable.new(130, (paddock, edit entries) => {
+    for (own, week), position in model {
+      if own == paddock { entries.put(paddock, week, position) }
+    }
+  })
+
+  for number in 0..130 {
+    paddock = PaddockId(u32(number))
     for week in 0..13 {
-      key = Key { paddock: PaddockId(u32(paddock)), week: u32(week) }
-      expect weeks.get(key) == (model.get(key) else Run { start: 0, end: 0 })
+      expect weeks.get(paddock, u32(week)) == model.get((paddock, u32(week)))
     }
   }
 }
 
 test "a full table still has a free slot to end a search" {
-  for capacity in 0..200 { expect WeekTable.new(capacity).slots.size > capacity }
+  for count in 0..200 {
+    weeks = WeekTable.new(1, (paddock, edit entries) => {
+      for week in 0..count { entries.put(paddock, u32(week), 0) }
+    })
+
+    expect weeks.get(PaddockId(0), u32(count)) is none
+  }
 }
