@@ -31,7 +31,7 @@ pub fn Buckets.count(self) -> Int { @bounds.size - 1 }
 
 pub fn Buckets.bucket(self, at: Int) -> [T] { @items[@bounds[at]..@bounds[at + 1]] }
 
-pub fn Buckets.sort_each(edit self, key: pure fn(T) -> Int) {
+pub inline fn Buckets.edit_each(edit self, change: pure fn(edit [T])) {
   bounds = @bounds.map(bound => Int(bound))
-  parallel.parts(edit @items, bounds, (_, edit bucket) => bucket.sort_by_int(key))
+  parallel.parts(edit @items, bounds, (_, edit bucket) => change(edit bucket))
 }

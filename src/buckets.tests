@@ -5,6 +5,6 @@ test "each bucket has its own items, in order until they're sorted" (placed: Lis
 
   expected = List.filled_by(5, at => placed.filter(each => each.0 % 5 == at).map(each => each.1))
   for at in 0..5 { expect buckets.bucket(at) == expected[at] }
-  buckets.sort_each(item => Int(item))
+  buckets.edit_each((edit bucket) => bucket.sort())
   for at in 0..5 { expect buckets.bucket(at) == expected[at].sorted() }
 }

@@ -78,3 +78,10 @@ pub fn mob_stays(seed: u64, move_count: Size = 8) -> List<Stay> {
 
   all
 }
+
+// A world in which the first animal exposes a crowd on day -40, which leaves few to be found later.
+pub fn crowded_stays(seed: u64) -> List<Stay> {
+  all = World { seed, size: 80 }.stays()
+  crowd = List.filled_by(200, n => stay("a{n + 6}", "yard", -40, -40))
+  [stay(all[0].animal, "yard", -40, -40)] + crowd + all
+}

@@ -1,25 +1,30 @@
 // Decides which herds to examine first.
 import ./records { HerdId, Records }
-import ./trace { Contact }
+import ./stays { Day }
 
-// size counts all of the herd's animals. There's at least one contact, and they're in order of
-// exposure and then of tag.
-pub data ExposedHerd { herd: HerdId, size: Int, contacts: List<Contact> }
+pub data ExposedHerd { herd: HerdId, first_exposed: Day, contact_count: u32 }
 
-// The disease has had longest to spread in the herd that was exposed first, so that one leads. A
-// tie goes to the herd with more contacts.
-pub fn rank(records: Records, contacts: [Contact]) -> List<ExposedHerd> {
-  var herds = List.filled_by(records.herd_count(), at => {
-    ExposedHerd { herd: HerdId(u32(at)), size: 0, contacts: [] }
+// Counts each herd's contacts.
+pub type Tally { herds: List<ExposedHerd> }
+
+pub fn Tally.new(records: Records) -> Tally {
+  herds = List.filled_by(records.herd_count(), at => {
+    ExposedHerd { herd: HerdId(u32(at)), first_exposed: stays.last_day, contact_count: 0 }
   })
 
-  for animal in records.animals { herds[Int(animal.herd)].size += 1 }
-  for contact in contacts { herds[Int(contact.animal.herd)].contacts.push(contact) }
-  herds.retain(each => not each.contacts.is_empty())
-  for edit each in herds {
-    each.contacts.sort_by(contact => (contact.day, records.tag(contact.animal)))
-  }
+  Tally { herds }
+}
 
-  herds.sort_by(each => (each.contacts[0].day, -each.contacts.size, records.herd_name(each.herd)))
-  herds
+pub inline fn Tally.add(edit self, herd: HerdId, day: Day) {
+  edit each = @herds[Int(herd)]
+  each.first_exposed = min(each.first_exposed, day)
+  each.contact_count += 1
+}
+
+// Returns the herds that have contacts. The disease has had longest to spread in the herd that was
+// exposed first, so that one leads. A tie goes to the herd with more contacts.
+pub fn Tally.ranked(self, records: Records) -> List<ExposedHerd> {
+  @herds.filter(each => each.contact_count > 0).sorted_by(each => {
+    (each.first_exposed, -Int(each.contact_count), records.herd_name(each.herd))
+  })
 }

@@ -1,5 +1,7 @@
 import ./helpers { records_of, stay }
 import ./index { Index }
+import ./report
+import ./spread
 import ./sweep { Assumption }
 import ./trace
 
@@ -18,14 +20,16 @@ test "herds go by earliest exposure, then by most contacts, and then by name" {
 
   sick = records.find_animal("sick") else panic("it has a stay")
   assumption = Assumption { sick, since: 0, linger: 0 }
-  ranked = rank(
-    records,
-    trace.find_contacts(records, Index.new(records.groups, records.paddock_count()), assumption),
-  )
-    .map(each => {
-      tags = each.contacts.map(contact => records.tag(contact.animal))
-      "{records.herd_name(each.herd)} of {each.size}: {tags.join(" ")}"
-    })
+  index = Index.new(records.groups, records.paddock_count())
+  contacts = trace.find_contacts(records, index, assumption)
+  herds = trace.herds_of(records, contacts)
+  expect spread.find_herds(records, index, assumption) == herds
+
+  by_herd = report.in_listed_order(records, contacts)
+  ranked = herds.map(each => {
+    tags = by_herd.bucket(Int(each.herd)).map(contact => records.tag(contact.animal))
+    "{records.herd_name(each.herd)} of {records.herd_size(each.herd)}: {tags.join(" ")}"
+  })
 
   expect ranked == ["Yew of 2: Y1", "Fir of 3: F2 F3 F1", "Dogwood of 1: D1", "Elm of 1: E1"]
 }

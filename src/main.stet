@@ -1,13 +1,14 @@
 // The command: it reads the files, builds the index, and prints a trace for each assumption.
 import cli
 import io
+import parallel
 import system
 import time
-import ./herds
 import ./index { Index }
 import ./records { Builder, Records }
 import ./report
 import ./sheet { BadLine, Sheet }
+import ./spread
 import ./stays { Linger }
 import ./sweep { Assumption }
 import ./trace
@@ -82,11 +83,20 @@ fn run(options: Options) {
   })
 
   io.with_stdout(write => {
+    if options.herds_only {
+      summaries = parallel.map(assumptions, assumption => {
+        report.summary(records, assumption, spread.find_herds(records, index, assumption))
+      })
+
+      return write(summaries.join("\n"))
+    }
+
     for at, assumption in assumptions {
       if at > 0 { write("\n") }
-      ranked = herds.rank(records, trace.find_contacts(records, index, assumption))
+      contacts = trace.find_contacts(records, index, assumption)
+      ranked = trace.herds_of(records, contacts)
       write(report.summary(records, assumption, ranked))
-      if not options.herds_only { report.write_contacts(records, sick, ranked, write) }
+      report.write_contacts(records, sick, ranked, contacts, write)
     }
   }) catch e {
     fail Failure { exit_code: output_lost, message: "the output is incomplete: {e}" }

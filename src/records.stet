@@ -25,6 +25,7 @@ pub type Records {
   tags: Names,
   herds: Names,
   paddocks: Names,
+  herd_sizes: List<u32>,
   members: Buckets<AnimalId>,
   itineraries: Buckets<GroupId>,
 }
@@ -34,6 +35,8 @@ pub fn Records.find_animal(self, tag: Str) -> AnimalId? { AnimalId(try @tags.fin
 pub fn Records.tag(self, animal: AnimalId) -> Str { @tags.spelling(u32(animal)) }
 
 pub fn Records.herd_name(self, herd: HerdId) -> Str { @herds.spelling(u32(herd)) }
+
+pub fn Records.herd_size(self, herd: HerdId) -> Int { @herd_sizes[Int(herd)] }
 
 pub fn Records.herd_count(self) -> Size { @herds.count() }
 
@@ -91,12 +94,15 @@ pub fn Builder.finish(take self) -> Records {
     }
   })
 
+  var herd_sizes = List.filled(@herds.count(), u32(0))
+  for animal in @animals { herd_sizes[Int(animal.herd)] += 1 }
   Records {
     animals: take @animals,
     groups,
     tags: take @tags,
     herds: take @herds,
     paddocks: take @paddocks,
+    herd_sizes,
     members,
     itineraries,
   }
@@ -110,7 +116,7 @@ fn form_groups(take visits: List<Visit>, paddock_count: Size) -> (List<Group>, B
   })
 
   visits = []  // This frees their memory before the groups need it.
-  by_paddock.sort_each(((stay, _)) => stay.sort_key())
+  by_paddock.edit_each((edit own) => own.sort_by_int(((stay, _)) => stay.sort_key()))
 
   var groups = List<Group>(), members = Buckets.new<AnimalId>()
   for paddock in 0..paddock_count {

@@ -1,9 +1,11 @@
 // Words the result of a trace.
 import unicode
+import ./buckets { Buckets }
 import ./herds { ExposedHerd }
 import ./records { AnimalId, Records }
 import ./stays { date_of }
 import ./sweep { Assumption }
+import ./trace { Contact }
 
 // States the assumption, and lists the herds to examine.
 pub fn summary(records: Records, assumption: Assumption, ranked: [ExposedHerd]) -> Text {
@@ -29,14 +31,14 @@ fn herd_table(records: Records, ranked: [ExposedHerd]) -> Text {
   for each in ranked {
     rows.push([
       records.herd_name(each.herd),
-      "{date_of(each.contacts[0].day)}",
-      each.contacts.size.with_commas(),
-      each.size.with_commas(),
+      "{date_of(each.first_exposed)}",
+      Int(each.contact_count).with_commas(),
+      records.herd_size(each.herd).with_commas(),
     ])
   }
 
   contacts =
-    ranked.sum(each => each.contacts.size).with_noun("possible contact", "possible contacts")
+    ranked.sum(each => Int(each.contact_count)).with_noun("possible contact", "possible contacts")
   heading = "{contacts} in {ranked.size.with_noun("herd", "herds")}, earliest exposure first."
   "{heading}\n\n{unicode.format_table(rows, [:left, :left, :right, :right])}"
 }
@@ -50,15 +52,17 @@ pub fn write_contacts<E>(
   records: Records,
   sick: AnimalId,
   ranked: [ExposedHerd],
+  contacts: [Contact],
   write: fn([u8]) fails E,
 ) {
   if ranked.is_empty() { return }
+  by_herd = in_listed_order(records, contacts)
   var links = SideTable<AnimalId, Link>.filled(records.animals, Link { source: none, text: "" })
   var herd_width = "herd".size, tag_width = "animal".size
   links[sick].text = records.tag(sick)
   for each in ranked {
     herd_width = max(herd_width, unicode.display_width(records.herd_name(each.herd)))
-    for contact in each.contacts {
+    for contact in by_herd.bucket(Int(each.herd)) {
       tag = records.tag(contact.animal)
       tag_width = max(tag_width, unicode.display_width(tag))
       text = " > {tag} ({records.paddock_name(contact.paddock)}, {date_of(contact.day)})"
@@ -72,7 +76,7 @@ pub fn write_contacts<E>(
   line.add("exposed     chain\n")
   write(line)
   for each in ranked {
-    for contact in each.contacts {
+    for contact in by_herd.bucket(Int(each.herd)) {
       line.clear()
       add_cell(edit line, records.herd_name(each.herd), herd_width)
       add_cell(edit line, records.tag(contact.animal), tag_width)
@@ -83,6 +87,18 @@ pub fn write_contacts<E>(
       write(line)
     }
   }
+}
+
+// Each herd's contacts go in order of exposure, and then of tag.
+pub fn in_listed_order(records: Records, contacts: [Contact]) -> Buckets<Contact> {
+  var by_herd = Buckets.collect(records.herd_count(), contacts[0], put => {
+    for contact in contacts { put(Int(contact.animal.herd), contact) }
+  })
+
+  by_herd.edit_each(
+    (edit own) => own.sort_by(contact => (contact.day, records.tag(contact.animal)))
+  )
+  by_herd
 }
 
 // Fills chain with the animals from this one back to the sick one.

@@ -3,6 +3,7 @@
 // It goes a day at a time. Within a day, events are handled in order of the chain's length, and
 // none leads to a shorter one. So the first to reach an animal is its earliest exposure, by the
 // fewest links. The rest of the order only chooses among equal chains, as model.tests spells out.
+import ./herds { ExposedHerd, Tally }
 import ./index { Index }
 import ./records { AnimalId, Group, GroupId, PaddockId, Records }
 import ./stays { Day, Linger }
@@ -29,6 +30,12 @@ pub fn find_contacts(records: Records, index: Index, assumption: Assumption) -> 
     if not sweep.advance() { return take search.contacts }
     for id in index.arriving(sweep.today) { search.arrive(records, edit sweep, id) }
   }
+}
+
+pub fn herds_of(records: Records, contacts: [Contact]) -> List<ExposedHerd> {
+  var tally = Tally.new(records)
+  for contact in contacts { tally.add(contact.animal.herd, contact.day) }
+  tally.ranked(records)
 }
 
 // A chain's length, and then a turn that breaks ties, packed so that one comparison orders by both.

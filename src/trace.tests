@@ -121,3 +121,10 @@ test "it agrees with the model when mobs are listed animal by animal" {
     check_against_model(all, all[0].animal, i32(seed % 5 * 6), seed % 3 * (seed % 7))
   }
 }
+
+test "it agrees with the model once few animals are left to expose" {
+  for seed in 0..4 {
+    all = helpers.crowded_stays(u64(seed))
+    check_against_model(all, all[0].animal, -40, seed % 3)
+  }
+}
