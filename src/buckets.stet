@@ -4,13 +4,6 @@ import parallel
 // Bucket n is items[bounds[n]..bounds[n + 1]].
 pub type Buckets<T: Plain> { pub readonly items: List<T>, bounds: List<u32> }
 
-pub fn Buckets.new<T: Plain>() -> Buckets<T> { Buckets { items: [], bounds: [0] } }
-
-// Adds an item to the bucket that the next `end_bucket` will close.
-pub fn Buckets.push(edit self, take item: T) { @items.push(item) }
-
-pub fn Buckets.end_bucket(edit self) { @bounds.push(u32(@items.size)) }
-
 // A counting sort. `fill` is called twice, and has to put the same items in the same buckets both
 // times. `blank` is any item, and is only a placeholder.
 pub inline fn Buckets.collect<T: Plain>(count: Size, blank: T, fill: fn(fn(Int, T))) -> Buckets<T> {
@@ -29,7 +22,12 @@ pub inline fn Buckets.collect<T: Plain>(count: Size, blank: T, fill: fn(fn(Int, 
 
 pub fn Buckets.count(self) -> Int { @bounds.size - 1 }
 
-pub fn Buckets.bucket(self, at: Int) -> [T] { @items[@bounds[at]..@bounds[at + 1]] }
+pub inline fn Buckets.bucket(self, at: Int) -> [T] { @buckets(at, at + 1) }
+
+// Returns the items of the buckets first..end.
+pub inline fn Buckets.buckets(self, first: Int, end: Int) -> [T] {
+  @items[@bounds[first]..@bounds[end]]
+}
 
 pub inline fn Buckets.edit_each(edit self, change: pure fn(edit [T])) {
   bounds = @bounds.map(bound => Int(bound))

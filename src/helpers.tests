@@ -1,6 +1,6 @@
 import random
+import ./batch { Batch, Row }
 import ./records { Builder, Records }
-import ./sheet { Row, Rows }
 import ./stays { Day, Span }
 
 pub data Stay { animal: Text, herd: Text, paddock: Text, first: Day, last: Day }
@@ -9,15 +9,30 @@ pub fn stay(animal: Str, paddock: Str, first: Day, last: Day, herd: Str = "herd"
   Stay { animal, herd, paddock, first, last }
 }
 
-pub fn records_of(all: [Stay]) -> Records {
-  var builder = Builder.new(), rows = Rows.new()
-  for each in all {
-    days = Span { first: each.first, last: each.last }
-    rows.push(Row { animal: each.animal, herd: each.herd, paddock: each.paddock, stay: days })
+pub fn records_of(all: [Stay], batch_size: Size = 40) -> Records {
+  var builder = Builder.new()
+  for part in all.chunks(batch_size) {
+    var rows = Batch.new()
+    for each in part {
+      days = Span { first: each.first, last: each.last }
+      rows.add(Row { animal: each.animal, herd: each.herd, paddock: each.paddock, stay: days })
+    }
+
+    builder.add(rows)
   }
 
-  builder.add(rows)
   builder.finish()
+}
+
+// Returns a line for each stay, in the order of the rows. It has the herd that the animal ends in.
+pub fn describe(records: Records) -> List<Text> {
+  records.legs.all.flat_map(leg => {
+    names = "{records.tag(leg.animal)}|{records.herd_name(leg.animal.herd)}"
+    records.groups[leg.first..leg.end()].map(group => {
+      dates = "{stays.date_of(group.stay.first)}|{stays.date_of(group.stay.last)}"
+      "{names}|{records.paddock_name(group.paddock)}|{dates}"
+    })
+  })
 }
 
 pub data World { seed: u64, size: u8 }

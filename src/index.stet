@@ -6,7 +6,8 @@
 // last arrival. Whoever is there in such a week was also there in the last week that was kept, so a
 // search looks in that one.
 import ./buckets { Buckets }
-import ./records { Group, GroupId, PaddockId }
+import ./groups { Group }
+import ./records { GroupId, PaddockId }
 import ./stays { Day, Span }
 import ./week_table { Week, WeekTable }
 

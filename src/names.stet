@@ -33,6 +33,7 @@ pub type Names {
   keys: List<u8> = [],
   key_bounds: List<Size> = [0],
   spellings: List<Text> = [],
+  originals: NameList = NameList.new(),
 }
 
 pub fn Names.new() -> Names { Names {} }
@@ -61,6 +62,9 @@ pub fn Names.add_all(edit self, names: NameList) -> List<u32> {
   numbers
 }
 
+// Adds each of another table's names, and returns their numbers.
+pub fn Names.add_from(edit self, other: Names) -> List<u32> { @add_all(other.originals) }
+
 // A lookup reads a slot, then its key's bounds, and then the key, and in a large table each read
 // misses the cache. Taking each step for many names at once lets those waits overlap.
 fn Names.prefetch(self, names: NameList, start: Int, end: Int) {
@@ -86,7 +90,7 @@ fn Names.prefetch(self, names: NameList, start: Int, end: Int) {
 }
 
 // Returns the name's number, and gives it the next one if it's new. The name must be trimmed.
-fn Names.add(edit self, name: Str) -> u32 {
+pub fn Names.add(edit self, name: Str) -> u32 {
   // The table ignores the case of ASCII letters, so an ASCII name can be its own key.
   if name.is_ascii() { @add_key(name, name) } else { @add_key(unicode.name_key(name), name) }
 }
@@ -100,6 +104,7 @@ fn Names.add_key(edit self, key: [u8], name: Str) -> u32 {
   @slots[at] = Slot { hash, number }
   @keys.extend(key)
   @key_bounds.push(@keys.size)
+  @originals.push(name)
   @spellings.push(printf.replace_control_chars(name))
   if @count() > @slots.size / 2 { @grow() }
   number

@@ -1,8 +1,8 @@
 // All the stays, with the animals that moved together stored as one group.
-import parallel
-import ./buckets { Buckets }
+import ./batch { Batch }
+import ./groups { Group, Groups }
+import ./legs { Leg, Legs }
 import ./names { Names }
-import ./sheet { Rows }
 import ./stays { Day, Span }
 
 const prefetch_distance = 16
@@ -13,21 +13,17 @@ pub type HerdId = distinct u32
 pub type PaddockId = distinct u32
 
 // An animal that has changed hands is in the herd of its latest stay.
-pub data Animal { herd: HerdId, latest_stay: Span }
+pub data Animal { herd: HerdId }
 
-// A stay that's shared by all the animals that entered a paddock on one day and left it on one day.
-pub data Group { paddock: PaddockId, stay: Span }
-
-// The groups are in order of paddock, then of arrival, and then of leaving.
+// Animals, groups, herds and paddocks are all numbered in the order of their first rows.
 pub type Records {
   pub readonly animals: List<Animal>,
   pub readonly groups: List<Group>,
+  pub readonly legs: Legs,
   tags: Names,
   herds: Names,
   paddocks: Names,
   herd_sizes: List<u32>,
-  members: Buckets<AnimalId>,
-  itineraries: Buckets<GroupId>,
 }
 
 pub fn Records.find_animal(self, tag: Str) -> AnimalId? { AnimalId(try @tags.find(tag)) }
@@ -44,88 +40,96 @@ pub fn Records.paddock_name(self, paddock: PaddockId) -> Str { @paddocks.spellin
 
 pub fn Records.paddock_count(self) -> Size { @paddocks.count() }
 
-pub fn Records.members_of(self, group: GroupId) -> [AnimalId] { @members.bucket(Int(group)) }
-
-pub fn Records.groups_of(self, animal: AnimalId) -> [GroupId] { @itineraries.bucket(Int(animal)) }
-
-pub fn Records.first_arrival(self, animal: AnimalId) -> Day {
-  arrivals = @groups_of(animal).map(group => @groups[group].stay.first)
-  arrivals.min() else panic("every animal came from a stay")
+pub fn Records.groups_of(self, animal: AnimalId) -> List<Group> {
+  var found = List<Group>()
+  @legs.each_of(animal, leg => found.extend(@groups[leg.first..leg.end()]))
+  found
 }
 
-type Visit { paddock: PaddockId, stay: Span, animal: AnimalId }
+pub fn Records.first_arrival(self, animal: AnimalId) -> Day {
+  @groups_of(animal).map(group => group.stay.first).min()
+    else panic("every animal came from a stay")
+}
 
-// Collects rows in any order.
+// Joins batches, in the order of their rows.
 pub type Builder {
   tags: Names = Names.new(),
   herds: Names = Names.new(),
   paddocks: Names = Names.new(),
+  groups: Groups = Groups.new(),
   animals: List<Animal> = [],
-  visits: List<Visit> = [],
+  latest_stays: List<Span> = [],
+  legs: List<Leg> = [],
 }
 
 pub fn Builder.new() -> Builder { Builder {} }
 
-pub fn Builder.add(edit self, rows: Rows) {
-  (animals, (herds, paddocks)) = parallel.both_complete(
-    () => @tags.add_all(rows.animals),
-    () => (@herds.add_all(rows.herds), @paddocks.add_all(rows.paddocks)),
-  )
+// One of a batch's groups has this number in the records, and starts a run of `length` groups whose
+// numbers follow each other in both.
+type Renumbered { number: u32, length: legs.Length }
 
-  for at, stay in rows.stays {
-    if animals.get(at + prefetch_distance) is some(later) { @animals.prefetch(later) }
+pub fn Builder.add(edit self, batch: Batch) {
+  animals = @tags.add_all(batch.tags)
+  herds = @herds.add_from(batch.herds)
+  renumbered = @add_groups(batch)
+  var runs_start = 0
+  for at, listing in batch.listings {
     number = animals[at]
-    animal = Animal { herd: HerdId(herds[at]), latest_stay: stay }
+    animal = Animal { herd: HerdId(herds[Int(listing.herd)]) }
     if number == @animals.size {
       @animals.push(animal)
-    } else if stay.sort_key() >= @animals[number].latest_stay.sort_key() {
-      @animals[number] = animal
+      @latest_stays.push(listing.latest_stay)
+    } else if listing.latest_stay.sort_key() >= @latest_stays[number].sort_key() {
+      (@animals[number], @latest_stays[number]) = (animal, listing.latest_stay)
     }
 
-    @visits.push(Visit { paddock: PaddockId(paddocks[at]), stay, animal: AnimalId(number) })
+    for run in batch.runs[runs_start..listing.runs_end] {
+      var next = run.first
+      while next < run.end {
+        length = u8(min(u32(renumbered[next].length), run.end - next))
+        @legs.push(Leg { animal: AnimalId(number), first: renumbered[next].number, length })
+        next += u32(length)
+      }
+    }
+
+    runs_start = listing.runs_end
   }
+}
+
+fn Builder.add_groups(edit self, batch: Batch) -> List<Renumbered> {
+  paddocks = @paddocks.add_from(batch.paddocks)
+  all = batch.groups.all.map(group => Group {
+    ..group,
+    paddock: PaddockId(paddocks[Int(group.paddock)]),
+  })
+
+  var renumbered = List.filled_by(all.size, at => {
+    if all.get(at + prefetch_distance) is some(later) { @groups.prefetch(later) }
+    Renumbered { number: @groups.add(all[at]), length: 1 }
+  })
+
+  for at in reverse 1..renumbered.size {
+    Renumbered { number, length } = renumbered[at]
+    if number == renumbered[at - 1].number + 1 {
+      renumbered[at - 1].length = min(length + 1, legs.max_length)
+    }
+  }
+
+  renumbered
 }
 
 pub fn Builder.finish(take self) -> Records {
-  (groups, members) = form_groups(take @visits, @paddocks.count())
-  itineraries = Buckets.collect(@animals.size, GroupId(0), put => {
-    for group in 0..groups.size {
-      for animal in members.bucket(group) { put(Int(animal), GroupId(group)) }
-    }
-  })
-
-  var herd_sizes = List.filled(@herds.count(), u32(0))
-  for animal in @animals { herd_sizes[Int(animal.herd)] += 1 }
+  Builder { tags, herds, paddocks, groups: table, animals, legs: all_legs, .. } = take self
+  groups = table.into_list()
+  var herd_sizes = List.filled(herds.count(), u32(0))
+  for animal in animals { herd_sizes[Int(animal.herd)] += 1 }
   Records {
-    animals: take @animals,
+    legs: Legs.new(all_legs, animals.size, groups.size),
+    animals,
     groups,
-    tags: take @tags,
-    herds: take @herds,
-    paddocks: take @paddocks,
+    tags,
+    herds,
+    paddocks,
     herd_sizes,
-    members,
-    itineraries,
   }
-}
-
-// Sorts each paddock's visits by their dates, which brings the members of a group together.
-fn form_groups(take visits: List<Visit>, paddock_count: Size) -> (List<Group>, Buckets<AnimalId>) {
-  blank = (Span { first: 0, last: 0 }, AnimalId(0))
-  var by_paddock = Buckets.collect(paddock_count, blank, put => {
-    for visit in visits { put(Int(visit.paddock), (visit.stay, visit.animal)) }
-  })
-
-  visits = []  // This frees their memory before the groups need it.
-  by_paddock.edit_each((edit own) => own.sort_by_int(((stay, _)) => stay.sort_key()))
-
-  var groups = List<Group>(), members = Buckets.new<AnimalId>()
-  for paddock in 0..paddock_count {
-    for together in by_paddock.bucket(paddock).chunks_by(((stay, _)) => stay) {
-      groups.push(Group { paddock: PaddockId(u32(paddock)), stay: together[0].0 })
-      for (_, animal) in together { members.push(animal) }
-      members.end_bucket()
-    }
-  }
-
-  (groups, members)
 }

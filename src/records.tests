@@ -1,8 +1,13 @@
-import ./helpers { World, records_of, stay }
+import ./helpers { Stay, World, records_of, stay }
 
-fn Records.describe(self, id: GroupId) -> Text {
-  group = @groups[id]
+fn Records.describe(self, group: Group) -> Text {
   "{@paddock_name(group.paddock)} {group.stay.first} {group.stay.last}"
+}
+
+fn Records.members_of(self, id: GroupId) -> List<AnimalId> {
+  var found = List<AnimalId>()
+  @legs.each_through(id, _ => false, (_, animal) => found.push(animal))
+  found
 }
 
 test "animals share a group only if they share a paddock and both dates" {
@@ -16,10 +21,10 @@ test "animals share a group only if they share a paddock and both dates" {
 
   groups = List.filled_by(records.groups.size, at => {
     tags = records.members_of(GroupId(at)).map(animal => records.tag(animal))
-    "{records.describe(GroupId(at))}: {tags.join(" ")}"
+    "{records.describe(records.groups[at])}: {tags.join(" ")}"
   })
 
-  expect groups == ["creek 1 9: A", "creek 5 9: A D", "creek 5 10: C", "ridge 5 9: B"]
+  expect groups == ["creek 5 9: A D", "ridge 5 9: B", "creek 5 10: C", "creek 1 9: A"]
   expect records.first_arrival(AnimalId(0)) == 1 and records.find_animal("E") is none
 }
 
@@ -31,17 +36,16 @@ test "an animal that was sold is in the herd of its latest stay" {
   ]
 
   all.swap(each(0..3), 2)
-  records = records_of(all)
+  records = records_of(all, each(1..=3))
   expect records.herd_name(records.animals[0].herd) == "buyer"
 }
 
-test "grouping keeps exactly the stays that were given" (world: World) {
-  all = world.stays()
-  records = records_of(all)
+fn check_grouping(all: [Stay], batch_size: Size) {
+  records = records_of(all, batch_size)
   var by_group = List<Text>(), by_animal = List<Text>()
-  for id: GroupId, _ in records.groups {
+  for id: GroupId, group in records.groups {
     for animal in records.members_of(id) {
-      by_group.push("{records.tag(animal)} {records.describe(id)}")
+      by_group.push("{records.tag(animal)} {records.describe(group)}")
     }
   }
 
@@ -49,10 +53,30 @@ test "grouping keeps exactly the stays that were given" (world: World) {
     for group in records.groups_of(id) {
       by_animal.push("{records.tag(id)} {records.describe(group)}")
     }
+
+    own = all.filter(each => each.animal == records.tag(id))
+    latest = own.sorted_by(each => (each.first, each.last))[own.size - 1]
+    expect records.herd_name(records.animals[id].herd) == latest.herd
   }
 
   given = all.map(each => "{each.animal} {each.paddock} {each.first} {each.last}").sorted()
   expect by_group.sorted() == given and by_animal.sorted() == given
   expect Set.of(records.groups).size == records.groups.size
-  expect records.groups.map(group => (group.paddock, group.stay.first)).is_sorted()
+}
+
+test "grouping keeps exactly the stays that were given" (world: World, batch_size: u8) {
+  check_grouping(world.stays(), Int(batch_size) + 1)
+}
+
+test "it also does for mobs that move more often than a leg can hold" {
+  for seed in 0..12 {
+    check_grouping(helpers.mob_stays(u64(seed), 150), 100 + 200 * seed)
+  }
+}
+
+test "an animal that stays with its mob takes one leg" {
+  all = ["A", "B"].flat_map(
+    tag => List.filled_by(64, day => stay(tag, "creek", i32(day), i32(day)))
+  )
+  expect records_of(all, 200).legs.all.size == 2
 }

@@ -5,31 +5,11 @@ import system
 import time
 import unicode
 import csv/split
-import ./names { NameList }
+import ./batch { Batch, Row }
 import ./stays { Day, Span }
 
 const default_piece_bytes = 256 * 1024
 const byte_order_mark = "\u{feff}"
-
-// One animal's stay in one paddock. The names are trimmed, and none is blank.
-pub data Row { animal: Str, herd: Str, paddock: Str, stay: Span }
-
-// A batch of rows, stored by column so that the names can be looked up together.
-pub type Rows {
-  pub readonly animals: NameList = NameList.new(),
-  pub readonly herds: NameList = NameList.new(),
-  pub readonly paddocks: NameList = NameList.new(),
-  pub readonly stays: List<Span> = [],
-}
-
-pub fn Rows.new() -> Rows { Rows {} }
-
-pub fn Rows.push(edit self, row: Row) {
-  @animals.push(row.animal)
-  @herds.push(row.herd)
-  @paddocks.push(row.paddock)
-  @stays.push(row.stay)
-}
 
 pub type Column = animal | herd | paddock | arrived | left
 
@@ -69,7 +49,7 @@ pub fn Sheet.new(piece_bytes: Size = default_piece_bytes) -> Sheet { Sheet { pie
 
 // Passes on the stays at the start of `bytes`, in order, and returns how many bytes it used. The
 // next call has to begin with the rest. If `is_end` says that the file ends here, it uses them all.
-pub fn Sheet.read(edit self, bytes: [u8], is_end: Bool, visit: fn(Rows)) -> Size {
+pub fn Sheet.read(edit self, bytes: [u8], is_end: Bool, visit: fn(Batch)) -> Size {
   var bounds = [0] + split.split_offsets(bytes, @piece_bytes)
   if is_end { bounds.push(bytes.size) }
 
@@ -105,7 +85,7 @@ pub fn Sheet.read(edit self, bytes: [u8], is_end: Bool, visit: fn(Rows)) -> Size
 }
 
 // What a run of whole rows held, up to any bad one. Its lines are numbered from 1.
-type Piece { header: Header?, rows: Rows = Rows.new(), line_count: Int = 0, bad: BadLine? = none }
+type Piece { header: Header?, rows: Batch = Batch.new(), line_count: Int = 0, bad: BadLine? = none }
 
 fn Piece.read(header: Header?, bytes: [u8]) -> Piece {
   var piece = Piece { header }
@@ -140,7 +120,7 @@ fn Piece.add_cells(edit self, cells: [Text]) {
   // A spreadsheet saves an empty row as a line of commas.
   if cells.all(cell => cell.is_blank()) { return }
   match @header {
-    some(header) => @rows.push(header.read_row(cells))
+    some(header) => @rows.add(header.read_row(cells))
     none => @header = Header.parse(cells)
   }
 }

@@ -1,18 +1,15 @@
+import ./helpers
+import ./records
+
 const header = "animal,herd,paddock,arrived,left\n"
 
 // Returns a line for each stay in the file, which arrives chunk_bytes at a time.
 fn rows_of(file: [u8], piece_bytes: Size = 1000, chunk_bytes: Size = 1000) -> List<Text> {
-  var sheet = Sheet.new(piece_bytes), found = List<Text>(), start = 0, end = 0
+  var sheet = Sheet.new(piece_bytes), builder = records.Builder.new(), start = 0, end = 0
   loop {
     end = min(end + chunk_bytes, file.size)
-    start += sheet.read(file[start..end], end == file.size, rows => {
-      for at, stay in rows.stays {
-        names = "{rows.animals.get(at)}|{rows.herds.get(at)}|{rows.paddocks.get(at)}"
-        found.push("{names}|{stays.date_of(stay.first)}|{stays.date_of(stay.last)}")
-      }
-    })
-
-    if end == file.size { return found }
+    start += sheet.read(file[start..end], end == file.size, rows => builder.add(rows))
+    if end == file.size { return helpers.describe(builder.finish()) }
   }
 }
 

@@ -3,9 +3,10 @@
 // It exposes the same animals on the same days as trace.stet. But with no chains to choose among,
 // a day's events can go in any order, and all that matters about a paddock is when it's clean
 // again.
+import ./groups { Group }
 import ./herds { ExposedHerd, Tally }
 import ./index { Index }
-import ./records { Group, GroupId, Records }
+import ./records { GroupId, Records }
 import ./stays { Linger }
 import ./sweep { Assumption, Sweep }
 
@@ -29,6 +30,7 @@ type Spread {
   linger: Linger,
   clean_from: List<i32>,              // for each paddock
   contaminating: List<GroupId> = [],  // groups that start to contaminate their paddocks today
+  members: List<u32> = [],
   tally: Tally,
 }
 
@@ -55,10 +57,11 @@ fn Spread.finish_day(edit self, records: Records, edit sweep: Sweep) {
 }
 
 fn Spread.reach(edit self, records: Records, edit sweep: Sweep, id: GroupId) {
-  today = sweep.today
-  sweep.reach(
-    id,
-    edit @contaminating,
-    (animal, _) => @tally.add(records.animals[animal].herd, today),
-  )
+  sweep.take_members(id, edit @members)
+  for at in @members {
+    animal = records.legs.all[at].animal
+    if sweep.expose(animal, edit @contaminating) {
+      @tally.add(records.animals[animal].herd, sweep.today)
+    }
+  }
 }

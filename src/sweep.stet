@@ -65,11 +65,12 @@ fn Sweep.narrow(edit self) {
   @needed_until.fill(stays.first_day)
   for animal, is_exposed in @is_exposed {
     if is_exposed { continue }
-    for id in @records.groups_of(AnimalId(animal)) {
-      group = @records.groups[id]
-      edit until = @needed_until[Int(group.paddock)]
-      until = max(until, group.stay.last)
-    }
+    @records.legs.each_of(AnimalId(animal), leg => {
+      for group in @records.groups[leg.first..leg.end()] {
+        edit until = @needed_until[Int(group.paddock)]
+        until = max(until, group.stay.last)
+      }
+    })
   }
 }
 
@@ -83,33 +84,41 @@ pub inline fn Sweep.is_carrying(self, id: GroupId) -> Bool { @carrying.has(Int(i
 pub inline fn Sweep.watch(edit self, id: GroupId) { @watched.add(Int(id)) }
 
 // Adds to `alerts` each watched group that the animal is in today, and stops watching those.
-pub inline fn Sweep.expose(edit self, animal: AnimalId, edit alerts: List<GroupId>) {
+// Returns false if the animal had been exposed already.
+pub inline fn Sweep.expose(
+  edit self,
+  animal: AnimalId,
+  edit alerts: List<GroupId>,
+) -> ignorable Bool {
+  if @is_exposed[Int(animal)] { return false }
   @is_exposed[Int(animal)] = true
   @unexposed_count -= 1
-  for id in @records.groups_of(animal) {
-    @carrying.add(Int(id))
-    if @watched.has(Int(id)) {
-      @watched.remove(Int(id))
-      if @records.groups[id].stay.last >= @today { alerts.push(id) }
+  @records.legs.each_of(animal, leg => {
+    @carrying.add_run(leg.first, leg.bits())
+    var found = @watched.run(leg.first) & leg.bits()
+    while found != 0 {
+      id = Int(leg.first) + found.trailing_zeros()
+      found &= found - 1
+      @watched.remove(id)
+      if @records.groups[id].stay.last >= @today { alerts.push(GroupId(id)) }
     }
-  }
+  })
+
+  true
 }
 
-// Exposes the rest of a group's members, in the order of their rows, and calls `exposed` after
-// each.
-pub inline fn Sweep.reach(
-  edit self,
-  id: GroupId,
-  edit alerts: List<GroupId>,
-  exposed: fn(AnimalId, edit List<GroupId>),
-) {
+// Lists the legs of the group's unexposed members, in no order. The caller has to expose them all.
+pub inline fn Sweep.take_members(edit self, id: GroupId, edit found: List<u32>) {
+  found.clear()
   if @reached.has(Int(id)) { return }
   @reached.add(Int(id))
-  for animal in @records.members_of(id) {
-    if @is_exposed[Int(animal)] { continue }
-    @expose(animal, edit alerts)
-    exposed(animal, edit alerts)
-  }
+  @records.legs.each_through(
+    id,
+    earlier => @reached.has(earlier),
+    (at, animal) => {
+      if not @is_exposed[Int(animal)] { found.push(at) }
+    },
+  )
 }
 
 // Lists the groups that are in the paddock today and may have unexposed members. The caller has to

@@ -3,9 +3,10 @@
 // It goes a day at a time. Within a day, events are handled in order of the chain's length, and
 // none leads to a shorter one. So the first to reach an animal is its earliest exposure, by the
 // fewest links. The rest of the order only chooses among equal chains, as model.tests spells out.
+import ./groups { Group }
 import ./herds { ExposedHerd, Tally }
 import ./index { Index }
-import ./records { AnimalId, Group, GroupId, PaddockId, Records }
+import ./records { AnimalId, GroupId, PaddockId, Records }
 import ./stays { Day, Linger }
 import ./sweep { Assumption, Sweep }
 
@@ -22,9 +23,8 @@ pub fn find_contacts(records: Records, index: Index, assumption: Assumption) -> 
   }
 
   search.ranks[Int(assumption.sick)] = rank_of(0, 0)
-  var alerts = List<GroupId>()
-  sweep.expose(assumption.sick, edit alerts)
-  search.queue(records, assumption.sick, 0, edit alerts)
+  sweep.expose(assumption.sick, edit search.alerts)
+  search.queue_alerts(records, assumption.sick, 0)
   loop {
     search.finish_day(records, edit sweep)
     if not sweep.advance() { return take search.contacts }
@@ -65,6 +65,8 @@ type Search {
   contamination_count: u32 = 0,
   arrivals: List<Event> = [],   // the events that today begins with
   knock_ons: List<Event> = [],  // those that today's exposures lead to, in order
+  alerts: List<GroupId> = [],
+  members: List<u32> = [],
   contacts: List<Contact> = [],
 }
 
@@ -74,9 +76,13 @@ fn Search.arrive(edit self, records: Records, edit sweep: Sweep, group: GroupId)
   sweep.watch(group)
   if sweep.is_carrying(group) {
     var best = (unexposed, AnimalId(0))
-    for animal in records.members_of(group) {
-      if @ranks[Int(animal)] < best.0 { best = (@ranks[Int(animal)], animal) }
-    }
+    records.legs.each_through(
+      group,
+      _ => false,
+      (_, animal) => {
+        if @ranks[Int(animal)] < best.0 { best = (@ranks[Int(animal)], animal) }
+      },
+    )
 
     (links, turn) = (best.0.links() + 1, u32.wrap(u64(best.0)))
     @arrivals.push(Event { links, kind: :contaminate, turn, group, source: best.1 })
@@ -156,27 +162,24 @@ fn insert(edit ground: List<Contamination>, added: Contamination) -> Bool {
 
 fn Search.reach(edit self, records: Records, edit sweep: Sweep, group: GroupId, event: Event) {
   (day, paddock) = (sweep.today, records.groups[group].paddock)
-  var alerts = List<GroupId>()
-  sweep.reach(group, edit alerts, (animal, edit found) => {
+  sweep.take_members(group, edit @members)
+  @members.sort()
+  for next in 0..@members.size {
+    animal = records.legs.all[@members[next]].animal
+    if not sweep.expose(animal, edit @alerts) { continue }
     @contacts.push(Contact { animal, day, paddock, source: event.source, links: event.links })
     @ranks[Int(animal)] = rank_of(event.links, @contacts.size)
-    if not found.is_empty() { @queue(records, animal, event.links, edit found) }
-  })
+    if not @alerts.is_empty() { @queue_alerts(records, animal, event.links) }
+  }
 }
 
 // The animal that was last exposed starts to contaminate the paddocks that it's in.
-fn Search.queue(
-  edit self,
-  records: Records,
-  source: AnimalId,
-  links: u32,
-  edit alerts: List<GroupId>,
-) {
-  alerts.sort_by(id => tie_break(:contaminate, records.groups[id]))
-  for group in alerts {
+fn Search.queue_alerts(edit self, records: Records, source: AnimalId, links: u32) {
+  @alerts.sort_by(id => tie_break(:contaminate, records.groups[id]))
+  for group in @alerts {
     turn = u32(@contacts.size)
     @knock_ons.push(Event { links: links + 1, kind: :contaminate, turn, group, source })
   }
 
-  alerts.clear()
+  @alerts.clear()
 }
