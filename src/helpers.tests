@@ -100,3 +100,11 @@ pub fn crowded_stays(seed: u64) -> List<Stay> {
   crowd = List.filled_by(200, n => stay("a{n + 6}", "yard", -40, -40))
   [stay(all[0].animal, "yard", -40, -40)] + crowd + all
 }
+
+pub table Line | text: Str {
+  plain        | "A1,Alder,Creek,2026-03-01,2026-03-09\n"
+  windows      | "B1,Birch,Cañada,2026-03-09,\r\n"
+  quoted       | "C1,\"Cedar \"\"C\"\"\",\"Two\nlines\",2026-03-09,\n"
+  empty        | "\n"
+  commas       | ",,,,\n"
+}

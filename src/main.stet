@@ -5,9 +5,9 @@ import parallel
 import system
 import time
 import ./index { Index }
-import ./records { Builder, Records }
+import ./loading { BadRecord, Input }
+import ./records { Records }
 import ./report
-import ./sheet { BadLine, Sheet }
 import ./spread
 import ./stays { Linger }
 import ./sweep { Assumption }
@@ -31,41 +31,22 @@ Options is cli.Cli {
   files as "FILE", sick as "--sick TAG", linger as "--linger DAYS", since as "--since DATE"
 }
 
-const read_ahead_bytes = 4 << 20
-
 data Failure { exit_code: u8, message: Text }
 
 const bad_records: u8 = 1
 const unreadable: u8 = 2
 const output_lost: u8 = 3
 
-fn read_file(path: Path?, edit builder: Builder) {
-  var input = io.reader_or_stdin(path), sheet = Sheet.new()
-  loop {
-    // Doubling what's left over keeps a very long row from being scanned too many times.
-    wanted = max(read_ahead_bytes, 2 * input.buffered().size)
-    is_end = input.fill(wanted) < wanted
-    used = sheet.read(input.buffered(), is_end, rows => builder.add(rows))
-    if is_end { return }
-    input.skip(used)
-  }
-}
-
 fn read_records(files: [cli.FileOrDash]) -> Records {
-  var builder = Builder.new()
-  for file in files {
-    read_file(file.path(), edit builder) catch e {
-      fail match e {
-        BadLine(bad) => Failure {
-          exit_code: bad_records,
-          message: "{file.text()}:{bad.line}: {bad.problem.message()}",
-        }
-        io.Error(error) => Failure { exit_code: unreadable, message: "{error}" }
+  loading.read_records(files.map(file => Input { name: file.text(), path: file.path() })) catch e {
+    fail match e {
+      BadRecord(bad) => Failure {
+        exit_code: bad_records,
+        message: "{bad.file}:{bad.line}: {bad.problem.message()}",
       }
+      io.Error(error) => Failure { exit_code: unreadable, message: "{error}" }
     }
   }
-
-  builder.finish()
 }
 
 fn run(options: Options) {

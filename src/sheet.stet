@@ -1,14 +1,11 @@
-// Reads a CSV file of stays, on all cores.
+// Parses a CSV file of stays as its bytes arrive.
 import csv
-import parallel
 import system
 import time
 import unicode
-import csv/split
 import ./batch { Batch, Row }
 import ./stays { Day, Span }
 
-const default_piece_bytes = 256 * 1024
 const byte_order_mark = "\u{feff}"
 
 pub type Column = animal | herd | paddock | arrived | left
@@ -42,86 +39,75 @@ pub fn Problem.message(self) -> Text {
 // positions has the place of each Column among a row's cells.
 type Header { positions: List<Int>, cell_count: Int }
 
-// The state of a file that's being read. Each core takes a piece of about piece_bytes at a time.
-pub type Sheet { piece_bytes: Size where it > 0, header: Header? = none, lines_read: Int = 0 }
-
-pub fn Sheet.new(piece_bytes: Size = default_piece_bytes) -> Sheet { Sheet { piece_bytes } }
-
-// Passes on the stays at the start of `bytes`, in order, and returns how many bytes it used. The
-// next call has to begin with the rest. If `is_end` says that the file ends here, it uses them all.
-pub fn Sheet.read(edit self, bytes: [u8], is_end: Bool, visit: fn(Batch)) -> Size {
-  var bounds = [0] + split.split_offsets(bytes, @piece_bytes)
-  if is_end { bounds.push(bytes.size) }
-
-  var next = 0
-  while next < bounds.size - 1 {
-    // Until the header is known, a piece can't be read before the one ahead of it.
-    count = if @header is none { 1 } else { bounds.size - 1 - next }
-    pieces = parallel.filled_by(count, k => {
-      Piece.read(@header, bytes[bounds[next + k]..bounds[next + k + 1]])
-    })
-
-    for k, piece in pieces {
-      if piece.bad is some(found) {
-        // A row with a stray quote may have been cut in two, so judge it by the rest of the file.
-        start = bounds[next + k]
-        is_cut = found.problem is :not_csv(:unclosed_quote)
-        if is_cut and not is_end { return start }
-        verdict = if is_cut { Piece.read(@header, bytes[start..]).bad } else { piece.bad }
-        bad = verdict else panic("a row is only cut if it's bad")
-        fail BadLine { ..bad, line: @lines_read + bad.line }
-      }
-
-      @header = piece.header
-      @lines_read += piece.line_count
-      visit(piece.rows)
-    }
-
-    next += count
-  }
-
-  if is_end and @header is none { fail BadLine { line: 1, problem: :no_header } }
-  bounds[next]
+// The state of a file that's being read.
+pub unique type Sheet {
+  pub readonly line_count: Int = 0,
+  header: Header? = none,
+  batch: Batch = Batch.new(),
+  reader: csv.LineReader,
+  line_offset: Int = 0,  // what to add to the reader's line numbers
 }
 
-// What a run of whole rows held, up to any bad one. Its lines are numbered from 1.
-type Piece { header: Header?, rows: Batch = Batch.new(), line_count: Int = 0, bad: BadLine? = none }
-
-fn Piece.read(header: Header?, bytes: [u8]) -> Piece {
-  var piece = Piece { header }
-  piece.add_lines(bytes) catch bad { piece.bad = bad }
-  piece
-}
-
-fn Piece.add_lines(edit self, bytes: [u8]) {
-  var reader = csv.line_reader(','), start = 0
+pub fn Sheet.new() -> Sheet {
+  var reader = csv.line_reader(',')
   reader.max_row_bytes = system.no_limit
-  while start < bytes.size {
-    end = if bytes[start..].find('\n') is some(length) { start + length + 1 } else { bytes.size }
-    @line_count += 1
+  Sheet { reader }
+}
 
-    // The reader only drops this mark at the start of its piece, and it mustn't get into a name.
-    line = bytes[start..end].strip_prefix(byte_order_mark) else bytes[start..end]
-    match reader.add_line(line) {
-      :need_input => {}
-      :invalid(kind) => fail BadLine { line: reader.error_line(), problem: :not_csv(kind) }
-      :row => @add_cells(reader.row) catch problem { fail BadLine { line: reader.line, problem } }
-    }
+// Keeps the header, and numbers the lines from 1 again, to go on from elsewhere in the file.
+pub fn Sheet.restart(edit self) {
+  @line_offset -= @line_count
+  @line_count = 0
+}
 
-    start = end
+// Says whether the header has been read, and the next line begins a row.
+pub fn Sheet.can_stop(self) -> Bool { @header is not none and not @reader.is_mid_row() }
+
+// Removes the rows that have been read.
+pub fn Sheet.take_batch(edit self) -> Batch { replace(edit @batch, Batch.new()) }
+
+// Reads whole lines, and returns how many bytes it used. The next call has to begin with the rest.
+// Once it has used `enough`, it stops as soon as it can. `is_end` says that the file ends here.
+pub fn Sheet.read(edit self, bytes: [u8], is_end: Bool, enough: Int) -> Size {
+  var at = 0
+  while at < bytes.size and (at < enough or not @can_stop()) {
+    newline = bytes[at..].find('\n')
+    if newline is none and not is_end { break }
+    end = if newline is some(length) { at + length + 1 } else { bytes.size }
+    @add_line(bytes[at..end])
+    at = end
   }
 
-  if reader.end() is :invalid(kind) {
-    fail BadLine { line: reader.error_line(), problem: :not_csv(kind) }
+  at
+}
+
+// Call this at the end of the file.
+pub fn Sheet.finish(edit self) {
+  if @reader.end() is :invalid(kind) { fail @not_csv(kind) }
+  if @header is none { fail BadLine { line: 1, problem: :no_header } }
+}
+
+fn Sheet.add_line(edit self, line: [u8]) {
+  @line_count += 1
+
+  // The reader only drops this mark at the start of the file, and it mustn't get into a name.
+  match @reader.add_line(line.strip_prefix(byte_order_mark) else line) {
+    :need_input => {}
+    :invalid(kind) => fail @not_csv(kind)
+    :row => @add_row() catch problem { fail BadLine { line: @reader.line + @line_offset, problem } }
   }
 }
 
-fn Piece.add_cells(edit self, cells: [Text]) {
+fn Sheet.not_csv(self, kind: csv.ErrorKind) -> BadLine {
+  BadLine { line: @reader.error_line() + @line_offset, problem: :not_csv(kind) }
+}
+
+fn Sheet.add_row(edit self) {
   // A spreadsheet saves an empty row as a line of commas.
-  if cells.all(cell => cell.is_blank()) { return }
+  if @reader.row.all(cell => cell.is_blank()) { return }
   match @header {
-    some(header) => @rows.add(header.read_row(cells))
-    none => @header = Header.parse(cells)
+    some(header) => @batch.add(header.read_row(@reader.row))
+    none => @header = Header.parse(@reader.row)
   }
 }
 

@@ -1,22 +1,24 @@
-import ./helpers
+import ./helpers { Line }
 import ./records
 
 const header = "animal,herd,paddock,arrived,left\n"
 
 // Returns a line for each stay in the file, which arrives chunk_bytes at a time.
-fn rows_of(file: [u8], piece_bytes: Size = 1000, chunk_bytes: Size = 1000) -> List<Text> {
-  var sheet = Sheet.new(piece_bytes), builder = records.Builder.new(), start = 0, end = 0
+fn rows_of(file: [u8], chunk_bytes: Size = 1000) -> List<Text> {
+  var sheet = Sheet.new(), builder = records.Builder.new(), start = 0, end = 0
   loop {
     end = min(end + chunk_bytes, file.size)
-    start += sheet.read(file[start..end], end == file.size, rows => builder.add(rows))
-    if end == file.size { return helpers.describe(builder.finish()) }
+    start += sheet.read(file[start..end], end == file.size, file.size)
+    if end == file.size { break }
   }
+
+  sheet.finish()
+  builder.add(sheet.take_batch())
+  helpers.describe(builder.finish())
 }
 
-fn refusal(file: [u8], piece_bytes: Size = 1000, chunk_bytes: Size = 1000) -> Text {
-  _ = rows_of(file, piece_bytes, chunk_bytes) catch bad {
-    return "{bad.line}: {bad.problem.message()}"
-  }
+fn refusal(file: [u8], chunk_bytes: Size = 1000) -> Text {
+  _ = rows_of(file, chunk_bytes) catch bad { return "{bad.line}: {bad.problem.message()}" }
 
   "accepted"
 }
@@ -75,27 +77,17 @@ test "damage never loses a row without a refusal" (position: u8, new_byte: u8) {
   expect found.size == 2
 }
 
-table Line | text: Str {
-  plain    | "A1,Alder,Creek,2026-03-01,2026-03-09\n"
-  windows  | "B1,Birch,Cañada,2026-03-09,\r\n"
-  quoted   | "C1,\"Cedar \"\"C\"\"\",\"Two\nlines\",2026-03-09,\n"
-  empty    | "\n"
-  commas   | ",,,,\n"
-}
-
 test "the rows and the first refusal don't depend on where the file is cut" (
   lines: List<Line>,
   damage: (u16, u8)?,
-  piece_bytes: u8,
   chunk_bytes: u8,
 ) {
   var file = concat(["\u{feff}\n\n", header, lines.map(line => line.text).join("")])
   if damage is some((position, byte)) { file[Int(position) % file.size] = byte }
-  outcome = refusal(file, file.size, file.size)
-  expect refusal(file, Int(piece_bytes) + 1, Int(chunk_bytes) + 1) == outcome
+  outcome = refusal(file, file.size)
+  expect refusal(file, Int(chunk_bytes) + 1) == outcome
   if outcome == "accepted" {
-    expect rows_of(file, Int(piece_bytes) + 1, Int(chunk_bytes) + 1)
-      == rows_of(file, file.size, file.size)
+    expect rows_of(file, Int(chunk_bytes) + 1) == rows_of(file, file.size)
   }
 
   if damage is none {
@@ -105,7 +97,7 @@ test "the rows and the first refusal don't depend on where the file is cut" (
 
 test "a stray quote is reported on its own line, wherever the file is cut" {
   file = header + "A,H,P,2026-03-01,\nA,H,6\" pen,2026-03-01,\n" + Line.quoted.text.repeat(3)
-  expect rows_of(file, each(1, 20, 50), each(1, 30, 1000)) fails BadLine {
+  expect rows_of(file, each(1, 20, 30, 50, 1000)) fails BadLine {
     line: 3,
     problem: :not_csv(:bare_quote),
   }
@@ -113,7 +105,7 @@ test "a stray quote is reported on its own line, wherever the file is cut" {
 
 test "a quote that runs into the next row gets one verdict, wherever the file is cut" {
   file = header + "C1,Cedar,\"Two\nlines,2026-03-09,\n" + Line.quoted.text
-  expect rows_of(file, each(1, 1000), each(1, 1000)) fails BadLine {
+  expect rows_of(file, each(1, 1000)) fails BadLine {
     line: 4,
     problem: :not_csv(:text_after_quote),
   }

@@ -1,0 +1,148 @@
+// Reads the files on all cores, and joins their rows in order.
+//
+// A long file is cut into parts. A part's core guesses that the first line break in it ends a row,
+// which is wrong if that's inside quotes. So each part is checked against where the one before it
+// really ended, and read again if they don't meet.
+import cores
+import io
+import system
+import ./batch { Batch }
+import ./records { Builder, Records }
+import ./sheet { BadLine, Problem, Sheet }
+
+const default_part_bytes = 2 << 20
+
+// Small enough that the bytes are still in the cache when they're parsed.
+const read_ahead_bytes = 64 << 10
+
+// There's no path for standard input.
+pub data Input { name: Text, path: Path? }
+
+pub data BadRecord { file: Text, line: Int, problem: Problem }
+
+// Fails with the first bad record or unreadable file.
+pub fn read_records(inputs: [Input], part_bytes: Size = default_part_bytes) -> Records {
+  (loader, _) = cores.fold_stream(
+    Planner { part_bytes },
+    (edit planner) => planner.next(inputs),
+    :in_order,
+    Loader { part_bytes },
+    (take part) => (part, try_to_read(inputs[part.input], part)),
+    (edit loader, take result) => loader.add(inputs[result.0.input], result.0, result.1),
+  )
+
+  (take loader.builder).finish()
+}
+
+// The rows of an input that begin in the bytes start..end. `file` is none for a stream, such as a
+// pipe, which can only be read once and in order.
+type Part { input: Size, file: system.Stat?, start: Size, end: Size }
+
+type Planner { part_bytes: Size, next_input: Size = 0, unfinished: Part? = none }
+
+fn Planner.next(edit self, inputs: [Input]) -> Part? {
+  var part = @unfinished.take() else {
+    input = try inputs.get(@next_input)
+    @next_input += 1
+    Part { input: @next_input - 1, file: regular_file(input), start: 0, end: system.no_limit }
+  }
+
+  if part.file is some(file) and file.size - part.start >= 2 * @part_bytes {
+    @unfinished = Part { ..part, start: part.start + @part_bytes }
+    part.end = part.start + @part_bytes
+  }
+
+  part
+}
+
+// If there's something wrong with the path, opening it as a stream will say what.
+fn regular_file(input: Input) -> system.Stat? {
+  stat = try (io.stat(try input.path) catch _ { none })
+  if stat.kind is :file { stat } else { none }
+}
+
+// The rows that were in the bytes start..end.
+type Rows { batch: Batch, start: Int, end: Int, line_count: Int }
+
+// A failure may come from a wrong guess, so it's left for `Loader.add` to meet again.
+fn try_to_read(input: Input, part: Part) -> Rows? {
+  read_part(try input.path, try part.file, part) catch _ { none }
+}
+
+fn read_part(path: Path, planned: system.Stat, part: Part) -> Rows {
+  file = io.open(path)
+  var size = system.no_limit
+  if part.start > 0 or part.end != system.no_limit {
+    // All the parts have to come from one version of the file.
+    now = file.stat()
+    if not now.is_same_file(planned) or now.size < planned.size { fail file.error(:busy) }
+    size = planned.size
+  }
+
+  var reader = file.reader(max_bytes: size), sheet = Sheet.new(), start = 0
+  if part.start > 0 {
+    _ = read_rows(edit reader, edit sheet, 0)
+    sheet.restart()
+    _ = reader.seek(part.start - 1)
+    _ = reader.read_until('\n')
+    start = reader.position()
+  }
+
+  _ = read_rows(edit reader, edit sheet, part.end)
+  Rows { batch: sheet.take_batch(), start, end: reader.position(), line_count: sheet.line_count }
+}
+
+// Reads the header if it hasn't been read, and the rows that begin before the offset `end`. Returns
+// false if the input has ended.
+fn read_rows(edit reader: io.Reader, edit sheet: Sheet, end: Int) -> Bool {
+  while reader.position() < end or not sheet.can_stop() {
+    // Doubling what's left over keeps a very long line from being scanned too many times.
+    wanted = max(read_ahead_bytes, 2 * reader.buffered().size)
+    is_end = reader.fill(wanted) < wanted
+    reader.skip(sheet.read(reader.buffered(), is_end, end - reader.position()))
+    if is_end and reader.buffered().is_empty() {
+      sheet.finish()
+      return false
+    }
+  }
+
+  true
+}
+
+// `position` and `line_count` say how much of the current input has been added.
+type Loader {
+  part_bytes: Size,
+  builder: Builder = Builder.new(),
+  position: Size = 0,
+  line_count: Int = 0,
+}
+
+fn Loader.add(edit self, input: Input, part: Part, guess: Rows?) {
+  if part.start == 0 { (@position, @line_count) = (0, 0) }
+  {
+    if guess is some(rows) and rows.start == @position {
+      @add_rows(rows)
+    } else if input.path is some(path) and part.file is some(file) {
+      @add_rows(read_part(path, file, Part { ..part, start: @position }))
+    } else {
+      @add_stream(input)
+    }
+  } catch BadLine(bad) {
+    fail BadRecord { file: input.name, line: @line_count + bad.line, problem: bad.problem }
+  }
+}
+
+fn Loader.add_rows(edit self, rows: Rows) {
+  @builder.add(rows.batch)
+  @position = rows.end
+  @line_count += rows.line_count
+}
+
+fn Loader.add_stream(edit self, input: Input) {
+  var reader = io.reader_or_stdin(input.path), sheet = Sheet.new()
+  loop {
+    has_more = read_rows(edit reader, edit sheet, reader.position() + @part_bytes)
+    @builder.add(sheet.take_batch())
+    if not has_more { return }
+  }
+}

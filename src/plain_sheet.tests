@@ -1,0 +1,65 @@
+// A slow, plain reader of one file, which gives every line to the CSV library in order. It shares
+// only the types of its failures with the program.
+import csv
+import system
+import time
+import unicode
+import ./helpers { Stay }
+import ./sheet { BadLine, Column, Problem }
+
+pub fn stays_of(file: [u8]) -> List<Stay> {
+  var reader = csv.line_reader(','), header = List<Text>(), all = List<Stay>()
+  reader.max_row_bytes = system.no_limit
+  for line in file.split_inclusive('\n') {
+    match reader.add_line(line.strip_prefix("\u{feff}") else line) {
+      :need_input => {}
+      :invalid(kind) => fail BadLine { line: reader.error_line(), problem: :not_csv(kind) }
+      :row => {
+        if reader.row.all(cell => cell.is_blank()) { continue }
+        {
+          if header.is_empty() {
+            header = header_of(reader.row)
+          } else {
+            all.push(stay_of(header, reader.row))
+          }
+        } catch problem {
+          fail BadLine { line: reader.line, problem }
+        }
+      }
+    }
+  }
+
+  if reader.end() is :invalid(kind) {
+    fail BadLine { line: reader.error_line(), problem: :not_csv(kind) }
+  }
+
+  if header.is_empty() { fail BadLine { line: 1, problem: :no_header } }
+  all
+}
+
+fn header_of(cells: [Text]) -> List<Text> {
+  names = cells.map(cell => unicode.name_key(cell))
+  for column in Column.all {
+    count = names.count(name => name == column.name)
+    if count == 0 { fail Problem.missing_column(column) }
+    if count > 1 { fail Problem.repeated_column(column) }
+  }
+
+  names
+}
+
+fn stay_of(header: [Text], cells: [Text]) -> Stay {
+  if cells.size != header.size { fail Problem.wrong_cell_count(cells.size, header.size) }
+  [animal, herd, paddock, arrived, left] = Column.all.list().map(column => {
+    at = header.find_where(name => name == column.name) else panic("the header has each column")
+    cell = "{unicode.trim(cells[at])}"
+    if cell.is_empty() and column is not :left { fail Problem.blank(column) }
+    cell
+  }) else panic("there are five columns")
+
+  first = time.Date.parse(arrived) else fail Problem.not_a_date(:arrived)
+  last = time.Date.parse(if left.is_empty() { "9999-12-31" } else { left })
+    else fail Problem.not_a_date(:left)
+  if last < first { fail Problem.left_before_arriving }
+  Stay { animal, herd, paddock, first: i32(first.day_number()), last: i32(last.day_number()) }
+}
