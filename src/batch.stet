@@ -1,12 +1,12 @@
 // The stays in one part of a file. A batch has its own numbers for herds, paddocks and groups, so
 // each core can fill one without waiting for the others.
 import ./groups { Group, Groups }
-import ./names { NameList, Names }
+import ./keys { KeyList, Keys }
 import ./records { HerdId, PaddockId }
 import ./stays { Span }
 
-// One animal's stay in one paddock. The names are trimmed, and none is blank.
-pub data Row { animal: Str, herd: Str, paddock: Str, stay: Span }
+// One animal's stay in one paddock. The names are trimmed UTF-8, and none is blank.
+pub data Row { animal: [u8], herd: [u8], paddock: [u8], stay: Span }
 
 // Rows that follow each other and have the same tag. Their runs end at runs_end, and `herd` is that
 // of the latest stay.
@@ -17,9 +17,9 @@ pub data Run { first: u32, end: u32 }
 
 // There's a tag for each listing.
 pub type Batch {
-  pub readonly tags: NameList = NameList.new(),
-  pub readonly herds: Names = Names.new(),
-  pub readonly paddocks: Names = Names.new(),
+  pub readonly tags: KeyList = KeyList.new(),
+  pub readonly herds: Keys = Keys.new(),
+  pub readonly paddocks: Keys = Keys.new(),
   pub readonly groups: Groups = Groups.new(),
   pub readonly listings: List<Listing> = [],
   pub readonly runs: List<Run> = [],

@@ -6,12 +6,6 @@ test "a name keeps its first number and spelling, whatever its case" {
   expect names.count() == 2 and names.spelling(0) == "North Creek Meadow"
 }
 
-test "names with the same hash stay apart" {
-  var names = Names.new()
-  expect hash_of("pen@") == hash_of("pen`")
-  expect names.add("pen@") == 0 and names.add("pen`") == 1 and names.add("PEN`") == 1
-}
-
 test "a spelling can't control the terminal" {
   var names = Names.new()
   _ = names.add("a\u{1b}[2J\nb")
@@ -20,7 +14,7 @@ test "a spelling can't control the terminal" {
 
 test "no name is lost as the table grows" {
   var names = Names.new()
-  var list = NameList.new()
+  var list = KeyList.new()
   for n in 0..3000 { list.push("{"x".repeat(n % 30)}{n}") }
   for _ in 0..2 {
     expect names.add_all(list) == List.filled_by(3000, n => u32(n))

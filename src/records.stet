@@ -70,7 +70,7 @@ type Renumbered { number: u32, length: legs.Length }
 
 pub fn Builder.add(edit self, batch: Batch) {
   animals = @tags.add_all(batch.tags)
-  herds = @herds.add_from(batch.herds)
+  herds = @herds.add_all(batch.herds.list)
   renumbered = @add_groups(batch)
   var runs_start = 0
   for at, listing in batch.listings {
@@ -97,7 +97,7 @@ pub fn Builder.add(edit self, batch: Batch) {
 }
 
 fn Builder.add_groups(edit self, batch: Batch) -> List<Renumbered> {
-  paddocks = @paddocks.add_from(batch.paddocks)
+  paddocks = @paddocks.add_all(batch.paddocks.list)
   all = batch.groups.all.map(group => Group {
     ..group,
     paddock: PaddockId(paddocks[Int(group.paddock)]),
