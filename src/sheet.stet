@@ -4,9 +4,8 @@ import system
 import time
 import unicode
 import ./batch { Batch, Row }
+import ./cells
 import ./stays { Day, Span }
-
-const byte_order_mark = "\u{feff}"
 
 pub type Column = animal | herd | paddock | arrived | left
 
@@ -37,7 +36,7 @@ pub fn Problem.message(self) -> Text {
 }
 
 // positions has the place of each Column among a row's cells.
-type Header { positions: List<Int>, cell_count: Int }
+type Header { positions: [Size; 5], cell_count: Size }
 
 // The state of a file that's being read.
 pub unique type Sheet {
@@ -71,6 +70,11 @@ pub fn Sheet.take_batch(edit self) -> Batch { replace(edit @batch, Batch.new()) 
 pub fn Sheet.read(edit self, bytes: [u8], is_end: Bool, enough: Int) -> Size {
   var at = 0
   while at < bytes.size and (at < enough or not @can_stop()) {
+    if not @reader.is_mid_row() {
+      at = @read_ordinary_lines(bytes, at, enough)
+      if at == bytes.size or at >= enough and @can_stop() { break }
+    }
+
     newline = bytes[at..].find('\n')
     if newline is none and not is_end { break }
     end = if newline is some(length) { at + length + 1 } else { bytes.size }
@@ -87,11 +91,33 @@ pub fn Sheet.finish(edit self) {
   if @header is none { fail BadLine { line: 1, problem: :no_header } }
 }
 
+// Reads good rows from `start` until it comes to a line that needs the library, or to `enough`.
+simd fn Sheet.read_ordinary_lines(edit self, bytes: [u8], start: Size, enough: Int) -> Size {
+  header = @header else return start
+  var starts = List<Size>.filled(header.cell_count + 1, 0), at = start, count = 0
+  while at < enough {
+    end = cells.split(bytes, at, edit starts) else break
+    row = row_of(column => {
+      position = header.positions[Int(column)]
+      cells.content(bytes[starts[position]..starts[position + 1] - 1])
+    }) catch _ {
+      break
+    }
+
+    @batch.add(row)
+    (at, count) = (end, count + 1)
+  }
+
+  @line_count += count
+  @line_offset += count
+  at
+}
+
 fn Sheet.add_line(edit self, line: [u8]) {
   @line_count += 1
 
   // The reader only drops this mark at the start of the file, and it mustn't get into a name.
-  match @reader.add_line(line.strip_prefix(byte_order_mark) else line) {
+  match @reader.add_line(line.strip_prefix(cells.byte_order_mark) else line) {
     :need_input => {}
     :invalid(kind) => fail @not_csv(kind)
     :row => @add_row() catch problem { fail BadLine { line: @reader.line + @line_offset, problem } }
@@ -111,48 +137,42 @@ fn Sheet.add_row(edit self) {
   }
 }
 
-fn Header.parse(cells: [Text]) -> Header {
-  names = cells.map(cell => unicode.name_key(cell))
-  var positions = List<Int>()
+fn Header.parse(row: [Text]) -> Header {
+  names = row.map(cell => unicode.name_key(cell))
+  var positions: [Size; 5] = [0; 5]
   for column in Column.all {
-    positions.push(
+    positions[Int(column)] =
       names.find_where(name => name == column.name) else fail Problem.missing_column(column)
-    )
-
     if names.count(name => name == column.name) > 1 { fail Problem.repeated_column(column) }
   }
 
-  Header { positions, cell_count: cells.size }
+  Header { positions, cell_count: row.size }
 }
 
-fn Header.read_row(self, cells: [Text]) -> Row {
-  from cells
+fn Header.read_row(self, row: [Text]) -> Row {
+  from row
 
-  if cells.size != @cell_count { fail Problem.wrong_cell_count(cells.size, @cell_count) }
-  animal = @required_cell(cells, :animal)
-  herd = @required_cell(cells, :herd)
-  paddock = @required_cell(cells, :paddock)
-  first = parse_day(@required_cell(cells, :arrived), :arrived)
-  left = @cell(cells, :left)
+  if row.size != @cell_count { fail Problem.wrong_cell_count(row.size, @cell_count) }
+  row_of(column => unicode.trim(row[@positions[Int(column)]]).bytes)
+}
+
+// `cell` returns a column's cell, trimmed.
+inline fn row_of(cell: fn(Column) -> [u8]) -> Row {
+  animal = required(cell(:animal), :animal)
+  herd = required(cell(:herd), :herd)
+  paddock = required(cell(:paddock), :paddock)
+  first = parse_day(required(cell(:arrived), :arrived), :arrived)
+  left = cell(:left)
   last = if left.is_empty() { stays.last_day } else { parse_day(left, :left) }
   if last < first { fail Problem.left_before_arriving }
   Row { animal, herd, paddock, stay: Span { first, last } }
 }
 
-fn Header.cell(self, cells: [Text], column: Column) -> Str {
-  from cells
-
-  unicode.trim(cells[@positions[Int(column)]])
-}
-
-fn Header.required_cell(self, cells: [Text], column: Column) -> Str {
-  from cells
-
-  cell = @cell(cells, column)
+inline fn required(cell: [u8], column: Column) -> [u8] {
   if cell.is_empty() { fail Problem.blank(column) }
   cell
 }
 
-fn parse_day(cell: Str, column: Column) -> Day {
+inline fn parse_day(cell: [u8], column: Column) -> Day {
   stays.day_of(time.Date.parse(cell) else fail Problem.not_a_date(column))
 }
