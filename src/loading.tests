@@ -1,6 +1,8 @@
+import random
 import system { FakeDisk, FakeStdin }
 import ./helpers
 import ./plain_sheet
+import ./stays
 
 with Fs, Disk, FileInfo, FileControl = FakeDisk.new(), Stdin = FakeStdin.new("")
 
@@ -62,4 +64,55 @@ test "a file that shrinks between its parts is refused" {
   Fs.files["a"] = copy header.bytes
   var loader = Loader { part_bytes: 40, position: 51 }
   expect loader.add(input, part, try_to_read(input, part)) fails io.Error { reason: :busy, .. }
+}
+
+// Writes mobs' stays in one of several styles, with the columns in any order.
+fn mob_file(seed: u64) -> List<u8> {
+  var rng = random.new(seed), order: List<Int> = [0, 1, 2, 3, 4, 5]
+  if rng.below(2) == 0 { rng.shuffle(edit order) }
+  prefix = ["", "84000000000000", "é", "t".repeat(70)][rng.below(4)]
+  (quote, note) = (["", "", "\""][rng.below(3)], "n".repeat([0, 30, 130][rng.below(3)]))
+  ending = ["\n", "\r\n"][rng.below(2)]
+  var rows: List<List<Text>> = [["animal", "herd", "paddock", "arrived", "left", "note"]]
+  for each in helpers.mob_stays(seed) {
+    (first, last) = ("{stays.date_of(each.first)}", "{stays.date_of(each.last)}")
+    rows.push([prefix + each.animal, each.herd, each.paddock, first, last, note])
+  }
+
+  lines = rows.map(row => order.map(at => "{quote}{row[at]}{quote}").join(",") + ending)
+  lines.join("").into_bytes()
+}
+
+test "mobs' rows are read as the plain reader does, however they're damaged" (
+  seed: u64,
+  damage: List<(u16, u8)>,
+  part_size: u8,
+) {
+  var file = mob_file(seed)
+  for (position, byte) in damage.first_items(2) { file[Int(position) * 31 % file.size] = byte }
+  check_against_plain(file, 100 + 100 * Int(part_size))
+}
+
+test "mobs' rows are read as the plain reader does, in every style" {
+  for seed in 0..40 { check_against_plain(mob_file(u64(seed)), 1 << 20) }
+}
+
+test "a change to any byte of a repeated row is noticed" {
+  note = "n".repeat(each(0, 70))
+  is_tag_first = each(true, false)
+  names = if is_tag_first { "animal,herd" } else { "herd,animal" }
+  var lines: List<Text> = ["{names},paddock,arrived,left,note\n"]
+  for tag in ["A1", "A2", "A3"] {
+    start = if is_tag_first { "{tag},H1" } else { "H1,{tag}" }
+    for day in 1..=4 { lines.push("{start},P1,2026-03-0{day},2026-03-09,{note}\n") }
+  }
+
+  offset = lines[..8].sum(line => line.size)
+  for at in offset..offset + lines[8].size {
+    for byte in "2,".bytes {
+      var file = lines.join("").into_bytes()
+      file[at] = byte
+      check_against_plain(file, 1 << 20)
+    }
+  }
 }

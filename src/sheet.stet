@@ -3,8 +3,9 @@ import csv
 import system
 import time
 import unicode
-import ./batch { Batch, Row }
+import ./batch { Added, Batch, Row }
 import ./cells
+import ./repeats { Repeats }
 import ./stays { Day, Span }
 
 pub type Column = animal | herd | paddock | arrived | left
@@ -43,6 +44,7 @@ pub unique type Sheet {
   pub readonly line_count: Int = 0,
   header: Header? = none,
   batch: Batch = Batch.new(),
+  repeats: Repeats = Repeats.new(),
   reader: csv.LineReader,
   line_offset: Int = 0,  // what to add to the reader's line numbers
 }
@@ -63,7 +65,10 @@ pub fn Sheet.restart(edit self) {
 pub fn Sheet.can_stop(self) -> Bool { @header is not none and not @reader.is_mid_row() }
 
 // Removes the rows that have been read.
-pub fn Sheet.take_batch(edit self) -> Batch { replace(edit @batch, Batch.new()) }
+pub fn Sheet.take_batch(edit self) -> Batch {
+  @repeats = Repeats.new()
+  replace(edit @batch, Batch.new())
+}
 
 // Reads whole lines, and returns how many bytes it used. The next call has to begin with the rest.
 // Once it has used `enough`, it stops as soon as it can. `is_end` says that the file ends here.
@@ -95,6 +100,7 @@ pub fn Sheet.finish(edit self) {
 simd fn Sheet.read_ordinary_lines(edit self, bytes: [u8], start: Size, enough: Int) -> Size {
   header = @header else return start
   var starts = List<Size>.filled(header.cell_count + 1, 0), at = start, count = 0
+  allowed = bytes.first_items(max(enough, 0) + repeats.margin)
   while at < enough {
     end = cells.split(bytes, at, edit starts) else break
     row = row_of(column => {
@@ -104,8 +110,16 @@ simd fn Sheet.read_ordinary_lines(edit self, bytes: [u8], start: Size, enough: I
       break
     }
 
-    @batch.add(row)
-    (at, count) = (end, count + 1)
+    Added { herd, group, is_same_animal } = @batch.add(row)
+    tag_start = starts[header.positions[Int(Column.animal)]]
+    tag_end = starts[header.positions[Int(Column.animal)] + 1] - 1
+    if is_same_animal {
+      @repeats.learn(group, herd, bytes[at..tag_start], bytes[tag_end..end])
+    }
+
+    (next, repeat_count) = @repeats.follow(allowed, end, tag_start, tag_end, herd, Int(group) + 1)
+    @batch.continue_run(herd, repeat_count)
+    (at, count) = (next, count + 1 + repeat_count)
   }
 
   @line_count += count
