@@ -1,7 +1,7 @@
 // Says which animals are in which groups, without an entry for each stay.
 //
-// Groups are numbered as they're first seen. So if a file lists a mob animal by animal, each one
-// goes through the same run of numbers. Such a run is a leg, and takes the room of one stay.
+// If a file lists a mob animal by animal, its groups get numbers that follow each other, and each
+// animal goes through the same run of them. Such a run is a leg, and takes the room of one stay.
 import parallel
 import ./bits { Bits }
 import ./buckets { Buckets }

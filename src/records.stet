@@ -15,7 +15,7 @@ pub type PaddockId = distinct u32
 // An animal that has changed hands is in the herd of its latest stay.
 pub data Animal { herd: HerdId }
 
-// Animals, groups, herds and paddocks are all numbered in the order of their first rows.
+// Animals, herds and paddocks are numbered in the order of their first rows.
 pub type Records {
   pub readonly animals: List<Animal>,
   pub readonly groups: List<Group>,
@@ -64,8 +64,8 @@ pub type Builder {
 
 pub fn Builder.new() -> Builder { Builder {} }
 
-// One of a batch's groups has this number in the records, and starts a run of `length` groups whose
-// numbers follow each other in both.
+// The group at one of a batch's stops has this number in the records, and the numbers go up by one
+// for `length` stops.
 type Renumbered { number: u32, length: legs.Length }
 
 pub fn Builder.add(edit self, batch: Batch) {
@@ -96,17 +96,22 @@ pub fn Builder.add(edit self, batch: Batch) {
   }
 }
 
+// Numbers the groups in the order of their latest stops, and returns the number at each stop.
 fn Builder.add_groups(edit self, batch: Batch) -> List<Renumbered> {
   paddocks = @paddocks.add_all(batch.paddocks.list)
-  all = batch.groups.all.map(group => Group {
-    ..group,
-    paddock: PaddockId(paddocks[Int(group.paddock)]),
+  all = batch.groups.all.map(group => {
+    Group { ..group, paddock: PaddockId(paddocks[Int(group.paddock)]) }
   })
 
-  var renumbered = List.filled_by(all.size, at => {
-    if all.get(at + prefetch_distance) is some(later) { @groups.prefetch(later) }
-    Renumbered { number: @groups.add(all[at]), length: 1 }
-  })
+  var renumbered = List.filled(batch.route.size, Renumbered { number: 0, length: 1 })
+  for at, stop in batch.route {
+    if batch.route.get(at + prefetch_distance) is some(later) { @groups.prefetch(all[later.group]) }
+    if batch.places[stop.group].stop == at { renumbered[at].number = @groups.add(all[stop.group]) }
+  }
+
+  for at, stop in batch.route {
+    renumbered[at].number = renumbered[batch.places[stop.group].stop].number
+  }
 
   for at in reverse 1..renumbered.size {
     Renumbered { number, length } = renumbered[at]

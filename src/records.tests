@@ -80,3 +80,10 @@ test "an animal that stays with its mob takes one leg" {
   )
   expect records_of(all, 200).legs.all.size == 2
 }
+
+test "it still does if the first of the mob to be listed had left it" {
+  mob = List.filled_by(9, day => stay("", "creek", i32(day), i32(day)))
+  var all = List.filled_by(20, n => mob.map(each => Stay { ..each, animal: "a{n}" })).flatten()
+  all[4].paddock = "hospital"
+  expect records_of(all, 200).legs.all.count(leg => leg.length == 9) == 18
+}

@@ -1,9 +1,10 @@
 // Recognizes a row that repeats an earlier one under another tag.
 //
-// When a mob is listed animal by animal, the next row is nearly always that of the next group, and
+// When a mob is listed animal by animal, the next row is nearly always that of the next stop, and
 // differs only in its tag. Comparing a line with that row is much quicker than parsing it, and a
 // line that matches is as valid as the two that it's made of.
 import masks
+import ./batch { Stop }
 import ./records { HerdId }
 
 // Comparisons read up to this many bytes more than they need.
@@ -33,7 +34,7 @@ pub inline fn Repeats.learn(edit self, group: u32, herd: HerdId, before: [u8], a
 }
 
 // Finds the lines from `start` that put the animal whose cell is bytes[tag_start..tag_end] in the
-// herd, and in the groups from `first` on. Returns where they end, and how many there are.
+// herd, and take it along the route. Returns where they end, and how many there are.
 pub inline fn Repeats.follow(
   self,
   bytes: [u8],
@@ -41,22 +42,22 @@ pub inline fn Repeats.follow(
   tag_start: Size,
   tag_end: Size,
   herd: HerdId,
-  first: Size,
+  route: [Stop],
 ) -> (Size, Size) {
   tag_size = tag_end - tag_start
-  var at = start, group = first
-  while group < @patterns.size {
-    pattern = @patterns[group]
+  var at = start, count = 0
+  for stop in route {
+    pattern = @patterns.get(stop.group) else break
     tag = at + Int(pattern.tag - pattern.start)
     end = tag + tag_size + Int(pattern.end - pattern.tag)
     if pattern.herd != herd or end + margin > bytes.size { break }
     if not is_same(bytes, tag + tag_size, @text, pattern.tag, end - tag - tag_size) { break }
     if not is_same(bytes, tag, bytes, tag_start, tag_size) { break }
     if tag > at and not is_same(bytes, at, @text, pattern.start, tag - at) { break }
-    (at, group) = (end, group + 1)
+    (at, count) = (end, count + 1)
   }
 
-  (at, group - first)
+  (at, count)
 }
 
 inline fn is_same(a: [u8], a_start: Size, b: [u8], b_start: Size, size: Size) -> Bool {

@@ -117,7 +117,8 @@ simd fn Sheet.read_ordinary_lines(edit self, bytes: [u8], start: Size, enough: I
       @repeats.learn(group, herd, bytes[at..tag_start], bytes[tag_end..end])
     }
 
-    (next, repeat_count) = @repeats.follow(allowed, end, tag_start, tag_end, herd, Int(group) + 1)
+    (next, repeat_count) =
+      @repeats.follow(allowed, end, tag_start, tag_end, herd, @batch.route_ahead())
     @batch.continue_run(herd, repeat_count)
     (at, count) = (next, count + 1 + repeat_count)
   }
