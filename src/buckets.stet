@@ -29,6 +29,12 @@ pub inline fn Buckets.buckets(self, first: Int, end: Int) -> [T] {
   @items[@bounds[first]..@bounds[end]]
 }
 
+// Starts to load the beginning of each key's bucket, so that the cache misses overlap.
+pub inline fn Buckets.prefetch<T: Plain, K: Any>(self, keys: [K], bucket_of: fn(K) -> Int) {
+  for key in keys { @bounds.prefetch(bucket_of(key)) }
+  for key in keys { @items.prefetch(@bounds[bucket_of(key)]) }
+}
+
 pub inline fn Buckets.edit_each(edit self, change: pure fn(edit [T])) {
   bounds = @bounds.map(bound => Int(bound))
   parallel.parts(edit @items, bounds, (_, edit bucket) => change(edit bucket))

@@ -1,6 +1,6 @@
 import random
 import ./batch { Batch, Row }
-import ./records { Builder, Records }
+import ./records { Builder, GroupId, Records }
 import ./stays { Day, Span }
 
 pub data Stay { animal: Text, herd: Text, paddock: Text, first: Day, last: Day }
@@ -26,13 +26,20 @@ pub fn records_of(all: [Stay], batch_size: Size = 40) -> Records {
 
 // Returns a line for each stay, in the order of the rows. It has the herd that the animal ends in.
 pub fn describe(records: Records) -> List<Text> {
-  records.legs.all.flat_map(leg => {
-    names = "{records.tag(leg.animal)}|{records.herd_name(leg.animal.herd)}"
-    records.groups[leg.first..leg.end()].map(group => {
-      dates = "{stays.date_of(group.stay.first)}|{stays.date_of(group.stay.last)}"
-      "{names}|{records.paddock_name(group.paddock)}|{dates}"
-    })
-  })
+  var rows = List<(u32, Int, Text)>()
+  for id: GroupId, group in records.groups {
+    dates = "{stays.date_of(group.stay.first)}|{stays.date_of(group.stay.last)}"
+    records.legs.each_member(
+      id,
+      _ => false,
+      member => {
+        names = "{records.tag(member.animal)}|{records.herd_name(member.animal.herd)}"
+        rows.push((member.turn, Int(id), "{names}|{records.paddock_name(group.paddock)}|{dates}"))
+      },
+    )
+  }
+
+  rows.sorted().map(row => row.2)
 }
 
 pub data World { seed: u64, size: u8 }

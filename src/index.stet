@@ -11,11 +11,13 @@ import ./records { GroupId, PaddockId }
 import ./stays { Day, Span }
 import ./week_table { Week, WeekTable }
 
+pub data Arrival { id: GroupId, paddock: PaddockId }
+
 // The weeks in which something arrives, numbered from 0. numbers[n] is for the nth week from
 // first_day, and is the number of the last such week up to then.
 type Weeks { first_day: Day, numbers: List<Week> }
 
-fn Weeks.new(days: Span, by_day: Buckets<GroupId>) -> Weeks {
+fn Weeks.new(days: Span, by_day: Buckets<Arrival>) -> Weeks {
   var numbers = List<Week>.filled((days.last - days.first) / 7 + 1, 0)
   for at in 7..by_day.count() {
     if not by_day.bucket(at).is_empty() { numbers[at / 7] = 1 }
@@ -33,27 +35,36 @@ inline fn Weeks.of(self, day: Day) -> Week {
 // `days` runs from the first arrival to the last, and by_day has a bucket for each of them.
 pub type Index {
   pub readonly days: Span,
-  by_day: Buckets<GroupId>,
+  by_day: Buckets<Arrival>,
   by_paddock: Buckets<GroupId>,
   weeks: Weeks,
+  last_weeks: List<Week>,  // the week of each paddock's last arrival
   starts: WeekTable,
 }
 
 // Each of the paddocks must have a group.
 pub fn Index.new(groups: [Group], paddock_count: Size) -> Index {
   days = arrival_days(groups)
-  by_day = Buckets.collect(days.last - days.first + 1, GroupId(0), put => {
-    for id, group in groups { put(group.stay.first - days.first, GroupId(id)) }
+  blank = Arrival { id: GroupId(0), paddock: PaddockId(0) }
+  by_day = Buckets.collect(days.last - days.first + 1, blank, put => {
+    for id, group in groups {
+      put(group.stay.first - days.first, Arrival { id: GroupId(id), paddock: group.paddock })
+    }
   })
 
   by_paddock = Buckets.collect(paddock_count, GroupId(0), put => {
-    for id in by_day.items { put(Int(groups[Int(id)].paddock), id) }
+    for arrival in by_day.items { put(Int(arrival.paddock), arrival.id) }
   })
 
   weeks = Weeks.new(days, by_day)
+  last_weeks = List.filled_by(paddock_count, paddock => {
+    last = by_paddock.bucket(paddock).last() else panic("each paddock has a group")
+    weeks.of(groups[Int(last)].stay.first)
+  })
+
   starts = WeekTable.new(paddock_count, (paddock, edit entries) => {
     own = by_paddock.bucket(Int(paddock))
-    last_week = weeks.of(groups[Int(own[own.size - 1])].stay.first)
+    last_week = last_weeks[Int(paddock)]
     var next_week = u32(0)
     for position, id in own {
       stay = groups[Int(id)].stay
@@ -66,7 +77,7 @@ pub fn Index.new(groups: [Group], paddock_count: Size) -> Index {
     }
   })
 
-  Index { days, by_day, by_paddock, weeks, starts }
+  Index { days, by_day, by_paddock, weeks, last_weeks, starts }
 }
 
 fn arrival_days(groups: [Group]) -> Span {
@@ -78,28 +89,69 @@ fn arrival_days(groups: [Group]) -> Span {
   Span { first: min(first, last), last }
 }
 
-pub fn Index.arriving(self, day: Day) -> [GroupId] { @by_day.bucket(day - @days.first) }
+pub fn Index.arriving(self, day: Day) -> [Arrival] { @by_day.bucket(day - @days.first) }
 
-// Calls visit for each group that's in the paddock on the day. `passed` counts the paddock's groups
-// that arrived by the day of an earlier call, which are left out. The groups must be those that the
-// index was built from.
+const searches_at_once = 64
+
+// Calls visit for each group that's in one of the paddocks on the day, with that paddock's place
+// in the list. `passed` counts each paddock's groups that arrived by the day of an earlier search,
+// which are left out. The groups must be those that the index was built from.
 pub inline fn Index.each_present(
   self,
   groups: [Group],
-  paddock: PaddockId,
+  paddocks: [PaddockId],
   day: Day,
-  edit passed: u32,
-  visit: fn(GroupId),
+  edit passed: [u32],
+  visit: fn(Size, GroupId),
 ) {
-  own = @by_paddock.bucket(Int(paddock))
-  week = @weeks.of(min(day, groups[Int(own[own.size - 1])].stay.first))
-  passed = max(passed, @starts.get(paddock, week) else return)
-  for id in own[passed..] {
-    stay = groups[Int(id)].stay
-    if stay.first > day { return }
-    passed += 1
+  for start in 0..paddocks.size by searches_at_once {
+    some_paddocks = paddocks[start..].first_items(searches_at_once)
+    occupied = @skip_to_week(groups, some_paddocks, @weeks.of(day), edit passed)
+    for k, paddock in some_paddocks {
+      if (occupied >> k) & 1 == 0 { continue }
+      edit count = passed[Int(paddock)]
+      for id in @by_paddock.bucket(Int(paddock))[count..] {
+        stay = groups[Int(id)].stay
+        if stay.first > day { break }
+        count += 1
 
-    // Sharing a week isn't enough.
-    if stay.first_shared_day(Span { first: day, last: day }) is not none { visit(id) }
+        // Sharing a week isn't enough.
+        if stay.first_shared_day(Span { first: day, last: day }) is not none {
+          visit(start + k, id)
+        }
+      }
+    }
   }
+}
+
+// Passes the groups that left before the week, and returns a bit for each paddock that has any in
+// it. A search reads a slot, then ids, and then groups,
+// and each read misses the cache. Taking each step for many paddocks lets those waits overlap.
+fn Index.skip_to_week(
+  self,
+  groups: [Group],
+  paddocks: [PaddockId],
+  week: Week,
+  edit passed: [u32],
+) -> u64 {
+  var occupied = u64(0)
+  for paddock in paddocks {
+    @starts.prefetch(paddock, min(week, @last_weeks[Int(paddock)]))
+  }
+
+  for k, paddock in paddocks {
+    edit count = passed[Int(paddock)]
+    count = max(count, @starts.get(paddock, min(week, @last_weeks[Int(paddock)])) else continue)
+    @by_paddock.bucket(Int(paddock)).prefetch(count)
+    occupied |= u64(1) << k
+  }
+
+  for k, paddock in paddocks {
+    if (occupied >> k) & 1 == 0 { continue }
+    for id in @by_paddock.bucket(Int(paddock))[passed[Int(paddock)]..].first_items(6) {
+      groups.prefetch(Int(id))
+    }
+  }
+
+  occupied
 }

@@ -4,9 +4,10 @@ import ./records { Records }
 fn index_of(records: Records) -> Index { Index.new(records.groups, records.paddock_count()) }
 
 fn present(records: Records, index: Index, paddock: Int, day: Day, edit passed: u32) -> List<Int> {
-  var found = List<Int>()
-  id = PaddockId(u32(paddock))
-  index.each_present(records.groups, id, day, edit passed, group => found.push(Int(group)))
+  var found = List<Int>(), counts = List.filled(records.paddock_count(), passed)
+  paddocks = [PaddockId(u32(paddock))]
+  index.each_present(records.groups, paddocks, day, edit counts, (_, id) => found.push(Int(id)))
+  passed = counts[paddock]
   found.sorted()
 }
 
@@ -38,7 +39,7 @@ test "it finds what a search of every group does, once each" (world: World, step
   }
 
   for day in index.days.first..=index.days.last {
-    expect index.arriving(day).map(id => Int(id))
+    expect index.arriving(day).map(arrival => Int(arrival.id))
       == groups_where(records, group => group.stay.first == day)
   }
 
@@ -68,3 +69,14 @@ test "stays that span the whole calendar take few keys, and are found" {
 }
 
 test "there may be no groups" { expect index_of(records_of([])).by_paddock.items.is_empty() }
+
+test "many paddocks can be searched at once" {
+  records = records_of(List.filled_by(200, n => stay("A", "p{n}", i32(n % 3 * 9), i32(n % 3 * 9))))
+  var found = List<(Int, Int)>(), passed = List.filled(200, u32(0))
+  paddocks = List.filled_by(200, n => PaddockId(u32(199 - n)))
+  index_of(records).each_present(records.groups, paddocks, 9, edit passed, (at, id) => {
+    found.push((at, Int(id)))
+  })
+
+  expect found == List.filled_by(200, at => (at, 199 - at)).filter(each => each.1 % 3 == 1)
+}

@@ -12,64 +12,65 @@ pub const max_length = 64
 
 pub type Length = u8 where 1 <= it <= max_length
 
-// The animal is in `length` groups, numbered from `first`.
-pub data Leg { animal: AnimalId, first: u32, length: Length }
-
-// `all` is in the order of the rows, and the buckets hold positions in it.
-pub type Legs {
-  pub readonly all: List<Leg>,
-  by_animal: Buckets<u32>,  // where each unbroken list of the animal's legs begins
-  by_first: Buckets<u32>,
-  continued: Bits,  // the groups from which a leg goes on to the next
-}
-
-pub fn Legs.new(take all: List<Leg>, animal_count: Size, group_count: Size) -> Legs {
-  (by_first, (by_animal, continued)) = parallel.both_complete(
-    () => Buckets.collect(group_count, u32(0), put => {
-      for at, leg in all { put(leg.first, u32(at)) }
-    }),
-    () => (sort_by_animal(all, animal_count), continued_groups(all, group_count)),
-  )
-
-  Legs { all, by_animal, by_first, continued }
-}
-
-fn sort_by_animal(all: [Leg], animal_count: Size) -> Buckets<u32> {
-  Buckets.collect(animal_count, u32(0), put => {
-    for at, leg in all {
-      if at == 0 or all[at - 1].animal != leg.animal { put(Int(leg.animal), u32(at)) }
-    }
-  })
-}
-
-fn continued_groups(all: [Leg], group_count: Size) -> Bits {
-  var continued = Bits.new(group_count)
-  for leg in all { continued.add_run(leg.first, leg.bits() >> 1) }
-  continued
-}
+// `length` groups, numbered from `first`.
+pub data Leg { first: u32, length: Length }
 
 // Bit n stands for group first + n.
 pub inline fn Leg.bits(self) -> u64 { u64.max_value() >> (64 - @length) }
 
-pub inline fn Leg.end(self) -> Int { Int(@first) + @length }
+pub inline fn Leg.end(self) -> Size { Int(@first) + @length }
 
-pub inline fn Legs.each_of(self, animal: AnimalId, visit: fn(Leg)) {
-  for start in @by_animal.bucket(Int(animal)) {
-    for leg in @all[start..] {
-      if leg.animal != animal { break }
-      visit(leg)
-    }
-  }
+// Legs take turns in the order of their rows.
+pub data Member { animal: AnimalId, leg: Leg, turn: u32 }
+
+// A member whose leg's first group is known to within max_length.
+type Packed { animal: AnimalId, turn: u32, first_low_byte: u8, length: Length }
+
+// Each leg is stored twice, since a cache miss costs more than a second copy.
+pub type Legs {
+  by_animal: Buckets<Leg>,
+  by_first: Buckets<Packed>,
+  continued: Bits,  // the groups from which a leg goes on to the next
 }
 
-// Calls visit with the position and the animal of each leg that includes the group. It may leave
-// out a leg that also includes an earlier group for which is_done is true.
-pub inline fn Legs.each_through(
-  self,
-  id: GroupId,
-  is_done: fn(Size) -> Bool,
-  visit: fn(u32, AnimalId),
-) {
+// `all` is in the order of the rows.
+pub fn Legs.new(all: [(AnimalId, Leg)], animal_count: Size, group_count: Size) -> Legs {
+  blank = Packed { animal: AnimalId(0), turn: 0, first_low_byte: 0, length: 1 }
+  (by_first, (by_animal, continued)) = parallel.both_complete(
+    () => Buckets.collect(group_count, blank, put => {
+      for turn, (animal, Leg { first, length }) in all {
+        put(first, Packed { animal, turn: u32(turn), first_low_byte: u8.wrap(first), length })
+      }
+    }),
+    () => (sort_by_animal(all, animal_count), continued_groups(all, group_count)),
+  )
+
+  Legs { by_animal, by_first, continued }
+}
+
+fn sort_by_animal(all: [(AnimalId, Leg)], animal_count: Size) -> Buckets<Leg> {
+  Buckets.collect(animal_count, Leg { first: 0, length: 1 }, put => {
+    for (animal, leg) in all { put(Int(animal), leg) }
+  })
+}
+
+fn continued_groups(all: [(AnimalId, Leg)], group_count: Size) -> Bits {
+  var continued = Bits.new(group_count)
+  for (_, leg) in all { continued.add_run(leg.first, leg.bits() >> 1) }
+  continued
+}
+
+pub inline fn Legs.of(self, animal: AnimalId) -> [Leg] { @by_animal.bucket(Int(animal)) }
+
+pub fn Legs.prefetch_animals(self, animals: [AnimalId]) {
+  @by_animal.prefetch(animals, animal => Int(animal))
+}
+
+pub fn Legs.prefetch_members(self, ids: [GroupId]) { @by_first.prefetch(ids, id => Int(id)) }
+
+// Visits each member of the group. It may leave out one whose leg also includes an earlier group
+// for which is_done is true.
+pub inline fn Legs.each_member(self, id: GroupId, is_done: fn(Size) -> Bool, visit: fn(Member)) {
   group = Int(id)
   var from = group
   while from > max(group - (max_length - 1), 0)
@@ -78,8 +79,12 @@ pub inline fn Legs.each_through(
     from -= 1
   }
 
-  for at in @by_first.buckets(from, group + 1) {
-    leg = @all[at]
-    if leg.end() > group { visit(at, leg.animal) }
+  candidates = @by_first.buckets(from, group + 1)
+  for at in 6..min(candidates.size, 300) by 6 { candidates.prefetch(at) }
+  for Packed { animal, turn, first_low_byte, length } in candidates {
+    behind = u8.wrap(group) -% first_low_byte
+    if behind < length {
+      visit(Member { animal, leg: Leg { first: u32(group - behind), length }, turn })
+    }
   }
 }

@@ -41,9 +41,7 @@ pub fn Records.paddock_name(self, paddock: PaddockId) -> Str { @paddocks.spellin
 pub fn Records.paddock_count(self) -> Size { @paddocks.count() }
 
 pub fn Records.groups_of(self, animal: AnimalId) -> List<Group> {
-  var found = List<Group>()
-  @legs.each_of(animal, leg => found.extend(@groups[leg.first..leg.end()]))
-  found
+  @legs.of(animal).flat_map(leg => copy @groups[leg.first..leg.end()])
 }
 
 pub fn Records.first_arrival(self, animal: AnimalId) -> Day {
@@ -59,7 +57,7 @@ pub type Builder {
   groups: Groups = Groups.new(),
   animals: List<Animal> = [],
   latest_stays: List<Span> = [],
-  legs: List<Leg> = [],
+  legs: List<(AnimalId, Leg)> = [],
 }
 
 pub fn Builder.new() -> Builder { Builder {} }
@@ -87,7 +85,7 @@ pub fn Builder.add(edit self, batch: Batch) {
       var next = run.first
       while next < run.end {
         length = u8(min(u32(renumbered[next].length), run.end - next))
-        @legs.push(Leg { animal: AnimalId(number), first: renumbered[next].number, length })
+        @legs.push((AnimalId(number), Leg { first: renumbered[next].number, length }))
         next += u32(length)
       }
     }

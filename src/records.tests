@@ -6,7 +6,7 @@ fn Records.describe(self, group: Group) -> Text {
 
 fn Records.members_of(self, id: GroupId) -> List<AnimalId> {
   var found = List<AnimalId>()
-  @legs.each_through(id, _ => false, (_, animal) => found.push(animal))
+  @legs.each_member(id, _ => false, member => found.push(member.animal))
   found
 }
 
@@ -78,12 +78,13 @@ test "an animal that stays with its mob takes one leg" {
   all = ["A", "B"].flat_map(
     tag => List.filled_by(64, day => stay(tag, "creek", i32(day), i32(day)))
   )
-  expect records_of(all, 200).legs.all.size == 2
+  expect records_of(all, 200).legs.of(AnimalId(1)).size == 1
 }
 
 test "it still does if the first of the mob to be listed had left it" {
   mob = List.filled_by(9, day => stay("", "creek", i32(day), i32(day)))
   var all = List.filled_by(20, n => mob.map(each => Stay { ..each, animal: "a{n}" })).flatten()
   all[4].paddock = "hospital"
-  expect records_of(all, 200).legs.all.count(leg => leg.length == 9) == 18
+  records = records_of(all, 200)
+  for n in 2..20 { expect records.legs.of(AnimalId(n)).size == 1 }
 }

@@ -5,63 +5,71 @@
 // again.
 import ./groups { Group }
 import ./herds { ExposedHerd, Tally }
-import ./index { Index }
-import ./records { GroupId, Records }
+import ./index { Arrival, Index }
+import ./records { GroupId, PaddockId, Records }
 import ./stays { Linger }
-import ./sweep { Assumption, Sweep }
+import ./sweep { Assumption, Sweep, groups_at_once }
 
 pub fn find_herds(records: Records, index: Index, assumption: Assumption) -> List<ExposedHerd> {
-  var sweep = Sweep.new(records, index, assumption.since)
+  var sweep = Sweep.new(records, index, assumption)
   var spread = Spread {
     linger: assumption.linger,
     clean_from: List.filled(records.paddock_count(), stays.first_day),
+    contaminating: sweep.alerts.map(alert => alert.id),
     tally: Tally.new(records),
   }
 
-  sweep.expose(assumption.sick, edit spread.contaminating)
   loop {
-    spread.finish_day(records, edit sweep)
+    // Each wave takes one step for many groups, so that their cache misses overlap.
+    while not spread.contaminating.is_empty() {
+      spread.contaminate(records, edit sweep)
+      spread.reach(records, edit sweep)
+    }
+
     if not sweep.advance() { return spread.tally.ranked(records) }
-    for id in index.arriving(sweep.today) { spread.arrive(records, edit sweep, id) }
+    spread.arrive(index, edit sweep)
   }
 }
 
 type Spread {
   linger: Linger,
-  clean_from: List<i32>,              // for each paddock
-  contaminating: List<GroupId> = [],  // groups that start to contaminate their paddocks today
-  members: List<u32> = [],
+  clean_from: List<i32>,         // for each paddock
+  contaminating: List<GroupId>,  // groups that start to contaminate their paddocks today
+  fouled: List<PaddockId> = [],  // paddocks that were clean until those did
+  reaching: List<GroupId> = [],  // groups that meet contaminated ground today
   tally: Tally,
 }
 
-inline fn Spread.arrive(edit self, records: Records, edit sweep: Sweep, id: GroupId) {
-  paddock = records.groups[id].paddock
-  if not sweep.is_needed(paddock) { return }
-  is_contaminated = sweep.today < @clean_from[Int(paddock)]
-  if is_contaminated or sweep.is_carrying(id) { @contaminating.push(id) } else { sweep.watch(id) }
-  if is_contaminated { @reach(records, edit sweep, id) }
+fn Spread.arrive(edit self, index: Index, edit sweep: Sweep) {
+  for Arrival { id, paddock } in index.arriving(sweep.today) {
+    if not sweep.is_needed(paddock) { continue }
+    is_contaminated = sweep.today < @clean_from[Int(paddock)]
+    if is_contaminated or sweep.is_carrying(id) { @contaminating.push(id) } else { sweep.watch(id) }
+    if is_contaminated { @reaching.push(id) }
+  }
 }
 
-fn Spread.finish_day(edit self, records: Records, edit sweep: Sweep) {
-  var present = List<GroupId>()
-  while @contaminating.pop() is some(id) {
+fn Spread.contaminate(edit self, records: Records, edit sweep: Sweep) {
+  for id in @contaminating { records.groups.prefetch(Int(id)) }
+  for id in @contaminating {
     Group { paddock, stay } = records.groups[id]
-    days = stays.contaminated_days(stay, sweep.today, @linger) else panic("the group is here today")
-    clean_from = @clean_from[Int(paddock)]
-    @clean_from[Int(paddock)] = max(clean_from, days.last + 1)
-    if sweep.today < clean_from or not sweep.is_needed(paddock) { continue }
-
-    sweep.take_present(paddock, edit present)
-    for visitor in present { @reach(records, edit sweep, visitor) }
+    days = stays.contaminated_days(stay, sweep.today, @linger) else continue
+    edit clean_from = @clean_from[Int(paddock)]
+    if clean_from <= sweep.today and sweep.is_needed(paddock) { @fouled.push(paddock) }
+    clean_from = max(clean_from, days.last + 1)
   }
+
+  sweep.take_present(@fouled, (_, id) => @reaching.push(id))
+  @contaminating.clear()
+  @fouled.clear()
 }
 
-fn Spread.reach(edit self, records: Records, edit sweep: Sweep, id: GroupId) {
-  sweep.take_members(id, edit @members)
-  for at in @members {
-    animal = records.legs.all[at].animal
-    if sweep.expose(animal, edit @contaminating) {
-      @tally.add(records.animals[animal].herd, sweep.today)
-    }
+fn Spread.reach(edit self, records: Records, edit sweep: Sweep) {
+  for ids in @reaching.chunks(groups_at_once) {
+    sweep.reach(ids, in_row_order: false)
+    for animal in sweep.newcomers { @tally.add(records.animals[animal].herd, sweep.today) }
+    for alert in sweep.alerts { @contaminating.push(alert.id) }
   }
+
+  @reaching.clear()
 }

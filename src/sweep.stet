@@ -1,6 +1,7 @@
 // What a trace knows about the animals and groups, as it goes forward through the days.
 import ./bits { Bits }
 import ./index { Index }
+import ./legs { Leg, Member }
 import ./records { AnimalId, GroupId, PaddockId, Records }
 import ./stays { Day, Linger }
 
@@ -19,17 +20,32 @@ pub type Sweep {
   passed: List<u32>,        // for each paddock, what `Index.each_present` needs
   needed_until: List<Day>,  // for each paddock, a day after which no unexposed animal is there
   next_narrowing: Int,
+  members: List<Member> = [],
+  pub readonly newcomers: List<AnimalId> = [],  // whom the last `reach` exposed, in order
+  pub readonly causes: List<u32> = [],          // for each of them, its group's place in the list
+  pub readonly alerts: List<Alert> = [],
 }
 
-// Starts on the given day, before anybody is exposed.
-pub fn Sweep.new(records: Records, index: Index, today: Day) -> Sweep {
-  var watched = Bits.new(records.groups.size)
-  for number in 0..records.paddock_count() {
-    var passed = u32(0)
-    paddock = PaddockId(u32(number))
-    index.each_present(records.groups, paddock, today, edit passed, id => watched.add(Int(id)))
-  }
+// A newcomer is in a group that was being watched, and no longer is. The group may have left.
+pub data Alert { newcomer: u32, id: GroupId }
 
+// How many groups to pass to `reach`, so that what it loads for them stays in the cache.
+pub const groups_at_once = 32
+
+// Starts on the assumption's day, with only the sick animal exposed, and the alerts for that.
+pub fn Sweep.new(records: Records, index: Index, assumption: Assumption) -> Sweep {
+  var sweep = Sweep.unexposed(records, index, assumption.since)
+  sweep.is_exposed[Int(assumption.sick)] = true
+  sweep.unexposed_count -= 1
+  for leg in records.legs.of(assumption.sick) { sweep.carry(leg, 0) }
+  sweep
+}
+
+fn Sweep.unexposed(records: Records, index: Index, today: Day) -> Sweep {
+  var watched = Bits.new(records.groups.size), passed = List.filled(records.paddock_count(), u32(0))
+  paddocks = List.filled_by(records.paddock_count(), number => PaddockId(u32(number)))
+  index.each_present(records.groups, paddocks, today, edit passed, (_, id) => watched.add(Int(id)))
+  passed.fill(0)
   Sweep {
     records,
     index,
@@ -39,7 +55,7 @@ pub fn Sweep.new(records: Records, index: Index, today: Day) -> Sweep {
     carrying: Bits.new(records.groups.size),
     reached: Bits.new(records.groups.size),
     watched,
-    passed: List.filled(records.paddock_count(), 0),
+    passed,
     needed_until: List.filled(records.paddock_count(), stays.last_day),
     next_narrowing: records.animals.size / 32,
   }
@@ -65,12 +81,12 @@ fn Sweep.narrow(edit self) {
   @needed_until.fill(stays.first_day)
   for animal, is_exposed in @is_exposed {
     if is_exposed { continue }
-    @records.legs.each_of(AnimalId(animal), leg => {
+    for leg in @records.legs.of(AnimalId(animal)) {
       for group in @records.groups[leg.first..leg.end()] {
         edit until = @needed_until[Int(group.paddock)]
         until = max(until, group.stay.last)
       }
-    })
+    }
   }
 }
 
@@ -83,49 +99,57 @@ pub inline fn Sweep.is_carrying(self, id: GroupId) -> Bool { @carrying.has(Int(i
 
 pub inline fn Sweep.watch(edit self, id: GroupId) { @watched.add(Int(id)) }
 
-// Adds to `alerts` each watched group that the animal is in today, and stops watching those.
-// Returns false if the animal had been exposed already.
-pub inline fn Sweep.expose(
-  edit self,
-  animal: AnimalId,
-  edit alerts: List<GroupId>,
-) -> ignorable Bool {
-  if @is_exposed[Int(animal)] { return false }
-  @is_exposed[Int(animal)] = true
-  @unexposed_count -= 1
-  @records.legs.each_of(animal, leg => {
-    @carrying.add_run(leg.first, leg.bits())
-    var found = @watched.run(leg.first) & leg.bits()
-    while found != 0 {
-      id = Int(leg.first) + found.trailing_zeros()
-      found &= found - 1
-      @watched.remove(id)
-      if @records.groups[id].stay.last >= @today { alerts.push(GroupId(id)) }
+// Visits the groups that are in the paddocks today and may have unexposed members, each with its
+// paddock's place in the list. The caller has to reach them all, since they won't be visited again.
+pub inline fn Sweep.take_present(edit self, paddocks: [PaddockId], visit: fn(Size, GroupId)) {
+  @index.each_present(@records.groups, paddocks, @today, edit @passed, (at, id) => {
+    if not @reached.has(Int(id)) { visit(at, id) }
+  })
+}
+
+// Exposes the rest of each group's members, and says so in `newcomers`, `causes` and `alerts`.
+pub simd fn Sweep.reach(edit self, ids: [GroupId], in_row_order: Bool) {
+  @newcomers.clear()
+  @causes.clear()
+  @alerts.clear()
+  legs = @records.legs
+  legs.prefetch_members(ids)
+  for cause, id in ids {
+    if @reached.has(Int(id)) { continue }
+    @reached.add(Int(id))
+    @members.clear()
+    legs.each_member(
+      id,
+      earlier => @reached.has(earlier),
+      member => {
+        if not @is_exposed[Int(member.animal)] { @members.push(member) }
+      },
+    )
+
+    if in_row_order and @members.size > 1 { @members.sort_by_int(member => Int(member.turn)) }
+    for member in @members {
+      if replace(edit @is_exposed[Int(member.animal)], true) { continue }
+      @records.animals.prefetch(Int(member.animal))
+      @newcomers.push(member.animal)
+      @causes.push(u32(cause))
     }
-  })
+  }
 
-  true
+  @unexposed_count -= @newcomers.size
+  legs.prefetch_animals(@newcomers)
+  for at in 0..@newcomers.size {
+    for leg in legs.of(@newcomers[at]) { @carry(leg, at) }
+  }
 }
 
-// Lists the legs of the group's unexposed members, in no order. The caller has to expose them all.
-pub inline fn Sweep.take_members(edit self, id: GroupId, edit found: List<u32>) {
-  found.clear()
-  if @reached.has(Int(id)) { return }
-  @reached.add(Int(id))
-  @records.legs.each_through(
-    id,
-    earlier => @reached.has(earlier),
-    (at, animal) => {
-      if not @is_exposed[Int(animal)] { found.push(at) }
-    },
-  )
-}
-
-// Lists the groups that are in the paddock today and may have unexposed members. The caller has to
-// reach them all, since they won't be listed again.
-pub fn Sweep.take_present(edit self, paddock: PaddockId, edit found: List<GroupId>) {
-  found.clear()
-  @index.each_present(@records.groups, paddock, @today, edit @passed[Int(paddock)], id => {
-    if not @reached.has(Int(id)) { found.push(id) }
-  })
+// Notes that a newcomer is in the leg's groups.
+inline fn Sweep.carry(edit self, leg: Leg, newcomer: Size) {
+  @carrying.add_run(leg.first, leg.bits())
+  var found = @watched.run(leg.first) & leg.bits()
+  while found != 0 {
+    id = Int(leg.first) + found.trailing_zeros()
+    found &= found - 1
+    @watched.remove(id)
+    @alerts.push(Alert { newcomer: u32(newcomer), id: GroupId(id) })
+  }
 }

@@ -5,17 +5,17 @@
 // fewest links. The rest of the order only chooses among equal chains, as model.tests spells out.
 import ./groups { Group }
 import ./herds { ExposedHerd, Tally }
-import ./index { Index }
+import ./index { Arrival, Index }
 import ./records { AnimalId, GroupId, PaddockId, Records }
 import ./stays { Day, Linger }
-import ./sweep { Assumption, Sweep }
+import ./sweep { Assumption, Sweep, groups_at_once }
 
 // The last link of a chain that has `links` in all.
 pub data Contact { animal: AnimalId, day: Day, paddock: PaddockId, source: AnimalId, links: u32 }
 
 // Returns the possible contacts in order of day, and each one after its source.
 pub fn find_contacts(records: Records, index: Index, assumption: Assumption) -> List<Contact> {
-  var sweep = Sweep.new(records, index, assumption.since)
+  var sweep = Sweep.new(records, index, assumption)
   var search = Search {
     linger: assumption.linger,
     ranks: List.filled(records.animals.size, unexposed),
@@ -23,12 +23,11 @@ pub fn find_contacts(records: Records, index: Index, assumption: Assumption) -> 
   }
 
   search.ranks[Int(assumption.sick)] = rank_of(0, 0)
-  sweep.expose(assumption.sick, edit search.alerts)
-  search.queue_alerts(records, assumption.sick, 0)
+  for alert in sweep.alerts { search.knock_ons.push((alert.id, assumption.sick)) }
   loop {
     search.finish_day(records, edit sweep)
     if not sweep.advance() { return take search.contacts }
-    for id in index.arriving(sweep.today) { search.arrive(records, edit sweep, id) }
+    search.arrive(records, index, edit sweep)
   }
 }
 
@@ -47,50 +46,60 @@ fn rank_of(links: u32, turn: Int) -> Rank { Rank((u64(links) << 32) | u64(u32(tu
 
 fn Rank.links(self) -> u32 { u32(u64(self) >> 32) }
 
-// The source contaminates a paddock until a day, and an animal that it exposes has `links`. Turns
-// count these in the order that they began.
-type Contamination { until: Day, links: u32, turn: u32, source: AnimalId }
+fn Rank.one_link_longer(self) -> Rank { Rank(u64(self) + (1 << 32)) }
 
-type Kind =
-  | reach        // The group arrives on ground that the source has contaminated.
-  | contaminate  // The source, which is in the group, starts to contaminate the group's paddock.
+// The source contaminates a paddock until a day. Its rank has the links of an animal that it
+// exposes, and contaminations take turns in the order that they begin.
+type Contamination { until: Day, rank: Rank, source: AnimalId }
 
-// `links` is for an animal that the event exposes. `turn` is the contamination's, or the source's.
-type Event { links: u32, kind: Kind, turn: u32, group: GroupId, source: AnimalId }
+// A group starts to contaminate its paddock, and the rank has the source's turn. Or it meets
+// contaminated ground, and the rank is that contamination's.
+type Event { rank: Rank, source: AnimalId, id: GroupId, group: Group }
 
 type Search {
   linger: Linger,
   ranks: List<Rank>,                  // for each animal, its links and its turn among the exposed
   ground: List<List<Contamination>>,  // for each paddock, best first, and each outlasts the last
-  contamination_count: u32 = 0,
-  arrivals: List<Event> = [],   // the events that today begins with
-  knock_ons: List<Event> = [],  // those that today's exposures lead to, in order
-  alerts: List<GroupId> = [],
-  members: List<u32> = [],
+  contamination_count: Size = 0,
+  contaminating: List<Event> = [],            // today's arrivals that have an exposed member
+  meeting: List<Event> = [],                  // today's arrivals on contaminated ground
+  knock_ons: List<(GroupId, AnimalId)> = [],  // where the last round's contacts are
   contacts: List<Contact> = [],
 }
 
-fn Search.arrive(edit self, records: Records, edit sweep: Sweep, group: GroupId) {
-  paddock = records.groups[group].paddock
-  if not sweep.is_needed(paddock) { return }
-  sweep.watch(group)
-  if sweep.is_carrying(group) {
+fn Search.arrive(edit self, records: Records, index: Index, edit sweep: Sweep) {
+  var carrying = List<GroupId>()
+  for Arrival { id, paddock } in index.arriving(sweep.today) {
+    if sweep.is_needed(paddock) { records.groups.prefetch(Int(id)) }
+  }
+
+  for Arrival { id, paddock } in index.arriving(sweep.today) {
+    if not sweep.is_needed(paddock) { continue }
+    sweep.watch(id)
+    if sweep.is_carrying(id) { carrying.push(id) }
+    if @best_contamination(paddock, sweep.today) is some(Contamination { rank, source, .. }) {
+      @meeting.push(Event { rank, source, id, group: records.groups[id] })
+    }
+  }
+
+  records.legs.prefetch_members(carrying)
+  for id in carrying {
     var best = (unexposed, AnimalId(0))
-    records.legs.each_through(
-      group,
+    records.legs.each_member(
+      id,
       _ => false,
-      (_, animal) => {
-        if @ranks[Int(animal)] < best.0 { best = (@ranks[Int(animal)], animal) }
+      member => {
+        rank = @ranks[Int(member.animal)]
+        if rank < best.0 { best = (rank, member.animal) }
       },
     )
 
-    (links, turn) = (best.0.links() + 1, u32.wrap(u64(best.0)))
-    @arrivals.push(Event { links, kind: :contaminate, turn, group, source: best.1 })
+    @contaminating.push(@contaminating_event(records, id, best.1))
   }
+}
 
-  if @best_contamination(paddock, sweep.today) is some(Contamination { links, turn, source, .. }) {
-    @arrivals.push(Event { links, kind: :reach, turn, group, source })
-  }
+fn Search.contaminating_event(self, records: Records, id: GroupId, source: AnimalId) -> Event {
+  Event { rank: @ranks[Int(source)].one_link_longer(), source, id, group: records.groups[id] }
 }
 
 fn Search.best_contamination(edit self, paddock: PaddockId, today: Day) -> Contamination? {
@@ -99,87 +108,114 @@ fn Search.best_contamination(edit self, paddock: PaddockId, today: Day) -> Conta
   try ground.first()
 }
 
-// Of one source's groups, the earliest goes first. Of those that it reaches, the latest does.
-fn tie_break(kind: Kind, group: Group) -> (PaddockId, Int) {
-  dates = group.stay.sort_key()
-  (group.paddock, if kind is :reach { -dates } else { dates })
+// Of one source's groups, the earliest goes first.
+fn sort_contaminating(edit events: [Event]) {
+  events.sort_by(event => (event.rank, event.group.paddock, event.group.stay.sort_key()))
 }
 
-fn Search.finish_day(edit self, records: Records, edit sweep: Sweep) {
-  @arrivals.sort_by(event => {
-    (event.links, Int(event.kind), event.turn, tie_break(event.kind, records.groups[event.group]))
-  })
+// Of the groups that meet one contamination, the latest goes first.
+fn sort_meeting(edit events: [Event]) {
+  events.sort_by(event => (event.rank, -event.group.stay.sort_key()))
+}
 
-  var next_arrival = 0, next_knock_on = 0, present = List<GroupId>()
-  while next_arrival < @arrivals.size or next_knock_on < @knock_ons.size {
-    is_arrival = next_knock_on == @knock_ons.size
-      or next_arrival < @arrivals.size
-        and @arrivals[next_arrival].links <= @knock_ons[next_knock_on].links
-    event = if is_arrival { @arrivals[next_arrival] } else { @knock_ons[next_knock_on] }
-    if is_arrival { next_arrival += 1 } else { next_knock_on += 1 }
-    match event.kind {
-      :reach => @reach(records, edit sweep, event.group, event)
-      :contaminate => @contaminate(records, edit sweep, event, edit present)
-    }
+// Handles today's events in rounds, one for each length of chain.
+fn Search.finish_day(edit self, records: Records, edit sweep: Sweep) {
+  var contaminating = @contaminating.take(), meeting = @meeting.take(), alerted = List<GroupId>()
+  sort_contaminating(edit contaminating)
+  sort_meeting(edit meeting)
+  var later_contaminating = contaminating[..], later_meeting = meeting[..]
+  loop {
+    knock_ons = @take_knock_ons(records, sweep.today)
+    for event in knock_ons { alerted.push(event.id) }
+    firsts = [
+      knock_ons.first()?.rank,
+      later_contaminating.first()?.rank,
+      later_meeting.first()?.rank,
+    ]
+    links = (firsts.filter_map(rank => rank).min() else break).links()
+
+    contaminating_count = later_contaminating.partition_point(event => event.rank.links() == links)
+    meeting_count = later_meeting.partition_point(event => event.rank.links() == links)
+    present =
+      @contaminate(records, edit sweep, later_contaminating[..contaminating_count] + knock_ons)
+    @reach(edit sweep, later_meeting[..meeting_count])
+    @reach(edit sweep, present)
+    later_contaminating = later_contaminating[contaminating_count..]
+    later_meeting = later_meeting[meeting_count..]
   }
 
   // On a later day, a member with a shorter chain may be exposed.
-  for event in @knock_ons { sweep.watch(event.group) }
-  @arrivals.clear()
-  @knock_ons.clear()
+  for id in alerted { sweep.watch(id) }
 }
 
+fn Search.take_knock_ons(edit self, records: Records, today: Day) -> List<Event> {
+  for (id, _) in @knock_ons { records.groups.prefetch(Int(id)) }
+  var events = @knock_ons.map(((id, source)) => @contaminating_event(records, id, source))
+  @knock_ons.clear()
+  events.retain(event => event.group.stay.last >= today)
+  sort_contaminating(edit events)
+  events
+}
+
+// Returns an event for each group that was already there, in order.
 fn Search.contaminate(
   edit self,
   records: Records,
   edit sweep: Sweep,
-  event: Event,
-  edit present: List<GroupId>,
-) {
-  Group { paddock, stay } = records.groups[event.group]
-  if not sweep.is_needed(paddock) { return }
-  days = stays.contaminated_days(stay, sweep.today, @linger) else panic("the group is here today")
-  is_best =
-    not (@best_contamination(paddock, sweep.today) is some(best) and best.links <= event.links)
-  (links, source) = (event.links, event.source)
-  added = Contamination { until: days.last, links, turn: @contamination_count, source }
-  if insert(edit @ground[Int(paddock)], added) { @contamination_count += 1 }
-  if not is_best { return }
+  events: [Event],
+) -> List<Event> {
+  var paddocks = List<PaddockId>(), causes = List<Contamination>(), present = List<Event>()
+  for Event { rank, source, group, .. } in events {
+    if not sweep.is_needed(group.paddock) { continue }
+    days = stays.contaminated_days(group.stay, sweep.today, @linger) else panic("it's here today")
+    added = Contamination {
+      until: days.last,
+      rank: rank_of(rank.links(), @contamination_count),
+      source,
+    }
 
-  sweep.take_present(paddock, edit present)
-  present.sort_by(id => tie_break(:reach, records.groups[id]))
-  for id in present { @reach(records, edit sweep, id, event) }
+    if not (@best_contamination(group.paddock, sweep.today) is some(best)
+        and best.rank < added.rank) {
+      paddocks.push(group.paddock)
+      causes.push(added)
+    }
+
+    if insert(edit @ground[Int(group.paddock)], added) { @contamination_count += 1 }
+  }
+
+  sweep.take_present(paddocks, (at, id) => {
+    present.push(Event {
+      rank: causes[at].rank,
+      source: causes[at].source,
+      id,
+      group: records.groups[id],
+    })
+  })
+
+  sort_meeting(edit present)
+  present
 }
 
 // Adds a contamination unless a better one lasts as long, and drops those that it makes redundant.
 fn insert(edit ground: List<Contamination>, added: Contamination) -> Bool {
-  at = ground.partition_point(each => each.links <= added.links)
+  at = ground.partition_point(each => each.rank < added.rank)
   if at > 0 and ground[at - 1].until >= added.until { return false }
   ground.remove_range(at, at + ground[at..].partition_point(each => each.until <= added.until))
   ground.insert(at, added)
   true
 }
 
-fn Search.reach(edit self, records: Records, edit sweep: Sweep, group: GroupId, event: Event) {
-  (day, paddock) = (sweep.today, records.groups[group].paddock)
-  sweep.take_members(group, edit @members)
-  @members.sort()
-  for next in 0..@members.size {
-    animal = records.legs.all[@members[next]].animal
-    if not sweep.expose(animal, edit @alerts) { continue }
-    @contacts.push(Contact { animal, day, paddock, source: event.source, links: event.links })
-    @ranks[Int(animal)] = rank_of(event.links, @contacts.size)
-    if not @alerts.is_empty() { @queue_alerts(records, animal, event.links) }
-  }
-}
+fn Search.reach(edit self, edit sweep: Sweep, all: [Event]) {
+  for events in all.chunks(groups_at_once) {
+    sweep.reach(events.map(event => event.id), in_row_order: true)
+    for animal in sweep.newcomers { @ranks.prefetch(Int(animal)) }
+    for at, animal in sweep.newcomers {
+      Event { rank, source, group, .. } = events[sweep.causes[at]]
+      (day, paddock, links) = (sweep.today, group.paddock, rank.links())
+      @contacts.push(Contact { animal, day, paddock, source, links })
+      @ranks[Int(animal)] = rank_of(links, @contacts.size)
+    }
 
-// The animal that was last exposed starts to contaminate the paddocks that it's in.
-fn Search.queue_alerts(edit self, records: Records, source: AnimalId, links: u32) {
-  @alerts.sort_by(id => tie_break(:contaminate, records.groups[id]))
-  for group in @alerts {
-    turn = u32(@contacts.size)
-    @knock_ons.push(Event { links: links + 1, kind: :contaminate, turn, group, source })
+    for alert in sweep.alerts { @knock_ons.push((alert.id, sweep.newcomers[alert.newcomer])) }
   }
-
-  @alerts.clear()
 }

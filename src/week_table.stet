@@ -42,10 +42,15 @@ pub inline fn WeekTable.new(
   WeekTable { shards }
 }
 
-pub fn WeekTable.get(self, paddock: PaddockId, week: Week) -> u32? {
+pub inline fn WeekTable.get(self, paddock: PaddockId, week: Week) -> u32? {
   slots = @shards[Int(paddock) / paddocks_per_shard]
   slot = slots[find_slot(slots, key_of(paddock, week))]
   if slot.key == free { none } else { slot.position }
+}
+
+pub inline fn WeekTable.prefetch(self, paddock: PaddockId, week: Week) {
+  slots = @shards[Int(paddock) / paddocks_per_shard]
+  slots.prefetch(home(slots, key_of(paddock, week)))
 }
 
 fn shard_of(entries: [Slot]) -> List<Slot> {
@@ -58,9 +63,13 @@ inline fn key_of(paddock: PaddockId, week: Week) -> u32 {
   ((u32(paddock) % paddocks_per_shard) << 20) | week
 }
 
+inline fn home(slots: [Slot], key: u32) -> Int {
+  Int((u64(key) *% 0x9e37_79b9_7f4a_7c15).mul_high(u64(slots.size)))
+}
+
 // Returns the slot that has the key, or else the free one where it belongs.
 inline fn find_slot(slots: [Slot], key: u32) -> Int {
-  var at = Int((u64(key) *% 0x9e37_79b9_7f4a_7c15).mul_high(u64(slots.size)))
+  var at = home(slots, key)
   while slots[at].key != free and slots[at].key != key {
     at = if at + 1 == slots.size { 0 } else { at + 1 }
   }
