@@ -2,7 +2,7 @@
 import parallel
 
 // Bucket n is items[bounds[n]..bounds[n + 1]].
-pub type Buckets<T: Plain> { pub readonly items: List<T>, bounds: List<u32> }
+pub type Buckets<T: Plain> { pub readonly items: List<T>, pub readonly bounds: List<u32> }
 
 // A counting sort. `fill` is called twice, and has to put the same items in the same buckets both
 // times. `blank` is any item, and is only a placeholder.
@@ -27,12 +27,6 @@ pub inline fn Buckets.bucket(self, at: Int) -> [T] { @buckets(at, at + 1) }
 // Returns the items of the buckets first..end.
 pub inline fn Buckets.buckets(self, first: Int, end: Int) -> [T] {
   @items[@bounds[first]..@bounds[end]]
-}
-
-// Starts to load the beginning of each key's bucket, so that the cache misses overlap.
-pub inline fn Buckets.prefetch<T: Plain, K: Any>(self, keys: [K], bucket_of: fn(K) -> Int) {
-  for key in keys { @bounds.prefetch(bucket_of(key)) }
-  for key in keys { @items.prefetch(@bounds[bucket_of(key)]) }
 }
 
 pub inline fn Buckets.edit_each(edit self, change: pure fn(edit [T])) {

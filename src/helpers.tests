@@ -29,14 +29,10 @@ pub fn describe(records: Records) -> List<Text> {
   var rows = List<(u32, Int, Text)>()
   for id: GroupId, group in records.groups {
     dates = "{stays.date_of(group.stay.first)}|{stays.date_of(group.stay.last)}"
-    records.legs.each_member(
-      id,
-      _ => false,
-      member => {
-        names = "{records.tag(member.animal)}|{records.herd_name(member.animal.herd)}"
-        rows.push((member.turn, Int(id), "{names}|{records.paddock_name(group.paddock)}|{dates}"))
-      },
-    )
+    for member in records.legs.candidates(id, _ => false).filter(each => each.is_in(id)) {
+      names = "{records.tag(member.animal)}|{records.herd_name(member.animal.herd)}"
+      rows.push((member.turn, Int(id), "{names}|{records.paddock_name(group.paddock)}|{dates}"))
+    }
   }
 
   rows.sorted().map(row => row.2)
@@ -101,11 +97,13 @@ pub fn mob_stays(seed: u64, move_count: Size = 8) -> List<Stay> {
   all
 }
 
-// A world in which the first animal exposes a crowd on day -40, which leaves few to be found later.
+// A world in which the first animal exposes a crowd on day -40, and many short stays on the next
+// day make it worth looking for the few that are left.
 pub fn crowded_stays(seed: u64) -> List<Stay> {
   all = World { seed, size: 80 }.stays()
-  crowd = List.filled_by(200, n => stay("a{n + 6}", "yard", -40, -40))
-  [stay(all[0].animal, "yard", -40, -40)] + crowd + all
+  crowd = List.filled_by(40, n => stay("a{n + 6}", "yard", -40, -40))
+  passing = List.filled_by(50, n => stay("a6", "pen{n}", -39, -39))
+  [stay(all[0].animal, "yard", -40, -40)] + crowd + passing + all
 }
 
 pub table Line | text: Str {

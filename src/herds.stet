@@ -1,30 +1,43 @@
 // Decides which herds to examine first.
-import ./records { HerdId, Records }
+import ./records { AnimalId, HerdId, Records }
 import ./stays { Day }
 
 pub data ExposedHerd { herd: HerdId, first_exposed: Day, contact_count: u32 }
 
-// Counts each herd's contacts.
-pub type Tally { herds: List<ExposedHerd> }
+// Finds each herd's first exposure. `waiting` counts the herds that could have one and haven't yet.
+pub type Tally { sizes: List<u32>, first_exposures: List<Day?>, waiting: Int }
 
-pub fn Tally.new(records: Records) -> Tally {
-  herds = List.filled_by(records.herd_count(), at => {
-    ExposedHerd { herd: HerdId(u32(at)), first_exposed: stays.last_day, contact_count: 0 }
-  })
-
-  Tally { herds }
+pub fn Tally.new(records: Records, sick: AnimalId) -> Tally {
+  var sizes = List.filled_by(records.herd_count(), at => u32(records.herd_size(HerdId(u32(at)))))
+  sizes[Int(sick.herd)] -= 1
+  Tally {
+    first_exposures: List.filled(sizes.size, none),
+    waiting: sizes.count(size => size > 0),
+    sizes,
+  }
 }
 
-pub inline fn Tally.add(edit self, herd: HerdId, day: Day) {
-  edit each = @herds[Int(herd)]
-  each.first_exposed = min(each.first_exposed, day)
-  each.contact_count += 1
+// The days must come in order.
+pub fn Tally.add(edit self, records: Records, contacts: [AnimalId], day: Day) {
+  if @waiting == 0 { return }
+  for animal in contacts { records.animals.prefetch(Int(animal)) }
+  for animal in contacts {
+    edit first = @first_exposures[Int(animal.herd)]
+    if first is none { (first, @waiting) = (day, @waiting - 1) }
+  }
 }
 
 // Returns the herds that have contacts. The disease has had longest to spread in the herd that was
 // exposed first, so that one leads. A tie goes to the herd with more contacts.
-pub fn Tally.ranked(self, records: Records) -> List<ExposedHerd> {
-  @herds.filter(each => each.contact_count > 0).sorted_by(each => {
-    (each.first_exposed, -Int(each.contact_count), records.herd_name(each.herd))
-  })
+pub fn Tally.ranked(self, records: Records, unexposed: [AnimalId]) -> List<ExposedHerd> {
+  var counts = copy @sizes, herds = List<ExposedHerd>()
+  for animal in unexposed { counts[Int(animal.herd)] -= 1 }
+  for at, day in @first_exposures {
+    first_exposed = day else continue
+    herds.push(ExposedHerd { herd: HerdId(u32(at)), first_exposed, contact_count: counts[at] })
+  }
+
+  herds.sorted_by(
+    each => (each.first_exposed, -Int(each.contact_count), records.herd_name(each.herd))
+  )
 }

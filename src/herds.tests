@@ -3,7 +3,7 @@ import ./index { Index }
 import ./report
 import ./spread
 import ./sweep { Assumption }
-import ./trace
+import ./trace { Trace }
 
 test "herds go by earliest exposure, then by most contacts, and then by name" {
   records = records_of([
@@ -21,8 +21,7 @@ test "herds go by earliest exposure, then by most contacts, and then by name" {
   sick = records.find_animal("sick") else panic("it has a stay")
   assumption = Assumption { sick, since: 0, linger: 0 }
   index = Index.new(records.groups, records.paddock_count())
-  contacts = trace.find_contacts(records, index, assumption)
-  herds = trace.herds_of(records, contacts)
+  Trace { herds, contacts } = trace.find_contacts(records, index, assumption)
   expect spread.find_herds(records, index, assumption) == herds
 
   by_herd = report.in_listed_order(records, contacts)

@@ -11,7 +11,7 @@ import ./report
 import ./spread
 import ./stays { Linger }
 import ./sweep { Assumption }
-import ./trace
+import ./trace { Trace }
 
 type Files = List<cli.FileOrDash> where it.size > 0
 type Lingers = List<Linger> where it.size > 0
@@ -74,8 +74,7 @@ fn run(options: Options) {
 
     for at, assumption in assumptions {
       if at > 0 { write("\n") }
-      contacts = trace.find_contacts(records, index, assumption)
-      ranked = trace.herds_of(records, contacts)
+      Trace { herds: ranked, contacts } = trace.find_contacts(records, index, assumption)
       write(report.summary(records, assumption, ranked))
       report.write_contacts(records, sick, ranked, contacts, write)
     }

@@ -5,9 +5,7 @@ fn Records.describe(self, group: Group) -> Text {
 }
 
 fn Records.members_of(self, id: GroupId) -> List<AnimalId> {
-  var found = List<AnimalId>()
-  @legs.each_member(id, _ => false, member => found.push(member.animal))
-  found
+  @legs.candidates(id, _ => false).filter(each => each.is_in(id)).map(each => each.animal)
 }
 
 test "animals share a group only if they share a paddock and both dates" {

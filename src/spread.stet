@@ -16,7 +16,7 @@ pub fn find_herds(records: Records, index: Index, assumption: Assumption) -> Lis
     linger: assumption.linger,
     clean_from: List.filled(records.paddock_count(), stays.first_day),
     contaminating: sweep.alerts.map(alert => alert.id),
-    tally: Tally.new(records),
+    tally: Tally.new(records, assumption.sick),
   }
 
   loop {
@@ -26,7 +26,7 @@ pub fn find_herds(records: Records, index: Index, assumption: Assumption) -> Lis
       spread.reach(records, edit sweep)
     }
 
-    if not sweep.advance() { return spread.tally.ranked(records) }
+    if not sweep.advance() { return spread.tally.ranked(records, sweep.unexposed()) }
     spread.arrive(index, edit sweep)
   }
 }
@@ -67,7 +67,7 @@ fn Spread.contaminate(edit self, records: Records, edit sweep: Sweep) {
 fn Spread.reach(edit self, records: Records, edit sweep: Sweep) {
   for ids in @reaching.chunks(groups_at_once) {
     sweep.reach(ids, in_row_order: false)
-    for animal in sweep.newcomers { @tally.add(records.animals[animal].herd, sweep.today) }
+    @tally.add(records, sweep.newcomers, sweep.today)
     for alert in sweep.alerts { @contaminating.push(alert.id) }
   }
 

@@ -1,47 +1,54 @@
 // What a trace knows about the animals and groups, as it goes forward through the days.
 import ./bits { Bits }
 import ./index { Index }
-import ./legs { Leg, Member }
+import ./legs { Legs, Member }
 import ./records { AnimalId, GroupId, PaddockId, Records }
 import ./stays { Day, Linger }
 
 // The sick animal is taken to be contagious from the day `since`.
 pub data Assumption { sick: AnimalId, since: Day, linger: Linger }
 
+// `narrow` waits until there have been this many arrivals for each animal that it would look at.
+const arrivals_per_animal = 8
+
 pub type Sweep {
   records: read Records,
   index: read Index,
   pub readonly today: Day,
   pub readonly unexposed_count: Int,
-  is_exposed: List<Bool>,
+  states: List<State>,      // one for each animal
   carrying: Bits,           // the groups that have an exposed member
   reached: Bits,            // groups whose members have all been exposed
   watched: Bits,            // groups that have arrived, and are reported if a member is exposed
   passed: List<u32>,        // for each paddock, what `Index.each_present` needs
   needed_until: List<Day>,  // for each paddock, a day after which no unexposed animal is there
-  next_narrowing: Int,
+  next_narrowing: Int,      // how few animals have to be left before it's worth doing again
+  arrival_count: Int = 0,
   members: List<Member> = [],
+  to_carry: List<AnimalId> = [],
   pub readonly newcomers: List<AnimalId> = [],  // whom the last `reach` exposed, in order
-  pub readonly causes: List<u32> = [],          // for each of them, its group's place in the list
+  pub readonly newcomer_ends: List<Size> = [],  // where each of its groups' newcomers end
   pub readonly alerts: List<Alert> = [],
 }
 
+type State = exposed | has_one_leg | has_several_legs
+
 // A newcomer is in a group that was being watched, and no longer is. The group may have left.
-pub data Alert { newcomer: u32, id: GroupId }
+pub data Alert { newcomer: AnimalId, id: GroupId }
 
 // How many groups to pass to `reach`, so that what it loads for them stays in the cache.
 pub const groups_at_once = 32
 
 // Starts on the assumption's day, with only the sick animal exposed, and the alerts for that.
 pub fn Sweep.new(records: Records, index: Index, assumption: Assumption) -> Sweep {
-  var sweep = Sweep.unexposed(records, index, assumption.since)
-  sweep.is_exposed[Int(assumption.sick)] = true
+  var sweep = Sweep.before_exposure(records, index, assumption.since)
+  sweep.states[Int(assumption.sick)] = :exposed
   sweep.unexposed_count -= 1
-  for leg in records.legs.of(assumption.sick) { sweep.carry(leg, 0) }
+  carry(records.legs, [assumption.sick], edit sweep.carrying, edit sweep.watched, edit sweep.alerts)
   sweep
 }
 
-fn Sweep.unexposed(records: Records, index: Index, today: Day) -> Sweep {
+fn Sweep.before_exposure(records: Records, index: Index, today: Day) -> Sweep {
   var watched = Bits.new(records.groups.size), passed = List.filled(records.paddock_count(), u32(0))
   paddocks = List.filled_by(records.paddock_count(), number => PaddockId(u32(number)))
   index.each_present(records.groups, paddocks, today, edit passed, (_, id) => watched.add(Int(id)))
@@ -51,13 +58,19 @@ fn Sweep.unexposed(records: Records, index: Index, today: Day) -> Sweep {
     index,
     today,
     unexposed_count: records.animals.size,
-    is_exposed: List.filled(records.animals.size, false),
+    states: List.filled_by(records.animals.size, animal => {
+      if records.legs.of(AnimalId(animal)).size == 1 {
+        State.has_one_leg
+      } else {
+        State.has_several_legs
+      }
+    }),
     carrying: Bits.new(records.groups.size),
     reached: Bits.new(records.groups.size),
     watched,
     passed,
     needed_until: List.filled(records.paddock_count(), stays.last_day),
-    next_narrowing: records.animals.size / 32,
+    next_narrowing: records.animals.size / 2,
   }
 }
 
@@ -68,7 +81,8 @@ pub fn Sweep.advance(edit self) -> Bool {
   for day in max(@today + 1, @index.days.first)..=@index.days.last {
     if @index.arriving(day).is_empty() { continue }
     @today = day
-    if @unexposed_count <= @next_narrowing { @narrow() }
+    @arrival_count += @index.arriving(day).size
+    if @unexposed_count <= min(@next_narrowing, @arrival_count / arrivals_per_animal) { @narrow() }
     return true
   }
 
@@ -77,17 +91,29 @@ pub fn Sweep.advance(edit self) -> Bool {
 
 // Once few animals are left to expose, most paddocks will never hold one of them again.
 fn Sweep.narrow(edit self) {
-  @next_narrowing = @unexposed_count / 8
+  @next_narrowing = @unexposed_count / 2
   @needed_until.fill(stays.first_day)
-  for animal, is_exposed in @is_exposed {
-    if is_exposed { continue }
-    for leg in @records.legs.of(AnimalId(animal)) {
+  for animal in @unexposed() {
+    for leg in @records.legs.of(animal) {
       for group in @records.groups[leg.first..leg.end()] {
         edit until = @needed_until[Int(group.paddock)]
         until = max(until, group.stay.last)
       }
     }
   }
+}
+
+pub simd fn Sweep.unexposed(self) -> List<AnimalId> {
+  var found = List<AnimalId>()
+  for start in 0..@states.size by 32 {
+    block = @states[start..].first_items(32)
+    if block.count(state => state is not :exposed) == 0 { continue }
+    for k, state in block {
+      if state is not :exposed { found.push(AnimalId(start + k)) }
+    }
+  }
+
+  found
 }
 
 // Says whether contaminating the paddock could still expose anybody.
@@ -107,49 +133,78 @@ pub inline fn Sweep.take_present(edit self, paddocks: [PaddockId], visit: fn(Siz
   })
 }
 
-// Exposes the rest of each group's members, and says so in `newcomers`, `causes` and `alerts`.
+// Exposes the rest of each group's members, and says so in `newcomers` and `alerts`.
 pub simd fn Sweep.reach(edit self, ids: [GroupId], in_row_order: Bool) {
   @newcomers.clear()
-  @causes.clear()
+  @newcomer_ends.clear()
+  @to_carry.clear()
   @alerts.clear()
   legs = @records.legs
-  legs.prefetch_members(ids)
-  for cause, id in ids {
-    if @reached.has(Int(id)) { continue }
-    @reached.add(Int(id))
-    @members.clear()
-    legs.each_member(
-      id,
-      earlier => @reached.has(earlier),
-      member => {
-        if not @is_exposed[Int(member.animal)] { @members.push(member) }
-      },
-    )
-
-    if in_row_order and @members.size > 1 { @members.sort_by_int(member => Int(member.turn)) }
-    for member in @members {
-      if replace(edit @is_exposed[Int(member.animal)], true) { continue }
-      @records.animals.prefetch(Int(member.animal))
-      @newcomers.push(member.animal)
-      @causes.push(u32(cause))
+  legs.prefetch_candidates(ids, earlier => @reached.has(earlier))
+  for id in ids {
+    if not @reached.has(Int(id)) {
+      @reached.add(Int(id))
+      @expose_members(id, legs.candidates(id, earlier => @reached.has(earlier)), in_row_order)
     }
+
+    @newcomer_ends.push(@newcomers.size)
   }
 
   @unexposed_count -= @newcomers.size
-  legs.prefetch_animals(@newcomers)
-  for at in 0..@newcomers.size {
-    for leg in legs.of(@newcomers[at]) { @carry(leg, at) }
+  for animals in @to_carry.chunks(256) {
+    carry(legs, animals, edit @carrying, edit @watched, edit @alerts)
   }
 }
 
-// Notes that a newcomer is in the leg's groups.
-inline fn Sweep.carry(edit self, leg: Leg, newcomer: Size) {
-  @carrying.add_run(leg.first, leg.bits())
-  var found = @watched.run(leg.first) & leg.bits()
-  while found != 0 {
-    id = Int(leg.first) + found.trailing_zeros()
-    found &= found - 1
-    @watched.remove(id)
-    @alerts.push(Alert { newcomer: u32(newcomer), id: GroupId(id) })
+// These loops store every item and count the ones that they keep, since a branch would be a guess.
+inline fn Sweep.expose_members(edit self, id: GroupId, candidates: [Member], in_row_order: Bool) {
+  if @members.size < candidates.size { @members = copy candidates }
+  var count = 0
+  edit members = @members[..]
+  edit states = @states[..]
+  for member in candidates {
+    members[count] = member
+    count += Int(member.is_in(id) & (states[Int(member.animal)] is not :exposed))
+  }
+
+  if count == 0 { return }
+  if in_row_order and count > 1 { members[..count].sort_by_int(member => Int(member.turn)) }
+
+  // If an animal's only leg is that of one before it, there's nothing more to note.
+  var only_leg = 0, carried = @to_carry.size
+  @to_carry.grow_by(count, AnimalId(0))
+  for member in members[..count] {
+    state = replace(edit states[Int(member.animal)], :exposed)
+    if state is :exposed { continue }
+    @newcomers.push(member.animal)
+    @to_carry[carried] = member.animal
+    has_one_leg = state is :has_one_leg
+    carried += Int(not (has_one_leg & (member.leg_code() == only_leg)))
+    only_leg += Int(has_one_leg) * (member.leg_code() - only_leg)
+  }
+
+  @to_carry.truncate(carried)
+}
+
+// Notes that exposed animals are in their groups.
+simd fn carry(
+  legs: Legs,
+  animals: [AnimalId],
+  edit carrying: Bits,
+  edit watched: Bits,
+  edit alerts: List<Alert>,
+) {
+  legs.prefetch_animals(animals)
+  for newcomer in animals {
+    for leg in legs.of(newcomer) {
+      carrying.add_run(leg.first, leg.bits())
+      var found = watched.run(leg.first) & leg.bits()
+      while found != 0 {
+        id = Int(leg.first) + found.trailing_zeros()
+        found &= found - 1
+        watched.remove(id)
+        alerts.push(Alert { newcomer, id: GroupId(id) })
+      }
+    }
   }
 }

@@ -13,28 +13,31 @@ import ./sweep { Assumption, Sweep, groups_at_once }
 // The last link of a chain that has `links` in all.
 pub data Contact { animal: AnimalId, day: Day, paddock: PaddockId, source: AnimalId, links: u32 }
 
-// Returns the possible contacts in order of day, and each one after its source.
-pub fn find_contacts(records: Records, index: Index, assumption: Assumption) -> List<Contact> {
+// The contacts are in order of day, and each one is after its source.
+pub data Trace { herds: List<ExposedHerd>, contacts: List<Contact> }
+
+pub fn find_contacts(records: Records, index: Index, assumption: Assumption) -> Trace {
   var sweep = Sweep.new(records, index, assumption)
   var search = Search {
     linger: assumption.linger,
     ranks: List.filled(records.animals.size, unexposed),
     ground: List.filled(records.paddock_count(), []),
+    tally: Tally.new(records, assumption.sick),
   }
 
   search.ranks[Int(assumption.sick)] = rank_of(0, 0)
-  for alert in sweep.alerts { search.knock_ons.push((alert.id, assumption.sick)) }
+  for alert in sweep.alerts { search.knock_ons.push((alert.id, alert.newcomer)) }
   loop {
     search.finish_day(records, edit sweep)
-    if not sweep.advance() { return take search.contacts }
+    if not sweep.advance() {
+      return Trace {
+        herds: search.tally.ranked(records, sweep.unexposed()),
+        contacts: take search.contacts,
+      }
+    }
+
     search.arrive(records, index, edit sweep)
   }
-}
-
-pub fn herds_of(records: Records, contacts: [Contact]) -> List<ExposedHerd> {
-  var tally = Tally.new(records)
-  for contact in contacts { tally.add(contact.animal.herd, contact.day) }
-  tally.ranked(records)
 }
 
 // A chain's length, and then a turn that breaks ties, packed so that one comparison orders by both.
@@ -65,6 +68,7 @@ type Search {
   meeting: List<Event> = [],                  // today's arrivals on contaminated ground
   knock_ons: List<(GroupId, AnimalId)> = [],  // where the last round's contacts are
   contacts: List<Contact> = [],
+  tally: Tally,
 }
 
 fn Search.arrive(edit self, records: Records, index: Index, edit sweep: Sweep) {
@@ -82,17 +86,13 @@ fn Search.arrive(edit self, records: Records, index: Index, edit sweep: Sweep) {
     }
   }
 
-  records.legs.prefetch_members(carrying)
+  records.legs.prefetch_candidates(carrying, _ => false)
   for id in carrying {
     var best = (unexposed, AnimalId(0))
-    records.legs.each_member(
-      id,
-      _ => false,
-      member => {
-        rank = @ranks[Int(member.animal)]
-        if rank < best.0 { best = (rank, member.animal) }
-      },
-    )
+    for member in records.legs.candidates(id, _ => false) {
+      rank = @ranks[Int(member.animal)]
+      if (rank < best.0) & member.is_in(id) { best = (rank, member.animal) }
+    }
 
     @contaminating.push(@contaminating_event(records, id, best.1))
   }
@@ -138,8 +138,8 @@ fn Search.finish_day(edit self, records: Records, edit sweep: Sweep) {
     meeting_count = later_meeting.partition_point(event => event.rank.links() == links)
     present =
       @contaminate(records, edit sweep, later_contaminating[..contaminating_count] + knock_ons)
-    @reach(edit sweep, later_meeting[..meeting_count])
-    @reach(edit sweep, present)
+    @reach(records, edit sweep, later_meeting[..meeting_count])
+    @reach(records, edit sweep, present)
     later_contaminating = later_contaminating[contaminating_count..]
     later_meeting = later_meeting[meeting_count..]
   }
@@ -205,17 +205,22 @@ fn insert(edit ground: List<Contamination>, added: Contamination) -> Bool {
   true
 }
 
-fn Search.reach(edit self, edit sweep: Sweep, all: [Event]) {
+fn Search.reach(edit self, records: Records, edit sweep: Sweep, all: [Event]) {
   for events in all.chunks(groups_at_once) {
     sweep.reach(events.map(event => event.id), in_row_order: true)
     for animal in sweep.newcomers { @ranks.prefetch(Int(animal)) }
-    for at, animal in sweep.newcomers {
-      Event { rank, source, group, .. } = events[sweep.causes[at]]
+    @tally.add(records, sweep.newcomers, sweep.today)
+    var start = 0
+    for at, Event { rank, source, group, .. } in events {
       (day, paddock, links) = (sweep.today, group.paddock, rank.links())
-      @contacts.push(Contact { animal, day, paddock, source, links })
-      @ranks[Int(animal)] = rank_of(links, @contacts.size)
+      for animal in sweep.newcomers[start..sweep.newcomer_ends[at]] {
+        @contacts.push(Contact { animal, day, paddock, source, links })
+        @ranks[Int(animal)] = rank_of(links, @contacts.size)
+      }
+
+      start = sweep.newcomer_ends[at]
     }
 
-    for alert in sweep.alerts { @knock_ons.push((alert.id, sweep.newcomers[alert.newcomer])) }
+    for alert in sweep.alerts { @knock_ons.push((alert.id, alert.newcomer)) }
   }
 }

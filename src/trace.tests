@@ -5,15 +5,11 @@ import ./model
 fn contacts_of(all: [Stay], since: Day = 0, linger: Linger = 0) -> List<Text> {
   records = records_of(all)
   sick = records.find_animal("A") else panic("A has a stay")
-  find_contacts(records, Index.new(records.groups, records.paddock_count()), Assumption {
-    sick,
-    since,
-    linger,
+  index = Index.new(records.groups, records.paddock_count())
+  find_contacts(records, index, Assumption { sick, since, linger }).contacts.map(each => {
+    place = records.paddock_name(each.paddock)
+    "{records.tag(each.source)}>{records.tag(each.animal)} {place} {each.day}"
   })
-    .map(each => {
-      place = records.paddock_name(each.paddock)
-      "{records.tag(each.source)}>{records.tag(each.animal)} {place} {each.day}"
-    })
 }
 
 test "sharing a week isn't enough, but lingering bridges the gap" {
@@ -76,11 +72,8 @@ fn check_against_model(all: [Stay], sick_tag: Str, since: Day, linger: Linger) {
   var listed = Map<Text, model.Exposure>()
   var links = List<model.Link>()
   listed[sick_tag] = model.Exposure { day: since, links: 0 }
-  for contact in find_contacts(
-    records,
-    Index.new(records.groups, records.paddock_count()),
-    Assumption { sick, since, linger },
-  ) {
+  index = Index.new(records.groups, records.paddock_count())
+  for contact in find_contacts(records, index, Assumption { sick, since, linger }).contacts {
     tag = records.tag(contact.animal)
     source_tag = records.tag(contact.source)
     source = listed.get(source_tag) else panic("a source comes before its contacts")
@@ -123,7 +116,7 @@ test "it agrees with the model when mobs are listed animal by animal" {
 }
 
 test "it agrees with the model once few animals are left to expose" {
-  for seed in 0..4 {
+  for seed in 0..20 {
     all = helpers.crowded_stays(u64(seed))
     check_against_model(all, all[0].animal, -40, seed % 3)
   }
