@@ -10,7 +10,7 @@ import ./records { Records }
 import ./report
 import ./spread
 import ./stays { Linger }
-import ./sweep { Assumption }
+import ./sweep
 import ./trace { Trace }
 
 type Files = List<cli.FileOrDash> where it.size > 0
@@ -59,16 +59,12 @@ fn run(options: Options) {
   index = Index.new(records.groups, records.paddock_count())
   var start_days = options.since.map(date => stays.day_of(date))
   if start_days.is_empty() { start_days.push(records.first_arrival(sick)) }
-  assumptions = start_days.flat_map(since => {
-    options.linger.map(linger => Assumption { sick, since, linger })
-  })
-
+  assumptions = sweep.combinations(sick, start_days, options.linger)
   io.with_stdout(write => {
     if options.herds_only {
-      summaries = parallel.map(assumptions, assumption => {
-        report.summary(records, assumption, spread.find_herds(records, index, assumption))
-      })
-
+      all = spread.find_all_herds(records, index, sick, start_days, options.linger)
+      summaries =
+        parallel.filled_by(all.size, at => report.summary(records, assumptions[at], all[at]))
       return write(summaries.join("\n"))
     }
 

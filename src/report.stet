@@ -37,8 +37,7 @@ fn herd_table(records: Records, ranked: [ExposedHerd]) -> Text {
     ])
   }
 
-  contacts =
-    ranked.sum(each => Int(each.contact_count)).with_noun("possible contact", "possible contacts")
+  contacts = herds.contact_count(ranked).with_noun("possible contact", "possible contacts")
   heading = "{contacts} in {ranked.size.with_noun("herd", "herds")}, earliest exposure first."
   "{heading}\n\n{unicode.format_table(rows, [:left, :left, :right, :right])}"
 }

@@ -3,14 +3,53 @@
 // It exposes the same animals on the same days as trace.stet. But with no chains to choose among,
 // a day's events can go in any order, and all that matters about a paddock is when it's clean
 // again.
+import parallel
 import ./groups { Group }
 import ./herds { ExposedHerd, Tally }
 import ./index { Arrival, Index }
-import ./records { GroupId, PaddockId, Records }
-import ./stays { Linger }
-import ./sweep { Assumption, Sweep, groups_at_once }
+import ./records { AnimalId, GroupId, PaddockId, Records }
+import ./stays { Day, Linger }
+import ./sweep { Assumption, Sweep, combinations, groups_at_once }
 
-pub fn find_herds(records: Records, index: Index, assumption: Assumption) -> List<ExposedHerd> {
+// Returns the herds for each starting day in turn, with each lingering period.
+//
+// An earlier start or a longer period never loses a contact. So if a start's shortest period finds
+// as many as the most cautious assumption of all, its other periods find just those animals. They
+// only have to be followed until each herd's first exposure, which comes early in a large outbreak.
+pub fn find_all_herds(
+  records: Records,
+  index: Index,
+  sick: AnimalId,
+  start_days: [Day],
+  lingers: [Linger],
+) -> List<List<ExposedHerd>> {
+  all = combinations(sick, start_days, lingers)
+  earliest = start_days.min() else return []
+  shortest = lingers.min() else return []
+  most_cautious = Assumption { sick, since: earliest, linger: lingers.max() else shortest }
+  var bounds = combinations(sick, start_days, [shortest])
+  bounds.push_unique(most_cautious)
+  var found = Map<Assumption, List<ExposedHerd>>()
+  for at, own in parallel.map(bounds, bound => find_herds(records, index, bound)) {
+    found[bounds[at]] = own
+  }
+
+  most = found.get(most_cautious) else panic("it's one of the bounds")
+  parallel.map(all, assumption => {
+    if found.get(assumption) is some(own) { return own }
+    fewest = found.get(Assumption { ..assumption, linger: shortest }) else panic("it's a bound")
+    is_known = herds.contact_count(fewest) == herds.contact_count(most)
+    find_herds(records, index, assumption, if is_known { most[..] } else { none })
+  })
+}
+
+// `known` has the herds and their counts, if they're known from another assumption.
+pub fn find_herds(
+  records: Records,
+  index: Index,
+  assumption: Assumption,
+  known: [ExposedHerd]? = none,
+) -> List<ExposedHerd> {
   var sweep = Sweep.new(records, index, assumption)
   var spread = Spread {
     linger: assumption.linger,
@@ -24,6 +63,9 @@ pub fn find_herds(records: Records, index: Index, assumption: Assumption) -> Lis
     while not spread.contaminating.is_empty() {
       spread.contaminate(records, edit sweep)
       spread.reach(records, edit sweep)
+      if known is some(expected) and spread.tally.found_count == expected.size {
+        return spread.tally.ranked_like(records, expected)
+      }
     }
 
     if not sweep.advance() { return spread.tally.ranked(records, sweep.unexposed()) }

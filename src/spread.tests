@@ -40,3 +40,32 @@ test "it agrees with the model once few animals are left to expose" {
     check_against_model(helpers.crowded_stays(u64(seed)), -40, seed % 3)
   }
 }
+
+// This also checks the counts and days of herds that have many animals.
+fn check_together(all: [Stay], start_days: [Day], lingers: [Linger]) {
+  records = records_of(all)
+  sick = records.find_animal(all[0].animal) else panic("the sick animal has a stay")
+  index = Index.new(records.groups, records.paddock_count())
+  found = find_all_herds(records, index, sick, start_days, lingers)
+  expect found.size == start_days.size * lingers.size
+  for at, Assumption { since, linger, .. } in combinations(sick, start_days, lingers) {
+    var days = Map<Text, List<Int>>()
+    for tag, exposure in model.exposures(all, all[0].animal, since, linger) {
+      animal = records.find_animal(tag) else panic("a contact has a stay")
+      herd = records.herd_name(records.animals[animal].herd)
+      if exposure.links > 0 { days.get_or_insert(herd, []).push(exposure.day) }
+    }
+
+    expected = days.map((herd, own) => (own.sorted()[0], -own.size, "{herd}")).sorted()
+    expect expected == found[at].map(each => {
+      (Int(each.first_exposed), -Int(each.contact_count), "{records.herd_name(each.herd)}")
+    })
+  }
+}
+
+test "assumptions that are tried together each agree with the model" {
+  for seed in 0..25 {
+    check_together(helpers.mob_stays(u64(seed)), [12, 0, 25], [2, 0, 9, 2])
+    check_together(World { seed: u64(seed), size: 120 }.stays(), [-30, 0], [30, 4, 1])
+  }
+}

@@ -8,6 +8,11 @@ import ./stays { Day, Linger }
 // The sick animal is taken to be contagious from the day `since`.
 pub data Assumption { sick: AnimalId, since: Day, linger: Linger }
 
+// Returns each starting day in turn, with each lingering period.
+pub fn combinations(sick: AnimalId, start_days: [Day], lingers: [Linger]) -> List<Assumption> {
+  start_days.flat_map(since => lingers.map(linger => Assumption { sick, since, linger }))
+}
+
 // `narrow` waits until there have been this many arrivals for each animal that it would look at.
 const arrivals_per_animal = 8
 
