@@ -1,18 +1,12 @@
-// Numbers the groups in the order that they're first seen.
+// Numbers the groups in the order that they're added.
 import ./records { PaddockId }
+import ./slots { Slots, scramble }
 import ./stays { Span }
 
 // A stay that's shared by all the animals that entered a paddock on one day and left it on one day.
 pub data Group { paddock: PaddockId, stay: Span }
 
-const initial_slots = 16
-
-// A hash table with open addressing. A slot has a group's number plus one, or 0 if it's free. The
-// number of slots is a power of two, and at least half of them are free.
-pub type Groups {
-  pub readonly all: List<Group> = [],
-  slots: List<u32> = List.filled(initial_slots, 0),
-}
+pub type Groups { pub readonly all: List<Group> = [], slots: Slots = Slots.new() }
 
 pub fn Groups.new() -> Groups { Groups {} }
 
@@ -20,32 +14,27 @@ pub fn Groups.into_list(take self) -> List<Group> { take @all }
 
 // Returns the group's number, and gives it the next one if it's new.
 pub inline fn Groups.add(edit self, group: Group) -> u32 {
-  var at = @home(group)
-  while @slots[at] != 0 {
-    number = @slots[at] - 1
-    if @all[number] == group { return number }
-    at = (at + 1) & (@slots.size - 1)
-  }
+  number = @slots.add(hash_of(group), u32(@all.size), known => @all[known] == group)
+  if number == @all.size { @all.push(group) }
+  number
+}
 
+// Numbers a group that's known to be new. `add` won't find it until it has been passed to `enter`.
+pub inline fn Groups.append(edit self, group: Group) -> u32 {
   @all.push(group)
-  @slots[at] = u32(@all.size)
-  if @all.size > @slots.size / 2 { @grow() }
   u32(@all.size - 1)
 }
 
-pub inline fn Groups.prefetch(self, group: Group) { @slots.prefetch(@home(group)) }
-
-fn Groups.grow(edit self) {
-  @slots = List.filled(2 * @slots.size, 0)
-  for number, group in @all {
-    var at = @home(group)
-    while @slots[at] != 0 { at = (at + 1) & (@slots.size - 1) }
-    @slots[at] = u32(number + 1)
-  }
+pub fn Groups.enter(edit self, numbers: [u32]) {
+  hashes = numbers.map(number => hash_of(@all[number]))
+  @slots.prefetch(hashes, _ => {})
+  for at, number in numbers { _ = @slots.add(hashes[at], number, _ => false) }
 }
 
-inline fn Groups.home(self, group: Group) -> Int {
-  factor = u64(0x9e37_79b9_7f4a_7c15)
-  mixed = u64.wrap(group.stay.sort_key()) ^ (u64(u32(group.paddock)) *% factor)
-  Int(((mixed *% factor) ^ mixed.mul_high(factor)) & u64(@slots.size - 1))
+pub fn Groups.prefetch(self, groups: [Group]) {
+  @slots.prefetch(groups.map(group => hash_of(group)), number => @all.prefetch(number))
+}
+
+inline fn hash_of(group: Group) -> u32 {
+  u32.wrap(scramble(u64.wrap(group.stay.sort_key()) ^ scramble(u64(u32(group.paddock)))))
 }

@@ -5,8 +5,6 @@ import ./legs { Leg, Legs }
 import ./names { Names }
 import ./stays { Day, Span }
 
-const prefetch_distance = 16
-
 pub type AnimalId = index of Records.animals
 pub type GroupId = index of Records.groups
 pub type HerdId = distinct u32
@@ -58,7 +56,12 @@ pub type Builder {
   animals: List<Animal> = [],
   latest_stays: List<Span> = [],
   legs: List<(AnimalId, Leg)> = [],
+  private: List<Private> = [],  // one for each batch
 }
+
+// Most paddocks are in only one file. So the groups in the paddocks that a batch is the first to
+// name aren't entered in the hash table, until a later batch names one of those paddocks.
+type Private { first_paddock: u32, first_group: u32, end_group: u32 }
 
 pub fn Builder.new() -> Builder { Builder {} }
 
@@ -68,6 +71,11 @@ type Renumbered { number: u32, length: legs.Length }
 
 pub fn Builder.add(edit self, batch: Batch) {
   animals = @tags.add_all(batch.tags)
+  for number in animals {
+    @animals.prefetch(number)
+    @latest_stays.prefetch(number)
+  }
+
   herds = @herds.add_all(batch.herds.list)
   renumbered = @add_groups(batch)
   var runs_start = 0
@@ -96,16 +104,34 @@ pub fn Builder.add(edit self, batch: Batch) {
 
 // Numbers the groups in the order of their latest stops, and returns the number at each stop.
 fn Builder.add_groups(edit self, batch: Batch) -> List<Renumbered> {
+  known_count = @paddocks.count()
   paddocks = @paddocks.add_all(batch.paddocks.list)
+  for paddock in paddocks {
+    if paddock < known_count { @share(paddock) }
+  }
+
+  // A new paddock's groups have to be merged too, if it was spelled in two ways.
+  is_unique = paddocks.count(paddock => paddock >= known_count) == @paddocks.count() - known_count
+  first_private = u32(if is_unique { known_count } else { @paddocks.count() })
+  first_group = u32(@groups.all.size)
   all = batch.groups.all.map(group => {
     Group { ..group, paddock: PaddockId(paddocks[Int(group.paddock)]) }
   })
 
+  @groups.prefetch(all.filter(group => u32(group.paddock) < first_private))
   var renumbered = List.filled(batch.route.size, Renumbered { number: 0, length: 1 })
   for at, stop in batch.route {
-    if batch.route.get(at + prefetch_distance) is some(later) { @groups.prefetch(all[later.group]) }
-    if batch.places[stop.group].stop == at { renumbered[at].number = @groups.add(all[stop.group]) }
+    if batch.places[stop.group].stop != at { continue }
+    group = all[stop.group]
+    is_private = u32(group.paddock) >= first_private
+    renumbered[at].number = if is_private { @groups.append(group) } else { @groups.add(group) }
   }
+
+  @private.push(Private {
+    first_paddock: first_private,
+    first_group,
+    end_group: u32(@groups.all.size),
+  })
 
   for at, stop in batch.route {
     renumbered[at].number = renumbered[batch.places[stop.group].stop].number
@@ -119,6 +145,18 @@ fn Builder.add_groups(edit self, batch: Batch) -> List<Renumbered> {
   }
 
   renumbered
+}
+
+fn Builder.share(edit self, paddock: u32) {
+  count = @private.partition_point(each => each.first_paddock <= paddock)
+  edit owner = @private.get(count - 1) else return
+  var numbers = List<u32>()
+  for number in owner.first_group..owner.end_group {
+    if u32(@groups.all[number].paddock) >= owner.first_paddock { numbers.push(number) }
+  }
+
+  owner.end_group = owner.first_group
+  @groups.enter(numbers)
 }
 
 pub fn Builder.finish(take self) -> Records {

@@ -86,3 +86,8 @@ test "it still does if the first of the mob to be listed had left it" {
   records = records_of(all, 200)
   for n in 2..20 { expect records.legs.of(AnimalId(n)).size == 1 }
 }
+
+test "a paddock that's spelled in two ways has one group, wherever the batches end" {
+  all = ["Ridge", "Cañada", "CAN\u{303}ADA", "cañada", "ridge"].map(name => stay("A", name, 1, 2))
+  expect records_of(all, each(1..=5)).groups.size == 2
+}
