@@ -35,6 +35,7 @@ pub type Batch {
   pub readonly route: List<Stop> = [],
   pub readonly listings: List<Listing> = [],
   pub readonly runs: List<Run> = [],
+  last_herd: u32 = 0,
   has_new_group: Bool = false,  // whether the last listing had one
 }
 
@@ -46,7 +47,11 @@ pub data Added { herd: HerdId, group: u32, is_same_animal: Bool }
 pub inline fn Batch.add(edit self, row: Row) -> ignorable Added {
   is_same_animal = not @listings.is_empty() and @tags.get(@listings.size - 1) == row.animal
   if not is_same_animal { @end_listing() }
-  herd = HerdId(@herds.add(row.herd))
+  if @herds.list.count() == 0 or @herds.list.get(@last_herd) != row.herd {
+    @last_herd = @herds.add(row.herd)
+  }
+
+  herd = HerdId(@last_herd)
   group = @groups.add(Group { paddock: PaddockId(@paddocks.add(row.paddock)), stay: row.stay })
   if group == @places.size {
     @places.push(Place { stop: @add_stop(group), laid: 0 })

@@ -3,71 +3,131 @@
 // When a mob is listed animal by animal, the next row is nearly always that of the next stop, and
 // differs only in its tag. Comparing a line with that row is much quicker than parsing it, and a
 // line that matches is as valid as the two that it's made of.
+import hint
 import masks
 import ./batch { Stop }
 import ./records { HerdId }
 
-// Comparisons read up to this many bytes more than they need.
-pub const margin = 64
+// The usual row begins with its tag, and its two parts are short enough to compare in a step each.
+const tag_step = 32
+const rest_step = 64
 
-// A line that had text[start..tag] before its tag, and text[tag..end] after it.
-type Pattern { start: u32, tag: u32, end: u32, herd: HerdId? }
+// So lines are read up to this many bytes beyond their end.
+pub const margin = rest_step
 
-// The last line that was learned for each of a batch's groups. `text` has a margin after `used`.
-pub type Repeats { patterns: List<Pattern> = [], text: List<u8> = [], used: u32 = 0 }
+// What followed the tag in a usual row. `ignored` has a bit for each byte past its size.
+type Rest { bytes: [u8; rest_step], ignored: u64, size: u8, herd: u32 }
+
+const no_herd = u32.max_value()
+
+// Any other row had text[start..tag] before its tag, and text[tag..end] after it.
+type Pattern { start: Size, tag: Size, end: Size, herd: u32 }
+
+// The last line of each kind that was learned for each of a batch's groups.
+pub type Repeats { rests: List<Rest> = [], patterns: List<Pattern> = [], text: List<u8> = [] }
 
 pub fn Repeats.new() -> Repeats { Repeats {} }
 
-// `before` and `after` are the two sides of a valid row's tag cell, up to and including its LF.
-pub inline fn Repeats.learn(edit self, group: u32, herd: HerdId, before: [u8], after: [u8]) {
-  start = Int(@used)
-  (tag, end) = (start + before.size, start + before.size + after.size)
-  @used = u32.of(end) else return
-  if @text.size < end + margin { @text.grow_to(2 * end + margin, 0) }
-  if not before.is_empty() { @text[start..tag].copy_from(before) }
-  @text[tag..end].copy_from(after)
-  while @patterns.size <= group {
-    @patterns.push(Pattern { start: 0, tag: 0, end: 0, herd: none })
+// A valid row is bytes[start..end], with its LF, and its tag's cell is bytes[tag_start..tag_end].
+pub data Line { start: Size, tag_start: Size, tag_end: Size, end: Size }
+
+pub inline fn Repeats.learn(edit self, group: u32, herd: HerdId, bytes: [u8], line: Line) {
+  size = line.end - line.tag_end
+  if line.tag_start > line.start or line.tag_end - line.start > tag_step or size > rest_step {
+    return @learn_pattern(group, herd, bytes, line)
   }
 
-  @patterns[group] = Pattern { start: u32(start), tag: u32(tag), end: @used, herd }
+  if line.tag_end + rest_step > bytes.size { return }
+  while @rests.size <= group {
+    @rests.push(Rest { bytes: [0; rest_step], ignored: 0, size: 0, herd: no_herd })
+  }
+
+  edit rest = @rests[group]
+  rest.bytes[..].copy_from(bytes[line.tag_end..line.tag_end + rest_step])
+  (rest.ignored, rest.size, rest.herd) = (~(u64.max_value() >> (64 - size)), u8(size), u32(herd))
 }
 
-// Finds the lines from `start` that put the animal whose cell is bytes[tag_start..tag_end] in the
-// herd, and take it along the route. Returns where they end, and how many there are.
+fn Repeats.learn_pattern(edit self, group: u32, herd: HerdId, bytes: [u8], line: Line) {
+  @patterns.grow_to(Int(group) + 1, Pattern { start: 0, tag: 0, end: 0, herd: no_herd })
+  start = @text.size
+  @text.extend(bytes[line.start..line.tag_start])
+  tag = @text.size
+  @text.extend(bytes[line.tag_end..line.end])
+  @patterns[group] = Pattern { start, tag, end: @text.size, herd: u32(herd) }
+}
+
+// Finds lines after this one that keep its animal in the herd, and take it along the route. Returns
+// where they end, and how many there are.
 pub inline fn Repeats.follow(
   self,
   bytes: [u8],
-  start: Size,
-  tag_start: Size,
-  tag_end: Size,
+  line: Line,
   herd: HerdId,
   route: [Stop],
 ) -> (Size, Size) {
-  tag_size = tag_end - tag_start
-  var at = start, count = 0
-  for stop in route {
-    pattern = @patterns.get(stop.group) else break
-    tag = at + Int(pattern.tag - pattern.start)
-    end = tag + tag_size + Int(pattern.end - pattern.tag)
-    if pattern.herd != herd or end + margin > bytes.size { break }
-    if not is_same(bytes, tag + tag_size, @text, pattern.tag, end - tag - tag_size) { break }
-    if not is_same(bytes, tag, bytes, tag_start, tag_size) { break }
-    if tag > at and not is_same(bytes, at, @text, pattern.start, tag - at) { break }
-    (at, count) = (end, count + 1)
+  if route.is_empty() or line.end + margin > bytes.size { return (line.end, 0) }
+  tag_size = line.tag_end - line.tag_start
+  if tag_size <= tag_step {
+    (end, count) = follow_rests(@rests, bytes, line.end, line.tag_start, tag_size, u32(herd), route)
+    if count > 0 or @patterns.is_empty() { return (end, count) }
   }
 
-  (at, count)
+  @follow_patterns(bytes, line, u32(herd), route)
 }
 
-inline fn is_same(a: [u8], a_start: Size, b: [u8], b_start: Size, size: Size) -> Bool {
-  var done = 0
-  loop {
-    x = a[a_start + done..a_start + done + 64]
-    y = b[b_start + done..b_start + done + 64]
-    same = masks.bitmask_x64(k => x[k] != y[k]).trailing_zeros()
-    if done + same >= size { return true }
-    if same < 64 { return false }
-    done += 64
+simd fn follow_rests(
+  rests: [Rest],
+  bytes: [u8],
+  start: Size,
+  tag_start: Size,
+  tag_size: Size,
+  herd: u32,
+  route: [Stop],
+) -> (Size, Size) {
+  require 1 <= tag_size <= tag_step, tag_start + tag_step <= bytes.size
+
+  hint.no_inline()
+  tag = bytes[tag_start..tag_start + tag_step]
+  tag_ignored = u64.max_value() <<% tag_size
+  var at = start
+  for count, stop in route {
+    rest = rests.get(stop.group) else return (at, count)
+    end = at + tag_size + rest.size
+    if rest.herd != herd or end + margin > bytes.size { return (at, count) }
+    same_tag = masks.bitmask_x32(k => bytes[at + k] == tag[k])
+    same_rest = masks.bitmask_x64(k => bytes[at + tag_size + k] == rest.bytes[k])
+    if (u64(same_tag) | tag_ignored) & (same_rest | rest.ignored) != u64.max_value() {
+      return (at, count)
+    }
+
+    at = end
   }
+
+  (at, route.size)
+}
+
+fn Repeats.follow_patterns(
+  self,
+  bytes: [u8],
+  line: Line,
+  herd: u32,
+  route: [Stop],
+) -> (Size, Size) {
+  hint.no_inline()
+  tag = bytes[line.tag_start..line.tag_end]
+  var at = line.end
+  for count, stop in route {
+    pattern = @patterns.get(stop.group) else return (at, count)
+    tag_start = at + (pattern.tag - pattern.start)
+    end = tag_start + tag.size + (pattern.end - pattern.tag)
+    is_same = pattern.herd == herd
+      and end + margin <= bytes.size
+      and bytes[tag_start + tag.size..end] == @text[pattern.tag..pattern.end]
+      and bytes[tag_start..tag_start + tag.size] == tag
+      and bytes[at..tag_start] == @text[pattern.start..pattern.tag]
+    if not is_same { return (at, count) }
+    at = end
+  }
+
+  (at, route.size)
 }

@@ -1,11 +1,11 @@
 // Parses a CSV file of stays as its bytes arrive.
 import csv
 import system
-import time
 import unicode
 import ./batch { Added, Batch, Row }
 import ./cells
-import ./repeats { Repeats }
+import ./dates
+import ./repeats { Line, Repeats }
 import ./stays { Day, Span }
 
 pub type Column = animal | herd | paddock | arrived | left
@@ -111,14 +111,10 @@ simd fn Sheet.read_ordinary_lines(edit self, bytes: [u8], start: Size, enough: I
     }
 
     Added { herd, group, is_same_animal } = @batch.add(row)
-    tag_start = starts[header.positions[Int(Column.animal)]]
-    tag_end = starts[header.positions[Int(Column.animal)] + 1] - 1
-    if is_same_animal {
-      @repeats.learn(group, herd, bytes[at..tag_start], bytes[tag_end..end])
-    }
-
-    (next, repeat_count) =
-      @repeats.follow(allowed, end, tag_start, tag_end, herd, @batch.route_ahead())
+    tag = header.positions[Int(Column.animal)]
+    line = Line { start: at, tag_start: starts[tag], tag_end: starts[tag + 1] - 1, end }
+    if is_same_animal { @repeats.learn(group, herd, bytes, line) }
+    (next, repeat_count) = @repeats.follow(allowed, line, herd, @batch.route_ahead())
     @batch.continue_run(herd, repeat_count)
     (at, count) = (next, count + 1 + repeat_count)
   }
@@ -189,5 +185,5 @@ inline fn required(cell: [u8], column: Column) -> [u8] {
 }
 
 inline fn parse_day(cell: [u8], column: Column) -> Day {
-  stays.day_of(time.Date.parse(cell) else fail Problem.not_a_date(column))
+  dates.parse(cell) else fail Problem.not_a_date(column)
 }
