@@ -29,7 +29,11 @@ pub inline fn Buckets.buckets(self, first: Int, end: Int) -> [T] {
   @items[@bounds[first]..@bounds[end]]
 }
 
-pub inline fn Buckets.edit_each(edit self, change: pure fn(edit [T])) {
+// Edits the buckets on all cores, and returns a result for each.
+pub inline fn Buckets.map_each<T: Plain, R: Owned>(
+  edit self,
+  change: pure fn(edit [T]) -> R,
+) -> List<R> {
   bounds = @bounds.map(bound => Int(bound))
-  parallel.parts(edit @items, bounds, (_, edit bucket) => change(edit bucket))
+  parallel.map_parts(edit @items, bounds, (_, edit bucket) => change(edit bucket))
 }

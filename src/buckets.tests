@@ -5,6 +5,11 @@ test "each bucket has its own items, in order until they're sorted" (placed: Lis
 
   expected = List.filled_by(5, at => placed.filter(each => each.0 % 5 == at).map(each => each.1))
   for at in 0..5 { expect buckets.bucket(at) == expected[at] }
-  buckets.edit_each((edit bucket) => bucket.sort())
+  sizes = buckets.map_each((edit bucket) => {
+    bucket.sort()
+    bucket.size
+  })
+
+  expect sizes == expected.map(own => own.size)
   for at in 0..5 { expect buckets.bucket(at) == expected[at].sorted() }
 }

@@ -1,9 +1,9 @@
+import ./chains
 import ./helpers { records_of, stay }
 import ./index { Index }
-import ./report
 import ./spread
 import ./sweep { Assumption }
-import ./trace { Trace }
+import ./trace
 
 test "herds go by earliest exposure, then by most contacts, and then by name" {
   records = records_of([
@@ -21,13 +21,16 @@ test "herds go by earliest exposure, then by most contacts, and then by name" {
   sick = records.find_animal("sick") else panic("it has a stay")
   assumption = Assumption { sick, since: 0, linger: 0 }
   index = Index.new(records.groups, records.paddock_count())
-  Trace { herds, contacts } = trace.find_contacts(records, index, assumption)
-  expect spread.find_herds(records, index, assumption) == herds
+  found = trace.find_contacts(records, index, assumption)
+  expect spread.find_herds(records, index, assumption) == found.herds
 
-  by_herd = report.in_listed_order(records, contacts)
-  ranked = herds.map(each => {
-    tags = by_herd.bucket(Int(each.herd)).map(contact => records.tag(contact.animal))
-    "{records.herd_name(each.herd)} of {records.herd_size(each.herd)}: {tags.join(" ")}"
+  var listing = ""
+  chains.write_contacts(records, found, bytes => listing.add(bytes.utf8_lossy()))
+  rows = listing.lines()[2..].map(line => line.words().list())
+  ranked = found.herds.map(each => {
+    name = records.herd_name(each.herd)
+    tags = rows.filter(row => row[0] == name).map(row => row[1])
+    "{name} of {records.herd_size(each.herd)}: {tags.join(" ")}"
   })
 
   expect ranked == ["Yew of 2: Y1", "Fir of 3: F2 F3 F1", "Dogwood of 1: D1", "Elm of 1: E1"]

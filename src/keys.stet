@@ -17,6 +17,8 @@ pub inline fn KeyList.push(edit self, key: [u8]) {
 
 pub inline fn KeyList.get(self, at: Int) -> [u8] { @bytes[@bounds[at]..@bounds[at + 1]] }
 
+pub inline fn KeyList.prefetch(self, at: Int) { @bounds.prefetch(at) }
+
 pub type Keys { pub readonly list: KeyList = KeyList.new(), slots: Slots = Slots.new() }
 
 pub fn Keys.new() -> Keys { Keys {} }
@@ -35,7 +37,7 @@ pub simd fn Keys.add_all(edit self, keys: KeyList) -> List<u32> {
     end = min(start + lookups_at_once, keys.count())
     likely.clear()
     @slots.prefetch(numbers[start..end], number => {
-      @list.bounds.prefetch(number)
+      @list.prefetch(number)
       likely.push(number)
     })
 

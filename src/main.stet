@@ -4,14 +4,15 @@ import io
 import parallel
 import system
 import time
+import ./chains
 import ./index { Index }
 import ./loading { BadRecord, Input }
-import ./records { Records }
+import ./records { AnimalId, Records }
 import ./report
 import ./spread
-import ./stays { Linger }
-import ./sweep
-import ./trace { Trace }
+import ./stays { Day, Linger }
+import ./sweep { Assumption }
+import ./trace
 
 type Files = List<cli.FileOrDash> where it.size > 0
 type Lingers = List<Linger> where it.size > 0
@@ -59,25 +60,41 @@ fn run(options: Options) {
   index = Index.new(records.groups, records.paddock_count())
   var start_days = options.since.map(date => stays.day_of(date))
   if start_days.is_empty() { start_days.push(records.first_arrival(sick)) }
-  assumptions = sweep.combinations(sick, start_days, options.linger)
-  io.with_stdout(write => {
+  {
     if options.herds_only {
-      all = spread.find_all_herds(records, index, sick, start_days, options.linger)
-      summaries =
-        parallel.filled_by(all.size, at => report.summary(records, assumptions[at], all[at]))
-      return write(summaries.join("\n"))
+      print_herds(records, index, sick, start_days, options.linger)
+    } else {
+      print_chains(records, index, sweep.combinations(sick, start_days, options.linger))
     }
-
-    for at, assumption in assumptions {
-      if at > 0 { write("\n") }
-      Trace { herds: ranked, contacts } = trace.find_contacts(records, index, assumption)
-      write(report.summary(records, assumption, ranked))
-      report.write_contacts(records, sick, ranked, contacts, write)
-    }
-  }) catch e {
+  } catch e {
     fail Failure { exit_code: output_lost, message: "the output is incomplete: {e}" }
   }
 }
+
+fn print_herds(
+  records: Records,
+  index: Index,
+  sick: AnimalId,
+  start_days: [Day],
+  lingers: [Linger],
+) {
+  assumptions = sweep.combinations(sick, start_days, lingers)
+  found = spread.find_all_herds(records, index, sick, start_days, lingers)
+  summaries =
+    parallel.filled_by(found.size, at => report.summary(records, assumptions[at], found[at]))
+  print(summaries.join("\n"))
+}
+
+fn print_chains(records: Records, index: Index, assumptions: [Assumption]) {
+  for at, assumption in assumptions {
+    if at > 0 { print("\n") }
+    found = trace.find_contacts(records, index, assumption)
+    print(report.summary(records, assumption, found.herds))
+    chains.write_contacts(records, found, bytes => print(bytes))
+  }
+}
+
+fn print(bytes: [u8]) { io.with_stdout(write => write(bytes)) }
 
 fn main() -> u8 {
   options = cli.read<Options>("pasture") catch e { return cli.report(e) }

@@ -22,6 +22,17 @@ pub inline fn Names.spelling_bytes(self, number: u32) -> [u8] {
   @keys.list.get(number)
 }
 
+// Returns how many columns the spelling takes.
+pub inline fn Names.width(self, number: u32) -> Int {
+  if not @spellings.is_empty() and @spellings.get(number) is some(text) {
+    return unicode.display_width(text)
+  }
+
+  @keys.list.get(number).size
+}
+
+pub inline fn Names.prefetch(self, number: u32) { @keys.list.prefetch(number) }
+
 pub fn Names.find(self, name: Str) -> u32? { @keys.find(unicode.name_key(name)) }
 
 // Adds each name in turn, and returns their numbers. They must be trimmed, and in UTF-8.

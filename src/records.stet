@@ -18,9 +18,9 @@ pub type Records {
   pub readonly animals: List<Animal>,
   pub readonly groups: List<Group>,
   pub readonly legs: Legs,
-  tags: Names,
-  herds: Names,
-  paddocks: Names,
+  pub readonly tags: Names,
+  pub readonly herds: Names,
+  pub readonly paddocks: Names,
   herd_sizes: List<u32>,
 }
 

@@ -10,11 +10,23 @@ import ./records { AnimalId, GroupId, PaddockId, Records }
 import ./stays { Day, Linger }
 import ./sweep { Assumption, Sweep, groups_at_once }
 
-// The last link of a chain that has `links` in all.
-pub data Contact { animal: AnimalId, day: Day, paddock: PaddockId, source: AnimalId, links: u32 }
+// The animals with the turns first_turn..end_turn were exposed together by the one whose turn is
+// `source`. That's the last link of a chain that has `links` in all.
+pub data Exposure {
+  first_turn: u32,
+  end_turn: u32,
+  day: Day,
+  paddock: PaddockId,
+  source: u32,
+  links: u32,
+}
 
-// The contacts are in order of day, and each one is after its source.
-pub data Trace { herds: List<ExposedHerd>, contacts: List<Contact> }
+// Animals take turns as they're exposed, so the sick one is first. The exposures are in that order.
+pub data Trace { herds: List<ExposedHerd>, animals: List<AnimalId>, exposures: List<Exposure> }
+
+pub inline fn Trace.animals_of(self, exposure: Exposure) -> [AnimalId] {
+  @animals[exposure.first_turn..exposure.end_turn]
+}
 
 pub fn find_contacts(records: Records, index: Index, assumption: Assumption) -> Trace {
   var sweep = Sweep.new(records, index, assumption)
@@ -22,6 +34,7 @@ pub fn find_contacts(records: Records, index: Index, assumption: Assumption) -> 
     linger: assumption.linger,
     ranks: List.filled(records.animals.size, unexposed),
     ground: List.filled(records.paddock_count(), []),
+    animals: [assumption.sick],
     tally: Tally.new(records, assumption.sick),
   }
 
@@ -32,7 +45,8 @@ pub fn find_contacts(records: Records, index: Index, assumption: Assumption) -> 
     if not sweep.advance() {
       return Trace {
         herds: search.tally.ranked(records, sweep.unexposed()),
-        contacts: take search.contacts,
+        animals: take search.animals,
+        exposures: take search.exposures,
       }
     }
 
@@ -49,15 +63,15 @@ fn rank_of(links: u32, turn: Int) -> Rank { Rank((u64(links) << 32) | u64(u32(tu
 
 fn Rank.links(self) -> u32 { u32(u64(self) >> 32) }
 
-fn Rank.one_link_longer(self) -> Rank { Rank(u64(self) + (1 << 32)) }
+fn Rank.turn(self) -> u32 { u32.wrap(u64(self)) }
 
 // The source contaminates a paddock until a day. Its rank has the links of an animal that it
 // exposes, and contaminations take turns in the order that they begin.
-type Contamination { until: Day, rank: Rank, source: AnimalId }
+type Contamination { until: Day, rank: Rank, source: u32 }
 
 // A group starts to contaminate its paddock, and the rank has the source's turn. Or it meets
 // contaminated ground, and the rank is that contamination's.
-type Event { rank: Rank, source: AnimalId, id: GroupId, group: Group }
+type Event { rank: Rank, source: u32, id: GroupId, group: Group }
 
 type Search {
   linger: Linger,
@@ -67,7 +81,8 @@ type Search {
   contaminating: List<Event> = [],            // today's arrivals that have an exposed member
   meeting: List<Event> = [],                  // today's arrivals on contaminated ground
   knock_ons: List<(GroupId, AnimalId)> = [],  // where the last round's contacts are
-  contacts: List<Contact> = [],
+  animals: List<AnimalId>,
+  exposures: List<Exposure> = [],
   tally: Tally,
 }
 
@@ -88,18 +103,19 @@ fn Search.arrive(edit self, records: Records, index: Index, edit sweep: Sweep) {
 
   records.legs.prefetch_candidates(carrying, _ => false)
   for id in carrying {
-    var best = (unexposed, AnimalId(0))
+    var best = u64(unexposed)
     for member in records.legs.candidates(id, _ => false) {
-      rank = @ranks[Int(member.animal)]
-      if (rank < best.0) & member.is_in(id) { best = (rank, member.animal) }
+      // All ones if it isn't a member, since a branch here would be a guess.
+      best = min(best, u64(@ranks[Int(member.animal)]) | (u64(Int(member.is_in(id))) -% 1))
     }
 
-    @contaminating.push(@contaminating_event(records, id, best.1))
+    @contaminating.push(contaminating_event(records, id, Rank(best)))
   }
 }
 
-fn Search.contaminating_event(self, records: Records, id: GroupId, source: AnimalId) -> Event {
-  Event { rank: @ranks[Int(source)].one_link_longer(), source, id, group: records.groups[id] }
+fn contaminating_event(records: Records, id: GroupId, source: Rank) -> Event {
+  rank = rank_of(source.links() + 1, source.turn())
+  Event { rank, source: source.turn(), id, group: records.groups[id] }
 }
 
 fn Search.best_contamination(edit self, paddock: PaddockId, today: Day) -> Contamination? {
@@ -150,7 +166,8 @@ fn Search.finish_day(edit self, records: Records, edit sweep: Sweep) {
 
 fn Search.take_knock_ons(edit self, records: Records, today: Day) -> List<Event> {
   for (id, _) in @knock_ons { records.groups.prefetch(Int(id)) }
-  var events = @knock_ons.map(((id, source)) => @contaminating_event(records, id, source))
+  var events =
+    @knock_ons.map(((id, source)) => contaminating_event(records, id, @ranks[Int(source)]))
   @knock_ons.clear()
   events.retain(event => event.group.stay.last >= today)
   sort_contaminating(edit events)
@@ -210,15 +227,18 @@ fn Search.reach(edit self, records: Records, edit sweep: Sweep, all: [Event]) {
     sweep.reach(events.map(event => event.id), in_row_order: true)
     for animal in sweep.newcomers { @ranks.prefetch(Int(animal)) }
     @tally.add(records, sweep.newcomers, sweep.today)
-    var start = 0
+    var turn = @animals.size
+    turns_before = turn
+    @animals.extend(sweep.newcomers)
     for at, Event { rank, source, group, .. } in events {
+      (first_turn, end_turn) = (u32(turn), u32(turns_before + sweep.newcomer_ends[at]))
+      if first_turn == end_turn { continue }
       (day, paddock, links) = (sweep.today, group.paddock, rank.links())
-      for animal in sweep.newcomers[start..sweep.newcomer_ends[at]] {
-        @contacts.push(Contact { animal, day, paddock, source, links })
-        @ranks[Int(animal)] = rank_of(links, @contacts.size)
+      @exposures.push(Exposure { first_turn, end_turn, day, paddock, source, links })
+      while turn < end_turn {
+        @ranks[Int(@animals[turn])] = rank_of(links, turn)
+        turn += 1
       }
-
-      start = sweep.newcomer_ends[at]
     }
 
     for alert in sweep.alerts { @knock_ons.push((alert.id, alert.newcomer)) }

@@ -1,12 +1,23 @@
 import ./helpers { Stay, World, records_of, stay }
 import ./model
 
+type Contact { animal: AnimalId, day: Day, paddock: PaddockId, source: AnimalId, links: u32 }
+
+fn Trace.contacts(self) -> List<Contact> {
+  expect @exposures.sum(each => @animals_of(each).size) == @animals.size - 1
+  @exposures.flat_map(each => {
+    Exposure { day, paddock, source, links, .. } = each
+    @animals_of(each)
+      .map(animal => Contact { animal, day, paddock, source: @animals[source], links })
+  })
+}
+
 // Traces from the animal A, and describes each contact as "source>animal paddock day".
 fn contacts_of(all: [Stay], since: Day = 0, linger: Linger = 0) -> List<Text> {
   records = records_of(all)
   sick = records.find_animal("A") else panic("A has a stay")
   index = Index.new(records.groups, records.paddock_count())
-  find_contacts(records, index, Assumption { sick, since, linger }).contacts.map(each => {
+  find_contacts(records, index, Assumption { sick, since, linger }).contacts().map(each => {
     place = records.paddock_name(each.paddock)
     "{records.tag(each.source)}>{records.tag(each.animal)} {place} {each.day}"
   })
@@ -73,7 +84,7 @@ fn check_against_model(all: [Stay], sick_tag: Str, since: Day, linger: Linger) {
   var links = List<model.Link>()
   listed[sick_tag] = model.Exposure { day: since, links: 0 }
   index = Index.new(records.groups, records.paddock_count())
-  for contact in find_contacts(records, index, Assumption { sick, since, linger }).contacts {
+  for contact in find_contacts(records, index, Assumption { sick, since, linger }).contacts() {
     tag = records.tag(contact.animal)
     source_tag = records.tag(contact.source)
     source = listed.get(source_tag) else panic("a source comes before its contacts")

@@ -1,0 +1,179 @@
+// Lists each contact with its chain.
+import parallel
+import ./buckets { Buckets }
+import ./records { AnimalId, Records }
+import ./stays { date_of }
+import ./trace { Trace }
+
+// The chains can be far larger than the records, so they're passed on in pieces of about this size.
+const piece_bytes = 128 << 10
+const pieces_at_once = 8
+
+pub fn write_contacts<E>(records: Records, trace: Trace, write: nonblocking fn([u8]) fails E) {
+  if trace.herds.is_empty() { return }
+  var (lines, chains) =
+    parallel.both_complete(() => by_herd(records, trace), () => Chains.new(records, trace))
+  tag_widths = lines.map_each((edit own) => sort_and_measure(records, trace, edit own))
+  widths = Widths {
+    herd: widest(trace.herds.map(each => records.herds.width(u32(each.herd))), "herd".size),
+    tag: widest(tag_widths, "animal".size),
+  }
+
+  write("\n{"herd".pad_end(widths.herd)}  {"animal".pad_end(widths.tag)}  exposed     chain\n")
+  all = lines.items
+  piece_size = max(piece_bytes / (chains.longest + widths.herd + 2 * widths.tag), 1)
+  batch_size = piece_size * pieces_at_once
+
+  // One batch is written while the next is made.
+  var batches = List.filled(2, List.filled(pieces_at_once, List<u8>()))
+  _ = batches.pipeline(
+    all.size.ceil_div(batch_size),
+    (number, edit pieces) => {
+      batch = all.chunk_up_to(number, batch_size)
+      pieces.parallel_each((k, edit piece) => {
+        own = batch[min(k * piece_size, batch.size)..].first_items(piece_size)
+        piece.clear()
+        add_lines(records, chains, widths, own, edit piece)
+      })
+
+      true
+    },
+    (_, edit pieces) => {
+      for piece in pieces { write(piece) }
+    },
+  )
+}
+
+// `exposure` is a position in the trace's list of them.
+type Line { animal: AnimalId, exposure: u32 }
+
+// Has a bucket for each of the trace's herds in turn, with its contacts in order of exposure.
+fn by_herd(records: Records, trace: Trace) -> Buckets<Line> {
+  var places = List.filled(records.herd_count(), u32(0))
+  for place, each in trace.herds { places[Int(each.herd)] = u32(place) }
+  Buckets.collect(trace.herds.size, Line { animal: AnimalId(0), exposure: 0 }, put => {
+    for at, exposure in trace.exposures {
+      for animal in trace.animals_of(exposure) {
+        put(places[Int(records.animals[animal].herd)], Line { animal, exposure: u32(at) })
+      }
+    }
+  })
+}
+
+// Puts each day's contacts in order of tag, and returns the width of the widest.
+fn sort_and_measure(records: Records, trace: Trace, edit lines: [Line]) -> Int {
+  for line in lines { records.tags.prefetch(u32(line.animal)) }
+  var keyed = lines.map(line => (records.tags.spelling_bytes(u32(line.animal)), line)), start = 0
+  for (tag, _) in keyed { tag.prefetch(0) }
+  for same_day in lines.chunks_by(line => trace.exposures[line.exposure].day) {
+    keyed[start..start + same_day.size].sort_by(each => each.0)
+    start += same_day.size
+  }
+
+  for at, (_, line) in keyed { lines[at] = line }
+  widest(lines.map(line => records.tags.width(u32(line.animal))), 0)
+}
+
+fn widest(widths: [Int], least: Int) -> Int { max(widths.max() else least, least) }
+
+// A source's link is text[start..end], and the chain that ends with it has `size` bytes.
+type Link { start: Size, end: Size, size: Size, previous: u32 }
+
+// An exposure's own words, " (paddock, date)", are text[start..end], and `link` is its source's.
+type Ending { start: Size, end: Size, link: u32 }
+
+// The words that chains are made of. The first link is the sick animal's tag, and there's an ending
+// for each exposure. Few contacts are sources, so all this tends to stay in the cache.
+type Chains { text: List<u8>, links: List<Link>, endings: List<Ending> = [], longest: Size = 0 }
+
+const date_size = "YYYY-MM-DD".size
+
+fn Chains.new(records: Records, trace: Trace) -> Chains {
+  sick = records.tags.spelling_bytes(u32(trace.animals[0]))
+  first = Link { start: 0, end: sick.size, size: sick.size, previous: 0 }
+  var chains = Chains { text: copy sick, links: [first] }, links = Map<u32, u32>()
+  links[0] = 0
+  for same_day in trace.exposures.chunks_by(exposure => exposure.day) {
+    after_paddock = ", {date_of(same_day[0].day)})"
+    for exposure in same_day {
+      link = links.get_or_insert_by(
+        exposure.source,
+        () => chains.add_link(records, trace, exposure.source),
+      )
+      start = chains.text.size
+      chains.text.extend(" (")
+      chains.text.extend(records.paddocks.spelling_bytes(u32(exposure.paddock)))
+      chains.text.extend(after_paddock)
+      chains.endings.push(Ending { start, end: chains.text.size, link })
+      chains.longest = max(chains.longest, chains.links[link].size + chains.text.size - start)
+    }
+  }
+
+  chains
+}
+
+fn Chains.add_link(edit self, records: Records, trace: Trace, turn: u32) -> u32 {
+  ending = @endings[trace.exposures.partition_point(exposure => exposure.end_turn <= turn)]
+  start = @text.size
+  @text.extend(" > ")
+  @text.extend(records.tags.spelling_bytes(u32(trace.animals[turn])))
+  @text.extend(copy @text[ending.start..ending.end])
+  size = @links[ending.link].size + @text.size - start
+  @links.push(Link { start, end: @text.size, size, previous: ending.link })
+  u32(@links.size - 1)
+}
+
+// Fills `out`, from its end, with the chain that ends with a link.
+inline fn Chains.fill(self, last: u32, edit out: [u8]) {
+  var end = out.size, at = last
+  while end > 0 {
+    link = @links[at]
+    start = end - (link.end - link.start)
+    out[start..end].copy_from(@text[link.start..link.end])
+    (end, at) = (start, link.previous)
+  }
+}
+
+type Widths { herd: Int, tag: Int }
+
+simd fn add_lines(
+  records: Records,
+  chains: Chains,
+  widths: Widths,
+  lines: [Line],
+  edit out: List<u8>,
+) {
+  for line in lines {
+    records.tags.prefetch(u32(line.animal))
+    chains.endings.prefetch(line.exposure)
+  }
+
+  for line in lines {
+    records.tags.spelling_bytes(u32(line.animal)).prefetch(0)
+    chains.text.prefetch(chains.endings[line.exposure].start)
+  }
+
+  for line in lines {
+    herd = records.animals[line.animal].herd
+    tag = records.tags.spelling_bytes(u32(line.animal))
+    ending = chains.endings[line.exposure]
+    words = chains.text[ending.start..ending.end]
+    name = records.herds.spelling_bytes(u32(herd))
+    tag_start = name.size + widths.herd - records.herds.width(u32(herd)) + 2
+    date_start = tag_start + tag.size + widths.tag - records.tags.width(u32(line.animal)) + 2
+    chain_start = date_start + date_size + 2
+    chain_end = chain_start + chains.links[ending.link].size
+
+    start = out.size
+    out.grow_by(chain_end + " > ".size + tag.size + words.size + 1, ' ')
+    edit text = out[start..]
+    text[..name.size].copy_from(name)
+    text[tag_start..tag_start + tag.size].copy_from(tag)
+    text[date_start..date_start + date_size].copy_from(words.last_items(date_size + 1)[..date_size])
+    chains.fill(ending.link, edit text[chain_start..chain_end])
+    text[chain_end + 1] = '>'
+    text[chain_end + 3..chain_end + 3 + tag.size].copy_from(tag)
+    text[chain_end + 3 + tag.size..text.size - 1].copy_from(words)
+    text[text.size - 1] = '\n'
+  }
+}

@@ -1,0 +1,63 @@
+import unicode
+import ./helpers { Stay, records_of, stay }
+import ./index { Index }
+import ./model
+import ./stays { Linger }
+import ./sweep { Assumption }
+
+fn padded(text: Str, width: Int) -> Text {
+  "{text}{" ".repeat(width + 2 - unicode.display_width(text))}"
+}
+
+// Words the model's links, one line at a time.
+fn plain_listing(records: Records, all: [Stay], herds: [Text], linger: Int) -> Text {
+  var chains = Map<Text, Text>(), rows = List<(Int, Int, Text)>()
+  chains[all[0].animal] = all[0].animal
+  for link in model.links(all, all[0].animal, 0, linger) {
+    before = chains.get(link.source) else panic("a source comes before its contacts")
+    chains[link.animal] = "{before} > {link.animal} ({link.paddock}, {date_of(i32(link.day))})"
+    animal = records.find_animal(link.animal) else panic("a contact has a stay")
+    place =
+      herds.find_where(name => name == records.herd_name(animal.herd)) else panic("it's listed")
+    rows.push((place, link.day, link.animal))
+  }
+
+  if rows.is_empty() { return "" }
+  herd_width = (herds.map(name => unicode.display_width(name)) + [4]).max() else 0
+  tag_width = (rows.map(row => unicode.display_width(row.2)) + [6]).max() else 0
+  var text = "\n{padded("herd", herd_width)}{padded("animal", tag_width)}exposed     chain\n"
+  for (place, day, tag) in rows.sorted() {
+    text.add("{padded(herds[place], herd_width)}{padded(tag, tag_width)}{date_of(i32(day))}  ")
+    text.add("{chains.get(tag) else panic("each contact has a chain")}\n")
+  }
+
+  text
+}
+
+fn check(all: [Stay], linger: Linger) {
+  records = records_of(all)
+  index = Index.new(records.groups, records.paddock_count())
+  found = trace.find_contacts(records, index, Assumption { sick: AnimalId(0), since: 0, linger })
+  var listing = List<u8>()
+  write_contacts(records, found, bytes => listing.extend(bytes))
+  herds = found.herds.map(each => "{records.herd_name(each.herd)}")
+  expect listing == plain_listing(records, all, herds, linger).bytes
+}
+
+test "it lists what a plain version does, whatever the names' widths" {
+  suffixes = ["", "é", "牧場", "-000000000000"]
+  for seed in 0..40 {
+    all = helpers.mob_stays(u64(seed)).map(each => Stay {
+      ..each,
+      animal: each.animal + suffixes[Int(each.animal[1]) * seed % 4],
+      herd: each.herd + suffixes[Int(each.herd[1]) * seed / 4 % 4],
+    })
+
+    check(all, seed % 3)
+  }
+}
+
+test "no line is lost when the listing takes many pieces" {
+  paddock = "p".repeat(3000)
+  check(List.filled_by(45, n => stay("a{n}", paddock, i32(n), i32(n + 1), "h{n % 3}")), 0)
+}
