@@ -22,7 +22,7 @@ pub data Run { first: u32, end: u32 }
 // From the stop `in_order_from` to this one, each stay begins no sooner than the last one ends.
 pub data Stop { group: u32, in_order_from: u32 }
 
-// `stop` is a group's latest. `laid` is the most rows that were laid out again beginning with it.
+// `stop` is a group's latest. `laid` counts the rows that it was last laid out again with.
 pub data Place { stop: u32, laid: u32 }
 
 // There's a tag for each listing, and a place for each group.
@@ -116,18 +116,18 @@ inline fn Batch.end_listing(edit self) {
   @has_new_group = false
 }
 
-// Adds the last listing's groups to the route, unless as long a listing from the same group was.
+// Adds the last listing's groups to the route, unless that would break up as long a listing.
 fn Batch.lay_out_again(edit self, first_run: Size) {
   length = u32(@runs[first_run..].sum(run => Int(run.end - run.first)))
-  edit laid = @places[@route[@runs[first_run].first].group].laid
-  if length <= laid { return }
-  laid = length
+  for run in @runs[first_run..] {
+    if @route[run.first..run.end].any(stop => @places[stop.group].laid >= length) { return }
+  }
 
   first = u32(@route.size)
   for run in @runs.split_off(first_run) {
     for stop in run.first..run.end {
       group = @route[stop].group
-      @places[group].stop = @add_stop(group)
+      @places[group] = Place { stop: @add_stop(group), laid: length }
     }
   }
 

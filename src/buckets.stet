@@ -7,16 +7,18 @@ pub type Buckets<T: Plain> { pub readonly items: List<T>, pub readonly bounds: L
 // A counting sort. `fill` is called twice, and has to put the same items in the same buckets both
 // times. `blank` is any item, and is only a placeholder.
 pub inline fn Buckets.collect<T: Plain>(count: Size, blank: T, fill: fn(fn(Int, T))) -> Buckets<T> {
-  var bounds = List.filled(count + 1, u32(0))
-  fill((bucket, _) => { bounds[bucket + 1] += 1 })
-  for at in 0..count { bounds[at + 1] += bounds[at] }
+  // While the items are placed, bounds[n + 1] moves from the start of bucket n to its end.
+  var bounds = List.filled(count + 2, u32(0))
+  fill((bucket, _) => { bounds[bucket + 2] += 1 })
+  for at in 2..bounds.size { bounds[at] += bounds[at - 1] }
 
-  var items = List.filled(bounds[count], blank), next = copy bounds
+  var items = List.filled(bounds[count + 1], blank)
   fill((bucket, item) => {
-    items[next[bucket]] = item
-    next[bucket] += 1
+    items[bounds[bucket + 1]] = item
+    bounds[bucket + 1] += 1
   })
 
+  bounds.pop()
   Buckets { items, bounds }
 }
 

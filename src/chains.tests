@@ -1,6 +1,5 @@
 import unicode
 import ./helpers { Stay, records_of, stay }
-import ./index { Index }
 import ./model
 import ./stays { Linger }
 import ./sweep { Assumption }
@@ -36,8 +35,7 @@ fn plain_listing(records: Records, all: [Stay], herds: [Text], linger: Int) -> T
 
 fn check(all: [Stay], linger: Linger) {
   records = records_of(all)
-  index = Index.new(records.groups, records.paddock_count())
-  found = trace.find_contacts(records, index, Assumption { sick: AnimalId(0), since: 0, linger })
+  found = trace.find_contacts(records, Assumption { sick: AnimalId(0), since: 0, linger })
   var listing = List<u8>()
   write_contacts(records, found, bytes => listing.extend(bytes))
   herds = found.herds.map(each => "{records.herd_name(each.herd)}")

@@ -25,14 +25,14 @@ pub inline fn Groups.append(edit self, group: Group) -> u32 {
   u32(@all.size - 1)
 }
 
-pub fn Groups.enter(edit self, numbers: [u32]) {
+pub simd fn Groups.enter(edit self, numbers: [u32]) {
   hashes = numbers.map(number => hash_of(@all[number]))
-  @slots.prefetch(hashes, _ => {})
+  _ = @slots.prefetch(hashes)
   for at, number in numbers { _ = @slots.add(hashes[at], number, _ => false) }
 }
 
 pub fn Groups.prefetch(self, groups: [Group]) {
-  @slots.prefetch(groups.map(group => hash_of(group)), number => @all.prefetch(number))
+  for number in @slots.prefetch(groups.map(group => hash_of(group))) { @all.prefetch(number) }
 }
 
 inline fn hash_of(group: Group) -> u32 {

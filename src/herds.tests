@@ -1,6 +1,5 @@
 import ./chains
 import ./helpers { records_of, stay }
-import ./index { Index }
 import ./spread
 import ./sweep { Assumption }
 import ./trace
@@ -20,9 +19,8 @@ test "herds go by earliest exposure, then by most contacts, and then by name" {
 
   sick = records.find_animal("sick") else panic("it has a stay")
   assumption = Assumption { sick, since: 0, linger: 0 }
-  index = Index.new(records.groups, records.paddock_count())
-  found = trace.find_contacts(records, index, assumption)
-  expect spread.find_herds(records, index, assumption) == found.herds
+  found = trace.find_contacts(records, assumption)
+  expect spread.find_herds(records, assumption) == found.herds
 
   var listing = ""
   chains.write_contacts(records, found, bytes => listing.add(bytes.utf8_lossy()))

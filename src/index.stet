@@ -65,6 +65,7 @@ pub fn Index.new(groups: [Group], paddock_count: Size) -> Index {
   starts = WeekTable.new(paddock_count, (paddock, edit entries) => {
     own = by_paddock.bucket(Int(paddock))
     last_week = last_weeks[Int(paddock)]
+    for id in own { groups.prefetch(Int(id)) }
     var next_week = u32(0)
     for position, id in own {
       stay = groups[Int(id)].stay

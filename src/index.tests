@@ -1,8 +1,6 @@
 import ./helpers { World, records_of, stay }
 import ./records { Records }
 
-fn index_of(records: Records) -> Index { Index.new(records.groups, records.paddock_count()) }
-
 fn present(records: Records, index: Index, paddock: Int, day: Day, edit passed: u32) -> List<Int> {
   var found = List<Int>(), counts = List.filled(records.paddock_count(), passed)
   paddocks = [PaddockId(u32(paddock))]
@@ -22,7 +20,7 @@ fn groups_where(records: Records, test: fn(Group) -> Bool) -> List<Int> {
 
 test "it finds what a search of every group does, once each" (world: World, step: u8) {
   records = records_of(world.stays())
-  index = index_of(records)
+  index = records.index
   for paddock in 0..records.paddock_count() {
     var passed = u32(0), listed = Set<Int>()
     for day in -40..130 {
@@ -49,7 +47,7 @@ test "it finds what a search of every group does, once each" (world: World, step
 test "a paddock has a key for each week that a group covers" {
   var all = List.filled_by(70, day => stay("A", "yard", i32(day), i32(day)))
   all.extend([stay("B", "creek", 7, 21), stay("C", "creek", 7, 21), stay("D", "creek", 69, 69)])
-  index = index_of(records_of(all))
+  index = records_of(all).index
   weeks = List.filled_by(11, week => u32(week))
   expect weeks.filter(week => index.starts.get(PaddockId(1), week) is not none) == [1, 2, 3, 9]
 }
@@ -61,20 +59,20 @@ test "stays that span the whole calendar take few keys, and are found" {
     stay("C", "creek", stays.last_day, stays.last_day),
   ])
 
-  index = index_of(records)
+  index = records.index
   expect index.weeks.of(stays.last_day) == 2
   expect all_present(records, index, 0, stays.first_day) == [0]
   expect all_present(records, index, 0, 5000) == [0, 1]
   expect all_present(records, index, 0, stays.last_day) == [0, 1, 2]
 }
 
-test "there may be no groups" { expect index_of(records_of([])).by_paddock.items.is_empty() }
+test "there may be no groups" { expect records_of([]).index.by_paddock.items.is_empty() }
 
 test "many paddocks can be searched at once" {
   records = records_of(List.filled_by(200, n => stay("A", "p{n}", i32(n % 3 * 9), i32(n % 3 * 9))))
   var found = List<(Int, Int)>(), passed = List.filled(200, u32(0))
   paddocks = List.filled_by(200, n => PaddockId(u32(199 - n)))
-  index_of(records).each_present(records.groups, paddocks, 9, edit passed, (at, id) => {
+  records.index.each_present(records.groups, paddocks, 9, edit passed, (at, id) => {
     found.push((at, Int(id)))
   })
 

@@ -17,30 +17,36 @@ pub inline fn KeyList.push(edit self, key: [u8]) {
 
 pub inline fn KeyList.get(self, at: Int) -> [u8] { @bytes[@bounds[at]..@bounds[at + 1]] }
 
+// Ignores ASCII case, and looks at every key.
+pub fn KeyList.find(self, key: [u8]) -> u32? {
+  for at in 0..@count() {
+    known = @get(at)
+    if known.size == key.size and hash_of(known) == hash_of(key) and is_same(known, key) {
+      return u32(at)
+    }
+  }
+
+  none
+}
+
 pub inline fn KeyList.prefetch(self, at: Int) { @bounds.prefetch(at) }
 
 pub type Keys { pub readonly list: KeyList = KeyList.new(), slots: Slots = Slots.new() }
 
 pub fn Keys.new() -> Keys { Keys {} }
 
-pub fn Keys.find(self, key: [u8]) -> u32? {
-  @slots.find(hash_of(key), number => is_same(@list.get(number), key))
-}
+pub fn Keys.into_list(take self) -> KeyList { take @list }
 
 // Returns the key's number, and gives it the next one if it's new.
 pub inline fn Keys.add(edit self, key: [u8]) -> u32 { @add_hashed(key, hash_of(key)) }
 
 // Adds each key in turn, and returns their numbers.
 pub simd fn Keys.add_all(edit self, keys: KeyList) -> List<u32> {
-  var numbers = List.filled_by(keys.count(), at => hash_of(keys.get(at))), likely = List<u32>()
+  var numbers = List.filled_by(keys.count(), at => hash_of(keys.get(at)))
   for start in 0..keys.count() by lookups_at_once {
     end = min(start + lookups_at_once, keys.count())
-    likely.clear()
-    @slots.prefetch(numbers[start..end], number => {
-      @list.prefetch(number)
-      likely.push(number)
-    })
-
+    likely = @slots.prefetch(numbers[start..end])
+    for number in likely { @list.prefetch(number) }
     for number in likely { @list.bytes.prefetch(@list.bounds[number]) }
     for at in start..end { numbers[at] = @add_hashed(keys.get(at), numbers[at]) }
   }

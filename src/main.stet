@@ -5,7 +5,6 @@ import parallel
 import system
 import time
 import ./chains
-import ./index { Index }
 import ./loading { BadRecord, Input }
 import ./records { AnimalId, Records }
 import ./report
@@ -57,38 +56,31 @@ fn run(options: Options) {
     message: "no stay is recorded for \"{options.sick}\"",
   }
 
-  index = Index.new(records.groups, records.paddock_count())
   var start_days = options.since.map(date => stays.day_of(date))
   if start_days.is_empty() { start_days.push(records.first_arrival(sick)) }
   {
     if options.herds_only {
-      print_herds(records, index, sick, start_days, options.linger)
+      print_herds(records, sick, start_days, options.linger)
     } else {
-      print_chains(records, index, sweep.combinations(sick, start_days, options.linger))
+      print_chains(records, sweep.combinations(sick, start_days, options.linger))
     }
   } catch e {
     fail Failure { exit_code: output_lost, message: "the output is incomplete: {e}" }
   }
 }
 
-fn print_herds(
-  records: Records,
-  index: Index,
-  sick: AnimalId,
-  start_days: [Day],
-  lingers: [Linger],
-) {
+fn print_herds(records: Records, sick: AnimalId, start_days: [Day], lingers: [Linger]) {
   assumptions = sweep.combinations(sick, start_days, lingers)
-  found = spread.find_all_herds(records, index, sick, start_days, lingers)
+  found = spread.find_all_herds(records, sick, start_days, lingers)
   summaries =
     parallel.filled_by(found.size, at => report.summary(records, assumptions[at], found[at]))
   print(summaries.join("\n"))
 }
 
-fn print_chains(records: Records, index: Index, assumptions: [Assumption]) {
+fn print_chains(records: Records, assumptions: [Assumption]) {
   for at, assumption in assumptions {
     if at > 0 { print("\n") }
-    found = trace.find_contacts(records, index, assumption)
+    found = trace.find_contacts(records, assumption)
     print(report.summary(records, assumption, found.herds))
     chains.write_contacts(records, found, bytes => print(bytes))
   }

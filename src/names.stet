@@ -8,18 +8,42 @@ import ./keys { KeyList, Keys }
 
 // The table ignores the case of ASCII letters, so a name in printable ASCII is its own key and its
 // own spelling. `spellings` has the others.
-pub type Names { keys: Keys = Keys.new(), spellings: Map<u32, Text> = Map() }
+pub type NameTable { keys: Keys = Keys.new(), spellings: Map<u32, Text> = Map() }
 
-pub fn Names.new() -> Names { Names {} }
+pub fn NameTable.new() -> NameTable { NameTable {} }
 
-pub fn Names.count(self) -> Size { @keys.list.count() }
+pub fn NameTable.count(self) -> Size { @keys.list.count() }
+
+// Adds each name in turn, and returns their numbers. They must be trimmed, and in UTF-8.
+pub fn NameTable.add_all(edit self, names: KeyList) -> List<u32> {
+  if is_printable_ascii(names.bytes) { return @keys.add_all(names) }
+  List.filled_by(names.count(), at => @add(names.get(at)))
+}
+
+fn NameTable.add(edit self, bytes: [u8]) -> u32 {
+  if is_printable_ascii(bytes) { return @keys.add(bytes) }
+  (name, count) = (as_text(bytes), @count())
+  number = @keys.add(unicode.name_key(name))
+  if number == count { @spellings[number] = printf.replace_control_chars(name) }
+  number
+}
+
+pub fn NameTable.finish(take self) -> Names {
+  NameTable { keys, spellings } = take self
+  Names { keys: keys.into_list(), spellings }
+}
+
+// The names without their hash table.
+pub type Names { keys: KeyList, spellings: Map<u32, Text> }
+
+pub fn Names.count(self) -> Size { @keys.count() }
 
 // Returns the name as it was first spelled, made safe to show in a terminal.
 pub fn Names.spelling(self, number: u32) -> Str { as_text(@spelling_bytes(number)) }
 
 pub inline fn Names.spelling_bytes(self, number: u32) -> [u8] {
   if not @spellings.is_empty() and @spellings.get(number) is some(text) { return text.bytes }
-  @keys.list.get(number)
+  @keys.get(number)
 }
 
 // Returns how many columns the spelling takes.
@@ -28,26 +52,12 @@ pub inline fn Names.width(self, number: u32) -> Int {
     return unicode.display_width(text)
   }
 
-  @keys.list.get(number).size
+  @keys.get(number).size
 }
 
-pub inline fn Names.prefetch(self, number: u32) { @keys.list.prefetch(number) }
+pub inline fn Names.prefetch(self, number: u32) { @keys.prefetch(number) }
 
 pub fn Names.find(self, name: Str) -> u32? { @keys.find(unicode.name_key(name)) }
-
-// Adds each name in turn, and returns their numbers. They must be trimmed, and in UTF-8.
-pub fn Names.add_all(edit self, names: KeyList) -> List<u32> {
-  if is_printable_ascii(names.bytes) { return @keys.add_all(names) }
-  List.filled_by(names.count(), at => @add(names.get(at)))
-}
-
-fn Names.add(edit self, bytes: [u8]) -> u32 {
-  if is_printable_ascii(bytes) { return @keys.add(bytes) }
-  (name, count) = (as_text(bytes), @count())
-  number = @keys.add(unicode.name_key(name))
-  if number == count { @spellings[number] = printf.replace_control_chars(name) }
-  number
-}
 
 simd fn is_printable_ascii(bytes: [u8]) -> Bool {
   bytes.count(byte => byte -% ' ' > '~' - ' ') == 0

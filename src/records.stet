@@ -1,8 +1,10 @@
 // All the stays, with the animals that moved together stored as one group.
+import parallel
 import ./batch { Batch }
 import ./groups { Group, Groups }
+import ./index { Index }
 import ./legs { Leg, Legs }
-import ./names { Names }
+import ./names { NameTable, Names }
 import ./stays { Day, Span }
 
 pub type AnimalId = index of Records.animals
@@ -18,6 +20,7 @@ pub type Records {
   pub readonly animals: List<Animal>,
   pub readonly groups: List<Group>,
   pub readonly legs: Legs,
+  pub readonly index: Index,
   pub readonly tags: Names,
   pub readonly herds: Names,
   pub readonly paddocks: Names,
@@ -49,9 +52,9 @@ pub fn Records.first_arrival(self, animal: AnimalId) -> Day {
 
 // Joins batches, in the order of their rows.
 pub type Builder {
-  tags: Names = Names.new(),
-  herds: Names = Names.new(),
-  paddocks: Names = Names.new(),
+  tags: NameTable = NameTable.new(),
+  herds: NameTable = NameTable.new(),
+  paddocks: NameTable = NameTable.new(),
   groups: Groups = Groups.new(),
   animals: List<Animal> = [],
   latest_stays: List<Span> = [],
@@ -103,7 +106,7 @@ pub fn Builder.add(edit self, batch: Batch) {
 }
 
 // Numbers the groups in the order of their latest stops, and returns the number at each stop.
-fn Builder.add_groups(edit self, batch: Batch) -> List<Renumbered> {
+simd fn Builder.add_groups(edit self, batch: Batch) -> List<Renumbered> {
   known_count = @paddocks.count()
   paddocks = @paddocks.add_all(batch.paddocks.list)
   for paddock in paddocks {
@@ -160,17 +163,17 @@ fn Builder.share(edit self, paddock: u32) {
 }
 
 pub fn Builder.finish(take self) -> Records {
-  Builder { tags, herds, paddocks, groups: table, animals, legs: all_legs, .. } = take self
-  groups = table.into_list()
+  // What's only needed for adding is dropped first, so that the index can use its memory.
+  @latest_stays = []
+  (tags, herds, paddocks) =
+    ((take @tags).finish(), (take @herds).finish(), (take @paddocks).finish())
+  (groups, animals, all_legs) = ((take @groups).into_list(), take @animals, take @legs)
+  (legs, index) = parallel.both_complete(
+    () => Legs.new(all_legs, animals.size, groups.size),
+    () => Index.new(groups, paddocks.count()),
+  )
+
   var herd_sizes = List.filled(herds.count(), u32(0))
   for animal in animals { herd_sizes[Int(animal.herd)] += 1 }
-  Records {
-    legs: Legs.new(all_legs, animals.size, groups.size),
-    animals,
-    groups,
-    tags,
-    herds,
-    paddocks,
-    herd_sizes,
-  }
+  Records { animals, groups, legs, index, tags, herds, paddocks, herd_sizes }
 }

@@ -91,3 +91,12 @@ test "a paddock that's spelled in two ways has one group, wherever the batches e
   all = ["Ridge", "Cañada", "CAN\u{303}ADA", "cañada", "ridge"].map(name => stay("A", name, 1, 2))
   expect records_of(all, each(1..=5)).groups.size == 2
 }
+
+test "it still does after an animal that joined the mob late" {
+  mob = List.filled_by(9, day => stay("", "creek", i32(day), i32(day)))
+  var all = List.filled_by(20, n => mob.map(each => Stay { ..each, animal: "a{n}" })).flatten()
+  all.remove(94)
+  all.remove(90)
+  records = records_of(all, 200)
+  for n in 11..20 { expect records.legs.of(AnimalId(n)).size == 1 }
+}

@@ -1,61 +1,93 @@
+// The slots of a hash table whose keys are numbered and kept elsewhere.
+//
+// Eight slots share a cache line, and are compared at once. A key goes in the first free slot of
+// its home line, or of the next line that has one.
 import hint
 
-// The slots of a hash table whose keys are numbered and kept elsewhere. It uses open addressing.
-const initial_slots = 256
-const no_number = u32.max_value()
+const width = 8
+const initial_lines = 16
 
-// With the hash in the slot, a search seldom reads a key that doesn't match.
-type Slot { hash: u32 = 0, number: u32 = no_number }
+// With the hash in the slot, a search seldom reads a key that doesn't match. It's 0 if that's free.
+type Line { hashes: [u32; width] = [0; width], numbers: [u32; width] = [0; width] }
 
-// The number of slots is a power of two, and at least a fifth are empty.
-pub type Slots { slots: List<Slot> = List.filled(initial_slots, Slot {}), count: Size = 0 }
+// The number of lines is a power of two, and at least a fifth of the slots are free.
+pub type Slots { lines: List<Line> = List.filled(initial_lines, Line {}), count: Size = 0 }
 
 pub fn Slots.new() -> Slots { Slots {} }
 
-pub inline fn Slots.find(self, hash: u32, is_key: fn(u32) -> Bool) -> u32? {
-  number = @slots[@find_slot(hash, is_key)].number
-  if number == no_number { none } else { number }
-}
-
 // Returns the key's number. If it has none, it's given `next`.
 pub inline fn Slots.add(edit self, hash: u32, next: u32, is_key: fn(u32) -> Bool) -> u32 {
-  at = @find_slot(hash, is_key)
-  if @slots[at].number != no_number { return @slots[at].number }
-  @slots[at] = Slot { hash, number: next }
+  var at = @home(hash)
+  loop {
+    edit line = @lines[at]
+    var matches = line.slots_with(stored(hash))
+    while matches != 0 {
+      number = line.numbers[matches.trailing_zeros()]
+      if is_key(number) { return number }
+      matches &= matches - 1
+    }
+
+    if line.put(hash, next) { break }
+    at = (at + 1) & (@lines.size - 1)
+  }
+
   @count += 1
-  if 5 * @count > 4 * @slots.size { @grow() }
+  if 5 * @count > 4 * width * @lines.size { @grow() }
   next
 }
 
 // In a large table, a lookup misses the cache for its slot and then for its key. This starts to
-// load many slots at once, and then passes on the numbers that they suggest, to do the same for the
-// keys.
-pub inline fn Slots.prefetch(self, hashes: [u32], likely: fn(u32)) {
-  for hash in hashes { @slots.prefetch(@home(hash)) }
+// load many slots at once, and then returns the numbers that they suggest, to do so for the keys.
+pub simd fn Slots.prefetch(self, hashes: [u32]) -> List<u32> {
+  for hash in hashes { @lines.prefetch(@home(hash)) }
+
+  var likely = List.filled(hashes.size, u32(0)), count = 0
   for hash in hashes {
-    if @find(hash, _ => true) is some(number) { likely(number) }
+    line = @lines[@home(hash)]
+    matches = line.slots_with(stored(hash))
+    likely[count] = line.numbers[matches.trailing_zeros() % width]
+    count += Int(matches != 0)
   }
+
+  likely.truncate(count)
+  likely
 }
 
-inline fn Slots.home(self, hash: u32) -> Int { Int(hash) & (@slots.size - 1) }
+// The lowest bit is used to tell a hash from a free slot.
+inline fn stored(hash: u32) -> u32 { hash | 1 }
 
-// Returns the slot that has the key, or else the empty one where it belongs.
-inline fn Slots.find_slot(self, hash: u32, is_key: fn(u32) -> Bool) -> Int {
-  var at = @home(hash)
-  loop {
-    slot = @slots[at]
-    if slot.number == no_number or slot.hash == hash and is_key(slot.number) { return at }
-    at = (at + 1) & (@slots.size - 1)
+inline fn Slots.home(self, hash: u32) -> Int { Int(hash >> 1) & (@lines.size - 1) }
+
+inline fn Line.slots_with(self, hash: u32) -> u32 {
+  var found = u32(0)
+  for k in 0..width {
+    found |= if @hashes[k] == hash { u32(1) << k } else { 0 }
   }
+
+  found
 }
 
-fn Slots.grow(edit self) {
+// Returns false if the line is full.
+inline fn Line.put(edit self, hash: u32, number: u32) -> Bool {
+  free = @slots_with(0)
+  if free == 0 { return false }
+  (@hashes[free.trailing_zeros()], @numbers[free.trailing_zeros()]) = (stored(hash), number)
+  true
+}
+
+simd fn Slots.grow(edit self) {
   hint.no_inline()
 
-  // A small table is cheap, and quicker to search while it's nearly empty.
-  factor = if @slots.size < 4096 { 16 } else { 2 }
-  for slot in replace(edit @slots, List.filled(factor * @slots.size, Slot {})) {
-    if slot.number != no_number { @slots[@find_slot(slot.hash, _ => false)] = slot }
+  // While the table is small, moving its keys costs more than the room does.
+  factor = if @lines.size < 256 { 16 } else if @lines.size < 8192 { 4 } else { 2 }
+  for line in replace(edit @lines, List.filled(factor * @lines.size, Line {})) {
+    for k in 0..width {
+      if line.hashes[k] == 0 { break }
+      var at = @home(line.hashes[k])
+      while not @lines[at].put(line.hashes[k], line.numbers[k]) {
+        at = (at + 1) & (@lines.size - 1)
+      }
+    }
   }
 }
 

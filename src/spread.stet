@@ -6,7 +6,7 @@
 import parallel
 import ./groups { Group }
 import ./herds { ExposedHerd, Tally }
-import ./index { Arrival, Index }
+import ./index { Arrival }
 import ./records { AnimalId, GroupId, PaddockId, Records }
 import ./stays { Day, Linger }
 import ./sweep { Assumption, Sweep, combinations, groups_at_once }
@@ -18,7 +18,6 @@ import ./sweep { Assumption, Sweep, combinations, groups_at_once }
 // only have to be followed until each herd's first exposure, which comes early in a large outbreak.
 pub fn find_all_herds(
   records: Records,
-  index: Index,
   sick: AnimalId,
   start_days: [Day],
   lingers: [Linger],
@@ -30,7 +29,7 @@ pub fn find_all_herds(
   var bounds = combinations(sick, start_days, [shortest])
   bounds.push_unique(most_cautious)
   var found = Map<Assumption, List<ExposedHerd>>()
-  for at, own in parallel.map(bounds, bound => find_herds(records, index, bound)) {
+  for at, own in parallel.map(bounds, bound => find_herds(records, bound)) {
     found[bounds[at]] = own
   }
 
@@ -39,18 +38,17 @@ pub fn find_all_herds(
     if found.get(assumption) is some(own) { return own }
     fewest = found.get(Assumption { ..assumption, linger: shortest }) else panic("it's a bound")
     is_known = herds.contact_count(fewest) == herds.contact_count(most)
-    find_herds(records, index, assumption, if is_known { most[..] } else { none })
+    find_herds(records, assumption, if is_known { most[..] } else { none })
   })
 }
 
 // `known` has the herds and their counts, if they're known from another assumption.
 pub fn find_herds(
   records: Records,
-  index: Index,
   assumption: Assumption,
   known: [ExposedHerd]? = none,
 ) -> List<ExposedHerd> {
-  var sweep = Sweep.new(records, index, assumption)
+  var sweep = Sweep.new(records, assumption)
   var spread = Spread {
     linger: assumption.linger,
     clean_from: List.filled(records.paddock_count(), stays.first_day),
@@ -69,7 +67,7 @@ pub fn find_herds(
     }
 
     if not sweep.advance() { return spread.tally.ranked(records, sweep.unexposed()) }
-    spread.arrive(index, edit sweep)
+    spread.arrive(records, edit sweep)
   }
 }
 
@@ -82,8 +80,8 @@ type Spread {
   tally: Tally,
 }
 
-fn Spread.arrive(edit self, index: Index, edit sweep: Sweep) {
-  for Arrival { id, paddock } in index.arriving(sweep.today) {
+fn Spread.arrive(edit self, records: Records, edit sweep: Sweep) {
+  for Arrival { id, paddock } in records.index.arriving(sweep.today) {
     if not sweep.is_needed(paddock) { continue }
     is_contaminated = sweep.today < @clean_from[Int(paddock)]
     if is_contaminated or sweep.is_carrying(id) { @contaminating.push(id) } else { sweep.watch(id) }

@@ -6,8 +6,7 @@ fn check_against_model(given: [Stay], since: Int, linger: Linger) {
   all = given.map(each => Stay { ..each, herd: each.animal })
   records = records_of(all)
   sick = records.find_animal(all[0].animal) else panic("the sick animal has a stay")
-  index = Index.new(records.groups, records.paddock_count())
-  found = find_herds(records, index, Assumption { sick, since: i32(since), linger }).map(each => {
+  found = find_herds(records, Assumption { sick, since: i32(since), linger }).map(each => {
     "{records.herd_name(each.herd)} {each.first_exposed} {each.contact_count}"
   })
 
@@ -45,8 +44,7 @@ test "it agrees with the model once few animals are left to expose" {
 fn check_together(all: [Stay], start_days: [Day], lingers: [Linger]) {
   records = records_of(all)
   sick = records.find_animal(all[0].animal) else panic("the sick animal has a stay")
-  index = Index.new(records.groups, records.paddock_count())
-  found = find_all_herds(records, index, sick, start_days, lingers)
+  found = find_all_herds(records, sick, start_days, lingers)
   expect found.size == start_days.size * lingers.size
   for at, Assumption { since, linger, .. } in combinations(sick, start_days, lingers) {
     var days = Map<Text, List<Int>>()

@@ -1,6 +1,5 @@
 // What a trace knows about the animals and groups, as it goes forward through the days.
 import ./bits { Bits }
-import ./index { Index }
 import ./legs { Legs, Member }
 import ./records { AnimalId, GroupId, PaddockId, Records }
 import ./stays { Day, Linger }
@@ -18,7 +17,6 @@ const arrivals_per_animal = 8
 
 pub type Sweep {
   records: read Records,
-  index: read Index,
   pub readonly today: Day,
   pub readonly unexposed_count: Int,
   states: List<State>,      // one for each animal
@@ -45,22 +43,27 @@ pub data Alert { newcomer: AnimalId, id: GroupId }
 pub const groups_at_once = 32
 
 // Starts on the assumption's day, with only the sick animal exposed, and the alerts for that.
-pub fn Sweep.new(records: Records, index: Index, assumption: Assumption) -> Sweep {
-  var sweep = Sweep.before_exposure(records, index, assumption.since)
+pub fn Sweep.new(records: Records, assumption: Assumption) -> Sweep {
+  var sweep = Sweep.before_exposure(records, assumption.since)
   sweep.states[Int(assumption.sick)] = :exposed
   sweep.unexposed_count -= 1
   carry(records.legs, [assumption.sick], edit sweep.carrying, edit sweep.watched, edit sweep.alerts)
   sweep
 }
 
-fn Sweep.before_exposure(records: Records, index: Index, today: Day) -> Sweep {
+fn Sweep.before_exposure(records: Records, today: Day) -> Sweep {
   var watched = Bits.new(records.groups.size), passed = List.filled(records.paddock_count(), u32(0))
   paddocks = List.filled_by(records.paddock_count(), number => PaddockId(u32(number)))
-  index.each_present(records.groups, paddocks, today, edit passed, (_, id) => watched.add(Int(id)))
+  records.index.each_present(
+    records.groups,
+    paddocks,
+    today,
+    edit passed,
+    (_, id) => watched.add(Int(id)),
+  )
   passed.fill(0)
   Sweep {
     records,
-    index,
     today,
     unexposed_count: records.animals.size,
     states: List.filled_by(records.animals.size, animal => {
@@ -83,10 +86,10 @@ fn Sweep.before_exposure(records: Records, index: Index, today: Day) -> Sweep {
 // false if there's no such day, or nobody left to expose.
 pub fn Sweep.advance(edit self) -> Bool {
   if @unexposed_count == 0 { return false }
-  for day in max(@today + 1, @index.days.first)..=@index.days.last {
-    if @index.arriving(day).is_empty() { continue }
+  for day in max(@today + 1, @records.index.days.first)..=@records.index.days.last {
+    if @records.index.arriving(day).is_empty() { continue }
     @today = day
-    @arrival_count += @index.arriving(day).size
+    @arrival_count += @records.index.arriving(day).size
     if @unexposed_count <= min(@next_narrowing, @arrival_count / arrivals_per_animal) { @narrow() }
     return true
   }
@@ -133,7 +136,7 @@ pub inline fn Sweep.watch(edit self, id: GroupId) { @watched.add(Int(id)) }
 // Visits the groups that are in the paddocks today and may have unexposed members, each with its
 // paddock's place in the list. The caller has to reach them all, since they won't be visited again.
 pub inline fn Sweep.take_present(edit self, paddocks: [PaddockId], visit: fn(Size, GroupId)) {
-  @index.each_present(@records.groups, paddocks, @today, edit @passed, (at, id) => {
+  @records.index.each_present(@records.groups, paddocks, @today, edit @passed, (at, id) => {
     if not @reached.has(Int(id)) { visit(at, id) }
   })
 }

@@ -5,7 +5,7 @@
 // fewest links. The rest of the order only chooses among equal chains, as model.tests spells out.
 import ./groups { Group }
 import ./herds { ExposedHerd, Tally }
-import ./index { Arrival, Index }
+import ./index { Arrival }
 import ./records { AnimalId, GroupId, PaddockId, Records }
 import ./stays { Day, Linger }
 import ./sweep { Assumption, Sweep, groups_at_once }
@@ -28,8 +28,8 @@ pub inline fn Trace.animals_of(self, exposure: Exposure) -> [AnimalId] {
   @animals[exposure.first_turn..exposure.end_turn]
 }
 
-pub fn find_contacts(records: Records, index: Index, assumption: Assumption) -> Trace {
-  var sweep = Sweep.new(records, index, assumption)
+pub fn find_contacts(records: Records, assumption: Assumption) -> Trace {
+  var sweep = Sweep.new(records, assumption)
   var search = Search {
     linger: assumption.linger,
     ranks: List.filled(records.animals.size, unexposed),
@@ -50,7 +50,7 @@ pub fn find_contacts(records: Records, index: Index, assumption: Assumption) -> 
       }
     }
 
-    search.arrive(records, index, edit sweep)
+    search.arrive(records, edit sweep)
   }
 }
 
@@ -86,13 +86,13 @@ type Search {
   tally: Tally,
 }
 
-fn Search.arrive(edit self, records: Records, index: Index, edit sweep: Sweep) {
+fn Search.arrive(edit self, records: Records, edit sweep: Sweep) {
   var carrying = List<GroupId>()
-  for Arrival { id, paddock } in index.arriving(sweep.today) {
+  for Arrival { id, paddock } in records.index.arriving(sweep.today) {
     if sweep.is_needed(paddock) { records.groups.prefetch(Int(id)) }
   }
 
-  for Arrival { id, paddock } in index.arriving(sweep.today) {
+  for Arrival { id, paddock } in records.index.arriving(sweep.today) {
     if not sweep.is_needed(paddock) { continue }
     sweep.watch(id)
     if sweep.is_carrying(id) { carrying.push(id) }

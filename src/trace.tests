@@ -16,8 +16,7 @@ fn Trace.contacts(self) -> List<Contact> {
 fn contacts_of(all: [Stay], since: Day = 0, linger: Linger = 0) -> List<Text> {
   records = records_of(all)
   sick = records.find_animal("A") else panic("A has a stay")
-  index = Index.new(records.groups, records.paddock_count())
-  find_contacts(records, index, Assumption { sick, since, linger }).contacts().map(each => {
+  find_contacts(records, Assumption { sick, since, linger }).contacts().map(each => {
     place = records.paddock_name(each.paddock)
     "{records.tag(each.source)}>{records.tag(each.animal)} {place} {each.day}"
   })
@@ -83,8 +82,7 @@ fn check_against_model(all: [Stay], sick_tag: Str, since: Day, linger: Linger) {
   var listed = Map<Text, model.Exposure>()
   var links = List<model.Link>()
   listed[sick_tag] = model.Exposure { day: since, links: 0 }
-  index = Index.new(records.groups, records.paddock_count())
-  for contact in find_contacts(records, index, Assumption { sick, since, linger }).contacts() {
+  for contact in find_contacts(records, Assumption { sick, since, linger }).contacts() {
     tag = records.tag(contact.animal)
     source_tag = records.tag(contact.source)
     source = listed.get(source_tag) else panic("a source comes before its contacts")
