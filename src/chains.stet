@@ -32,8 +32,12 @@ pub fn write_contacts<E>(records: Records, trace: Trace, write: nonblocking fn([
       batch = all.chunk_up_to(number, batch_size)
       pieces.parallel_each((k, edit piece) => {
         own = batch[min(k * piece_size, batch.size)..].first_items(piece_size)
-        piece.clear()
-        add_lines(records, chains, widths, own, edit piece)
+
+        // The pieces' sizes share a cache line, so each core works on its own in a local.
+        var text = piece.take()
+        text.clear()
+        add_lines(records, chains, widths, own, edit text)
+        piece = text
       })
 
       true
@@ -153,6 +157,8 @@ simd fn add_lines(
     chains.text.prefetch(chains.endings[line.exposure].start)
   }
 
+  // Mob-mates have the same source, so its chain can often be copied from the line before.
+  var last_link: u32? = none, last_chain = 0
   for line in lines {
     herd = records.animals[line.animal].herd
     tag = records.tags.spelling_bytes(u32(line.animal))
@@ -170,10 +176,16 @@ simd fn add_lines(
     text[..name.size].copy_from(name)
     text[tag_start..tag_start + tag.size].copy_from(tag)
     text[date_start..date_start + date_size].copy_from(words.last_items(date_size + 1)[..date_size])
-    chains.fill(ending.link, edit text[chain_start..chain_end])
     text[chain_end + 1] = '>'
     text[chain_end + 3..chain_end + 3 + tag.size].copy_from(tag)
     text[chain_end + 3 + tag.size..text.size - 1].copy_from(words)
     text[text.size - 1] = '\n'
+    if last_link == ending.link {
+      out.copy_items(last_chain, start + chain_start, chain_end - chain_start)
+    } else {
+      chains.fill(ending.link, edit out[start + chain_start..start + chain_end])
+    }
+
+    (last_link, last_chain) = (ending.link, start + chain_start)
   }
 }

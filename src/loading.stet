@@ -15,6 +15,9 @@ const default_part_bytes = 2 << 20
 // Small enough that the bytes are still in the cache when they're parsed.
 const read_ahead_bytes = 64 << 10
 
+// With this much to read, huge pages save more time than it takes to clear them.
+const huge_page_bytes = 64 << 20
+
 // There's no path for standard input.
 pub data Input { name: Text, path: Path? }
 
@@ -38,21 +41,34 @@ pub fn read_records(inputs: [Input], part_bytes: Size = default_part_bytes) -> R
 // pipe, which can only be read once and in order.
 type Part { input: Size, file: system.Stat?, start: Size, end: Size }
 
-type Planner { part_bytes: Size, next_input: Size = 0, unfinished: Part? = none }
+type Planner {
+  part_bytes: Size,
+  next_input: Size = 0,
+  unfinished: Part? = none,
+  planned_bytes: Int = 0,
+}
 
 fn Planner.next(edit self, inputs: [Input]) -> Part? {
   var part = @unfinished.take() else {
     input = try inputs.get(@next_input)
     @next_input += 1
-    Part { input: @next_input - 1, file: regular_file(input), start: 0, end: system.no_limit }
+    file = regular_file(input)
+    @note_size(file?.size else 0)
+    Part { input: @next_input - 1, file, start: 0, end: system.no_limit }
   }
 
-  if part.file is some(file) and file.size - part.start >= 2 * @part_bytes {
+  if part.file is some(stat) and stat.size - part.start >= 2 * @part_bytes {
     @unfinished = Part { ..part, start: part.start + @part_bytes }
     part.end = part.start + @part_bytes
   }
 
   part
+}
+
+fn Planner.note_size(edit self, size: Int) {
+  if @planned_bytes >= huge_page_bytes { return }
+  @planned_bytes += min(size, huge_page_bytes)
+  if @planned_bytes >= huge_page_bytes { cores.use_huge_pages() }
 }
 
 // If there's something wrong with the path, opening it as a stream will say what.
