@@ -1,6 +1,5 @@
-// Finds the cells of an ordinary line of CSV, without copying them. It gives up on the rest, such
-// as a line that's malformed or has a quote or a line break in a cell, and leaves it to the
-// library.
+// Finds the cells of an ordinary line of CSV, without copying them. It leaves the rest to the
+// library, such as a line that's malformed or has a quote or a line break in a cell.
 import masks
 import unicode
 

@@ -11,6 +11,8 @@ import ./records { GroupId, PaddockId }
 import ./stays { Day, Span }
 import ./week_table { Week, WeekTable }
 
+const searches_at_once = 64  // There's a bit for each in a u64.
+
 pub data Arrival { id: GroupId, paddock: PaddockId }
 
 // The weeks in which something arrives, numbered from 0. numbers[n] is for the nth week from
@@ -92,8 +94,6 @@ fn arrival_days(groups: [Group]) -> Span {
 
 pub fn Index.arriving(self, day: Day) -> [Arrival] { @by_day.bucket(day - @days.first) }
 
-const searches_at_once = 64
-
 // Calls visit for each group that's in one of the paddocks on the day, with that paddock's place
 // in the list. `passed` counts each paddock's groups that arrived by the day of an earlier search,
 // which are left out. The groups must be those that the index was built from.
@@ -126,8 +126,8 @@ pub inline fn Index.each_present(
 }
 
 // Passes the groups that left before the week, and returns a bit for each paddock that has any in
-// it. A search reads a slot, then ids, and then groups,
-// and each read misses the cache. Taking each step for many paddocks lets those waits overlap.
+// it. A search reads a slot, then ids, and then groups, and each read misses the cache. Taking each
+// step for many paddocks lets those waits overlap.
 fn Index.skip_to_week(
   self,
   groups: [Group],

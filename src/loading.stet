@@ -111,15 +111,18 @@ fn read_part(path: Path, planned: system.Stat, part: Part) -> Rows {
 // Reads the header if it hasn't been read, and the rows that begin before the offset `end`. Returns
 // false if the input has ended.
 fn read_rows(edit reader: io.Reader, edit sheet: Sheet, end: Int) -> Bool {
+  var wanted = read_ahead_bytes
   while reader.position() < end or not sheet.can_stop() {
-    // Doubling what's left over keeps a very long line from being scanned too many times.
-    wanted = max(read_ahead_bytes, 2 * reader.buffered().size)
     is_end = reader.fill(wanted) < wanted
-    reader.skip(sheet.read(reader.buffered(), is_end, end - reader.position()))
+    used = sheet.read(reader.buffered(), is_end, end - reader.position())
+    reader.skip(used)
     if is_end and reader.buffered().is_empty() {
       sheet.finish()
       return false
     }
+
+    // Doubling keeps a very long line from being scanned too many times.
+    wanted = if used == 0 { 2 * reader.buffered().size } else { read_ahead_bytes }
   }
 
   true

@@ -116,3 +116,11 @@ test "a change to any byte of a repeated row is noticed" {
     }
   }
 }
+
+test "a line may be longer than what's read ahead" {
+  row = "A,H,P,2026-03-01,\n"
+  check_against_plain(
+    "{header}{row}B,H,{"p".repeat(200_000)},2026-03-01,\n{row}",
+    each(50_000, 1 << 20),
+  )
+}

@@ -1,4 +1,4 @@
-// The command: it reads the files, builds the index, and prints a trace for each assumption.
+// The command: it reads and indexes the files, and prints a trace for each assumption.
 import cli
 import io
 import parallel

@@ -3,7 +3,6 @@
 // When a mob is listed animal by animal, the next row is nearly always that of the next stop, and
 // differs only in its tag. Comparing a line with that row is much quicker than parsing it, and a
 // line that matches is as valid as the two that it's made of.
-import hint
 import masks
 import ./batch { Stop }
 import ./records { HerdId }
@@ -86,7 +85,6 @@ simd fn follow_rests(
 ) -> (Size, Size) {
   require 1 <= tag_size <= tag_step, tag_start + tag_step <= bytes.size
 
-  hint.no_inline()
   tag = bytes[tag_start..tag_start + tag_step]
   tag_ignored = u64.max_value() <<% tag_size
   var at = start
@@ -113,7 +111,6 @@ fn Repeats.follow_patterns(
   herd: u32,
   route: [Stop],
 ) -> (Size, Size) {
-  hint.no_inline()
   tag = bytes[line.tag_start..line.tag_end]
   var at = line.end
   for count, stop in route {

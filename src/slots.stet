@@ -2,7 +2,6 @@
 //
 // Eight slots share a cache line, and are compared at once. A key goes in the first free slot of
 // its home line, or of the next line that has one.
-import hint
 
 const width = 8
 const initial_lines = 16
@@ -76,8 +75,6 @@ inline fn Line.put(edit self, hash: u32, number: u32) -> Bool {
 }
 
 simd fn Slots.grow(edit self) {
-  hint.no_inline()
-
   // While the table is small, moving its keys costs more than the room does.
   factor = if @lines.size < 256 { 16 } else if @lines.size < 8192 { 4 } else { 2 }
   for line in replace(edit @lines, List.filled(factor * @lines.size, Line {})) {

@@ -1,8 +1,7 @@
 // Follows contacts forward in time, when only the herds are wanted.
 //
 // It exposes the same animals on the same days as trace.stet. But with no chains to choose among,
-// a day's events can go in any order, and all that matters about a paddock is when it's clean
-// again.
+// a day's events can go in any order, and a paddock only needs the day that it's clean again.
 import parallel
 import ./groups { Group }
 import ./herds { ExposedHerd, Tally }

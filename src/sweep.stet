@@ -1,4 +1,7 @@
 // What a trace knows about the animals and groups, as it goes forward through the days.
+//
+// Exposing an animal only sets a bit for each of its groups. A later one is dealt with on the day
+// that it arrives, and one that's already here is watched, so that it raises an alert at once.
 import ./bits { Bits }
 import ./legs { Legs, Member }
 import ./records { AnimalId, GroupId, PaddockId, Records }

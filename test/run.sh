@@ -14,6 +14,12 @@ grep -qxF 'No possible contacts.' out
 cat stays.csv | "$PROGRAM" - --sick A1 --linger 2 > out
 grep -qxF 'Birch  B1      2026-03-05  A1 > B1 (Creek, 2026-03-05)' out
 
+# Each named pipe is opened once, and read in its turn.
+mkfifo first second
+(head -n 2 stays.csv > first; sed 2d stays.csv > second) &
+"$PROGRAM" first second --sick A1 --linger 2 | cmp - out
+wait
+
 # A report that couldn't be written must not look like a success.
 if [ -w /dev/full ]; then
   code=0
