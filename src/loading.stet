@@ -5,7 +5,9 @@
 // really ended, and read again if they don't meet.
 import cores
 import io
+import parallel
 import system
+import csv/split
 import ./batch { Batch }
 import ./records { Builder, Records }
 import ./sheet { BadLine, Problem, Sheet }
@@ -158,10 +160,33 @@ fn Loader.add_rows(edit self, rows: Rows) {
 }
 
 fn Loader.add_stream(edit self, input: Input) {
-  var reader = io.reader_or_stdin(input.path), sheet = Sheet.new()
+  var reader = io.reader_or_stdin(input.path), sheet = Sheet.new(), end = 0
   loop {
-    has_more = read_rows(edit reader, edit sheet, reader.position() + @part_bytes)
+    // This reads the header, and after that whatever the pieces couldn't.
+    has_more = read_rows(edit reader, edit sheet, end)
     @builder.add(sheet.take_batch())
     if not has_more { return }
+    while @add_pieces(edit reader, sheet) {}
+    end = reader.position() + @part_bytes
   }
+}
+
+// Reads some of a stream, and parses that on all cores. It stops before a piece that has a bad row.
+// Returns whether it added any.
+fn Loader.add_pieces(edit self, edit reader: io.Reader, sheet: Sheet) -> Bool {
+  _ = reader.fill(2 * @part_bytes)
+  bytes = reader.buffered()
+  bounds = [0] + split.split_offsets(bytes, @part_bytes / 4 + 1)
+  pieces =
+    parallel.filled_by(bounds.size - 1, k => sheet.read_piece(bytes[bounds[k]..bounds[k + 1]]))
+  var count = 0
+  for piece in take pieces {
+    (batch, line_count) = piece else break
+    @builder.add(batch)
+    @line_count += line_count
+    count += 1
+  }
+
+  reader.skip(bounds[count])
+  count > 0
 }

@@ -90,6 +90,23 @@ pub fn Sheet.read(edit self, bytes: [u8], is_end: Bool, enough: Int) -> Size {
   at
 }
 
+// Reads rows from later in the file, and returns them with their count of lines. Returns none
+// unless they're all whole and good.
+pub fn Sheet.read_piece(self, bytes: [u8]) -> (Batch, Int)? {
+  var sheet = Sheet.new()
+  sheet.header = @header
+  {
+    sheet.add_line("\n")  // So that the reader doesn't take this for the start of a file.
+    sheet.restart()
+    _ = sheet.read(bytes, true, bytes.size)
+    sheet.finish()
+  } catch _ {
+    return none
+  }
+
+  (sheet.take_batch(), sheet.line_count)
+}
+
 // Call this at the end of the file.
 pub fn Sheet.finish(edit self) {
   if @reader.end() is :invalid(kind) { fail @not_csv(kind) }
