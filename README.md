@@ -57,26 +57,33 @@ The rule for one pair of stays (src/stays.stet) is **proved**, for all dates and
 - So a visitor is never exposed before its source was, or by a source that came after it left. Grazing beside an exposed animal always counts, and an earlier exposure or a longer lingering period never loses or delays that contact.
 
 The rest is **only tested**, including that the search applies this rule to every pair that matters:
-- That no contact is missed or invented, that each is listed once with its earliest exposure, and that each chain is real and runs forward. The search is compared with a plain day-by-day model on generated records, and test/large.py checks every printed chain for about a million stays.
+- That no contact is missed or invented, that each is listed once with its earliest exposure, and that each chain is real and runs forward. The searches with and without chains are both compared with a plain day-by-day model on generated records, and test/large.py checks every printed chain for about a million stays.
+- That `--herds-only` gives the same counts when it takes them from another assumption, and which of several equally short chains is shown. Both are compared with plain models.
 - The index, the hash tables and the grouping, which are compared with plain versions.
-- Reading files and refusing bad records, the order of the herds, and the report's wording.
+- Reading files and refusing bad records. The parser is compared with a plain one that uses the CSV and date libraries, on good and damaged files that are cut in many places.
+- The order of the herds, and the report's wording. test/full_size.py checks that both reports on ten million stays are what they were before the program was tuned.
 
 Indexes and arithmetic that the compiler can't prove safe are checked at run time.
 
 ## How it works, and how fast
 | In src/ | Job |
 |-|-|
-| sheet, names | Parse the CSV on all cores, and number the tags, herds and paddocks |
-| records, buckets | Store animals with the same paddock and dates as one group |
-| index, week_table | List each group in a hash table under its paddock and weeks |
-| trace, agenda | Follow overlapping stays in order of day |
-| herds, report | Rank the herds and print the chains |
+| loading, sheet, cells, dates | Read and parse the files on all cores |
+| repeats | Recognize a row that differs from an earlier one only in its tag, without parsing it |
+| batch, records, groups, legs | Store animals with the same paddock and dates as one group, and an animal's run of stays with its mob as one leg |
+| names, keys, slots | Number the tags, herds and paddocks |
+| index, week_table | List the groups by day, and find them by paddock and week in a hash table |
+| sweep, trace, spread | Follow overlapping stays a day at a time, with chains or without |
+| herds, report, chains | Rank the herds and print the chains |
 
-These times are from a 4-core virtual machine, with traces that reach nearly every animal:
+These times are from a 4-core virtual machine, for whole runs with the files in its cache and the output thrown away. Each trace reaches nearly every animal. `python3 test/ranches.py FOLDER` writes the first row's files.
 
-| Records | Reading | Index and one trace | Memory |
+| Records | Report | Time | Memory |
 |-|-|-|-|
-| 5.4 million stays of 250,000 cattle, nearly all moving in groups | 2 s | 1 s | 180 MB |
-| The same number in random order, with 30% moving alone | 3 s | 3 s | 240 MB |
+| 10.8 million stays of 200,000 cattle in 400 files (680 MB), listed animal by animal | The herds, under twelve assumptions | 0.09 s | 53 MB |
+| The same | Every chain (65 MB) | 0.11 s | 53 MB |
+| Half of those in one file, in order of date | Every chain | 0.4 s | 160 MB |
+| That half in random order | Every chain | 0.8 s | 160 MB |
+| A million separate stays that began over ten years and never ended | Every chain | 0.4 s | 165 MB |
 
-The index takes 4 bytes for each week of each group's stay, so a million separate stays that began over ten years and never ended take 1 GB.
+Files are read fastest if each animal's rows are together and its tag is in the first column.
