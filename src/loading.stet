@@ -12,7 +12,10 @@ import ./batch { Batch }
 import ./records { Builder, Records }
 import ./sheet { BadLine, Problem, Sheet }
 
-const default_part_bytes = 2 << 20
+// With no bytes in a part, a file would be cut into parts forever.
+type PartBytes = Size where it > 0
+
+const default_part_bytes: PartBytes = 2 << 20
 
 // Small enough that the bytes are still in the cache when they're parsed.
 const read_ahead_bytes = 64 << 10
@@ -26,7 +29,7 @@ pub data Input { name: Text, path: Path? }
 pub data BadRecord { file: Text, line: Int, problem: Problem }
 
 // Fails with the first bad record or unreadable file.
-pub fn read_records(inputs: [Input], part_bytes: Size = default_part_bytes) -> Records {
+pub fn read_records(inputs: [Input], part_bytes: PartBytes = default_part_bytes) -> Records {
   (loader, _) = cores.fold_stream(
     Planner { part_bytes },
     (edit planner) => planner.next(inputs),
@@ -44,7 +47,7 @@ pub fn read_records(inputs: [Input], part_bytes: Size = default_part_bytes) -> R
 type Part { input: Size, file: system.Stat?, start: Size, end: Size }
 
 type Planner {
-  part_bytes: Size,
+  part_bytes: PartBytes,
   next_input: Size = 0,
   unfinished: Part? = none,
   planned_bytes: Int = 0,
@@ -132,7 +135,7 @@ fn read_rows(edit reader: io.Reader, edit sheet: Sheet, end: Int) -> Bool {
 
 // `position` and `line_count` say how much of the current input has been added.
 type Loader {
-  part_bytes: Size,
+  part_bytes: PartBytes,
   builder: Builder = Builder.new(),
   position: Size = 0,
   line_count: Int = 0,
