@@ -55,13 +55,19 @@ type Line { animal: AnimalId, exposure: u32 }
 fn by_herd(records: Records, trace: Trace) -> Buckets<Line> {
   var places = List.filled(records.herd_count(), u32(0))
   for place, each in trace.herds { places[Int(each.herd)] = u32(place) }
-  Buckets.collect(trace.herds.size, Line { animal: AnimalId(0), exposure: 0 }, put => {
-    for at, exposure in trace.exposures {
-      for animal in trace.animals_of(exposure) {
-        put(places[Int(records.animals[animal].herd)], Line { animal, exposure: u32(at) })
-      }
-    }
-  })
+  var lines = List<Line>()
+  lines.reserve(trace.animals.size)
+  for at, exposure in trace.exposures {
+    for animal in trace.animals_of(exposure) { lines.push(Line { animal, exposure: u32(at) }) }
+  }
+
+  Buckets.collect(
+    trace.herds.size,
+    lines,
+    Line { animal: AnimalId(0), exposure: 0 },
+    line => places[Int(records.animals[line.animal].herd)],
+    (_, line) => line,
+  )
 }
 
 // Puts each day's contacts in order of tag, and returns the width of the widest.

@@ -47,16 +47,21 @@ pub type Index {
 // Each of the paddocks must have a group.
 pub fn Index.new(groups: [Group], paddock_count: Size) -> Index {
   days = arrival_days(groups)
-  blank = Arrival { id: GroupId(0), paddock: PaddockId(0) }
-  by_day = Buckets.collect(days.last - days.first + 1, blank, put => {
-    for id, group in groups {
-      put(group.stay.first - days.first, Arrival { id: GroupId(id), paddock: group.paddock })
-    }
-  })
+  by_day = Buckets.collect(
+    days.last - days.first + 1,
+    groups,
+    Arrival { id: GroupId(0), paddock: PaddockId(0) },
+    group => group.stay.first - days.first,
+    (id, group) => Arrival { id: GroupId(id), paddock: group.paddock },
+  )
 
-  by_paddock = Buckets.collect(paddock_count, GroupId(0), put => {
-    for arrival in by_day.items { put(Int(arrival.paddock), arrival.id) }
-  })
+  by_paddock = Buckets.collect(
+    paddock_count,
+    by_day.items,
+    GroupId(0),
+    arrival => Int(arrival.paddock),
+    (_, arrival) => arrival.id,
+  )
 
   weeks = Weeks.new(days, by_day)
   last_weeks = List.filled_by(paddock_count, paddock => {

@@ -44,23 +44,30 @@ pub type Legs {
 
 // `all` is in the order of the rows.
 pub fn Legs.new(all: [(AnimalId, Leg)], animal_count: Size, group_count: Size) -> Legs {
-  blank = Member { animal: AnimalId(0), turn: 0, first_low_byte: 0, length: 1 }
   (by_first, (by_animal, continued)) = parallel.both_complete(
-    () => Buckets.collect(group_count, blank, put => {
-      for turn, (animal, Leg { first, length }) in all {
-        put(first, Member { animal, turn: u32(turn), first_low_byte: u8.wrap(first), length })
-      }
-    }),
+    () => sort_by_first(all, group_count),
     () => (sort_by_animal(all, animal_count), continued_groups(all, group_count)),
   )
 
   Legs { by_animal, by_first, continued }
 }
 
+fn sort_by_first(all: [(AnimalId, Leg)], group_count: Size) -> Buckets<Member> {
+  blank = Member { animal: AnimalId(0), turn: 0, first_low_byte: 0, length: 1 }
+  Buckets.collect(
+    group_count,
+    all,
+    blank,
+    row => row.1.first,
+    (turn, (animal, leg)) => {
+      Member { animal, turn: u32(turn), first_low_byte: u8.wrap(leg.first), length: leg.length }
+    },
+  )
+}
+
 fn sort_by_animal(all: [(AnimalId, Leg)], animal_count: Size) -> Buckets<Leg> {
-  Buckets.collect(animal_count, Leg { first: 0, length: 1 }, put => {
-    for (animal, leg) in all { put(Int(animal), leg) }
-  })
+  blank = Leg { first: 0, length: 1 }
+  Buckets.collect(animal_count, all, blank, row => Int(row.0), (_, row) => row.1)
 }
 
 fn continued_groups(all: [(AnimalId, Leg)], group_count: Size) -> Bits {
