@@ -9,7 +9,7 @@ import ./buckets { Buckets }
 import ./groups { Group }
 import ./records { GroupId, PaddockId }
 import ./stays { Day, Span }
-import ./week_table { Week, WeekTable }
+import ./week_table { Entry, Week, WeekTable }
 
 const searches_at_once = 64  // There's a bit for each in a u64.
 
@@ -69,23 +69,28 @@ pub fn Index.new(groups: [Group], paddock_count: Size) -> Index {
     weeks.of(groups[Int(last)].stay.first)
   })
 
-  starts = WeekTable.new(paddock_count, (paddock, edit entries) => {
-    own = by_paddock.bucket(Int(paddock))
-    last_week = last_weeks[Int(paddock)]
-    for id in own { groups.prefetch(Int(id)) }
-    var next_week = u32(0)
-    for position, id in own {
-      stay = groups[Int(id)].stay
-      end = min(weeks.of(stay.last), last_week) + 1
-      for week in max(weeks.of(stay.first), next_week)..end {
-        entries.put(paddock, week, u32(position))
-      }
-
-      next_week = max(next_week, end)
-    }
+  starts = WeekTable.new(paddock_count, paddock => {
+    week_starts(groups, by_paddock.bucket(Int(paddock)), weeks, last_weeks[Int(paddock)])
   })
 
   Index { days, by_day, by_paddock, weeks, last_weeks, starts }
+}
+
+// Says where each week's groups begin among one paddock's own.
+fn week_starts(groups: [Group], own: [GroupId], weeks: Weeks, last_week: Week) -> List<Entry> {
+  for id in own { groups.prefetch(Int(id)) }
+  var entries = List<Entry>(), next_week = u32(0)
+  for position, id in own {
+    stay = groups[Int(id)].stay
+    end = min(weeks.of(stay.last), last_week) + 1
+    for week in max(weeks.of(stay.first), next_week)..end {
+      entries.push(Entry { week, position: u32(position) })
+    }
+
+    next_week = max(next_week, end)
+  }
+
+  entries
 }
 
 fn arrival_days(groups: [Group]) -> Span {

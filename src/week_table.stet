@@ -14,65 +14,220 @@ const free = u32.max_value()
 
 type Slot { key: u32 = free, position: u32 = 0 }
 
-// At least a fifth of each shard's slots are free.
-pub type WeekTable { shards: List<List<Slot>> }
+// A search goes from its key's home to the first slot that's free or has the key.
+type Shard { slots: List<Slot> }
+  // At least a fifth of the slots are free, so a search ends.
+  claim @slots.size > 0 and 5 * free_count(@slots) >= @slots.size
+  claim is_searchable(@slots)
 
-// What one shard will hold.
-pub type Entries { slots: List<Slot> }
+pub type WeekTable { shards: List<Shard> }
 
-pub inline fn Entries.put(edit self, paddock: PaddockId, week: Week, position: u32) {
-  @slots.push(Slot { key: key_of(paddock, week), position })
+pub data Entry { week: Week, position: u32 }
+
+// What the table holds for a paddock and a week, found by looking at every slot of its shard.
+pub spec fn WeekTable.lookup(self, paddock: PaddockId, week: Week) -> u32? {
+  opaque
+
+  position_in((try @shards.get(Int(paddock) / paddocks_per_shard)).slots, key_of(paddock, week))
 }
 
-// `fill` is called for each paddock, and puts each of that paddock's weeks at most once.
+// `found` is the position of an entry for the week, or none if there's no such entry.
+pub spec fn is_answer(entries: [Entry], week: Week, found: u32?) -> Bool {
+  match found {
+    some(position) => any entry in entries { entry.week == week and entry.position == position }
+    none => every entry in entries { entry.week != week }
+  }
+}
+
+// If a paddock has several entries for a week, one of them is kept.
 pub inline fn WeekTable.new(
   paddock_count: Size,
-  fill: pure fn(PaddockId, edit Entries),
+  entries_of: pure fn(PaddockId) -> List<Entry>,
 ) -> WeekTable {
-  shards = parallel.filled_by(paddock_count.ceil_div(paddocks_per_shard), shard => {
-    var entries = Entries { slots: [] }
-    first = shard * paddocks_per_shard
-    for number in first..min(first + paddocks_per_shard, paddock_count) {
-      fill(PaddockId(u32(number)), edit entries)
+  claim every paddock: PaddockId {
+    every week: Week {
+      if Int(paddock) < paddock_count {
+        is_answer(entries_of(paddock), week, result.lookup(paddock, week))
+      }
     }
+  }
 
-    shard_of(entries.slots)
+  shards = parallel.filled_by(paddock_count.ceil_div(paddocks_per_shard), shard => {
+    Shard.new(shard, paddock_count, entries_of)
   })
 
   WeekTable { shards }
 }
 
 pub inline fn WeekTable.get(self, paddock: PaddockId, week: Week) -> u32? {
-  slots = @shards[Int(paddock) / paddocks_per_shard]
+  claim result == @lookup(paddock, week)
+  claim terminates
+
+  slots = @shards[Int(paddock) / paddocks_per_shard].slots
   slot = slots[find_slot(slots, key_of(paddock, week))]
   if slot.key == free { none } else { slot.position }
 }
 
 pub inline fn WeekTable.prefetch(self, paddock: PaddockId, week: Week) {
-  slots = @shards[Int(paddock) / paddocks_per_shard]
-  slots.prefetch(home(slots, key_of(paddock, week)))
+  slots = @shards[Int(paddock) / paddocks_per_shard].slots
+  slots.prefetch(home(slots.size, key_of(paddock, week)))
 }
 
-fn shard_of(entries: [Slot]) -> List<Slot> {
-  var slots = List.filled(entries.size + entries.size / 4 + 1, Slot {})
-  for entry in entries { slots[find_slot(slots, entry.key)] = entry }
-  slots
+inline fn Shard.new(
+  shard: Size,
+  paddock_count: Size,
+  entries_of: pure fn(PaddockId) -> List<Entry>,
+) -> Shard {
+  claim every paddock: PaddockId {
+    every week: Week {
+      if Int(paddock) < paddock_count and Int(paddock) / paddocks_per_shard == shard {
+        is_answer(entries_of(paddock), week, position_in(result.slots, key_of(paddock, week)))
+      }
+    }
+  }
+
+  var all = List<Slot>()
+  first = shard * paddocks_per_shard
+  for number in first..min(first + paddocks_per_shard, paddock_count) {
+    invariant every slot in all { slot.key >> 20 < number - first }
+    invariant every paddock: PaddockId {
+      if first <= Int(paddock) < number { has_entries(all, paddock, entries_of(paddock)) }
+    }
+
+    paddock = PaddockId(u32(number))
+    add_entries(edit all, paddock, entries_of(paddock))
+  }
+
+  made = Shard.of(all)
+  prove every paddock: PaddockId {
+    every week: Week {
+      if Int(paddock) < paddock_count and Int(paddock) / paddocks_per_shard == shard {
+        is_answer(entries_of(paddock), week, position_in(made.slots, key_of(paddock, week)))
+      }
+    }
+  } by {
+    finds_entries(all, made.slots, paddock, entries_of(paddock), week)
+  }
+
+  made
+}
+
+fn add_entries(edit all: List<Slot>, paddock: PaddockId, entries: [Entry]) {
+  claim all == old all + entries.map(entry => slot_of(paddock, entry))
+
+  for entry in entries { all.push(slot_of(paddock, entry)) }
+}
+
+inline fn slot_of(paddock: PaddockId, entry: Entry) -> Slot {
+  Slot { key: key_of(paddock, entry.week), position: entry.position }
+}
+
+fn Shard.of(all: [Slot]) -> Shard {
+  proved require every slot in all { slot.key != free }
+  claim is_table_of(result.slots, all)
+  claim terminates
+
+  var slots = List.filled(all.size + all.size / 4 + 1, Slot {})
+  for done, added in all {
+    invariant slots.size == all.size + all.size / 4 + 1 and free_count(slots) >= slots.size - done
+    invariant is_searchable(slots)
+    invariant every i in 0..done {
+      any slot in slots { slot.key == all[i].key }
+    }
+
+    invariant every slot in slots { slot.key == free or all.has(slot) }
+
+    at = find_slot(slots, added.key)
+    slots[at] = added
+    prove slots[at].key == added.key
+  }
+
+  Shard { slots }
 }
 
 inline fn key_of(paddock: PaddockId, week: Week) -> u32 {
+  claim result == Int(paddock) % paddocks_per_shard * (1 << 20) + week
+
   ((u32(paddock) % paddocks_per_shard) << 20) | week
 }
 
-inline fn home(slots: [Slot], key: u32) -> Int {
-  Int((u64(key) *% 0x9e37_79b9_7f4a_7c15).mul_high(u64(slots.size)))
+inline fn home(size: Size, key: u32) -> Int {
+  claim 0 <= result and (size == 0 or result < size)
+
+  Int((u64(key) *% 0x9e37_79b9_7f4a_7c15).mul_high(u64(size)))
 }
 
 // Returns the slot that has the key, or else the free one where it belongs.
 inline fn find_slot(slots: [Slot], key: u32) -> Int {
-  var at = home(slots, key)
+  proved require free_count(slots) > 0
+  claim 0 <= result < slots.size and is_search_for(slots, key, result)
+  claim slots[result].key == key or slots[result].key == free
+  claim terminates
+
+  var at = home(slots.size, key)
+  spec gap = slots.find_where(slot => slot.key == free) else 0
   while slots[at].key != free and slots[at].key != key {
+    invariant 0 <= at < slots.size and is_search_for(slots, key, at)
+    decreases if at <= gap { gap - at } else { gap + slots.size - at }
+
+    prove slots[gap].key == free
     at = if at + 1 == slots.size { 0 } else { at + 1 }
   }
 
   at
+}
+
+spec fn free_count(slots: [Slot]) -> Int { slots.count(slot => slot.key == free) }
+
+spec fn position_in(slots: [Slot], key: u32) -> u32? {
+  slots[try slots.find_where(slot => slot.key == key)].position
+}
+
+// A search for the key gets as far as the slot `at`.
+spec fn is_search_for(slots: [Slot], key: u32, at: Int) -> Bool {
+  start = home(slots.size, key)
+  every k, slot in slots {
+    is_passed = if start <= at { start <= k < at } else { start <= k or k < at }
+    if is_passed { slot.key != free and slot.key != key }
+  }
+}
+
+spec fn is_searchable(slots: [Slot]) -> Bool {
+  every at, slot in slots { slot.key == free or is_search_for(slots, slot.key, at) }
+}
+
+// The paddock's slots are just those of its entries.
+spec fn has_entries(all: [Slot], paddock: PaddockId, entries: [Entry]) -> Bool {
+  (every entry in entries { all.has(slot_of(paddock, entry)) }) and every slot in all {
+    if slot.key >> 20 == Int(paddock) % paddocks_per_shard {
+      any entry in entries { slot == slot_of(paddock, entry) }
+    }
+  }
+}
+
+spec fn is_table_of(slots: [Slot], all: [Slot]) -> Bool {
+  (every slot in all { position_in(slots, slot.key) is not none })
+    and every slot in slots { slot.key == free or all.has(slot) }
+}
+
+proof fn finds_entries(
+  all: [Slot],
+  slots: [Slot],
+  paddock: PaddockId,
+  entries: [Entry],
+  week: Week,
+) {
+  require has_entries(all, paddock, entries), is_table_of(slots, all)
+  claim is_answer(entries, week, position_in(slots, key_of(paddock, week)))
+
+  key = key_of(paddock, week)
+  prove key != free and key >> 20 == Int(paddock) % paddocks_per_shard
+  if slots.find_where(slot => slot.key == key) is some(at) {
+    prove all.has(slots[at])
+    prove any entry in entries { slots[at] == slot_of(paddock, entry) }
+  } else {
+    prove every entry in entries { entry.week != week } by {
+      prove all.has(slot_of(paddock, entry))
+    }
+  }
 }

@@ -2,10 +2,10 @@ test "it finds what a plain Map does, and nothing else" (keys: List<(u8, u8)>) {
   var model = Map<(PaddockId, Week), u32>()
   for at, (paddock, week) in keys { model[(PaddockId(paddock % 130), week % 12)] = u32(at) }
 
-  weeks = WeekTable.new(130, (paddock, edit entries) => {
-    for (own, week), position in model {
-      if own == paddock { entries.put(paddock, week, position) }
-    }
+  weeks = WeekTable.new(130, paddock => {
+    model.filter_map((key, position) => {
+      if key.0 == paddock { Entry { week: key.1, position } } else { none }
+    })
   })
 
   for number in 0..130 {
@@ -18,10 +18,8 @@ test "it finds what a plain Map does, and nothing else" (keys: List<(u8, u8)>) {
 
 test "a full table still has a free slot to end a search" {
   for count in 0..200 {
-    weeks = WeekTable.new(1, (paddock, edit entries) => {
-      for week in 0..count { entries.put(paddock, u32(week), 0) }
-    })
-
+    entries = List.filled_by(count, week => Entry { week: u32(week), position: 0 })
+    weeks = WeekTable.new(1, _ => entries)
     expect weeks.get(PaddockId(0), u32(count)) is none
   }
 }
