@@ -23,6 +23,10 @@ pub spec fn Buckets.has_place(self, bucket: Int, k: Int) -> Bool {
   0 <= bucket < @bounds.size - 1 and @bounds[bucket] <= k < @bounds[bucket + 1]
 }
 
+pub spec fn Buckets.items_in(self, bucket: Int) -> [T] {
+  if 0 <= bucket < @bounds.size - 1 { @items[@bounds[bucket]..@bounds[bucket + 1]] } else { [] }
+}
+
 // A counting sort, which makes an item from each source. `blank` is any item, and is only a
 // placeholder.
 pub inline fn Buckets.collect<T: Plain, S>(
@@ -129,7 +133,11 @@ pub inline fn Buckets.collect<T: Plain, S>(
 
 pub fn Buckets.count(self) -> Int { @bounds.size - 1 }
 
-pub inline fn Buckets.bucket(self, at: Int) -> [T] { @buckets(at, at + 1) }
+pub inline fn Buckets.bucket(self, at: Int) -> [T] {
+  claim 0 <= at < @bounds.size - 1 and identical(result, @items_in(at))
+
+  @buckets(at, at + 1)
+}
 
 // Returns the items of the buckets first..end.
 pub inline fn Buckets.buckets(self, first: Int, end: Int) -> [T] {

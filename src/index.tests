@@ -2,11 +2,10 @@ import ./helpers { World, records_of, stay }
 import ./records { Records }
 
 fn present(records: Records, index: Index, paddock: Int, day: Day, edit passed: u32) -> List<Int> {
-  var found = List<Int>(), counts = List.filled(records.paddock_count(), passed)
-  paddocks = [PaddockId(u32(paddock))]
-  index.each_present(records.groups, paddocks, day, edit counts, (_, id) => found.push(Int(id)))
+  var counts = List.filled(records.paddock_count(), passed)
+  found = index.present(records.groups, [PaddockId(u32(paddock))], day, edit counts)
   passed = counts[paddock]
-  found.sorted()
+  found.map(each => Int(each.id)).sorted()
 }
 
 fn all_present(records: Records, index: Index, paddock: Int, day: Day) -> List<Int> {
@@ -70,11 +69,9 @@ test "there may be no groups" { expect records_of([]).index.by_paddock.items.is_
 
 test "many paddocks can be searched at once" {
   records = records_of(List.filled_by(200, n => stay("A", "p{n}", i32(n % 3 * 9), i32(n % 3 * 9))))
-  var found = List<(Int, Int)>(), passed = List.filled(200, u32(0))
+  var passed = List.filled(200, u32(0))
   paddocks = List.filled_by(200, n => PaddockId(u32(199 - n)))
-  records.index.each_present(records.groups, paddocks, 9, edit passed, (at, id) => {
-    found.push((at, Int(id)))
-  })
-
+  present = records.index.present(records.groups, paddocks, 9, edit passed)
+  found = present.map(each => (Int(each.at), Int(each.id)))
   expect found == List.filled_by(200, at => (at, 199 - at)).filter(each => each.1 % 3 == 1)
 }

@@ -26,6 +26,7 @@ pub type Records {
   pub readonly paddocks: Names,
   herd_sizes: List<u32>,
 }
+  claim @index.groups == @groups
 
 pub fn Records.find_animal(self, tag: Str) -> AnimalId? { AnimalId(try @tags.find(tag)) }
 

@@ -98,7 +98,7 @@ fn Spread.contaminate(edit self, records: Records, edit sweep: Sweep) {
     clean_from = max(clean_from, days.last + 1)
   }
 
-  sweep.take_present(@fouled, (_, id) => @reaching.push(id))
+  for each in sweep.take_present(@fouled) { @reaching.push(each.id) }
   @contaminating.clear()
   @fouled.clear()
 }

@@ -48,7 +48,7 @@ pub fn Span.first_shared_day(self, other: Span) -> Day? {
   if day <= min(@last, other.last) { day } else { none }
 }
 
-spec fn includes(span: Span, day: Int) -> Bool { span.first <= day <= span.last }
+pub spec fn includes(span: Span, day: Int) -> Bool { span.first <= day <= span.last }
 
 // The animal has arrived and been exposed, and it's either still there or left recently enough.
 spec fn is_contaminated(stay: Span, exposed: Day, linger: Linger, day: Int) -> Bool {

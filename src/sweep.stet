@@ -3,6 +3,7 @@
 // Exposing an animal only sets a bit for each of its groups. A later one is dealt with on the day
 // that it arrives, and one that's already here is watched, so that it raises an alert at once.
 import ./bits { Bits }
+import ./index { Present }
 import ./legs { Legs, Member }
 import ./records { AnimalId, GroupId, PaddockId, Records }
 import ./stays { Day, Linger }
@@ -26,7 +27,7 @@ pub type Sweep {
   carrying: Bits,           // the groups that have an exposed member
   reached: Bits,            // groups whose members have all been exposed
   watched: Bits,            // groups that have arrived, and are reported if a member is exposed
-  passed: List<u32>,        // for each paddock, what `Index.each_present` needs
+  passed: List<u32>,        // for each paddock, what `Index.present` needs
   needed_until: List<Day>,  // for each paddock, a day after which no unexposed animal is there
   next_narrowing: Int,      // how few animals have to be left before it's worth doing again
   arrival_count: Int = 0,
@@ -57,13 +58,10 @@ pub fn Sweep.new(records: Records, assumption: Assumption) -> Sweep {
 fn Sweep.before_exposure(records: Records, today: Day) -> Sweep {
   var watched = Bits.new(records.groups.size), passed = List.filled(records.paddock_count(), u32(0))
   paddocks = List.filled_by(records.paddock_count(), number => PaddockId(u32(number)))
-  records.index.each_present(
-    records.groups,
-    paddocks,
-    today,
-    edit passed,
-    (_, id) => watched.add(Int(id)),
-  )
+  for each in records.index.present(records.groups, paddocks, today, edit passed) {
+    watched.add(Int(each.id))
+  }
+
   passed.fill(0)
   Sweep {
     records,
@@ -136,12 +134,12 @@ pub inline fn Sweep.is_carrying(self, id: GroupId) -> Bool { @carrying.has(Int(i
 
 pub inline fn Sweep.watch(edit self, id: GroupId) { @watched.add(Int(id)) }
 
-// Visits the groups that are in the paddocks today and may have unexposed members, each with its
-// paddock's place in the list. The caller has to reach them all, since they won't be visited again.
-pub inline fn Sweep.take_present(edit self, paddocks: [PaddockId], visit: fn(Size, GroupId)) {
-  @records.index.each_present(@records.groups, paddocks, @today, edit @passed, (at, id) => {
-    if not @reached.has(Int(id)) { visit(at, id) }
-  })
+// Returns the groups that are in the paddocks today and may have unexposed members. The caller has
+// to reach them all, since they won't be returned again.
+pub fn Sweep.take_present(edit self, paddocks: [PaddockId]) -> List<Present> {
+  var found = @records.index.present(@records.groups, paddocks, @today, edit @passed)
+  found.retain(each => not @reached.has(Int(each.id)))
+  found
 }
 
 // Exposes the rest of each group's members, and says so in `newcomers` and `alerts`.

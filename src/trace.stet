@@ -5,7 +5,7 @@
 // fewest links. The rest of the order only chooses among equal chains, as model.tests spells out.
 import ./groups { Group }
 import ./herds { ExposedHerd, Tally }
-import ./index { Arrival }
+import ./index { Arrival, Present }
 import ./records { AnimalId, GroupId, PaddockId, Records }
 import ./stays { Day, Linger }
 import ./sweep { Assumption, Sweep, groups_at_once }
@@ -181,7 +181,7 @@ fn Search.contaminate(
   edit sweep: Sweep,
   events: [Event],
 ) -> List<Event> {
-  var paddocks = List<PaddockId>(), causes = List<Contamination>(), present = List<Event>()
+  var paddocks = List<PaddockId>(), causes = List<Contamination>()
   for Event { rank, source, group, .. } in events {
     if not sweep.is_needed(group.paddock) { continue }
     days = stays.contaminated_days(group.stay, sweep.today, @linger) else panic("it's here today")
@@ -200,13 +200,8 @@ fn Search.contaminate(
     if insert(edit @ground[Int(group.paddock)], added) { @contamination_count += 1 }
   }
 
-  sweep.take_present(paddocks, (at, id) => {
-    present.push(Event {
-      rank: causes[at].rank,
-      source: causes[at].source,
-      id,
-      group: records.groups[id],
-    })
+  var present = sweep.take_present(paddocks).map((Present { at, id }) => {
+    Event { rank: causes[at].rank, source: causes[at].source, id, group: records.groups[id] }
   })
 
   sort_meeting(edit present)

@@ -2,10 +2,9 @@
 //
 // It's made in shards, each for a range of paddocks, so that all cores can fill it and each works
 // within its own cache. A slot holds both its key and its value in eight bytes.
-import parallel
 import ./records { PaddockId }
 
-const paddocks_per_shard = 64
+pub const paddocks_per_shard = 64
 
 // The calendar has fewer weeks than this.
 pub type Week = u32 where it < 1 << 20
@@ -15,20 +14,27 @@ const free = u32.max_value()
 type Slot { key: u32 = free, position: u32 = 0 }
 
 // A search goes from its key's home to the first slot that's free or has the key.
-type Shard { slots: List<Slot> }
+pub type Shard { slots: List<Slot> }
   // At least a fifth of the slots are free, so a search ends.
   claim @slots.size > 0 and 5 * free_count(@slots) >= @slots.size
   claim is_searchable(@slots)
 
-pub type WeekTable { shards: List<Shard> }
+pub type WeekTable { pub readonly shards: List<Shard> }
 
 pub data Entry { week: Week, position: u32 }
 
-// What the table holds for a paddock and a week, found by looking at every slot of its shard.
-pub spec fn WeekTable.lookup(self, paddock: PaddockId, week: Week) -> u32? {
+// What a shard holds for one of its paddocks and a week, found by looking at every slot.
+pub spec fn Shard.lookup(self, paddock: Int, week: Week) -> u32? {
   opaque
 
-  position_in((try @shards.get(Int(paddock) / paddocks_per_shard)).slots, key_of(paddock, week))
+  position_in(@slots, paddock * (1 << 20) + week)
+}
+
+pub spec fn WeekTable.lookup(self, paddock: PaddockId, week: Week) -> u32? {
+  (try @shards.get(Int(paddock) / paddocks_per_shard)).lookup(
+    Int(paddock) % paddocks_per_shard,
+    week,
+  )
 }
 
 // `found` is the position of an entry for the week, or none if there's no such entry.
@@ -39,25 +45,7 @@ pub spec fn is_answer(entries: [Entry], week: Week, found: u32?) -> Bool {
   }
 }
 
-// If a paddock has several entries for a week, one of them is kept.
-pub inline fn WeekTable.new(
-  paddock_count: Size,
-  entries_of: pure fn(PaddockId) -> List<Entry>,
-) -> WeekTable {
-  claim every paddock: PaddockId {
-    every week: Week {
-      if Int(paddock) < paddock_count {
-        is_answer(entries_of(paddock), week, result.lookup(paddock, week))
-      }
-    }
-  }
-
-  shards = parallel.filled_by(paddock_count.ceil_div(paddocks_per_shard), shard => {
-    Shard.new(shard, paddock_count, entries_of)
-  })
-
-  WeekTable { shards }
-}
+pub fn WeekTable.new(take shards: List<Shard>) -> WeekTable { WeekTable { shards } }
 
 pub inline fn WeekTable.get(self, paddock: PaddockId, week: Week) -> u32? {
   claim result == @lookup(paddock, week)
@@ -73,40 +61,26 @@ pub inline fn WeekTable.prefetch(self, paddock: PaddockId, week: Week) {
   slots.prefetch(home(slots.size, key_of(paddock, week)))
 }
 
-inline fn Shard.new(
-  shard: Size,
-  paddock_count: Size,
-  entries_of: pure fn(PaddockId) -> List<Entry>,
-) -> Shard {
-  claim every paddock: PaddockId {
-    every week: Week {
-      if Int(paddock) < paddock_count and Int(paddock) / paddocks_per_shard == shard {
-        is_answer(entries_of(paddock), week, position_in(result.slots, key_of(paddock, week)))
-      }
-    }
+// Takes a list for each of the shard's paddocks. If one has a week twice, either entry is kept.
+pub fn Shard.new(entries: [List<Entry>]) -> Shard {
+  require entries.size <= paddocks_per_shard
+  claim every paddock, own in entries {
+    every week: Week { is_answer(own, week, result.lookup(paddock, week)) }
   }
 
   var all = List<Slot>()
-  first = shard * paddocks_per_shard
-  for number in first..min(first + paddocks_per_shard, paddock_count) {
-    invariant every slot in all { slot.key >> 20 < number - first }
-    invariant every paddock: PaddockId {
-      if first <= Int(paddock) < number { has_entries(all, paddock, entries_of(paddock)) }
-    }
+  for number, own in entries {
+    invariant every slot in all { slot.key >> 20 < number }
+    invariant every j in 0..number { has_entries(all, PaddockId(u32(j)), entries[j]) }
 
-    paddock = PaddockId(u32(number))
-    add_entries(edit all, paddock, entries_of(paddock))
+    add_entries(edit all, PaddockId(u32(number)), own)
   }
 
   made = Shard.of(all)
-  prove every paddock: PaddockId {
-    every week: Week {
-      if Int(paddock) < paddock_count and Int(paddock) / paddocks_per_shard == shard {
-        is_answer(entries_of(paddock), week, position_in(made.slots, key_of(paddock, week)))
-      }
-    }
+  prove every paddock, own in entries {
+    every week: Week { is_answer(own, week, made.lookup(paddock, week)) }
   } by {
-    finds_entries(all, made.slots, paddock, entries_of(paddock), week)
+    finds_entries(all, made.slots, PaddockId(u32(paddock)), own, week)
   }
 
   made
@@ -179,7 +153,7 @@ inline fn find_slot(slots: [Slot], key: u32) -> Int {
 
 spec fn free_count(slots: [Slot]) -> Int { slots.count(slot => slot.key == free) }
 
-spec fn position_in(slots: [Slot], key: u32) -> u32? {
+spec fn position_in(slots: [Slot], key: Int) -> u32? {
   slots[try slots.find_where(slot => slot.key == key)].position
 }
 
