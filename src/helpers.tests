@@ -29,7 +29,7 @@ pub fn describe(records: Records) -> List<Text> {
   var rows = List<(u32, Int, Text)>()
   for id: GroupId, group in records.groups {
     dates = "{stays.date_of(group.stay.first)}|{stays.date_of(group.stay.last)}"
-    for member in records.legs.candidates(id, _ => false).filter(each => each.is_in(id)) {
+    for member in records.legs.candidates(id).filter(each => each.is_in(id)) {
       names = "{records.tag(member.animal)}|{records.herd_name(member.animal.herd)}"
       rows.push((member.turn, Int(id), "{names}|{records.paddock_name(group.paddock)}|{dates}"))
     }

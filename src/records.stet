@@ -3,7 +3,7 @@ import parallel
 import ./batch { Batch }
 import ./groups { Group, Groups }
 import ./index { Index }
-import ./legs { Leg, Legs }
+import ./legs { Leg, Legs, has_member }
 import ./names { NameTable, Names }
 import ./stays { Day, Span }
 
@@ -27,6 +27,8 @@ pub type Records {
   herd_sizes: List<u32>,
 }
   claim @index.groups == @groups
+  claim every (animal, _) in @legs.all { Int(animal) < @animals.size }
+  claim every group in 0..@groups.size { has_member(@legs.all, group) }
 
 pub fn Records.find_animal(self, tag: Str) -> AnimalId? { AnimalId(try @tags.find(tag)) }
 

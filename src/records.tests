@@ -5,7 +5,7 @@ fn Records.describe(self, group: Group) -> Text {
 }
 
 fn Records.members_of(self, id: GroupId) -> List<AnimalId> {
-  @legs.candidates(id, _ => false).filter(each => each.is_in(id)).map(each => each.animal)
+  @legs.candidates(id).filter(each => each.is_in(id)).map(each => each.animal)
 }
 
 test "animals share a group only if they share a paddock and both dates" {

@@ -149,11 +149,11 @@ pub simd fn Sweep.reach(edit self, ids: [GroupId], in_row_order: Bool) {
   @to_carry.clear()
   @alerts.clear()
   legs = @records.legs
-  legs.prefetch_candidates(ids, earlier => @reached.has(earlier))
+  legs.prefetch_candidates(ids, @reached)
   for id in ids {
     if not @reached.has(Int(id)) {
       @reached.add(Int(id))
-      @expose_members(id, legs.candidates(id, earlier => @reached.has(earlier)), in_row_order)
+      @expose_members(id, legs.candidates(id, @reached), in_row_order)
     }
 
     @newcomer_ends.push(@newcomers.size)

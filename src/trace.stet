@@ -101,10 +101,10 @@ fn Search.arrive(edit self, records: Records, edit sweep: Sweep) {
     }
   }
 
-  records.legs.prefetch_candidates(carrying, _ => false)
+  records.legs.prefetch_candidates(carrying)
   for id in carrying {
     var best = u64(unexposed)
-    for member in records.legs.candidates(id, _ => false) {
+    for member in records.legs.candidates(id) {
       // All ones if it isn't a member, since a branch here would be a guess.
       best = min(best, u64(@ranks[Int(member.animal)]) | (u64(Int(member.is_in(id))) -% 1))
     }
