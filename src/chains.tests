@@ -1,8 +1,8 @@
 import unicode
+import ./contagion { Assumption }
 import ./helpers { Stay, records_of, stay }
 import ./model
 import ./stays { Linger }
-import ./sweep { Assumption }
 
 fn padded(text: Str, width: Int) -> Text {
   "{text}{" ".repeat(width + 2 - unicode.display_width(text))}"

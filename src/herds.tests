@@ -1,7 +1,7 @@
 import ./chains
+import ./contagion { Assumption }
 import ./helpers { records_of, stay }
 import ./spread
-import ./sweep { Assumption }
 import ./trace
 
 test "herds go by earliest exposure, then by most contacts, and then by name" {

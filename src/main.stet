@@ -5,12 +5,13 @@ import parallel
 import system
 import time
 import ./chains
+import ./contagion { Assumption }
 import ./loading { BadRecord, Input }
 import ./records { AnimalId, Records }
 import ./report
 import ./spread
 import ./stays { Day, Linger }
-import ./sweep { Assumption }
+import ./sweep
 import ./trace
 
 type Files = List<cli.FileOrDash> where it.size > 0

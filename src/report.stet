@@ -1,9 +1,9 @@
 // Sums up the result of a trace.
 import unicode
+import ./contagion { Assumption }
 import ./herds { ExposedHerd }
 import ./records { Records }
 import ./stays { date_of }
-import ./sweep { Assumption }
 
 // States the assumption, and lists the herds to examine.
 pub fn summary(records: Records, assumption: Assumption, ranked: [ExposedHerd]) -> Text {

@@ -3,12 +3,13 @@
 // It exposes the same animals on the same days as trace.stet. But with no chains to choose among,
 // a day's events can go in any order, and a paddock only needs the day that it's clean again.
 import parallel
+import ./contagion { Assumption }
 import ./groups { Group }
 import ./herds { ExposedHerd, Tally }
 import ./index { Arrival }
 import ./records { AnimalId, GroupId, PaddockId, Records }
 import ./stays { Day, Linger }
-import ./sweep { Assumption, Sweep, combinations, groups_at_once }
+import ./sweep { Sweep, combinations, groups_at_once }
 
 // Returns the herds for each starting day in turn, with each lingering period.
 //

@@ -51,12 +51,12 @@ pub fn Span.first_shared_day(self, other: Span) -> Day? {
 pub spec fn includes(span: Span, day: Int) -> Bool { span.first <= day <= span.last }
 
 // The animal has arrived and been exposed, and it's either still there or left recently enough.
-spec fn is_contaminated(stay: Span, exposed: Day, linger: Linger, day: Int) -> Bool {
+pub spec fn is_contaminated(stay: Span, exposed: Int, linger: Linger, day: Int) -> Bool {
   stay.first <= day and exposed <= day and day - stay.last <= linger
 }
 
 // The day on which a source's stay exposes a visitor's stay in the same paddock.
-spec fn exposure(source: Span, exposed: Day, linger: Linger, visitor: Span) -> Day? {
+pub spec fn exposure(source: Span, exposed: Day, linger: Linger, visitor: Span) -> Day? {
   (try contaminated_days(source, exposed, linger)).first_shared_day(visitor)
 }
 

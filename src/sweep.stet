@@ -3,13 +3,11 @@
 // Exposing an animal only sets a bit for each of its groups. A later one is dealt with on the day
 // that it arrives, and one that's already here is watched, so that it raises an alert at once.
 import ./bits { Bits }
+import ./contagion { Assumption }
 import ./index { Present }
 import ./legs { Legs, Member }
 import ./records { AnimalId, GroupId, PaddockId, Records }
 import ./stays { Day, Linger }
-
-// The sick animal is taken to be contagious from the day `since`.
-pub data Assumption { sick: AnimalId, since: Day, linger: Linger }
 
 // Returns each starting day in turn, with each lingering period.
 pub fn combinations(sick: AnimalId, start_days: [Day], lingers: [Linger]) -> List<Assumption> {

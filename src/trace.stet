@@ -3,12 +3,13 @@
 // It goes a day at a time. Within a day, events are handled in order of the chain's length, and
 // none leads to a shorter one. So the first to reach an animal is its earliest exposure, by the
 // fewest links. The rest of the order only chooses among equal chains, as model.tests spells out.
+import ./contagion { Assumption }
 import ./groups { Group }
 import ./herds { ExposedHerd, Tally }
 import ./index { Arrival, Present }
 import ./records { AnimalId, GroupId, PaddockId, Records }
 import ./stays { Day, Linger }
-import ./sweep { Assumption, Sweep, groups_at_once }
+import ./sweep { Sweep, groups_at_once }
 
 // The animals with the turns first_turn..end_turn were exposed together by the one whose turn is
 // `source`. That's the last link of a chain that has `links` in all.

@@ -1,0 +1,154 @@
+// What a trace has to find, in the words of SPEC.md: who can have been exposed, and by when.
+//
+// Nothing here runs. It knows of no weeks, queues or order of work, and the searches are proved
+// against it. Animals and paddocks are given by their numbers.
+part proofs/contagion
+
+import ./legs { is_member }
+import ./records { AnimalId, Records }
+import ./stays { Day, Linger, exposure, includes, is_contaminated }
+
+// The sick animal is taken to be contagious from the day `since`.
+pub data Assumption { sick: AnimalId, since: Day, linger: Linger }
+
+// One of the animal's stays is in the paddock, and includes the day.
+pub spec fn stands_in(records: Records, animal: Int, paddock: Int, day: Int) -> Bool {
+  opaque
+
+  any id, group in records.groups {
+    is_member(records.legs.all, animal, id)
+      and Int(group.paddock) == paddock
+      and includes(group.stay, day)
+  }
+}
+
+// An animal that's exposed on the day `exposed` has contaminated the paddock on `day`, by a stay
+// that hadn't ended before its exposure.
+pub spec fn contaminates(
+  records: Records,
+  linger: Linger,
+  source: Int,
+  exposed: Int,
+  paddock: Int,
+  day: Int,
+) -> Bool {
+  opaque
+
+  any id, group in records.groups {
+    is_member(records.legs.all, source, id)
+      and Int(group.paddock) == paddock
+      and exposed <= group.stay.last
+      and is_contaminated(group.stay, exposed, linger, day)
+  }
+}
+
+// An animal was exposed in a paddock on a day.
+pub spec data Link { animal: Int, paddock: Int, day: Int }
+
+// The first link is the sick animal, whose paddock doesn't matter.
+spec data Chain { links: List<Link> }
+
+pub spec fn leads_to(records: Records, linger: Linger, source: Link, next: Link) -> Bool {
+  contaminates(records, linger, source.animal, source.day, next.paddock, next.day)
+    and stands_in(records, next.animal, next.paddock, next.day)
+}
+
+spec fn is_chain(records: Records, assumption: Assumption, links: [Link]) -> Bool {
+  links.size > 0
+    and links[0].animal == Int(assumption.sick)
+    and links[0].day == assumption.since
+    and every k in 1..links.size { leads_to(records, assumption.linger, links[k - 1], links[k]) }
+}
+
+spec fn exposes(
+  records: Records,
+  assumption: Assumption,
+  chain: Chain,
+  animal: Int,
+  day: Int,
+) -> Bool {
+  opaque
+
+  is_chain(records, assumption, chain.links)
+    and chain.links[chain.links.size - 1].animal == animal
+    and chain.links[chain.links.size - 1].day <= day
+}
+
+// Some chain exposes the animal on the day or before it.
+pub spec fn is_exposed_by(records: Records, assumption: Assumption, animal: Int, day: Int) -> Bool {
+  opaque
+
+  any chain: Chain { exposes(records, assumption, chain, animal, day) }
+}
+
+// The day is the animal's earliest possible exposure.
+pub spec fn is_earliest(records: Records, assumption: Assumption, animal: Int, day: Int) -> Bool {
+  is_exposed_by(records, assumption, animal, day)
+    and not is_exposed_by(records, assumption, animal, day - 1)
+}
+
+// A chain reaches the animal at some time, and it isn't the sick one.
+pub spec fn is_contact(records: Records, assumption: Assumption, animal: Int) -> Bool {
+  animal != Int(assumption.sick) and is_exposed_by(records, assumption, animal, stays.last_day)
+}
+
+// Whenever the rule for one pair of stays gives a day, a chain that reaches the source goes on.
+pub proof fn chains_follow_each_pair_of_stays(
+  records: Records,
+  assumption: Assumption,
+  source: Int,
+  exposed: Day,
+  from: Size,
+  animal: Int,
+  to: Size,
+) {
+  require from < records.groups.size, is_member(records.legs.all, source, from)
+  require to < records.groups.size, is_member(records.legs.all, animal, to)
+  require records.groups[from].paddock == records.groups[to].paddock
+  require is_exposed_by(records, assumption, source, exposed)
+
+  spec first =
+    exposure(records.groups[from].stay, exposed, assumption.linger, records.groups[to].stay)
+  claim if first is some(day) { is_exposed_by(records, assumption, animal, day) }
+
+  if first is some(day) {
+    link_extends(records, assumption, source, exposed, Int(records.groups[to].paddock), animal, day)
+  }
+}
+
+// Nobody is exposed before the sick animal is contagious.
+pub proof fn nobody_is_exposed_before_the_start(records: Records, assumption: Assumption) {
+  claim every animal: Int {
+    not is_exposed_by(records, assumption, animal, assumption.since - 1)
+  }
+
+  prove every animal: Int {
+    every chain: Chain {
+      not exposes(records, assumption, chain, animal, assumption.since - 1)
+    }
+  } by {
+    chain_runs_forward(records, assumption, chain.links)
+  }
+}
+
+// Over a whole trace, an earlier start or a longer lingering period loses or delays no contact.
+pub proof fn caution_loses_no_contact(
+  records: Records,
+  assumption: Assumption,
+  cautious: Assumption,
+  animal: Int,
+  day: Int,
+) {
+  require cautious.sick == assumption.sick
+  require cautious.since <= assumption.since, cautious.linger >= assumption.linger
+  require is_exposed_by(records, assumption, animal, day)
+  claim is_exposed_by(records, cautious, animal, day)
+
+  prove every chain: Chain {
+    if exposes(records, assumption, chain, animal, day) {
+      is_exposed_by(records, cautious, animal, day)
+    }
+  } by {
+    caution_keeps_chain(records, assumption, cautious, chain, animal, day)
+  }
+}

@@ -1,0 +1,141 @@
+// The facts about chains that the searches' proofs use.
+part of contagion
+
+pub proof fn sick_is_exposed(records: Records, assumption: Assumption) {
+  claim is_exposed_by(records, assumption, Int(assumption.sick), assumption.since)
+
+  first = Link { animal: Int(assumption.sick), paddock: 0, day: assumption.since }
+  prove exposes(records, assumption, Chain { links: [first] }, first.animal, first.day)
+}
+
+pub proof fn exposure_lasts(
+  records: Records,
+  assumption: Assumption,
+  animal: Int,
+  day: Int,
+  later: Int,
+) {
+  require is_exposed_by(records, assumption, animal, day), day <= later
+  claim is_exposed_by(records, assumption, animal, later)
+
+  prove every chain: Chain {
+    if exposes(records, assumption, chain, animal, day) {
+      exposes(records, assumption, chain, animal, later)
+    }
+  }
+}
+
+pub proof fn link_extends(
+  records: Records,
+  assumption: Assumption,
+  source: Int,
+  exposed: Int,
+  paddock: Int,
+  animal: Int,
+  day: Int,
+) {
+  require is_exposed_by(records, assumption, source, exposed)
+  require contaminates(records, assumption.linger, source, exposed, paddock, day)
+  require stands_in(records, animal, paddock, day)
+  claim is_exposed_by(records, assumption, animal, day)
+
+  prove every chain: Chain {
+    if exposes(records, assumption, chain, source, exposed) {
+      is_exposed_by(records, assumption, animal, day)
+    }
+  } by {
+    next = Link { animal, paddock, day }
+    prove leads_to(records, assumption.linger, chain.links[chain.links.size - 1], next)
+    prove exposes(records, assumption, Chain { links: chain.links + [next] }, animal, day)
+  }
+}
+
+proof fn chain_runs_forward(records: Records, assumption: Assumption, links: [Link]) {
+  claim if is_chain(records, assumption, links) {
+    every k in 0..links.size { links[k].day >= assumption.since }
+  }
+}
+
+// The same chain will do, if it starts earlier.
+proof fn caution_keeps_chain(
+  records: Records,
+  assumption: Assumption,
+  cautious: Assumption,
+  chain: Chain,
+  animal: Int,
+  day: Int,
+) {
+  require cautious.sick == assumption.sick
+  require cautious.since <= assumption.since, cautious.linger >= assumption.linger
+  require exposes(records, assumption, chain, animal, day)
+  claim is_exposed_by(records, cautious, animal, day)
+
+  links = chain.links.with_item_at(0, Link { ..chain.links[0], day: cautious.since })
+  prove every k in 1..links.size { leads_to(records, cautious.linger, links[k - 1], links[k]) } by {
+    prove leads_to(records, assumption.linger, chain.links[k - 1], chain.links[k])
+  }
+
+  prove exposes(records, cautious, Chain { links }, animal, day)
+}
+
+// Up to the day `until`, no link leads from a marked animal to one that isn't.
+pub spec fn is_closed(
+  records: Records,
+  assumption: Assumption,
+  marked: [Bool],
+  until: Int,
+) -> Bool {
+  opaque
+
+  every source: Link {
+    every next: Link {
+      if marked.get(source.animal) == true
+          and next.day <= until
+          and is_exposed_by(records, assumption, source.animal, source.day)
+          and leads_to(records, assumption.linger, source, next) {
+        marked.get(next.animal) == true
+      }
+    }
+  }
+}
+
+// So if the sick animal is marked, no chain leads to one that isn't.
+pub proof fn closed_has_all(
+  records: Records,
+  assumption: Assumption,
+  marked: [Bool],
+  until: Int,
+  animal: Int,
+) {
+  require marked.get(Int(assumption.sick)) == true, is_closed(records, assumption, marked, until)
+  require is_exposed_by(records, assumption, animal, until)
+  claim marked.get(animal) == true
+
+  prove every chain: Chain {
+    if exposes(records, assumption, chain, animal, until) { marked.get(animal) == true }
+  } by {
+    closed_has_link(records, assumption, marked, until, chain.links, chain.links.size - 1)
+  }
+}
+
+proof fn closed_has_link(
+  records: Records,
+  assumption: Assumption,
+  marked: [Bool],
+  until: Int,
+  links: [Link],
+  k: Int,
+) {
+  require marked.get(Int(assumption.sick)) == true, is_closed(records, assumption, marked, until)
+  require is_chain(records, assumption, links), 0 <= k < links.size, links[k].day <= until
+  decreases k
+  claim marked.get(links[k].animal) == true
+
+  if k > 0 {
+    source = links[k - 1]
+    prove leads_to(records, assumption.linger, source, links[k]) and source.day <= links[k].day
+    closed_has_link(records, assumption, marked, until, links, k - 1)
+    prove exposes(records, assumption, Chain { links: links[..k] }, source.animal, source.day)
+    prove is_exposed_by(records, assumption, source.animal, source.day)
+  }
+}
