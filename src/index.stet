@@ -326,6 +326,28 @@ pub fn Index.arriving(self, day: Day) -> [Arrival] {
   @by_day.bucket(day - @days.first)
 }
 
+// Returns the first day after this one on which a group arrives.
+pub fn Index.next_arrival(self, today: Day) -> Day? {
+  claim if result is some(day) { today < day and includes(@days, day) }
+  claim every group in @groups {
+    group.stay.first <= today or result is some(day) and day <= group.stay.first
+  }
+
+  for day in max(today + 1, @days.first)..@days.last + 1 {
+    invariant every group in @groups { not today < group.stay.first < day }
+
+    if not @arriving(day).is_empty() { return day }
+  }
+
+  none
+}
+
+// A search that starts again has passed nothing.
+pub proof fn nothing_is_passed(index: Index, passed: [u32]) {
+  require every count in passed { count == 0 }
+  claim every id: Int { not index.is_passed(passed, id) }
+}
+
 // `passed` counts, for each paddock, the groups that searches have gone past.
 pub spec fn Index.is_passed(self, passed: [u32], id: Int) -> Bool {
   opaque

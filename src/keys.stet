@@ -5,6 +5,7 @@ const lookups_at_once = 256
 
 // Many strings in one allocation.
 pub type KeyList { pub readonly bytes: List<u8> = [], bounds: List<Size> = [0] }
+  claim @bounds.size > 0
 
 pub fn KeyList.new() -> KeyList { KeyList {} }
 

@@ -27,6 +27,7 @@ pub type Records {
   herd_sizes: List<u32>,
 }
   claim @index.groups == @groups
+  claim every group in @groups { Int(group.paddock) < @paddocks.count() }
   claim every (animal, _) in @legs.all { Int(animal) < @animals.size }
   claim every group in 0..@groups.size { has_member(@legs.all, group) }
 

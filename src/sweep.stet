@@ -2,12 +2,19 @@
 //
 // Exposing an animal only sets a bit for each of its groups. A later one is dealt with on the day
 // that it arrives, and one that's already here is watched, so that it raises an alert at once.
-import ./bits { Bits }
-import ./contagion { Assumption }
-import ./index { Present }
-import ./legs { Legs, Member }
+//
+// A search decides the order of a day's work. Its claims stop it from exposing an animal that no
+// chain reaches, and from leaving a day until nothing is left to do: see `is_day_done`.
+part proofs/sweep
+
+import ./bits { Bits, has_bit }
+import ./contagion {
+  Assumption, Link, contaminates, is_earliest, is_exposed_by, leads_to, stands_in,
+}
+import ./index { Present, are_present, has_id }
+import ./legs { Leg, Legs, Member, is_member }
 import ./records { AnimalId, GroupId, PaddockId, Records }
-import ./stays { Day, Linger }
+import ./stays { Day, Linger, includes }
 
 // Returns each starting day in turn, with each lingering period.
 pub fn combinations(sick: AnimalId, start_days: [Day], lingers: [Linger]) -> List<Assumption> {
@@ -18,7 +25,9 @@ pub fn combinations(sick: AnimalId, start_days: [Day], lingers: [Linger]) -> Lis
 const arrivals_per_animal = 8
 
 pub type Sweep {
-  records: read Records,
+  pub readonly records: read Records,
+  pub readonly assumption: ProofOnly<Assumption>,
+  pub readonly fouled_until: ProofOnly<List<Int>>,  // each paddock's last contaminated day so far
   pub readonly today: Day,
   pub readonly unexposed_count: Int,
   states: List<State>,      // one for each animal
@@ -35,6 +44,22 @@ pub type Sweep {
   pub readonly newcomer_ends: List<Size> = [],  // where each of its groups' newcomers end
   pub readonly alerts: List<Alert> = [],
 }
+  claim @states.size == @records.animals.size
+  claim @needed_until.size == @records.paddock_count() and @fouled_until.size == @needed_until.size
+  claim @unexposed_count == count_unexposed(@states)
+
+  // An animal is marked once a chain can have exposed it, and no sooner.
+  claim is_up_to_date(@records, @assumption, @states, @today)
+  claim is_truly_fouled(@records, @assumption, @fouled_until, @today)
+  claim has_past_fouling(@records, @assumption, @needed_until, @fouled_until, @today)
+
+  // The rest mean what their comments say.
+  claim knows_legs(@records.legs, @states)
+  claim are_carrying(@records.legs, @states, @carrying)
+  claim are_reached(@records.legs, @states, @reached)
+  claim has_needs(@records, @states, @needed_until)
+  claim have_arrived(@records, @watched, @today)
+  claim only_passes_arrivals(@records, @passed, @today)
 
 type State = exposed | has_one_leg | has_several_legs
 
@@ -44,79 +69,260 @@ pub data Alert { newcomer: AnimalId, id: GroupId }
 // How many groups to pass to `reach`, so that what it loads for them stays in the cache.
 pub const groups_at_once = 32
 
-// Starts on the assumption's day, with only the sick animal exposed, and the alerts for that.
-pub fn Sweep.new(records: Records, assumption: Assumption) -> Sweep {
-  var sweep = Sweep.before_exposure(records, assumption.since)
-  sweep.states[Int(assumption.sick)] = :exposed
-  sweep.unexposed_count -= 1
-  carry(records.legs, [assumption.sick], edit sweep.carrying, edit sweep.watched, edit sweep.alerts)
-  sweep
+pub spec fn Sweep.is_exposed(self, animal: Int) -> Bool { is_marked(@states, animal) }
+
+pub spec fn Sweep.is_here(self, id: Int) -> Bool {
+  @records.groups.get(id) is some(group) and includes(group.stay, @today)
 }
 
-fn Sweep.before_exposure(records: Records, today: Day) -> Sweep {
-  var watched = Bits.new(records.groups.size), passed = List.filled(records.paddock_count(), u32(0))
-  paddocks = List.filled_by(records.paddock_count(), number => PaddockId(u32(number)))
-  for each in records.index.present(records.groups, paddocks, today, edit passed) {
-    watched.add(Int(each.id))
+pub spec fn Sweep.paddock_of(self, id: Int) -> Int {
+  if @records.groups.get(id) is some(group) { Int(group.paddock) } else { -1 }
+}
+
+pub spec fn Sweep.is_foul(self, paddock: Int) -> Bool {
+  @fouled_until.get(paddock) is some(until) and until >= @today
+}
+
+pub spec fn Sweep.needs(self, paddock: Int) -> Bool { is_wanted(@needed_until, paddock, @today) }
+
+pub spec fn Sweep.carries(self, id: Int) -> Bool { @carrying.holds(id) }
+
+pub spec fn Sweep.has_reached(self, id: Int) -> Bool { @reached.holds(id) }
+
+// The group is here, and its paddock isn't yet contaminated for as long as it would make it. It
+// has an exposed member, or could get one without an alert.
+pub spec fn Sweep.must_contaminate(self, id: Int) -> Bool {
+  @is_here(id)
+    and @needs(@paddock_of(id))
+    and not is_covered(@records, @assumption.linger, @fouled_until, id)
+    and (@carrying.holds(id) or not @watched.holds(id))
+}
+
+// The group stands on contaminated ground, and hasn't been reached.
+pub spec fn Sweep.must_reach(self, id: Int) -> Bool {
+  @is_here(id) and @needs(@paddock_of(id)) and @is_foul(@paddock_of(id)) and not @reached.holds(id)
+}
+
+// The group is here and hasn't been reached, but `take_present` won't return it again.
+pub spec fn Sweep.is_taken(self, id: Int) -> Bool {
+  @is_here(id) and @records.index.is_passed(@passed, id) and not @reached.holds(id)
+}
+
+pub spec fn Sweep.is_day_done(self) -> Bool {
+  every id in 0..@records.groups.size {
+    not @must_contaminate(id) and not @must_reach(id) and not @is_taken(id)
+  }
+}
+
+pub spec fn has_alert(alerts: [Alert], id: Int) -> Bool {
+  any alert in alerts { Int(alert.id) == id }
+}
+
+// Each alert is about an exposed animal, and a group of its own that has arrived.
+pub spec fn Sweep.has_true_alerts(self) -> Bool {
+  every alert in @alerts {
+    @is_exposed(Int(alert.newcomer))
+      and @carries(Int(alert.id))
+      and is_member(@records.legs.all, Int(alert.newcomer), Int(alert.id))
+      and has_arrived(@records, Int(alert.id), @today)
+  }
+}
+
+pub spec fn has_arrived(records: Records, id: Int, today: Day) -> Bool {
+  records.groups.get(id) is some(group) and group.stay.first <= today
+}
+
+// Starts on the assumption's day, with only the sick animal exposed, and the alerts for that.
+pub fn Sweep.new(records: Records, assumption: Assumption) -> Sweep {
+  claim identical(result.records, records) and result.assumption == assumption
+  claim result.today == assumption.since and result.has_true_alerts()
+  claim every animal: Int {
+    result.is_exposed(animal) == (animal == Int(assumption.sick))
   }
 
-  passed.fill(0)
+  claim every until in result.fouled_until { until == stays.first_day - 1 }
+  claim every id in 0..records.groups.size {
+    not result.is_taken(id) and (has_alert(result.alerts, id) or not result.must_contaminate(id))
+  }
+
+  var states = first_states(records), watched = present_groups(records, assumption.since)
+  var carrying = Bits.new(records.groups.size), alerts = List<Alert>()
+  states[Int(assumption.sick)] = :exposed
+  carry(records.legs, [assumption.sick], edit carrying, edit watched, edit alerts)
+  passed = List.filled(records.paddock_count(), u32(0))
+  needed_until = List.filled(records.paddock_count(), stays.last_day)
+  reached = Bits.new(records.groups.size)
+  spec fouled_until = needed_until.map(_ => Int(stays.first_day) - 1)
+  proof index.nothing_is_passed(records.index, passed)
+  proof start_is_up_to_date(records, assumption, states, needed_until, fouled_until)
   Sweep {
     records,
-    today,
-    unexposed_count: records.animals.size,
-    states: List.filled_by(records.animals.size, animal => {
-      if records.legs.of(AnimalId(animal)).size == 1 {
-        State.has_one_leg
-      } else {
-        State.has_several_legs
-      }
-    }),
-    carrying: Bits.new(records.groups.size),
-    reached: Bits.new(records.groups.size),
+    assumption: proof_only(assumption),
+    fouled_until: proof_only(fouled_until),
+    today: assumption.since,
+    unexposed_count: records.animals.size - 1,
+    states,
+    carrying,
+    reached,
     watched,
     passed,
-    needed_until: List.filled(records.paddock_count(), stays.last_day),
+    needed_until,
     next_narrowing: records.animals.size / 2,
+    alerts,
   }
+}
+
+fn first_states(records: Records) -> List<State> {
+  claim result.size == records.animals.size and count_unexposed(result) == result.size
+  claim every animal, state in result {
+    state is not :exposed and (state is :has_one_leg) == records.legs.has_one(animal)
+  }
+
+  List.filled_by(records.animals.size, animal => {
+    if records.legs.of(AnimalId(animal)).size == 1 {
+      State.has_one_leg
+    } else {
+      State.has_several_legs
+    }
+  })
+}
+
+fn present_groups(records: Records, day: Day) -> Bits {
+  claim every id: Int {
+    result.holds(id) == (records.groups.get(id) is some(group) and includes(group.stay, day))
+  }
+
+  var bits = Bits.new(records.groups.size), passed = List.filled(records.paddock_count(), u32(0))
+  paddocks = List.filled_by(records.paddock_count(), number => PaddockId(u32(number)))
+  proof index.nothing_is_passed(records.index, passed)
+  prove every group in records.groups { paddocks[Int(group.paddock)] == group.paddock }
+  found = records.index.present(records.groups, paddocks, day, edit passed)
+  for done, each in found {
+    invariant every id: Int {
+      bits.holds(id) == any k in 0..done { Int(found[k].id) == id }
+    }
+
+    bits.add(Int(each.id))
+  }
+
+  bits
 }
 
 // Moves to the next day on which a group arrives, since nobody is exposed on any other. Returns
 // false if there's no such day, or nobody left to expose.
 pub fn Sweep.advance(edit self) -> Bool {
-  if @unexposed_count == 0 { return false }
-  for day in max(@today + 1, @records.index.days.first)..=@records.index.days.last {
-    if @records.index.arriving(day).is_empty() { continue }
-    @today = day
-    @arrival_count += @records.index.arriving(day).size
-    if @unexposed_count <= min(@next_narrowing, @arrival_count / arrivals_per_animal) { @narrow() }
-    return true
+  proved require @is_day_done()
+  claim identical(@records, old @records) and @states == old @states
+
+  // It only stops once every animal that a chain can reach has been exposed.
+  claim result or every animal: Int {
+    @is_exposed(animal) == is_exposed_by(@records, @assumption, animal, stays.last_day)
   }
 
-  false
+  // The new day's work is all about its arrivals.
+  claim if result {
+    @today > old @today
+      and includes(@records.index.days, @today)
+      and every id, group in @records.groups {
+        not @is_taken(id)
+          and (group.stay.first == @today or not @must_contaminate(id) and not @must_reach(id))
+      }
+  }
+
+  next = if @unexposed_count == 0 { none } else { @records.index.next_arrival(@today) }
+  day = next else {
+    proof nobody_is_left(self)
+    return false
+  }
+
+  proof next_day_is_up_to_date(self, day)
+  @today = day
+  @arrival_count += @records.index.arriving(day).size
+  if @unexposed_count <= min(@next_narrowing, @arrival_count / arrivals_per_animal) { @narrow() }
+  true
 }
 
 // Once few animals are left to expose, most paddocks will never hold one of them again.
 fn Sweep.narrow(edit self) {
+  claim identical(@records, old @records)
+  claim @needed_until.size == old @needed_until.size
+  claim every paddock, until in @needed_until { until <= (old @needed_until)[paddock] }
+
   @next_narrowing = @unexposed_count / 2
-  @needed_until.fill(stays.first_day)
-  for animal in @unexposed() {
-    for leg in @records.legs.of(animal) {
-      for group in @records.groups[leg.first..leg.end()] {
-        edit until = @needed_until[Int(group.paddock)]
-        until = max(until, group.stay.last)
+  animals = @unexposed()
+  var needed_until = List.filled(@needed_until.size, stays.first_day)
+  for done, animal in animals {
+    invariant is_below(needed_until, @needed_until)
+    invariant every k in 0..done { has_needs_of(@records, Int(animals[k]), needed_until) }
+
+    spec before = needed_until
+    add_needs(@records, animal, edit needed_until, proof_only(@needed_until))
+    prove every k in 0..done { has_needs_of(@records, Int(animals[k]), needed_until) } by {
+      prove has_needs_of(@records, Int(animals[k]), before)
+    }
+  }
+
+  @needed_until = needed_until
+}
+
+inline fn add_needs(
+  records: Records,
+  animal: AnimalId,
+  edit needed_until: [Day],
+  _limits: ProofOnly<List<Day>>,
+) {
+  proved require is_below(needed_until, _limits), has_needs_of(records, Int(animal), _limits)
+  claim is_below(old needed_until, needed_until) and is_below(needed_until, _limits)
+  claim has_needs_of(records, Int(animal), needed_until)
+
+  spec before = needed_until
+  own = records.legs.of(animal)
+  for done, leg in own {
+    invariant is_below(before, needed_until) and is_below(needed_until, _limits)
+    invariant every k in 0..done {
+      every id in Int(own[k].first)..Int(own[k].first) + own[k].length {
+        has_need(records, id, needed_until)
       }
+    }
+
+    spec earlier = needed_until
+    for n, group in records.groups[leg.first..leg.end()] {
+      invariant is_below(earlier, needed_until) and is_below(needed_until, _limits)
+      invariant every id in Int(leg.first)..leg.first + n { has_need(records, id, needed_until) }
+
+      prove leg.covers(leg.first + n) and group == records.groups[leg.first + n]
+      prove is_member(records.legs.all, Int(animal), leg.first + n)
+      edit until = needed_until[Int(group.paddock)]
+      until = max(until, group.stay.last)
     }
   }
 }
 
 pub simd fn Sweep.unexposed(self) -> List<AnimalId> {
+  claim every animal in result { Int(animal) < @states.size and not @is_exposed(Int(animal)) }
+  claim every number in 0..@states.size {
+    @is_exposed(number) or any animal in result { Int(animal) == number }
+  }
+
+  claim every j in 0..result.size {
+    every i in 0..j { result[i] < result[j] }
+  }
+
   var found = List<AnimalId>()
   for start in 0..@states.size by 32 {
+    invariant lists_unexposed(@states, min(start, @states.size), found)
+
     block = @states[start..].first_items(32)
+    prove every number in start..start + block.size { @states[number] == block[number - start] }
     if block.count(state => state is not :exposed) == 0 { continue }
     for k, state in block {
-      if state is not :exposed { found.push(AnimalId(start + k)) }
+      invariant lists_unexposed(@states, start + k, found)
+
+      if state is not :exposed {
+        spec before = found
+        found.push(AnimalId(start + k))
+        prove Int(found[before.size]) == start + k and every i, each in before { found[i] == each }
+      }
     }
   }
 
@@ -125,72 +331,283 @@ pub simd fn Sweep.unexposed(self) -> List<AnimalId> {
 
 // Says whether contaminating the paddock could still expose anybody.
 pub inline fn Sweep.is_needed(self, paddock: PaddockId) -> Bool {
+  claim result == @needs(Int(paddock))
+
   @needed_until[Int(paddock)] >= @today
 }
 
-pub inline fn Sweep.is_carrying(self, id: GroupId) -> Bool { @carrying.has(Int(id)) }
+pub inline fn Sweep.is_carrying(self, id: GroupId) -> Bool {
+  claim result == @carries(Int(id))
+  claim if result {
+    any animal in 0..@states.size {
+      @is_exposed(animal) and is_member(@records.legs.all, animal, Int(id))
+    }
+  }
 
-pub inline fn Sweep.watch(edit self, id: GroupId) { @watched.add(Int(id)) }
+  @carrying.has(Int(id))
+}
+
+pub inline fn Sweep.watch(edit self, id: GroupId) {
+  proved require has_arrived(@records, Int(id), @today)
+  claim identical(@records, old @records)
+  claim @carries(Int(id)) or not @must_contaminate(Int(id))
+  claim every other in 0..@records.groups.size {
+    (old self).must_contaminate(other) or not @must_contaminate(other)
+  }
+
+  @watched.add(Int(id))
+}
+
+// Notes, for the proofs, that the search has taken a group to contaminate its paddock from today.
+// A group that stands on contaminated ground will have an exposed member by the end of the day.
+pub inline fn Sweep.note_contamination(edit self, _id: GroupId) {
+  proved require @is_here(Int(_id)), @carries(Int(_id)) or @is_foul(@paddock_of(Int(_id)))
+  spec paddock = (old self).paddock_of(Int(_id))
+  claim identical(@records, old @records)
+  claim @fouled_until == (old @fouled_until).with_item_at(
+    paddock,
+    max((old @fouled_until)[paddock], last_fouled(@records, @assumption.linger, Int(_id))),
+  )
+
+  spec until = max(@fouled_until[paddock], last_fouled(@records, @assumption.linger, Int(_id)))
+  proof group_fouls(self, Int(_id))
+  @fouled_until = proof_only(@fouled_until.with_item_at(paddock, until))
+}
+
+// The last day on which a group with an exposed member contaminates its paddock.
+pub spec fn last_fouled(records: Records, linger: Linger, id: Int) -> Int {
+  group = records.groups.get(id) else return stays.last_day
+  min(group.stay.last + linger, stays.last_day)
+}
 
 // Returns the groups that are in the paddocks today and may have unexposed members. The caller has
 // to reach them all, since they won't be returned again.
 pub fn Sweep.take_present(edit self, paddocks: [PaddockId]) -> List<Present> {
+  claim identical(@records, old @records)
+  claim are_present(@records.groups, paddocks, @today, result)
+  claim every id, group in @records.groups {
+    if @is_taken(id) or @must_reach(id) and paddocks.has(group.paddock) {
+      has_id(result, id) or (old self).is_taken(id)
+    }
+  }
+
+  spec before = @passed
   var found = @records.index.present(@records.groups, paddocks, @today, edit @passed)
+  spec all = found
   found.retain(each => not @reached.has(Int(each.id)))
+  prove every each in all { @reached.holds(Int(each.id)) or found.has(each) }
+  proof passing_keeps_to_arrivals(@records, before, @passed, paddocks, @today, all)
   found
 }
 
 // Exposes the rest of each group's members, and says so in `newcomers` and `alerts`.
 pub simd fn Sweep.reach(edit self, ids: [GroupId], in_row_order: Bool) {
+  proved require every id in ids { @is_here(Int(id)) and @is_foul(@paddock_of(Int(id))) }
+  claim identical(@records, old @records)
+  claim every id: Int {
+    @has_reached(id) == ((old self).has_reached(id) or any each in ids { Int(each) == id })
+  }
+
+  // The newcomers are those that were exposed, each once, and today is the earliest that it can be.
+  claim every animal: Int {
+    @is_exposed(animal) == ((old self).is_exposed(animal) or has_animal(@newcomers, animal))
+  }
+
+  claim is_distinct(@newcomers)
+  claim every animal in @newcomers {
+    not (old self).is_exposed(Int(animal))
+      and is_earliest(@records, @assumption, Int(animal), @today)
+  }
+
+  claim are_grouped(@records.legs, ids, @newcomers, @newcomer_ends)
+    and @newcomer_ends.size == ids.size
+
+  claim @has_true_alerts()
+  claim every id: Int { @carries(id) or not (old self).carries(id) }
+  claim every id in 0..@records.groups.size {
+    if @must_contaminate(id) { (old self).must_contaminate(id) or has_alert(@alerts, id) }
+  }
+
   @newcomers.clear()
   @newcomer_ends.clear()
   @to_carry.clear()
   @alerts.clear()
   legs = @records.legs
   legs.prefetch_candidates(ids, @reached)
-  for id in ids {
-    if not @reached.has(Int(id)) {
-      @reached.add(Int(id))
-      @expose_members(id, legs.candidates(id, @reached), in_row_order)
+  spec start = old self
+  for done, id in ids {
+    invariant has_exposed(start.states, @states, @newcomers) and knows_legs(legs, @states)
+    invariant stand_for(legs, @to_carry, @newcomers)
+    invariant are_reached(legs, @states, @reached)
+    invariant are_grouped(legs, ids, @newcomers, @newcomer_ends) and @newcomer_ends.size == done
+    invariant every animal in @newcomers {
+      is_exposed_by(start.records, start.assumption, Int(animal), start.today)
     }
 
+    invariant every other: Int {
+      @reached.holds(other)
+        == (start.reached.holds(other) or any k in 0..done { Int(ids[k]) == other })
+    }
+
+    spec earlier = @newcomers
+    if not @reached.has(Int(id)) {
+      spec states = @states
+      count = pick_unexposed(
+        id,
+        legs.candidates(id, @reached),
+        @states,
+        edit @members,
+        legs,
+        in_row_order,
+      )
+      if count > 0 {
+        expose(
+          id,
+          @members[..count],
+          edit @states,
+          edit @newcomers,
+          edit @to_carry,
+          legs,
+          proof_only(start.states),
+        )
+      }
+
+      prove every animal: Int {
+        if is_marked(states, animal) { is_marked(@states, animal) }
+      }
+
+      prove every animal: Int {
+        if is_member(legs.all, animal, Int(id)) { is_marked(@states, animal) }
+      }
+
+      @reached.add(Int(id))
+    }
+
+    prove are_added(legs, Int(id), earlier, @newcomers)
+    proof members_are_exposed(start, Int(id))
+    proof one_more_group(legs, ids, earlier, @newcomers, @newcomer_ends)
     @newcomer_ends.push(@newcomers.size)
   }
 
   @unexposed_count -= @newcomers.size
-  for animals in @to_carry.chunks(256) {
-    carry(legs, animals, edit @carrying, edit @watched, edit @alerts)
-  }
+  carry(legs, @to_carry, edit @carrying, edit @watched, edit @alerts)
+  proof exposing_keeps_claims(start, @states, @newcomers, @to_carry, @carrying)
 }
 
-// These loops store every item and count the ones that they keep, since a branch would be a guess.
-inline fn Sweep.expose_members(edit self, id: GroupId, candidates: [Member], in_row_order: Bool) {
-  if @members.size < candidates.size { @members = copy candidates }
+// Puts the group's unexposed members at the start of `members`, and returns how many there are.
+// It stores every one and counts those that it keeps, since a branch would be a guess.
+inline fn pick_unexposed(
+  id: GroupId,
+  candidates: [Member],
+  states: [State],
+  edit members: List<Member>,
+  _legs: Legs,
+  in_row_order: Bool,
+) -> Size {
+  proved require every member in candidates { _legs.is_leg_of(member, Int(id)) }
+  claim result <= members.size
+  claim every member in members[..result] { is_picked(_legs, Int(id), member) }
+  claim every member in candidates {
+    if member.covers(Int(id), Int(id)) and not is_marked(states, Int(member.animal)) {
+      members[..result].has(member)
+    }
+  }
+
+  if members.size < candidates.size { members = copy candidates }
   var count = 0
-  edit members = @members[..]
-  edit states = @states[..]
-  for member in candidates {
-    members[count] = member
+  edit picked = members[..]
+  for done, member in candidates {
+    invariant 0 <= count <= done and picked.size >= candidates.size
+    invariant every k in 0..count { is_picked(_legs, Int(id), picked[k]) }
+    invariant every j in 0..done {
+      if candidates[j].covers(Int(id), Int(id))
+          and not is_marked(states, Int(candidates[j].animal)) {
+        any k in 0..count { picked[k] == candidates[j] }
+      }
+    }
+
+    picked[count] = member
+    prove picked[count] == member
     count += Int(member.is_in(id) & (states[Int(member.animal)] is not :exposed))
   }
 
-  if count == 0 { return }
-  if in_row_order and count > 1 { members[..count].sort_by_int(member => Int(member.turn)) }
+  spec unsorted = picked[..count]
+  prove every k in 0..count { unsorted[k] == picked[k] }
+  if in_row_order and count > 1 { picked[..count].sort_by_int(member => Int(member.turn)) }
+  prove is_permutation(picked[..count], unsorted)
+  count
+}
 
-  // If an animal's only leg is that of one before it, there's nothing more to note.
-  var only_leg = 0, carried = @to_carry.size
-  @to_carry.grow_by(count, AnimalId(0))
-  for member in members[..count] {
-    state = replace(edit states[Int(member.animal)], :exposed)
-    if state is :exposed { continue }
-    @newcomers.push(member.animal)
-    @to_carry[carried] = member.animal
-    has_one_leg = state is :has_one_leg
-    carried += Int(not (has_one_leg & (member.leg_code() == only_leg)))
-    only_leg += Int(has_one_leg) * (member.leg_code() - only_leg)
+// Adds each newcomer to `to_carry` too, unless its only leg is that of one before it.
+inline fn expose(
+  _id: GroupId,
+  members: [Member],
+  edit states: [State],
+  edit newcomers: List<AnimalId>,
+  edit to_carry: List<AnimalId>,
+  _legs: Legs,
+  _start: ProofOnly<List<State>>,
+) {
+  proved require every member in members { is_picked(_legs, Int(_id), member) }
+  proved require has_exposed(_start, states, newcomers), knows_legs(_legs, states)
+  proved require stand_for(_legs, to_carry, newcomers)
+  claim has_exposed(_start, states, newcomers) and knows_legs(_legs, states)
+  claim stand_for(_legs, to_carry, newcomers)
+  claim are_added(_legs, Int(_id), old newcomers, newcomers)
+  claim every member in members { is_marked(states, Int(member.animal)) }
+  claim every animal: Int {
+    if is_marked(old states, animal) { is_marked(states, animal) }
   }
 
-  @to_carry.truncate(carried)
+  var only_leg = 0, carried = to_carry.size
+  spec (first_states, first_newcomers) = (states, newcomers)
+  spec var kept = to_carry
+  spec var model: Member? = none
+  to_carry.grow_by(members.size, AnimalId(0))
+  for done, member in members {
+    invariant has_exposed(_start, states, newcomers) and knows_legs(_legs, states)
+    invariant 0 <= carried <= to_carry.size and kept == to_carry[..carried]
+    invariant stand_for(_legs, kept, newcomers)
+    invariant are_added(_legs, Int(_id), first_newcomers, newcomers)
+    invariant every k in 0..done { is_marked(states, Int(members[k].animal)) }
+    invariant every animal: Int {
+      if is_marked(first_states, animal) { is_marked(states, animal) }
+    }
+
+    invariant match model {
+      some(other) => only_leg == other.leg_code()
+        and is_picked(_legs, Int(_id), other)
+        and newcomers.has(other.animal)
+      none => only_leg == 0
+    }
+
+    spec before = states
+    state = replace(edit states[Int(member.animal)], :exposed)
+    if state is :exposed {
+      prove states == before
+      continue
+    }
+
+    has_one_leg = state is :has_one_leg
+    is_known = has_one_leg & (member.leg_code() == only_leg)
+    proof one_more_newcomer(_legs, Int(_id), _start, before, first_newcomers, newcomers, member)
+    proof one_more_to_carry(
+      _legs,
+      Int(_id),
+      kept,
+      newcomers,
+      member,
+      if is_known { model } else { none },
+    )
+    newcomers.push(member.animal)
+    to_carry[carried] = member.animal
+    carried += Int(not is_known)
+    only_leg += Int(has_one_leg) * (member.leg_code() - only_leg)
+    spec kept = if is_known { kept } else { kept + [member.animal] }
+    spec model = if has_one_leg { some(member) } else { model }
+  }
+
+  to_carry.truncate(carried)
 }
 
 // Notes that exposed animals are in their groups.
@@ -201,17 +618,106 @@ simd fn carry(
   edit watched: Bits,
   edit alerts: List<Alert>,
 ) {
-  legs.prefetch_animals(animals)
-  for newcomer in animals {
-    for leg in legs.of(newcomer) {
-      carrying.add_run(leg.first, leg.bits())
-      var found = watched.run(leg.first) & leg.bits()
-      while found != 0 {
-        id = Int(leg.first) + found.trailing_zeros()
-        found &= found - 1
-        watched.remove(id)
-        alerts.push(Alert { newcomer, id: GroupId(id) })
+  proved require alerts.is_empty()
+  claim every id: Int {
+    carrying.holds(id) == ((old carrying).holds(id) or has_group(legs, animals, id))
+  }
+
+  claim every id: Int {
+    watched.holds(id) == ((old watched).holds(id) and not has_group(legs, animals, id))
+  }
+
+  claim has_alerts(legs, animals, old watched, watched, alerts)
+
+  spec (first_carrying, first_watched) = (carrying, watched)
+  for done, newcomer in animals {
+    invariant every id: Int {
+      is_in_one = any k in 0..done { is_member(legs.all, Int(animals[k]), id) }
+      carrying.holds(id) == (first_carrying.holds(id) or is_in_one)
+        and watched.holds(id) == (first_watched.holds(id) and not is_in_one)
+    }
+
+    invariant has_alerts(legs, animals, first_watched, watched, alerts)
+
+    if done % 256 == 0 { legs.prefetch_animals(animals[done..].first_items(256)) }
+    own = legs.of(newcomer)
+    spec (was_carrying, was_watched) = (carrying, watched)
+    for n, leg in own {
+      invariant every id: Int {
+        is_in_one = any k in 0..n { own[k].covers(id) }
+        carrying.holds(id) == (was_carrying.holds(id) or is_in_one)
+          and watched.holds(id) == (was_watched.holds(id) and not is_in_one)
       }
+
+      invariant has_alerts(legs, animals, first_watched, watched, alerts)
+
+      carry_leg(newcomer, leg, edit carrying, edit watched, edit alerts)
     }
   }
+}
+
+inline fn carry_leg(
+  newcomer: AnimalId,
+  leg: Leg,
+  edit carrying: Bits,
+  edit watched: Bits,
+  edit alerts: List<Alert>,
+) {
+  claim every id: Int {
+    carrying.holds(id) == ((old carrying).holds(id) or leg.covers(id))
+  }
+
+  claim every id: Int {
+    watched.holds(id) == ((old watched).holds(id) and not leg.covers(id))
+  }
+
+  claim every alert in alerts {
+    (old alerts).has(alert)
+      or alert.newcomer == newcomer
+        and leg.covers(Int(alert.id))
+        and (old watched).holds(Int(alert.id))
+  }
+
+  claim every id: Int {
+    if has_alert(old alerts, id) or (old watched).holds(id) and leg.covers(id) {
+      has_alert(alerts, id)
+    }
+  }
+
+  spec (first_watched, first_alerts) = (watched, alerts)
+  bits = leg.bits()
+  prove every id: Int { has_bit(bits, id - leg.first) == leg.covers(id) }
+  carrying.add_run(leg.first, bits)
+  run = watched.run(leg.first)
+  var found = run & bits
+  prove every n in 0..64 { has_bit(found, n) == (has_bit(run, n) and has_bit(bits, n)) }
+  while found != 0 {
+    invariant every id: Int {
+      has_bit(found, id - leg.first) == (watched.holds(id) and leg.covers(id))
+    }
+
+    invariant every id: Int {
+      watched.holds(id) == first_watched.holds(id)
+        or first_watched.holds(id) and leg.covers(id) and has_alert(alerts, id)
+    }
+
+    invariant first_alerts.is_prefix_of(alerts)
+    invariant every k in first_alerts.size..alerts.size {
+      alerts[k].newcomer == newcomer
+        and leg.covers(Int(alerts[k].id))
+        and first_watched.holds(Int(alerts[k].id))
+    }
+
+    id = Int(leg.first) + found.trailing_zeros()
+    proof lowest_bit_is_cleared(found)
+    prove has_bit(found, id - leg.first)
+    found &= found - 1
+    watched.remove(id)
+    spec before = alerts
+    alerts.push(Alert { newcomer, id: GroupId(id) })
+    prove Int(alerts[before.size].id) == id and every k, alert in before { alerts[k] == alert }
+  }
+
+  prove every k, alert in first_alerts { alerts[k] == alert }
+  prove every id: Int { not has_bit(found, id - leg.first) }
 }

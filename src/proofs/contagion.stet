@@ -56,6 +56,16 @@ proof fn chain_runs_forward(records: Records, assumption: Assumption, links: [Li
   }
 }
 
+pub proof fn only_animals_are_exposed(
+  records: Records,
+  assumption: Assumption,
+  animal: Int,
+  day: Int,
+) {
+  require is_exposed_by(records, assumption, animal, day)
+  claim animal == Int(assumption.sick) or 0 <= animal < records.animals.size
+}
+
 // The same chain will do, if it starts earlier.
 proof fn caution_keeps_chain(
   records: Records,

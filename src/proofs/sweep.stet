@@ -1,0 +1,628 @@
+// What a sweep's fields mean, and why a day with no work left has missed nobody.
+part of sweep
+
+spec fn is_marked(states: [State], animal: Int) -> Bool {
+  0 <= animal < states.size and states[animal] is :exposed
+}
+
+spec fn count_unexposed(states: [State]) -> Int { states.count(state => state is not :exposed) }
+
+spec fn is_up_to_date(
+  records: Records,
+  assumption: Assumption,
+  states: [State],
+  today: Day,
+) -> Bool {
+  is_marked(states, Int(assumption.sick))
+    and (every animal in 0..states.size {
+      if is_marked(states, animal) { is_exposed_by(records, assumption, animal, today) }
+    })
+    and every animal: Int {
+      if is_exposed_by(records, assumption, animal, today - 1) { is_marked(states, animal) }
+    }
+}
+
+// Some chain leads to an animal that has contaminated the paddock on the day.
+spec fn is_fouled(records: Records, assumption: Assumption, paddock: Int, day: Int) -> Bool {
+  opaque
+
+  any source: Link {
+    is_exposed_by(records, assumption, source.animal, source.day)
+      and contaminates(records, assumption.linger, source.animal, source.day, paddock, day)
+  }
+}
+
+spec fn is_truly_fouled(
+  records: Records,
+  assumption: Assumption,
+  fouled_until: [Int],
+  today: Day,
+) -> Bool {
+  every paddock, until in fouled_until {
+    every day in Int(today)..until + 1 { is_fouled(records, assumption, paddock, day) }
+  }
+}
+
+spec fn is_wanted(needed_until: [Day], paddock: Int, today: Day) -> Bool {
+  needed_until.get(paddock) is some(until) and until >= today
+}
+
+spec fn is_covered(records: Records, linger: Linger, fouled_until: [Int], id: Int) -> Bool {
+  records.groups.get(id) is some(group)
+    and fouled_until.get(Int(group.paddock)) is some(until)
+    and until >= last_fouled(records, linger, id)
+}
+
+// What lingers from the groups that have left is known, wherever it could matter.
+spec fn has_past_fouling(
+  records: Records,
+  assumption: Assumption,
+  needed_until: [Day],
+  fouled_until: [Int],
+  today: Day,
+) -> Bool {
+  every id, group in records.groups {
+    if group.stay.last < today <= last_fouled(records, assumption.linger, id)
+        and is_wanted(needed_until, Int(group.paddock), today)
+        and has_left_exposed(records, assumption, id) {
+      is_covered(records, assumption.linger, fouled_until, id)
+    }
+  }
+}
+
+spec fn has_left_exposed(records: Records, assumption: Assumption, id: Int) -> Bool {
+  opaque
+
+  records.groups.get(id) is some(group) and any animal: Int {
+    is_member(records.legs.all, animal, id)
+      and is_exposed_by(records, assumption, animal, group.stay.last)
+  }
+}
+
+spec fn knows_legs(legs: Legs, states: [State]) -> Bool {
+  every animal, state in states { state is not :has_one_leg or legs.has_one(animal) }
+}
+
+spec fn are_carrying(legs: Legs, states: [State], carrying: Bits) -> Bool {
+  opaque
+
+  every id: Int {
+    carrying.holds(id) == any animal in 0..states.size {
+      is_marked(states, animal) and is_member(legs.all, animal, id)
+    }
+  }
+}
+
+spec fn are_reached(legs: Legs, states: [State], reached: Bits) -> Bool {
+  every id: Int {
+    every animal: Int {
+      if reached.holds(id) and is_member(legs.all, animal, id) { is_marked(states, animal) }
+    }
+  }
+}
+
+spec fn has_need(records: Records, id: Int, needed_until: [Day]) -> Bool {
+  records.groups.get(id) is some(group)
+    and is_wanted(needed_until, Int(group.paddock), group.stay.last)
+}
+
+spec fn has_needs_of(records: Records, animal: Int, needed_until: [Day]) -> Bool {
+  opaque
+
+  every id in 0..records.groups.size {
+    if is_member(records.legs.all, animal, id) { has_need(records, id, needed_until) }
+  }
+}
+
+spec fn has_needs(records: Records, states: [State], needed_until: [Day]) -> Bool {
+  every animal in 0..states.size {
+    is_marked(states, animal) or has_needs_of(records, animal, needed_until)
+  }
+}
+
+spec fn is_below(days: [Day], limits: [Day]) -> Bool {
+  days.size == limits.size and every k, day in days { day <= limits[k] }
+}
+
+spec fn have_arrived(records: Records, watched: Bits, today: Day) -> Bool {
+  every id: Int {
+    if watched.holds(id) { has_arrived(records, id, today) }
+  }
+}
+
+spec fn only_passes_arrivals(records: Records, passed: [u32], today: Day) -> Bool {
+  every id, group in records.groups {
+    if records.index.is_passed(passed, id) { group.stay.first <= today }
+  }
+}
+
+spec fn lists_unexposed(states: [State], end: Int, found: [AnimalId]) -> Bool {
+  (every animal in found { Int(animal) < end and not is_marked(states, Int(animal)) })
+    and (every number in 0..end { is_marked(states, number) or has_animal(found, number) })
+    and every j in 0..found.size {
+      every i in 0..j { found[i] < found[j] }
+    }
+}
+
+pub spec fn has_animal(animals: [AnimalId], number: Int) -> Bool {
+  any animal in animals { Int(animal) == number }
+}
+
+pub spec fn is_distinct(animals: [AnimalId]) -> Bool {
+  every j in 0..animals.size {
+    every i in 0..j { animals[i] != animals[j] }
+  }
+}
+
+// The newcomers before ends[0] are in the group ids[0], those from there to ends[1] in ids[1], and
+// so on to the last.
+pub spec fn are_grouped(legs: Legs, ids: [GroupId], newcomers: [AnimalId], ends: [Size]) -> Bool {
+  ends.size <= ids.size and end_before(ends, ends.size) == newcomers.size and every k, end in ends {
+    end_before(ends, k) <= end <= newcomers.size and every j in end_before(ends, k)..end {
+      is_member(legs.all, Int(newcomers[j]), Int(ids[k]))
+    }
+  }
+}
+
+pub spec fn end_before(ends: [Size], k: Int) -> Size { ends.get(k - 1) else 0 }
+
+// Only the newcomers' states have changed, and each was unexposed.
+spec fn has_exposed(before: [State], states: [State], newcomers: [AnimalId]) -> Bool {
+  states.size == before.size
+    and count_unexposed(states) == count_unexposed(before) - newcomers.size
+    and is_distinct(newcomers)
+    and (every animal in newcomers {
+      is_marked(states, Int(animal)) and not is_marked(before, Int(animal))
+    })
+    and every animal in 0..states.size {
+      is_marked(states, animal) == is_marked(before, animal) or has_animal(newcomers, animal)
+    }
+}
+
+spec fn has_group(legs: Legs, animals: [AnimalId], id: Int) -> Bool {
+  any animal in animals { is_member(legs.all, Int(animal), id) }
+}
+
+// Some of the newcomers are in all the groups that any of them is in.
+spec fn stand_for(legs: Legs, chosen: [AnimalId], newcomers: [AnimalId]) -> Bool {
+  opaque
+
+  (every animal in chosen { newcomers.has(animal) }) and every id: Int {
+    has_group(legs, chosen, id) == has_group(legs, newcomers, id)
+  }
+}
+
+spec fn are_added(legs: Legs, id: Int, before: [AnimalId], after: [AnimalId]) -> Bool {
+  before.is_prefix_of(after)
+    and every k in before.size..after.size { is_member(legs.all, Int(after[k]), id) }
+}
+
+spec fn is_picked(legs: Legs, id: Int, member: Member) -> Bool {
+  legs.is_leg_of(member, id) and member.covers(id, id)
+}
+
+// There's an alert for each group that's no longer watched, and for no other.
+spec fn has_alerts(
+  legs: Legs,
+  animals: [AnimalId],
+  before: Bits,
+  watched: Bits,
+  alerts: [Alert],
+) -> Bool {
+  (every alert in alerts {
+    animals.has(alert.newcomer)
+      and is_member(legs.all, Int(alert.newcomer), Int(alert.id))
+      and before.holds(Int(alert.id))
+  })
+    and every id: Int {
+      if before.holds(id) and not watched.holds(id) { has_alert(alerts, id) }
+    }
+}
+
+proof fn lowest_bit_is_cleared(word: u64) {
+  require word != 0
+  claim has_bit(word, word.trailing_zeros())
+  claim every n in 0..64 {
+    has_bit(word & u64(word - 1), n) == (has_bit(word, n) and n != word.trailing_zeros())
+  }
+}
+
+proof fn start_is_up_to_date(
+  records: Records,
+  assumption: Assumption,
+  states: [State],
+  needed_until: [Day],
+  fouled_until: [Int],
+) {
+  require every animal in 0..states.size {
+    is_marked(states, animal) == (animal == Int(assumption.sick))
+  }
+
+  require Int(assumption.sick) < states.size
+  require needed_until.size == records.paddock_count(),
+    every until in needed_until { until == stays.last_day }
+  claim is_up_to_date(records, assumption, states, assumption.since)
+  claim has_past_fouling(records, assumption, needed_until, fouled_until, assumption.since)
+  claim has_needs(records, states, needed_until)
+
+  contagion.sick_is_exposed(records, assumption)
+  contagion.nobody_is_exposed_before_the_start(records, assumption)
+  prove every group in records.groups {
+    every animal: Int {
+      if group.stay.last < assumption.since {
+        not is_exposed_by(records, assumption, animal, group.stay.last)
+      }
+    }
+  } by {
+    if is_exposed_by(records, assumption, animal, group.stay.last) {
+      contagion.exposure_lasts(records, assumption, animal, group.stay.last, assumption.since - 1)
+    }
+  }
+}
+
+// Nothing arrives after today and up to the day `until`.
+spec fn is_quiet(sweep: Sweep, until: Int) -> Bool {
+  every group in sweep.records.groups { not sweep.today < group.stay.first <= until }
+}
+
+// If a link's source is marked and the day's work is done, the paddock is known to be contaminated.
+proof fn source_has_fouled(sweep: Sweep, source: Link, from: Int, day: Day) {
+  require sweep.is_day_done(), is_quiet(sweep, day), sweep.today <= day
+  require 0 <= from < sweep.records.groups.size, sweep.needs(sweep.paddock_of(from))
+  require sweep.is_exposed(source.animal), is_member(sweep.records.legs.all, source.animal, from)
+  require is_exposed_by(sweep.records, sweep.assumption, source.animal, source.day)
+  require source.day <= sweep.records.groups[from].stay.last
+  require stays.is_contaminated(
+    sweep.records.groups[from].stay,
+    source.day,
+    sweep.assumption.linger,
+    day,
+  )
+  claim sweep.is_foul(sweep.paddock_of(from))
+
+  stay = sweep.records.groups[from].stay
+  if stay.last < sweep.today {
+    contagion.exposure_lasts(sweep.records, sweep.assumption, source.animal, source.day, stay.last)
+    prove has_left_exposed(sweep.records, sweep.assumption, from)
+  } else {
+    prove sweep.carrying.holds(from) and not sweep.must_contaminate(from)
+  }
+}
+
+proof fn link_is_followed(sweep: Sweep, source: Link, next: Link) {
+  require sweep.is_day_done(), is_quiet(sweep, next.day), sweep.is_exposed(source.animal)
+  require is_exposed_by(sweep.records, sweep.assumption, source.animal, source.day)
+  require leads_to(sweep.records, sweep.assumption.linger, source, next)
+  claim sweep.is_exposed(next.animal)
+
+  records = sweep.records
+  prove 0 <= next.animal < records.animals.size and stays.first_day <= next.day <= stays.last_day
+  if next.day < sweep.today {
+    contagion.link_extends(
+      records, sweep.assumption, source.animal, source.day, next.paddock, next.animal, next.day,
+    )
+    contagion.exposure_lasts(records, sweep.assumption, next.animal, next.day, sweep.today - 1)
+  } else if not sweep.is_exposed(next.animal) {
+    prove has_needs_of(records, next.animal, sweep.needed_until)
+    prove sweep.needs(next.paddock)
+    prove every from, group in records.groups {
+      if is_member(records.legs.all, source.animal, from)
+          and Int(group.paddock) == next.paddock
+          and source.day <= group.stay.last
+          and stays.is_contaminated(group.stay, source.day, sweep.assumption.linger, next.day) {
+        sweep.is_foul(next.paddock)
+      }
+    } by {
+      source_has_fouled(sweep, source, from, i32(next.day))
+    }
+
+    prove sweep.is_foul(next.paddock)
+    prove every to, group in records.groups {
+      if Int(group.paddock) == next.paddock and includes(group.stay, next.day) {
+        sweep.reached.holds(to)
+      }
+    } by {
+      prove not sweep.must_reach(to)
+    }
+  }
+}
+
+// Once the day's work is done, no chain reaches anybody else before the next arrival.
+proof fn quiet_days_expose_nobody(sweep: Sweep, until: Int) {
+  require sweep.is_day_done(), is_quiet(sweep, until)
+  claim every animal: Int {
+    if is_exposed_by(sweep.records, sweep.assumption, animal, until) { sweep.is_exposed(animal) }
+  }
+
+  marked = sweep.states.map(state => state is :exposed)
+  prove every source: Link {
+    every next: Link {
+      if marked.get(source.animal) == true
+          and next.day <= until
+          and is_exposed_by(sweep.records, sweep.assumption, source.animal, source.day)
+          and leads_to(sweep.records, sweep.assumption.linger, source, next) {
+        marked.get(next.animal) == true
+      }
+    }
+  } by {
+    link_is_followed(sweep, source, next)
+  }
+
+  prove contagion.is_closed(sweep.records, sweep.assumption, marked, until)
+  prove every animal: Int {
+    if is_exposed_by(sweep.records, sweep.assumption, animal, until) { sweep.is_exposed(animal) }
+  } by {
+    contagion.closed_has_all(sweep.records, sweep.assumption, marked, until, animal)
+  }
+}
+
+proof fn marks_last(sweep: Sweep, day: Day) {
+  require sweep.today <= day
+  claim every animal in 0..sweep.states.size {
+    if sweep.is_exposed(animal) { is_exposed_by(sweep.records, sweep.assumption, animal, day) }
+  } by {
+    contagion.exposure_lasts(sweep.records, sweep.assumption, animal, sweep.today, day)
+  }
+}
+
+proof fn nobody_is_left(sweep: Sweep) {
+  require sweep.is_day_done(), sweep.unexposed_count == 0 or is_quiet(sweep, stays.last_day)
+  claim every animal: Int {
+    sweep.is_exposed(animal)
+      == is_exposed_by(sweep.records, sweep.assumption, animal, stays.last_day)
+  }
+
+  marks_last(sweep, stays.last_day)
+  if sweep.unexposed_count == 0 {
+    prove every animal: Int {
+      if is_exposed_by(sweep.records, sweep.assumption, animal, stays.last_day) {
+        sweep.is_exposed(animal)
+      }
+    } by {
+      contagion.only_animals_are_exposed(sweep.records, sweep.assumption, animal, stays.last_day)
+    }
+  } else {
+    quiet_days_expose_nobody(sweep, stays.last_day)
+  }
+}
+
+proof fn next_day_is_up_to_date(sweep: Sweep, day: Day) {
+  require sweep.is_day_done(), sweep.today < day, is_quiet(sweep, day - 1)
+  claim is_up_to_date(sweep.records, sweep.assumption, sweep.states, day)
+  claim has_past_fouling(
+    sweep.records, sweep.assumption, sweep.needed_until, sweep.fouled_until, day,
+  )
+
+  records = sweep.records
+  marks_last(sweep, day)
+  quiet_days_expose_nobody(sweep, day - 1)
+  prove every id, group in records.groups {
+    every animal: Int {
+      if group.stay.last < day
+          and is_member(records.legs.all, animal, id)
+          and is_exposed_by(records, sweep.assumption, animal, group.stay.last) {
+        sweep.carrying.holds(id)
+      }
+    }
+  } by {
+    contagion.exposure_lasts(records, sweep.assumption, animal, group.stay.last, day - 1)
+    prove sweep.is_exposed(animal)
+  }
+
+  prove every id, group in records.groups {
+    if group.stay.last < day and has_left_exposed(records, sweep.assumption, id) {
+      sweep.carrying.holds(id)
+    }
+  }
+
+  prove every id in 0..records.groups.size { not sweep.must_contaminate(id) }
+}
+
+proof fn members_are_exposed(sweep: Sweep, id: Int) {
+  require sweep.is_here(id), sweep.is_foul(sweep.paddock_of(id))
+  claim every animal: Int {
+    if is_member(sweep.records.legs.all, animal, id) {
+      is_exposed_by(sweep.records, sweep.assumption, animal, sweep.today)
+    }
+  } by {
+    paddock = sweep.paddock_of(id)
+    prove is_fouled(sweep.records, sweep.assumption, paddock, sweep.today)
+    prove stands_in(sweep.records, animal, paddock, sweep.today)
+    fouled_ground_exposes(sweep.records, sweep.assumption, animal, paddock, sweep.today)
+  }
+}
+
+proof fn fouled_ground_exposes(
+  records: Records,
+  assumption: Assumption,
+  animal: Int,
+  paddock: Int,
+  day: Int,
+) {
+  require is_fouled(records, assumption, paddock, day), stands_in(records, animal, paddock, day)
+  claim is_exposed_by(records, assumption, animal, day)
+
+  prove every source: Link {
+    if is_exposed_by(records, assumption, source.animal, source.day)
+        and contaminates(records, assumption.linger, source.animal, source.day, paddock, day) {
+      is_exposed_by(records, assumption, animal, day)
+    }
+  } by {
+    contagion.link_extends(records, assumption, source.animal, source.day, paddock, animal, day)
+  }
+}
+
+proof fn group_fouls(sweep: Sweep, id: Int) {
+  require sweep.is_here(id), sweep.carries(id) or sweep.is_foul(sweep.paddock_of(id))
+  claim every day in Int(sweep.today)..last_fouled(sweep.records, sweep.assumption.linger, id) + 1 {
+    is_fouled(sweep.records, sweep.assumption, sweep.paddock_of(id), day)
+  }
+
+  records = sweep.records
+  if not sweep.carries(id) {
+    members_are_exposed(sweep, id)
+    prove legs.has_member(records.legs.all, id)
+    prove any (animal, _) in records.legs.all { is_member(records.legs.all, Int(animal), id) }
+  }
+
+  prove any animal in 0..records.animals.size {
+    is_member(records.legs.all, animal, id)
+      and is_exposed_by(records, sweep.assumption, animal, sweep.today)
+  }
+
+  prove every day in Int(sweep.today)..last_fouled(records, sweep.assumption.linger, id) + 1 {
+    every animal in 0..records.animals.size {
+      if is_member(records.legs.all, animal, id)
+          and is_exposed_by(records, sweep.assumption, animal, sweep.today) {
+        is_fouled(records, sweep.assumption, sweep.paddock_of(id), day)
+      }
+    }
+  } by {
+    source_fouls(records, sweep.assumption, Link { animal, paddock: 0, day: sweep.today }, id, day)
+  }
+}
+
+proof fn source_fouls(records: Records, assumption: Assumption, source: Link, id: Int, day: Int) {
+  require 0 <= id < records.groups.size, includes(records.groups[id].stay, source.day)
+  require is_member(records.legs.all, source.animal, id),
+    is_exposed_by(records, assumption, source.animal, source.day)
+  require source.day <= day <= last_fouled(records, assumption.linger, id)
+  claim is_fouled(records, assumption, Int(records.groups[id].paddock), day)
+
+  prove contaminates(
+    records,
+    assumption.linger,
+    source.animal,
+    source.day,
+    Int(records.groups[id].paddock),
+    day,
+  )
+}
+
+proof fn passing_keeps_to_arrivals(
+  records: Records,
+  before: [u32],
+  passed: [u32],
+  paddocks: [PaddockId],
+  today: Day,
+  found: [Present],
+) {
+  require only_passes_arrivals(records, before, today),
+    are_present(records.groups, paddocks, today, found)
+  require records.index.has_passed_fairly(before, passed, today, found)
+  claim only_passes_arrivals(records, passed, today)
+}
+
+proof fn one_more_group(
+  legs: Legs,
+  ids: [GroupId],
+  before: [AnimalId],
+  after: [AnimalId],
+  ends: [Size],
+) {
+  require are_grouped(legs, ids, before, ends), ends.size < ids.size, after.size <= 1 << 48
+  require are_added(legs, Int(ids[ends.size]), before, after)
+  claim are_grouped(legs, ids, after, ends + [Size(after.size)])
+
+  prove every k, animal in before { after[k] == animal }
+  prove every k in 0..ends.size + 1 {
+    end_before(ends + [Size(after.size)], k) == end_before(ends, k)
+  }
+}
+
+proof fn one_more_newcomer(
+  legs: Legs,
+  id: Int,
+  start: [State],
+  states: [State],
+  first: [AnimalId],
+  newcomers: [AnimalId],
+  member: Member,
+) {
+  require has_exposed(start, states, newcomers), are_added(legs, id, first, newcomers)
+  require Int(member.animal) < states.size, not is_marked(states, Int(member.animal))
+  require 0 <= id <= u32.max_value(), is_picked(legs, id, member)
+  claim has_exposed(
+    start,
+    states.with_item_at(Int(member.animal), :exposed),
+    newcomers + [member.animal],
+  )
+  claim are_added(legs, id, first, newcomers + [member.animal])
+
+  after = newcomers + [member.animal]
+  prove after[newcomers.size] == member.animal
+    and every k, animal in newcomers { after[k] == animal }
+  prove every animal in 0..states.size {
+    if is_marked(start, animal) { is_marked(states, animal) }
+  }
+}
+
+// `model` is an earlier newcomer with the same leg, if this one has no other.
+proof fn one_more_to_carry(
+  legs: Legs,
+  id: Int,
+  chosen: [AnimalId],
+  newcomers: [AnimalId],
+  member: Member,
+  model: Member?,
+) {
+  require stand_for(legs, chosen, newcomers), is_picked(legs, id, member)
+  require if model is some(other) {
+    legs.has_one(Int(member.animal))
+      and other.leg_code() == member.leg_code()
+      and is_picked(legs, id, other)
+      and newcomers.has(other.animal)
+  }
+
+  claim stand_for(
+    legs,
+    if model is none { chosen + [member.animal] } else { chosen },
+    newcomers + [member.animal],
+  )
+
+  group_of_one_more(legs, newcomers, member.animal)
+  group_of_one_more(legs, chosen, member.animal)
+  if model is some(other) {
+    prove every group: Int { member.covers(id, group) == other.covers(id, group) }
+    prove every group: Int {
+      if is_member(legs.all, Int(member.animal), group) {
+        is_member(legs.all, Int(other.animal), group)
+      }
+    }
+  }
+}
+
+proof fn group_of_one_more(legs: Legs, animals: [AnimalId], added: AnimalId) {
+  claim every id: Int {
+    has_group(legs, animals + [added], id)
+      == (has_group(legs, animals, id) or is_member(legs.all, Int(added), id))
+  }
+
+  after = animals + [added]
+  prove after[animals.size] == added and every k, animal in animals { after[k] == animal }
+}
+
+proof fn exposing_keeps_claims(
+  start: Sweep,
+  states: [State],
+  newcomers: [AnimalId],
+  chosen: [AnimalId],
+  carrying: Bits,
+) {
+  spec (records, assumption) = (start.records, start.assumption)
+
+  require has_exposed(start.states, states, newcomers), stand_for(records.legs, chosen, newcomers)
+  require every animal in newcomers { is_exposed_by(records, assumption, Int(animal), start.today) }
+  require every id: Int {
+    carrying.holds(id) == (start.carrying.holds(id) or has_group(records.legs, chosen, id))
+  }
+
+  claim is_up_to_date(records, assumption, states, start.today)
+  claim are_carrying(records.legs, states, carrying)
+    and has_needs(records, states, start.needed_until)
+  claim every animal: Int {
+    is_marked(states, animal) == (is_marked(start.states, animal) or has_animal(newcomers, animal))
+  }
+
+  claim every animal in chosen { is_marked(states, Int(animal)) }
+}
