@@ -1,62 +1,292 @@
 // Decides which herds to examine first.
-import ./records { AnimalId, HerdId, Records }
+part proofs/herds
+
+import ./contagion { Assumption, is_contact, is_exposed_by }
+import ./records { Animal, AnimalId, HerdId, Records, count_in, is_in }
 import ./stays { Day }
+import ./sweep { has_animal, is_distinct }
 
 pub data ExposedHerd { herd: HerdId, first_exposed: Day, contact_count: u32 }
 
-pub fn contact_count(herds: [ExposedHerd]) -> Int { herds.sum(each => Int(each.contact_count)) }
+// Says, for each animal, whether it's a contact.
+pub spec fn contacts(records: Records, assumption: Assumption) -> [Bool] {
+  range_list(0, records.animals.size).map(animal => is_contact(records, assumption, animal))
+}
+
+// Each contact's herd is listed, no herd is listed twice, and each has its number of contacts.
+pub spec fn has_right_counts(animals: [Animal], marked: [Bool], herds: [ExposedHerd]) -> Bool {
+  opaque
+
+  (every number, animal in animals {
+    if marked.get(number) == true {
+      any each in herds { each.herd == animal.herd }
+    }
+  })
+    and (every j in 0..herds.size {
+      every i in 0..j { herds[i].herd != herds[j].herd }
+    })
+    and every each in herds {
+      each.contact_count == count_in(animals, marked, Int(each.herd))
+    }
+}
+
+// Leaving out the sick animal, one of the herd can have been exposed by the day, and none sooner.
+pub spec fn is_first_exposure(
+  records: Records,
+  assumption: Assumption,
+  herd: Int,
+  day: Int,
+) -> Bool {
+  is_herd_exposed_by(records, assumption, herd, day)
+    and not is_herd_exposed_by(records, assumption, herd, day - 1)
+}
+
+spec fn is_herd_exposed_by(records: Records, assumption: Assumption, herd: Int, day: Int) -> Bool {
+  opaque
+
+  any number, animal in records.animals {
+    Int(animal.herd) == herd
+      and number != Int(assumption.sick)
+      and is_exposed_by(records, assumption, number, day)
+  }
+}
+
+// Herds go by earliest exposure, and then by most contacts.
+spec fn is_ranked(herds: [ExposedHerd]) -> Bool {
+  every j in 0..herds.size {
+    every i in 0..j {
+      herds[i].first_exposed < herds[j].first_exposed
+        or herds[i].first_exposed == herds[j].first_exposed
+          and herds[i].contact_count >= herds[j].contact_count
+    }
+  }
+}
+
+// These are the herds to examine, with their true days and counts.
+pub spec fn are_right(records: Records, assumption: Assumption, herds: [ExposedHerd]) -> Bool {
+  opaque
+
+  has_right_counts(records.animals, contacts(records, assumption), herds)
+    and is_ranked(herds)
+    and every each in herds {
+      is_first_exposure(records, assumption, Int(each.herd), each.first_exposed)
+    }
+}
+
+pub fn contact_count(herds: [ExposedHerd]) -> Int {
+  claim result == total(herds)
+
+  herds.sum(each => Int(each.contact_count))
+}
 
 // Finds each herd's first exposure. `sizes` leaves out the sick animal.
 pub type Tally {
+  pub readonly assumption: ProofOnly<Assumption>,
   sizes: List<u32>,
   first_exposures: List<Day?>,
   possible_count: Int,
   pub readonly found_count: Int = 0,
 }
+  claim @first_exposures.size == @sizes.size
+  claim @possible_count == @sizes.count(size => size > 0)
+  claim @found_count == @first_exposures.count(first => first is not none)
 
-pub fn Tally.new(records: Records, sick: AnimalId) -> Tally {
-  var sizes = List.filled_by(records.herd_count(), at => u32(records.herd_size(HerdId(u32(at)))))
-  sizes[Int(sick.herd)] -= 1
+// The sizes are those of the records, and each day that has been found is right.
+pub spec fn Tally.is_for(self, records: Records) -> Bool {
+  has_other_sizes(records, @assumption.sick, @sizes) and every herd, first in @first_exposures {
+    if first is some(day) { is_first_exposure(records, @assumption, herd, day) }
+  }
+}
+
+// The animal's herd has its day.
+pub spec fn Tally.has(self, records: Records, number: Int) -> Bool {
+  records.animals.get(number) is some(animal)
+    and @first_exposures.get(Int(animal.herd)) is some(some(_))
+}
+
+// Every contact that's exposed by the day is in a herd that has its day.
+pub spec fn Tally.has_all_by(self, records: Records, day: Int) -> Bool {
+  every number in 0..records.animals.size {
+    if number != Int(@assumption.sick) and is_exposed_by(records, @assumption, number, day) {
+      @has(records, number)
+    }
+  }
+}
+
+pub fn Tally.new(records: Records, assumption: Assumption) -> Tally {
+  claim result.assumption == assumption and result.is_for(records)
+
+  var sizes = copy records.herd_sizes
+  sizes[Int(assumption.sick.herd)] -= 1
+  proof unmark(records.animals, records.animals.map(_ => true), Int(assumption.sick))
   possible_count = sizes.count(size => size > 0)
-  Tally { first_exposures: List.filled(sizes.size, none), sizes, possible_count }
+  first_exposures = List<Day?>.filled(sizes.size, none)
+  Tally { assumption: proof_only(assumption), first_exposures, sizes, possible_count }
 }
 
 // The days must come in order.
-pub fn Tally.add(edit self, records: Records, contacts: [AnimalId], day: Day) {
-  if @found_count == @possible_count { return }
-  for animal in contacts { records.animals.prefetch(Int(animal)) }
-  for animal in contacts {
+pub fn Tally.add(edit self, records: Records, newcomers: [AnimalId], day: Day) {
+  proved require @is_for(records), @has_all_by(records, day - 1)
+  proved require every animal in newcomers {
+    Int(animal) < records.animals.size
+      and animal != @assumption.sick
+      and is_exposed_by(records, @assumption, Int(animal), day)
+  }
+
+  claim @is_for(records)
+  claim every animal in newcomers { @has(records, Int(animal)) }
+  claim every number in 0..records.animals.size {
+    @has(records, number) or not (old self).has(records, number)
+  }
+
+  if @found_count == @possible_count {
+    proof all_are_found(self, records)
+    return
+  }
+
+  for animal in newcomers { records.animals.prefetch(Int(animal)) }
+  spec before = self
+  for done, animal in newcomers {
+    invariant @first_exposures.size == @sizes.size
+    invariant @found_count == @first_exposures.count(first => first is not none)
+    invariant every herd, first in @first_exposures {
+      (first == before.first_exposures[herd] or before.first_exposures[herd] is none)
+        and if first is some(found) { is_first_exposure(records, @assumption, herd, found) }
+    }
+
+    invariant every k in 0..done {
+      @first_exposures.get(Int(records.animals[Int(newcomers[k])].herd)) is some(some(_))
+    }
+
     edit first = @first_exposures[Int(animal.herd)]
-    if first is none { (first, @found_count) = (day, @found_count + 1) }
+    if first is none {
+      prove is_first_exposure(records, @assumption, Int(records.animals[Int(animal)].herd), day)
+      (first, @found_count) = (day, @found_count + 1)
+    }
   }
 }
 
 // Returns the herds that have contacts, in the order to examine them.
 pub fn Tally.ranked(self, records: Records, unexposed: [AnimalId]) -> List<ExposedHerd> {
-  var counts = copy @sizes, herds = List<ExposedHerd>()
-  for animal in unexposed { counts[Int(animal.herd)] -= 1 }
-  for at, day in @first_exposures {
-    first_exposed = day else continue
-    herds.push(ExposedHerd { herd: HerdId(u32(at)), first_exposed, contact_count: counts[at] })
+  proved require @is_for(records), @has_all_by(records, stays.last_day)
+  proved require is_distinct(unexposed), not has_animal(unexposed, Int(@assumption.sick))
+  proved require every number in 0..records.animals.size {
+    has_animal(unexposed, number) != is_exposed_by(records, @assumption, number, stays.last_day)
   }
 
-  rank(records, herds)
+  claim are_right(records, @assumption, result)
+
+  counts = without(records, @sizes, unexposed, @assumption)
+  var herds = List<ExposedHerd>()
+  for at, day in @first_exposures {
+    invariant every each in herds {
+      Int(each.herd) < at
+        and each.contact_count == counts[Int(each.herd)]
+        and @first_exposures[Int(each.herd)] == each.first_exposed
+    }
+
+    invariant every j in 0..herds.size {
+      every i in 0..j { herds[i].herd != herds[j].herd }
+    }
+
+    invariant every herd in 0..at {
+      @first_exposures[herd] is none or any each in herds { Int(each.herd) == herd }
+    }
+
+    first_exposed = day else continue
+    spec before = herds
+    herds.push(ExposedHerd { herd: HerdId(u32(at)), first_exposed, contact_count: counts[at] })
+    prove Int(herds[before.size].herd) == at and every k, each in before { herds[k] == each }
+  }
+
+  prove has_right_counts(records.animals, contacts(records, @assumption), herds)
+  rank(records, herds, @assumption)
+}
+
+// Takes the unexposed animals from their herds' sizes.
+fn without(
+  records: Records,
+  sizes: [u32],
+  unexposed: [AnimalId],
+  _assumption: ProofOnly<Assumption>,
+) -> List<u32> {
+  proved require has_other_sizes(records, _assumption.sick, sizes)
+  proved require is_distinct(unexposed), not has_animal(unexposed, Int(_assumption.sick))
+  proved require every number in 0..records.animals.size {
+    has_animal(unexposed, number) != is_exposed_by(records, _assumption, number, stays.last_day)
+  }
+
+  claim result.size == sizes.size
+  claim every herd, count in result {
+    count == count_in(records.animals, contacts(records, _assumption), herd)
+  }
+
+  var counts = copy sizes
+  spec var marked = others(records, _assumption.sick)
+  for done, animal in unexposed {
+    invariant counts.size == sizes.size and marked.size == records.animals.size
+    invariant every herd, count in counts { count == count_in(records.animals, marked, herd) }
+    invariant every number, is_marked in marked {
+      is_marked
+        == (number != Int(_assumption.sick) and every k in 0..done { Int(unexposed[k]) != number })
+    }
+
+    counts[Int(animal.herd)] -= 1
+    proof unmark(records.animals, marked, Int(animal))
+    spec marked = marked.with_item_at(Int(animal), false)
+  }
+
+  prove marked == contacts(records, _assumption)
+  counts
 }
 
 // Does the same, with the counts of another trace that has the same contacts.
 pub fn Tally.ranked_like(self, records: Records, other: [ExposedHerd]) -> List<ExposedHerd> {
+  proved require @is_for(records)
+  proved require has_right_counts(records.animals, contacts(records, @assumption), other)
+  claim are_right(records, @assumption, result)
+
   herds = other.map(each => {
     first_exposed = @first_exposures[Int(each.herd)] else panic("the traces have the same herds")
     ExposedHerd { ..each, first_exposed }
   })
 
-  rank(records, herds)
+  prove every k, each in other {
+    herds[k].herd == each.herd
+      and herds[k].contact_count == each.contact_count
+      and @first_exposures.get(Int(each.herd)) is some(first)
+      and first == herds[k].first_exposed
+  }
+
+  prove has_right_counts(records.animals, contacts(records, @assumption), herds)
+  rank(records, herds, @assumption)
 }
 
 // The disease has had longest to spread in the herd that was exposed first, so that one leads. A
 // tie goes to the herd with more contacts.
-fn rank(records: Records, take herds: List<ExposedHerd>) -> List<ExposedHerd> {
-  herds.sorted_by(each => {
+fn rank(
+  records: Records,
+  herds: [ExposedHerd],
+  _assumption: ProofOnly<Assumption>,
+) -> List<ExposedHerd> {
+  proved require has_right_counts(records.animals, contacts(records, _assumption), herds)
+  proved require every each in herds {
+    is_first_exposure(records, _assumption, Int(each.herd), each.first_exposed)
+  }
+
+  claim are_right(records, _assumption, result)
+
+  sorted = herds.sorted_by(each => {
     (each.first_exposed, -Int(each.contact_count), records.herd_name(each.herd))
   })
+
+  prove is_ranked(sorted)
+  prove every each in herds { sorted.has(each) }
+  prove every each in sorted { herds.has(each) }
+  prove every j in 0..sorted.size {
+    every i in 0..j { sorted[i].herd != sorted[j].herd }
+  }
+
+  prove has_right_counts(records.animals, contacts(records, _assumption), sorted)
+  sorted
 }

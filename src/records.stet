@@ -24,12 +24,29 @@ pub type Records {
   pub readonly tags: Names,
   pub readonly herds: Names,
   pub readonly paddocks: Names,
-  herd_sizes: List<u32>,
+  pub readonly herd_sizes: List<u32>,
 }
+  claim @herd_sizes.size == @herds.count() and has_sizes(@animals, @herd_sizes)
   claim @index.groups == @groups
   claim every group in @groups { Int(group.paddock) < @paddocks.count() }
   claim every (animal, _) in @legs.all { Int(animal) < @animals.size }
   claim every group in 0..@groups.size { has_member(@legs.all, group) }
+
+// How many of the marked animals are in the herd.
+pub spec fn count_in(animals: [Animal], marked: [Bool], herd: Int) -> Int {
+  opaque
+
+  range_list(0, animals.size).count(n => marked.get(n) == true and is_in(animals, n, herd))
+}
+
+pub spec fn is_in(animals: [Animal], number: Int, herd: Int) -> Bool {
+  animals.get(number) is some(animal) and Int(animal.herd) == herd
+}
+
+pub spec fn has_sizes(animals: [Animal], sizes: [u32]) -> Bool {
+  (every animal in animals { Int(animal.herd) < sizes.size })
+    and every herd, size in sizes { size == count_in(animals, animals.map(_ => true), herd) }
+}
 
 pub fn Records.find_animal(self, tag: Str) -> AnimalId? { AnimalId(try @tags.find(tag)) }
 
@@ -177,7 +194,22 @@ pub fn Builder.finish(take self) -> Records {
     () => Index.new(groups, paddocks.count()),
   )
 
-  var herd_sizes = List.filled(herds.count(), u32(0))
-  for animal in animals { herd_sizes[Int(animal.herd)] += 1 }
+  herd_sizes = count_herds(animals, herds.count())
   Records { animals, groups, legs, index, tags, herds, paddocks, herd_sizes }
+}
+
+fn count_herds(animals: [Animal], herd_count: Size) -> List<u32> {
+  claim result.size == herd_count and has_sizes(animals, result)
+
+  var sizes = List.filled(herd_count, u32(0))
+  for done, animal in animals {
+    invariant sizes.size == herd_count and every n in 0..done { Int(animals[n].herd) < herd_count }
+    invariant every herd, size in sizes {
+      size == range_list(0, done).count(n => is_in(animals, n, herd))
+    }
+
+    sizes[Int(animal.herd)] += 1
+  }
+
+  sizes
 }

@@ -53,7 +53,7 @@ pub fn find_herds(
     linger: assumption.linger,
     clean_from: List.filled(records.paddock_count(), stays.first_day),
     contaminating: sweep.alerts.map(alert => alert.id),
-    tally: Tally.new(records, assumption.sick),
+    tally: Tally.new(records, assumption),
   }
 
   loop {

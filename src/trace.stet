@@ -36,7 +36,7 @@ pub fn find_contacts(records: Records, assumption: Assumption) -> Trace {
     ranks: List.filled(records.animals.size, unexposed),
     ground: List.filled(records.paddock_count(), []),
     animals: [assumption.sick],
-    tally: Tally.new(records, assumption.sick),
+    tally: Tally.new(records, assumption),
   }
 
   search.ranks[Int(assumption.sick)] = rank_of(0, 0)

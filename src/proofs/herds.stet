@@ -1,0 +1,75 @@
+// Counting the contacts in each herd.
+part of herds
+
+pub spec fn total(herds: [ExposedHerd]) -> Int { herds.sum(each => Int(each.contact_count)) }
+
+// Marks every animal but the sick one.
+spec fn others(records: Records, sick: AnimalId) -> [Bool] {
+  everyone = records.animals.map(_ => true)
+  if Int(sick) < everyone.size { everyone.with_item_at(Int(sick), false) } else { everyone }
+}
+
+spec fn has_other_sizes(records: Records, sick: AnimalId, sizes: [u32]) -> Bool {
+  sizes.size == records.herd_sizes.size and every herd, size in sizes {
+    size == count_in(records.animals, others(records, sick), herd)
+  }
+}
+
+proof fn unmark(animals: [Animal], marked: [Bool], number: Int) {
+  require marked.size == animals.size, 0 <= number < marked.size, marked[number]
+  claim every herd: Int {
+    count_in(animals, marked.with_item_at(number, false), herd)
+      == count_in(animals, marked, herd) - Int(is_in(animals, number, herd))
+  } by {
+    fewer = marked.with_item_at(number, false)
+    count_differs_at(
+      range_list(0, animals.size),
+      number,
+      n => marked.get(n) == true and is_in(animals, n, herd),
+      n => fewer.get(n) == true and is_in(animals, n, herd),
+    )
+  }
+}
+
+proof fn member_is_counted(animals: [Animal], marked: [Bool], number: Int) {
+  require marked.size == animals.size, 0 <= number < marked.size, marked[number]
+  claim count_in(animals, marked, Int(animals[number].herd)) > 0
+
+  unmark(animals, marked, number)
+  prove count_in(animals, marked.with_item_at(number, false), Int(animals[number].herd)) >= 0
+}
+
+// Only a herd that has animals gets a day. So once as many have days as have animals, they all do.
+proof fn all_are_found(tally: Tally, records: Records) {
+  require tally.is_for(records), tally.found_count == tally.possible_count
+  claim every number in 0..records.animals.size {
+    number == Int(tally.assumption.sick) or tally.has(records, number)
+  }
+
+  prove every number, animal in records.animals {
+    if number != Int(tally.assumption.sick) { tally.sizes[Int(animal.herd)] > 0 }
+  } by {
+    member_is_counted(records.animals, others(records, tally.assumption.sick), number)
+  }
+
+  prove every herd, first in tally.first_exposures { first is none or tally.sizes[herd] > 0 }
+
+  found_are_fewer(tally.sizes, tally.first_exposures)
+}
+
+proof fn found_are_fewer(sizes: [u32], firsts: [Day?]) {
+  require sizes.size == firsts.size, every k, first in firsts { first is none or sizes[k] > 0 }
+  decreases sizes.size
+  claim firsts.count(first => first is not none) <= sizes.count(size => size > 0)
+  claim if firsts.count(first => first is not none) == sizes.count(size => size > 0) {
+    every k, size in sizes { size == 0 or firsts[k] is not none }
+  }
+
+  if sizes.size > 0 {
+    last = sizes.size - 1
+    found_are_fewer(sizes[..last], firsts[..last])
+    prove every k in 0..last {
+      sizes[..last][k] == sizes[k] and firsts[..last][k] == firsts[k]
+    }
+  }
+}
