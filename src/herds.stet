@@ -243,8 +243,8 @@ fn without(
 // Does the same, with the counts of another trace that has the same contacts.
 pub fn Tally.ranked_like(self, records: Records, other: [ExposedHerd]) -> List<ExposedHerd> {
   proved require @is_for(records)
-  proved require has_right_counts(records.animals, contacts(records, @assumption), other)
-  claim are_right(records, @assumption, result)
+  spec may_trust = has_right_counts(records.animals, contacts(records, @assumption), other)
+  claim if may_trust { are_right(records, @assumption, result) }
 
   herds = other.map(each => {
     first_exposed = @first_exposures[Int(each.herd)] else panic("the traces have the same herds")
@@ -258,7 +258,10 @@ pub fn Tally.ranked_like(self, records: Records, other: [ExposedHerd]) -> List<E
       and first == herds[k].first_exposed
   }
 
-  prove has_right_counts(records.animals, contacts(records, @assumption), herds)
+  prove if may_trust {
+    has_right_counts(records.animals, contacts(records, @assumption), herds)
+  }
+
   rank(records, herds, @assumption)
 }
 
@@ -269,12 +272,12 @@ fn rank(
   herds: [ExposedHerd],
   _assumption: ProofOnly<Assumption>,
 ) -> List<ExposedHerd> {
-  proved require has_right_counts(records.animals, contacts(records, _assumption), herds)
+  spec has_counts = has_right_counts(records.animals, contacts(records, _assumption), herds)
   proved require every each in herds {
     is_first_exposure(records, _assumption, Int(each.herd), each.first_exposed)
   }
 
-  claim are_right(records, _assumption, result)
+  claim if has_counts { are_right(records, _assumption, result) }
 
   sorted = herds.sorted_by(each => {
     (each.first_exposed, -Int(each.contact_count), records.herd_name(each.herd))
@@ -283,10 +286,5 @@ fn rank(
   prove is_ranked(sorted)
   prove every each in herds { sorted.has(each) }
   prove every each in sorted { herds.has(each) }
-  prove every j in 0..sorted.size {
-    every i in 0..j { sorted[i].herd != sorted[j].herd }
-  }
-
-  prove has_right_counts(records.animals, contacts(records, _assumption), sorted)
   sorted
 }

@@ -2,14 +2,16 @@
 //
 // It exposes the same animals on the same days as trace.stet. But with no chains to choose among,
 // a day's events can go in any order, and a paddock only needs the day that it's clean again.
+part proofs/spread
+
 import parallel
 import ./contagion { Assumption }
 import ./groups { Group }
-import ./herds { ExposedHerd, Tally }
+import ./herds { ExposedHerd, are_right, contacts, has_right_counts }
 import ./index { Arrival }
 import ./records { AnimalId, GroupId, PaddockId, Records }
 import ./stays { Day, Linger }
-import ./sweep { Sweep, combinations, groups_at_once }
+import ./sweep { Sweep, combinations, groups_at_once, has_arrived, last_fouled }
 
 // Returns the herds for each starting day in turn, with each lingering period.
 //
@@ -48,25 +50,39 @@ pub fn find_herds(
   assumption: Assumption,
   known: [ExposedHerd]? = none,
 ) -> List<ExposedHerd> {
+  spec may_trust = if known is some(expected) {
+    has_right_counts(records.animals, contacts(records, assumption), expected)
+  } else {
+    true
+  }
+
+  claim if may_trust { are_right(records, assumption, result) }
+
   var sweep = Sweep.new(records, assumption)
   var spread = Spread {
     linger: assumption.linger,
     clean_from: List.filled(records.paddock_count(), stays.first_day),
     contaminating: sweep.alerts.map(alert => alert.id),
-    tally: Tally.new(records, assumption),
   }
 
+  prove every k, alert in sweep.alerts { spread.contaminating[k] == alert.id }
   loop {
+    invariant sweep.assumption == assumption and spread.has_all_work(records, sweep)
+    invariant spread.reaching.is_empty() or not spread.contaminating.is_empty()
+
     // Each wave takes one step for many groups, so that their cache misses overlap.
     while not spread.contaminating.is_empty() {
+      invariant sweep.assumption == assumption and spread.has_all_work(records, sweep)
+      invariant spread.reaching.is_empty() or not spread.contaminating.is_empty()
+
       spread.contaminate(records, edit sweep)
       spread.reach(records, edit sweep)
-      if known is some(expected) and spread.tally.found_count == expected.size {
-        return spread.tally.ranked_like(records, expected)
+      if known is some(expected) and sweep.tally.found_count == expected.size {
+        return sweep.tally.ranked_like(records, expected)
       }
     }
 
-    if not sweep.advance() { return spread.tally.ranked(records, sweep.unexposed()) }
+    if not sweep.advance() { return sweep.herds() }
     spread.arrive(records, edit sweep)
   }
 }
@@ -75,13 +91,26 @@ type Spread {
   linger: Linger,
   clean_from: List<i32>,         // for each paddock
   contaminating: List<GroupId>,  // groups that start to contaminate their paddocks today
-  fouled: List<PaddockId> = [],  // paddocks that were clean until those did
   reaching: List<GroupId> = [],  // groups that meet contaminated ground today
-  tally: Tally,
 }
 
 fn Spread.arrive(edit self, records: Records, edit sweep: Sweep) {
-  for Arrival { id, paddock } in records.index.arriving(sweep.today) {
+  proved require @is_in_step(records, sweep), sweep.has_only_arrivals()
+  proved require @contaminating.is_empty(), @reaching.is_empty()
+  claim @has_all_work(records, sweep) and (@reaching.is_empty() or not @contaminating.is_empty())
+
+  arrivals = records.index.arriving(sweep.today)
+  for done, Arrival { id, paddock } in arrivals {
+    invariant @is_in_step(records, sweep) and sweep.has_only_arrivals()
+    invariant may_contaminate(sweep, @contaminating) and sweep.may_reach(@reaching)
+    invariant @reaching.is_empty() or not @contaminating.is_empty()
+    invariant every k in 0..done {
+      earlier = arrivals[k].id
+      (@contaminating.has(earlier) or not sweep.must_contaminate(Int(earlier)))
+        and (@reaching.has(earlier) or not sweep.must_reach(Int(earlier)))
+    }
+
+    prove sweep.is_here(Int(id)) and sweep.paddock_of(Int(id)) == Int(paddock)
     if not sweep.is_needed(paddock) { continue }
     is_contaminated = sweep.today < @clean_from[Int(paddock)]
     if is_contaminated or sweep.is_carrying(id) { @contaminating.push(id) } else { sweep.watch(id) }
@@ -90,25 +119,59 @@ fn Spread.arrive(edit self, records: Records, edit sweep: Sweep) {
 }
 
 fn Spread.contaminate(edit self, records: Records, edit sweep: Sweep) {
+  proved require @has_all_work(records, sweep)
+  claim @has_all_work(records, sweep) and @contaminating.is_empty()
+
+  var fouled = List<PaddockId>()  // the paddocks that were clean until now
   for id in @contaminating { records.groups.prefetch(Int(id)) }
-  for id in @contaminating {
+  for done, id in @contaminating {
+    invariant @is_in_step(records, sweep)
+    invariant may_contaminate(sweep, @contaminating) and sweep.may_reach(@reaching)
+    invariant every paddock in fouled { sweep.is_foul(Int(paddock)) }
+    invariant every other in 0..records.groups.size {
+      if sweep.must_contaminate(other) {
+        any k in done..@contaminating.size { Int(@contaminating[k]) == other }
+      }
+    }
+
+    invariant every other, group in records.groups {
+      if sweep.is_taken(other) or sweep.must_reach(other) and not fouled.has(group.paddock) {
+        has_group(@reaching, other)
+      }
+    }
+
     Group { paddock, stay } = records.groups[id]
     days = stays.contaminated_days(stay, sweep.today, @linger) else continue
+    prove days.last == last_fouled(records, @linger, Int(id))
     edit clean_from = @clean_from[Int(paddock)]
-    if clean_from <= sweep.today and sweep.is_needed(paddock) { @fouled.push(paddock) }
+    if clean_from <= sweep.today and sweep.is_needed(paddock) { fouled.push(paddock) }
     clean_from = max(clean_from, days.last + 1)
+    sweep.note_contamination(id)
   }
 
-  for each in sweep.take_present(@fouled) { @reaching.push(each.id) }
+  spec before = @reaching
+  present = sweep.take_present(fouled)
+  @reaching.extend(present.map(each => each.id))
+  prove every k, each in present { @reaching[before.size + k] == each.id }
+  prove every k, id in before { @reaching[k] == id }
   @contaminating.clear()
-  @fouled.clear()
 }
 
-fn Spread.reach(edit self, records: Records, edit sweep: Sweep) {
-  for ids in @reaching.chunks(groups_at_once) {
+fn Spread.reach(edit self, _records: Records, edit sweep: Sweep) {
+  proved require @has_all_work(_records, sweep)
+  claim @has_all_work(_records, sweep) and @reaching.is_empty()
+
+  for start in 0..@reaching.size by groups_at_once {
+    invariant @has_all_work(_records, sweep)
+    invariant every k in 0..min(start, @reaching.size) { sweep.has_reached(Int(@reaching[k])) }
+
+    ids = @reaching[start..].first_items(groups_at_once)
+    prove every k in start..start + ids.size { @reaching[k] == ids[k - start] }
     sweep.reach(ids, in_row_order: false)
-    @tally.add(records, sweep.newcomers, sweep.today)
-    for alert in sweep.alerts { @contaminating.push(alert.id) }
+    spec before = @contaminating
+    @contaminating.extend(sweep.alerts.map(alert => alert.id))
+    prove every k, alert in sweep.alerts { @contaminating[before.size + k] == alert.id }
+    prove every k, id in before { @contaminating[k] == id }
   }
 
   @reaching.clear()

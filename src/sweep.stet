@@ -11,6 +11,7 @@ import ./bits { Bits, has_bit }
 import ./contagion {
   Assumption, Link, contaminates, is_earliest, is_exposed_by, leads_to, stands_in,
 }
+import ./herds { ExposedHerd, Tally, are_right }
 import ./index { Present, are_present, has_id }
 import ./legs { Leg, Legs, Member, is_member }
 import ./records { AnimalId, GroupId, PaddockId, Records }
@@ -18,6 +19,11 @@ import ./stays { Day, Linger, includes }
 
 // Returns each starting day in turn, with each lingering period.
 pub fn combinations(sick: AnimalId, start_days: [Day], lingers: [Linger]) -> List<Assumption> {
+  claim result.size == start_days.size * lingers.size
+  claim every each in result {
+    each.sick == sick and start_days.has(each.since) and lingers.has(each.linger)
+  }
+
   start_days.flat_map(since => lingers.map(linger => Assumption { sick, since, linger }))
 }
 
@@ -37,6 +43,7 @@ pub type Sweep {
   passed: List<u32>,        // for each paddock, what `Index.present` needs
   needed_until: List<Day>,  // for each paddock, a day after which no unexposed animal is there
   next_narrowing: Int,      // how few animals have to be left before it's worth doing again
+  pub readonly tally: Tally,
   arrival_count: Int = 0,
   members: List<Member> = [],
   to_carry: List<AnimalId> = [],
@@ -52,6 +59,8 @@ pub type Sweep {
   claim is_up_to_date(@records, @assumption, @states, @today)
   claim is_truly_fouled(@records, @assumption, @fouled_until, @today)
   claim has_past_fouling(@records, @assumption, @needed_until, @fouled_until, @today)
+
+  claim is_tallied(@records, @assumption, @states, @tally)
 
   // The rest mean what their comments say.
   claim knows_legs(@records.legs, @states)
@@ -114,6 +123,24 @@ pub spec fn Sweep.is_day_done(self) -> Bool {
   }
 }
 
+// All of the day's work is about the groups that arrive on it.
+pub spec fn Sweep.has_only_arrivals(self) -> Bool {
+  includes(@records.index.days, @today) and every id, group in @records.groups {
+    not @is_taken(id)
+      and (group.stay.first == @today or not @must_contaminate(id) and not @must_reach(id))
+  }
+}
+
+pub spec fn Sweep.may_reach(self, ids: [GroupId]) -> Bool {
+  every id in ids { @is_here(Int(id)) and @is_foul(@paddock_of(Int(id))) }
+}
+
+pub spec fn Sweep.has_exposed_all(self) -> Bool {
+  every animal: Int {
+    @is_exposed(animal) == is_exposed_by(@records, @assumption, animal, stays.last_day)
+  }
+}
+
 pub spec fn has_alert(alerts: [Alert], id: Int) -> Bool {
   any alert in alerts { Int(alert.id) == id }
 }
@@ -168,6 +195,7 @@ pub fn Sweep.new(records: Records, assumption: Assumption) -> Sweep {
     passed,
     needed_until,
     next_narrowing: records.animals.size / 2,
+    tally: Tally.new(records, assumption),
     alerts,
   }
 }
@@ -215,19 +243,9 @@ pub fn Sweep.advance(edit self) -> Bool {
   claim identical(@records, old @records) and @states == old @states
 
   // It only stops once every animal that a chain can reach has been exposed.
-  claim result or every animal: Int {
-    @is_exposed(animal) == is_exposed_by(@records, @assumption, animal, stays.last_day)
-  }
+  claim result or @has_exposed_all()
 
-  // The new day's work is all about its arrivals.
-  claim if result {
-    @today > old @today
-      and includes(@records.index.days, @today)
-      and every id, group in @records.groups {
-        not @is_taken(id)
-          and (group.stay.first == @today or not @must_contaminate(id) and not @must_reach(id))
-      }
-  }
+  claim if result { @today > old @today and @has_only_arrivals() }
 
   next = if @unexposed_count == 0 { none } else { @records.index.next_arrival(@today) }
   day = next else {
@@ -298,7 +316,15 @@ inline fn add_needs(
   }
 }
 
-pub simd fn Sweep.unexposed(self) -> List<AnimalId> {
+// Returns the herds that have contacts, in the order to examine them.
+pub fn Sweep.herds(self) -> List<ExposedHerd> {
+  proved require @has_exposed_all()
+  claim are_right(@records, @assumption, result)
+
+  @tally.ranked(@records, @unexposed())
+}
+
+simd fn Sweep.unexposed(self) -> List<AnimalId> {
   claim every animal in result { Int(animal) < @states.size and not @is_exposed(Int(animal)) }
   claim every number in 0..@states.size {
     @is_exposed(number) or any animal in result { Int(animal) == number }
@@ -402,7 +428,7 @@ pub fn Sweep.take_present(edit self, paddocks: [PaddockId]) -> List<Present> {
 
 // Exposes the rest of each group's members, and says so in `newcomers` and `alerts`.
 pub simd fn Sweep.reach(edit self, ids: [GroupId], in_row_order: Bool) {
-  proved require every id in ids { @is_here(Int(id)) and @is_foul(@paddock_of(Int(id))) }
+  proved require @may_reach(ids)
   claim identical(@records, old @records)
   claim every id: Int {
     @has_reached(id) == ((old self).has_reached(id) or any each in ids { Int(each) == id })
@@ -490,6 +516,11 @@ pub simd fn Sweep.reach(edit self, ids: [GroupId], in_row_order: Bool) {
   }
 
   @unexposed_count -= @newcomers.size
+  prove every animal in @newcomers {
+    animal != start.assumption.sick and Int(animal) < start.states.size
+  }
+
+  @tally.add(@records, @newcomers, @today)
   carry(legs, @to_carry, edit @carrying, edit @watched, edit @alerts)
   proof exposing_keeps_claims(start, @states, @newcomers, @to_carry, @carrying)
 }

@@ -5,7 +5,7 @@
 // fewest links. The rest of the order only chooses among equal chains, as model.tests spells out.
 import ./contagion { Assumption }
 import ./groups { Group }
-import ./herds { ExposedHerd, Tally }
+import ./herds { ExposedHerd }
 import ./index { Arrival, Present }
 import ./records { AnimalId, GroupId, PaddockId, Records }
 import ./stays { Day, Linger }
@@ -36,7 +36,6 @@ pub fn find_contacts(records: Records, assumption: Assumption) -> Trace {
     ranks: List.filled(records.animals.size, unexposed),
     ground: List.filled(records.paddock_count(), []),
     animals: [assumption.sick],
-    tally: Tally.new(records, assumption),
   }
 
   search.ranks[Int(assumption.sick)] = rank_of(0, 0)
@@ -45,7 +44,7 @@ pub fn find_contacts(records: Records, assumption: Assumption) -> Trace {
     search.finish_day(records, edit sweep)
     if not sweep.advance() {
       return Trace {
-        herds: search.tally.ranked(records, sweep.unexposed()),
+        herds: sweep.herds(),
         animals: take search.animals,
         exposures: take search.exposures,
       }
@@ -84,7 +83,6 @@ type Search {
   knock_ons: List<(GroupId, AnimalId)> = [],  // where the last round's contacts are
   animals: List<AnimalId>,
   exposures: List<Exposure> = [],
-  tally: Tally,
 }
 
 fn Search.arrive(edit self, records: Records, edit sweep: Sweep) {
@@ -222,7 +220,6 @@ fn Search.reach(edit self, records: Records, edit sweep: Sweep, all: [Event]) {
   for events in all.chunks(groups_at_once) {
     sweep.reach(events.map(event => event.id), in_row_order: true)
     for animal in sweep.newcomers { @ranks.prefetch(Int(animal)) }
-    @tally.add(records, sweep.newcomers, sweep.today)
     var turn = @animals.size
     turns_before = turn
     @animals.extend(sweep.newcomers)

@@ -79,6 +79,17 @@ spec fn has_left_exposed(records: Records, assumption: Assumption, id: Int) -> B
   }
 }
 
+spec fn is_tallied(
+  records: Records,
+  assumption: Assumption,
+  states: [State],
+  tally: Tally,
+) -> Bool {
+  tally.assumption == assumption and tally.is_for(records) and every animal in 0..states.size {
+    animal == Int(assumption.sick) or not is_marked(states, animal) or tally.has(records, animal)
+  }
+}
+
 spec fn knows_legs(legs: Legs, states: [State]) -> Bool {
   every animal, state in states { state is not :has_one_leg or legs.has_one(animal) }
 }
