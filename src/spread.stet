@@ -5,9 +5,9 @@
 part proofs/spread
 
 import parallel
-import ./contagion { Assumption }
+import ./contagion { Assumption, is_contact }
 import ./groups { Group }
-import ./herds { ExposedHerd, are_right, contacts, has_right_counts }
+import ./herds { ExposedHerd, are_right, contacts, has_right_counts, total }
 import ./index { Arrival }
 import ./records { AnimalId, GroupId, PaddockId, Records }
 import ./stays { Day, Linger }
@@ -24,6 +24,11 @@ pub fn find_all_herds(
   start_days: [Day],
   lingers: [Linger],
 ) -> List<List<ExposedHerd>> {
+  claim result.size == start_days.size * lingers.size
+  claim every at, assumption in combinations(sick, start_days, lingers) {
+    are_right(records, assumption, result[at])
+  }
+
   all = combinations(sick, start_days, lingers)
   earliest = start_days.min() else return []
   shortest = lingers.min() else return []
@@ -32,16 +37,36 @@ pub fn find_all_herds(
   bounds.push_unique(most_cautious)
   var found = Map<Assumption, List<ExposedHerd>>()
   for at, own in parallel.map(bounds, bound => find_herds(records, bound)) {
+    invariant are_all_right(records, found)
+
     found[bounds[at]] = own
   }
 
+  prove every each in all { is_within(each, shortest, most_cautious) }
+  parallel.map(all, assumption => find_between(records, assumption, shortest, most_cautious, found))
+}
+
+// `found` has the herds for the most cautious assumption, and for this one's shortest period.
+fn find_between(
+  records: Records,
+  assumption: Assumption,
+  shortest: Linger,
+  most_cautious: Assumption,
+  found: Map<Assumption, List<ExposedHerd>>,
+) -> List<ExposedHerd> {
+  spec is_bounded = are_all_right(records, found) and is_within(assumption, shortest, most_cautious)
+  claim if is_bounded { are_right(records, assumption, result) }
+
+  if found.get(assumption) is some(own) { return own }
+  least_cautious = Assumption { ..assumption, linger: shortest }
+  fewest = found.get(least_cautious) else panic("it's one of the bounds")
   most = found.get(most_cautious) else panic("it's one of the bounds")
-  parallel.map(all, assumption => {
-    if found.get(assumption) is some(own) { return own }
-    fewest = found.get(Assumption { ..assumption, linger: shortest }) else panic("it's a bound")
-    is_known = herds.contact_count(fewest) == herds.contact_count(most)
-    find_herds(records, assumption, if is_known { most[..] } else { none })
-  })
+  is_known = herds.contact_count(fewest) == herds.contact_count(most)
+  proof if is_bounded and is_known {
+    equal_totals_settle_the_counts(records, least_cautious, fewest, assumption, most_cautious, most)
+  }
+
+  find_herds(records, assumption, if is_known { most[..] } else { none })
 }
 
 // `known` has the herds and their counts, if they're known from another assumption.

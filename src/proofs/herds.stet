@@ -73,3 +73,42 @@ proof fn found_are_fewer(sizes: [u32], firsts: [Day?]) {
     }
   }
 }
+
+// The herds' counts add up to the number of contacts.
+pub proof fn counts_add_up(animals: [Animal], marked: [Bool], herds: [ExposedHerd]) {
+  require marked.size == animals.size, has_right_counts(animals, marked, herds)
+  claim total(herds) == marked.count_of(true)
+
+  first_counts_add_up(animals, marked, herds, herds.size)
+  count_same(
+    range_list(0, animals.size),
+    n => marked.get(n) == true and is_in_first(animals, n, herds, herds.size),
+    n => marked.get(n) == true,
+  )
+  prove every size in 0..marked.size + 1 {
+    range_list(0, size).count(n => marked.get(n) == true) == marked[..size].count_of(true)
+  }
+}
+
+spec fn is_in_first(animals: [Animal], number: Int, herds: [ExposedHerd], count: Int) -> Bool {
+  any k, each in herds { k < count and is_in(animals, number, Int(each.herd)) }
+}
+
+proof fn first_counts_add_up(animals: [Animal], marked: [Bool], herds: [ExposedHerd], count: Int) {
+  require has_right_counts(animals, marked, herds), 0 <= count <= herds.size
+  decreases count
+  claim total(herds[..count]) == range_list(0, animals.size)
+    .count(n => marked.get(n) == true and is_in_first(animals, n, herds, count))
+
+  if count > 0 {
+    first_counts_add_up(animals, marked, herds, count - 1)
+    herd = Int(herds[count - 1].herd)
+    prove every size in 0..animals.size + 1 {
+      range_list(0, size)
+          .count(n => marked.get(n) == true and is_in_first(animals, n, herds, count))
+        == range_list(0, size)
+            .count(n => marked.get(n) == true and is_in_first(animals, n, herds, count - 1))
+          + range_list(0, size).count(n => marked.get(n) == true and is_in(animals, n, herd))
+    }
+  }
+}
