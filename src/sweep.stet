@@ -145,14 +145,16 @@ pub spec fn has_alert(alerts: [Alert], id: Int) -> Bool {
   any alert in alerts { Int(alert.id) == id }
 }
 
-// Each alert is about an exposed animal, and a group of its own that has arrived.
+// The alert is about an exposed animal, and a group of its own that has arrived.
+pub spec fn Sweep.is_true_alert(self, alert: Alert) -> Bool {
+  @is_exposed(Int(alert.newcomer))
+    and @carries(Int(alert.id))
+    and is_member(@records.legs.all, Int(alert.newcomer), Int(alert.id))
+    and has_arrived(@records, Int(alert.id), @today)
+}
+
 pub spec fn Sweep.has_true_alerts(self) -> Bool {
-  every alert in @alerts {
-    @is_exposed(Int(alert.newcomer))
-      and @carries(Int(alert.id))
-      and is_member(@records.legs.all, Int(alert.newcomer), Int(alert.id))
-      and has_arrived(@records, Int(alert.id), @today)
-  }
+  every alert in @alerts { @is_true_alert(alert) }
 }
 
 pub spec fn has_arrived(records: Records, id: Int, today: Day) -> Bool {

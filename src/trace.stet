@@ -3,13 +3,21 @@
 // It goes a day at a time. Within a day, events are handled in order of the chain's length, and
 // none leads to a shorter one. So the first to reach an animal is its earliest exposure, by the
 // fewest links. The rest of the order only chooses among equal chains, as model.tests spells out.
-import ./contagion { Assumption }
+part proofs/trace
+
+import ./contagion {
+  Assumption, Link, contaminates, is_earliest, is_exposed_by, leads_to, stands_in,
+}
 import ./groups { Group }
-import ./herds { ExposedHerd }
+import ./herds { ExposedHerd, are_right }
 import ./index { Arrival, Present }
+import ./legs { is_member }
 import ./records { AnimalId, GroupId, PaddockId, Records }
 import ./stays { Day, Linger }
-import ./sweep { Sweep, groups_at_once }
+import ./sweep {
+  Alert, Sweep, end_before, groups_at_once, has_alert, has_animal, has_arrived, is_distinct,
+  last_fouled,
+}
 
 // The animals with the turns first_turn..end_turn were exposed together by the one whose turn is
 // `source`. That's the last link of a chain that has `links` in all.
@@ -29,18 +37,125 @@ pub inline fn Trace.animals_of(self, exposure: Exposure) -> [AnimalId] {
   @animals[exposure.first_turn..exposure.end_turn]
 }
 
+// The exposures share out the turns from 1 to end_turn, in order of their days.
+spec fn are_in_turn(exposures: [Exposure], end_turn: Int) -> Bool {
+  end_turn == turn_before(exposures, exposures.size) and every k, each in exposures {
+    turn_before(exposures, k) == each.first_turn < each.end_turn <= end_turn
+      and (k == 0 or exposures[k - 1].day <= each.day)
+  }
+}
+
+spec fn turn_before(exposures: [Exposure], k: Int) -> Int {
+  if exposures.get(k - 1) is some(before) { before.end_turn } else { 1 }
+}
+
+// The source was exposed before these animals, and had contaminated the paddock where they stood on
+// the day. No chain exposes any of them sooner.
+spec fn is_borne_out(
+  records: Records,
+  assumption: Assumption,
+  animals: [AnimalId],
+  exposure: Exposure,
+) -> Bool {
+  opaque
+
+  Exposure { first_turn, end_turn, day, paddock, source, .. } = exposure
+  source < first_turn <= end_turn <= animals.size
+    and has_fouled(records, assumption, Int(animals[source]), Int(paddock), day)
+    and every turn in first_turn..end_turn {
+      stands_in(records, Int(animals[turn]), Int(paddock), day)
+        and is_earliest(records, assumption, Int(animals[turn]), day)
+    }
+}
+
+// Some chain exposes the source in time for it to have contaminated the paddock on the day.
+spec fn has_fouled(
+  records: Records,
+  assumption: Assumption,
+  source: Int,
+  paddock: Int,
+  day: Int,
+) -> Bool {
+  opaque
+
+  any exposed: Day {
+    is_exposed_by(records, assumption, source, exposed)
+      and contaminates(records, assumption.linger, source, exposed, paddock, day)
+  }
+}
+
+// Rules 1 to 5 of NOTES.md.
+pub spec fn Trace.is_right(self, records: Records, assumption: Assumption) -> Bool {
+  @animals.first() == assumption.sick
+    and is_distinct(@animals)
+    and (every animal: Int {
+      has_animal(@animals, animal) == is_exposed_by(records, assumption, animal, stays.last_day)
+    })
+    and are_in_turn(@exposures, @animals.size)
+    and (every each in @exposures { is_borne_out(records, assumption, @animals, each) })
+    and are_right(records, assumption, @herds)
+}
+
+// Each link follows from the day that's shown for its source, so no chain runs backward.
+pub proof fn each_link_follows_its_source(
+  records: Records,
+  assumption: Assumption,
+  trace: Trace,
+  exposure: Exposure,
+  turn: u32,
+  source_day: Day,
+) {
+  require trace.is_right(records, assumption), trace.exposures.has(exposure)
+  require exposure.first_turn <= turn < exposure.end_turn
+  require if exposure.source == 0 {
+    source_day == assumption.since
+  } else {
+    any each in trace.exposures {
+      each.first_turn <= exposure.source < each.end_turn and each.day == source_day
+    }
+  }
+
+  claim exposure.source < turn < trace.animals.size and source_day <= exposure.day
+  claim leads_to(
+    records,
+    assumption.linger,
+    Link { animal: Int(trace.animals[exposure.source]), paddock: 0, day: source_day },
+    Link { animal: Int(trace.animals[turn]), paddock: Int(exposure.paddock), day: exposure.day },
+  )
+
+  prove is_borne_out(records, assumption, trace.animals, exposure)
+
+  source = Int(trace.animals[exposure.source])
+  contagion.nobody_is_exposed_before_the_start(records, assumption)
+  prove not is_exposed_by(records, assumption, source, source_day - 1)
+  fouls_from_its_earliest_day(
+    records,
+    assumption,
+    source,
+    source_day,
+    Int(exposure.paddock),
+    exposure.day,
+  )
+}
+
 pub fn find_contacts(records: Records, assumption: Assumption) -> Trace {
+  claim result.is_right(records, assumption)
+
   var sweep = Sweep.new(records, assumption)
   var search = Search {
     linger: assumption.linger,
     ranks: List.filled(records.animals.size, unexposed),
     ground: List.filled(records.paddock_count(), []),
+    knock_ons: copy sweep.alerts,
     animals: [assumption.sick],
   }
 
   search.ranks[Int(assumption.sick)] = rank_of(0, 0)
-  for alert in sweep.alerts { search.knock_ons.push((alert.id, alert.newcomer)) }
+  prove search.animals[0] == assumption.sick
   loop {
+    invariant sweep.assumption == assumption and search.is_sound(records, sweep)
+    invariant search.has_all_work(sweep, search.contaminating, search.meeting)
+
     search.finish_day(records, edit sweep)
     if not sweep.advance() {
       return Trace {
@@ -59,7 +174,11 @@ type Rank = distinct u64
 
 const unexposed = Rank(u64.max_value())
 
-fn rank_of(links: u32, turn: Int) -> Rank { Rank((u64(links) << 32) | u64(u32(turn))) }
+fn rank_of(links: u32, turn: Int) -> Rank {
+  claim result.turn() == turn
+
+  Rank((u64(links) << 32) | u64(u32(turn)))
+}
 
 fn Rank.links(self) -> u32 { u32(u64(self) >> 32) }
 
@@ -78,38 +197,86 @@ type Search {
   ranks: List<Rank>,                  // for each animal, its links and its turn among the exposed
   ground: List<List<Contamination>>,  // for each paddock, best first, and each outlasts the last
   contamination_count: Size = 0,
-  contaminating: List<Event> = [],            // today's arrivals that have an exposed member
-  meeting: List<Event> = [],                  // today's arrivals on contaminated ground
-  knock_ons: List<(GroupId, AnimalId)> = [],  // where the last round's contacts are
+  contaminating: List<Event> = [],  // today's arrivals that have an exposed member
+  meeting: List<Event> = [],        // today's arrivals on contaminated ground
+  knock_ons: List<Alert>,           // where the last round's contacts are
   animals: List<AnimalId>,
   exposures: List<Exposure> = [],
 }
 
 fn Search.arrive(edit self, records: Records, edit sweep: Sweep) {
+  proved require @is_sound(records, sweep), sweep.has_only_arrivals()
+  proved require @contaminating.is_empty(), @meeting.is_empty(), @knock_ons.is_empty()
+  claim @is_sound(records, sweep) and @has_all_work(sweep, @contaminating, @meeting)
+
   var carrying = List<GroupId>()
-  for Arrival { id, paddock } in records.index.arriving(sweep.today) {
+  arrivals = records.index.arriving(sweep.today)
+  for Arrival { id, paddock } in arrivals {
     if sweep.is_needed(paddock) { records.groups.prefetch(Int(id)) }
   }
 
-  for Arrival { id, paddock } in records.index.arriving(sweep.today) {
+  for done, Arrival { id, paddock } in arrivals {
+    invariant @is_sound(records, sweep) and sweep.has_only_arrivals()
+    invariant every each in carrying { sweep.is_here(Int(each)) and sweep.carries(Int(each)) }
+    invariant are_meeting(sweep, @animals, @meeting)
+    invariant every k in 0..done {
+      earlier = arrivals[k].id
+      (carrying.has(earlier) or not sweep.must_contaminate(Int(earlier)))
+        and (has_event(@meeting, Int(earlier)) or not sweep.must_reach(Int(earlier)))
+    }
+
+    prove sweep.is_here(Int(id)) and sweep.paddock_of(Int(id)) == Int(paddock)
     if not sweep.is_needed(paddock) { continue }
     sweep.watch(id)
     if sweep.is_carrying(id) { carrying.push(id) }
-    if @best_contamination(paddock, sweep.today) is some(Contamination { rank, source, .. }) {
+    best = best_contamination(edit @ground, paddock, sweep, @animals)
+    if best is some(Contamination { rank, source, .. }) {
+      spec before = @meeting
       @meeting.push(Event { rank, source, id, group: records.groups[id] })
+      proof one_more_event(before, @meeting[before.size])
     }
   }
 
   records.legs.prefetch_candidates(carrying)
-  for id in carrying {
-    var best = u64(unexposed)
-    for member in records.legs.candidates(id) {
-      // All ones if it isn't a member, since a branch here would be a guess.
-      best = min(best, u64(@ranks[Int(member.animal)]) | (u64(Int(member.is_in(id))) -% 1))
+  for done, id in carrying {
+    invariant are_contaminating(sweep, @animals, @contaminating)
+    invariant @contaminating.size == done
+      and every k in 0..done { @contaminating[k].id == carrying[k] }
+
+    @contaminating.push(contaminating_event(records, id, @best_member(records, sweep, id)))
+  }
+}
+
+inline fn Search.best_member(self, records: Records, _sweep: Sweep, id: GroupId) -> Rank {
+  proved require @is_sound(records, _sweep), _sweep.carries(Int(id))
+  claim @animals.get(result.turn()) is some(animal)
+    and is_member(records.legs.all, Int(animal), Int(id))
+
+  var best = u64(unexposed)
+  candidates = records.legs.candidates(id)
+  for done, member in candidates {
+    invariant best == u64(unexposed)
+      or @animals.get(Rank(best).turn()) is some(animal)
+        and is_member(records.legs.all, Int(animal), Int(id))
+    invariant every k in 0..done {
+      if candidates[k].covers(Int(id), Int(id)) and _sweep.is_exposed(Int(candidates[k].animal)) {
+        best < u64(unexposed)
+      }
     }
 
-    @contaminating.push(contaminating_event(records, id, Rank(best)))
+    // All ones if it isn't a member, since a branch here would be a guess.
+    rank = u64(@ranks[Int(member.animal)]) | (u64(Int(member.is_in(id))) -% 1)
+    prove rank
+      == u64(if member.covers(Int(id), Int(id)) { @ranks[Int(member.animal)] } else { unexposed })
+    prove if member.covers(Int(id), Int(id)) {
+      is_member(records.legs.all, Int(member.animal), Int(id))
+    }
+
+    best = min(best, rank)
   }
+
+  prove _sweep.is_carrying(id)
+  Rank(best)
 }
 
 fn contaminating_event(records: Records, id: GroupId, source: Rank) -> Event {
@@ -117,40 +284,61 @@ fn contaminating_event(records: Records, id: GroupId, source: Rank) -> Event {
   Event { rank, source: source.turn(), id, group: records.groups[id] }
 }
 
-fn Search.best_contamination(edit self, paddock: PaddockId, today: Day) -> Contamination? {
-  edit ground = @ground[Int(paddock)]
-  ground.remove_range(0, ground.find_where(each => each.until >= today) else ground.size)
+fn best_contamination(
+  edit grounds: [List<Contamination>],
+  paddock: PaddockId,
+  sweep: Sweep,
+  _animals: [AnimalId],
+) -> Contamination? {
+  proved require are_grounds(sweep, _animals, grounds)
+  claim are_grounds(sweep, _animals, grounds)
+  claim (result is not none) == sweep.is_foul(Int(paddock))
+  claim if result is some(best) { is_cause(sweep, _animals, best.source, paddock) }
+
+  edit ground = grounds[Int(paddock)]
+  spec before = ground
+  stale = ground.find_where(each => each.until >= sweep.today) else ground.size
+  ground.remove_range(0, stale)
+  prove ground.size == before.size - stale and every k, each in ground { each == before[stale + k] }
   try ground.first()
 }
 
 // Of one source's groups, the earliest goes first.
 fn sort_contaminating(edit events: [Event]) {
+  claim have_same_events(old events, events)
+
   events.sort_by(event => (event.rank, event.group.paddock, event.group.stay.sort_key()))
 }
 
 // Of the groups that meet one contamination, the latest goes first.
 fn sort_meeting(edit events: [Event]) {
+  claim have_same_events(old events, events)
+
   events.sort_by(event => (event.rank, -event.group.stay.sort_key()))
 }
 
 // Handles today's events in rounds, one for each length of chain.
 fn Search.finish_day(edit self, records: Records, edit sweep: Sweep) {
+  proved require @is_sound(records, sweep), @has_all_work(sweep, @contaminating, @meeting)
+  claim @is_sound(records, sweep) and sweep.is_day_done()
+  claim @contaminating.is_empty() and @meeting.is_empty() and @knock_ons.is_empty()
+
   var contaminating = @contaminating.take(), meeting = @meeting.take(), alerted = List<GroupId>()
   sort_contaminating(edit contaminating)
   sort_meeting(edit meeting)
   var later_contaminating = contaminating[..], later_meeting = meeting[..]
   loop {
-    knock_ons = @take_knock_ons(records, sweep.today)
-    for event in knock_ons { alerted.push(event.id) }
-    firsts = [
-      knock_ons.first()?.rank,
-      later_contaminating.first()?.rank,
-      later_meeting.first()?.rank,
-    ]
-    links = (firsts.filter_map(rank => rank).min() else break).links()
+    invariant @is_sound(records, sweep) and @has_all_work(sweep, later_contaminating, later_meeting)
+    invariant every id in alerted { has_arrived(records, Int(id), sweep.today) }
 
+    knock_ons = @take_knock_ons(records, sweep)
+    alerted.extend(knock_ons.map(event => event.id))
+    links = fewest_links([knock_ons, later_contaminating, later_meeting]) else break
     contaminating_count = later_contaminating.partition_point(event => event.rank.links() == links)
     meeting_count = later_meeting.partition_point(event => event.rank.links() == links)
+    proof split_events(later_contaminating, contaminating_count)
+    proof split_events(later_meeting, meeting_count)
+    proof join_events(later_contaminating[..contaminating_count], knock_ons)
     present =
       @contaminate(records, edit sweep, later_contaminating[..contaminating_count] + knock_ons)
     @reach(records, edit sweep, later_meeting[..meeting_count])
@@ -160,15 +348,41 @@ fn Search.finish_day(edit self, records: Records, edit sweep: Sweep) {
   }
 
   // On a later day, a member with a shorter chain may be exposed.
-  for id in alerted { sweep.watch(id) }
+  for id in alerted {
+    invariant @is_sound(records, sweep) and sweep.is_day_done()
+
+    sweep.watch(id)
+  }
 }
 
-fn Search.take_knock_ons(edit self, records: Records, today: Day) -> List<Event> {
-  for (id, _) in @knock_ons { records.groups.prefetch(Int(id)) }
-  var events =
-    @knock_ons.map(((id, source)) => contaminating_event(records, id, @ranks[Int(source)]))
+// Each list is in order of rank.
+fn fewest_links(lists: [[Event]; 3]) -> u32? {
+  claim (result is none) == (lists[0].is_empty() and lists[1].is_empty() and lists[2].is_empty())
+
+  (try lists.filter_map(events => events.first()?.rank).min()).links()
+}
+
+fn Search.take_knock_ons(edit self, records: Records, sweep: Sweep) -> List<Event> {
+  proved require @is_sound(records, sweep)
+  claim @knock_ons.is_empty() and are_contaminating(sweep, @animals, result)
+  claim every id in 0..records.groups.size {
+    if has_alert(old @knock_ons, id) and sweep.is_here(id) { has_event(result, id) }
+  }
+
+  for alert in @knock_ons { records.groups.prefetch(Int(alert.id)) }
+  var events = List<Event>()
+  for done, Alert { newcomer, id } in @knock_ons {
+    invariant are_contaminating(sweep, @animals, events)
+    invariant every k in 0..done {
+      has_event(events, Int(@knock_ons[k].id)) or not sweep.is_here(Int(@knock_ons[k].id))
+    }
+
+    event = contaminating_event(records, id, @ranks[Int(newcomer)])
+    proof one_more_event(events, event)
+    if event.group.stay.last >= sweep.today { events.push(event) }
+  }
+
   @knock_ons.clear()
-  events.retain(event => event.group.stay.last >= today)
   sort_contaminating(edit events)
   events
 }
@@ -180,60 +394,155 @@ fn Search.contaminate(
   edit sweep: Sweep,
   events: [Event],
 ) -> List<Event> {
+  proved require @is_sound(records, sweep), are_contaminating(sweep, @animals, events)
+  claim @is_sound(records, sweep) and are_meeting(sweep, @animals, result)
+  claim every paddock: Int { sweep.is_foul(paddock) or not (old sweep).is_foul(paddock) }
+  claim every id in 0..records.groups.size {
+    if sweep.must_contaminate(id) {
+      (old sweep).must_contaminate(id) and not has_event(events, id)
+    }
+  }
+
+  claim every id in 0..records.groups.size {
+    if is_waiting(sweep, id) { is_waiting(old sweep, id) or has_event(result, id) }
+  }
+
   var paddocks = List<PaddockId>(), causes = List<Contamination>()
-  for Event { rank, source, group, .. } in events {
+  spec start = sweep
+  for done, Event { rank, source, id, group } in events {
+    invariant @is_sound(records, sweep)
+    invariant every paddock: Int { sweep.is_foul(paddock) or not start.is_foul(paddock) }
+    invariant causes.size == paddocks.size and every k, paddock in paddocks {
+      sweep.is_foul(Int(paddock)) and is_cause(start, @animals, causes[k].source, paddock)
+    }
+
+    invariant every other in 0..records.groups.size {
+      if sweep.must_contaminate(other) {
+        start.must_contaminate(other) and every k in 0..done { Int(events[k].id) != other }
+      }
+    }
+
+    invariant every other, each in records.groups {
+      if sweep.must_reach(other) { start.must_reach(other) or paddocks.has(each.paddock) }
+    }
+
     if not sweep.is_needed(group.paddock) { continue }
     days = stays.contaminated_days(group.stay, sweep.today, @linger) else panic("it's here today")
+    prove days.last == last_fouled(records, @linger, Int(id))
+    proof member_fouls(sweep, Int(@animals[source]), Int(id))
     added = Contamination {
       until: days.last,
       rank: rank_of(rank.links(), @contamination_count),
       source,
     }
 
-    if not (@best_contamination(group.paddock, sweep.today) is some(best)
-        and best.rank < added.rank) {
+    best = best_contamination(edit @ground, group.paddock, sweep, @animals)
+    if not (best is some(other) and other.rank < added.rank) {
       paddocks.push(group.paddock)
       causes.push(added)
     }
 
     if insert(edit @ground[Int(group.paddock)], added) { @contamination_count += 1 }
+    sweep.note_contamination(id)
   }
 
-  var present = sweep.take_present(paddocks).map((Present { at, id }) => {
+  found = sweep.take_present(paddocks)
+  var present = found.map((Present { at, id }) => {
     Event { rank: causes[at].rank, source: causes[at].source, id, group: records.groups[id] }
   })
 
+  prove every k, each in found { present[k].id == each.id }
+  prove are_meeting(sweep, @animals, present)
   sort_meeting(edit present)
   present
 }
 
 // Adds a contamination unless a better one lasts as long, and drops those that it makes redundant.
 fn insert(edit ground: List<Contamination>, added: Contamination) -> Bool {
+  proved require outlast(ground)
+  claim outlast(ground) and every each in ground { each == added or (old ground).has(each) }
+  claim latest(ground) == max(latest(old ground), added.until)
+
   at = ground.partition_point(each => each.rank < added.rank)
   if at > 0 and ground[at - 1].until >= added.until { return false }
-  ground.remove_range(at, at + ground[at..].partition_point(each => each.until <= added.until))
+  end = at + ground[at..].partition_point(each => each.until <= added.until)
+  spec before = ground
+  prove end == at or before[end - 1].until <= added.until
+  prove end == before.size or before[end].until > added.until
+  ground.remove_range(at, end)
   ground.insert(at, added)
+  prove every k, each in ground {
+    each == if k < at { before[k] } else if k == at { added } else { before[end + k - at - 1] }
+  }
+
   true
 }
 
 fn Search.reach(edit self, records: Records, edit sweep: Sweep, all: [Event]) {
-  for events in all.chunks(groups_at_once) {
-    sweep.reach(events.map(event => event.id), in_row_order: true)
-    for animal in sweep.newcomers { @ranks.prefetch(Int(animal)) }
-    var turn = @animals.size
-    turns_before = turn
-    @animals.extend(sweep.newcomers)
-    for at, Event { rank, source, group, .. } in events {
-      (first_turn, end_turn) = (u32(turn), u32(turns_before + sweep.newcomer_ends[at]))
-      if first_turn == end_turn { continue }
-      (day, paddock, links) = (sweep.today, group.paddock, rank.links())
-      @exposures.push(Exposure { first_turn, end_turn, day, paddock, source, links })
-      while turn < end_turn {
-        @ranks[Int(@animals[turn])] = rank_of(links, turn)
-        turn += 1
-      }
+  proved require @is_sound(records, sweep), are_meeting(sweep, @animals, all)
+  claim @is_sound(records, sweep) and @has_moved_on(sweep, old self, old sweep)
+  claim every event in all { sweep.has_reached(Int(event.id)) }
+
+  spec (first_self, first_sweep) = (self, sweep)
+  for start in 0..all.size by groups_at_once {
+    invariant @is_sound(records, sweep) and @has_moved_on(sweep, first_self, first_sweep)
+    invariant every k in 0..min(start, all.size) { sweep.has_reached(Int(all[k].id)) }
+
+    events = all[start..].first_items(groups_at_once)
+    prove every k in start..start + events.size { all[k] == events[k - start] }
+    prove every k, event in events { event == all[start + k] }
+    @reach_some(records, edit sweep, events)
+  }
+}
+
+inline fn Search.reach_some(edit self, _records: Records, edit sweep: Sweep, events: [Event]) {
+  proved require @is_sound(_records, sweep), are_meeting(sweep, @animals, events)
+  claim @is_sound(_records, sweep) and @has_moved_on(sweep, old self, old sweep)
+  claim every event in events { sweep.has_reached(Int(event.id)) }
+
+  spec (before, start) = (self, sweep)
+  ids = events.map(event => event.id)
+  prove every k, event in events { ids[k] == event.id }
+  sweep.reach(ids, in_row_order: true)
+  for animal in sweep.newcomers { @ranks.prefetch(Int(animal)) }
+  turns_before = u32(@animals.size)
+  @animals.extend(sweep.newcomers)
+  proof animals_grow(before.animals, sweep.newcomers)
+  proof links_stay_true(_records, sweep.assumption, before.animals, @animals, @exposures)
+  var first_turn = turns_before
+  for at, Event { rank, source, group, .. } in events {
+    invariant first_turn == turns_before + end_before(sweep.newcomer_ends, at)
+    invariant are_true(sweep, @animals, @exposures, first_turn)
+    invariant have_turns(@ranks, @animals, first_turn) and @ranks.size == before.ranks.size
+
+    end_turn = turns_before + u32(sweep.newcomer_ends[at])
+    if first_turn == end_turn { continue }
+    (day, paddock, links) = (sweep.today, group.paddock, rank.links())
+    exposure = Exposure { first_turn, end_turn, day, paddock, source, links }
+    prove every turn in first_turn..end_turn {
+      is_member(_records.legs.all, Int(@animals[turn]), Int(ids[at]))
+        and stands_in(_records, Int(@animals[turn]), Int(paddock), day)
+        and is_earliest(_records, sweep.assumption, Int(@animals[turn]), day)
+    } by {
+      prove @animals[turn] == sweep.newcomers[turn - turns_before]
     }
 
-    for alert in sweep.alerts { @knock_ons.push((alert.id, alert.newcomer)) }
+    prove is_borne_out(_records, sweep.assumption, @animals, exposure)
+    @exposures.push(exposure)
+    for turn in first_turn..end_turn {
+      invariant have_turns(@ranks, @animals, turn) and @ranks.size == before.ranks.size
+
+      @ranks[Int(@animals[turn])] = rank_of(links, turn)
+    }
+
+    first_turn = end_turn
+  }
+
+  @knock_ons.extend(sweep.alerts)
+  prove every k, alert in before.knock_ons { @knock_ons[k] == alert }
+  prove every k, alert in sweep.alerts { @knock_ons[before.knock_ons.size + k] == alert }
+  prove first_turn == @animals.size
+  prove are_grounds(sweep, @animals, @ground) by {
+    prove are_grounds(start, before.animals, @ground)
   }
 }

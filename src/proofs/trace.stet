@@ -1,0 +1,236 @@
+// What the search's lists mean, and why they hold all of a day's work.
+part of trace
+
+// What has been found is true, and agrees with the sweep.
+spec fn Search.is_sound(self, records: Records, sweep: Sweep) -> Bool {
+  identical(sweep.records, records)
+    and @linger == sweep.assumption.linger
+    and @animals.first() == sweep.assumption.sick
+    and @animals.size <= u32.max_value()
+    and is_distinct(@animals)
+    and (every animal: Int { has_animal(@animals, animal) == sweep.is_exposed(animal) })
+    and @ranks.size == records.animals.size
+    and have_turns(@ranks, @animals, @animals.size)
+    and are_true(sweep, @animals, @exposures, @animals.size)
+    and are_grounds(sweep, @animals, @ground)
+    and every alert in @knock_ons { sweep.is_true_alert(alert) }
+}
+
+spec fn Search.has_all_work(self, sweep: Sweep, contaminating: [Event], meeting: [Event]) -> Bool {
+  are_contaminating(sweep, @animals, contaminating)
+    and are_meeting(sweep, @animals, meeting)
+    and (every id in 0..sweep.records.groups.size {
+      if sweep.must_contaminate(id) { has_event(contaminating, id) or has_alert(@knock_ons, id) }
+    })
+    and every id in 0..sweep.records.groups.size {
+      if is_waiting(sweep, id) { has_event(meeting, id) }
+    }
+}
+
+// Reaching groups undoes nothing, and has a knock-on for any work that it makes.
+spec fn Search.has_moved_on(self, sweep: Sweep, before: Search, start: Sweep) -> Bool {
+  @animals.size >= before.animals.size
+    and (every k, animal in before.animals { @animals[k] == animal })
+    and (every id: Int {
+      if start.carries(id) { sweep.carries(id) }
+    })
+    and (every id: Int {
+      if start.has_reached(id) { sweep.has_reached(id) }
+    })
+    and (every id: Int {
+      if has_alert(before.knock_ons, id) { has_alert(@knock_ons, id) }
+    })
+    and every id in 0..sweep.records.groups.size {
+      if sweep.must_contaminate(id) { start.must_contaminate(id) or has_alert(@knock_ons, id) }
+    }
+}
+
+spec fn is_waiting(sweep: Sweep, id: Int) -> Bool { sweep.must_reach(id) or sweep.is_taken(id) }
+
+// The animals before end_turn have their turns in their ranks, and no others have a rank.
+spec fn have_turns(ranks: [Rank], animals: [AnimalId], end_turn: Int) -> Bool {
+  (every turn, animal in animals {
+    turn >= end_turn or ranks.get(Int(animal)) is some(rank) and rank.turn() == turn
+  })
+    and every number, rank in ranks {
+      rank == unexposed or animals.get(rank.turn()) is some(animal) and Int(animal) == number
+    }
+}
+
+spec fn are_true(sweep: Sweep, animals: [AnimalId], exposures: [Exposure], end_turn: Int) -> Bool {
+  are_in_turn(exposures, end_turn) and every each in exposures {
+    each.day <= sweep.today and is_borne_out(sweep.records, sweep.assumption, animals, each)
+  }
+}
+
+spec fn outlast(ground: [Contamination]) -> Bool {
+  every j in 0..ground.size {
+    every i in 0..j { ground[i].until < ground[j].until }
+  }
+}
+
+spec fn latest(ground: [Contamination]) -> Int {
+  if ground.last() is some(last) { last.until } else { Int(stays.first_day) - 1 }
+}
+
+// A paddock's list lasts just as long as the sweep's contamination, and each source is a true one.
+spec fn are_grounds(sweep: Sweep, animals: [AnimalId], grounds: [List<Contamination>]) -> Bool {
+  grounds.size == sweep.fouled_until.size and every paddock, ground in grounds {
+    outlast(ground)
+      and max(latest(ground), sweep.today - 1) == max(sweep.fouled_until[paddock], sweep.today - 1)
+      and every each in ground {
+        each.source < animals.size
+          and fouls_until(
+            sweep.records,
+            sweep.assumption,
+            Int(animals[each.source]),
+            paddock,
+            sweep.today,
+            each.until,
+          )
+      }
+  }
+}
+
+spec fn fouls_until(
+  records: Records,
+  assumption: Assumption,
+  source: Int,
+  paddock: Int,
+  today: Int,
+  until: Int,
+) -> Bool {
+  every day in today..until + 1 { has_fouled(records, assumption, source, paddock, day) }
+}
+
+// The animal with this turn has contaminated the paddock today.
+spec fn is_cause(sweep: Sweep, animals: [AnimalId], source: u32, paddock: PaddockId) -> Bool {
+  animals.get(source) is some(animal)
+    and has_fouled(sweep.records, sweep.assumption, Int(animal), Int(paddock), sweep.today)
+}
+
+spec fn are_contaminating(sweep: Sweep, animals: [AnimalId], events: [Event]) -> Bool {
+  every event in events {
+    sweep.records.groups.get(Int(event.id)) == event.group
+      and sweep.is_here(Int(event.id))
+      and sweep.carries(Int(event.id))
+      and animals.get(event.source) is some(source)
+      and is_member(sweep.records.legs.all, Int(source), Int(event.id))
+  }
+}
+
+spec fn are_meeting(sweep: Sweep, animals: [AnimalId], events: [Event]) -> Bool {
+  every event in events {
+    sweep.records.groups.get(Int(event.id)) == event.group
+      and sweep.is_here(Int(event.id))
+      and sweep.is_foul(Int(event.group.paddock))
+      and is_cause(sweep, animals, event.source, event.group.paddock)
+  }
+}
+
+spec fn has_event(events: [Event], id: Int) -> Bool {
+  any event in events { Int(event.id) == id }
+}
+
+spec fn have_same_events(before: [Event], after: [Event]) -> Bool {
+  (every event in after { before.has(event) }) and every id: Int {
+    if has_event(before, id) { has_event(after, id) }
+  }
+}
+
+proof fn one_more_event(events: [Event], added: Event) {
+  claim every id: Int {
+    has_event(events + [added], id) == (has_event(events, id) or Int(added.id) == id)
+  }
+
+  join_events(events, [added])
+  prove [added][0] == added
+}
+
+proof fn join_events(first: [Event], second: [Event]) {
+  claim every id: Int {
+    has_event(first + second, id) == (has_event(first, id) or has_event(second, id))
+  }
+
+  prove every k, event in first { (first + second)[k] == event }
+  prove every k, event in second { (first + second)[first.size + k] == event }
+}
+
+proof fn split_events(events: [Event], count: Int) {
+  require 0 <= count <= events.size
+  claim every id: Int {
+    has_event(events, id) == (has_event(events[..count], id) or has_event(events[count..], id))
+  }
+
+  join_events(events[..count], events[count..])
+  prove events[..count] + events[count..] == events
+}
+
+proof fn animals_grow(animals: [AnimalId], added: [AnimalId]) {
+  require is_distinct(animals),
+    is_distinct(added),
+    every animal in added { not has_animal(animals, Int(animal)) }
+  claim is_distinct(animals + added)
+  claim every number: Int {
+    has_animal(animals + added, number)
+      == (has_animal(animals, number) or has_animal(added, number))
+  }
+
+  prove every k, animal in animals { (animals + added)[k] == animal }
+  prove every k, animal in added { (animals + added)[animals.size + k] == animal }
+}
+
+proof fn links_stay_true(
+  records: Records,
+  assumption: Assumption,
+  before: [AnimalId],
+  animals: [AnimalId],
+  exposures: [Exposure],
+) {
+  require before.is_prefix_of(animals),
+    every each in exposures { is_borne_out(records, assumption, before, each) }
+  claim every each in exposures { is_borne_out(records, assumption, animals, each) }
+}
+
+proof fn member_fouls(sweep: Sweep, source: Int, id: Int) {
+  spec (records, assumption) = (sweep.records, sweep.assumption)
+
+  require sweep.is_here(id), sweep.is_exposed(source), is_member(records.legs.all, source, id)
+
+  claim fouls_until(
+    records,
+    assumption,
+    source,
+    sweep.paddock_of(id),
+    sweep.today,
+    last_fouled(records, assumption.linger, id),
+  )
+
+  prove is_exposed_by(records, assumption, source, sweep.today)
+  prove every day in Int(sweep.today)..last_fouled(records, assumption.linger, id) + 1 {
+    has_fouled(records, assumption, source, sweep.paddock_of(id), day)
+  } by {
+    prove contaminates(records, assumption.linger, source, sweep.today, sweep.paddock_of(id), day)
+  }
+}
+
+proof fn fouls_from_its_earliest_day(
+  records: Records,
+  assumption: Assumption,
+  source: Int,
+  earliest: Day,
+  paddock: Int,
+  day: Day,
+) {
+  require has_fouled(records, assumption, source, paddock, day)
+  require not is_exposed_by(records, assumption, source, earliest - 1)
+  claim contaminates(records, assumption.linger, source, earliest, paddock, day) and earliest <= day
+
+  prove every exposed: Day {
+    if is_exposed_by(records, assumption, source, exposed) { exposed >= earliest }
+  } by {
+    if exposed < earliest {
+      contagion.exposure_lasts(records, assumption, source, exposed, earliest - 1)
+    }
+  }
+}
