@@ -4,6 +4,8 @@
 // The groups are laid out along a route, in the hope that an animal's rows will follow it. A new
 // group goes at the end. If the first of a mob to be listed had left it for a while, that scatters
 // the mob's groups, so they're laid out again once an animal is seen to use only known ones.
+part proofs/batch
+
 import ./groups { Group, Groups }
 import ./keys { KeyList, Keys }
 import ./records { HerdId, PaddockId }
@@ -38,13 +40,39 @@ pub type Batch {
   last_herd: u32 = 0,
   has_new_group: Bool = false,  // whether the last listing had one
 }
+  claim is_route(@route, @places, @groups.all.size)
+  claim are_runs(@listings, @runs, @route.size)
 
-pub fn Batch.new() -> Batch { Batch {} }
+// The listing has a row for the group.
+pub spec fn Batch.holds(self, listing: Int, group: Group) -> Bool {
+  any number, each in @groups.all {
+    each == group and is_listed(@listings, @runs, @route, listing, number)
+  }
+}
+
+pub fn Batch.new() -> Batch {
+  claim result.listings.is_empty()
+
+  Batch {}
+}
 
 // The numbers that a row was given, and whether it has the same tag as the row before.
 pub data Added { herd: HerdId, group: u32, is_same_animal: Bool }
 
 pub inline fn Batch.add(edit self, row: Row) -> ignorable Added {
+  claim @listings.size == old @listings.size + Int(not result.is_same_animal)
+  claim result.group < @groups.all.size and @groups.all[result.group].stay == row.stay
+
+  // The last listing gets this stay, and nothing else is gained or lost.
+  claim every listing in 0..@listings.size {
+    every group: Group {
+      @holds(listing, group)
+        == ((old self).holds(listing, group)
+          or listing == @listings.size - 1 and group == @groups.all[result.group])
+    }
+  }
+
+  spec before = self
   is_same_animal = not @listings.is_empty() and @tags.get(@listings.size - 1) == row.animal
   if not is_same_animal { @end_listing() }
   if @herds.list.count() == 0 or @herds.list.get(@last_herd) != row.herd {
@@ -52,13 +80,9 @@ pub inline fn Batch.add(edit self, row: Row) -> ignorable Added {
   }
 
   herd = HerdId(@last_herd)
-  group = @groups.add(Group { paddock: PaddockId(@paddocks.add(row.paddock)), stay: row.stay })
-  if group == @places.size {
-    @places.push(Place { stop: @add_stop(group), laid: 0 })
-    @has_new_group = true
-  }
-
+  group = @add_group(Group { paddock: PaddockId(@paddocks.add(row.paddock)), stay: row.stay })
   stop = @places[group].stop
+  spec (listings, runs) = (@listings, @runs)
   if is_same_animal and @runs[@runs.size - 1].end == stop {
     @runs[@runs.size - 1].end += 1
   } else {
@@ -66,51 +90,107 @@ pub inline fn Batch.add(edit self, row: Row) -> ignorable Added {
   }
 
   if is_same_animal {
-    @listings[@listings.size - 1].runs_end = u32(@runs.size)
-    @note_stay(herd, row.stay)
+    edit listing = @listings[@listings.size - 1]
+    listing.runs_end = u32(@runs.size)
+    listing.note_stay(herd, row.stay)
   } else {
     @tags.push(row.animal)
     @listings.push(Listing { runs_end: u32(@runs.size), herd, latest_stay: row.stay })
   }
 
+  proof last_run_grows(listings, runs, @listings, @runs, @route, stop, stop + 1)
+  prove every number in 0..@groups.all.size {
+    passes(@route, stop, stop + 1, number) == (number == group)
+  }
+
+  prove every listing in 0..@listings.size {
+    every number: Int {
+      if is_listed(before.listings, before.runs, before.route, listing, number) {
+        0 <= number < before.groups.all.size
+      }
+    }
+  }
+
   Added { herd, group, is_same_animal }
 }
 
+// Returns the group's number. A new one goes at the end of the route.
+inline fn Batch.add_group(edit self, group: Group) -> u32 {
+  claim @groups.all.get(result) == group and (old @groups.all).is_prefix_of(@groups.all)
+  claim @lists_the_same(old self)
+
+  spec route = @route
+  number = @groups.add(group)
+  if number == @places.size {
+    @places.push(Place { stop: add_stop(edit @route, @groups.all, number), laid: 0 })
+    @has_new_group = true
+    proof route_grows(@listings, @runs, route, @route)
+  }
+
+  number
+}
+
 // Returns the stops after that of the last row.
-pub inline fn Batch.route_ahead(self) -> [Stop] { @route[@runs[@runs.size - 1].end..] }
+pub inline fn Batch.route_ahead(self) -> [Stop] {
+  claim @runs.size > 0 and result == @route[@runs[@runs.size - 1].end..]
+
+  @route[@runs[@runs.size - 1].end..]
+}
 
 // Adds `count` rows in which the last row's animal goes on along the route.
 pub inline fn Batch.continue_run(edit self, herd: HerdId, count: Size) {
+  require @runs.size > 0 and count <= @route.size - @runs[@runs.size - 1].end
+  spec ahead = (old @route)[(old @runs)[old @runs.size - 1].end..]
+
+  // The last listing gets those stops' stays, and nothing else is gained or lost.
+  claim @listings.size == old @listings.size and every listing in 0..@listings.size {
+    every group: Group {
+      @holds(listing, group)
+        == ((old self).holds(listing, group)
+          or listing == @listings.size - 1
+            and any k in 0..count { @groups.all[ahead[k].group] == group })
+    }
+  }
+
+  spec (listings, runs) = (@listings, @runs)
   first = @runs[@runs.size - 1].end
   var end = first + u32(count)
   @runs[@runs.size - 1].end = end
+  edit listing = @listings[@listings.size - 1]
   while end > first {
+    invariant listing.runs_end == runs.size
+
     stop = @route[end - 1]
-    @note_stay(herd, @groups.all[stop.group].stay)
+    listing.note_stay(herd, @groups.all[stop.group].stay)
     end = stop.in_order_from
   }
+
+  proof last_run_grows(listings, runs, @listings, @runs, @route, first, first + count)
+  prove every k in 0..count { ahead[k] == @route[first + k] }
+  prove every stop in first..first + count { @route[stop] == ahead[stop - first] }
 }
 
-inline fn Batch.note_stay(edit self, herd: HerdId, stay: Span) {
-  edit listing = @listings[@listings.size - 1]
-  if stay.sort_key() >= listing.latest_stay.sort_key() {
-    (listing.herd, listing.latest_stay) = (herd, stay)
-  }
+inline fn Listing.note_stay(edit self, herd: HerdId, stay: Span) {
+  if stay.sort_key() >= @latest_stay.sort_key() { (@herd, @latest_stay) = (herd, stay) }
 }
 
-inline fn Batch.add_stop(edit self, group: u32) -> u32 {
-  stop = u32(@route.size)
+inline fn add_stop(edit route: List<Stop>, groups: [Group], group: u32) -> u32 {
+  claim result == old route.size and route.size == result + 1 and route[result].group == group
+  claim (old route).is_prefix_of(route)
+
+  stop = u32(route.size)
   var in_order_from = stop
-  if @route.last() is some(last)
-      and @groups.all[last.group].stay.last <= @groups.all[group].stay.first {
+  if route.last() is some(last) and groups[last.group].stay.last <= groups[group].stay.first {
     in_order_from = last.in_order_from
   }
 
-  @route.push(Stop { group, in_order_from })
+  route.push(Stop { group, in_order_from })
   stop
 }
 
 inline fn Batch.end_listing(edit self) {
+  claim @lists_the_same(old self)
+
   first_run = if @listings.size < 2 { 0 } else { @listings[@listings.size - 2].runs_end }
   if not @has_new_group and @runs.size - first_run > 1 { @lay_out_again(first_run) }
   @has_new_group = false
@@ -118,19 +198,50 @@ inline fn Batch.end_listing(edit self) {
 
 // Adds the last listing's groups to the route, unless that would break up as long a listing.
 fn Batch.lay_out_again(edit self, first_run: Size) {
+  proved require @listings.size > 0, first_run == runs_start(@listings, @listings.size - 1)
+  claim @lists_the_same(old self)
+
   length = u32(@runs[first_run..].sum(run => Int(run.end - run.first)))
   for run in @runs[first_run..] {
     if @route[run.first..run.end].any(stop => @places[stop.group].laid >= length) { return }
   }
 
+  spec before = self
   first = u32(@route.size)
-  for run in @runs.split_off(first_run) {
-    for stop in run.first..run.end {
-      group = @route[stop].group
-      @places[group] = Place { stop: @add_stop(group), laid: length }
+  for at in first_run..@runs.size {
+    invariant before.route.is_prefix_of(@route) and is_route(@route, @places, @groups.all.size)
+    invariant every number: Int {
+      passes(@route, first, @route.size, number)
+        == runs_pass(before.runs, before.route, first_run, at, number)
     }
+
+    spec route = @route
+    lay_out(@runs[at], length, @groups.all, edit @route, edit @places)
+    proof one_more_run_is_laid(before.runs, before.route, route, @route, first_run, at)
   }
 
-  @runs.push(Run { first, end: first + length })
+  @runs.truncate(first_run)
+  @runs.push(Run { first, end: u32(@route.size) })
   @listings[@listings.size - 1].runs_end = u32(@runs.size)
+  proof last_runs_are_replaced(before.listings, before.runs, before.route, @listings, @runs, @route)
+}
+
+// Copies a run's stops to the end of the route, and makes those its groups' latest.
+inline fn lay_out(
+  run: Run,
+  laid: u32,
+  groups: [Group],
+  edit route: List<Stop>,
+  edit places: [Place],
+) {
+  proved require run.first <= run.end <= route.size, is_route(route, places, groups.size)
+  claim is_route(route, places, groups.size) and is_copied(old route, route, run.first, run.end)
+
+  spec before = route
+  for stop in run.first..run.end {
+    invariant is_route(route, places, groups.size) and is_copied(before, route, run.first, stop)
+
+    group = route[stop].group
+    places[group] = Place { stop: add_stop(edit route, groups, group), laid }
+  }
 }

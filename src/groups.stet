@@ -14,6 +14,9 @@ pub fn Groups.into_list(take self) -> List<Group> { take @all }
 
 // Returns the group's number, and gives it the next one if it's new.
 pub inline fn Groups.add(edit self, group: Group) -> u32 {
+  claim @all.get(result) == group
+  claim @all == if result == old @all.size { old @all + [group] } else { old @all }
+
   number = @slots.add(hash_of(group), u32(@all.size), known => @all[known] == group)
   if number == @all.size { @all.push(group) }
   number
@@ -21,6 +24,8 @@ pub inline fn Groups.add(edit self, group: Group) -> u32 {
 
 // Numbers a group that's known to be new. `add` won't find it until it has been passed to `enter`.
 pub inline fn Groups.append(edit self, group: Group) -> u32 {
+  claim result == old @all.size and @all == old @all + [group]
+
   @all.push(group)
   u32(@all.size - 1)
 }

@@ -16,6 +16,8 @@ pub fn Slots.new() -> Slots { Slots {} }
 
 // Returns the key's number. If it has none, it's given `next`.
 pub inline fn Slots.add(edit self, hash: u32, next: u32, is_key: fn(u32) -> Bool) -> u32 {
+  claim result == next or is_key(result)
+
   var at = @home(hash)
   loop {
     edit line = @lines[at]

@@ -1,0 +1,181 @@
+// Which groups a listing's runs go through, and why laying them out again doesn't change that.
+part of batch
+
+// Each stop has a group, and each group's place is one of its stops.
+spec fn is_route(route: [Stop], places: [Place], group_count: Int) -> Bool {
+  places.size == group_count
+    and (every stop in route { stop.group < group_count })
+    and every number, place in places {
+      route.get(place.stop) is some(stop) and stop.group == number
+    }
+}
+
+// The listings share out the runs, and each has at least one.
+spec fn are_runs(listings: [Listing], runs: [Run], stop_count: Int) -> Bool {
+  runs_start(listings, listings.size) == runs.size
+    and (every k, listing in listings { runs_start(listings, k) < listing.runs_end <= runs.size })
+    and (every j in 0..listings.size {
+      every i in 0..j { listings[i].runs_end < listings[j].runs_end }
+    })
+    and every run in runs { run.first <= run.end <= stop_count }
+}
+
+pub spec fn runs_start(listings: [Listing], listing: Int) -> Int {
+  if listings.get(listing - 1) is some(before) { before.runs_end } else { 0 }
+}
+
+// One of the stops first..end is at the group with this number.
+pub spec fn passes(route: [Stop], first: Int, end: Int, number: Int) -> Bool {
+  any k, stop in route { first <= k < end and stop.group == number }
+}
+
+pub spec fn runs_pass(runs: [Run], route: [Stop], first: Int, end: Int, number: Int) -> Bool {
+  any k, run in runs {
+    first <= k < end and passes(route, run.first, run.end, number)
+  }
+}
+
+pub spec fn is_listed(
+  listings: [Listing],
+  runs: [Run],
+  route: [Stop],
+  listing: Int,
+  number: Int,
+) -> Bool {
+  opaque
+
+  listings.get(listing) is some(own)
+    and runs_pass(runs, route, runs_start(listings, listing), own.runs_end, number)
+}
+
+spec fn Batch.lists_the_same(self, before: Batch) -> Bool {
+  @listings.size == before.listings.size and every listing in 0..@listings.size {
+    every number: Int {
+      is_listed(@listings, @runs, @route, listing, number)
+        == is_listed(before.listings, before.runs, before.route, listing, number)
+    }
+  }
+}
+
+spec fn is_copied(before: [Stop], route: [Stop], first: Int, end: Int) -> Bool {
+  0 <= first <= end <= before.size
+    and route.size == before.size + end - first
+    and before.is_prefix_of(route)
+    and every k in before.size..route.size {
+      route[k].group == before[first + k - before.size].group
+    }
+}
+
+proof fn route_grows(listings: [Listing], runs: [Run], before: [Stop], route: [Stop]) {
+  require before.is_prefix_of(route), every run in runs { run.end <= before.size }
+  claim every listing in 0..listings.size {
+    every number: Int {
+      is_listed(listings, runs, route, listing, number)
+        == is_listed(listings, runs, before, listing, number)
+    }
+  }
+
+  prove every k, stop in before { route[k] == stop }
+}
+
+// The stops first..end were added to the last run or as a new one, perhaps in a new listing.
+proof fn last_run_grows(
+  listings: [Listing],
+  runs: [Run],
+  new_listings: [Listing],
+  new_runs: [Run],
+  route: [Stop],
+  first: Int,
+  end: Int,
+) {
+  require are_runs(listings, runs, route.size), 0 <= first <= end <= route.size
+  require new_listings.size > 0, new_runs.size > 0, new_runs[new_runs.size - 1].end == end
+  require 0 <= new_listings.size - listings.size <= new_runs.size - runs.size <= 1
+  require every k in 0..new_listings.size - 1 { new_listings[k].runs_end == listings[k].runs_end }
+  require new_listings[new_listings.size - 1].runs_end == new_runs.size
+  require every k in 0..new_runs.size - 1 { new_runs[k] == runs[k] }
+  require if new_runs.size > runs.size {
+    new_runs[runs.size].first == first
+  } else {
+    new_runs[runs.size - 1].first == runs[runs.size - 1].first and runs[runs.size - 1].end == first
+  }
+
+  claim are_runs(new_listings, new_runs, route.size)
+  claim every listing in 0..new_listings.size {
+    every number: Int {
+      is_listed(new_listings, new_runs, route, listing, number)
+        == (is_listed(listings, runs, route, listing, number)
+          or listing == new_listings.size - 1 and passes(route, first, end, number))
+    }
+  }
+
+  prove every k, run in runs {
+    new_runs[k].first == run.first and new_runs[k].end >= run.end
+  }
+
+  prove every k in 0..new_listings.size { runs_start(new_listings, k) == runs_start(listings, k) }
+}
+
+proof fn one_more_run_is_laid(
+  runs: [Run],
+  start: [Stop],
+  before: [Stop],
+  route: [Stop],
+  first_run: Int,
+  at: Int,
+) {
+  require 0 <= first_run <= at < runs.size, runs[at].end <= start.size
+  require start.is_prefix_of(before), is_copied(before, route, runs[at].first, runs[at].end)
+  require every number: Int {
+    passes(before, start.size, before.size, number) == runs_pass(runs, start, first_run, at, number)
+  }
+
+  claim every number: Int {
+    passes(route, start.size, route.size, number)
+      == runs_pass(runs, start, first_run, at + 1, number)
+  }
+
+  run = runs[at]
+  prove every k, stop in before { route[k] == stop }
+  prove every k in before.size..route.size {
+    route[k].group == start[run.first + k - before.size].group
+  }
+
+  prove every k in run.first..run.end { start[k].group == route[before.size + k - run.first].group }
+  prove every number: Int {
+    passes(route, before.size, route.size, number) == passes(start, run.first, run.end, number)
+  }
+}
+
+proof fn last_runs_are_replaced(
+  listings: [Listing],
+  runs: [Run],
+  route: [Stop],
+  new_listings: [Listing],
+  new_runs: [Run],
+  new_route: [Stop],
+) {
+  spec first_run = runs_start(listings, listings.size - 1)
+
+  require are_runs(listings, runs, route.size), route.is_prefix_of(new_route)
+  require new_listings.size == listings.size > 0, new_runs.size == first_run + 1
+  require every k in 0..listings.size - 1 { new_listings[k].runs_end == listings[k].runs_end }
+  require new_listings[listings.size - 1].runs_end == new_runs.size
+  require every k in 0..first_run { new_runs[k] == runs[k] }
+  require new_runs[first_run].first == route.size, new_runs[first_run].end == new_route.size
+  require every number: Int {
+    passes(new_route, route.size, new_route.size, number)
+      == runs_pass(runs, route, first_run, runs.size, number)
+  }
+
+  claim are_runs(new_listings, new_runs, new_route.size)
+  claim every listing in 0..listings.size {
+    every number: Int {
+      is_listed(new_listings, new_runs, new_route, listing, number)
+        == is_listed(listings, runs, route, listing, number)
+    }
+  }
+
+  prove every k, stop in route { new_route[k] == stop }
+  prove every k in 0..listings.size { runs_start(new_listings, k) == runs_start(listings, k) }
+}
