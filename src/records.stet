@@ -1,9 +1,11 @@
 // All the stays, with the animals that moved together stored as one group.
+part proofs/records
+
 import parallel
-import ./batch { Batch }
+import ./batch { Batch, Run, is_listed, runs_start }
 import ./groups { Group, Groups }
 import ./index { Index }
-import ./legs { Leg, Legs, has_member }
+import ./legs { Leg, Legs, has_member, is_member }
 import ./names { NameTable, Names }
 import ./stays { Day, Span }
 
@@ -48,6 +50,15 @@ pub spec fn has_sizes(animals: [Animal], sizes: [u32]) -> Bool {
     and every herd, size in sizes { size == count_in(animals, animals.map(_ => true), herd) }
 }
 
+// The animal has this stay.
+pub spec fn Records.holds(self, animal: Int, group: Group) -> Bool {
+  has_stay(@legs.all, @groups, animal, group)
+}
+
+spec fn has_stay(all: [(AnimalId, Leg)], groups: [Group], animal: Int, group: Group) -> Bool {
+  any id, each in groups { each == group and is_member(all, animal, id) }
+}
+
 pub fn Records.find_animal(self, tag: Str) -> AnimalId? { AnimalId(try @tags.find(tag)) }
 
 pub fn Records.tag(self, animal: AnimalId) -> Str { @tags.spelling(u32(animal)) }
@@ -82,18 +93,54 @@ pub type Builder {
   legs: List<(AnimalId, Leg)> = [],
   private: List<Private> = [],  // one for each batch
 }
+  claim every (_, leg) in @legs { leg.first + leg.length <= @groups.all.size }
+
+pub spec fn Builder.holds(self, animal: Int, group: Group) -> Bool {
+  has_stay(@legs, @groups.all, animal, group)
+}
 
 // Most paddocks are in only one file. So the groups in the paddocks that a batch is the first to
 // name aren't entered in the hash table, until a later batch names one of those paddocks.
 type Private { first_paddock: u32, first_group: u32, end_group: u32 }
 
-pub fn Builder.new() -> Builder { Builder {} }
+pub fn Builder.new() -> Builder {
+  claim every animal: Int {
+    every group: Group { not result.holds(animal, group) }
+  }
+
+  Builder {}
+}
 
 // The group at one of a batch's stops has this number in the records, and the numbers go up by one
 // for `length` stops.
 type Renumbered { number: u32, length: legs.Length }
 
-pub fn Builder.add(edit self, batch: Batch) {
+// The numbers that the records give to a batch's listings and paddocks, by their names.
+pub data Numbering { animals: List<u32>, paddocks: List<u32> }
+
+// The batch has this stay of this animal, under its own numbers.
+pub spec fn Numbering.gives(self, batch: Batch, animal: Int, group: Group) -> Bool {
+  any listing in 0..batch.listings.size {
+    @animals.get(listing) is some(number) and number == animal and any own in batch.groups.all {
+      batch.holds(listing, own) and is_renamed(own, @paddocks, group)
+    }
+  }
+}
+
+spec fn is_renamed(own: Group, paddocks: [u32], group: Group) -> Bool {
+  group.stay == own.stay and paddocks.get(Int(own.paddock)) == u32(group.paddock)
+}
+
+pub fn Builder.add(edit self, batch: Batch) -> ignorable Numbering {
+  // The batch's stays are added, and nothing else is gained or lost.
+  claim every animal: Int {
+    every group: Group {
+      @holds(animal, group)
+        == ((old self).holds(animal, group) or result.gives(batch, animal, group))
+    }
+  }
+
+  spec before = self
   animals = @tags.add_all(batch.tags)
   for number in animals {
     @animals.prefetch(number)
@@ -101,9 +148,15 @@ pub fn Builder.add(edit self, batch: Batch) {
   }
 
   herds = @herds.add_all(batch.herds.list)
-  renumbered = @add_groups(batch)
-  var runs_start = 0
+  known_count = @paddocks.count()
+  paddocks = @paddocks.add_all(batch.paddocks.list)
+  renumbered = @add_groups(batch, paddocks, known_count)
+  var first_run = 0
   for at, listing in batch.listings {
+    invariant first_run == runs_start(batch.listings, at) and at <= animals.size
+    invariant every (_, leg) in @legs { leg.first + leg.length <= @groups.all.size }
+    invariant has_listings(before.legs, @legs, batch, animals, renumbered, at)
+
     number = animals[at]
     animal = Animal { herd: HerdId(herds[Int(listing.herd)]) }
     if number == @animals.size {
@@ -113,23 +166,81 @@ pub fn Builder.add(edit self, batch: Batch) {
       (@animals[number], @latest_stays[number]) = (animal, listing.latest_stay)
     }
 
-    for run in batch.runs[runs_start..listing.runs_end] {
-      var next = run.first
-      while next < run.end {
-        length = u8(min(u32(renumbered[next].length), run.end - next))
-        @legs.push((AnimalId(number), Leg { first: renumbered[next].number, length }))
-        next += u32(length)
+    spec earlier = @legs
+    for k in first_run..listing.runs_end {
+      invariant every (_, leg) in @legs { leg.first + leg.length <= @groups.all.size }
+      invariant every other: Int {
+        every id: Int {
+          is_member(@legs, other, id)
+            == (is_member(earlier, other, id)
+              or other == number and any j in first_run..k {
+                visits(renumbered, batch.runs[j].first, batch.runs[j].end, id)
+              })
+        }
       }
+
+      add_legs(edit @legs, AnimalId(number), batch.runs[k], renumbered, @groups.all.size)
     }
 
-    runs_start = listing.runs_end
+    first_run = listing.runs_end
+  }
+
+  numbering = Numbering { animals, paddocks }
+  prove every animal: Int {
+    every group: Group {
+      @holds(animal, group)
+        == (before.holds(animal, group) or numbering.gives(batch, animal, group))
+    }
+  } by {
+    listings_give_stays(
+      before.legs, before.groups.all, @legs, @groups.all, batch, numbering, renumbered, animal,
+      group,
+    )
+  }
+
+  numbering
+}
+
+// Cuts a run into legs.
+inline fn add_legs(
+  edit all: List<(AnimalId, Leg)>,
+  animal: AnimalId,
+  run: Run,
+  renumbered: [Renumbered],
+  _group_count: Size,
+) {
+  proved require are_in_runs(renumbered), run.first <= run.end
+  proved require every each in renumbered { each.number < _group_count }
+  proved require every (_, leg) in all { leg.first + leg.length <= _group_count }
+  claim every (_, leg) in all { leg.first + leg.length <= _group_count }
+  claim has_run(old all, all, Int(animal), renumbered, run.first, run.end)
+
+  spec before = all
+  var next = run.first
+  while next < run.end {
+    invariant run.first <= next <= run.end
+      and has_run(before, all, Int(animal), renumbered, run.first, next)
+    invariant every (_, leg) in all { leg.first + leg.length <= _group_count }
+
+    length = u8(min(u32(renumbered[next].length), run.end - next))
+    leg = Leg { first: renumbered[next].number, length }
+    proof one_more_leg(before, all, animal, renumbered, run.first, next, leg)
+    all.push((animal, leg))
+    next += u32(length)
   }
 }
 
 // Numbers the groups in the order of their latest stops, and returns the number at each stop.
-simd fn Builder.add_groups(edit self, batch: Batch) -> List<Renumbered> {
-  known_count = @paddocks.count()
-  paddocks = @paddocks.add_all(batch.paddocks.list)
+// `paddocks` has the number of each of the batch's paddocks, and known_count were known before.
+simd fn Builder.add_groups(
+  edit self,
+  batch: Batch,
+  paddocks: [u32],
+  known_count: Size,
+) -> List<Renumbered> {
+  claim (old @groups.all).is_prefix_of(@groups.all)
+  claim are_numbers_of(batch, paddocks, @groups.all, result) and are_in_runs(result)
+
   for paddock in paddocks {
     if paddock < known_count { @share(paddock) }
   }
@@ -144,7 +255,15 @@ simd fn Builder.add_groups(edit self, batch: Batch) -> List<Renumbered> {
 
   @groups.prefetch(all.filter(group => u32(group.paddock) < first_private))
   var renumbered = List.filled(batch.route.size, Renumbered { number: 0, length: 1 })
+  spec before = @groups.all
+  prove every k, own in batch.groups.all { is_renamed(own, paddocks, all[k]) }
   for at, stop in batch.route {
+    invariant before.is_prefix_of(@groups.all) and renumbered.size == batch.route.size
+    invariant every each in renumbered { each.length == 1 }
+    invariant every k, place in batch.places {
+      place.stop >= at or @groups.all.get(renumbered[place.stop].number) == all[k]
+    }
+
     if batch.places[stop.group].stop != at { continue }
     group = all[stop.group]
     is_private = u32(group.paddock) >= first_private
@@ -158,20 +277,44 @@ simd fn Builder.add_groups(edit self, batch: Batch) -> List<Renumbered> {
   })
 
   for at, stop in batch.route {
+    invariant renumbered.size == batch.route.size and every each in renumbered { each.length == 1 }
+    invariant every k, place in batch.places {
+      @groups.all.get(renumbered[place.stop].number) == all[k]
+    }
+
+    invariant every k in 0..at {
+      @groups.all.get(renumbered[k].number) == all[batch.route[k].group]
+    }
+
     renumbered[at].number = renumbered[batch.places[stop.group].stop].number
   }
 
-  for at in reverse 1..renumbered.size {
-    Renumbered { number, length } = renumbered[at]
-    if number == renumbered[at - 1].number + 1 {
-      renumbered[at - 1].length = min(length + 1, legs.max_length)
-    }
-  }
-
+  find_runs(edit renumbered)
   renumbered
 }
 
+inline fn find_runs(edit renumbered: [Renumbered]) {
+  proved require every each in renumbered { each.length == 1 }
+  claim are_in_runs(renumbered)
+  claim every k, each in renumbered { each.number == (old renumbered)[k].number }
+
+  spec before = renumbered
+  for at in reverse 1..renumbered.size {
+    invariant renumbered.size == before.size
+      and every k, each in renumbered { each.number == before[k].number }
+    invariant every k, each in renumbered { is_run(before, k, each.length) }
+
+    Renumbered { number, length } = renumbered[at]
+    if number == renumbered[at - 1].number + 1 {
+      prove is_run(before, at - 1, min(length + 1, legs.max_length))
+      renumbered[at - 1].length = min(length + 1, legs.max_length)
+    }
+  }
+}
+
 fn Builder.share(edit self, paddock: u32) {
+  claim @groups.all == old @groups.all
+
   count = @private.partition_point(each => each.first_paddock <= paddock)
   edit owner = @private.get(count - 1) else return
   var numbers = List<u32>()
@@ -184,6 +327,11 @@ fn Builder.share(edit self, paddock: u32) {
 }
 
 pub fn Builder.finish(take self) -> Records {
+  // The records have just the stays that were added.
+  claim every animal: Int {
+    every group: Group { result.holds(animal, group) == @holds(animal, group) }
+  }
+
   // What's only needed for adding is dropped first, so that the index can use its memory.
   @latest_stays = []
   (tags, herds, paddocks) =

@@ -1,0 +1,163 @@
+// Why the legs that are cut from a batch's runs have just its stays.
+part of records
+
+// The numbers go up by one for `length` stops from this one.
+spec fn is_run(renumbered: [Renumbered], stop: Int, length: Int) -> Bool {
+  0 <= stop < stop + length <= renumbered.size and every k in stop..stop + length {
+    renumbered[k].number == renumbered[stop].number + k - stop
+  }
+}
+
+spec fn are_in_runs(renumbered: [Renumbered]) -> Bool {
+  every stop, each in renumbered { is_run(renumbered, stop, each.length) }
+}
+
+// Each stop has the number of a group with its paddock and its dates.
+spec fn are_numbers_of(
+  batch: Batch,
+  paddocks: [u32],
+  groups: [Group],
+  renumbered: [Renumbered],
+) -> Bool {
+  renumbered.size == batch.route.size and every k, each in renumbered {
+    groups.get(each.number) is some(group)
+      and is_renamed(batch.groups.all[batch.route[k].group], paddocks, group)
+  }
+}
+
+spec fn visits(renumbered: [Renumbered], first: Int, end: Int, id: Int) -> Bool {
+  any k, each in renumbered { first <= k < end and each.number == id }
+}
+
+// The animal has joined the groups at the stops first..end, and nothing else has changed.
+spec fn has_run(
+  before: [(AnimalId, Leg)],
+  all: [(AnimalId, Leg)],
+  animal: Int,
+  renumbered: [Renumbered],
+  first: Int,
+  end: Int,
+) -> Bool {
+  every other: Int {
+    every id: Int {
+      is_member(all, other, id)
+        == (is_member(before, other, id) or other == animal and visits(renumbered, first, end, id))
+    }
+  }
+}
+
+spec fn listing_visits(batch: Batch, renumbered: [Renumbered], listing: Int, id: Int) -> Bool {
+  batch.listings.get(listing) is some(own) and any k, run in batch.runs {
+    runs_start(batch.listings, listing) <= k < own.runs_end
+      and visits(renumbered, run.first, run.end, id)
+  }
+}
+
+// The first `count` listings have been added, and nothing else has changed.
+spec fn has_listings(
+  before: [(AnimalId, Leg)],
+  all: [(AnimalId, Leg)],
+  batch: Batch,
+  animals: [u32],
+  renumbered: [Renumbered],
+  count: Int,
+) -> Bool {
+  every animal: Int {
+    every id: Int {
+      is_member(all, animal, id)
+        == (is_member(before, animal, id) or any listing, number in animals {
+          listing < count and number == animal and listing_visits(batch, renumbered, listing, id)
+        })
+    }
+  }
+}
+
+proof fn one_more_leg(
+  before: [(AnimalId, Leg)],
+  all: [(AnimalId, Leg)],
+  animal: AnimalId,
+  renumbered: [Renumbered],
+  first: Int,
+  next: Int,
+  leg: Leg,
+) {
+  require first <= next, has_run(before, all, Int(animal), renumbered, first, next)
+  require is_run(renumbered, next, leg.length), leg.first == renumbered[next].number
+  claim has_run(before, all + [(animal, leg)], Int(animal), renumbered, first, next + leg.length)
+  claim renumbered[next + leg.length - 1].number == leg.first + leg.length - 1
+
+  after = all + [(animal, leg)]
+  prove after[all.size] == (animal, leg) and every k, row in all { after[k] == row }
+  prove every other: Int {
+    every id: Int {
+      is_member(after, other, id)
+        == (is_member(all, other, id) or other == Int(animal) and leg.covers(id))
+    }
+  }
+
+  prove every id: Int {
+    if leg.covers(id) { visits(renumbered, next, next + leg.length, id) }
+  } by {
+    prove renumbered[next + id - leg.first].number == id
+  }
+}
+
+proof fn listings_give_stays(
+  old_legs: [(AnimalId, Leg)],
+  old_groups: [Group],
+  all: [(AnimalId, Leg)],
+  groups: [Group],
+  batch: Batch,
+  numbering: Numbering,
+  renumbered: [Renumbered],
+  animal: Int,
+  group: Group,
+) {
+  require Int.min_value() <= animal <= Int.max_value(), groups.size <= 1 << 48
+  require old_groups.is_prefix_of(groups),
+    every (_, leg) in old_legs { leg.first + leg.length <= old_groups.size }
+  require are_numbers_of(batch, numbering.paddocks, groups, renumbered)
+  require has_listings(old_legs, all, batch, numbering.animals, renumbered, batch.listings.size)
+  claim has_stay(all, groups, animal, group)
+    == (has_stay(old_legs, old_groups, animal, group) or numbering.gives(batch, animal, group))
+
+  prove every k, each in old_groups { groups[k] == each }
+  prove has_stay(old_legs, groups, animal, group) == has_stay(old_legs, old_groups, animal, group)
+  prove every listing in 0..batch.listings.size {
+    (any id, each in groups {
+      each == group and listing_visits(batch, renumbered, listing, id)
+    })
+      == any own in batch.groups.all {
+        batch.holds(listing, own) and is_renamed(own, numbering.paddocks, group)
+      }
+  } by {
+    listing_has_stay(batch, numbering.paddocks, groups, renumbered, listing, group)
+  }
+}
+
+proof fn listing_has_stay(
+  batch: Batch,
+  paddocks: [u32],
+  groups: [Group],
+  renumbered: [Renumbered],
+  listing: Int,
+  group: Group,
+) {
+  require are_numbers_of(batch, paddocks, groups, renumbered), 0 <= listing < batch.listings.size
+  claim (any id, each in groups {
+    each == group and listing_visits(batch, renumbered, listing, id)
+  })
+    == any own in batch.groups.all {
+      batch.holds(listing, own) and is_renamed(own, paddocks, group)
+    }
+
+  prove every k, run in batch.runs {
+    every stop in run.first..run.end {
+      if runs_start(batch.listings, listing) <= k < batch.listings[listing].runs_end {
+        is_listed(batch.listings, batch.runs, batch.route, listing, batch.route[stop].group)
+          and batch.holds(listing, batch.groups.all[batch.route[stop].group])
+          and listing_visits(batch, renumbered, listing, renumbered[stop].number)
+      }
+    }
+  }
+}
