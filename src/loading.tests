@@ -97,6 +97,39 @@ test "mobs' rows are read as the plain reader does, in every style" {
   for seed in 0..40 { check_against_plain(mob_file(u64(seed)), 1 << 20) }
 }
 
+// The proof says that a repeat is a good row with another good row's tag. This tries that such a
+// line is good too, and means what it's taken to.
+test "any good tag makes a good row in place of another, in any column" {
+  tags: List<Text> = [
+    "A",
+    " B\u{a0}",
+    "\"C,1\"",
+    "\" D \"",
+    "é\u{feff}",
+    "\u{feff}F",
+    "G\t",
+    "\"H\"\"\"",
+    "2026-03-01",
+    "i".repeat(32),
+    "j".repeat(33),
+  ]
+
+  (column, ending, note) = (each(0..=5), each("\n", "\r\n"), "n".repeat(each(0, 33, 34, 35)))
+  var names: List<Text> = ["herd", "paddock", "arrived", "left", "note"]
+  names.insert(column, "animal")
+  var file = names.join(",") + ending
+  for tag in tags + tags {
+    for day in 1..=4 {
+      var row: List<Text> = ["H1", "P{day}", "2026-03-0{day}", "2026-03-09", note]
+      row.insert(column, tag)
+      file.add(row.join(",") + ending)
+    }
+  }
+
+  expect plain_sheet.stays_of(file).size == 8 * tags.size
+  check_against_plain(file, 1 << 20)
+}
+
 test "a change to any byte of a repeated row is noticed" {
   note = "n".repeat(each(0, 70))
   is_tag_first = each(true, false)

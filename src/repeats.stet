@@ -3,6 +3,8 @@
 // When a mob is listed animal by animal, the next row is nearly always that of the next stop, and
 // differs only in its tag. Comparing a line with that row is much quicker than parsing it, and a
 // line that matches is as valid as the two that it's made of.
+part proofs/repeats
+
 import masks
 import ./batch { Stop }
 import ./records { HerdId }
@@ -22,15 +24,71 @@ const no_herd = u32.max_value()
 // Any other row had text[start..tag] before its tag, and text[tag..end] after it.
 type Pattern { start: Size, tag: Size, end: Size, herd: u32 }
 
-// The last line of each kind that was learned for each of a batch's groups.
-pub type Repeats { rests: List<Rest> = [], patterns: List<Pattern> = [], text: List<u8> = [] }
+// A row that was parsed as a stay in this group and herd had these bytes around its tag's cell.
+pub spec data Lesson { group: Int, herd: Int, before: List<u8>, after: List<u8> }
 
-pub fn Repeats.new() -> Repeats { Repeats {} }
+// The last line of each kind that was learned for each of a batch's groups.
+pub type Repeats {
+  pub readonly lessons: ProofOnly<List<Lesson>> = proof_only([]),
+  rests: List<Rest> = [],
+  patterns: List<Pattern> = [],
+  text: List<u8> = [],
+}
+  claim are_rests(@lessons, @rests) and are_patterns(@lessons, @patterns, @text)
+
+pub fn Repeats.new() -> Repeats {
+  claim result.lessons.is_empty()
+
+  Repeats {}
+}
 
 // A valid row is bytes[start..end], with its LF, and its tag's cell is bytes[tag_start..tag_end].
 pub data Line { start: Size, tag_start: Size, tag_end: Size, end: Size }
+  where start <= tag_start < tag_end < end
+
+pub spec fn lesson_of(group: u32, herd: HerdId, bytes: [u8], line: Line) -> Lesson {
+  require line.end <= bytes.size
+
+  Lesson {
+    group,
+    herd: Int(herd),
+    before: bytes[line.start..line.tag_start],
+    after: bytes[line.tag_end..line.end],
+  }
+}
+
+// bytes[start..end] is a row for each of the route's first `count` stops, and nothing else. Each
+// is, byte for byte, a row that was learned for that stop's group and the herd, with this tag in
+// it.
+pub spec fn are_repeats(
+  lessons: [Lesson],
+  tag: [u8],
+  herd: Int,
+  route: [Stop],
+  bytes: [u8],
+  start: Int,
+  end: Int,
+  count: Int,
+) -> Bool {
+  decreases max(count, 0)
+
+  if count <= 0 { return end == start }
+  count <= route.size and any lesson in lessons {
+    row = lesson.before + tag + lesson.after
+    lesson.group == route[count - 1].group
+      and lesson.herd == herd
+      and appears_at(bytes, row, end - row.size)
+      and are_repeats(lessons, tag, herd, route, bytes, start, end - row.size, count - 1)
+  }
+}
 
 pub inline fn Repeats.learn(edit self, group: u32, herd: HerdId, bytes: [u8], line: Line) {
+  require line.end <= bytes.size
+  claim @lessons == old @lessons + [lesson_of(group, herd, bytes, line)]
+
+  spec lesson = lesson_of(group, herd, bytes, line)
+  proof lessons_grow(@lessons, lesson, @rests, @patterns, @text)
+  @lessons = proof_only(@lessons + [lesson])
   size = line.end - line.tag_end
   if line.tag_start > line.start or line.tag_end - line.start > tag_step or size > rest_step {
     return @learn_pattern(group, herd, bytes, line)
@@ -38,21 +96,32 @@ pub inline fn Repeats.learn(edit self, group: u32, herd: HerdId, bytes: [u8], li
 
   if line.tag_end + rest_step > bytes.size { return }
   while @rests.size <= group {
+    invariant are_rests(@lessons, @rests)
+
     @rests.push(Rest { bytes: [0; rest_step], ignored: 0, size: 0, herd: no_herd })
   }
 
   edit rest = @rests[group]
   rest.bytes[..].copy_from(bytes[line.tag_end..line.tag_end + rest_step])
   (rest.ignored, rest.size, rest.herd) = (~(u64.max_value() >> (64 - size)), u8(size), u32(herd))
+  prove rest.bytes[..size] == lesson.after and lesson.before == []
+  prove is_rest(@lessons, group, rest)
 }
 
 fn Repeats.learn_pattern(edit self, group: u32, herd: HerdId, bytes: [u8], line: Line) {
+  proved require line.end <= bytes.size, @lessons.has(lesson_of(group, herd, bytes, line))
+
+  spec before = @text
   @patterns.grow_to(Int(group) + 1, Pattern { start: 0, tag: 0, end: 0, herd: no_herd })
   start = @text.size
   @text.extend(bytes[line.start..line.tag_start])
   tag = @text.size
   @text.extend(bytes[line.tag_end..line.end])
+  proof text_grows(@lessons, @patterns, before, @text)
   @patterns[group] = Pattern { start, tag, end: @text.size, herd: u32(herd) }
+  prove @text[start..tag] == bytes[line.start..line.tag_start]
+  prove @text[tag..@text.size] == bytes[line.tag_end..line.end]
+  prove is_pattern(@lessons, group, @patterns[group], @text)
 }
 
 // Finds lines after this one that keep its animal in the herd, and take it along the route. Returns
@@ -64,10 +133,25 @@ pub inline fn Repeats.follow(
   herd: HerdId,
   route: [Stop],
 ) -> (Size, Size) {
+  require u32(herd) != no_herd
+  claim result == (line.end, 0)
+    or line.end <= bytes.size
+      and are_repeats(
+        @lessons,
+        bytes[line.tag_start..line.tag_end],
+        Int(herd),
+        route,
+        bytes,
+        line.end,
+        result.0,
+        result.1,
+      )
+
   if route.is_empty() or line.end + margin > bytes.size { return (line.end, 0) }
   tag_size = line.tag_end - line.tag_start
   if tag_size <= tag_step {
-    (end, count) = follow_rests(@rests, bytes, line.end, line.tag_start, tag_size, u32(herd), route)
+    (end, count) =
+      follow_rests(@rests, bytes, line.end, line.tag_start, tag_size, u32(herd), route, @lessons)
     if count > 0 or @patterns.is_empty() { return (end, count) }
   }
 
@@ -82,13 +166,19 @@ simd fn follow_rests(
   tag_size: Size,
   herd: u32,
   route: [Stop],
+  _lessons: ProofOnly<List<Lesson>>,
 ) -> (Size, Size) {
   require 1 <= tag_size <= tag_step, tag_start + tag_step <= bytes.size
+  proved require are_rests(_lessons, rests), herd != no_herd
+  spec own_tag = bytes[tag_start..tag_start + tag_size]
+  claim are_repeats(_lessons, own_tag, herd, route, bytes, start, result.0, result.1)
 
   tag = bytes[tag_start..tag_start + tag_step]
   tag_ignored = u64.max_value() <<% tag_size
   var at = start
   for count, stop in route {
+    invariant are_repeats(_lessons, own_tag, herd, route, bytes, start, at, count)
+
     rest = rests.get(stop.group) else return (at, count)
     end = at + tag_size + rest.size
     if rest.herd != herd or end + margin > bytes.size { return (at, count) }
@@ -97,6 +187,17 @@ simd fn follow_rests(
     if (u64(same_tag) | tag_ignored) & (same_rest | rest.ignored) != u64.max_value() {
       return (at, count)
     }
+
+    prove is_rest(_lessons, stop.group, rest)
+    proof masks_agree(u64(same_tag), tag_size, same_rest, rest.size)
+    prove every k in 0..tag_size { bytes[at + k] == own_tag[k] }
+    prove every k in 0..rest.size { bytes[at + tag_size + k] == rest.bytes[k] }
+    proof one_more_repeat(_lessons, own_tag, route, bytes, start, at, count, Lesson {
+      group: stop.group,
+      herd,
+      before: [],
+      after: rest.bytes[..rest.size],
+    })
 
     at = end
   }
@@ -111,9 +212,23 @@ fn Repeats.follow_patterns(
   herd: u32,
   route: [Stop],
 ) -> (Size, Size) {
+  proved require line.end <= bytes.size, herd != no_herd
+  claim are_repeats(
+    @lessons,
+    bytes[line.tag_start..line.tag_end],
+    herd,
+    route,
+    bytes,
+    line.end,
+    result.0,
+    result.1,
+  )
+
   tag = bytes[line.tag_start..line.tag_end]
   var at = line.end
   for count, stop in route {
+    invariant are_repeats(@lessons, tag, herd, route, bytes, line.end, at, count)
+
     pattern = @patterns.get(stop.group) else return (at, count)
     tag_start = at + (pattern.tag - pattern.start)
     end = tag_start + tag.size + (pattern.end - pattern.tag)
@@ -123,6 +238,17 @@ fn Repeats.follow_patterns(
       and bytes[tag_start..tag_start + tag.size] == tag
       and bytes[at..tag_start] == @text[pattern.start..pattern.tag]
     if not is_same { return (at, count) }
+    prove is_pattern(@lessons, stop.group, pattern, @text)
+    proof one_more_repeat(
+      @lessons,
+      tag,
+      route,
+      bytes,
+      line.end,
+      at,
+      count,
+      pattern_lesson(stop.group, pattern, @text),
+    )
     at = end
   }
 
