@@ -46,6 +46,8 @@ pub fn read_records(inputs: [Input], part_bytes: PartBytes = default_part_bytes)
 // pipe, which can only be read once and in order.
 type Part { input: Size, file: system.Stat?, start: Size, end: Size }
 
+fn Part.is_whole(self) -> Bool { @start == 0 and @end == system.no_limit }
+
 type Planner {
   part_bytes: PartBytes,
   next_input: Size = 0,
@@ -93,7 +95,7 @@ fn try_to_read(input: Input, part: Part) -> Rows? {
 fn read_part(path: Path, planned: system.Stat, part: Part) -> Rows {
   file = io.open(path)
   var size = system.no_limit
-  if part.start > 0 or part.end != system.no_limit {
+  if not part.is_whole() {
     // All the parts have to come from one version of the file.
     now = file.stat()
     if not now.is_same_file(planned) or now.size < planned.size { fail file.error(:busy) }
@@ -141,19 +143,29 @@ type Loader {
   line_count: Int = 0,
 }
 
-fn Loader.add(edit self, input: Input, part: Part, guess: Rows?) {
+fn Loader.add(edit self, input: Input, part: Part, take guess: Rows?) {
   if part.start == 0 { (@position, @line_count) = (0, 0) }
   {
-    if guess is some(rows) and rows.start == @position {
-      @add_rows(rows)
-    } else if input.path is some(path) and part.file is some(file) {
-      @add_rows(read_part(path, file, Part { ..part, start: @position }))
+    if input.path is some(path) and part.file is some(file) {
+      @add_part(path, file, part, guess)
     } else {
       @add_stream(input)
     }
   } catch BadLine(bad) {
     fail BadRecord { file: input.name, line: @line_count + bad.line, problem: bad.problem }
   }
+}
+
+fn Loader.add_part(edit self, path: Path, file: system.Stat, part: Part, take guess: Rows?) {
+  rows = match take guess {
+    some(guessed) if guessed.start == @position => guessed
+    else => read_part(path, file, Part { ..part, start: @position })
+  }
+
+  // Either of these means that the file was changed after it was cut into parts.
+  is_short = not part.is_whole() and rows.end < min(part.end, file.size)
+  if rows.start != @position or is_short { fail io.error(path, :busy) }
+  @add_rows(rows)
 }
 
 fn Loader.add_rows(edit self, rows: Rows) {

@@ -66,6 +66,27 @@ test "a file that shrinks between its parts is refused" {
   expect loader.add(input, part, try_to_read(input, part)) fails io.Error { reason: :busy, .. }
 }
 
+test "a file whose rows shift between its parts is refused, and doesn't lose a row" {
+  row = "A,H,P,2026-03-01,\n"
+  input = file_input("a", header + row.repeat(9))
+  first = Part { input: 0, file: regular_file(input), start: 0, end: 40 }
+  var loader = Loader { part_bytes: 40 }
+  loader.add(input, first, try_to_read(input, first))
+
+  // The first row is now shorter, so the bad one begins before where the first part ended.
+  Fs.files["a"] = concat([header, ",,,,\n", "A,H,,2026-03-01,2026-03-019999\n", row.repeat(7)])
+  rest = Part { ..first, start: 40, end: system.no_limit }
+  expect loader.add(input, rest, try_to_read(input, rest)) fails io.Error { reason: :busy, .. }
+}
+
+test "a file that ends early while its last part is read is refused" {
+  input = file_input("a", header + "A,H,P,2026-03-01,\n".repeat(9))
+  part = Part { input: 0, file: regular_file(input), start: 40, end: system.no_limit }
+  var loader = Loader { part_bytes: 40, position: 51 }
+  rows = Rows { batch: Batch.new(), start: 51, end: 69, line_count: 1 }
+  expect loader.add(input, part, rows) fails io.Error { reason: :busy, .. }
+}
+
 // Writes mobs' stays in one of several styles, with the columns in any order.
 fn mob_file(seed: u64) -> List<u8> {
   var rng = random.new(seed), order: List<Int> = [0, 1, 2, 3, 4, 5]
