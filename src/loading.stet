@@ -30,6 +30,9 @@ pub data BadRecord { file: Text, line: Int, problem: Problem }
 
 // Fails with the first bad record or unreadable file.
 pub fn read_records(inputs: [Input], part_bytes: PartBytes = default_part_bytes) -> Records {
+  claim if succeeds { Loader.add never failed }
+  claim never uses Builder.add except [Loader.add_rows]
+
   (loader, _) = cores.fold_stream(
     Planner { part_bytes },
     (edit planner) => planner.next(inputs),
@@ -54,8 +57,24 @@ type Planner {
   unfinished: Part? = none,
   planned_bytes: Int = 0,
 }
+  claim if @unfinished is some(part) {
+    part.input == @next_input - 1 and part.end == system.no_limit
+  }
+
+// The input and the offset at which the next part has to begin.
+spec fn Planner.place(self) -> (Int, Int) {
+  if @unfinished is some(part) { (part.input, part.start) } else { (@next_input, 0) }
+}
 
 fn Planner.next(edit self, inputs: [Input]) -> Part? {
+  // The parts cover each input in turn, with no gap, until there are no more inputs.
+  claim match result {
+    some(part) => (old self).place() == (part.input, part.start)
+      and (@place() == (part.input, part.end)
+        or part.end == system.no_limit and @place() == (part.input + 1, 0))
+    none => (old self).place().0 >= inputs.size
+  }
+
   var part = @unfinished.take() else {
     input = try inputs.get(@next_input)
     @next_input += 1
@@ -93,6 +112,8 @@ fn try_to_read(input: Input, part: Part) -> Rows? {
 }
 
 fn read_part(path: Path, planned: system.Stat, part: Part) -> Rows {
+  claim if succeeds { read_rows never failed }
+
   file = io.open(path)
   var size = system.no_limit
   if not part.is_whole() {
@@ -118,6 +139,12 @@ fn read_part(path: Path, planned: system.Stat, part: Part) -> Rows {
 // Reads the header if it hasn't been read, and the rows that begin before the offset `end`. Returns
 // false if the input has ended.
 fn read_rows(edit reader: io.Reader, edit sheet: Sheet, end: Int) -> Bool {
+  claim if succeeds { Sheet.read never failed and Sheet.finish never failed }
+
+  // It only stops between rows, unless the input has ended and the sheet has checked that end.
+  claim if succeeds and result { reader.position() >= end and sheet.can_stop() }
+  claim if succeeds and not result { reader.buffered().is_empty() and Sheet.finish returned _ }
+
   var wanted = read_ahead_bytes
   while reader.position() < end or not sheet.can_stop() {
     is_end = reader.fill(wanted) < wanted
@@ -144,6 +171,9 @@ type Loader {
 }
 
 fn Loader.add(edit self, input: Input, part: Part, take guess: Rows?) {
+  // A bad row that's met here stops the run.
+  claim if succeeds { read_rows never failed }
+
   if part.start == 0 { (@position, @line_count) = (0, 0) }
   {
     if input.path is some(path) and part.file is some(file) {
@@ -157,6 +187,8 @@ fn Loader.add(edit self, input: Input, part: Part, take guess: Rows?) {
 }
 
 fn Loader.add_part(edit self, path: Path, file: system.Stat, part: Part, take guess: Rows?) {
+  claim if succeeds and not part.is_whole() { @position >= min(part.end, file.size) }
+
   rows = match take guess {
     some(guessed) if guessed.start == @position => guessed
     else => read_part(path, file, Part { ..part, start: @position })
@@ -168,7 +200,12 @@ fn Loader.add_part(edit self, path: Path, file: system.Stat, part: Part, take gu
   @add_rows(rows)
 }
 
+// Nothing is added in any other way, so no bytes of an input are left out or read twice.
 fn Loader.add_rows(edit self, rows: Rows) {
+  proved require rows.start == @position
+  claim @position == rows.end
+  claim Builder.add.calls.size == 1
+
   @builder.add(rows.batch)
   @position = rows.end
   @line_count += rows.line_count
@@ -176,12 +213,20 @@ fn Loader.add_rows(edit self, rows: Rows) {
 
 fn Loader.add_stream(edit self, input: Input) {
   var reader = io.reader_or_stdin(input.path), sheet = Sheet.new(), end = 0
+  @position = reader.position()
   loop {
-    // This reads the header, and after that whatever the pieces couldn't.
+    invariant @position == reader.position()
+
+    // This reads the header, and after that whatever the pieces couldn't. The sheet goes on
+    // counting its own lines.
+    start = reader.position()
     has_more = read_rows(edit reader, edit sheet, end)
-    @builder.add(sheet.take_batch())
+    @add_rows(Rows { batch: sheet.take_batch(), start, end: reader.position(), line_count: 0 })
     if not has_more { return }
-    while @add_pieces(edit reader, sheet) {}
+    while @add_pieces(edit reader, sheet) {
+      invariant @position == reader.position()
+    }
+
     end = reader.position() + @part_bytes
   }
 }
@@ -189,19 +234,32 @@ fn Loader.add_stream(edit self, input: Input) {
 // Reads some of a stream, and parses that on all cores. It stops before a piece that has a bad row.
 // Returns whether it added any.
 fn Loader.add_pieces(edit self, edit reader: io.Reader, sheet: Sheet) -> Bool {
+  proved require @position == reader.position()
+  claim if succeeds { @position == reader.position() }
+
   _ = reader.fill(2 * @part_bytes)
-  bytes = reader.buffered()
+  (bytes, offset) = (reader.buffered(), reader.position())
   bounds = [0] + split.split_offsets(bytes, @part_bytes / 4 + 1)
-  pieces =
-    parallel.filled_by(bounds.size - 1, k => sheet.read_piece(bytes[bounds[k]..bounds[k + 1]]))
+  pieces = parallel.filled_by(bounds.size - 1, k => {
+    read_piece(sheet, bytes[bounds[k]..bounds[k + 1]], offset + bounds[k])
+  })
+
   var count = 0
-  for piece in take pieces {
-    (batch, line_count) = piece else break
-    @builder.add(batch)
-    @line_count += line_count
+  for done, piece in pieces {
+    invariant count == done and @position == offset + bounds[count]
+
+    rows = piece else break
+    @add_rows(rows)
     count += 1
   }
 
   reader.skip(bounds[count])
   count > 0
+}
+
+fn read_piece(sheet: Sheet, bytes: [u8], start: Int) -> Rows? {
+  claim if result is some(rows) { rows.start == start and rows.end == start + bytes.size }
+
+  (batch, line_count) = try sheet.read_piece(bytes)
+  Rows { batch, start, end: start + bytes.size, line_count }
 }

@@ -73,6 +73,9 @@ pub fn Sheet.take_batch(edit self) -> Batch {
 // Reads whole lines, and returns how many bytes it used. The next call has to begin with the rest.
 // Once it has used `enough`, it stops as soon as it can. `is_end` says that the file ends here.
 pub fn Sheet.read(edit self, bytes: [u8], is_end: Bool, enough: Int) -> Size {
+  // A row that's found to be bad isn't passed over.
+  claim if succeeds { Sheet.add_row never failed and Header.read_row never failed }
+
   var at = 0
   while at < bytes.size and (at < enough or not @can_stop()) {
     if not @reader.is_mid_row() {
@@ -93,6 +96,8 @@ pub fn Sheet.read(edit self, bytes: [u8], is_end: Bool, enough: Int) -> Size {
 // Reads rows from later in the file, and returns them with their count of lines. Returns none
 // unless they're all whole and good.
 pub fn Sheet.read_piece(self, bytes: [u8]) -> (Batch, Int)? {
+  claim if result is not none { Sheet.read never failed and Sheet.finish returned _ }
+
   var sheet = Sheet.new()
   sheet.header = @header
   {
