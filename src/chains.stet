@@ -1,6 +1,7 @@
 // Lists each contact with its chain.
 import parallel
 import ./buckets { Buckets }
+import ./contagion { Assumption }
 import ./records { AnimalId, Records }
 import ./stays { date_of }
 import ./trace { Trace }
@@ -9,7 +10,14 @@ import ./trace { Trace }
 const piece_bytes = 128 << 10
 const pieces_at_once = 8
 
-pub fn write_contacts<E>(records: Records, trace: Trace, write: nonblocking fn([u8]) fails E) {
+pub fn write_contacts<E>(
+  records: Records,
+  _assumption: Assumption,
+  trace: Trace,
+  write: nonblocking fn([u8]) fails E,
+) {
+  proved require trace.is_right(records, _assumption)
+
   if trace.herds.is_empty() { return }
   var (lines, chains) =
     parallel.both_complete(() => by_herd(records, trace), () => Chains.new(records, trace))

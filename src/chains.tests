@@ -1,5 +1,4 @@
 import unicode
-import ./contagion { Assumption }
 import ./helpers { Stay, records_of, stay }
 import ./model
 import ./stays { Linger }
@@ -35,9 +34,10 @@ fn plain_listing(records: Records, all: [Stay], herds: [Text], linger: Int) -> T
 
 fn check(all: [Stay], linger: Linger) {
   records = records_of(all)
-  found = trace.find_contacts(records, Assumption { sick: AnimalId(0), since: 0, linger })
+  assumption = Assumption { sick: AnimalId(0), since: 0, linger }
+  found = trace.find_contacts(records, assumption)
   var listing = List<u8>()
-  write_contacts(records, found, bytes => listing.extend(bytes))
+  write_contacts(records, assumption, found, bytes => listing.extend(bytes))
   herds = found.herds.map(each => "{records.herd_name(each.herd)}")
   expect listing == plain_listing(records, all, herds, linger).bytes
 }

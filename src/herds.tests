@@ -23,7 +23,7 @@ test "herds go by earliest exposure, then by most contacts, and then by name" {
   expect spread.find_herds(records, assumption) == found.herds
 
   var listing = ""
-  chains.write_contacts(records, found, bytes => listing.add(bytes.utf8_lossy()))
+  chains.write_contacts(records, assumption, found, bytes => listing.add(bytes.utf8_lossy()))
   rows = listing.lines()[2..].map(line => line.words().list())
   ranked = found.herds.map(each => {
     name = records.herd_name(each.herd)

@@ -83,7 +83,7 @@ fn print_chains(records: Records, assumptions: [Assumption]) {
     if at > 0 { print("\n") }
     found = trace.find_contacts(records, assumption)
     print(report.summary(records, assumption, found.herds))
-    chains.write_contacts(records, found, bytes => print(bytes))
+    chains.write_contacts(records, assumption, found, bytes => print(bytes))
   }
 }
 

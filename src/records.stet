@@ -78,8 +78,33 @@ pub fn Records.groups_of(self, animal: AnimalId) -> List<Group> {
 }
 
 pub fn Records.first_arrival(self, animal: AnimalId) -> Day {
-  @groups_of(animal).map(group => group.stay.first).min()
-    else panic("every animal came from a stay")
+  // So a trace that starts on this day leaves out none of the animal's stays.
+  claim every id, group in @groups {
+    if is_member(@legs.all, Int(animal), id) { result <= group.stay.first }
+  }
+
+  claim any id, group in @groups {
+    is_member(@legs.all, Int(animal), id) and result == group.stay.first
+  }
+
+  own = @legs.of(animal)
+  firsts = own.map(leg => @first_arrival_of(leg))
+  prove every k, leg in own { is_first_arrival(@groups, leg, firsts[k]) }
+  firsts.min() else panic("every animal came from a stay")
+}
+
+fn Records.first_arrival_of(self, leg: Leg) -> Day {
+  claim is_first_arrival(@groups, leg, result)
+
+  firsts = @groups[leg.first..leg.end()].map(group => group.stay.first)
+  prove every id in leg.first..leg.end() { @groups[id].stay.first == firsts[id - leg.first] }
+  prove every k, first in firsts { first == @groups[leg.first + k].stay.first }
+  firsts.min() else panic("a leg has a group")
+}
+
+spec fn is_first_arrival(groups: [Group], leg: Leg, day: Day) -> Bool {
+  (every id, group in groups { day <= group.stay.first or not leg.covers(id) })
+    and any id, group in groups { day == group.stay.first and leg.covers(id) }
 }
 
 // Joins batches, in the order of their rows.

@@ -1,12 +1,15 @@
 // Sums up the result of a trace.
 import unicode
 import ./contagion { Assumption }
-import ./herds { ExposedHerd }
+import ./herds { ExposedHerd, are_right }
 import ./records { Records }
 import ./stays { date_of }
 
 // States the assumption, and lists the herds to examine.
 pub fn summary(records: Records, assumption: Assumption, ranked: [ExposedHerd]) -> Text {
+  // No caller can print herds that aren't those of this assumption.
+  proved require are_right(records, assumption, ranked)
+
   sick = assumption.sick
   linger = assumption.linger.with_noun("day", "days")
   var text = "Sick animal: {records.tag(sick)}, of {records.herd_name(sick.herd)}\n"
