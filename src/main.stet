@@ -1,7 +1,6 @@
 // The command: it reads and indexes the files, and prints a trace for each assumption.
 import cli
 import io
-import parallel
 import system
 import time
 import ./chains
@@ -73,9 +72,7 @@ fn run(options: Options) {
 fn print_herds(records: Records, sick: AnimalId, start_days: [Day], lingers: [Linger]) {
   assumptions = sweep.combinations(sick, start_days, lingers)
   found = spread.find_all_herds(records, sick, start_days, lingers)
-  summaries =
-    parallel.filled_by(found.size, at => report.summary(records, assumptions[at], found[at]))
-  print(summaries.join("\n"))
+  print(report.summaries(records, assumptions, found))
 }
 
 fn print_chains(records: Records, assumptions: [Assumption]) {

@@ -1,9 +1,18 @@
 // Sums up the result of a trace.
+import parallel
 import unicode
 import ./contagion { Assumption }
 import ./herds { ExposedHerd, are_right }
 import ./records { Records }
 import ./stays { date_of }
+
+// Gives the summary for each assumption, with a blank line between them.
+pub fn summaries(records: Records, assumptions: [Assumption], found: [List<ExposedHerd>]) -> Text {
+  proved require assumptions.size == found.size
+  proved require every at, assumption in assumptions { are_right(records, assumption, found[at]) }
+
+  parallel.filled_by(found.size, at => summary(records, assumptions[at], found[at])).join("\n")
+}
 
 // States the assumption, and lists the herds to examine.
 pub fn summary(records: Records, assumption: Assumption, ranked: [ExposedHerd]) -> Text {
