@@ -157,6 +157,9 @@ spec fn is_renamed(own: Group, paddocks: [u32], group: Group) -> Bool {
 }
 
 pub fn Builder.add(edit self, batch: Batch) -> ignorable Numbering {
+  claim result.animals.size >= batch.listings.size
+  claim every own in batch.groups.all { Int(own.paddock) < result.paddocks.size }
+
   // The batch's stays are added, and nothing else is gained or lost.
   claim every animal: Int {
     every group: Group {
@@ -264,6 +267,7 @@ simd fn Builder.add_groups(
   known_count: Size,
 ) -> List<Renumbered> {
   claim (old @groups.all).is_prefix_of(@groups.all)
+  claim every own in batch.groups.all { Int(own.paddock) < paddocks.size }
   claim are_numbers_of(batch, paddocks, @groups.all, result) and are_in_runs(result)
 
   for paddock in paddocks {
