@@ -119,12 +119,10 @@ inline fn Batch.add_group(edit self, group: Group) -> u32 {
   claim @groups.all.get(result) == group and (old @groups.all).is_prefix_of(@groups.all)
   claim @lists_the_same(old self)
 
-  spec route = @route
   number = @groups.add(group)
   if number == @places.size {
     @places.push(Place { stop: add_stop(edit @route, @groups.all, number), laid: 0 })
     @has_new_group = true
-    proof route_grows(@listings, @runs, route, @route)
   }
 
   number
@@ -158,16 +156,12 @@ pub inline fn Batch.continue_run(edit self, herd: HerdId, count: Size) {
   @runs[@runs.size - 1].end = end
   edit listing = @listings[@listings.size - 1]
   while end > first {
-    invariant listing.runs_end == runs.size
-
     stop = @route[end - 1]
     listing.note_stay(herd, @groups.all[stop.group].stay)
     end = stop.in_order_from
   }
 
   proof last_run_grows(listings, runs, @listings, @runs, @route, first, first + count)
-  prove every k in 0..count { ahead[k] == @route[first + k] }
-  prove every stop in first..first + count { @route[stop] == ahead[stop - first] }
 }
 
 inline fn Listing.note_stay(edit self, herd: HerdId, stay: Span) {
@@ -209,15 +203,12 @@ fn Batch.lay_out_again(edit self, first_run: Size) {
   spec before = self
   first = u32(@route.size)
   for at in first_run..@runs.size {
-    invariant before.route.is_prefix_of(@route) and is_route(@route, @places, @groups.all.size)
     invariant every number: Int {
       passes(@route, first, @route.size, number)
         == runs_pass(before.runs, before.route, first_run, at, number)
     }
 
-    spec route = @route
     lay_out(@runs[at], length, @groups.all, edit @route, edit @places)
-    proof one_more_run_is_laid(before.runs, before.route, route, @route, first_run, at)
   }
 
   @runs.truncate(first_run)
@@ -237,10 +228,7 @@ inline fn lay_out(
   proved require run.first <= run.end <= route.size, is_route(route, places, groups.size)
   claim is_route(route, places, groups.size) and is_copied(old route, route, run.first, run.end)
 
-  spec before = route
   for stop in run.first..run.end {
-    invariant is_route(route, places, groups.size) and is_copied(before, route, run.first, stop)
-
     group = route[stop].group
     places[group] = Place { stop: add_stop(edit route, groups, group), laid }
   }

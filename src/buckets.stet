@@ -61,9 +61,7 @@ pub inline fn Buckets.collect<T: Plain, S>(
   var bounds = List.filled(count + 2, u32(0))
   spec var keys = List<Int>()
   for i, source in sources {
-    invariant bounds.size == count + 2 and bounds[0] == 0 and bounds[1] == 0 and keys.size == i
     invariant every j in 0..i { keys[j] == bucket_of(sources[j]) and 0 <= keys[j] < count }
-    invariant every b in 0..count { bounds[b + 2] == keys.count_of(b) }
 
     bucket = bucket_of(source)
     bounds[bucket + 2] += 1
@@ -91,7 +89,6 @@ pub inline fn Buckets.collect<T: Plain, S>(
     invariant bounds.size == count + 2 and bounds[0] == 0 and bounds[count + 1] == items.size
     invariant items.size == starts[count + 1] and origins.size == items.size and places.size == i
     invariant every b in 0..count { bounds[b + 1] == starts[b + 1] + keys[..i].count_of(b) }
-    invariant every b in 0..count { bounds[b + 1] <= starts[b + 2] }
     invariant every j in 0..i {
       starts[keys[j] + 1] <= places[j] < bounds[keys[j] + 1]
         and origins[places[j]] == j
@@ -112,10 +109,8 @@ pub inline fn Buckets.collect<T: Plain, S>(
 
     bucket = bucket_of(source)
     place = bounds[bucket + 1]
-    prove bucket == keys[i]
     prove keys[..i].count_of(keys[i]) < keys.count_of(keys[i])
     prove place < starts[bucket + 2]
-    prove every j in 0..i { places[j] != place }
     items[place] = item_of(i, source)
     bounds[bucket + 1] = place + 1
     spec origins = origins.with_item_at(place, i)

@@ -147,8 +147,6 @@ pub fn Tally.add(edit self, records: Records, newcomers: [AnimalId], day: Day) {
   for animal in newcomers { records.animals.prefetch(Int(animal)) }
   spec before = self
   for done, animal in newcomers {
-    invariant @first_exposures.size == @sizes.size
-    invariant @found_count == @first_exposures.count(first => first is not none)
     invariant every herd, first in @first_exposures {
       (first == before.first_exposures[herd] or before.first_exposures[herd] is none)
         and if first is some(found) { is_first_exposure(records, @assumption, herd, found) }
@@ -194,12 +192,9 @@ pub fn Tally.ranked(self, records: Records, unexposed: [AnimalId]) -> List<Expos
     }
 
     first_exposed = day else continue
-    spec before = herds
     herds.push(ExposedHerd { herd: HerdId(u32(at)), first_exposed, contact_count: counts[at] })
-    prove Int(herds[before.size].herd) == at and every k, each in before { herds[k] == each }
   }
 
-  prove has_right_counts(records.animals, contacts(records, @assumption), herds)
   rank(records, herds, @assumption)
 }
 
@@ -224,7 +219,6 @@ fn without(
   var counts = copy sizes
   spec var marked = others(records, _assumption.sick)
   for done, animal in unexposed {
-    invariant counts.size == sizes.size and marked.size == records.animals.size
     invariant every herd, count in counts { count == count_in(records.animals, marked, herd) }
     invariant every number, is_marked in marked {
       is_marked
@@ -251,17 +245,6 @@ pub fn Tally.ranked_like(self, records: Records, other: [ExposedHerd]) -> List<E
     ExposedHerd { ..each, first_exposed }
   })
 
-  prove every k, each in other {
-    herds[k].herd == each.herd
-      and herds[k].contact_count == each.contact_count
-      and @first_exposures.get(Int(each.herd)) is some(first)
-      and first == herds[k].first_exposed
-  }
-
-  prove if may_trust {
-    has_right_counts(records.animals, contacts(records, @assumption), herds)
-  }
-
   rank(records, herds, @assumption)
 }
 
@@ -284,7 +267,5 @@ fn rank(
   })
 
   prove is_ranked(sorted)
-  prove every each in herds { sorted.has(each) }
-  prove every each in sorted { herds.has(each) }
   sorted
 }

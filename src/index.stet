@@ -36,13 +36,7 @@ fn Weeks.new(days: Span, by_day: Buckets<Arrival>) -> Weeks {
     if not by_day.bucket(at).is_empty() { numbers[at / 7] = 1 }
   }
 
-  for at in 1..numbers.size {
-    invariant every b in 0..at {
-      every a in 0..b { numbers[a] <= numbers[b] }
-    }
-
-    numbers[at] += numbers[at - 1]
-  }
+  for at in 1..numbers.size { numbers[at] += numbers[at - 1] }
 
   Weeks { first_day: days.first, numbers }
 }
@@ -98,17 +92,6 @@ pub fn Index.new(groups: [Group], paddock_count: Size) -> Index {
     make_shard(groups, by_paddock, weeks, last_weeks, shard)
   }))
 
-  prove every paddock, last_week in last_weeks {
-    has_starts(
-      groups,
-      paddock,
-      by_paddock.items_in(paddock),
-      weeks,
-      last_week,
-      starts.shards[paddock / paddocks_per_shard],
-    )
-  }
-
   Index { groups: proof_only(groups), days, by_day, by_paddock, weeks, last_weeks, starts }
 }
 
@@ -139,12 +122,6 @@ fn sort_by_day(groups: [Group], days: Span) -> Buckets<Arrival> {
     (id, group) => Arrival { id: GroupId(id), paddock: group.paddock },
   )
 
-  prove every day in days.first..days.last + 1 {
-    are_arrivals(groups, day, by_day.items_in(day - days.first))
-  } by {
-    bucket_has_arrivals(groups, days, by_day, day)
-  }
-
   by_day
 }
 
@@ -169,38 +146,6 @@ fn sort_by_paddock(
   prove every id, group in groups {
     k = by_paddock.places[by_day.places[id]]
     by_paddock.has_place(Int(group.paddock), k) and Int(by_paddock.items[k]) == id
-  }
-
-  prove every k, id in by_paddock.items {
-    Int(id) < groups.size
-      and by_paddock.has_place(Int(groups[Int(id)].paddock), k)
-      and by_day.has_place(groups[Int(id)].stay.first - days.first, by_paddock.origins[k])
-  }
-
-  prove every paddock in 0..paddock_count {
-    is_listing(groups, paddock, by_paddock.items_in(paddock))
-  } by {
-    own = by_paddock.items_in(paddock)
-    start = by_paddock.bounds[paddock]
-    prove every j, id in own {
-      id == by_paddock.items[start + j] and Int(groups[Int(id)].paddock) == paddock
-    }
-
-    prove every j in 0..own.size {
-      every i in 0..j {
-        groups[Int(own[i])].stay.first <= groups[Int(own[j])].stay.first
-      }
-    } by {
-      prove by_paddock.origins[start + i] < by_paddock.origins[start + j]
-    }
-
-    prove every id, group in groups {
-      if Int(group.paddock) == paddock {
-        any each in own { Int(each) == id }
-      }
-    } by {
-      prove Int(own[by_paddock.places[by_day.places[id]] - start]) == id
-    }
   }
 
   by_paddock
@@ -241,7 +186,6 @@ fn make_shard(
       has_starts(groups, paddock, by_paddock.items_in(paddock), weeks, last_week, made)
     }
   } by {
-    prove paddock % paddocks_per_shard == paddock - first
     entries_give_starts(
       groups,
       paddock,
@@ -291,12 +235,6 @@ fn week_starts(groups: [Group], own: [GroupId], weeks: Weeks, last_week: Week) -
       invariant has_weeks(entries, max(weeks.number(stay.first), next_week), min(week, end))
 
       entries.push(Entry { week, position: u32(position) })
-      prove entries[entries.size - 1].week == week
-    }
-
-    prove every k, entry in before { entries[k] == entry }
-    proof if is_in_order(groups, own) and position + 1 < own.size {
-      weeks_are_in_order(weeks, stay.first, groups[Int(own[position + 1])].stay.first)
     }
 
     next_week = max(next_week, end)
@@ -334,8 +272,6 @@ pub fn Index.next_arrival(self, today: Day) -> Day? {
   }
 
   for day in max(today + 1, @days.first)..@days.last + 1 {
-    invariant every group in @groups { not today < group.stay.first < day }
-
     if not @arriving(day).is_empty() { return day }
   }
 
@@ -400,7 +336,6 @@ pub fn Index.present(
   var found = List<Present>()
   spec before = passed
   for start in 0..paddocks.size by searches_at_once {
-    invariant are_present(groups, paddocks, day, found)
     invariant @has_passed_fairly(before, passed, day, found)
     invariant every k in 0..min(start, paddocks.size) {
       @is_searched(before, paddocks[k], day, found)
@@ -415,11 +350,7 @@ pub fn Index.present(
 
       prove paddock == paddocks[start + k] and has_bit(occupied, k) == ((occupied >> k) & 1 != 0)
       if (occupied >> k) & 1 == 0 { continue }
-      spec earlier = found
       @add_present(groups, paddocks, start + k, day, edit passed, edit found)
-      prove every id in 0..groups.size {
-        if has_id(earlier, id) { has_id(found, id) }
-      }
     }
   }
 
@@ -467,9 +398,6 @@ inline fn Index.add_present(
   for k, id in own[count..] {
     invariant count == first + k and before.is_prefix_of(found)
     invariant are_present(groups, paddocks, day, found)
-    invariant every j in first..count {
-      groups[Int(own[j])].stay.last < day or has_id(found, Int(own[j]))
-    }
 
     prove id == own[count]
     stay = groups[Int(id)].stay
@@ -477,14 +405,9 @@ inline fn Index.add_present(
     count += 1
 
     // Sharing a week isn't enough.
-    if stay.last >= day {
-      found.push(Present { at, id })
-      prove found[found.size - 1].id == id
-    }
+    if stay.last >= day { found.push(Present { at, id }) }
   }
 
-  prove every k, each in before { found[k] == each }
-  prove every j in count..own.size { groups[Int(own[j])].stay.first > day }
   passed[paddock] = count
 }
 
@@ -510,21 +433,12 @@ fn Index.skip_to_week(
     @starts.prefetch(paddock, min(week, @last_weeks[Int(paddock)]))
   }
 
-  spec before = passed
   for k, paddock in paddocks {
-    invariant @has_passed_fairly(before, passed, day, [])
-    invariant every j in 0..k {
-      Int(paddocks[j]) < @last_weeks.size and (has_bit(occupied, j) or @is_vacant(paddocks[j], day))
-    }
-
     start = @starts.get(paddock, min(week, @last_weeks[Int(paddock)]))
     proof start_is_safe(self, paddock, day, start, passed)
     count = max(passed[Int(paddock)], start else continue)
     passed[Int(paddock)] = count
     @by_paddock.bucket(Int(paddock)).prefetch(count)
-    prove every j in 0..64 {
-      has_bit(occupied | (u64(1) << k), j) == (j == k or has_bit(occupied, j))
-    }
 
     occupied |= u64(1) << k
   }

@@ -25,7 +25,6 @@ pub inline fn KeyList.count(self) -> Size { @bounds.size - 1 }
 pub inline fn KeyList.push(edit self, key: [u8]) {
   claim @all == old @all + [key]
 
-  proof one_more_is_stored(@all, @bytes, @bounds, key)
   @all = proof_only(@all + [key])
   @bytes.extend(key)
   @bounds.push(@bytes.size)
@@ -45,8 +44,6 @@ pub fn KeyList.find(self, key: [u8]) -> u32? {
   }
 
   for at in 0..@count() {
-    invariant every k in 0..at { not are_alike(@all[k], key) }
-
     proof alike_keys_hash_alike(@all[at], key)
     known = @get(at)
     if known.size == key.size and hash_of(known) == hash_of(key) and is_same(known, key) {
@@ -94,8 +91,6 @@ pub simd fn Keys.add_all(edit self, keys: KeyList) -> List<u32> {
   spec before = @list.all
   var numbers = List.filled_by(keys.count(), at => hash_of(keys.get(at)))
   for start in 0..keys.count() by lookups_at_once {
-    invariant before.is_prefix_of(@list.all) and are_numbered(@list.all, keys.all, numbers, start)
-
     end = min(start + lookups_at_once, keys.count())
     likely = @slots.prefetch(numbers[start..end])
     for number in likely { @list.prefetch(number) }
@@ -123,7 +118,6 @@ inline fn Keys.add_hashed(edit self, key: [u8], hash: u32) -> u32 {
   } by {
     alike_keys_hash_alike(each, key)
     prove before.holds(hashed(each), u32(k))
-    prove is_same(@list.get(k), key) == are_alike(each, key)
   }
 
   if number == next { @list.push(key) }

@@ -93,8 +93,6 @@ pub fn Legs.new(all: [(AnimalId, Leg)], animal_count: Size, group_count: Size) -
   )
 
   for group in 0..group_count {
-    invariant every done in 0..group { has_member(all, done) }
-
     if by_first.bucket(group).is_empty() and not (group > 0 and continued.has(group - 1)) {
       panic("every group came from a stay")
     }
@@ -126,7 +124,6 @@ fn sort_by_animal(all: [(AnimalId, Leg)], animal_count: Size) -> Buckets<Leg> {
 
   blank = Leg { first: 0, length: 1 }
   sorted = Buckets.collect(animal_count, all, blank, row => Int(row.0), (_, row) => row.1)
-  prove every i, (animal, _) in all { sorted.has_place(Int(animal), sorted.places[i]) }
   sorted
 }
 
@@ -134,13 +131,9 @@ fn continued_groups(all: [(AnimalId, Leg)], group_count: Size) -> Bits {
   claim is_continued(all, result)
 
   var continued = Bits.new(group_count)
-  for done, (_, leg) in all {
-    invariant is_continued(all[..done], continued)
-
+  for (_, leg) in all {
     prove every n in 0..64 { has_bit(leg.bits() >> 1, n) == (n < leg.length - 1) }
-    spec before = continued
     continued.add_run(leg.first, leg.bits() >> 1)
-    proof one_more_is_continued(all, done, before, continued, leg.bits() >> 1)
   }
 
   continued
@@ -152,7 +145,6 @@ pub inline fn Legs.of(self, animal: AnimalId) -> [Leg] {
     is_member(@all, Int(animal), group) == any leg in result { leg.covers(group) }
   }
 
-  proof bucket_has_legs(@all, @by_animal, Int(animal))
   @by_animal.bucket(Int(animal))
 }
 
@@ -206,7 +198,6 @@ pub inline fn Legs.candidates(self, id: GroupId, done: read Bits? = none) -> [Me
   } by {
     k = @by_first.places[i] - @by_first.bounds[first]
     prove 0 <= k < members.size and members[k] == @by_first.items[@by_first.places[i]]
-    prove members[k].animal == animal and members[k].covers(Int(id), Int(id))
   }
 
   prove every (animal, leg) in @all {

@@ -215,6 +215,7 @@ fn Loader.add_stream(edit self, input: Input) {
   var reader = io.reader_or_stdin(input.path), sheet = Sheet.new(), end = 0
   @position = reader.position()
   loop {
+    // Every byte that has been taken from the stream has been added.
     invariant @position == reader.position()
 
     // This reads the header, and after that whatever the pieces couldn't. The sheet goes on
@@ -223,9 +224,7 @@ fn Loader.add_stream(edit self, input: Input) {
     has_more = read_rows(edit reader, edit sheet, end)
     @add_rows(Rows { batch: sheet.take_batch(), start, end: reader.position(), line_count: 0 })
     if not has_more { return }
-    while @add_pieces(edit reader, sheet) {
-      invariant @position == reader.position()
-    }
+    while @add_pieces(edit reader, sheet) {}
 
     end = reader.position() + @part_bytes
   }

@@ -89,7 +89,6 @@ pub fn Records.first_arrival(self, animal: AnimalId) -> Day {
 
   own = @legs.of(animal)
   firsts = own.map(leg => @first_arrival_of(leg))
-  prove every k, leg in own { is_first_arrival(@groups, leg, firsts[k]) }
   firsts.min() else panic("every animal came from a stay")
 }
 
@@ -97,8 +96,6 @@ fn Records.first_arrival_of(self, leg: Leg) -> Day {
   claim is_first_arrival(@groups, leg, result)
 
   firsts = @groups[leg.first..leg.end()].map(group => group.stay.first)
-  prove every id in leg.first..leg.end() { @groups[id].stay.first == firsts[id - leg.first] }
-  prove every k, first in firsts { first == @groups[leg.first + k].stay.first }
   firsts.min() else panic("a leg has a group")
 }
 
@@ -182,8 +179,6 @@ pub fn Builder.add(edit self, batch: Batch) -> ignorable Numbering {
   var first_run = 0
   for at, listing in batch.listings {
     invariant first_run == runs_start(batch.listings, at) and at <= animals.size
-    invariant every (_, leg) in @legs { leg.first + leg.length <= @groups.all.size }
-    invariant has_listings(before.legs, @legs, batch, animals, renumbered, at)
 
     number = animals[at]
     animal = Animal { herd: HerdId(herds[Int(listing.herd)]) }
@@ -196,7 +191,6 @@ pub fn Builder.add(edit self, batch: Batch) -> ignorable Numbering {
 
     spec earlier = @legs
     for k in first_run..listing.runs_end {
-      invariant every (_, leg) in @legs { leg.first + leg.length <= @groups.all.size }
       invariant every other: Int {
         every id: Int {
           is_member(@legs, other, id)
@@ -246,10 +240,6 @@ inline fn add_legs(
   spec before = all
   var next = run.first
   while next < run.end {
-    invariant run.first <= next <= run.end
-      and has_run(before, all, Int(animal), renumbered, run.first, next)
-    invariant every (_, leg) in all { leg.first + leg.length <= _group_count }
-
     length = u8(min(u32(renumbered[next].length), run.end - next))
     leg = Leg { first: renumbered[next].number, length }
     proof one_more_leg(before, all, animal, renumbered, run.first, next, leg)
@@ -284,11 +274,7 @@ simd fn Builder.add_groups(
 
   @groups.prefetch(all.filter(group => u32(group.paddock) < first_private))
   var renumbered = List.filled(batch.route.size, Renumbered { number: 0, length: 1 })
-  spec before = @groups.all
-  prove every k, own in batch.groups.all { is_renamed(own, paddocks, all[k]) }
   for at, stop in batch.route {
-    invariant before.is_prefix_of(@groups.all) and renumbered.size == batch.route.size
-    invariant every each in renumbered { each.length == 1 }
     invariant every k, place in batch.places {
       place.stop >= at or @groups.all.get(renumbered[place.stop].number) == all[k]
     }
@@ -306,15 +292,6 @@ simd fn Builder.add_groups(
   })
 
   for at, stop in batch.route {
-    invariant renumbered.size == batch.route.size and every each in renumbered { each.length == 1 }
-    invariant every k, place in batch.places {
-      @groups.all.get(renumbered[place.stop].number) == all[k]
-    }
-
-    invariant every k in 0..at {
-      @groups.all.get(renumbered[k].number) == all[batch.route[k].group]
-    }
-
     renumbered[at].number = renumbered[batch.places[stop.group].stop].number
   }
 
@@ -327,15 +304,9 @@ inline fn find_runs(edit renumbered: [Renumbered]) {
   claim are_in_runs(renumbered)
   claim every k, each in renumbered { each.number == (old renumbered)[k].number }
 
-  spec before = renumbered
   for at in reverse 1..renumbered.size {
-    invariant renumbered.size == before.size
-      and every k, each in renumbered { each.number == before[k].number }
-    invariant every k, each in renumbered { is_run(before, k, each.length) }
-
     Renumbered { number, length } = renumbered[at]
     if number == renumbered[at - 1].number + 1 {
-      prove is_run(before, at - 1, min(length + 1, legs.max_length))
       renumbered[at - 1].length = min(length + 1, legs.max_length)
     }
   }

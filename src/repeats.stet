@@ -87,7 +87,6 @@ pub inline fn Repeats.learn(edit self, group: u32, herd: HerdId, bytes: [u8], li
   claim @lessons == old @lessons + [lesson_of(group, herd, bytes, line)]
 
   spec lesson = lesson_of(group, herd, bytes, line)
-  proof lessons_grow(@lessons, lesson, @rests, @patterns, @text)
   @lessons = proof_only(@lessons + [lesson])
   size = line.end - line.tag_end
   if line.tag_start > line.start or line.tag_end - line.start > tag_step or size > rest_step {
@@ -96,32 +95,23 @@ pub inline fn Repeats.learn(edit self, group: u32, herd: HerdId, bytes: [u8], li
 
   if line.tag_end + rest_step > bytes.size { return }
   while @rests.size <= group {
-    invariant are_rests(@lessons, @rests)
-
     @rests.push(Rest { bytes: [0; rest_step], ignored: 0, size: 0, herd: no_herd })
   }
 
   edit rest = @rests[group]
   rest.bytes[..].copy_from(bytes[line.tag_end..line.tag_end + rest_step])
   (rest.ignored, rest.size, rest.herd) = (~(u64.max_value() >> (64 - size)), u8(size), u32(herd))
-  prove rest.bytes[..size] == lesson.after and lesson.before == []
-  prove is_rest(@lessons, group, rest)
 }
 
 fn Repeats.learn_pattern(edit self, group: u32, herd: HerdId, bytes: [u8], line: Line) {
   proved require line.end <= bytes.size, @lessons.has(lesson_of(group, herd, bytes, line))
 
-  spec before = @text
   @patterns.grow_to(Int(group) + 1, Pattern { start: 0, tag: 0, end: 0, herd: no_herd })
   start = @text.size
   @text.extend(bytes[line.start..line.tag_start])
   tag = @text.size
   @text.extend(bytes[line.tag_end..line.end])
-  proof text_grows(@lessons, @patterns, before, @text)
   @patterns[group] = Pattern { start, tag, end: @text.size, herd: u32(herd) }
-  prove @text[start..tag] == bytes[line.start..line.tag_start]
-  prove @text[tag..@text.size] == bytes[line.tag_end..line.end]
-  prove is_pattern(@lessons, group, @patterns[group], @text)
 }
 
 // Finds lines after this one that keep its animal in the herd, and take it along the route. Returns
@@ -177,6 +167,7 @@ simd fn follow_rests(
   tag_ignored = u64.max_value() <<% tag_size
   var at = start
   for count, stop in route {
+    // The lines so far are repeats.
     invariant are_repeats(_lessons, own_tag, herd, route, bytes, start, at, count)
 
     rest = rests.get(stop.group) else return (at, count)
@@ -187,17 +178,6 @@ simd fn follow_rests(
     if (u64(same_tag) | tag_ignored) & (same_rest | rest.ignored) != u64.max_value() {
       return (at, count)
     }
-
-    prove is_rest(_lessons, stop.group, rest)
-    proof masks_agree(u64(same_tag), tag_size, same_rest, rest.size)
-    prove every k in 0..tag_size { bytes[at + k] == own_tag[k] }
-    prove every k in 0..rest.size { bytes[at + tag_size + k] == rest.bytes[k] }
-    proof one_more_repeat(_lessons, own_tag, route, bytes, start, at, count, Lesson {
-      group: stop.group,
-      herd,
-      before: [],
-      after: rest.bytes[..rest.size],
-    })
 
     at = end
   }
@@ -227,8 +207,6 @@ fn Repeats.follow_patterns(
   tag = bytes[line.tag_start..line.tag_end]
   var at = line.end
   for count, stop in route {
-    invariant are_repeats(@lessons, tag, herd, route, bytes, line.end, at, count)
-
     pattern = @patterns.get(stop.group) else return (at, count)
     tag_start = at + (pattern.tag - pattern.start)
     end = tag_start + tag.size + (pattern.end - pattern.tag)
@@ -238,17 +216,6 @@ fn Repeats.follow_patterns(
       and bytes[tag_start..tag_start + tag.size] == tag
       and bytes[at..tag_start] == @text[pattern.start..pattern.tag]
     if not is_same { return (at, count) }
-    prove is_pattern(@lessons, stop.group, pattern, @text)
-    proof one_more_repeat(
-      @lessons,
-      tag,
-      route,
-      bytes,
-      line.end,
-      at,
-      count,
-      pattern_lesson(stop.group, pattern, @text),
-    )
     at = end
   }
 

@@ -140,14 +140,9 @@ inline fn Line.put(edit self, hash: u32, number: u32) -> Bool {
   }
 
   free = @slots_with(0)
-  prove if free == 0 {
-    every k in 0..width { not has_lane(free, k) }
-  }
 
   if free == 0 { return false }
-  proof lowest_lane_is_cleared(free)
   (@hashes[free.trailing_zeros()], @numbers[free.trailing_zeros()]) = (stored(hash), number)
-  prove is_put_at(old self, self, hash | 1, number, free.trailing_zeros())
   true
 }
 
@@ -160,19 +155,8 @@ simd fn Slots.grow(edit self) {
 
   // While the table is small, moving its keys costs more than the room does.
   factor = if @lines.size < 256 { 16 } else if @lines.size < 8192 { 4 } else { 2 }
-  prove is_power_of_two(factor * @lines.size) by { cases factor == 16, factor == 4 }
   var lines = List.filled(factor * @lines.size, Line {})
-  for done, line in @lines {
-    invariant is_searchable(lines)
-    invariant every hash: u32 {
-      every number: u32 {
-        has_entry(lines, hash, number)
-          == any i in 0..done { is_in_line(@lines[i], width, hash, number) }
-      }
-    }
-
-    move_line(line, edit lines)
-  }
+  for line in @lines { move_line(line, edit lines) }
 
   @lines = lines
 }
@@ -189,7 +173,6 @@ inline fn move_line(line: Line, edit lines: [Line]) {
 
   spec first = lines
   for k in 0..width {
-    invariant is_searchable(lines)
     invariant every hash: u32 {
       every number: u32 {
         has_entry(lines, hash, number)

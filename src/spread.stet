@@ -42,7 +42,6 @@ pub fn find_all_herds(
     found[bounds[at]] = own
   }
 
-  prove every each in all { is_within(each, shortest, most_cautious) }
   parallel.map(all, assumption => find_between(records, assumption, shortest, most_cautious, found))
 }
 
@@ -90,14 +89,11 @@ pub fn find_herds(
     contaminating: sweep.alerts.map(alert => alert.id),
   }
 
-  prove every k, alert in sweep.alerts { spread.contaminating[k] == alert.id }
   loop {
     invariant sweep.assumption == assumption and spread.has_all_work(records, sweep)
-    invariant spread.reaching.is_empty() or not spread.contaminating.is_empty()
 
     // Each wave takes one step for many groups, so that their cache misses overlap.
     while not spread.contaminating.is_empty() {
-      invariant sweep.assumption == assumption and spread.has_all_work(records, sweep)
       invariant spread.reaching.is_empty() or not spread.contaminating.is_empty()
 
       spread.contaminate(records, edit sweep)
@@ -128,14 +124,12 @@ fn Spread.arrive(edit self, records: Records, edit sweep: Sweep) {
   for done, Arrival { id, paddock } in arrivals {
     invariant @is_in_step(records, sweep) and sweep.has_only_arrivals()
     invariant may_contaminate(sweep, @contaminating) and sweep.may_reach(@reaching)
-    invariant @reaching.is_empty() or not @contaminating.is_empty()
     invariant every k in 0..done {
       earlier = arrivals[k].id
       (@contaminating.has(earlier) or not sweep.must_contaminate(Int(earlier)))
         and (@reaching.has(earlier) or not sweep.must_reach(Int(earlier)))
     }
 
-    prove sweep.is_here(Int(id)) and sweep.paddock_of(Int(id)) == Int(paddock)
     if not sweep.is_needed(paddock) { continue }
     is_contaminated = sweep.today < @clean_from[Int(paddock)]
     if is_contaminated or sweep.is_carrying(id) { @contaminating.push(id) } else { sweep.watch(id) }
@@ -167,7 +161,6 @@ fn Spread.contaminate(edit self, records: Records, edit sweep: Sweep) {
 
     Group { paddock, stay } = records.groups[id]
     days = stays.contaminated_days(stay, sweep.today, @linger) else continue
-    prove days.last == last_fouled(records, @linger, Int(id))
     edit clean_from = @clean_from[Int(paddock)]
     if clean_from <= sweep.today and sweep.is_needed(paddock) { fouled.push(paddock) }
     clean_from = max(clean_from, days.last + 1)
@@ -178,7 +171,6 @@ fn Spread.contaminate(edit self, records: Records, edit sweep: Sweep) {
   present = sweep.take_present(fouled)
   @reaching.extend(present.map(each => each.id))
   prove every k, each in present { @reaching[before.size + k] == each.id }
-  prove every k, id in before { @reaching[k] == id }
   @contaminating.clear()
 }
 
@@ -191,12 +183,10 @@ fn Spread.reach(edit self, _records: Records, edit sweep: Sweep) {
     invariant every k in 0..min(start, @reaching.size) { sweep.has_reached(Int(@reaching[k])) }
 
     ids = @reaching[start..].first_items(groups_at_once)
-    prove every k in start..start + ids.size { @reaching[k] == ids[k - start] }
     sweep.reach(ids, in_row_order: false)
     spec before = @contaminating
     @contaminating.extend(sweep.alerts.map(alert => alert.id))
     prove every k, alert in sweep.alerts { @contaminating[before.size + k] == alert.id }
-    prove every k, id in before { @contaminating[k] == id }
   }
 
   @reaching.clear()

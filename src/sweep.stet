@@ -3,8 +3,8 @@
 // Exposing an animal only sets a bit for each of its groups. A later one is dealt with on the day
 // that it arrives, and one that's already here is watched, so that it raises an alert at once.
 //
-// A search decides the order of a day's work. Its claims stop it from exposing an animal that no
-// chain reaches, and from leaving a day until nothing is left to do: see `is_day_done`.
+// A search decides the order of a day's work. The `proved require` lines here stop it from exposing
+// an animal that no chain reaches, and from leaving a day with work undone: see `is_day_done`.
 part proofs/sweep
 
 import ./bits { Bits, has_bit }
@@ -272,14 +272,9 @@ fn Sweep.narrow(edit self) {
   animals = @unexposed()
   var needed_until = List.filled(@needed_until.size, stays.first_day)
   for done, animal in animals {
-    invariant is_below(needed_until, @needed_until)
     invariant every k in 0..done { has_needs_of(@records, Int(animals[k]), needed_until) }
 
-    spec before = needed_until
     add_needs(@records, animal, edit needed_until, proof_only(@needed_until))
-    prove every k in 0..done { has_needs_of(@records, Int(animals[k]), needed_until) } by {
-      prove has_needs_of(@records, Int(animals[k]), before)
-    }
   }
 
   @needed_until = needed_until
@@ -295,10 +290,8 @@ inline fn add_needs(
   claim is_below(old needed_until, needed_until) and is_below(needed_until, _limits)
   claim has_needs_of(records, Int(animal), needed_until)
 
-  spec before = needed_until
   own = records.legs.of(animal)
   for done, leg in own {
-    invariant is_below(before, needed_until) and is_below(needed_until, _limits)
     invariant every k in 0..done {
       every id in Int(own[k].first)..Int(own[k].first) + own[k].length {
         has_need(records, id, needed_until)
@@ -306,12 +299,9 @@ inline fn add_needs(
     }
 
     spec earlier = needed_until
-    for n, group in records.groups[leg.first..leg.end()] {
+    for group in records.groups[leg.first..leg.end()] {
       invariant is_below(earlier, needed_until) and is_below(needed_until, _limits)
-      invariant every id in Int(leg.first)..leg.first + n { has_need(records, id, needed_until) }
 
-      prove leg.covers(leg.first + n) and group == records.groups[leg.first + n]
-      prove is_member(records.legs.all, Int(animal), leg.first + n)
       edit until = needed_until[Int(group.paddock)]
       until = max(until, group.stay.last)
     }
@@ -338,19 +328,12 @@ simd fn Sweep.unexposed(self) -> List<AnimalId> {
 
   var found = List<AnimalId>()
   for start in 0..@states.size by 32 {
-    invariant lists_unexposed(@states, min(start, @states.size), found)
-
     block = @states[start..].first_items(32)
-    prove every number in start..start + block.size { @states[number] == block[number - start] }
     if block.count(state => state is not :exposed) == 0 { continue }
     for k, state in block {
       invariant lists_unexposed(@states, start + k, found)
 
-      if state is not :exposed {
-        spec before = found
-        found.push(AnimalId(start + k))
-        prove Int(found[before.size]) == start + k and every i, each in before { found[i] == each }
-      }
+      if state is not :exposed { found.push(AnimalId(start + k)) }
     }
   }
 
@@ -419,12 +402,8 @@ pub fn Sweep.take_present(edit self, paddocks: [PaddockId]) -> List<Present> {
     }
   }
 
-  spec before = @passed
   var found = @records.index.present(@records.groups, paddocks, @today, edit @passed)
-  spec all = found
   found.retain(each => not @reached.has(Int(each.id)))
-  prove every each in all { @reached.holds(Int(each.id)) or found.has(each) }
-  proof passing_keeps_to_arrivals(@records, before, @passed, paddocks, @today, all)
   found
 }
 
@@ -464,22 +443,10 @@ pub simd fn Sweep.reach(edit self, ids: [GroupId], in_row_order: Bool) {
   legs.prefetch_candidates(ids, @reached)
   spec start = old self
   for done, id in ids {
-    invariant has_exposed(start.states, @states, @newcomers) and knows_legs(legs, @states)
-    invariant stand_for(legs, @to_carry, @newcomers)
     invariant are_reached(legs, @states, @reached)
     invariant are_grouped(legs, ids, @newcomers, @newcomer_ends) and @newcomer_ends.size == done
-    invariant every animal in @newcomers {
-      is_exposed_by(start.records, start.assumption, Int(animal), start.today)
-    }
 
-    invariant every other: Int {
-      @reached.holds(other)
-        == (start.reached.holds(other) or any k in 0..done { Int(ids[k]) == other })
-    }
-
-    spec earlier = @newcomers
     if not @reached.has(Int(id)) {
-      spec states = @states
       count = pick_unexposed(
         id,
         legs.candidates(id, @reached),
@@ -500,27 +467,14 @@ pub simd fn Sweep.reach(edit self, ids: [GroupId], in_row_order: Bool) {
         )
       }
 
-      prove every animal: Int {
-        if is_marked(states, animal) { is_marked(@states, animal) }
-      }
-
-      prove every animal: Int {
-        if is_member(legs.all, animal, Int(id)) { is_marked(@states, animal) }
-      }
-
       @reached.add(Int(id))
     }
 
-    prove are_added(legs, Int(id), earlier, @newcomers)
     proof members_are_exposed(start, Int(id))
-    proof one_more_group(legs, ids, earlier, @newcomers, @newcomer_ends)
     @newcomer_ends.push(@newcomers.size)
   }
 
   @unexposed_count -= @newcomers.size
-  prove every animal in @newcomers {
-    animal != start.assumption.sick and Int(animal) < start.states.size
-  }
 
   @tally.add(@records, @newcomers, @today)
   carry(legs, @to_carry, edit @carrying, edit @watched, edit @alerts)
@@ -550,8 +504,6 @@ inline fn pick_unexposed(
   var count = 0
   edit picked = members[..]
   for done, member in candidates {
-    invariant 0 <= count <= done and picked.size >= candidates.size
-    invariant every k in 0..count { is_picked(_legs, Int(id), picked[k]) }
     invariant every j in 0..done {
       if candidates[j].covers(Int(id), Int(id))
           and not is_marked(states, Int(candidates[j].animal)) {
@@ -560,14 +512,10 @@ inline fn pick_unexposed(
     }
 
     picked[count] = member
-    prove picked[count] == member
     count += Int(member.is_in(id) & (states[Int(member.animal)] is not :exposed))
   }
 
-  spec unsorted = picked[..count]
-  prove every k in 0..count { unsorted[k] == picked[k] }
   if in_row_order and count > 1 { picked[..count].sort_by_int(member => Int(member.turn)) }
-  prove is_permutation(picked[..count], unsorted)
   count
 }
 
@@ -593,19 +541,12 @@ inline fn expose(
   }
 
   var only_leg = 0, carried = to_carry.size
-  spec (first_states, first_newcomers) = (states, newcomers)
   spec var kept = to_carry
   spec var model: Member? = none
   to_carry.grow_by(members.size, AnimalId(0))
-  for done, member in members {
+  for member in members {
     invariant has_exposed(_start, states, newcomers) and knows_legs(_legs, states)
     invariant 0 <= carried <= to_carry.size and kept == to_carry[..carried]
-    invariant stand_for(_legs, kept, newcomers)
-    invariant are_added(_legs, Int(_id), first_newcomers, newcomers)
-    invariant every k in 0..done { is_marked(states, Int(members[k].animal)) }
-    invariant every animal: Int {
-      if is_marked(first_states, animal) { is_marked(states, animal) }
-    }
 
     invariant match model {
       some(other) => only_leg == other.leg_code()
@@ -614,16 +555,11 @@ inline fn expose(
       none => only_leg == 0
     }
 
-    spec before = states
     state = replace(edit states[Int(member.animal)], :exposed)
-    if state is :exposed {
-      prove states == before
-      continue
-    }
+    if state is :exposed { continue }
 
     has_one_leg = state is :has_one_leg
     is_known = has_one_leg & (member.leg_code() == only_leg)
-    proof one_more_newcomer(_legs, Int(_id), _start, before, first_newcomers, newcomers, member)
     proof one_more_to_carry(
       _legs,
       Int(_id),
@@ -682,8 +618,6 @@ simd fn carry(
           and watched.holds(id) == (was_watched.holds(id) and not is_in_one)
       }
 
-      invariant has_alerts(legs, animals, first_watched, watched, alerts)
-
       carry_leg(newcomer, leg, edit carrying, edit watched, edit alerts)
     }
   }
@@ -719,7 +653,6 @@ inline fn carry_leg(
 
   spec (first_watched, first_alerts) = (watched, alerts)
   bits = leg.bits()
-  prove every id: Int { has_bit(bits, id - leg.first) == leg.covers(id) }
   carrying.add_run(leg.first, bits)
   run = watched.run(leg.first)
   var found = run & bits
@@ -734,23 +667,12 @@ inline fn carry_leg(
         or first_watched.holds(id) and leg.covers(id) and has_alert(alerts, id)
     }
 
-    invariant first_alerts.is_prefix_of(alerts)
-    invariant every k in first_alerts.size..alerts.size {
-      alerts[k].newcomer == newcomer
-        and leg.covers(Int(alerts[k].id))
-        and first_watched.holds(Int(alerts[k].id))
-    }
-
     id = Int(leg.first) + found.trailing_zeros()
     proof lowest_bit_is_cleared(found)
-    prove has_bit(found, id - leg.first)
     found &= found - 1
     watched.remove(id)
-    spec before = alerts
     alerts.push(Alert { newcomer, id: GroupId(id) })
-    prove Int(alerts[before.size].id) == id and every k, alert in before { alerts[k] == alert }
   }
 
-  prove every k, alert in first_alerts { alerts[k] == alert }
   prove every id: Int { not has_bit(found, id - leg.first) }
 }

@@ -127,7 +127,6 @@ pub proof fn each_link_follows_its_source(
 
   source = Int(trace.animals[exposure.source])
   contagion.nobody_is_exposed_before_the_start(records, assumption)
-  prove not is_exposed_by(records, assumption, source, source_day - 1)
   fouls_from_its_earliest_day(
     records,
     assumption,
@@ -151,8 +150,8 @@ pub fn find_contacts(records: Records, assumption: Assumption) -> Trace {
   }
 
   search.ranks[Int(assumption.sick)] = rank_of(0, 0)
-  prove search.animals[0] == assumption.sick
   loop {
+    // All that has been found is true, and the search's lists hold all of the day's work.
     invariant sweep.assumption == assumption and search.is_sound(records, sweep)
     invariant search.has_all_work(sweep, search.contaminating, search.meeting)
 
@@ -231,9 +230,7 @@ fn Search.arrive(edit self, records: Records, edit sweep: Sweep) {
     if sweep.is_carrying(id) { carrying.push(id) }
     best = best_contamination(edit @ground, paddock, sweep, @animals)
     if best is some(Contamination { rank, source, .. }) {
-      spec before = @meeting
       @meeting.push(Event { rank, source, id, group: records.groups[id] })
-      proof one_more_event(before, @meeting[before.size])
     }
   }
 
@@ -268,9 +265,6 @@ inline fn Search.best_member(self, records: Records, _sweep: Sweep, id: GroupId)
     rank = u64(@ranks[Int(member.animal)]) | (u64(Int(member.is_in(id))) -% 1)
     prove rank
       == u64(if member.covers(Int(id), Int(id)) { @ranks[Int(member.animal)] } else { unexposed })
-    prove if member.covers(Int(id), Int(id)) {
-      is_member(records.legs.all, Int(member.animal), Int(id))
-    }
 
     best = min(best, rank)
   }
@@ -296,10 +290,8 @@ fn best_contamination(
   claim if result is some(best) { is_cause(sweep, _animals, best.source, paddock) }
 
   edit ground = grounds[Int(paddock)]
-  spec before = ground
   stale = ground.find_where(each => each.until >= sweep.today) else ground.size
   ground.remove_range(0, stale)
-  prove ground.size == before.size - stale and every k, each in ground { each == before[stale + k] }
   try ground.first()
 }
 
@@ -336,9 +328,6 @@ fn Search.finish_day(edit self, records: Records, edit sweep: Sweep) {
     links = fewest_links([knock_ons, later_contaminating, later_meeting]) else break
     contaminating_count = later_contaminating.partition_point(event => event.rank.links() == links)
     meeting_count = later_meeting.partition_point(event => event.rank.links() == links)
-    proof split_events(later_contaminating, contaminating_count)
-    proof split_events(later_meeting, meeting_count)
-    proof join_events(later_contaminating[..contaminating_count], knock_ons)
     present =
       @contaminate(records, edit sweep, later_contaminating[..contaminating_count] + knock_ons)
     @reach(records, edit sweep, later_meeting[..meeting_count])
@@ -378,7 +367,6 @@ fn Search.take_knock_ons(edit self, records: Records, sweep: Sweep) -> List<Even
     }
 
     event = contaminating_event(records, id, @ranks[Int(newcomer)])
-    proof one_more_event(events, event)
     if event.group.stay.last >= sweep.today { events.push(event) }
   }
 
@@ -411,7 +399,6 @@ fn Search.contaminate(
   spec start = sweep
   for done, Event { rank, source, id, group } in events {
     invariant @is_sound(records, sweep)
-    invariant every paddock: Int { sweep.is_foul(paddock) or not start.is_foul(paddock) }
     invariant causes.size == paddocks.size and every k, paddock in paddocks {
       sweep.is_foul(Int(paddock)) and is_cause(start, @animals, causes[k].source, paddock)
     }
@@ -451,8 +438,6 @@ fn Search.contaminate(
     Event { rank: causes[at].rank, source: causes[at].source, id, group: records.groups[id] }
   })
 
-  prove every k, each in found { present[k].id == each.id }
-  prove are_meeting(sweep, @animals, present)
   sort_meeting(edit present)
   present
 }
@@ -466,14 +451,8 @@ fn insert(edit ground: List<Contamination>, added: Contamination) -> Bool {
   at = ground.partition_point(each => each.rank < added.rank)
   if at > 0 and ground[at - 1].until >= added.until { return false }
   end = at + ground[at..].partition_point(each => each.until <= added.until)
-  spec before = ground
-  prove end == at or before[end - 1].until <= added.until
-  prove end == before.size or before[end].until > added.until
   ground.remove_range(at, end)
   ground.insert(at, added)
-  prove every k, each in ground {
-    each == if k < at { before[k] } else if k == at { added } else { before[end + k - at - 1] }
-  }
 
   true
 }
@@ -483,14 +462,8 @@ fn Search.reach(edit self, records: Records, edit sweep: Sweep, all: [Event]) {
   claim @is_sound(records, sweep) and @has_moved_on(sweep, old self, old sweep)
   claim every event in all { sweep.has_reached(Int(event.id)) }
 
-  spec (first_self, first_sweep) = (self, sweep)
   for start in 0..all.size by groups_at_once {
-    invariant @is_sound(records, sweep) and @has_moved_on(sweep, first_self, first_sweep)
-    invariant every k in 0..min(start, all.size) { sweep.has_reached(Int(all[k].id)) }
-
     events = all[start..].first_items(groups_at_once)
-    prove every k in start..start + events.size { all[k] == events[k - start] }
-    prove every k, event in events { event == all[start + k] }
     @reach_some(records, edit sweep, events)
   }
 }
@@ -502,7 +475,6 @@ inline fn Search.reach_some(edit self, _records: Records, edit sweep: Sweep, eve
 
   spec (before, start) = (self, sweep)
   ids = events.map(event => event.id)
-  prove every k, event in events { ids[k] == event.id }
   sweep.reach(ids, in_row_order: true)
   for animal in sweep.newcomers { @ranks.prefetch(Int(animal)) }
   turns_before = u32(@animals.size)
@@ -513,7 +485,6 @@ inline fn Search.reach_some(edit self, _records: Records, edit sweep: Sweep, eve
   for at, Event { rank, source, group, .. } in events {
     invariant first_turn == turns_before + end_before(sweep.newcomer_ends, at)
     invariant are_true(sweep, @animals, @exposures, first_turn)
-    invariant have_turns(@ranks, @animals, first_turn) and @ranks.size == before.ranks.size
 
     end_turn = turns_before + u32(sweep.newcomer_ends[at])
     if first_turn == end_turn { continue }
@@ -539,10 +510,4 @@ inline fn Search.reach_some(edit self, _records: Records, edit sweep: Sweep, eve
   }
 
   @knock_ons.extend(sweep.alerts)
-  prove every k, alert in before.knock_ons { @knock_ons[k] == alert }
-  prove every k, alert in sweep.alerts { @knock_ons[before.knock_ons.size + k] == alert }
-  prove first_turn == @animals.size
-  prove are_grounds(sweep, @animals, @ground) by {
-    prove are_grounds(start, before.animals, @ground)
-  }
 }

@@ -77,11 +77,6 @@ pub fn Shard.new(entries: [List<Entry>]) -> Shard {
   }
 
   made = Shard.of(all)
-  prove every paddock, own in entries {
-    every week: Week { is_answer(own, week, made.lookup(paddock, week)) }
-  } by {
-    finds_entries(all, made.slots, PaddockId(u32(paddock)), own, week)
-  }
 
   made
 }
@@ -104,16 +99,9 @@ fn Shard.of(all: [Slot]) -> Shard {
   var slots = List.filled(all.size + all.size / 4 + 1, Slot {})
   for done, added in all {
     invariant slots.size == all.size + all.size / 4 + 1 and free_count(slots) >= slots.size - done
-    invariant is_searchable(slots)
-    invariant every i in 0..done {
-      any slot in slots { slot.key == all[i].key }
-    }
-
-    invariant every slot in slots { slot.key == free or all.has(slot) }
 
     at = find_slot(slots, added.key)
     slots[at] = added
-    prove slots[at].key == added.key
   }
 
   Shard { slots }
@@ -141,10 +129,8 @@ inline fn find_slot(slots: [Slot], key: u32) -> Int {
   var at = home(slots.size, key)
   spec gap = slots.find_where(slot => slot.key == free) else 0
   while slots[at].key != free and slots[at].key != key {
-    invariant 0 <= at < slots.size and is_search_for(slots, key, at)
     decreases if at <= gap { gap - at } else { gap + slots.size - at }
 
-    prove slots[gap].key == free
     at = if at + 1 == slots.size { 0 } else { at + 1 }
   }
 
@@ -182,26 +168,4 @@ spec fn has_entries(all: [Slot], paddock: PaddockId, entries: [Entry]) -> Bool {
 spec fn is_table_of(slots: [Slot], all: [Slot]) -> Bool {
   (every slot in all { position_in(slots, slot.key) is not none })
     and every slot in slots { slot.key == free or all.has(slot) }
-}
-
-proof fn finds_entries(
-  all: [Slot],
-  slots: [Slot],
-  paddock: PaddockId,
-  entries: [Entry],
-  week: Week,
-) {
-  require has_entries(all, paddock, entries), is_table_of(slots, all)
-  claim is_answer(entries, week, position_in(slots, key_of(paddock, week)))
-
-  key = key_of(paddock, week)
-  prove key != free and key >> 20 == Int(paddock) % paddocks_per_shard
-  if slots.find_where(slot => slot.key == key) is some(at) {
-    prove all.has(slots[at])
-    prove any entry in entries { slots[at] == slot_of(paddock, entry) }
-  } else {
-    prove every entry in entries { entry.week != week } by {
-      prove all.has(slot_of(paddock, entry))
-    }
-  }
 }

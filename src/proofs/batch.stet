@@ -66,18 +66,6 @@ spec fn is_copied(before: [Stop], route: [Stop], first: Int, end: Int) -> Bool {
     }
 }
 
-proof fn route_grows(listings: [Listing], runs: [Run], before: [Stop], route: [Stop]) {
-  require before.is_prefix_of(route), every run in runs { run.end <= before.size }
-  claim every listing in 0..listings.size {
-    every number: Int {
-      is_listed(listings, runs, route, listing, number)
-        == is_listed(listings, runs, before, listing, number)
-    }
-  }
-
-  prove every k, stop in before { route[k] == stop }
-}
-
 // The stops first..end were added to the last run or as a new one, perhaps in a new listing.
 proof fn last_run_grows(
   listings: [Listing],
@@ -107,43 +95,6 @@ proof fn last_run_grows(
         == (is_listed(listings, runs, route, listing, number)
           or listing == new_listings.size - 1 and passes(route, first, end, number))
     }
-  }
-
-  prove every k, run in runs {
-    new_runs[k].first == run.first and new_runs[k].end >= run.end
-  }
-
-  prove every k in 0..new_listings.size { runs_start(new_listings, k) == runs_start(listings, k) }
-}
-
-proof fn one_more_run_is_laid(
-  runs: [Run],
-  start: [Stop],
-  before: [Stop],
-  route: [Stop],
-  first_run: Int,
-  at: Int,
-) {
-  require 0 <= first_run <= at < runs.size, runs[at].end <= start.size
-  require start.is_prefix_of(before), is_copied(before, route, runs[at].first, runs[at].end)
-  require every number: Int {
-    passes(before, start.size, before.size, number) == runs_pass(runs, start, first_run, at, number)
-  }
-
-  claim every number: Int {
-    passes(route, start.size, route.size, number)
-      == runs_pass(runs, start, first_run, at + 1, number)
-  }
-
-  run = runs[at]
-  prove every k, stop in before { route[k] == stop }
-  prove every k in before.size..route.size {
-    route[k].group == start[run.first + k - before.size].group
-  }
-
-  prove every k in run.first..run.end { start[k].group == route[before.size + k - run.first].group }
-  prove every number: Int {
-    passes(route, before.size, route.size, number) == passes(start, run.first, run.end, number)
   }
 }
 
@@ -175,7 +126,4 @@ proof fn last_runs_are_replaced(
         == is_listed(listings, runs, route, listing, number)
     }
   }
-
-  prove every k, stop in route { new_route[k] == stop }
-  prove every k in 0..listings.size { runs_start(new_listings, k) == runs_start(listings, k) }
 }

@@ -17,12 +17,6 @@ pub proof fn exposure_lasts(
 ) {
   require is_exposed_by(records, assumption, animal, day), day <= later
   claim is_exposed_by(records, assumption, animal, later)
-
-  prove every chain: Chain {
-    if exposes(records, assumption, chain, animal, day) {
-      exposes(records, assumption, chain, animal, later)
-    }
-  }
 }
 
 pub proof fn link_extends(
@@ -45,7 +39,6 @@ pub proof fn link_extends(
     }
   } by {
     next = Link { animal, paddock, day }
-    prove leads_to(records, assumption.linger, chain.links[chain.links.size - 1], next)
     prove exposes(records, assumption, Chain { links: chain.links + [next] }, animal, day)
   }
 }
@@ -143,7 +136,6 @@ proof fn closed_has_link(
 
   if k > 0 {
     source = links[k - 1]
-    prove leads_to(records, assumption.linger, source, links[k]) and source.day <= links[k].day
     closed_has_link(records, assumption, marked, until, links, k - 1)
     prove exposes(records, assumption, Chain { links: links[..k] }, source.animal, source.day)
     prove is_exposed_by(records, assumption, source.animal, source.day)

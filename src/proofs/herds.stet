@@ -31,14 +31,6 @@ proof fn unmark(animals: [Animal], marked: [Bool], number: Int) {
   }
 }
 
-proof fn member_is_counted(animals: [Animal], marked: [Bool], number: Int) {
-  require marked.size == animals.size, 0 <= number < marked.size, marked[number]
-  claim count_in(animals, marked, Int(animals[number].herd)) > 0
-
-  unmark(animals, marked, number)
-  prove count_in(animals, marked.with_item_at(number, false), Int(animals[number].herd)) >= 0
-}
-
 // Only a herd that has animals gets a day. So once as many have days as have animals, they all do.
 proof fn all_are_found(tally: Tally, records: Records) {
   require tally.is_for(records), tally.found_count == tally.possible_count
@@ -48,29 +40,6 @@ proof fn all_are_found(tally: Tally, records: Records) {
 
   prove every number, animal in records.animals {
     if number != Int(tally.assumption.sick) { tally.sizes[Int(animal.herd)] > 0 }
-  } by {
-    member_is_counted(records.animals, others(records, tally.assumption.sick), number)
-  }
-
-  prove every herd, first in tally.first_exposures { first is none or tally.sizes[herd] > 0 }
-
-  found_are_fewer(tally.sizes, tally.first_exposures)
-}
-
-proof fn found_are_fewer(sizes: [u32], firsts: [Day?]) {
-  require sizes.size == firsts.size, every k, first in firsts { first is none or sizes[k] > 0 }
-  decreases sizes.size
-  claim firsts.count(first => first is not none) <= sizes.count(size => size > 0)
-  claim if firsts.count(first => first is not none) == sizes.count(size => size > 0) {
-    every k, size in sizes { size == 0 or firsts[k] is not none }
-  }
-
-  if sizes.size > 0 {
-    last = sizes.size - 1
-    found_are_fewer(sizes[..last], firsts[..last])
-    prove every k in 0..last {
-      sizes[..last][k] == sizes[k] and firsts[..last][k] == firsts[k]
-    }
   }
 }
 
@@ -80,14 +49,6 @@ pub proof fn counts_add_up(animals: [Animal], marked: [Bool], herds: [ExposedHer
   claim total(herds) == marked.count_of(true)
 
   first_counts_add_up(animals, marked, herds, herds.size)
-  count_same(
-    range_list(0, animals.size),
-    n => marked.get(n) == true and is_in_first(animals, n, herds, herds.size),
-    n => marked.get(n) == true,
-  )
-  prove every size in 0..marked.size + 1 {
-    range_list(0, size).count(n => marked.get(n) == true) == marked[..size].count_of(true)
-  }
 }
 
 spec fn is_in_first(animals: [Animal], number: Int, herds: [ExposedHerd], count: Int) -> Bool {

@@ -1,16 +1,11 @@
 // What the index's lists and table hold, and why a search may leave weeks out.
 part of index
 
+// All that a search needs of the weeks is that a later day is never in an earlier one.
 spec fn Weeks.number(self, day: Int) -> Int {
   opaque
 
   @numbers[max(min((day - @first_day) / 7, @numbers.size - 1), 0)]
-}
-
-// All that a search needs of the weeks is that a later day is never in an earlier one.
-proof fn weeks_are_in_order(weeks: Weeks, day: Int, later: Int) {
-  require day <= later
-  claim weeks.number(day) <= weeks.number(later)
 }
 
 spec fn is_sorted_by_day(groups: [Group], days: Span, by_day: Buckets<Arrival>) -> Bool {
@@ -23,22 +18,6 @@ spec fn is_sorted_by_day(groups: [Group], days: Span, by_day: Buckets<Arrival>) 
         and group.paddock == arrival.paddock
         and by_day.has_place(group.stay.first - days.first, k)
     }
-}
-
-proof fn bucket_has_arrivals(groups: [Group], days: Span, by_day: Buckets<Arrival>, day: Int) {
-  require is_sorted_by_day(groups, days, by_day), 0 <= day - days.first < by_day.bounds.size - 1
-  claim are_arrivals(groups, day, by_day.items_in(day - days.first))
-
-  own = by_day.items_in(day - days.first)
-  start = by_day.bounds[day - days.first]
-  prove every j, arrival in own { arrival == by_day.items[start + j] }
-  prove every id, group in groups {
-    if group.stay.first == day {
-      any arrival in own { Int(arrival.id) == id }
-    }
-  } by {
-    prove Int(own[by_day.places[id] - start].id) == id
-  }
 }
 
 spec fn is_in_order(groups: [Group], own: [GroupId]) -> Bool {
@@ -173,23 +152,9 @@ proof fn entries_give_starts(
     )
   } by {
     week = min(weeks.of(day), last_week)
-    start = shard.lookup(paddock % paddocks_per_shard, week)
-    prove is_answer(entries, week, start)
-    prove every id in own {
-      if groups[Int(id)].stay.last >= day { last_week_of(groups, id, weeks, last_week) >= week }
-    } by {
-      weeks_are_in_order(weeks, day, groups[Int(id)].stay.last)
-    }
 
     prove every id in own {
       if includes(groups[Int(id)].stay, day) { has_week(entries, week) }
-    } by {
-      weeks_are_in_order(weeks, groups[Int(id)].stay.first, day)
-      weeks_are_in_order(
-        weeks,
-        groups[Int(id)].stay.first,
-        groups[Int(own[own.size - 1])].stay.first,
-      )
     }
   }
 }
@@ -226,16 +191,4 @@ proof fn start_is_safe(index: Index, paddock: PaddockId, day: Day, start: u32?, 
       [],
     )
   }
-
-  own = index.by_paddock.items_in(Int(paddock))
-  prove is_listing(index.groups, Int(paddock), own)
-  prove has_starts(
-    index.groups,
-    Int(paddock),
-    own,
-    index.weeks,
-    index.last_weeks[Int(paddock)],
-    index.starts.shards[Int(paddock) / paddocks_per_shard],
-  )
-  prove is_start(index.groups, own, day, start)
 }

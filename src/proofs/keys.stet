@@ -47,17 +47,6 @@ spec fn hashed(key: [u8]) -> u32 {
   u32.wrap(mix(mix(mixed(key, (key.size - 1) / 8), key.load_le64(key.size - 8)), 0))
 }
 
-proof fn one_more_is_stored(all: [List<u8>], bytes: [u8], bounds: [Size], key: [u8]) {
-  require are_stored(all, bytes, bounds), bytes.size + key.size <= 1 << 50
-  claim are_stored(all + [key], bytes + key, bounds + [Size(bytes.size + key.size)])
-
-  prove every k in 0..all.size {
-    (bytes + key)[bounds[k]..bounds[k + 1]] == bytes[bounds[k]..bounds[k + 1]]
-  }
-
-  prove (bytes + key)[bytes.size..bytes.size + key.size] == key
-}
-
 proof fn alike_words_are_equal(a: u64, b: u64) {
   require every k in 0..8 { u8.wrap(a >> (8 * k)) | 0x20 == u8.wrap(b >> (8 * k)) | 0x20 }
   claim a | case_bits == b | case_bits

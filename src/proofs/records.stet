@@ -86,15 +86,6 @@ proof fn one_more_leg(
   claim has_run(before, all + [(animal, leg)], Int(animal), renumbered, first, next + leg.length)
   claim renumbered[next + leg.length - 1].number == leg.first + leg.length - 1
 
-  after = all + [(animal, leg)]
-  prove after[all.size] == (animal, leg) and every k, row in all { after[k] == row }
-  prove every other: Int {
-    every id: Int {
-      is_member(after, other, id)
-        == (is_member(all, other, id) or other == Int(animal) and leg.covers(id))
-    }
-  }
-
   prove every id: Int {
     if leg.covers(id) { visits(renumbered, next, next + leg.length, id) }
   } by {
@@ -121,8 +112,6 @@ proof fn listings_give_stays(
   claim has_stay(all, groups, animal, group)
     == (has_stay(old_legs, old_groups, animal, group) or numbering.gives(batch, animal, group))
 
-  prove every k, each in old_groups { groups[k] == each }
-  prove has_stay(old_legs, groups, animal, group) == has_stay(old_legs, old_groups, animal, group)
   prove every listing in 0..batch.listings.size {
     (any id, each in groups {
       each == group and listing_visits(batch, renumbered, listing, id)
@@ -150,14 +139,4 @@ proof fn listing_has_stay(
     == any own in batch.groups.all {
       batch.holds(listing, own) and is_renamed(own, paddocks, group)
     }
-
-  prove every k, run in batch.runs {
-    every stop in run.first..run.end {
-      if runs_start(batch.listings, listing) <= k < batch.listings[listing].runs_end {
-        is_listed(batch.listings, batch.runs, batch.route, listing, batch.route[stop].group)
-          and batch.holds(listing, batch.groups.all[batch.route[stop].group])
-          and listing_visits(batch, renumbered, listing, renumbered[stop].number)
-      }
-    }
-  }
 }

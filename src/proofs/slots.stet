@@ -91,21 +91,6 @@ proof fn putting_adds_one(lines: [Line], at: Int, line: Line, hash: u32, number:
         == (has_entry(lines, other, each) or other == hash and each == number)
     }
   }
-
-  prove hash != 0 and is_packed(line) and not is_full(lines[at])
-  prove every other: u32 {
-    every each: u32 {
-      is_in_line(line, width, other, each)
-        == (is_in_line(lines[at], width, other, each) or other == hash and each == number)
-    }
-  }
-
-  prove every k in 0..width {
-    line.hashes[k] == hash or line.hashes[k] == lines[at].hashes[k]
-  }
-
-  prove lines.with_item_at(at, line)[at] == line
-  prove every i, each in lines { i == at or lines.with_item_at(at, line)[i] == each }
 }
 
 // No entry lies beyond a line that has a free slot.

@@ -68,12 +68,10 @@ proof fn equal_totals_settle_the_counts(
   claim has_right_counts(records.animals, contacts(records, assumption), most)
 
   caution_keeps_contacts(records, least_cautious, assumption)
-  caution_keeps_contacts(records, assumption, most_cautious)
   (few, many) = (contacts(records, least_cautious), contacts(records, most_cautious))
   herds.counts_add_up(records.animals, few, fewest)
   herds.counts_add_up(records.animals, many, most)
   part_as_large_is_whole(few, many)
-  prove contacts(records, assumption) == many
 }
 
 proof fn part_as_large_is_whole(few: [Bool], many: [Bool]) {

@@ -264,10 +264,6 @@ proof fn start_is_up_to_date(
         not is_exposed_by(records, assumption, animal, group.stay.last)
       }
     }
-  } by {
-    if is_exposed_by(records, assumption, animal, group.stay.last) {
-      contagion.exposure_lasts(records, assumption, animal, group.stay.last, assumption.since - 1)
-    }
   }
 }
 
@@ -294,9 +290,6 @@ proof fn source_has_fouled(sweep: Sweep, source: Link, from: Int, day: Day) {
   stay = sweep.records.groups[from].stay
   if stay.last < sweep.today {
     contagion.exposure_lasts(sweep.records, sweep.assumption, source.animal, source.day, stay.last)
-    prove has_left_exposed(sweep.records, sweep.assumption, from)
-  } else {
-    prove sweep.carrying.holds(from) and not sweep.must_contaminate(from)
   }
 }
 
@@ -307,7 +300,6 @@ proof fn link_is_followed(sweep: Sweep, source: Link, next: Link) {
   claim sweep.is_exposed(next.animal)
 
   records = sweep.records
-  prove 0 <= next.animal < records.animals.size and stays.first_day <= next.day <= stays.last_day
   if next.day < sweep.today {
     contagion.link_extends(
       records, sweep.assumption, source.animal, source.day, next.paddock, next.animal, next.day,
@@ -315,7 +307,6 @@ proof fn link_is_followed(sweep: Sweep, source: Link, next: Link) {
     contagion.exposure_lasts(records, sweep.assumption, next.animal, next.day, sweep.today - 1)
   } else if not sweep.is_exposed(next.animal) {
     prove has_needs_of(records, next.animal, sweep.needed_until)
-    prove sweep.needs(next.paddock)
     prove every from, group in records.groups {
       if is_member(records.legs.all, source.animal, from)
           and Int(group.paddock) == next.paddock
@@ -327,13 +318,10 @@ proof fn link_is_followed(sweep: Sweep, source: Link, next: Link) {
       source_has_fouled(sweep, source, from, i32(next.day))
     }
 
-    prove sweep.is_foul(next.paddock)
     prove every to, group in records.groups {
       if Int(group.paddock) == next.paddock and includes(group.stay, next.day) {
         sweep.reached.holds(to)
       }
-    } by {
-      prove not sweep.must_reach(to)
     }
   }
 }
@@ -359,7 +347,6 @@ proof fn quiet_days_expose_nobody(sweep: Sweep, until: Int) {
     link_is_followed(sweep, source, next)
   }
 
-  prove contagion.is_closed(sweep.records, sweep.assumption, marked, until)
   prove every animal: Int {
     if is_exposed_by(sweep.records, sweep.assumption, animal, until) { sweep.is_exposed(animal) }
   } by {
@@ -371,8 +358,6 @@ proof fn marks_last(sweep: Sweep, day: Day) {
   require sweep.today <= day
   claim every animal in 0..sweep.states.size {
     if sweep.is_exposed(animal) { is_exposed_by(sweep.records, sweep.assumption, animal, day) }
-  } by {
-    contagion.exposure_lasts(sweep.records, sweep.assumption, animal, sweep.today, day)
   }
 }
 
@@ -383,7 +368,6 @@ proof fn nobody_is_left(sweep: Sweep) {
       == is_exposed_by(sweep.records, sweep.assumption, animal, stays.last_day)
   }
 
-  marks_last(sweep, stays.last_day)
   if sweep.unexposed_count == 0 {
     prove every animal: Int {
       if is_exposed_by(sweep.records, sweep.assumption, animal, stays.last_day) {
@@ -415,18 +399,7 @@ proof fn next_day_is_up_to_date(sweep: Sweep, day: Day) {
         sweep.carrying.holds(id)
       }
     }
-  } by {
-    contagion.exposure_lasts(records, sweep.assumption, animal, group.stay.last, day - 1)
-    prove sweep.is_exposed(animal)
   }
-
-  prove every id, group in records.groups {
-    if group.stay.last < day and has_left_exposed(records, sweep.assumption, id) {
-      sweep.carrying.holds(id)
-    }
-  }
-
-  prove every id in 0..records.groups.size { not sweep.must_contaminate(id) }
 }
 
 proof fn members_are_exposed(sweep: Sweep, id: Int) {
@@ -437,8 +410,6 @@ proof fn members_are_exposed(sweep: Sweep, id: Int) {
     }
   } by {
     paddock = sweep.paddock_of(id)
-    prove is_fouled(sweep.records, sweep.assumption, paddock, sweep.today)
-    prove stands_in(sweep.records, animal, paddock, sweep.today)
     fouled_ground_exposes(sweep.records, sweep.assumption, animal, paddock, sweep.today)
   }
 }
@@ -499,73 +470,6 @@ proof fn source_fouls(records: Records, assumption: Assumption, source: Link, id
     is_exposed_by(records, assumption, source.animal, source.day)
   require source.day <= day <= last_fouled(records, assumption.linger, id)
   claim is_fouled(records, assumption, Int(records.groups[id].paddock), day)
-
-  prove contaminates(
-    records,
-    assumption.linger,
-    source.animal,
-    source.day,
-    Int(records.groups[id].paddock),
-    day,
-  )
-}
-
-proof fn passing_keeps_to_arrivals(
-  records: Records,
-  before: [u32],
-  passed: [u32],
-  paddocks: [PaddockId],
-  today: Day,
-  found: [Present],
-) {
-  require only_passes_arrivals(records, before, today),
-    are_present(records.groups, paddocks, today, found)
-  require records.index.has_passed_fairly(before, passed, today, found)
-  claim only_passes_arrivals(records, passed, today)
-}
-
-proof fn one_more_group(
-  legs: Legs,
-  ids: [GroupId],
-  before: [AnimalId],
-  after: [AnimalId],
-  ends: [Size],
-) {
-  require are_grouped(legs, ids, before, ends), ends.size < ids.size, after.size <= 1 << 48
-  require are_added(legs, Int(ids[ends.size]), before, after)
-  claim are_grouped(legs, ids, after, ends + [Size(after.size)])
-
-  prove every k, animal in before { after[k] == animal }
-  prove every k in 0..ends.size + 1 {
-    end_before(ends + [Size(after.size)], k) == end_before(ends, k)
-  }
-}
-
-proof fn one_more_newcomer(
-  legs: Legs,
-  id: Int,
-  start: [State],
-  states: [State],
-  first: [AnimalId],
-  newcomers: [AnimalId],
-  member: Member,
-) {
-  require has_exposed(start, states, newcomers), are_added(legs, id, first, newcomers)
-  require Int(member.animal) < states.size, not is_marked(states, Int(member.animal))
-  require 0 <= id <= u32.max_value(), is_picked(legs, id, member)
-  claim has_exposed(
-    start,
-    states.with_item_at(Int(member.animal), :exposed),
-    newcomers + [member.animal],
-  )
-  claim are_added(legs, id, first, newcomers + [member.animal])
-
-  after = newcomers + [member.animal]
-  prove after[newcomers.size] == member.animal
-    and every k, animal in newcomers { after[k] == animal }
-  prove every animal in 0..states.size {
-    if is_marked(start, animal) { is_marked(states, animal) }
-  }
 }
 
 // `model` is an earlier newcomer with the same leg, if this one has no other.
@@ -590,27 +494,6 @@ proof fn one_more_to_carry(
     if model is none { chosen + [member.animal] } else { chosen },
     newcomers + [member.animal],
   )
-
-  group_of_one_more(legs, newcomers, member.animal)
-  group_of_one_more(legs, chosen, member.animal)
-  if model is some(other) {
-    prove every group: Int { member.covers(id, group) == other.covers(id, group) }
-    prove every group: Int {
-      if is_member(legs.all, Int(member.animal), group) {
-        is_member(legs.all, Int(other.animal), group)
-      }
-    }
-  }
-}
-
-proof fn group_of_one_more(legs: Legs, animals: [AnimalId], added: AnimalId) {
-  claim every id: Int {
-    has_group(legs, animals + [added], id)
-      == (has_group(legs, animals, id) or is_member(legs.all, Int(added), id))
-  }
-
-  after = animals + [added]
-  prove after[animals.size] == added and every k, animal in animals { after[k] == animal }
 }
 
 proof fn exposing_keeps_claims(

@@ -138,34 +138,6 @@ spec fn have_same_events(before: [Event], after: [Event]) -> Bool {
   }
 }
 
-proof fn one_more_event(events: [Event], added: Event) {
-  claim every id: Int {
-    has_event(events + [added], id) == (has_event(events, id) or Int(added.id) == id)
-  }
-
-  join_events(events, [added])
-  prove [added][0] == added
-}
-
-proof fn join_events(first: [Event], second: [Event]) {
-  claim every id: Int {
-    has_event(first + second, id) == (has_event(first, id) or has_event(second, id))
-  }
-
-  prove every k, event in first { (first + second)[k] == event }
-  prove every k, event in second { (first + second)[first.size + k] == event }
-}
-
-proof fn split_events(events: [Event], count: Int) {
-  require 0 <= count <= events.size
-  claim every id: Int {
-    has_event(events, id) == (has_event(events[..count], id) or has_event(events[count..], id))
-  }
-
-  join_events(events[..count], events[count..])
-  prove events[..count] + events[count..] == events
-}
-
 proof fn animals_grow(animals: [AnimalId], added: [AnimalId]) {
   require is_distinct(animals),
     is_distinct(added),
@@ -175,9 +147,6 @@ proof fn animals_grow(animals: [AnimalId], added: [AnimalId]) {
     has_animal(animals + added, number)
       == (has_animal(animals, number) or has_animal(added, number))
   }
-
-  prove every k, animal in animals { (animals + added)[k] == animal }
-  prove every k, animal in added { (animals + added)[animals.size + k] == animal }
 }
 
 proof fn links_stay_true(
@@ -205,13 +174,6 @@ proof fn member_fouls(sweep: Sweep, source: Int, id: Int) {
     sweep.today,
     last_fouled(records, assumption.linger, id),
   )
-
-  prove is_exposed_by(records, assumption, source, sweep.today)
-  prove every day in Int(sweep.today)..last_fouled(records, assumption.linger, id) + 1 {
-    has_fouled(records, assumption, source, sweep.paddock_of(id), day)
-  } by {
-    prove contaminates(records, assumption.linger, source, sweep.today, sweep.paddock_of(id), day)
-  }
 }
 
 proof fn fouls_from_its_earliest_day(
@@ -228,9 +190,5 @@ proof fn fouls_from_its_earliest_day(
 
   prove every exposed: Day {
     if is_exposed_by(records, assumption, source, exposed) { exposed >= earliest }
-  } by {
-    if exposed < earliest {
-      contagion.exposure_lasts(records, assumption, source, exposed, earliest - 1)
-    }
   }
 }
