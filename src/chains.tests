@@ -59,3 +59,16 @@ test "no line is lost when the listing takes many pieces" {
   paddock = "p".repeat(3000)
   check(List.filled_by(45, n => stay("a{n}", paddock, i32(n), i32(n + 1), "h{n % 3}")), 0)
 }
+
+test "neighboring lines keep their own chains, even if those are as long as each other" {
+  sources = ["A", "B", "C"].map(tag => stay(tag, "home", 0, 0))
+  check(
+    sources + [
+      stay("B", "east", 1, 1),
+      stay("D", "east", 1, 1),
+      stay("C", "west", 1, 1),
+      stay("E", "west", 1, 1),
+    ],
+    0,
+  )
+}

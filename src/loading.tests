@@ -66,6 +66,15 @@ test "a file that shrinks between its parts is refused" {
   expect loader.add(input, part, try_to_read(input, part)) fails io.Error { reason: :busy, .. }
 }
 
+test "a file that's replaced between its parts is refused" {
+  contents = header + "A,H,P,2026-03-01,\n".repeat(9)
+  input = file_input("a", contents)
+  part = Part { input: 0, file: regular_file(input), start: 40, end: 80 }
+  io.save("./a", contents.replace("P", "Q"))
+  var loader = Loader { part_bytes: 40, position: 51 }
+  expect loader.add(input, part, try_to_read(input, part)) fails io.Error { reason: :busy, .. }
+}
+
 test "a file whose rows shift between its parts is refused, and doesn't lose a row" {
   row = "A,H,P,2026-03-01,\n"
   input = file_input("a", header + row.repeat(9))
@@ -116,6 +125,37 @@ test "mobs' rows are read as the plain reader does, however they're damaged" (
 
 test "mobs' rows are read as the plain reader does, in every style" {
   for seed in 0..40 { check_against_plain(mob_file(u64(seed)), 1 << 20) }
+}
+
+fn file_of(all: [helpers.Stay]) -> Text {
+  header
+    + all
+      .map(each => {
+        dates = "{stays.date_of(each.first)},{stays.date_of(each.last)}"
+        "{each.animal},{each.herd},{each.paddock},{dates}\n"
+      })
+      .join("")
+}
+
+test "a run of repeats may be longer than a leg" {
+  check_against_plain(file_of(helpers.mob_stays(each(1, 2), 150)), 1 << 20)
+}
+
+test "the herd is that of the latest stay, wherever that is among an animal's repeats" {
+  for seed in 0..30 {
+    var rng = random.new(u64(seed)), all = List<helpers.Stay>()
+    moves = List.filled_by(6, _ => (i32(rng.below(12)), i32(rng.below(9))))
+    for n in 0..14 {
+      own = moves.map(((first, days)) => helpers.stay("a{n}", "creek", first, first + days, "home"))
+      all.extend(own + [helpers.stay("a{n}", "yard", i32(n), i32(n + rng.below(9)), "buyer")])
+    }
+
+    check_against_plain(file_of(all), 1 << 20)
+  }
+}
+
+test "a byte-order mark is treated alike wherever a part begins" {
+  check_against_plain(header + "\u{feff}\u{feff}A,H,P,2026-03-01,\n".repeat(12), each(20, 50))
 }
 
 // The proof says that a repeat is a good row with another good row's tag. This tries that such a

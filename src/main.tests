@@ -49,15 +49,17 @@ test "--herds-only leaves out the chains" with scenarios {
 }
 
 test "several assumptions give what separate runs do" with scenarios {
+  start = "demo --sick A1{each("", " --herds-only")}"
+  days = each(["2026-02-01", "2026-03-09"], ["2026-03-09", "2026-02-01"])
   with_tool(() => {
     var reports = List<Text>()
-    for since in ["2026-02-01", "2026-03-09"] {
+    for since in days {
       for linger in [2, 0] {
-        reports.push(run_command("demo --sick A1 --since {since} --linger {linger}").stdout)
+        reports.push(run_command("{start} --since {since} --linger {linger}").stdout)
       }
     }
 
-    expect run_command("demo --sick A1 --since 2026-02-01 --since 2026-03-09 --linger 2 --linger 0")
+    expect run_command("{start} --since {days[0]} --since {days[1]} --linger 2 --linger 0")
       == CommandResult { stdout: reports.join("\n") }
   })
 }
@@ -71,6 +73,7 @@ test "with no --since, the trace starts at the sick animal's first stay" with sc
 }
 
 test "it says so if there's no contact, or no stay to trace from" with scenarios {
+  lone = header + "A,H,P,2026-03-01,2026-03-02\n"
   with_tool(() => {
     expect run_command("demo --sick B3 --linger 1").stdout == """
       Sick animal: B3, of Birch
@@ -80,6 +83,8 @@ test "it says so if there's no contact, or no stay to trace from" with scenarios
       """
     expect run_command("demo --sick A1 --linger 9 --since 2026-03-11").stdout
       .ends_with("but the sick animal has no recorded stay on or after that day.\n")
+    expect run_command("- --sick A --linger 0 --since 2026-03-02", input: lone).stdout
+      .ends_with("No possible contacts.\n")
   })
 }
 

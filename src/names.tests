@@ -5,6 +5,7 @@ test "a name keeps its first number and spelling, whatever its case" {
   names = table.finish()
   expect names.find(" north CREEK meadow ") == 0 and names.find("Canada") is none
   expect names.count() == 2 and names.spelling(0) == "North Creek Meadow"
+  expect names.spelling(1) == "Cañada"
 }
 
 test "a spelling can't control the terminal" {
@@ -23,6 +24,14 @@ test "no name is lost as the table grows" {
 
   names = table.finish()
   for n in 0..3000 { expect names.find("{"X".repeat(n % 30)}{n}") == u32(n) }
+}
+
+test "an accented name is matched anywhere in a long list" {
+  var table = NameTable.new(), names = List.filled_by(200, n => "paddock {n}"), list = KeyList.new()
+  names.insert(each(0, 100, 200), "CAN\u{303}ADA")
+  for name in names { list.push(name) }
+  expect table.add("Cañada") == 0
+  expect table.add_all(list).count(number => number == 0) == 1 and table.count() == 201
 }
 
 test "it numbers names as a plain Map does" (added: List<Text>) {

@@ -111,3 +111,27 @@ test "a quote that runs into the next row gets one verdict, wherever the file is
     problem: :not_csv(:text_after_quote),
   }
 }
+
+test "what was learned about one batch's rows isn't used for the next" {
+  row = "A,H,P1,2026-03-01,\nA,H,P2,2026-03-01,\n"
+  padding = "\n".repeat(repeats.margin)
+  first = header + row + padding
+
+  // B's second row is the one that was learned for group 1, but that's now another paddock.
+  second = "C,H,P1,2026-03-01,\nD,H,P3,2026-03-01,\n" + row.replace("A", "B") + padding
+  var sheet = Sheet.new(), builder = records.Builder.new()
+  for bytes in [first, second] {
+    _ = sheet.read(bytes, false, bytes.size)
+    builder.add(sheet.take_batch())
+  }
+
+  paddocks = helpers.describe(builder.finish()).map(line => "{line[..6]}")
+  expect paddocks == ["A|H|P1", "A|H|P2", "C|H|P1", "D|H|P3", "B|H|P1", "B|H|P2"]
+}
+
+test "a piece that ends inside quotes is refused" {
+  var sheet = Sheet.new()
+  _ = sheet.read(header, false, header.size)
+  expect sheet.read_piece("A,H,P,2026-03-01,\n") is some((_, 1))
+  expect sheet.read_piece("A,H,P,2026-03-01,\nB,H,\"Two\n") is none
+}
