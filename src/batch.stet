@@ -7,7 +7,7 @@
 part proofs/batch
 
 import ./groups { Group, Groups }
-import ./keys { KeyList, Keys }
+import ./keys { KeyList, Keys, are_alike }
 import ./records { HerdId, PaddockId }
 import ./stays { Span }
 
@@ -40,6 +40,7 @@ pub type Batch {
   last_herd: u32 = 0,
   has_new_group: Bool = false,  // whether the last listing had one
 }
+  claim @tags.all.size == @listings.size
   claim is_route(@route, @places, @groups.all.size)
   claim are_runs(@listings, @runs, @route.size)
 
@@ -62,6 +63,14 @@ pub data Added { herd: HerdId, group: u32, is_same_animal: Bool }
 pub inline fn Batch.add(edit self, row: Row) -> ignorable Added {
   claim @listings.size == old @listings.size + Int(not result.is_same_animal)
   claim result.group < @groups.all.size and @groups.all[result.group].stay == row.stay
+
+  // The row is filed under its own tag and paddock, and earlier rows keep theirs.
+  claim (old @tags.all).is_prefix_of(@tags.all)
+    and @tags.all.last() is some(tag)
+    and tag == row.animal
+  claim (old @paddocks.list.all).is_prefix_of(@paddocks.list.all)
+  claim @paddocks.list.all.get(Int(@groups.all[result.group].paddock)) is some(name)
+    and are_alike(name, row.paddock)
 
   // The last listing gets this stay, and nothing else is gained or lost.
   claim every listing in 0..@listings.size {
