@@ -20,6 +20,14 @@ mkfifo first second
 "$PROGRAM" first second --sick A1 --linger 2 | cmp - out
 wait
 
+# A pipe can't be read again, so its bad row has to be reported from the one reading.
+(sed 's/2026-03-06/2026-03-04/' stays.csv > first) &
+code=0
+timeout 20 "$PROGRAM" first --sick A1 --linger 2 2> err || code=$?
+wait
+[ "$code" = 1 ]
+grep -qxF 'pasture: first:3: "left" is before "arrived"' err
+
 # A report that couldn't be written must not look like a success.
 if [ -w /dev/full ]; then
   code=0
