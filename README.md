@@ -51,19 +51,32 @@ B3,Birch,Birch home,2026-02-01,
 A stay includes both of its dates. Leave `left` blank if the animal is still there. A paddock or a tag must have the same name in every file, apart from capitals and the spaces around it. NOTES.md lists what the trace assumes.
 
 ## What's proved and what's tested
-The rule for one pair of stays (src/stays.stet) is **proved**, for all dates and lingering periods:
-- A stay contaminates its paddock on exactly the days from the animal's arrival or exposure, whichever is later, until the lingering period after it leaves. If it left before its exposure, there are none.
-- A visitor is exposed on the first of those days that it's there, and not at all if there's no such day.
-- So a visitor is never exposed before its source was, or by a source that came after it left. Grazing beside an exposed animal always counts, and an earlier exposure or a longer lingering period never loses or delays that contact.
+The proofs start at the parsed rows, and stop at the answer that's handed to the printer. They cover every run that finishes. That a search finishes, and never panics, is only tested. src/contagion.stet says what a chain is, and the searches are proved against that. `stet prove --list-claims` lists the claims.
 
-The rest is **only tested**, including that the search applies this rule to every pair that matters:
-- That no contact is missed or invented, that each is listed once with its earliest exposure, and that each chain is real and runs forward. The searches with and without chains are both compared with a plain day-by-day model on generated records, and test/large.py checks every printed chain for about a million stays.
-- That `--herds-only` gives the same counts when it takes them from another assumption, and which of several equally short chains is shown. Both are compared with plain models.
-- The index, the hash tables and the grouping, which are compared with plain versions.
-- Reading files and refusing bad records. The parser is compared with a plain one that uses the CSV and date libraries, on good and damaged files that are cut in many places.
-- The order of the herds, and the report's wording. test/full_size.py checks that both reports on ten million stays are what they were before the program was tuned.
+**Proved of a whole trace,** for any stored stays, sick animal, starting day and lingering period:
+- The search with chains finds just the animals that some chain of contacts reaches. It has each once, with its earliest possible exposure.
+- Each link that it finds happened. The source was exposed first, by that day, and had contaminated the paddock where the animal stood. So every chain leads back to the sick animal, and none runs backward.
+- Both searches give just the herds that have contacts, each once, with its true number of contacts and its first exposure. They're in order of that day, and then of most contacts.
+- An earlier start or a longer lingering period never loses or delays a contact. So `--herds-only` is right when it takes its counts from another assumption.
+- Only an answer that's proved right for an assumption can be passed to the printer with it.
 
-Indexes and arithmetic that the compiler can't prove safe are checked at run time.
+**Proved of the parts:**
+- A stay contaminates its paddock on exactly the days from the animal's arrival or exposure, whichever is later, until the lingering period after it leaves. A visitor is exposed on the first of those days that it's there, and not at all if there's no such day.
+- The index finds just the groups that are in a paddock on a day, apart from those that an earlier search has passed. Its table of paddocks and weeks always has a free slot, so a lookup ends.
+- A batch keeps just the stays that it's given, each under its own tag and paddock. Joining batches gives groups and legs with just those stays, under the numbers that the table of names gave.
+- An animal's first arrival, which is the default start, is the earliest among its stays.
+- The table of names gives two keys the same number only if they're the same apart from ASCII capitals, and never gives one key two numbers.
+- A row is only accepted by comparison if it is, byte for byte, a row that was learned for that group and herd, with the tag of the row before it.
+- An input's parts are planned with no gap, and rows are only added if they start where the last ones ended. If the full parser refuses a row's cells, reading that part fails, and the loader passes on any such failure that it meets.
+
+**Checked on every run:** that each part of a long file starts where the one before it ended, and that the last reaches the file's end, or else the file is refused. So are the indexes and arithmetic that the compiler can't prove safe, and that every group has a member.
+
+The rest is **only tested**:
+- Reading rows, and so rule 6 of NOTES.md as a whole: splitting lines, reading dates, which rows are bad, their line numbers, and where in the file a part's rows lie. That includes that a good row with another good row's tag is good too, and that it's given the right stay. The parser is compared with a plain one that uses the CSV and date libraries, on good and damaged files that are cut in many places.
+- Turning a name into its key, as with accents, and passing each batch's names to the table.
+- Which herd an animal that has changed hands is in. The proofs take that as given.
+- That a chain has the fewest links, and which of several equally short ones is shown. Both are compared with plain models, as are both searches.
+- Reading the arguments, the exit codes, and printing: that each assumption gets a report, its wording, the order of the contacts and of herds that tie, and that each line shows the chain that was found. The lines are compared with a plain version's, test/large.py checks every printed chain for about a million stays, and test/full_size.py pins both reports on ten million.
 
 ## How it works, and how fast
 | In src/ | Job |
@@ -75,6 +88,10 @@ Indexes and arithmetic that the compiler can't prove safe are checked at run tim
 | index, week_table | List the groups by day, and find them by paddock and week in a hash table |
 | sweep, trace, spread | Follow overlapping stays a day at a time, with chains or without |
 | herds, report, chains | Rank the herds and print the chains |
+| stays, contagion | The rule for one pair of stays, and what a whole trace has to find |
+| proofs/ | Each module's lemmas |
+
+To read a module without its proofs, run `stet doc src/sweep.stet --code`.
 
 These times are from a 4-core virtual machine, for whole runs with the files in its cache and the output thrown away. Each trace reaches nearly every animal. `python3 test/ranches.py FOLDER` writes the first row's files.
 
