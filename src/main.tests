@@ -131,6 +131,13 @@ test "a wrong command line gives 2" with scenarios {
   })
 }
 
+test "a second sick animal is refused, and doesn't replace the first" with scenarios {
+  with_tool(() => {
+    expect run_command("demo --sick A1 --sick B3 --linger 2")
+      == CommandResult { exit_code: 2, stderr: "pasture: --sick was given twice (see --help)\n" }
+  })
+}
+
 test "a reader that goes away ends the tool with 141" with scenarios {
   with_tool(() => {
     process = start_command("demo --sick A1 --linger 0")
