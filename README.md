@@ -28,7 +28,7 @@ In a chain, `> D1 (Ridge, 2026-03-27)` says where and when D1 was exposed by the
 | Argument | Meaning |
 |-|-|
 | `FILE...` | Lists of stays, such as one from each ranch. `-` is standard input. |
-| `--sick TAG` | The sick animal. |
+| `--sick TAG` | The sick animal. Giving two is refused, so trace each in a run of its own. |
 | `--linger DAYS` | How long ground stays contaminated. With 2, an animal that leaves on the 25th exposes one that arrives by the 27th. |
 | `--since DATE` | When the sick animal became contagious. The default is the start of its first stay. |
 | `--herds-only` | Leaves out the contacts and their chains. |

@@ -87,7 +87,7 @@ fn print_chains(records: Records, assumptions: [Assumption]) {
 fn print(bytes: [u8]) { io.with_stdout(write => write(bytes)) }
 
 fn main() -> u8 {
-  options = cli.read<Options>("pasture") catch e { return cli.report(e) }
+  options = cli.read<Options>("pasture", reject_repeats: true) catch e { return cli.report(e) }
   run(options) catch failure {
     return io.report(failure.exit_code, "pasture: {system.unquoted_line(failure.message)}")
   }
