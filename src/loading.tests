@@ -1,5 +1,6 @@
 import random
 import system { FakeDisk, FakeStdin }
+import tasks
 import ./helpers
 import ./plain_sheet
 import ./stays
@@ -73,6 +74,16 @@ test "a file that's replaced between its parts is refused" {
   io.save("./a", contents.replace("P", "Q"))
   var loader = Loader { part_bytes: 40, position: 51 }
   expect loader.add(input, part, try_to_read(input, part)) fails io.Error { reason: :busy, .. }
+}
+
+test "a file that's rewritten in place between its parts is refused" {
+  contents = header + "A,H,P,2026-03-01,\n".repeat(9)
+  input = file_input("a", contents)
+  part = Part { input: 0, file: regular_file(input), start: 40, end: 80 }
+  _ = tasks.sleep(1s)
+  io.open_to_write("./a").write_at(0, contents.replace("P", "Q"))
+  var loader = Loader { part_bytes: 40, position: 51 }
+  expect loader.add(input, part, try_to_read(input, part)) fails io.Error { .. }
 }
 
 test "a file whose rows shift between its parts is refused, and doesn't lose a row" {
