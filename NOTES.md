@@ -22,5 +22,5 @@ SPEC.md leaves these open. Each is settled for now in the way that lists more an
 - Every link in a chain is that animal's earliest exposure. Of such chains, one with the fewest links is shown.
 - The sick animal is never listed as a contact, and neither is a herd-mate that shared no ground with it or with a contact.
 - A row is bad if it has more or fewer cells than the header, a blank name or arrival, a date that isn't YYYY-MM-DD, or a leaving date before its arrival. Empty rows and repeated stays are harmless.
-- A long file is read in parts. If it's changed meanwhile so that they don't meet, or don't reach its end, it's refused as a file that can't be read.
+- A file that changes while it's read, even by growing, is read again or else refused as a file that can't be read, so that two versions aren't mixed. A change is seen by the file's size and modification time, so one that keeps both may be missed.
 - A name is printed as it was first spelled, with any control character replaced. Accents count in matching names, but how they were typed doesn't.

@@ -69,7 +69,7 @@ The proofs start at the parsed rows, and stop at the answer that's handed to the
 - A row is only accepted by comparison if it is, byte for byte, a row that was learned for that group and herd, with the tag of the row before it.
 - An input's parts are planned with no gap, and rows are only added if they start where the last ones ended. If the full parser refuses a row's cells, reading that part fails, and the loader passes on any such failure that it meets.
 
-**Checked on every run:** that each part of a long file starts where the one before it ended, and that the last reaches the file's end, or else the file is refused. So are the indexes and arithmetic that the compiler can't prove safe, and that every group has a member.
+**Checked on every run:** that a file's size and modification time stay the same while it's read, that each part of a long file starts where the one before it ended, and that the last reaches the file's end, or else the file is refused. So are the indexes and arithmetic that the compiler can't prove safe, and that every group has a member.
 
 The rest is **only tested**:
 - Reading rows, and so rule 6 of NOTES.md as a whole: splitting lines, reading dates, which rows are bad, their line numbers, and where in the file a part's rows lie. That includes that a good row with another good row's tag is good too, and that it's given the right stay. The parser is compared with a plain one that uses the CSV and date libraries, on good and damaged files that are cut in many places.

@@ -28,7 +28,7 @@ pub data Input { name: Text, path: Path? }
 
 pub data BadRecord { file: Text, line: Int, problem: Problem }
 
-// Fails with the first bad record or unreadable file.
+// Fails with the first bad record, or file that can't be read or that changes meanwhile.
 pub fn read_records(inputs: [Input], part_bytes: PartBytes = default_part_bytes) -> Records {
   claim if succeeds { Loader.add never failed }
   claim never uses Builder.add except [Loader.add_rows]
@@ -115,15 +115,17 @@ fn read_part(path: Path, planned: system.Stat, part: Part) -> Rows {
   claim if succeeds { read_rows never failed }
 
   file = io.open(path)
-  var size = system.no_limit
-  if not part.is_whole() {
+  file.fail_if_changed(() => {
     // All the parts have to come from one version of the file.
-    now = file.stat()
-    if not now.is_same_file(planned) or now.size < planned.size { fail file.error(:busy) }
-    size = planned.size
-  }
+    if not part.is_whole() and file.stat() != planned { fail file.error(:changed) }
+    read_open_part(file, part)
+  })
+}
 
-  var reader = file.reader(max_bytes: size), sheet = Sheet.new(), start = 0
+fn read_open_part(file: io.File, part: Part) -> Rows {
+  claim if succeeds { read_rows never failed }
+
+  var reader = file.reader(), sheet = Sheet.new(), start = 0
   if part.start > 0 {
     _ = read_rows(edit reader, edit sheet, 0)
     sheet.restart()
@@ -178,8 +180,10 @@ fn Loader.add(edit self, input: Input, part: Part, take guess: Rows?) {
   {
     if input.path is some(path) and part.file is some(file) {
       @add_part(path, file, part, guess)
+    } else if input.path is none and io.open_stdin() is some(file) {
+      file.fail_if_changed(() => @add_stream(file.reader()))
     } else {
-      @add_stream(input)
+      @add_stream(io.reader_or_stdin(input.path))
     }
   } catch BadLine(bad) {
     fail BadRecord { file: input.name, line: @line_count + bad.line, problem: bad.problem }
@@ -194,9 +198,9 @@ fn Loader.add_part(edit self, path: Path, file: system.Stat, part: Part, take gu
     else => read_part(path, file, Part { ..part, start: @position })
   }
 
-  // Either of these means that the file was changed after it was cut into parts.
+  // Either of these means that the file was changed, in a way that kept its size and time.
   is_short = not part.is_whole() and rows.end < min(part.end, file.size)
-  if rows.start != @position or is_short { fail io.error(path, :busy) }
+  if rows.start != @position or is_short { fail io.error(path, :changed) }
   @add_rows(rows)
 }
 
@@ -211,8 +215,8 @@ fn Loader.add_rows(edit self, rows: Rows) {
   @line_count += rows.line_count
 }
 
-fn Loader.add_stream(edit self, input: Input) {
-  var reader = io.reader_or_stdin(input.path), sheet = Sheet.new(), end = 0
+fn Loader.add_stream(edit self, take stream: io.Reader) {
+  var reader = stream, sheet = Sheet.new(), end = 0
   @position = reader.position()
   loop {
     // Every byte that has been taken from the stream has been added.

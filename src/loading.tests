@@ -59,12 +59,13 @@ test "the first failure is the one that's reported" {
   expect outcome([good, missing, bad], part_bytes) fails io.Error { reason: :missing, .. }
 }
 
-test "a file that shrinks between its parts is refused" {
-  input = file_input("a", header + "A,H,P,2026-03-01,\n".repeat(9))
+test "a file that shrinks or grows between its parts is refused" {
+  row = "A,H,P,2026-03-01,\n"
+  input = file_input("a", header + row.repeat(9))
   part = Part { input: 0, file: regular_file(input), start: 40, end: 80 }
-  Fs.files["a"] = copy header.bytes
+  Fs.files["a"] = concat([header, row.repeat(each(0, 10))])
   var loader = Loader { part_bytes: 40, position: 51 }
-  expect loader.add(input, part, try_to_read(input, part)) fails io.Error { reason: :busy, .. }
+  expect loader.add(input, part, try_to_read(input, part)) fails io.Error { reason: :changed, .. }
 }
 
 test "a file that's replaced between its parts is refused" {
@@ -73,7 +74,7 @@ test "a file that's replaced between its parts is refused" {
   part = Part { input: 0, file: regular_file(input), start: 40, end: 80 }
   io.save("./a", contents.replace("P", "Q"))
   var loader = Loader { part_bytes: 40, position: 51 }
-  expect loader.add(input, part, try_to_read(input, part)) fails io.Error { reason: :busy, .. }
+  expect loader.add(input, part, try_to_read(input, part)) fails io.Error { reason: :changed, .. }
 }
 
 test "a file that's rewritten in place between its parts is refused" {
@@ -83,7 +84,7 @@ test "a file that's rewritten in place between its parts is refused" {
   _ = tasks.sleep(1s)
   io.open_to_write("./a").write_at(0, contents.replace("P", "Q"))
   var loader = Loader { part_bytes: 40, position: 51 }
-  expect loader.add(input, part, try_to_read(input, part)) fails io.Error { .. }
+  expect loader.add(input, part, try_to_read(input, part)) fails io.Error { reason: :changed, .. }
 }
 
 test "a file whose rows shift between its parts is refused, and doesn't lose a row" {
@@ -96,7 +97,7 @@ test "a file whose rows shift between its parts is refused, and doesn't lose a r
   // The first row is now shorter, so the bad one begins before where the first part ended.
   Fs.files["a"] = concat([header, ",,,,\n", "A,H,,2026-03-01,2026-03-019999\n", row.repeat(7)])
   rest = Part { ..first, start: 40, end: system.no_limit }
-  expect loader.add(input, rest, try_to_read(input, rest)) fails io.Error { reason: :busy, .. }
+  expect loader.add(input, rest, try_to_read(input, rest)) fails io.Error { reason: :changed, .. }
 }
 
 test "a file that ends early while its last part is read is refused" {
@@ -104,7 +105,7 @@ test "a file that ends early while its last part is read is refused" {
   part = Part { input: 0, file: regular_file(input), start: 40, end: system.no_limit }
   var loader = Loader { part_bytes: 40, position: 51 }
   rows = Rows { batch: Batch.new(), start: 51, end: 69, line_count: 1 }
-  expect loader.add(input, part, rows) fails io.Error { reason: :busy, .. }
+  expect loader.add(input, part, rows) fails io.Error { reason: :changed, .. }
 }
 
 // Writes mobs' stays in one of several styles, with the columns in any order.

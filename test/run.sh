@@ -14,6 +14,11 @@ grep -qxF 'No possible contacts.' out
 cat stays.csv | "$PROGRAM" - --sick A1 --linger 2 > out
 grep -qxF 'Birch  B1      2026-03-05  A1 > B1 (Creek, 2026-03-05)' out
 
+# Standard input may be a file, and is read from where the shell left it.
+"$PROGRAM" - --sick A1 --linger 2 < stays.csv | cmp - out
+(echo 'A title'; cat stays.csv) > titled.csv
+(read -r _; "$PROGRAM" - --sick A1 --linger 2) < titled.csv | cmp - out
+
 # Each named pipe is opened once, and read in its turn.
 mkfifo first second
 (head -n 2 stays.csv > first; sed 2d stays.csv > second) &
