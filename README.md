@@ -51,13 +51,14 @@ B3,Birch,Birch home,2026-02-01,
 A stay includes both of its dates. Leave `left` blank if the animal is still there. A paddock or a tag must have the same name in every file, apart from capitals and the spaces around it. NOTES.md lists what the trace assumes.
 
 ## What's proved and what's tested
-The proofs start at the parsed rows, and stop at the answer that's handed to the printer. They cover every run that finishes. That a search finishes, and never panics, is only tested. src/contagion.stet says what a chain is, and the searches are proved against that. `stet prove --list-claims` lists the claims.
+The proofs of a whole trace start at the stored stays, and stop at the answer that's handed to the printer. Reading and storing the stays is proved in parts, and the steps between those are only tested. They cover every run that finishes. That a search finishes, and never panics, is only tested. src/contagion.stet says what a chain is, and the searches are proved against that. `stet prove --list-claims` lists the claims.
 
 **Proved of a whole trace,** for any stored stays, sick animal, starting day and lingering period:
 - The search with chains finds just the animals that some chain of contacts reaches. It has each once, with its earliest possible exposure.
 - Each link that it finds happened. The source was exposed first, by that day, and had contaminated the paddock where the animal stood. So every chain leads back to the sick animal, and none runs backward.
 - Both searches give just the herds that have contacts, each once, with its true number of contacts and its first exposure. They're in order of that day, and then of most contacts.
 - An earlier start or a longer lingering period never loses or delays a contact. So `--herds-only` is right when it takes its counts from another assumption.
+- The assumptions that are listed for tracing are just the combinations of the starting days and lingering periods, with none left out.
 - Only an answer that's proved right for an assumption can be passed to the printer with it.
 
 **Proved of the parts:**
@@ -67,13 +68,13 @@ The proofs start at the parsed rows, and stop at the answer that's handed to the
 - An animal's first arrival, which is the default start, is the earliest among its stays.
 - The table of names gives two keys the same number only if they're the same apart from ASCII capitals, and never gives one key two numbers.
 - A row is only accepted by comparison if it is, byte for byte, a row that was learned for that group and herd, with the tag of the row before it.
-- An input's parts are planned with no gap, and rows are only added if they start where the last ones ended. If the full parser refuses a row's cells, reading that part fails, and the loader passes on any such failure that it meets.
+- An input's parts are planned with no gap, and rows are only added if they start where the last ones ended, as the batch that came with them. If the full parser refuses a row's cells, reading that part fails, and the loader passes on any such failure that it meets.
 
 **Checked on every run:** that a file's size and modification time stay the same while it's read, that each part of a long file starts where the one before it ended, and that the last reaches the file's end, or else the file is refused. So are the indexes and arithmetic that the compiler can't prove safe, and that every group has a member.
 
 The rest is **only tested**:
-- Reading rows, and so rule 6 of NOTES.md as a whole: splitting lines, reading dates, which rows are bad, their line numbers, and where in the file a part's rows lie. That includes that a good row with another good row's tag is good too, and that it's given the right stay. The parser is compared with a plain one that uses the CSV and date libraries, on good and damaged files that are cut in many places.
-- Turning a name into its key, as with accents, and passing each batch's names to the table.
+- Reading rows, and so rule 6 of NOTES.md as a whole: splitting lines, reading dates, which rows are bad, their line numbers, where in the file a part's rows lie, and handing each row to a batch and each batch to the loader. That includes that a good row with another good row's tag is good too, and that it's given the right stay. The parser is compared with a plain one that uses the CSV and date libraries, on good and damaged files that are cut in many places.
+- Turning a name into its key, as with accents, keeping the same tables of names from one batch to the next, and finding the sick animal by its tag.
 - Which herd an animal that has changed hands is in. The proofs take that as given.
 - That a chain has the fewest links, and which of several equally short ones is shown. Both are compared with plain models, as are both searches.
 - Reading the arguments, the exit codes, and printing: that each assumption gets a report, its wording, the order of the contacts and of herds that tie, and that each line shows the chain that was found. The lines are compared with a plain version's, test/large.py checks every printed chain for about a million stays, and test/full_size.py pins both reports on ten million.

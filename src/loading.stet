@@ -209,6 +209,7 @@ fn Loader.add_rows(edit self, rows: Rows) {
   proved require rows.start == @position
   claim @position == rows.end
   claim Builder.add.calls.size == 1
+  claim before Builder.add(_, batch) { batch == rows.batch }
 
   @builder.add(rows.batch)
   @position = rows.end

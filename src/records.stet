@@ -157,6 +157,15 @@ pub fn Builder.add(edit self, batch: Batch) -> ignorable Numbering {
   claim result.animals.size >= batch.listings.size
   claim every own in batch.groups.all { Int(own.paddock) < result.paddocks.size }
 
+  // The numbers are those that the tables of tags and of paddocks gave to the batch's names.
+  claim any NameTable.add_all(table, names) returned numbers {
+    table == @tags and names == batch.tags and numbers == result.animals
+  }
+
+  claim any NameTable.add_all(table, names) returned numbers {
+    table == @paddocks and names == batch.paddocks.list and numbers == result.paddocks
+  }
+
   // The batch's stays are added, and nothing else is gained or lost.
   claim every animal: Int {
     every group: Group {

@@ -24,6 +24,11 @@ pub fn combinations(sick: AnimalId, start_days: [Day], lingers: [Linger]) -> Lis
     each.sick == sick and start_days.has(each.since) and lingers.has(each.linger)
   }
 
+  // No assumption that the vet asked for is left out.
+  claim every since in start_days {
+    every linger in lingers { result.has(Assumption { sick, since, linger }) }
+  }
+
   start_days.flat_map(since => lingers.map(linger => Assumption { sick, since, linger }))
 }
 
