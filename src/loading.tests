@@ -59,6 +59,23 @@ test "the first failure is the one that's reported" {
   expect outcome([good, missing, bad], part_bytes) fails io.Error { reason: :missing, .. }
 }
 
+test "a failed call to the disk never loses a row" {
+  rows = List.filled_by(9, n => "A{n},H,{"p".repeat(20_000)},2026-03-01,\n")
+  input = file_input("a", header + rows.join(""))
+  (part_bytes, call) = (each(50_000, 1 << 20), each(0..=60))
+  expected = outcome([input], part_bytes)
+  expect expected.size == 9
+
+  Disk.failing_calls = [call]
+  found = outcome([input], part_bytes) catch io.Error(_) {
+    expect call < 60
+    return
+  }
+
+  expect found == expected
+  if call == 60 { expect not Disk.failing_calls.is_empty() }  // So no call was left out.
+}
+
 test "a file that shrinks or grows between its parts is refused" {
   row = "A,H,P,2026-03-01,\n"
   input = file_input("a", header + row.repeat(9))
