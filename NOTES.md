@@ -1,12 +1,17 @@
 # Notes
 
 ## Open questions
-SPEC.md leaves these open. Each is settled for now in the way that lists more animals, since a missed contact costs more than an extra examination.
+SPEC.md leaves these open. With today's answers to the first three, a contact or a herd can be missed with no warning.
+
+- **Can two ranches use one tag for different animals, or one name for different paddocks?** No. A name means the same thing in every file, so private paddocks need names such as "Alder home". If Alder and Birch each have a 101, it's taken for one animal that was sold, so an exposure of Alder's may be listed under Birch alone. The alternative is to know an animal by its herd and tag, which would break the chain of one that really was sold.
+- **Are names that only look alike the same?** No. "North Creek" is another paddock if it has two spaces, a no-break space or an invisible character in it, and Turkish "IŞIK" isn't "Işık". The alternative is to match more loosely, which could join names that are meant to differ.
+- **May a cell have a line break in it?** Yes, inside quotes, as CSV allows. So if two rows of a hand-typed file have a lone `"` as a ditto mark in a column of notes, the second row and any between are read as part of the first one's note. The alternative is to refuse such cells, and with them a spreadsheet's notes of several lines.
+
+The others are settled for now in the way that lists more animals, since a missed contact costs more than an extra examination.
 
 - **Can an animal pass the disease on from the day that it's exposed?** Yes. There's no incubation period, and nobody recovers.
 - **Does a day's order matter?** Records have dates and no times, so an animal that arrives on the day that another leaves is a contact, and a chain may have several links on one day.
 - **What if an animal is recorded in two paddocks at once?** Both stays count. A stay with no leaving date lasts forever, even if the animal has later stays.
-- **Can two ranches use one name for different paddocks, or one tag for different animals?** No. A name means the same thing in every file, so private paddocks need names such as "Alder home".
 
 ## Rules that must always hold
 1. **No contact is missed.** Every animal that a chain of contacts can reach from the sick one is listed.

@@ -37,7 +37,7 @@ Repeat `--linger` or `--since` to get a report for every combination, with the f
 
     tmp/pasture demo/stays.csv --sick A1 --linger 0 --linger 2 --linger 14 --herds-only
 
-The exit code is 0 for a report, even one with no contacts, 1 for a bad record or an unknown animal, 2 for a wrong argument or a file that can't be read, and 3 if output was lost.
+The exit code is 0 for a report, even one with no contacts, 1 for a bad record or an unknown animal, 2 for a wrong argument or a file that can't be read, and 3 if output was lost. A reader that stops early, such as `head`, ends it with 141.
 
 ## The files
 Each is comma-separated UTF-8, with a header and a row for each stay. Rows and columns may be in any order, and other columns are ignored.
@@ -104,4 +104,4 @@ These times are from a 4-core virtual machine, for whole runs with the files in 
 | That half in random order | Every chain | 0.8 s | 160 MB |
 | A million separate stays that began over ten years and never ended | Every chain | 0.4 s | 165 MB |
 
-Files are read fastest if each animal's rows are together and its tag is in the first column.
+Files are read fastest if each animal's rows are together and its tag is in the first column. The index takes about 10 bytes for each week that a paddock is occupied, up to its last arrival, so 200,000 paddocks that are each occupied for five years take over 500 MB.
