@@ -66,14 +66,16 @@ test "a failed call to the disk never loses a row" {
   expected = outcome([input], part_bytes)
   expect expected.size == 9
 
-  Disk.failing_calls = [call]
+  // A part is read again after one failure, so this also tries a disk that stays broken.
+  failures = [call] + List.filled(each(0, 1000), 0)
+  Disk.failing_calls = failures
   found = outcome([input], part_bytes) catch io.Error(_) {
     expect call < 60
     return
   }
 
   expect found == expected
-  if call == 60 { expect not Disk.failing_calls.is_empty() }  // So no call was left out.
+  if call == 60 { expect Disk.failing_calls.size == failures.size }  // So no call was left out.
 }
 
 test "a file that shrinks or grows between its parts is refused" {
