@@ -145,3 +145,39 @@ test "a reader that goes away ends the tool with 141" with scenarios {
     expect process.wait_for_exit(1m) == 141
   })
 }
+
+const header_with_notes = "animal,herd,paddock,arrived,left,notes\n"
+
+test "ditto marks that would swallow a row are refused" with scenarios {
+  input = header_with_notes
+    + "A1,Alder,Creek,2026-03-01,2026-03-10,lame\n"
+    + "A2,Alder,Ridge,2026-03-01,2026-03-10,\"\n"
+    + "B1,Birch,Creek,2026-03-05,2026-03-12,\"\n"
+  with_tool(() => {
+    write_file("stays.csv", input)
+    expect run_command("stays.csv --sick A1 --linger 0") == CommandResult {
+      exit_code: 1,
+      stderr: "pasture: stays.csv:3: the row runs over several lines and may have swallowed "
+        + "another, so look for a stray quote mark (\")\n",
+    }
+  })
+}
+
+test "a note may have several lines and a few commas, or one line and many" with scenarios {
+  input = header_with_notes
+    + "A1,Alder,Creek,2026-03-01,2026-03-10,\"lame, thin, coughing,\noff feed, slow\"\n"
+    + "B1,Birch,Creek,2026-03-05,2026-03-12,\"red, horned, calm, bred, tagged, weighed, dosed\"\n"
+  with_tool(() => {
+    expect run_command("- --sick A1 --linger 0 --herds-only", input: input) == CommandResult {
+      stdout: """
+        Sick animal: A1, of Alder
+        Assuming: contagious from 2026-03-01, and lingering for 0 days
+        1 possible contact in 1 herd, earliest exposure first.
+
+        herd   first exposed  contacts  herd size
+        Birch  2026-03-05            1          1
+
+        """,
+    }
+  })
+}
