@@ -249,3 +249,34 @@ test "a line may be longer than what's read ahead" {
     each(50_000, 1 << 20),
   )
 }
+
+// Every line here is typed as the header or as a stay, so the count of stays is known without
+// parsing the file.
+test "no stray quote marks make a row vanish, whichever lines and columns they're in" (seed: u64) {
+  var rng = random.new(seed)
+  var lines: List<List<Text>> = [["animal", "herd", "paddock", "arrived", "left"]]
+  for n in 0..=rng.below(5) { lines.push(["A{n}", "H", "P", "2026-03-01", ""]) }
+  for _ in 0..rng.below(3) {
+    at = rng.below(lines[0].size + 1)
+    for edit line in lines { line.insert(at, "") }
+  }
+
+  // Marks in one column are the likeliest to pair up.
+  for _ in 0..=rng.below(2) {
+    column = rng.below(lines[0].size)
+    for _ in 0..2 + rng.below(2) {
+      edit cell = lines[rng.below(lines.size)][column]
+      cell = ["\"", "\"{cell}", "{cell}\""][rng.below(3)]
+    }
+  }
+
+  ending = ["\n", "\r\n"][rng.below(2)]
+  file = lines.map(line => line.join(",") + ending).join("")
+  for part_bytes in [10, 1000] {
+    Stdin.input = copy file.bytes
+    for input in [file_input("a", file), Input { name: "-", path: none }] {
+      found = read_records([input], part_bytes) catch BadRecord(_) { continue }
+      expect helpers.describe(found).size == lines.size - 1
+    }
+  }
+}
