@@ -50,6 +50,8 @@ B3,Birch,Birch home,2026-02-01,
 
 A stay includes both of its dates. Leave `left` blank if the animal is still there. A paddock or a tag must have the same name in every file, apart from capitals and the spaces around it. NOTES.md lists what the trace assumes.
 
+A cell in quotes may have several lines. But two stray quote marks, such as ditto marks in a column of notes, would make one cell of the rows between them. So a row that runs over several lines, even the header, is bad if its cells together hold at least as many commas as separate the header's columns: with six columns, five or more. A row on one line may hold any number.
+
 ## What's proved and what's tested
 The proofs of a whole trace start at the stored stays, and stop at the answer that's handed to the printer. Reading and storing the stays is proved in parts, and the steps between those are only tested. They cover every run that finishes. That a search finishes, and never panics, is only tested. src/contagion.stet says what a chain is, and the searches are proved against that. `stet prove --list-claims` lists the claims.
 

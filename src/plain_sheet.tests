@@ -16,7 +16,13 @@ pub fn stays_of(file: [u8]) -> List<Stay> {
       :invalid(kind) => fail BadLine { line: reader.error_line(), problem: :not_csv(kind) }
       :row => {
         if reader.row.all(cell => cell.is_blank()) { continue }
+        line_count = reader.raw_lines().split_inclusive('\n').size
+        columns = if header.is_empty() { reader.row.size } else { header.size }
         {
+          if line_count > 1 and reader.row.join("").split(',').count() >= columns {
+            fail Problem.may_hide_a_row
+          }
+
           if header.is_empty() {
             header = header_of(reader.row)
           } else {

@@ -15,6 +15,7 @@ pub type Problem =
   | no_header
   | missing_column(Column)
   | repeated_column(Column)
+  | may_hide_a_row
   | wrong_cell_count(found: Int, expected: Int)
   | blank(Column)
   | not_a_date(Column)
@@ -28,6 +29,8 @@ pub fn Problem.message(self) -> Text {
     :no_header => "expected the header animal,herd,paddock,arrived,left"
     :missing_column(column) => "the header has no \"{column.name}\" column"
     :repeated_column(column) => "the header has more than one \"{column.name}\" column"
+    :may_hide_a_row => "the row runs over several lines and may have swallowed another, "
+      + "so look for a stray quote mark (\")"
     :wrong_cell_count(found, expected) =>
       "the row has {found.with_noun("cell", "cells")}, but the header has {expected}"
     :blank(column) => "\"{column.name}\" is blank"
@@ -171,6 +174,7 @@ fn Sheet.add_row(edit self) {
 }
 
 fn Header.parse(row: [Text]) -> Header {
+  if may_hide_a_row(row, row.size) { fail Problem.may_hide_a_row }
   names = row.map(cell => unicode.name_key(cell))
   var positions: [Size; 5] = [0; 5]
   for column in Column.all {
@@ -185,8 +189,15 @@ fn Header.parse(row: [Text]) -> Header {
 fn Header.read_row(self, row: [Text]) -> Row {
   from row
 
+  if may_hide_a_row(row, @cell_count) { fail Problem.may_hide_a_row }
   if row.size != @cell_count { fail Problem.wrong_cell_count(row.size, @cell_count) }
   row_of(column => unicode.trim(row[@positions[Int(column)]]).bytes)
+}
+
+// Two stray quote marks make one cell of all that's between them. If that joins two rows, it takes
+// in a line break and a whole row's worth of commas.
+fn may_hide_a_row(row: [Text], column_count: Size) -> Bool {
+  row.any(cell => cell.has('\n')) and row.sum(cell => cell.count(",")) >= column_count - 1
 }
 
 // `cell` returns a column's cell, trimmed.

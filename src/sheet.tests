@@ -58,6 +58,25 @@ test "a bad row is refused with its line" {
   expect refusal(start + "A,H,P,2026-03-02,2026-03-01") == `5: "left" is before "arrived"`
 }
 
+test "a row of several lines is bad once its cells together hold as many commas as the header" {
+  start = "animal,herd,paddock,arrived,left,notes\nA,H,P,2026-03-01,,\n"
+  expect refusal(start + "B,H,\"P,Q\",2026-03-01,,\"a,b,\nc,d\"") == "accepted"
+  expect refusal(start + "B,H,\"P,Q\",2026-03-01,,\"a,b,c,d,e,\"\"f\"\"\"") == "accepted"
+  expect rows_of(start + "B,H,\"P,Q\",2026-03-01,,\"a,b,\nc,d,e\"") fails BadLine {
+    line: 3,
+    problem: :may_hide_a_row,
+  }
+}
+
+test "the header can't swallow a row either" {
+  start = "animal,herd,paddock,arrived,left,"
+  expect refusal(start + "\"notes,\nif any\"\nA,H,P,2026-03-01,,\n") == "accepted"
+  expect rows_of(start + "\"\nA,H,P,2026-03-01,,\"\n") fails BadLine {
+    line: 1,
+    problem: :may_hide_a_row,
+  }
+}
+
 test "a file that isn't CSV in UTF-8 is refused" {
   expect rows_of(header + "A,H,\"P,2026-03-01,\nB,H,P,2026-03-01,\n") fails BadLine {
     line: 2,
