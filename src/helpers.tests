@@ -106,6 +106,27 @@ pub fn crowded_stays(seed: u64) -> List<Stay> {
   [stay(all[0].animal, "yard", -40, -40)] + crowd + passing + all
 }
 
+pub const invisible_chars = "\u{ad}\u{200b}\u{200c}\u{200d}\u{200e}\u{200f}\u{202a}\u{202b}\u{202c}\u{202d}\u{202e}\u{2060}\u{feff}"
+
+pub const white_space =
+  " \t\n\u{b}\u{c}\r\u{85}\u{a0}\u{1680}\u{2000}\u{200a}\u{2028}\u{2029}\u{202f}\u{205f}\u{3000}"
+
+// Spells a name in another way that has to match. Half the time, it only adds plain spaces.
+pub fn respelled(name: Str, edit rng: random.Rng) -> Text {
+  is_plain = rng.below(2) == 0
+  spaces = (if is_plain { " " } else { white_space }).char_list()
+  invisible = invisible_chars.char_list()
+  var text = ""
+  for char in "{" ".repeat(rng.below(2))}{name}{" ".repeat(rng.below(2))}".chars {
+    for _ in 0..=(if char == ' ' { rng.below(3) } else { 0 }) {
+      if not is_plain and rng.below(3) == 0 { text.push_char(invisible[rng.below(invisible.size)]) }
+      text.push_char(if char == ' ' { spaces[rng.below(spaces.size)] } else { char })
+    }
+  }
+
+  text
+}
+
 pub table Line | text: Str {
   plain        | "A1,Alder,Creek,2026-03-01,2026-03-09\n"
   windows      | "B1,Birch,Cañada,2026-03-09,\r\n"

@@ -168,6 +168,29 @@ fn file_of(all: [helpers.Stay]) -> Text {
       .join("")
 }
 
+// The searches only see these numbers, so they find the same contacts.
+test "extra spaces and invisible characters change no animal's stays or herd" (seed: u64) {
+  var rng = random.new(seed)
+  all = helpers.mob_stays(seed).map(each => {
+    helpers.stay("é {each.animal}", "a {each.paddock}", each.first, each.last, "a {each.herd}")
+  })
+
+  respelled = all.map(each => helpers.Stay {
+    ..each,
+    animal: "\"{helpers.respelled(each.animal, edit rng)}\"",
+    herd: "\"{helpers.respelled(each.herd, edit rng)}\"",
+    paddock: "\"{helpers.respelled(each.paddock, edit rng)}\"",
+  })
+
+  expected = helpers.records_of(all)
+  found = read_records([file_input("a", file_of(respelled))], 100 + rng.below(5000))
+  expect found.animals == expected.animals
+  for id: records.AnimalId, _ in expected.animals {
+    expect found.find_animal(helpers.respelled(expected.tag(id), edit rng)) == id
+    expect Set.of(found.groups_of(id)) == Set.of(expected.groups_of(id))
+  }
+}
+
 test "a run of repeats may be longer than a leg" {
   check_against_plain(file_of(helpers.mob_stays(each(1, 2), 150)), 1 << 20)
 }

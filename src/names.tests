@@ -1,3 +1,6 @@
+import random
+import ./helpers
+
 test "a name keeps its first number and spelling, whatever its case" {
   var table = NameTable.new()
   expect table.add("North Creek Meadow") == 0 and table.add("Cañada") == 1
@@ -41,4 +44,32 @@ test "it numbers names as a plain Map does" (added: List<Text>) {
   expect all.map(name => table.add(unicode.trim(name))) == numbers
   names = table.finish()
   for at, name in all { expect names.find(name) == numbers[at] }
+}
+
+const different_names: List<Text> = [
+  "North Creek",
+  "NorthCreek",
+  "North-Creek",
+  "Nor th Creek",
+  "North\u{2061}Creek",
+  "North\u{2010}Creek",
+  "Canada",
+  "Can\u{303}ada",
+  "IŞIK",
+  "Işık",
+]
+
+test "spellings get the same number just if they're of the same name" (seed: u64) {
+  var rng = random.new(seed), table = NameTable.new(), seen = Map<Text, Int>()
+  for _ in 0..20 {
+    chosen = List.filled_by(1 + rng.below(3), _ => different_names[rng.below(different_names.size)])
+    var list = KeyList.new()
+    for name in chosen { list.push(unicode.trim(helpers.respelled(name, edit rng))) }
+    expect table.add_all(list) == chosen.map(name => u32(seen.position_or_insert(name, 0)))
+  }
+
+  names = table.finish()
+  for number, name in seen.keys() {
+    expect names.find(helpers.respelled(name, edit rng)) == u32(number)
+  }
 }

@@ -58,6 +58,16 @@ test "a bad row is refused with its line" {
   expect refusal(start + "A,H,P,2026-03-02,2026-03-01") == `5: "left" is before "arrived"`
 }
 
+test "a name is blank if it has only spaces and invisible characters" {
+  char = each((helpers.invisible_chars + helpers.white_space).char_list())
+  column = each(Column.animal, Column.herd, Column.paddock)
+  var row: List<Text> = ["A", "H", "P", "2026-03-01", "\n"]
+  row[Int(column)] = "\"{char} {char}\""
+  expect refusal(header + row.join(",")) == "2: \"{column.name}\" is blank"
+  row[Int(column)] = "\"{char} é{char}\""
+  expect refusal(header + row.join(",")) == "accepted"
+}
+
 test "a row of several lines is bad once its cells together hold as many commas as the header" {
   start = "animal,herd,paddock,arrived,left,notes\nA,H,P,2026-03-01,,\n"
   expect refusal(start + "B,H,\"P,Q\",2026-03-01,,\"a,b,\nc,d\"") == "accepted"
