@@ -1,10 +1,9 @@
 # Notes
 
 ## Open questions
-SPEC.md leaves these open. With today's answers to the first two, a contact or a herd can be missed with no warning.
+SPEC.md leaves these open. With today's answer to the first, a contact or a herd can be missed with no warning.
 
 - **Can two ranches use one tag for different animals, or one name for different paddocks?** No. A name means the same thing in every file, so private paddocks need names such as "Alder home". If Alder and Birch each have a 101, it's taken for one animal that was sold, so an exposure of Alder's may be listed under Birch alone. The alternative is to know an animal by its herd and tag, which would break the chain of one that really was sold.
-- **Are names that only look alike the same?** No. "North Creek" is another paddock if it has two spaces, a no-break space or an invisible character in it, and Turkish "IŞIK" isn't "Işık". The alternative is to match more loosely, which could join names that are meant to differ.
 
 The others are settled for now in the way that lists more animals, since a missed contact costs more than an extra examination.
 
@@ -20,6 +19,7 @@ The others are settled for now in the way that lists more animals, since a misse
 5. **Every printed chain really happened.** It starts at the sick animal, and the records bear out each link.
 6. **A bad record is never skipped.** It stops the run, with its file and line, since a trace without it could miss a herd.
 7. **A stay's row never vanishes into another row's cell,** nor into the header's.
+8. **Extra spaces in a name never change who is a contact,** and nor do the invisible characters that README.md lists.
 
 ## Other rules
 - An animal belongs to the herd of its latest stay, since that's where it can be examined. Latest means by arrival, then by leaving, and then the last row read. A herd's size counts those animals, including the sick one.

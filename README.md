@@ -48,7 +48,9 @@ A1,Alder,Creek,2026-03-02,2026-03-10
 B3,Birch,Birch home,2026-02-01,
 ```
 
-A stay includes both of its dates. Leave `left` blank if the animal is still there. A paddock or a tag must have the same name in every file, apart from capitals and the spaces around it. NOTES.md lists what the trace assumes.
+A stay includes both of its dates. Leave `left` blank if the animal is still there. NOTES.md lists what the trace assumes.
+
+A tag, a herd or a paddock must have the same name in every file, and so must the tag given to `--sick`. Matching ignores capitals, and the invisible characters U+00AD, U+200B to U+200F, U+202A to U+202E, U+2060 and U+FEFF. It then takes any run of white space for one space, and ignores it at the ends. A name with nothing left is blank, so its row is bad. Nothing else is matched loosely: "NorthCreek" and "North-Creek" aren't "North Creek", and Turkish "IŞIK" isn't "Işık".
 
 A cell in quotes may have several lines. But two stray quote marks, such as ditto marks in a column of notes, would make one cell of the rows between them. So a row that runs over several lines, even the header, is bad if its cells together hold at least as many commas as separate the header's columns: with six columns, five or more. A row on one line may hold any number.
 

@@ -1,4 +1,5 @@
 import random
+import unicode
 import ./batch { Batch, Row }
 import ./records { Builder, GroupId, Records }
 import ./stays { Day, Span }
@@ -110,6 +111,13 @@ pub const invisible_chars = "\u{ad}\u{200b}\u{200c}\u{200d}\u{200e}\u{200f}\u{20
 
 pub const white_space =
   " \t\n\u{b}\u{c}\r\u{85}\u{a0}\u{1680}\u{2000}\u{200a}\u{2028}\u{2029}\u{202f}\u{205f}\u{3000}"
+
+// What's left of a name without its invisible characters and its extra spaces.
+pub fn tidied(name: Str) -> Text {
+  var text = "{name}"
+  for char in invisible_chars.chars { text = text.replace("{char}", "") }
+  unicode.words(text).join(" ")
+}
 
 // Spells a name in another way that has to match. Half the time, it only adds plain spaces.
 pub fn respelled(name: Str, edit rng: random.Rng) -> Text {

@@ -1,13 +1,13 @@
 // Numbers the tags, herds and paddocks in the order that they're first seen.
 //
 // Ranches don't agree on capitals, and a paddock that was split in two by its spelling would hide
-// contacts. So names that differ only in case, or in how an accent was typed, get the same number.
+// contacts. So names get the same number if they differ only in case, in how an accent or a space
+// was typed, or in invisible characters.
 import printf
 import unicode
 import ./keys { KeyList, Keys }
 
-// The table ignores the case of ASCII letters, so a name in printable ASCII is its own key and its
-// own spelling. `spellings` has the others.
+// Most names are their own keys and their own spellings. `spellings` has the others.
 pub type NameTable { keys: Keys = Keys.new(), spellings: Map<u32, Text> = Map() }
 
 pub fn NameTable.new() -> NameTable { NameTable {} }
@@ -16,14 +16,14 @@ pub fn NameTable.count(self) -> Size { @keys.list.count() }
 
 // Adds each name in turn, and returns their numbers. They must be trimmed, and in UTF-8.
 pub fn NameTable.add_all(edit self, names: KeyList) -> List<u32> {
-  if is_printable_ascii(names.bytes) { return @keys.add_all(names) }
+  if is_own_key(names.bytes) { return @keys.add_all(names) }
   List.filled_by(names.count(), at => @add(names.get(at)))
 }
 
 fn NameTable.add(edit self, bytes: [u8]) -> u32 {
-  if is_printable_ascii(bytes) { return @keys.add(bytes) }
+  if is_own_key(bytes) { return @keys.add(bytes) }
   (name, count) = (as_text(bytes), @count())
-  number = @keys.add(unicode.name_key(name))
+  number = @keys.add(key_of(name))
   if number == count { @spellings[number] = printf.replace_control_chars(name) }
   number
 }
@@ -57,10 +57,36 @@ pub inline fn Names.width(self, number: u32) -> Int {
 
 pub inline fn Names.prefetch(self, number: u32) { @keys.prefetch(number) }
 
-pub fn Names.find(self, name: Str) -> u32? { @keys.find(unicode.name_key(name)) }
+pub fn Names.find(self, name: Str) -> u32? { @keys.find(key_of(name)) }
 
-simd fn is_printable_ascii(bytes: [u8]) -> Bool {
-  bytes.count(byte => byte -% ' ' > '~' - ' ') == 0
+// Says whether the name has only white space and invisible characters. It must be in UTF-8.
+pub inline fn is_blank(name: [u8]) -> Bool {
+  if name.first() is some('!'..='~') { return false }
+  as_text(name).chars.all(char => char.is_space() or is_invisible(char))
+}
+
+fn key_of(name: Str) -> Text {
+  var visible = ""
+  for char in name.chars {
+    if char.is_space() {
+      if not visible.ends_with(" ") { visible.push(' ') }
+    } else if not is_invisible(char) {
+      visible.push_char(char)
+    }
+  }
+
+  // This comes last, since an invisible character may have parted a letter from its accent.
+  unicode.name_key(visible)
+}
+
+fn is_invisible(char: Char) -> Bool {
+  char is '\u{ad}' | '\u{200b}'..='\u{200f}' | '\u{202a}'..='\u{202e}' | '\u{2060}' | '\u{feff}'
+}
+
+// The table ignores the case of ASCII letters, so a trimmed name needs no other key if it's
+// printable ASCII with single spaces.
+simd fn is_own_key(bytes: [u8]) -> Bool {
+  bytes.count(byte => byte -% ' ' > '~' - ' ') == 0 and not bytes.contains("  ")
 }
 
 fn as_text(bytes: [u8]) -> Str { bytes.utf8() else panic("a name is checked as it's read") }

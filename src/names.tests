@@ -40,7 +40,8 @@ test "an accented name is matched anywhere in a long list" {
 test "it numbers names as a plain Map does" (added: List<Text>) {
   var table = NameTable.new(), model = Map<Text, Int>()
   all = added + added.map(name => name.upper_ascii())
-  numbers = all.map(name => u32(model.position_or_insert(unicode.name_key(name), 0)))
+  plain_keys = all.map(name => unicode.name_key(helpers.tidied(name)))
+  numbers = plain_keys.map(key => u32(model.position_or_insert(key, 0)))
   expect all.map(name => table.add(unicode.trim(name))) == numbers
   names = table.finish()
   for at, name in all { expect names.find(name) == numbers[at] }

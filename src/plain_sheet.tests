@@ -60,6 +60,8 @@ fn stay_of(header: [Text], cells: [Text]) -> Stay {
     at = header.find_where(name => name == column.name) else panic("the header has each column")
     cell = "{unicode.trim(cells[at])}"
     if cell.is_empty() and column is not :left { fail Problem.blank(column) }
+    is_name = column is :animal | :herd | :paddock
+    if is_name and helpers.tidied(cell).is_empty() { fail Problem.blank(column) }
     cell
   }) else panic("there are five columns")
 

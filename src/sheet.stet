@@ -5,6 +5,7 @@ import unicode
 import ./batch { Added, Batch, Row }
 import ./cells
 import ./dates
+import ./names { is_blank }
 import ./repeats { Line, Repeats }
 import ./stays { Day, Span }
 
@@ -202,14 +203,19 @@ fn may_hide_a_row(row: [Text], column_count: Size) -> Bool {
 
 // `cell` returns a column's cell, trimmed.
 inline fn row_of(cell: fn(Column) -> [u8]) -> Row {
-  animal = required(cell(:animal), :animal)
-  herd = required(cell(:herd), :herd)
-  paddock = required(cell(:paddock), :paddock)
+  animal = required_name(cell(:animal), :animal)
+  herd = required_name(cell(:herd), :herd)
+  paddock = required_name(cell(:paddock), :paddock)
   first = parse_day(required(cell(:arrived), :arrived), :arrived)
   left = cell(:left)
   last = if left.is_empty() { stays.last_day } else { parse_day(left, :left) }
   if last < first { fail Problem.left_before_arriving }
   Row { animal, herd, paddock, stay: Span { first, last } }
+}
+
+inline fn required_name(cell: [u8], column: Column) -> [u8] {
+  if is_blank(cell) { fail Problem.blank(column) }
+  cell
 }
 
 inline fn required(cell: [u8], column: Column) -> [u8] {
