@@ -249,3 +249,73 @@ test "a tag of only spaces and invisible characters is blank" with scenarios {
       == CommandResult { exit_code: 1, stderr: "pasture: stays.csv:3: \"animal\" is blank\n" }
   })
 }
+
+const clash_advice = "pasture: give the animals different tags, or correct the dates of the sale\n"
+
+test "a tag that two ranches use at once is refused" with scenarios {
+  with_tool(() => {
+    write_file("cedar.csv", header + "S1,Cedar,Creek,2026-03-01,2026-03-10\n")
+    write_file(
+      "alder.csv",
+      header + "101,Alder,Creek,2026-03-05,2026-03-12\n101,Alder,Alder home,2026-03-12,\n",
+    )
+    write_file(
+      "birch.csv",
+      header + "101,Birch,Birch home,2026-04-01,\n102,Birch,Birch home,2026-04-01,\n",
+    )
+    expect run_command("cedar.csv alder.csv birch.csv --sick S1 --linger 0") == CommandResult {
+      exit_code: 1,
+      stderr: "pasture: 1 tag is in two herds at once for two days or more\n"
+        + "pasture: \"101\" is in both \"Alder\" and \"Birch\" on 2026-04-01\n"
+        + clash_advice,
+    }
+  })
+}
+
+test "two shared days are enough, even with --herds-only and far from the trace" with scenarios {
+  input = header
+    + "K77,Elm,Elm home,2026-01-01,2026-01-11\n"
+    + "K77,Elm,Elm pen,2026-01-05,2026-01-06\n"
+    + "S1,Cedar,Creek,2026-03-01,2026-03-10\n"
+    + "K77,Fir,Fir hill,2026-02-01,2026-02-20\n"
+    + "k77,Fir,Fir home,2026-01-10,2026-01-31\n"
+  with_tool(() => {
+    expect run_command("- --sick S1 --linger 0 --herds-only", input: input) == CommandResult {
+      exit_code: 1,
+      stderr: "pasture: 1 tag is in two herds at once for two days or more\n"
+        + "pasture: \"K77\" is in both \"Elm\" and \"Fir\" on 2026-01-10\n"
+        + clash_advice,
+    }
+  })
+}
+
+test "a sale keeps its chain, and a bull may be lent and come back" with scenarios {
+  input = header
+    + "S1,Cedar,Creek,2026-03-01,2026-03-10\n"
+    + "101,Alder,Creek,2026-03-05,2026-03-12\n"
+    + "101,Birch,Birch home,2026-03-12,\n"
+    + "102,Birch,Birch home,2026-02-01,\n"
+    + "X9,Dogwood,Dogwood home,2026-01-01,2026-03-20\n"
+    + "X9,Birch,Birch home,2026-03-20,2026-04-20\n"
+    + "X9,Dogwood,Dogwood home,2026-04-20,\n"
+    + "X9,DOGWOOD,Ridge,2026-05-01,2026-05-09\n"
+  with_tool(() => {
+    expect run_command("- --sick S1 --linger 0", input: input) == CommandResult {
+      stdout: """
+        Sick animal: S1, of Cedar
+        Assuming: contagious from 2026-03-01, and lingering for 0 days
+        3 possible contacts in 2 herds, earliest exposure first.
+
+        herd     first exposed  contacts  herd size
+        Birch    2026-03-05            2          2
+        Dogwood  2026-03-20            1          1
+
+        herd     animal  exposed     chain
+        Birch    101     2026-03-05  S1 > 101 (Creek, 2026-03-05)
+        Birch    102     2026-03-12  S1 > 101 (Creek, 2026-03-05) > 102 (Birch home, 2026-03-12)
+        Dogwood  X9      2026-03-20  S1 > 101 (Creek, 2026-03-05) > X9 (Birch home, 2026-03-20)
+
+        """,
+    }
+  })
+}
