@@ -25,6 +25,15 @@ pub fn records_of(all: [Stay], batch_size: Size = 40) -> Records {
   builder.finish()
 }
 
+pub fn file_of(all: [Stay]) -> Text {
+  rows = all.map(each => {
+    dates = "{stays.date_of(each.first)},{stays.date_of(each.last)}"
+    "{each.animal},{each.herd},{each.paddock},{dates}\n"
+  })
+
+  "animal,herd,paddock,arrived,left\n" + rows.join("")
+}
+
 // Returns a line for each stay, in the order of the rows. It has the herd that the animal ends in.
 pub fn describe(records: Records) -> List<Text> {
   var rows = List<(u32, Int, Text)>()
@@ -93,6 +102,24 @@ pub fn mob_stays(seed: u64, move_count: Size = 8) -> List<Stay> {
 
     if rng.below(8) == 0 { own.reverse() }
     all.append(own)
+  }
+
+  all
+}
+
+// Makes up stays for a few animals that often change hands. Each stay begins within a day or two of
+// the end of the last. A few have a shorter one inside them, or never end.
+pub fn sale_stays(seed: u64) -> List<Stay> {
+  var rng = random.new(seed), all = List<Stay>()
+  for number in 0..=rng.below(3) {
+    var first = 0, herd = rng.below(3)
+    for _ in 0..=rng.below(7) {
+      last = first + rng.below(6)
+      left = if rng.below(15) == 0 { stays.last_day } else { i32(last) }
+      all.push(stay("a{number}", "p{rng.below(2)}", i32(first), left, "h{herd}"))
+      first = if rng.below(8) == 0 { first + 1 } else { last - 1 + rng.below(4) }
+      if rng.below(2) == 0 { herd = rng.below(3) }
+    }
   }
 
   all

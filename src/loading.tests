@@ -1,7 +1,7 @@
 import random
 import system { FakeDisk, FakeStdin }
 import tasks
-import ./helpers
+import ./helpers { file_of }
 import ./plain_sheet
 import ./stays
 
@@ -156,16 +156,6 @@ test "mobs' rows are read as the plain reader does, however they're damaged" (
 
 test "mobs' rows are read as the plain reader does, in every style" {
   for seed in 0..40 { check_against_plain(mob_file(u64(seed)), 1 << 20) }
-}
-
-fn file_of(all: [helpers.Stay]) -> Text {
-  header
-    + all
-      .map(each => {
-        dates = "{stays.date_of(each.first)},{stays.date_of(each.last)}"
-        "{each.animal},{each.herd},{each.paddock},{dates}\n"
-      })
-      .join("")
 }
 
 // The searches only see these numbers, so they find the same contacts.

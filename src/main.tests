@@ -1,5 +1,8 @@
 // These tests run the real main on a simulated machine.
+import random
 import server/scenarios { CommandResult, run_command, start_command, write_file }
+import ./helpers
+import ./model
 
 const demo: [u8] = embed "../demo/stays.csv"
 const header = "animal,herd,paddock,arrived,left\n"
@@ -316,6 +319,46 @@ test "a sale keeps its chain, and a bull may be lent and come back" with scenari
         Dogwood  X9      2026-03-20  S1 > 101 (Creek, 2026-03-05) > X9 (Birch home, 2026-03-20)
 
         """,
+    }
+  })
+}
+
+test "a run is refused just if tags clash, however the rows are ordered and filed" (
+  seed: u64,
+  has_mobs: Bool,
+  is_shuffled: Bool,
+  is_herds_only: Bool,
+) with scenarios {
+  var rng = random.new(seed)
+  var all = if has_mobs { helpers.mob_stays(seed) } else { helpers.sale_stays(seed) }
+  if is_shuffled { rng.shuffle(edit all) }
+  expected = model.clashes(all)
+  tags =
+    Set.of(all.map(each => each.animal)).filter(tag => expected.any(each => each.animal == tag))
+  with_tool(() => {
+    write_file("sick", header + "S1,Cedar,Creek,2026-03-01,\n")
+    var command = "sick --sick S1 --linger 0{if is_herds_only { " --herds-only" } else { "" }}"
+    for number, rows in all.chunks(1 + all.size / (1 + rng.below(4))) {
+      write_file("list{number}", helpers.file_of(rows))
+      command.add(" list{number}")
+    }
+
+    result = run_command(command)
+    if tags.is_empty() {
+      expect result.exit_code == 0 and result.stderr == ""
+      return
+    }
+
+    lines = result.stderr.lines()
+    expect result.exit_code == 1 and result.stdout == ""
+    expect lines[0].starts_with("pasture: {tags.size} tag") and lines.size == tags.size + 2
+    for at, tag in tags {
+      true_lines = expected.filter(each => each.animal == tag).map(each => {
+        herds = "\"{each.herd}\" and \"{each.other_herd}\""
+        "pasture: \"{tag}\" is in both {herds} on {stays.date_of(i32(each.day))}"
+      })
+
+      expect true_lines.has(lines[at + 1])
     }
   })
 }

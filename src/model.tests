@@ -72,3 +72,20 @@ pub fn links(all: [Stay], sick: Str, since: Int, linger: Int) -> List<Link> {
     found.push(link)
   }
 }
+
+pub data Clash { animal: Text, herd: Text, other_herd: Text, day: Int }
+
+// Finds every pair of stays that have one tag in two herds for two days or more, from `day` on.
+pub fn clashes(all: [Stay]) -> List<Clash> {
+  var found = List<Clash>()
+  for one in all {
+    for other in all {
+      (first, last) = (max(one.first, other.first), min(one.last, other.last))
+      if one.animal == other.animal and one.herd != other.herd and last - first + 1 >= 2 {
+        found.push(Clash { animal: one.animal, herd: one.herd, other_herd: other.herd, day: first })
+      }
+    }
+  }
+
+  found
+}
