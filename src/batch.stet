@@ -14,8 +14,7 @@ import ./stays { Span }
 // One animal's stay in one paddock. The names are trimmed UTF-8, and none is blank.
 pub data Row { animal: [u8], herd: [u8], paddock: [u8], stay: Span }
 
-// Rows that follow each other and have the same tag. Their runs end at runs_end, and `herd` is that
-// of the latest stay.
+// Rows that follow each other and have the same tag and herd. Their runs end at runs_end.
 pub data Listing { runs_end: u32, herd: HerdId, latest_stay: Span }
 
 // Rows of one listing that follow the route through the stops first..end.
@@ -57,11 +56,11 @@ pub fn Batch.new() -> Batch {
   Batch {}
 }
 
-// The numbers that a row was given, and whether it has the same tag as the row before.
-pub data Added { herd: HerdId, group: u32, is_same_animal: Bool }
+// The numbers that a row was given, and whether it has the tag and herd of the row before.
+pub data Added { herd: HerdId, group: u32, is_same_listing: Bool }
 
 pub inline fn Batch.add(edit self, row: Row) -> ignorable Added {
-  claim @listings.size == old @listings.size + Int(not result.is_same_animal)
+  claim @listings.size == old @listings.size + Int(not result.is_same_listing)
   claim result.group < @groups.all.size and @groups.all[result.group].stay == row.stay
 
   // The row is filed under its own tag and paddock, and earlier rows keep theirs.
@@ -82,26 +81,26 @@ pub inline fn Batch.add(edit self, row: Row) -> ignorable Added {
   }
 
   spec before = self
-  is_same_animal = not @listings.is_empty() and @tags.get(@listings.size - 1) == row.animal
-  if not is_same_animal { @end_listing() }
   if @herds.list.count() == 0 or @herds.list.get(@last_herd) != row.herd {
     @last_herd = @herds.add(row.herd)
   }
 
   herd = HerdId(@last_herd)
+  is_same_listing = @listings.last()?.herd == herd and @tags.get(@listings.size - 1) == row.animal
+  if not is_same_listing { @end_listing() }
   group = @add_group(Group { paddock: PaddockId(@paddocks.add(row.paddock)), stay: row.stay })
   stop = @places[group].stop
   spec (listings, runs) = (@listings, @runs)
-  if is_same_animal and @runs[@runs.size - 1].end == stop {
+  if is_same_listing and @runs[@runs.size - 1].end == stop {
     @runs[@runs.size - 1].end += 1
   } else {
     @runs.push(Run { first: stop, end: stop + 1 })
   }
 
-  if is_same_animal {
+  if is_same_listing {
     edit listing = @listings[@listings.size - 1]
     listing.runs_end = u32(@runs.size)
-    listing.note_stay(herd, row.stay)
+    listing.note_stay(row.stay)
   } else {
     @tags.push(row.animal)
     @listings.push(Listing { runs_end: u32(@runs.size), herd, latest_stay: row.stay })
@@ -120,7 +119,7 @@ pub inline fn Batch.add(edit self, row: Row) -> ignorable Added {
     }
   }
 
-  Added { herd, group, is_same_animal }
+  Added { herd, group, is_same_listing }
 }
 
 // Returns the group's number. A new one goes at the end of the route.
@@ -145,7 +144,7 @@ pub inline fn Batch.route_ahead(self) -> [Stop] {
 }
 
 // Adds `count` rows in which the last row's animal goes on along the route.
-pub inline fn Batch.continue_run(edit self, herd: HerdId, count: Size) {
+pub inline fn Batch.continue_run(edit self, count: Size) {
   require @runs.size > 0 and count <= @route.size - @runs[@runs.size - 1].end
   spec ahead = (old @route)[(old @runs)[old @runs.size - 1].end..]
 
@@ -166,15 +165,15 @@ pub inline fn Batch.continue_run(edit self, herd: HerdId, count: Size) {
   edit listing = @listings[@listings.size - 1]
   while end > first {
     stop = @route[end - 1]
-    listing.note_stay(herd, @groups.all[stop.group].stay)
+    listing.note_stay(@groups.all[stop.group].stay)
     end = stop.in_order_from
   }
 
   proof last_run_grows(listings, runs, @listings, @runs, @route, first, first + count)
 }
 
-inline fn Listing.note_stay(edit self, herd: HerdId, stay: Span) {
-  if stay.sort_key() >= @latest_stay.sort_key() { (@herd, @latest_stay) = (herd, stay) }
+inline fn Listing.note_stay(edit self, stay: Span) {
+  if stay.sort_key() >= @latest_stay.sort_key() { @latest_stay = stay }
 }
 
 inline fn add_stop(edit route: List<Stop>, groups: [Group], group: u32) -> u32 {

@@ -1,7 +1,7 @@
 import random
 import unicode
 import ./batch { Batch, Row }
-import ./records { Builder, GroupId, Records }
+import ./records { AnimalId, Builder, GroupId, Records }
 import ./stays { Day, Span }
 
 pub data Stay { animal: Text, herd: Text, paddock: Text, first: Day, last: Day }
@@ -46,6 +46,21 @@ pub fn describe(records: Records) -> List<Text> {
   }
 
   rows.sorted().map(row => row.2)
+}
+
+// Returns the stays, each with the herd of its own row.
+pub fn stays_in(records: Records) -> Set<Stay> {
+  var all = Set<Stay>()
+  for id: AnimalId, _ in records.animals {
+    for leg in records.legs.of(id) {
+      for group in records.groups[leg.first..leg.end()] {
+        (paddock, herd) = (records.paddock_name(group.paddock), records.herd_name(leg.herd))
+        all.add(stay(records.tag(id), paddock, group.stay.first, group.stay.last, herd))
+      }
+    }
+  }
+
+  all
 }
 
 pub data World { seed: u64, size: u8 }

@@ -7,7 +7,7 @@ part proofs/legs
 import parallel
 import ./bits { Bits, has_bit }
 import ./buckets { Buckets }
-import ./records { AnimalId, GroupId }
+import ./records { AnimalId, GroupId, HerdId }
 
 // A leg's groups fit in one word of bits.
 pub const max_length = 64
@@ -17,8 +17,8 @@ const members_to_prefetch = 256
 
 pub type Length = u8 where 1 <= it <= max_length
 
-// `length` groups, numbered from `first`.
-pub data Leg { first: u32, length: Length }
+// `length` groups, numbered from `first`, that an animal went through while it was in `herd`.
+pub data Leg { first: u32, length: Length, herd: HerdId }
 
 pub spec fn Leg.covers(self, group: Int) -> Bool { @first <= group < @first + @length }
 
@@ -122,7 +122,7 @@ fn sort_by_animal(all: [(AnimalId, Leg)], animal_count: Size) -> Buckets<Leg> {
   claim is_by_animal(all, result)
   claim every (animal, _) in all { Int(animal) < animal_count }
 
-  blank = Leg { first: 0, length: 1 }
+  blank = Leg { first: 0, length: 1, herd: HerdId(0) }
   sorted = Buckets.collect(animal_count, all, blank, row => Int(row.0), (_, row) => row.1)
   sorted
 }

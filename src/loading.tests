@@ -198,6 +198,16 @@ test "the herd is that of the latest stay, wherever that is among an animal's re
   }
 }
 
+test "each stay keeps its own herd, even if herds move together" (seed: u64) {
+  var rng = random.new(seed), all = helpers.mob_stays(seed)
+  for edit each in all {
+    if rng.below(6) == 0 { each.herd = "h{rng.below(3)}" }
+  }
+
+  found = read_records([file_input("a", file_of(all))], 100 + rng.below(5000))
+  expect helpers.stays_in(found) == Set.of(all)
+}
+
 test "a byte-order mark is treated alike wherever a part begins" {
   check_against_plain(header + "\u{feff}\u{feff}A,H,P,2026-03-01,\n".repeat(12), each(20, 50))
 }

@@ -210,7 +210,14 @@ pub fn Builder.add(edit self, batch: Batch) -> ignorable Numbering {
         }
       }
 
-      add_legs(edit @legs, AnimalId(number), batch.runs[k], renumbered, @groups.all.size)
+      add_legs(
+        edit @legs,
+        AnimalId(number),
+        animal.herd,
+        batch.runs[k],
+        renumbered,
+        @groups.all.size,
+      )
     }
 
     first_run = listing.runs_end
@@ -236,6 +243,7 @@ pub fn Builder.add(edit self, batch: Batch) -> ignorable Numbering {
 inline fn add_legs(
   edit all: List<(AnimalId, Leg)>,
   animal: AnimalId,
+  herd: HerdId,
   run: Run,
   renumbered: [Renumbered],
   _group_count: Size,
@@ -250,7 +258,7 @@ inline fn add_legs(
   var next = run.first
   while next < run.end {
     length = u8(min(u32(renumbered[next].length), run.end - next))
-    leg = Leg { first: renumbered[next].number, length }
+    leg = Leg { first: renumbered[next].number, length, herd }
     proof one_more_leg(before, all, animal, renumbered, run.first, next, leg)
     all.push((animal, leg))
     next += u32(length)

@@ -59,6 +59,7 @@ fn check_grouping(all: [Stay], batch_size: Size) {
 
   given = all.map(each => "{each.animal} {each.paddock} {each.first} {each.last}").sorted()
   expect by_group.sorted() == given and by_animal.sorted() == given
+  expect helpers.stays_in(records) == Set.of(all)
   expect Set.of(records.groups).size == records.groups.size
 }
 

@@ -136,12 +136,12 @@ simd fn Sheet.read_ordinary_lines(edit self, bytes: [u8], start: Size, enough: I
       break
     }
 
-    Added { herd, group, is_same_animal } = @batch.add(row)
+    Added { herd, group, is_same_listing } = @batch.add(row)
     tag = header.positions[Int(Column.animal)]
     line = Line { start: at, tag_start: starts[tag], tag_end: starts[tag + 1] - 1, end }
-    if is_same_animal { @repeats.learn(group, herd, bytes, line) }
+    if is_same_listing { @repeats.learn(group, herd, bytes, line) }
     (next, repeat_count) = @repeats.follow(allowed, line, herd, @batch.route_ahead())
-    @batch.continue_run(herd, repeat_count)
+    @batch.continue_run(repeat_count)
     (at, count) = (next, count + 1 + repeat_count)
   }
 
