@@ -1,15 +1,7 @@
 # Notes
 
 ## Open questions
-SPEC.md leaves these open. With today's answer to the first, a contact or a herd can be missed with no warning.
-
-- **Can two ranches use one tag for different animals, or one name for different paddocks?** No. A name means the same thing in every file, so private paddocks need names such as "Alder home". If Alder and Birch each have a 101, it's taken for one animal that was sold, so an exposure of Alder's may be listed under Birch alone. The alternative is to know an animal by its herd and tag, which would break the chain of one that really was sold.
-
-The others are settled for now in the way that lists more animals, since a missed contact costs more than an extra examination.
-
-- **Can an animal pass the disease on from the day that it's exposed?** Yes. There's no incubation period, and nobody recovers.
-- **Does a day's order matter?** Records have dates and no times, so an animal that arrives on the day that another leaves is a contact, and a chain may have several links on one day.
-- **What if an animal is recorded in two paddocks at once?** Both stays count. A stay with no leaving date lasts forever, even if the animal has later stays.
+None.
 
 ## Rules that must always hold
 1. **No contact is missed.** Every animal that a chain of contacts can reach from the sick one is listed.
@@ -20,12 +12,19 @@ The others are settled for now in the way that lists more animals, since a misse
 6. **A bad record is never skipped.** It stops the run, with its file and line, since a trace without it could miss a herd.
 7. **A stay's row never vanishes into another row's cell,** nor into the header's.
 8. **Extra spaces in a name never change who is a contact,** and nor do the invisible characters that README.md lists.
+9. **No report is printed if a tag is in two herds at once,** which means that it has two stays, under different herds, that share two days or more. The order of rows and files doesn't matter.
 
 ## Other rules
+- An animal can pass the disease on from the day that it's exposed. There's no incubation period, and nobody recovers.
+- Records have dates and no times, so an animal that arrives on the day that another leaves is a contact, and a chain may have several links on one day.
+- If an animal is in two paddocks at once under one herd, both stays count.
+- A stay with no leaving date lasts forever, even if the animal has later stays. A leaving date of 9999-12-31 means the same.
+- A name means the same thing in every file, so private paddocks need names such as "Alder home".
+- Clashing tags are reported after any bad row, and before an unknown sick animal. They're in the order of their first rows.
 - An animal belongs to the herd of its latest stay, since that's where it can be examined. Latest means by arrival, then by leaving, and then the last row read. A herd's size counts those animals, including the sick one.
 - Herds are in order of earliest exposure, then most contacts, and then name. Within a herd, contacts are in order of exposure and then tag.
 - Every link in a chain is that animal's earliest exposure. Of such chains, one with the fewest links is shown.
 - The sick animal is never listed as a contact, and neither is a herd-mate that shared no ground with it or with a contact.
-- A row is bad if it has more or fewer cells than the header, a blank name or arrival, a date that isn't YYYY-MM-DD, or a leaving date before its arrival. Empty rows and repeated stays are harmless.
+- A row is bad if it has more or fewer cells than the header, a blank name or arrival, a date that isn't YYYY-MM-DD, a leaving date before its arrival, or several lines and too many commas (see README.md). Empty rows and repeated stays are harmless.
 - A file that changes while it's read, even by growing, is read again or else refused as a file that can't be read, so that two versions aren't mixed. A change is seen by the file's size and modification time, so one that keeps both may be missed.
 - A name is printed as it was first spelled, with any control character replaced. Accents count in matching names, but how they were typed doesn't.

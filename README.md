@@ -37,7 +37,7 @@ Repeat `--linger` or `--since` to get a report for every combination, with the f
 
     tmp/pasture demo/stays.csv --sick A1 --linger 0 --linger 2 --linger 14 --herds-only
 
-The exit code is 0 for a report, even one with no contacts, 1 for a bad record or an unknown animal, 2 for a wrong argument or a file that can't be read, and 3 if output was lost. A reader that stops early, such as `head`, ends it with 141.
+The exit code is 0 for a report, even one with no contacts, 1 for a bad record, a tag that's in two herds at once or an unknown animal, 2 for a wrong argument or a file that can't be read, and 3 if output was lost. A reader that stops early, such as `head`, ends it with 141.
 
 ## The files
 Each is comma-separated UTF-8, with a header and a row for each stay. Rows and columns may be in any order, and other columns are ignored.
@@ -51,6 +51,8 @@ B3,Birch,Birch home,2026-02-01,
 A stay includes both of its dates. Leave `left` blank if the animal is still there. NOTES.md lists what the trace assumes.
 
 A tag, a herd or a paddock must have the same name in every file, and so must the tag given to `--sick`. Matching ignores capitals, and the invisible characters U+00AD, U+200B to U+200F, U+202A to U+202E, U+2060 and U+FEFF. It then takes any run of white space for one space, and ignores it at the ends. A name with nothing left is blank, so its row is bad. Nothing else is matched loosely: "NorthCreek" and "North-Creek" aren't "North Creek", and Turkish "IŞIK" isn't "Işık".
+
+One tag is one animal, so that a sale keeps its chain. The run is refused if any tag has two stays, under different herds, that share two days or more, whether or not the trace would reach it. A stay with no leaving date lasts forever, and one shared day is a hand-over. The message counts those tags and shows up to 20, each with two herds and a shared day. Give the animals different tags, or correct the dates of the sale. Two animals with one tag whose stays never clash are taken for one.
 
 A cell in quotes may have several lines. But two stray quote marks, such as ditto marks in a column of notes, would make one cell of the rows between them. So a row that runs over several lines, even the header, is bad if its cells together hold at least as many commas as separate the header's columns: with six columns, five or more. A row on one line may hold any number.
 
@@ -90,6 +92,7 @@ The rest is **only tested**:
 | repeats | Recognize a row that differs from an earlier one only in its tag, without parsing it |
 | batch, records, groups, legs | Store animals with the same paddock and dates as one group, and an animal's run of stays with its mob as one leg |
 | names, keys, slots | Number the tags, herds and paddocks |
+| clashes | Find the tags that are in two herds at once |
 | index, week_table | List the groups by day, and find them by paddock and week in a hash table |
 | sweep, trace, spread | Follow overlapping stays a day at a time, with chains or without |
 | herds, report, chains | Rank the herds and print the chains |

@@ -4,6 +4,7 @@ import io
 import system
 import time
 import ./chains
+import ./clashes
 import ./contagion { Assumption }
 import ./loading { BadRecord, Input }
 import ./records { AnimalId, Records }
@@ -31,7 +32,7 @@ Options is cli.Cli {
   files as "FILE", sick as "--sick TAG", linger as "--linger DAYS", since as "--since DATE"
 }
 
-data Failure { exit_code: u8, message: Text }
+data Failure { exit_code: u8, lines: List<Text> }
 
 const bad_records: u8 = 1
 const unreadable: u8 = 2
@@ -42,18 +43,23 @@ fn read_records(files: [cli.FileOrDash]) -> Records {
     fail match e {
       BadRecord(bad) => Failure {
         exit_code: bad_records,
-        message: "{bad.file}:{bad.line}: {bad.problem.message()}",
+        lines: ["{bad.file}:{bad.line}: {bad.problem.message()}"],
       }
-      io.Error(error) => Failure { exit_code: unreadable, message: "{error}" }
+      io.Error(error) => Failure { exit_code: unreadable, lines: ["{error}"] }
     }
   }
 }
 
 fn run(options: Options) {
   records = read_records(options.files)
+  clashing = clashes.find_all(records)
+  if not clashing.is_empty() {
+    fail Failure { exit_code: bad_records, lines: report.refusal(records, clashing) }
+  }
+
   sick = records.find_animal(options.sick) else fail Failure {
     exit_code: bad_records,
-    message: "no stay is recorded for \"{options.sick}\"",
+    lines: ["no stay is recorded for \"{options.sick}\""],
   }
 
   var start_days = options.since.map(date => stays.day_of(date))
@@ -65,7 +71,7 @@ fn run(options: Options) {
       print_chains(records, sweep.combinations(sick, start_days, options.linger))
     }
   } catch e {
-    fail Failure { exit_code: output_lost, message: "the output is incomplete: {e}" }
+    fail Failure { exit_code: output_lost, lines: ["the output is incomplete: {e}"] }
   }
 }
 
@@ -89,7 +95,8 @@ fn print(bytes: [u8]) { io.with_stdout(write => write(bytes)) }
 fn main() -> u8 {
   options = cli.read<Options>("pasture", reject_repeats: true) catch e { return cli.report(e) }
   run(options) catch failure {
-    return io.report(failure.exit_code, "pasture: {system.unquoted_line(failure.message)}")
+    for line in failure.lines { Log.line("pasture: {system.unquoted_line(line)}") }
+    return failure.exit_code
   }
 
   0

@@ -362,3 +362,40 @@ test "a run is refused just if tags clash, however the rows are ordered and file
     }
   })
 }
+
+test "every clashing tag is counted, and the first 20 are shown" with scenarios {
+  count = each(20, 21)
+  rows = List.filled_by(count, n => "T{n},Elm,P,2026-03-01,\nT{n},Fir,P,2026-03-01,\n")
+  shown =
+    List.filled_by(20, n => "pasture: \"T{n}\" is in both \"Elm\" and \"Fir\" on 2026-03-01\n")
+  with_tool(() => {
+    expect run_command("- --sick T0 --linger 0", input: header + rows.join("")) == CommandResult {
+      exit_code: 1,
+      stderr: "pasture: {count} tags are in two herds at once for two days or more\n"
+        + shown.join("")
+        + (if count == 21 { "pasture: and 1 more\n" } else { "" })
+        + clash_advice,
+    }
+  })
+}
+
+test "a bad row is reported before a clash, even from a later file" with scenarios {
+  with_tool(() => {
+    write_file("clash", header + "B3,Elm,Creek,2026-03-01,\n")
+    write_file("bad", header + "E1,Elm,,2026-03-01,\n")
+    expect run_command("demo clash bad --sick A1 --linger 0")
+      == CommandResult { exit_code: 1, stderr: "pasture: bad:2: \"paddock\" is blank\n" }
+  })
+}
+
+test "respelling a tag doesn't hide a clash, and respelling a herd doesn't make one"
+    with scenarios {
+  start = header + "UK 1,Elm Farm,Creek,2026-03-01,\n"
+  command = "demo - --sick A1 --linger 0"
+  with_tool(() => {
+    expect run_command(command, input: start + "uk  1\u{200e},Fir,Hill,2026-03-02,\n").stderr
+      .contains(`"UK 1" is in both "Elm Farm" and "Fir" on 2026-03-02`)
+    expect run_command(command, input: start + "UK 1,elm\u{a0}farm,Hill,2026-03-02,\n").exit_code
+      == 0
+  })
+}

@@ -1,10 +1,13 @@
-// Sums up the result of a trace.
+// Sums up the result of a trace, or says why the records can't be traced.
 import parallel
 import unicode
+import ./clashes { Clash }
 import ./contagion { Assumption }
 import ./herds { ExposedHerd, are_right }
 import ./records { Records }
 import ./stays { date_of }
+
+const max_clashes_shown = 20
 
 // Gives the summary for each assumption, with a blank line between them.
 pub fn summaries(records: Records, assumptions: [Assumption], found: [List<ExposedHerd>]) -> Text {
@@ -50,4 +53,19 @@ fn herd_table(records: Records, ranked: [ExposedHerd]) -> Text {
   contacts = herds.contact_count(ranked).with_noun("possible contact", "possible contacts")
   heading = "{contacts} in {ranked.size.with_noun("herd", "herds")}, earliest exposure first."
   "{heading}\n\n{unicode.format_table(rows, [:left, :left, :right, :right])}"
+}
+
+// Returns the lines that say which tags clash, and what to do about it.
+pub fn refusal(records: Records, clashing: [Clash]) -> List<Text> {
+  tags = clashing.size.with_noun("tag is", "tags are")
+  var lines: List<Text> = ["{tags} in two herds at once for two days or more"]
+  for clash in clashing.first_items(max_clashes_shown) {
+    both = "\"{records.herd_name(clash.herd)}\" and \"{records.herd_name(clash.other_herd)}\""
+    lines.push("\"{records.tag(clash.animal)}\" is in both {both} on {date_of(clash.day)}")
+  }
+
+  unshown = clashing.size - max_clashes_shown
+  if unshown > 0 { lines.push("and {unshown.with_commas()} more") }
+  lines.push("give the animals different tags, or correct the dates of the sale")
+  lines
 }

@@ -18,6 +18,11 @@ pub data Span { first: Day, last: Day } where first <= last
 // Orders stays by arrival, and then by leaving.
 pub fn Span.sort_key(self) -> Int { Int(@first) * (1 << 32) + @last }
 
+// Says whether the stay includes the day and the next one. One that hasn't ended always has a next.
+pub fn Span.includes_night_after(self, day: Day) -> Bool {
+  @first <= day and (day < @last or @last == last_day)
+}
+
 pub fn day_of(date: time.Date) -> Day { i32(date.day_number()) }
 
 pub fn date_of(day: Day) -> time.Date { time.Date.from_day_number(day) }
