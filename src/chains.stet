@@ -1,6 +1,7 @@
 // Lists each contact with its chain.
 import parallel
 import ./buckets { Buckets }
+import ./clashes
 import ./contagion { Assumption }
 import ./records { AnimalId, Records }
 import ./stays { date_of }
@@ -16,7 +17,7 @@ pub fn write_contacts<E>(
   trace: Trace,
   write: nonblocking fn([u8]) fails E,
 ) {
-  proved require trace.is_right(records, _assumption)
+  proved require trace.is_right(records, _assumption), clashes.has_none(records)
 
   if trace.herds.is_empty() { return }
   var (lines, chains) =

@@ -69,6 +69,15 @@ pub spec fn is_member(all: [(AnimalId, Leg)], animal: Int, group: Int) -> Bool {
   any (each, leg) in all { Int(each) == animal and leg.covers(group) }
 }
 
+// The animal was in the group as one of this herd.
+pub spec fn is_kept(all: [(AnimalId, Leg)], animal: Int, herd: HerdId, group: Int) -> Bool {
+  opaque
+
+  any (each, leg) in all {
+    Int(each) == animal and leg.herd == herd and leg.covers(group)
+  }
+}
+
 pub spec fn has_member(all: [(AnimalId, Leg)], group: Int) -> Bool {
   opaque
 
@@ -144,6 +153,8 @@ pub inline fn Legs.of(self, animal: AnimalId) -> [Leg] {
   claim every group: Int {
     is_member(@all, Int(animal), group) == any leg in result { leg.covers(group) }
   }
+
+  claim every leg: Leg { result.has(leg) == @all.has((animal, leg)) }
 
   @by_animal.bucket(Int(animal))
 }

@@ -76,12 +76,16 @@ fn run(options: Options) {
 }
 
 fn print_herds(records: Records, sick: AnimalId, start_days: [Day], lingers: [Linger]) {
+  proved require clashes.has_none(records)
+
   assumptions = sweep.combinations(sick, start_days, lingers)
   found = spread.find_all_herds(records, sick, start_days, lingers)
   print(report.summaries(records, assumptions, found))
 }
 
 fn print_chains(records: Records, assumptions: [Assumption]) {
+  proved require clashes.has_none(records)
+
   for at, assumption in assumptions {
     if at > 0 { print("\n") }
     found = trace.find_contacts(records, assumption)

@@ -11,7 +11,7 @@ const max_clashes_shown = 20
 
 // Gives the summary for each assumption, with a blank line between them.
 pub fn summaries(records: Records, assumptions: [Assumption], found: [List<ExposedHerd>]) -> Text {
-  proved require assumptions.size == found.size
+  proved require assumptions.size == found.size, clashes.has_none(records)
   proved require every at, assumption in assumptions { are_right(records, assumption, found[at]) }
 
   parallel.filled_by(found.size, at => summary(records, assumptions[at], found[at])).join("\n")
@@ -21,6 +21,9 @@ pub fn summaries(records: Records, assumptions: [Assumption], found: [List<Expos
 pub fn summary(records: Records, assumption: Assumption, ranked: [ExposedHerd]) -> Text {
   // No caller can print herds that aren't those of this assumption.
   proved require are_right(records, assumption, ranked)
+
+  // Nor can it report on records in which a tag may stand for two animals.
+  proved require clashes.has_none(records)
 
   sick = assumption.sick
   linger = assumption.linger.with_noun("day", "days")
