@@ -71,6 +71,10 @@ pub inline fn Batch.add(edit self, row: Row) -> ignorable Added {
   claim @paddocks.list.all.get(Int(@groups.all[result.group].paddock)) is some(name)
     and are_alike(name, row.paddock)
 
+  // The same goes for its herd.
+  claim @listings.last()?.herd == result.herd and @has_the_herds_of(old self)
+  claim @herds.list.all.get(Int(result.herd)) is some(name) and are_alike(name, row.herd)
+
   // The last listing gets this stay, and nothing else is gained or lost.
   claim every listing in 0..@listings.size {
     every group: Group {
@@ -148,6 +152,8 @@ pub inline fn Batch.continue_run(edit self, count: Size) {
   require @runs.size > 0 and count <= @route.size - @runs[@runs.size - 1].end
   spec ahead = (old @route)[(old @runs)[old @runs.size - 1].end..]
 
+  claim @has_the_herds_of(old self)
+
   // The last listing gets those stops' stays, and nothing else is gained or lost.
   claim @listings.size == old @listings.size and every listing in 0..@listings.size {
     every group: Group {
@@ -191,7 +197,7 @@ inline fn add_stop(edit route: List<Stop>, groups: [Group], group: u32) -> u32 {
 }
 
 inline fn Batch.end_listing(edit self) {
-  claim @lists_the_same(old self)
+  claim @lists_the_same(old self) and @has_the_herds_of(old self)
 
   first_run = if @listings.size < 2 { 0 } else { @listings[@listings.size - 2].runs_end }
   if not @has_new_group and @runs.size - first_run > 1 { @lay_out_again(first_run) }
@@ -201,7 +207,7 @@ inline fn Batch.end_listing(edit self) {
 // Adds the last listing's groups to the route, unless that would break up as long a listing.
 fn Batch.lay_out_again(edit self, first_run: Size) {
   proved require @listings.size > 0, first_run == runs_start(@listings, @listings.size - 1)
-  claim @lists_the_same(old self)
+  claim @lists_the_same(old self) and @has_the_herds_of(old self)
 
   length = u32(@runs[first_run..].sum(run => Int(run.end - run.first)))
   for run in @runs[first_run..] {

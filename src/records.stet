@@ -5,7 +5,7 @@ import parallel
 import ./batch { Batch, Run, is_listed, runs_start }
 import ./groups { Group, Groups }
 import ./index { Index }
-import ./legs { Leg, Legs, has_member, is_member }
+import ./legs { Leg, Legs, has_member, is_kept, is_member }
 import ./names { NameTable, Names }
 import ./stays { Day, Span }
 
@@ -50,13 +50,19 @@ pub spec fn has_sizes(animals: [Animal], sizes: [u32]) -> Bool {
     and every herd, size in sizes { size == count_in(animals, animals.map(_ => true), herd) }
 }
 
-// The animal has this stay.
-pub spec fn Records.holds(self, animal: Int, group: Group) -> Bool {
-  has_stay(@legs.all, @groups, animal, group)
+// The animal has this stay under this herd.
+pub spec fn Records.holds(self, animal: Int, herd: HerdId, group: Group) -> Bool {
+  has_stay(@legs.all, @groups, animal, herd, group)
 }
 
-spec fn has_stay(all: [(AnimalId, Leg)], groups: [Group], animal: Int, group: Group) -> Bool {
-  any id, each in groups { each == group and is_member(all, animal, id) }
+spec fn has_stay(
+  all: [(AnimalId, Leg)],
+  groups: [Group],
+  animal: Int,
+  herd: HerdId,
+  group: Group,
+) -> Bool {
+  any id, each in groups { each == group and is_kept(all, animal, herd, id) }
 }
 
 pub fn Records.find_animal(self, tag: Str) -> AnimalId? { AnimalId(try @tags.find(tag)) }
@@ -117,8 +123,8 @@ pub type Builder {
 }
   claim every (_, leg) in @legs { leg.first + leg.length <= @groups.all.size }
 
-pub spec fn Builder.holds(self, animal: Int, group: Group) -> Bool {
-  has_stay(@legs, @groups.all, animal, group)
+pub spec fn Builder.holds(self, animal: Int, herd: HerdId, group: Group) -> Bool {
+  has_stay(@legs, @groups.all, animal, herd, group)
 }
 
 // Most paddocks are in only one file. So the groups in the paddocks that a batch is the first to
@@ -127,7 +133,7 @@ type Private { first_paddock: u32, first_group: u32, end_group: u32 }
 
 pub fn Builder.new() -> Builder {
   claim every animal: Int {
-    every group: Group { not result.holds(animal, group) }
+    every herd: HerdId, group: Group { not result.holds(animal, herd, group) }
   }
 
   Builder {}
@@ -137,16 +143,23 @@ pub fn Builder.new() -> Builder {
 // for `length` stops.
 type Renumbered { number: u32, length: legs.Length }
 
-// The numbers that the records give to a batch's listings and paddocks, by their names.
-pub data Numbering { animals: List<u32>, paddocks: List<u32> }
+// The numbers that the records give to a batch's listings, herds and paddocks, by their names.
+pub data Numbering { animals: List<u32>, herds: List<u32>, paddocks: List<u32> }
 
 // The batch has this stay of this animal, under its own numbers.
-pub spec fn Numbering.gives(self, batch: Batch, animal: Int, group: Group) -> Bool {
+pub spec fn Numbering.gives(self, batch: Batch, animal: Int, herd: HerdId, group: Group) -> Bool {
   any listing in 0..batch.listings.size {
-    @animals.get(listing) is some(number) and number == animal and any own in batch.groups.all {
-      batch.holds(listing, own) and is_renamed(own, @paddocks, group)
-    }
+    @animals.get(listing) is some(number)
+      and number == animal
+      and has_herd(batch, @herds, listing, herd)
+      and any own in batch.groups.all {
+        batch.holds(listing, own) and is_renamed(own, @paddocks, group)
+      }
   }
+}
+
+spec fn has_herd(batch: Batch, herds: [u32], listing: Int, herd: HerdId) -> Bool {
+  batch.listings.get(listing) is some(own) and herds.get(Int(own.herd)) == u32(herd)
 }
 
 spec fn is_renamed(own: Group, paddocks: [u32], group: Group) -> Bool {
@@ -157,9 +170,13 @@ pub fn Builder.add(edit self, batch: Batch) -> ignorable Numbering {
   claim result.animals.size >= batch.listings.size
   claim every own in batch.groups.all { Int(own.paddock) < result.paddocks.size }
 
-  // The numbers are those that the tables of tags and of paddocks gave to the batch's names.
+  // The numbers are those that the tables of tags, herds and paddocks gave to the batch's names.
   claim any NameTable.add_all(table, names) returned numbers {
     table == @tags and names == batch.tags and numbers == result.animals
+  }
+
+  claim any NameTable.add_all(table, names) returned numbers {
+    table == @herds and names == batch.herds.list and numbers == result.herds
   }
 
   claim any NameTable.add_all(table, names) returned numbers {
@@ -168,9 +185,9 @@ pub fn Builder.add(edit self, batch: Batch) -> ignorable Numbering {
 
   // The batch's stays are added, and nothing else is gained or lost.
   claim every animal: Int {
-    every group: Group {
-      @holds(animal, group)
-        == ((old self).holds(animal, group) or result.gives(batch, animal, group))
+    every herd: HerdId, group: Group {
+      @holds(animal, herd, group)
+        == ((old self).holds(animal, herd, group) or result.gives(batch, animal, herd, group))
     }
   }
 
@@ -201,10 +218,10 @@ pub fn Builder.add(edit self, batch: Batch) -> ignorable Numbering {
     spec earlier = @legs
     for k in first_run..listing.runs_end {
       invariant every other: Int {
-        every id: Int {
-          is_member(@legs, other, id)
-            == (is_member(earlier, other, id)
-              or other == number and any j in first_run..k {
+        every herd: HerdId, id: Int {
+          is_kept(@legs, other, herd, id)
+            == (is_kept(earlier, other, herd, id)
+              or other == number and herd == animal.herd and any j in first_run..k {
                 visits(renumbered, batch.runs[j].first, batch.runs[j].end, id)
               })
         }
@@ -223,16 +240,16 @@ pub fn Builder.add(edit self, batch: Batch) -> ignorable Numbering {
     first_run = listing.runs_end
   }
 
-  numbering = Numbering { animals, paddocks }
+  numbering = Numbering { animals, herds, paddocks }
   prove every animal: Int {
-    every group: Group {
-      @holds(animal, group)
-        == (before.holds(animal, group) or numbering.gives(batch, animal, group))
+    every herd: HerdId, group: Group {
+      @holds(animal, herd, group)
+        == (before.holds(animal, herd, group) or numbering.gives(batch, animal, herd, group))
     }
   } by {
     listings_give_stays(
       before.legs, before.groups.all, @legs, @groups.all, batch, numbering, renumbered, animal,
-      group,
+      herd, group,
     )
   }
 
@@ -252,7 +269,7 @@ inline fn add_legs(
   proved require every each in renumbered { each.number < _group_count }
   proved require every (_, leg) in all { leg.first + leg.length <= _group_count }
   claim every (_, leg) in all { leg.first + leg.length <= _group_count }
-  claim has_run(old all, all, Int(animal), renumbered, run.first, run.end)
+  claim has_run(old all, all, Int(animal), herd, renumbered, run.first, run.end)
 
   spec before = all
   var next = run.first
@@ -346,7 +363,9 @@ fn Builder.share(edit self, paddock: u32) {
 pub fn Builder.finish(take self) -> Records {
   // The records have just the stays that were added.
   claim every animal: Int {
-    every group: Group { result.holds(animal, group) == @holds(animal, group) }
+    every herd: HerdId, group: Group {
+      result.holds(animal, herd, group) == @holds(animal, herd, group)
+    }
   }
 
   // What's only needed for adding is dropped first, so that the index can use its memory.

@@ -57,6 +57,11 @@ spec fn Batch.lists_the_same(self, before: Batch) -> Bool {
   }
 }
 
+spec fn Batch.has_the_herds_of(self, before: Batch) -> Bool {
+  before.herds.list.all.is_prefix_of(@herds.list.all)
+    and every k, listing in before.listings { @listings.get(k)?.herd == listing.herd }
+}
+
 spec fn is_copied(before: [Stop], route: [Stop], first: Int, end: Int) -> Bool {
   0 <= first <= end <= before.size
     and route.size == before.size + end - first

@@ -29,19 +29,22 @@ spec fn visits(renumbered: [Renumbered], first: Int, end: Int, id: Int) -> Bool 
   any k, each in renumbered { first <= k < end and each.number == id }
 }
 
-// The animal has joined the groups at the stops first..end, and nothing else has changed.
+// The animal has joined the groups at the stops first..end in this herd, and that's the only
+// change.
 spec fn has_run(
   before: [(AnimalId, Leg)],
   all: [(AnimalId, Leg)],
   animal: Int,
+  herd: HerdId,
   renumbered: [Renumbered],
   first: Int,
   end: Int,
 ) -> Bool {
   every other: Int {
-    every id: Int {
-      is_member(all, other, id)
-        == (is_member(before, other, id) or other == animal and visits(renumbered, first, end, id))
+    every other_herd: HerdId, id: Int {
+      is_kept(all, other, other_herd, id)
+        == (is_kept(before, other, other_herd, id)
+          or other == animal and other_herd == herd and visits(renumbered, first, end, id))
     }
   }
 }
@@ -59,14 +62,18 @@ spec fn has_listings(
   all: [(AnimalId, Leg)],
   batch: Batch,
   animals: [u32],
+  herds: [u32],
   renumbered: [Renumbered],
   count: Int,
 ) -> Bool {
   every animal: Int {
-    every id: Int {
-      is_member(all, animal, id)
-        == (is_member(before, animal, id) or any listing, number in animals {
-          listing < count and number == animal and listing_visits(batch, renumbered, listing, id)
+    every herd: HerdId, id: Int {
+      is_kept(all, animal, herd, id)
+        == (is_kept(before, animal, herd, id) or any listing, number in animals {
+          listing < count
+            and number == animal
+            and has_herd(batch, herds, listing, herd)
+            and listing_visits(batch, renumbered, listing, id)
         })
     }
   }
@@ -81,9 +88,17 @@ proof fn one_more_leg(
   next: Int,
   leg: Leg,
 ) {
-  require first <= next, has_run(before, all, Int(animal), renumbered, first, next)
+  require first <= next, has_run(before, all, Int(animal), leg.herd, renumbered, first, next)
   require is_run(renumbered, next, leg.length), leg.first == renumbered[next].number
-  claim has_run(before, all + [(animal, leg)], Int(animal), renumbered, first, next + leg.length)
+  claim has_run(
+    before,
+    all + [(animal, leg)],
+    Int(animal),
+    leg.herd,
+    renumbered,
+    first,
+    next + leg.length,
+  )
   claim renumbered[next + leg.length - 1].number == leg.first + leg.length - 1
 
   prove every id: Int {
@@ -102,15 +117,19 @@ proof fn listings_give_stays(
   numbering: Numbering,
   renumbered: [Renumbered],
   animal: Int,
+  herd: HerdId,
   group: Group,
 ) {
   require Int.min_value() <= animal <= Int.max_value(), groups.size <= 1 << 48
   require old_groups.is_prefix_of(groups),
     every (_, leg) in old_legs { leg.first + leg.length <= old_groups.size }
   require are_numbers_of(batch, numbering.paddocks, groups, renumbered)
-  require has_listings(old_legs, all, batch, numbering.animals, renumbered, batch.listings.size)
-  claim has_stay(all, groups, animal, group)
-    == (has_stay(old_legs, old_groups, animal, group) or numbering.gives(batch, animal, group))
+  require has_listings(
+    old_legs, all, batch, numbering.animals, numbering.herds, renumbered, batch.listings.size,
+  )
+  claim has_stay(all, groups, animal, herd, group)
+    == (has_stay(old_legs, old_groups, animal, herd, group)
+      or numbering.gives(batch, animal, herd, group))
 
   prove every listing in 0..batch.listings.size {
     (any id, each in groups {
