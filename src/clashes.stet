@@ -64,8 +64,6 @@ fn find(records: Records, animal: AnimalId) -> Clash? {
   if records.legs.of(animal).all(leg => leg.herd == animal.herd) {
     prove every (each, leg) in records.legs.all {
       each != animal or leg.herd == records.animals[animal].herd
-    } by {
-      prove records.legs.all.has((each, leg))
     }
 
     return none
@@ -73,7 +71,6 @@ fn find(records: Records, animal: AnimalId) -> Clash? {
 
   var own = stays_of(records, animal)
   own.sort_by_int(stay => stay.days.first)
-  prove every stay: HerdStay { own.has(stay) == has_stay(records, animal, stay) }
   proof stays_have_the_nights(records, animal, own)
   find_in_sorted(animal, own)
 }
@@ -99,16 +96,7 @@ inline fn add_stays(edit own: List<HerdStay>, groups: [Group], leg: Leg) {
     own.has(stay) == ((old own).has(stay) or is_on_leg(groups, leg, stay))
   }
 
-  for id in leg.first..leg.end() {
-    invariant every stay: HerdStay {
-      own.has(stay)
-        == ((old own).has(stay)
-          or stay.herd == leg.herd
-            and any k, group in groups { leg.first <= k < id and group.stay == stay.days })
-    }
-
-    own.push(HerdStay { herd: leg.herd, days: groups[id].stay })
-  }
+  for id in leg.first..leg.end() { own.push(HerdStay { herd: leg.herd, days: groups[id].stay }) }
 }
 
 // A stay only has to be compared with the earlier one that ends last. If that's in its own herd,
@@ -124,6 +112,8 @@ fn find_in_sorted(animal: AnimalId, own: [HerdStay]) -> Clash? {
   for done, next in own {
     invariant any k in 0..max(done, 1) { own[k] == last_to_end }
     invariant every k in 0..done { own[k].days.last <= last_to_end.days.last }
+
+    // No two of the stays so far clash.
     invariant every j in 0..done {
       every i in 0..done { not are_at_odds(own[i], own[j]) }
     }

@@ -32,7 +32,6 @@ proof fn stays_have_the_nights(records: Records, animal: AnimalId, own: [HerdSta
     }
   }
 
-  prove every stay in own { has_stay(records, animal, stay) } by { prove own.has(stay) }
   prove every herd: HerdId {
     every id, group in records.groups {
       if is_kept(records.legs.all, Int(animal), herd, id) {
