@@ -33,3 +33,15 @@ check(
     "--since 2024-02-01 --linger 7",
     "608a4fe3f9356f8a8211eb865a0f6f65921908db6e5a1964cd23fcf4b2701aab",
 )
+
+# One more ranch uses every tag for an animal of its own.
+tags = list(dict.fromkeys(tag for own in lists for tag, _ in own))
+with open("copycat.csv", "w") as file:
+    file.write("animal,herd,paddock,arrived,left\n")
+    file.writelines(f"{tag},Copycat,Copycat home,2024-01-01,\n" for tag in tags)
+
+command = [os.environ["PROGRAM"], *paths, "copycat.csv", "--sick", tags[0], "--linger", "0"]
+refused = subprocess.run(command, capture_output=True, text=True, timeout=60)
+assert (refused.returncode, refused.stdout) == (1, "")
+assert refused.stderr.startswith("pasture: 200,000 tags are in two herds at once")
+assert refused.stderr.count('"Copycat"') == 20

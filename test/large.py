@@ -98,3 +98,14 @@ assert output.count("\n299,999 possible contacts in 50 herds") == 2
 stays = [(f"h-{n}", "lane", n, n + 1) for n in range(50_001)]
 output = run("a relay", stays, "--sick", "h-0", "--herds-only", "--linger", "0")
 assert "\n50,000 possible contacts in 1 herd" in output
+
+# Comparing every pair of this bull's stays, to see if two herds had it at once, would take minutes.
+with open("bull.csv", "w") as file:
+    file.write("animal,herd,paddock,arrived,left\n")
+    for n in range(500_000):
+        day = n * 7919 % 50_000
+        file.write(f"bull,h{day},pen{n // 50_000},{DATES[day]},{DATES[day + 1]}\n")
+
+stays = [("h-0", "pen0", 0, 0)]
+output = run("a lent bull", stays, "bull.csv", "--sick", "bull", "--linger", "0")
+assert "\n1 possible contact in 1 herd" in output
