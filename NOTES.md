@@ -1,7 +1,7 @@
 # Notes
 
 ## Open questions
-None.
+- **Should a swallowed row be caught even if it's short of a cell?** Today it may not be. With six columns, if one row ends in a ditto mark and the next is `B1,Birch,Creek,2026-03-05,"`, the note that they make has four commas, which a real note may have. So that row is lost with no warning. The alternative is a lower limit, which would refuse more real notes.
 
 ## Rules that must always hold
 1. **No contact is missed.** Every animal that a chain of contacts can reach from the sick one is listed.
@@ -10,7 +10,7 @@ None.
 4. **Each animal is listed once, with its earliest possible exposure.**
 5. **Every printed chain really happened.** It starts at the sick animal, and the records bear out each link.
 6. **A bad record is never skipped.** It stops the run, with its file and line, since a trace without it could miss a herd.
-7. **A stay's row never vanishes into another row's cell,** nor into the header's.
+7. **A stay's row never vanishes into another row's cell,** nor into the header's. That's of rows that were typed with all their cells.
 8. **Extra spaces in a name never change who is a contact,** and nor do the invisible characters that README.md lists.
 9. **No report is printed if a tag is in two herds at once,** which means that it has two stays, under different herds, that share two days or more. The order of rows and files doesn't matter.
 

@@ -54,7 +54,7 @@ A tag, a herd or a paddock must have the same name in every file, and so must th
 
 One tag is one animal, so that a sale keeps its chain. The run is refused if any tag has two stays, under different herds, that share two days or more, whether or not the trace would reach it. A stay with no leaving date lasts forever, and one shared day is a hand-over. The message counts those tags and shows up to 20, each with two herds and a shared day. Give the animals different tags, or correct the dates of the sale. Two animals with one tag whose stays never clash are taken for one.
 
-A cell in quotes may have several lines. But two stray quote marks, such as ditto marks in a column of notes, would make one cell of the rows between them. So a row that runs over several lines, even the header, is bad if its cells together hold at least as many commas as separate the header's columns: with six columns, five or more. A row on one line may hold any number.
+A cell in quotes may have several lines. But two stray quote marks, such as ditto marks in a column of notes, would make one cell of the rows between them. So a row that runs over several lines, even the header, is bad if its cells together hold at least as many commas as separate the header's columns: with six columns, five or more. A row on one line may hold any number. The rule can miss a swallowed row if it, or the row that swallows it, also has too few cells.
 
 ## What's proved and what's tested
 The proofs of a whole trace start at the stored stays, and stop at the answer that's handed to the printer. Reading and storing the stays is proved in parts, and the steps between those are only tested. They cover every run that finishes. That a search finishes, and never panics, is only tested. src/contagion.stet says what a chain is, and the searches are proved against that. `stet prove --list-claims` lists the claims.
@@ -66,11 +66,12 @@ The proofs of a whole trace start at the stored stays, and stop at the answer th
 - An earlier start or a longer lingering period never loses or delays a contact. So `--herds-only` is right when it takes its counts from another assumption.
 - The assumptions that are listed for tracing are just the combinations of the starting days and lingering periods, with none left out.
 - Only an answer that's proved right for an assumption can be passed to the printer with it.
+- No answer can be passed to the printer if an animal has two stays, under different herds, that share two days or more. The search for those finds just such animals, each once, with two such herds and a day that their stays share.
 
 **Proved of the parts:**
 - A stay contaminates its paddock on exactly the days from the animal's arrival or exposure, whichever is later, until the lingering period after it leaves. A visitor is exposed on the first of those days that it's there, and not at all if there's no such day.
 - The index finds just the groups that are in a paddock on a day, apart from those that an earlier search has passed. Its table of paddocks and weeks always has a free slot, so a lookup ends.
-- A batch keeps just the stays that it's given, each under its own tag and paddock. Joining batches gives groups and legs with just those stays, under the numbers that the table of names gave.
+- A batch keeps just the stays that it's given, each under its own tag, herd and paddock. Joining batches gives groups and legs with just those stays, under the numbers that the table of names gave.
 - An animal's first arrival, which is the default start, is the earliest among its stays.
 - The table of names gives two keys the same number only if they're the same apart from ASCII capitals, and never gives one key two numbers.
 - A row is only accepted by comparison if it is, byte for byte, a row that was learned for that group and herd, with the tag of the row before it.
@@ -79,11 +80,11 @@ The proofs of a whole trace start at the stored stays, and stop at the answer th
 **Checked on every run:** that a file's size and modification time stay the same while it's read, that each part of a long file starts where the one before it ended, and that the last reaches the file's end, or else the file is refused. So are the indexes and arithmetic that the compiler can't prove safe, and that every group has a member.
 
 The rest is **only tested**:
-- Reading rows, and so rule 6 of NOTES.md as a whole: splitting lines, reading dates, which rows are bad, their line numbers, where in the file a part's rows lie, and handing each row to a batch and each batch to the loader. That includes that a good row with another good row's tag is good too, and that it's given the right stay. The parser is compared with a plain one that uses the CSV and date libraries, on good and damaged files that are cut in many places.
-- Turning a name into its key, as with accents, keeping the same tables of names from one batch to the next, and finding the sick animal by its tag.
-- Which herd an animal that has changed hands is in. The proofs take that as given.
+- Reading rows, and so rules 6 and 7 of NOTES.md as a whole: splitting lines, reading dates, which rows are bad, their line numbers, where in the file a part's rows lie, and handing each row to a batch and each batch to the loader. That includes that a good row with another good row's tag is good too, and that it's given the right stay. The parser is compared with a plain one that uses the CSV and date libraries, on good and damaged files that are cut in many places. Files with stray quote marks in any lines and columns have to be refused or keep every row.
+- Turning a name into its key, as with accents, spaces and invisible characters (rule 8), keeping the same tables of names from one batch to the next, and finding the sick animal by its tag.
+- Which herd an animal that has changed hands is listed under. The proofs take that as given.
 - That a chain has the fewest links, and which of several equally short ones is shown. Both are compared with plain models, as are both searches.
-- Reading the arguments, the exit codes, and printing: that each assumption gets a report, its wording, the order of the contacts and of herds that tie, and that each line shows the chain that was found. The lines are compared with a plain version's, test/large.py checks every printed chain for about a million stays, and test/full_size.py pins both reports on ten million.
+- Reading the arguments, the exit codes, and printing: that each assumption gets a report, its wording and that of a refusal, the order of the contacts and of herds that tie, and that each line shows the chain that was found. The lines are compared with a plain version's, test/large.py checks every printed chain for about a million stays, and test/full_size.py pins both reports on ten million.
 
 ## How it works, and how fast
 | In src/ | Job |
@@ -105,10 +106,10 @@ These times are from a 4-core virtual machine, for whole runs with the files in 
 
 | Records | Report | Time | Memory |
 |-|-|-|-|
-| 10.8 million stays of 200,000 cattle in 400 files (680 MB), listed animal by animal | The herds, under twelve assumptions | 0.09 s | 53 MB |
-| The same | Every chain (65 MB) | 0.11 s | 53 MB |
-| Half of those in one file, in order of date | Every chain | 0.4 s | 160 MB |
-| That half in random order | Every chain | 0.8 s | 160 MB |
+| 10.8 million stays of 200,000 cattle in 400 files (680 MB), listed animal by animal | The herds, under twelve assumptions | 0.09 s | 60 MB |
+| The same | Every chain (65 MB) | 0.10 s | 60 MB |
+| Half of those in one file, in order of date | Every chain | 0.3 s | 210 MB |
+| That half in random order | Every chain | 0.5 s | 210 MB |
 | A million separate stays that began over ten years and never ended | Every chain | 0.4 s | 165 MB |
 
 Files are read fastest if each animal's rows are together and its tag is in the first column. The index takes about 10 bytes for each week that a paddock is occupied, up to its last arrival, so 200,000 paddocks that are each occupied for five years take over 500 MB.
