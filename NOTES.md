@@ -1,22 +1,25 @@
 # Notes
 
 ## Open questions
-- **Should a swallowed row be caught even if it's short of a cell?** Today it may not be. With six columns, if one row ends in a ditto mark and the next is `B1,Birch,Creek,2026-03-05,"`, the note that they make has four commas, which a real note may have. So that row is lost with no warning. The alternative is a lower limit, which would refuse more real notes.
+None.
 
 ## Rules that must always hold
-1. **No contact is missed.** Every animal that a chain of contacts can reach from the sick one is listed.
-2. **A contact needs shared days.** An animal is listed only if it was in a paddock while an exposed animal was there, or within the lingering period after it left. Sharing a week, or a group on another stay, isn't enough.
-3. **Chains never run backward in time.** An animal exposes nobody before its own exposure, and contaminates no ground that it left before then.
+1. **No contact is missed.** Every animal that a chain of contacts can reach from the sick one, by the last day traced, is listed.
+2. **A contact needs shared days.** An animal is listed only if it was in a paddock while a contagious animal was there, or within the lingering period after it left. Sharing a week, or a group on another stay, isn't enough.
+3. **Chains never run backward in time.** A contact exposes nobody before its incubation is over, and contaminates no ground that it left before then. The sick animal doesn't wait, and the same goes for it from the trace's start.
 4. **Each animal is listed once, with its earliest possible exposure.**
 5. **Every printed chain really happened.** It starts at the sick animal, and the records bear out each link.
 6. **A bad record is never skipped.** It stops the run, with its file and line, since a trace without it could miss a herd.
 7. **A stay's row never vanishes into another row's cell,** nor into the header's. That's of rows that were typed with all their cells.
 8. **Extra spaces in a name never change who is a contact,** and nor do the invisible characters that README.md lists.
 9. **No report is printed if a tag is in two herds at once,** which means that it has two stays, under different herds, that share two days or more. The order of rows and files doesn't matter.
+10. **`--until` only cuts a trace short.** It lists just the contacts that the same trace without it exposes by that day, with the same dates.
+11. **`--herds-only` gives the same herds, dates and counts as the full report,** for every combination.
 
 ## Other rules
-- An animal can pass the disease on from the day that it's exposed. There's no incubation period, and nobody recovers.
-- Records have dates and no times, so an animal that arrives on the day that another leaves is a contact, and a chain may have several links on one day.
+- A contact's incubation runs from its earliest exposure, and a later exposure doesn't restart it. Nobody recovers.
+- If `--until` is before a report's start, the report says so in place of any other reason for having no contacts.
+- Records have dates and no times, so an animal that arrives on the day that another leaves is a contact, and with no incubation a chain may have several links on one day.
 - If an animal is in two paddocks at once under one herd, both stays count.
 - A stay with no leaving date lasts forever, even if the animal has later stays. A leaving date of 9999-12-31 means the same.
 - A name means the same thing in every file, so private paddocks need names such as "Alder home".
