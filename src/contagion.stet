@@ -8,8 +8,9 @@ import ./legs { is_member }
 import ./records { AnimalId, Records }
 import ./stays { Day, Linger, exposure, includes, is_contaminated }
 
-// The sick animal is taken to be contagious from the day `since`.
-pub data Assumption { sick: AnimalId, since: Day, linger: Linger }
+// The sick animal is taken to be contagious from the day `since`, and `until` is the last day
+// traced.
+pub data Assumption { sick: AnimalId, since: Day, linger: Linger, until: Day = stays.last_day }
 
 // One of the animal's stays is in the paddock, and includes the day.
 pub spec fn stands_in(records: Records, animal: Int, paddock: Int, day: Int) -> Bool {
@@ -87,9 +88,9 @@ pub spec fn is_earliest(records: Records, assumption: Assumption, animal: Int, d
     and not is_exposed_by(records, assumption, animal, day - 1)
 }
 
-// A chain reaches the animal at some time, and it isn't the sick one.
+// A chain reaches the animal by the last day traced, and it isn't the sick one.
 pub spec fn is_contact(records: Records, assumption: Assumption, animal: Int) -> Bool {
-  animal != Int(assumption.sick) and is_exposed_by(records, assumption, animal, stays.last_day)
+  animal != Int(assumption.sick) and is_exposed_by(records, assumption, animal, assumption.until)
 }
 
 // Whenever the rule for one pair of stays gives a day, a chain that reaches the source goes on.

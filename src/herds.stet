@@ -166,10 +166,10 @@ pub fn Tally.add(edit self, records: Records, newcomers: [AnimalId], day: Day) {
 
 // Returns the herds that have contacts, in the order to examine them.
 pub fn Tally.ranked(self, records: Records, unexposed: [AnimalId]) -> List<ExposedHerd> {
-  proved require @is_for(records), @has_all_by(records, stays.last_day)
+  proved require @is_for(records), @has_all_by(records, @assumption.until)
   proved require is_distinct(unexposed), not has_animal(unexposed, Int(@assumption.sick))
   proved require every number in 0..records.animals.size {
-    has_animal(unexposed, number) != is_exposed_by(records, @assumption, number, stays.last_day)
+    has_animal(unexposed, number) != is_exposed_by(records, @assumption, number, @assumption.until)
   }
 
   claim are_right(records, @assumption, result)
@@ -208,7 +208,7 @@ fn without(
   proved require has_other_sizes(records, _assumption.sick, sizes)
   proved require is_distinct(unexposed), not has_animal(unexposed, Int(_assumption.sick))
   proved require every number in 0..records.animals.size {
-    has_animal(unexposed, number) != is_exposed_by(records, _assumption, number, stays.last_day)
+    has_animal(unexposed, number) != is_exposed_by(records, _assumption, number, _assumption.until)
   }
 
   claim result.size == sizes.size

@@ -264,14 +264,14 @@ pub fn Index.arriving(self, day: Day) -> [Arrival] {
   @by_day.bucket(day - @days.first)
 }
 
-// Returns the first day after this one on which a group arrives.
-pub fn Index.next_arrival(self, today: Day) -> Day? {
-  claim if result is some(day) { today < day and includes(@days, day) }
+// Returns the first day after this one on which a group arrives, unless it's later than `until`.
+pub fn Index.next_arrival(self, today: Day, until: Day) -> Day? {
+  claim if result is some(day) { today < day <= until and includes(@days, day) }
   claim every group in @groups {
-    group.stay.first <= today or result is some(day) and day <= group.stay.first
+    if today < group.stay.first <= until { result is some(day) and day <= group.stay.first }
   }
 
-  for day in max(today + 1, @days.first)..@days.last + 1 {
+  for day in max(today + 1, @days.first)..min(until, @days.last) + 1 {
     if not @arriving(day).is_empty() { return day }
   }
 

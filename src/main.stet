@@ -8,7 +8,7 @@ import ./clashes
 import ./contagion { Assumption }
 import ./loading { BadRecord, Input }
 import ./records { AnimalId, Records }
-import ./report
+import ./report { Given }
 import ./spread
 import ./stays { Day, Linger }
 import ./sweep
@@ -25,11 +25,16 @@ data Options {
   sick: Text,              // the sick animal's tag
   linger: Lingers,         // days that ground stays contaminated after an animal leaves
   since: List<time.Date>,  // when it became contagious, as YYYY-MM-DD (default: its first stay)
+  until: time.Date?,       // the last day to trace, as YYYY-MM-DD (default: no limit)
   herds_only: Bool,        // list the herds, without each contact and its chain
 }
 
 Options is cli.Cli {
-  files as "FILE", sick as "--sick TAG", linger as "--linger DAYS", since as "--since DATE"
+  files as "FILE",
+  sick as "--sick TAG",
+  linger as "--linger DAYS",
+  since as "--since DATE",
+  until as "--until DATE"
 }
 
 data Failure { exit_code: u8, lines: List<Text> }
@@ -64,32 +69,41 @@ fn run(options: Options) {
 
   var start_days = options.since.map(date => stays.day_of(date))
   if start_days.is_empty() { start_days.push(records.first_arrival(sick)) }
+  until = options.until.map(date => stays.day_of(date)) else stays.last_day
+  given = Given { until: options.until is not none }
   {
     if options.herds_only {
-      print_herds(records, sick, start_days, options.linger)
+      print_herds(records, sick, start_days, options.linger, until, given)
     } else {
-      print_chains(records, sweep.combinations(sick, start_days, options.linger))
+      print_chains(records, sweep.combinations(sick, start_days, options.linger, until), given)
     }
   } catch e {
     fail Failure { exit_code: output_lost, lines: ["the output is incomplete: {e}"] }
   }
 }
 
-fn print_herds(records: Records, sick: AnimalId, start_days: [Day], lingers: [Linger]) {
+fn print_herds(
+  records: Records,
+  sick: AnimalId,
+  start_days: [Day],
+  lingers: [Linger],
+  until: Day,
+  given: Given,
+) {
   proved require clashes.has_none(records)
 
-  assumptions = sweep.combinations(sick, start_days, lingers)
-  found = spread.find_all_herds(records, sick, start_days, lingers)
-  print(report.summaries(records, assumptions, found))
+  assumptions = sweep.combinations(sick, start_days, lingers, until)
+  found = spread.find_all_herds(records, sick, start_days, lingers, until)
+  print(report.summaries(records, assumptions, found, given))
 }
 
-fn print_chains(records: Records, assumptions: [Assumption]) {
+fn print_chains(records: Records, assumptions: [Assumption], given: Given) {
   proved require clashes.has_none(records)
 
   for at, assumption in assumptions {
     if at > 0 { print("\n") }
     found = trace.find_contacts(records, assumption)
-    print(report.summary(records, assumption, found.herds))
+    print(report.summary(records, assumption, found.herds, given))
     chains.write_contacts(records, assumption, found, bytes => print(bytes))
   }
 }

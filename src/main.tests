@@ -399,3 +399,118 @@ test "respelling a tag doesn't hide a clash, and respelling a herd doesn't make 
       == 0
   })
 }
+
+const creek_stays = """
+  animal,herd,paddock,arrived,left
+  S1,Alder,Creek,2026-03-01,2026-03-10
+  B1,Birch,Creek,2026-03-05,2026-03-12
+  B1,Birch,Birch home,2026-03-13,
+  B2,Birch,Birch home,2026-01-01,
+  C1,Cedar,Creek,2026-03-14,2026-03-15
+  C1,Cedar,Cedar home,2026-03-16,
+  C2,Cedar,Cedar home,2026-01-01,
+
+  """
+
+// Traces from S1, and expects just this report.
+fn check_report(options: Str, report: Str, input: Str = creek_stays) {
+  with_tool(() => {
+    expect run_command("- --sick S1 {options}", input: input) == CommandResult { stdout: report }
+  })
+}
+
+test "an exposure on the last day counts, and an animal that's sold later is in its latest herd"
+    with scenarios {
+  input = """
+    animal,herd,paddock,arrived,left
+    S1,Alder,Creek,2026-03-01,2026-03-10
+    B1,Birch,Creek,2026-03-05,2026-03-12
+    B1,Birch,Birch home,2026-03-13,2026-04-01
+    B2,Birch,Birch home,2026-03-20,
+    B3,Birch,Birch home,2026-03-21,
+    B1,Dogwood,Dogwood home,2026-04-01,
+    D1,Dogwood,Dogwood home,2026-01-01,
+
+    """
+  report = """
+    Sick animal: S1, of Alder
+    Traced until: 2026-03-20
+    Assuming: contagious from 2026-03-01, and lingering for 0 days
+    2 possible contacts in 2 herds, earliest exposure first.
+
+    herd     first exposed  contacts  herd size
+    Dogwood  2026-03-05            1          2
+    Birch    2026-03-20            1          2
+
+    herd     animal  exposed     chain
+    Dogwood  B1      2026-03-05  S1 > B1 (Creek, 2026-03-05)
+    Birch    B2      2026-03-20  S1 > B1 (Creek, 2026-03-05) > B2 (Birch home, 2026-03-20)
+
+    """
+  check_report("--linger 0 --until 2026-03-20", report, input)
+}
+
+test "a trace may end on the day that it starts, or before it" with scenarios {
+  report = """
+    Sick animal: S1, of Alder
+    Traced until: 2026-03-06
+    Assuming: contagious from 2026-03-07, and lingering for 2 days
+    No possible contacts, but the trace ends before that day.
+
+    Sick animal: S1, of Alder
+    Traced until: 2026-03-06
+    Assuming: contagious from 2026-03-06, and lingering for 2 days
+    1 possible contact in 1 herd, earliest exposure first.
+
+    herd   first exposed  contacts  herd size
+    Birch  2026-03-06            1          2
+
+    herd   animal  exposed     chain
+    Birch  B1      2026-03-06  S1 > B1 (Creek, 2026-03-06)
+
+    """
+  check_report("--linger 2 --since 2026-03-07 --since 2026-03-06 --until 2026-03-06", report)
+}
+
+test "ending before the start is the first reason for having no contacts" with scenarios {
+  start = "demo --sick A1 --linger 0{each("", " --herds-only")}"
+  options = each("--until 2026-01-31", "--since 2026-03-11 --until 2026-03-10")
+  with_tool(() => {
+    expect run_command("{start} {options}").stdout
+      .ends_with("days\nNo possible contacts, but the trace ends before that day.\n")
+    expect run_command("{start} --since 2026-03-11 --until 2026-03-11").stdout
+      .ends_with("but the sick animal has no recorded stay on or after that day.\n")
+  })
+}
+
+test "the calendar's last day is shown like any other" with scenarios {
+  with_tool(() => {
+    whole = run_command("demo --sick A1 --linger 2").stdout
+    expect run_command("demo --sick A1 --linger 2 --until 9999-12-31").stdout
+      == whole.replace("Assuming", "Traced until: 9999-12-31\nAssuming")
+  })
+}
+
+test "a bad row or a clash after the last day still refuses the run" with scenarios {
+  row = each("E1,Elm,Creek,2027-03-09,2027-03-01\n", "B2,Elm,Creek,2027-03-01,\n")
+  with_tool(() => {
+    result = run_command("- --sick S1 --linger 2 --until 2026-03-20", input: creek_stays + row)
+    expect result.exit_code == 1 and result.stdout == ""
+  })
+}
+
+test "a wrong or second --until gives 2, and is named" with scenarios {
+  value = each(
+    "",
+    "2026-02-30",
+    "10000-01-01",
+    "-0001-01-01",
+    "today",
+    "2026-03-20 --until 2026-03-21",
+    "2026-03-20 --until 2026-03-20",
+  )
+  with_tool(() => {
+    result = run_command("- --sick S1 --linger 2 --until {value}", input: creek_stays)
+    expect result.exit_code == 2 and result.stdout == "" and result.stderr.contains("--until")
+  })
+}

@@ -9,16 +9,31 @@ import ./stays { date_of }
 
 const max_clashes_shown = 20
 
+// Which options the vet gave. A report only mentions those, whatever their values.
+pub data Given { until: Bool }
+
 // Gives the summary for each assumption, with a blank line between them.
-pub fn summaries(records: Records, assumptions: [Assumption], found: [List<ExposedHerd>]) -> Text {
+pub fn summaries(
+  records: Records,
+  assumptions: [Assumption],
+  found: [List<ExposedHerd>],
+  given: Given,
+) -> Text {
   proved require assumptions.size == found.size, clashes.has_none(records)
   proved require every at, assumption in assumptions { are_right(records, assumption, found[at]) }
 
-  parallel.filled_by(found.size, at => summary(records, assumptions[at], found[at])).join("\n")
+  parallel
+    .filled_by(found.size, at => summary(records, assumptions[at], found[at], given))
+    .join("\n")
 }
 
 // States the assumption, and lists the herds to examine.
-pub fn summary(records: Records, assumption: Assumption, ranked: [ExposedHerd]) -> Text {
+pub fn summary(
+  records: Records,
+  assumption: Assumption,
+  ranked: [ExposedHerd],
+  given: Given,
+) -> Text {
   // No caller can print herds that aren't those of this assumption.
   proved require are_right(records, assumption, ranked)
 
@@ -28,9 +43,12 @@ pub fn summary(records: Records, assumption: Assumption, ranked: [ExposedHerd]) 
   sick = assumption.sick
   linger = assumption.linger.with_noun("day", "days")
   var text = "Sick animal: {records.tag(sick)}, of {records.herd_name(sick.herd)}\n"
+  if given.until { text.add("Traced until: {date_of(assumption.until)}\n") }
   text.add("Assuming: contagious from {date_of(assumption.since)}, and lingering for {linger}\n")
   if not ranked.is_empty() {
     text.add(herd_table(records, ranked))
+  } else if assumption.until < assumption.since {
+    text.add("No possible contacts, but the trace ends before that day.\n")
   } else if records.groups_of(sick).all(group => group.stay.last < assumption.since) {
     text.add(
       "No possible contacts, but the sick animal has no recorded stay on or after that day.\n"

@@ -23,17 +23,18 @@ pub fn find_all_herds(
   sick: AnimalId,
   start_days: [Day],
   lingers: [Linger],
+  until: Day,
 ) -> List<List<ExposedHerd>> {
   claim result.size == start_days.size * lingers.size
-  claim every at, assumption in combinations(sick, start_days, lingers) {
+  claim every at, assumption in combinations(sick, start_days, lingers, until) {
     are_right(records, assumption, result[at])
   }
 
-  all = combinations(sick, start_days, lingers)
+  all = combinations(sick, start_days, lingers, until)
   earliest = start_days.min() else return []
   shortest = lingers.min() else return []
-  most_cautious = Assumption { sick, since: earliest, linger: lingers.max() else shortest }
-  var bounds = combinations(sick, start_days, [shortest])
+  most_cautious = Assumption { sick, since: earliest, linger: lingers.max() else shortest, until }
+  var bounds = combinations(sick, start_days, [shortest], until)
   bounds.push_unique(most_cautious)
   var found = Map<Assumption, List<ExposedHerd>>()
   for at, own in parallel.map(bounds, bound => find_herds(records, bound)) {
@@ -82,6 +83,7 @@ pub fn find_herds(
 
   claim if may_trust { are_right(records, assumption, result) }
 
+  if assumption.until < assumption.since { return [] }
   var sweep = Sweep.new(records, assumption)
   var spread = Spread {
     linger: assumption.linger,

@@ -41,17 +41,19 @@ test "it agrees with the model once few animals are left to expose" {
 }
 
 // This also checks the counts and days of herds that have many animals.
-fn check_together(all: [Stay], start_days: [Day], lingers: [Linger]) {
+fn check_together(all: [Stay], start_days: [Day], lingers: [Linger], until: Day = stays.last_day) {
   records = records_of(all)
   sick = records.find_animal(all[0].animal) else panic("the sick animal has a stay")
-  found = find_all_herds(records, sick, start_days, lingers)
+  found = find_all_herds(records, sick, start_days, lingers, until)
   expect found.size == start_days.size * lingers.size
-  for at, Assumption { since, linger, .. } in combinations(sick, start_days, lingers) {
+  for at, Assumption { since, linger, .. } in combinations(sick, start_days, lingers, until) {
     var days = Map<Text, List<Int>>()
     for tag, exposure in model.exposures(all, all[0].animal, since, linger) {
       animal = records.find_animal(tag) else panic("a contact has a stay")
       herd = records.herd_name(records.animals[animal].herd)
-      if exposure.links > 0 { days.get_or_insert(herd, []).push(exposure.day) }
+      if exposure.links > 0 and exposure.day <= until {
+        days.get_or_insert(herd, []).push(exposure.day)
+      }
     }
 
     expected = days.map((herd, own) => (own.sorted()[0], -own.size, "{herd}")).sorted()
@@ -65,5 +67,17 @@ test "assumptions that are tried together each agree with the model" {
   for seed in 0..25 {
     check_together(helpers.mob_stays(u64(seed)), [12, 0, 25], [2, 0, 9, 2])
     check_together(World { seed: u64(seed), size: 120 }.stays(), [-30, 0], [30, 4, 1])
+  }
+}
+
+test "a last day cuts each of them short, even if it's before some of their starts" {
+  for seed in 0..25 {
+    check_together(helpers.mob_stays(u64(seed)), [12, 0, 25], [2, 0, 9], i32(seed * 2 - 2))
+    check_together(
+      World { seed: u64(seed), size: 120 }.stays(),
+      [-30, 0],
+      [4, 1],
+      i32(seed * 3 - 31),
+    )
   }
 }

@@ -18,18 +18,26 @@ import ./records { AnimalId, GroupId, PaddockId, Records }
 import ./stays { Day, Linger, includes }
 
 // Returns each starting day in turn, with each lingering period.
-pub fn combinations(sick: AnimalId, start_days: [Day], lingers: [Linger]) -> List<Assumption> {
+pub fn combinations(
+  sick: AnimalId,
+  start_days: [Day],
+  lingers: [Linger],
+  until: Day,
+) -> List<Assumption> {
   claim result.size == start_days.size * lingers.size
   claim every each in result {
-    each.sick == sick and start_days.has(each.since) and lingers.has(each.linger)
+    each.sick == sick
+      and each.until == until
+      and start_days.has(each.since)
+      and lingers.has(each.linger)
   }
 
   // No assumption that the vet asked for is left out.
   claim every since in start_days {
-    every linger in lingers { result.has(Assumption { sick, since, linger }) }
+    every linger in lingers { result.has(Assumption { sick, since, linger, until }) }
   }
 
-  start_days.flat_map(since => lingers.map(linger => Assumption { sick, since, linger }))
+  start_days.flat_map(since => lingers.map(linger => Assumption { sick, since, linger, until }))
 }
 
 // `narrow` waits until there have been this many arrivals for each animal that it would look at.
@@ -37,7 +45,7 @@ const arrivals_per_animal = 8
 
 pub type Sweep {
   pub readonly records: read Records,
-  pub readonly assumption: ProofOnly<Assumption>,
+  pub readonly assumption: Assumption,
   pub readonly fouled_until: ProofOnly<List<Int>>,  // each paddock's last contaminated day so far
   pub readonly today: Day,
   pub readonly unexposed_count: Int,
@@ -59,6 +67,7 @@ pub type Sweep {
   claim @states.size == @records.animals.size
   claim @needed_until.size == @records.paddock_count() and @fouled_until.size == @needed_until.size
   claim @unexposed_count == count_unexposed(@states)
+  claim @today <= @assumption.until
 
   // An animal is marked once a chain can have exposed it, and no sooner.
   claim is_up_to_date(@records, @assumption, @states, @today)
@@ -142,7 +151,7 @@ pub spec fn Sweep.may_reach(self, ids: [GroupId]) -> Bool {
 
 pub spec fn Sweep.has_exposed_all(self) -> Bool {
   every animal: Int {
-    @is_exposed(animal) == is_exposed_by(@records, @assumption, animal, stays.last_day)
+    @is_exposed(animal) == is_exposed_by(@records, @assumption, animal, @assumption.until)
   }
 }
 
@@ -168,6 +177,7 @@ pub spec fn has_arrived(records: Records, id: Int, today: Day) -> Bool {
 
 // Starts on the assumption's day, with only the sick animal exposed, and the alerts for that.
 pub fn Sweep.new(records: Records, assumption: Assumption) -> Sweep {
+  proved require assumption.since <= assumption.until
   claim identical(result.records, records) and result.assumption == assumption
   claim result.today == assumption.since and result.has_true_alerts()
   claim every animal: Int {
@@ -191,7 +201,7 @@ pub fn Sweep.new(records: Records, assumption: Assumption) -> Sweep {
   proof start_is_up_to_date(records, assumption, states, needed_until, fouled_until)
   Sweep {
     records,
-    assumption: proof_only(assumption),
+    assumption,
     fouled_until: proof_only(fouled_until),
     today: assumption.since,
     unexposed_count: records.animals.size - 1,
@@ -244,17 +254,22 @@ fn present_groups(records: Records, day: Day) -> Bits {
 }
 
 // Moves to the next day on which a group arrives, since nobody is exposed on any other. Returns
-// false if there's no such day, or nobody left to expose.
+// false if the trace has no such day, or there's nobody left to expose.
 pub fn Sweep.advance(edit self) -> Bool {
   proved require @is_day_done()
   claim identical(@records, old @records) and @states == old @states
 
-  // It only stops once every animal that a chain can reach has been exposed.
+  // It only stops once every animal that a chain can reach in time has been exposed.
   claim result or @has_exposed_all()
 
   claim if result { @today > old @today and @has_only_arrivals() }
 
-  next = if @unexposed_count == 0 { none } else { @records.index.next_arrival(@today) }
+  next = if @unexposed_count == 0 {
+    none
+  } else {
+    @records.index.next_arrival(@today, @assumption.until)
+  }
+
   day = next else {
     proof nobody_is_left(self)
     return false

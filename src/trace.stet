@@ -6,7 +6,7 @@
 part proofs/trace
 
 import ./contagion {
-  Assumption, Link, contaminates, is_earliest, is_exposed_by, leads_to, stands_in,
+  Assumption, Link, contaminates, is_contact, is_earliest, is_exposed_by, leads_to, stands_in,
 }
 import ./groups { Group }
 import ./herds { ExposedHerd, are_right }
@@ -89,7 +89,8 @@ pub spec fn Trace.is_right(self, records: Records, assumption: Assumption) -> Bo
   @animals.first() == assumption.sick
     and is_distinct(@animals)
     and (every animal: Int {
-      has_animal(@animals, animal) == is_exposed_by(records, assumption, animal, stays.last_day)
+      has_animal(@animals, animal)
+        == (animal == Int(assumption.sick) or is_contact(records, assumption, animal))
     })
     and are_in_turn(@exposures, @animals.size)
     and (every each in @exposures { is_borne_out(records, assumption, @animals, each) })
@@ -139,6 +140,10 @@ pub proof fn each_link_follows_its_source(
 
 pub fn find_contacts(records: Records, assumption: Assumption) -> Trace {
   claim result.is_right(records, assumption)
+
+  if assumption.until < assumption.since {
+    return Trace { herds: [], animals: [assumption.sick], exposures: [] }
+  }
 
   var sweep = Sweep.new(records, assumption)
   var search = Search {

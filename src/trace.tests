@@ -130,3 +130,15 @@ test "it agrees with the model once few animals are left to expose" {
     check_against_model(all, all[0].animal, -40, seed % 3)
   }
 }
+
+test "a last day keeps just the contacts that are exposed by then, with the same chains" {
+  for seed in 0..40 {
+    records = records_of(World { seed: u64(seed), size: 200 }.stays())
+    whole = Assumption { sick: AnimalId(0), since: -20, linger: seed % 4 }
+    all = find_contacts(records, whole).contacts()
+    for until in i32(-22)..40 {
+      expect find_contacts(records, Assumption { ..whole, until }).contacts()
+        == all.filter(each => each.day <= until)
+    }
+  }
+}
