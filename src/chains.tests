@@ -11,7 +11,7 @@ fn padded(text: Str, width: Int) -> Text {
 fn plain_listing(records: Records, all: [Stay], herds: [Text], linger: Int) -> Text {
   var chains = Map<Text, Text>(), rows = List<(Int, Int, Text)>()
   chains[all[0].animal] = all[0].animal
-  for link in model.links(all, all[0].animal, 0, linger) {
+  for link in model.links(all, all[0].animal, 0, linger, 0) {
     before = chains.get(link.source) else panic("a source comes before its contacts")
     chains[link.animal] = "{before} > {link.animal} ({link.paddock}, {date_of(i32(link.day))})"
     animal = records.find_animal(link.animal) else panic("a contact has a stay")

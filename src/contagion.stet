@@ -6,11 +6,22 @@ part proofs/contagion
 
 import ./legs { is_member }
 import ./records { AnimalId, Records }
-import ./stays { Day, Linger, exposure, includes, is_contaminated }
+import ./stays { Day, Incubation, Linger, exposure, includes, is_contaminated }
 
 // The sick animal is taken to be contagious from the day `since`, and `until` is the last day
 // traced.
-pub data Assumption { sick: AnimalId, since: Day, linger: Linger, until: Day = stays.last_day }
+pub data Assumption {
+  sick: AnimalId,
+  since: Day,
+  linger: Linger,
+  incubation: Incubation = 0,
+  until: Day = stays.last_day,
+}
+
+// The days from an animal's exposure until it's contagious. The sick one doesn't wait.
+pub spec fn wait_of(assumption: Assumption, animal: Int) -> Int {
+  if animal == Int(assumption.sick) { 0 } else { assumption.incubation }
+}
 
 // One of the animal's stays is in the paddock, and includes the day.
 pub spec fn stands_in(records: Records, animal: Int, paddock: Int, day: Int) -> Bool {
@@ -23,13 +34,13 @@ pub spec fn stands_in(records: Records, animal: Int, paddock: Int, day: Int) -> 
   }
 }
 
-// An animal that's exposed on the day `exposed` has contaminated the paddock on `day`, by a stay
-// that hadn't ended before its exposure.
+// An animal that's contagious from the day `contagious` has contaminated the paddock on `day`, by a
+// stay that hadn't ended before it was contagious.
 pub spec fn contaminates(
   records: Records,
   linger: Linger,
   source: Int,
-  exposed: Int,
+  contagious: Int,
   paddock: Int,
   day: Int,
 ) -> Bool {
@@ -38,8 +49,8 @@ pub spec fn contaminates(
   any id, group in records.groups {
     is_member(records.legs.all, source, id)
       and Int(group.paddock) == paddock
-      and exposed <= group.stay.last
-      and is_contaminated(group.stay, exposed, linger, day)
+      and contagious <= group.stay.last
+      and is_contaminated(group.stay, contagious, linger, day)
   }
 }
 
@@ -49,8 +60,9 @@ pub spec data Link { animal: Int, paddock: Int, day: Int }
 // The first link is the sick animal, whose paddock doesn't matter.
 spec data Chain { links: List<Link> }
 
-pub spec fn leads_to(records: Records, linger: Linger, source: Link, next: Link) -> Bool {
-  contaminates(records, linger, source.animal, source.day, next.paddock, next.day)
+pub spec fn leads_to(records: Records, assumption: Assumption, source: Link, next: Link) -> Bool {
+  contagious = source.day + wait_of(assumption, source.animal)
+  contaminates(records, assumption.linger, source.animal, contagious, next.paddock, next.day)
     and stands_in(records, next.animal, next.paddock, next.day)
 }
 
@@ -58,7 +70,7 @@ spec fn is_chain(records: Records, assumption: Assumption, links: [Link]) -> Boo
   links.size > 0
     and links[0].animal == Int(assumption.sick)
     and links[0].day == assumption.since
-    and every k in 1..links.size { leads_to(records, assumption.linger, links[k - 1], links[k]) }
+    and every k in 1..links.size { leads_to(records, assumption, links[k - 1], links[k]) }
 }
 
 spec fn exposes(
@@ -80,6 +92,11 @@ pub spec fn is_exposed_by(records: Records, assumption: Assumption, animal: Int,
   opaque
 
   any chain: Chain { exposes(records, assumption, chain, animal, day) }
+}
+
+// Some chain exposes the animal soon enough for it to be contagious on the day.
+pub spec fn is_contagious(records: Records, assumption: Assumption, animal: Int, day: Int) -> Bool {
+  is_exposed_by(records, assumption, animal, day - wait_of(assumption, animal))
 }
 
 // The day is the animal's earliest possible exposure.

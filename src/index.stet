@@ -258,9 +258,9 @@ pub spec fn are_arrivals(groups: [Group], day: Int, arrivals: [Arrival]) -> Bool
 }
 
 pub fn Index.arriving(self, day: Day) -> [Arrival] {
-  require @days.first <= day <= @days.last
   claim are_arrivals(@groups, day, result)
 
+  if not @days.first <= day <= @days.last { return [] }
   @by_day.bucket(day - @days.first)
 }
 

@@ -4,31 +4,45 @@ import ./helpers { Stay }
 
 pub data Exposure { day: Int, links: Int }
 
-// Says whether, on this day, the visitor stands where the source has been since its exposure, and
-// no more than `linger` days ago.
-pub fn exposes(source: Stay, exposed: Int, visitor: Stay, day: Int, linger: Int) -> Bool {
+// The sick animal has no links, and doesn't wait.
+pub fn Exposure.contagious_from(self, incubation: Int) -> Int {
+  if @links == 0 { @day } else { @day + incubation }
+}
+
+// Says whether, on this day, the visitor stands where the source has been while it was contagious,
+// and no more than `linger` days ago.
+pub fn exposes(source: Stay, contagious: Int, visitor: Stay, day: Int, linger: Int) -> Bool {
   last_seen = min(day, Int(source.last))
   source.paddock == visitor.paddock
     and visitor.first <= day <= visitor.last
     and source.first <= last_seen
-    and exposed <= last_seen
+    and contagious <= last_seen
     and day - last_seen <= linger
 }
 
 // Goes through the days one at a time. Each day, it exposes the animals with the shortest chains
 // until no more can be. The result includes the sick animal.
-pub fn exposures(all: [Stay], sick: Str, since: Int, linger: Int) -> Map<Text, Exposure> {
+pub fn exposures(
+  all: [Stay],
+  sick: Str,
+  since: Int,
+  linger: Int,
+  incubation: Int,
+) -> Map<Text, Exposure> {
   var exposed = Map<Text, Exposure>()
   exposed[sick] = Exposure { day: since, links: 0 }
   last_arrival = all.map(each => Int(each.first)).max() else since
-  for day in since..=max(since, last_arrival) {
+
+  // Even if each animal waits for the one before it, nothing happens after this.
+  animal_count = Set.of(all.map(each => each.animal)).size
+  for day in since..=max(since, last_arrival) + animal_count * incubation {
     loop {
       var found = List<(Int, Text)>()
       for visitor in all {
         if not visitor.first <= day <= visitor.last or exposed.has(visitor.animal) { continue }
         for source in all {
           from = exposed.get(source.animal) else continue
-          if exposes(source, from.day, visitor, day, linger) {
+          if exposes(source, from.contagious_from(incubation), visitor, day, linger) {
             found.push((from.links + 1, visitor.animal))
           }
         }
@@ -46,7 +60,7 @@ pub data Link { source: Text, animal: Text, paddock: Text, day: Int }
 
 // Says which of several equally short chains is shown, by exposing one animal at a time. Of all the
 // pairs of stays that could expose somebody next, it takes the one with the least `order`.
-pub fn links(all: [Stay], sick: Str, since: Int, linger: Int) -> List<Link> {
+pub fn links(all: [Stay], sick: Str, since: Int, linger: Int, incubation: Int) -> List<Link> {
   var paddocks = List<Text>(), exposed = Map<Text, (Int, Exposure)>(), found = List<Link>()
   for each in all { paddocks.push_unique(each.paddock) }
   exposed[sick] = (0, Exposure { day: since, links: 0 })
@@ -54,11 +68,11 @@ pub fn links(all: [Stay], sick: Str, since: Int, linger: Int) -> List<Link> {
     var options = List<(List<Int>, Link)>()
     for source in all {
       (turn, from) = exposed.get(source.animal) else continue
-      start = max(from.day, Int(source.first))
+      start = max(from.contagious_from(incubation), Int(source.first))
       paddock = paddocks.find(source.paddock) else panic("every paddock is listed")
       for row, visitor in all {
         day = max(start, Int(visitor.first))
-        if not exposes(source, from.day, visitor, day, linger) { continue }
+        if not exposes(source, from.contagious_from(incubation), visitor, day, linger) { continue }
         if exposed.has(visitor.animal) { continue }
         order: List<Int> = [day, from.links + 1, start, turn, paddock, source.first, source.last]
         visitor_order: List<Int> = [-Int(visitor.first), -Int(visitor.last), row]

@@ -95,9 +95,7 @@ pub fn find_herds(
     invariant sweep.assumption == assumption and spread.has_all_work(records, sweep)
 
     // Each wave takes one step for many groups, so that their cache misses overlap.
-    while not spread.contaminating.is_empty() {
-      invariant spread.reaching.is_empty() or not spread.contaminating.is_empty()
-
+    while not spread.contaminating.is_empty() or not spread.reaching.is_empty() {
       spread.contaminate(records, edit sweep)
       spread.reach(records, edit sweep)
       if known is some(expected) and sweep.tally.found_count == expected.size {
@@ -120,8 +118,9 @@ type Spread {
 fn Spread.arrive(edit self, records: Records, edit sweep: Sweep) {
   proved require @is_in_step(records, sweep), sweep.has_only_arrivals()
   proved require @contaminating.is_empty(), @reaching.is_empty()
-  claim @has_all_work(records, sweep) and (@reaching.is_empty() or not @contaminating.is_empty())
+  claim @has_all_work(records, sweep)
 
+  @contaminating.extend(sweep.alerts.map(alert => alert.id))
   arrivals = records.index.arriving(sweep.today)
   for done, Arrival { id, paddock } in arrivals {
     invariant @is_in_step(records, sweep) and sweep.has_only_arrivals()
@@ -134,7 +133,8 @@ fn Spread.arrive(edit self, records: Records, edit sweep: Sweep) {
 
     if not sweep.is_needed(paddock) { continue }
     is_contaminated = sweep.today < @clean_from[Int(paddock)]
-    if is_contaminated or sweep.is_carrying(id) { @contaminating.push(id) } else { sweep.watch(id) }
+    is_source = is_contaminated and sweep.assumption.incubation == 0 or sweep.is_carrying(id)
+    if is_source { @contaminating.push(id) } else { sweep.watch(id) }
     if is_contaminated { @reaching.push(id) }
   }
 }

@@ -1,18 +1,21 @@
 import ./helpers { Stay, World, records_of }
 import ./model
+import ./stays { Incubation }
 
 // Each animal is given a herd of its own, so that the herds show every animal's day.
-fn check_against_model(given: [Stay], since: Int, linger: Linger) {
+fn check_against_model(given: [Stay], since: Int, linger: Linger, incubation: Incubation = 0) {
   all = given.map(each => Stay { ..each, herd: each.animal })
   records = records_of(all)
   sick = records.find_animal(all[0].animal) else panic("the sick animal has a stay")
-  found = find_herds(records, Assumption { sick, since: i32(since), linger }).map(each => {
-    "{records.herd_name(each.herd)} {each.first_exposed} {each.contact_count}"
-  })
+  found = find_herds(records, Assumption { sick, since: i32(since), linger, incubation })
+    .map(each => {
+      "{records.herd_name(each.herd)} {each.first_exposed} {each.contact_count}"
+    })
 
-  expected = model.exposures(all, all[0].animal, since, linger).filter_map((tag, exposure) => {
-    if exposure.links > 0 { "{tag} {exposure.day} 1" } else { none }
-  })
+  expected = model.exposures(all, all[0].animal, since, linger, incubation)
+    .filter_map((tag, exposure) => {
+      if exposure.links > 0 { "{tag} {exposure.day} 1" } else { none }
+    })
 
   expect found.sorted() == expected.sorted()
 }
@@ -40,6 +43,21 @@ test "it agrees with the model once few animals are left to expose" {
   }
 }
 
+test "it agrees with the model under incubation" (world: World, since: u8, linger: u8, wait: u8) {
+  check_against_model(world.stays(), Int(since % 80) - 35, linger % 40, wait % 20)
+}
+
+test "it agrees with the model under incubation, in busy worlds, mobs and crowds" {
+  for seed in 0..200 {
+    all = World { seed: u64(seed), size: 200 }.stays()
+    check_against_model(all, seed % 50 - 35, seed % 4, 1 + seed % 7)
+    check_against_model(helpers.mob_stays(u64(seed)), seed % 4 * 6, seed % 3, 1 + seed % 11)
+    if seed < 20 {
+      check_against_model(helpers.crowded_stays(u64(seed)), -40, seed % 3, 1 + seed)
+    }
+  }
+}
+
 // This also checks the counts and days of herds that have many animals.
 fn check_together(all: [Stay], start_days: [Day], lingers: [Linger], until: Day = stays.last_day) {
   records = records_of(all)
@@ -48,7 +66,7 @@ fn check_together(all: [Stay], start_days: [Day], lingers: [Linger], until: Day 
   expect found.size == start_days.size * lingers.size
   for at, Assumption { since, linger, .. } in combinations(sick, start_days, lingers, until) {
     var days = Map<Text, List<Int>>()
-    for tag, exposure in model.exposures(all, all[0].animal, since, linger) {
+    for tag, exposure in model.exposures(all, all[0].animal, since, linger, 0) {
       animal = records.find_animal(tag) else panic("a contact has a stay")
       herd = records.herd_name(records.animals[animal].herd)
       if exposure.links > 0 and exposure.day <= until {

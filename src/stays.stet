@@ -9,8 +9,11 @@ pub const first_day: Day = -719_528
 // A stay that hasn't ended lasts until this day.
 pub const last_day: Day = 2_932_896
 
-// How many days ground stays contaminated after an exposed animal has left it.
+// How many days ground stays contaminated after a contagious animal has left it.
 pub type Linger = Int where it >= 0, "can't be negative"
+
+// How many days a contact takes to become contagious.
+pub type Incubation = Int where it >= 0, "can't be negative"
 
 // A run of days that includes both ends.
 pub data Span { first: Day, last: Day } where first <= last
@@ -27,19 +30,27 @@ pub fn day_of(date: time.Date) -> Day { i32(date.day_number()) }
 
 pub fn date_of(day: Day) -> time.Date { time.Date.from_day_number(day) }
 
-// Returns the days on which a paddock is contaminated by one stay of an animal that was exposed on
-// the given day. Returns none if the animal had left by then.
-pub fn contaminated_days(stay: Span, exposed: Day, linger: Linger) -> Span? {
-  claim (result is none) == (stay.last < exposed)
+// Returns the day on which a contact becomes contagious, or none if the calendar ends first.
+pub fn onset(exposed: Day, incubation: Incubation) -> Day? {
+  claim (result is none) == (exposed + incubation > last_day)
+  claim if result is some(day) { day == exposed + incubation }
+
+  if incubation <= last_day - exposed { i32(exposed + incubation) } else { none }
+}
+
+// Returns the days on which a paddock is contaminated by one stay of an animal that's contagious
+// from the given day. Returns none if the animal had left by then.
+pub fn contaminated_days(stay: Span, contagious: Day, linger: Linger) -> Span? {
+  claim (result is none) == (stay.last < contagious)
   claim if result is some(days) {
     every day: Day {
-      includes(days, day) == is_contaminated(stay, exposed, linger, day)
+      includes(days, day) == is_contaminated(stay, contagious, linger, day)
     }
   }
 
-  if stay.last < exposed { return none }
+  if stay.last < contagious { return none }
   last = if linger < last_day - stay.last { i32(stay.last + linger) } else { last_day }
-  Span { first: max(stay.first, exposed), last }
+  Span { first: max(stay.first, contagious), last }
 }
 
 // Returns the first day that's in both spans.
@@ -55,44 +66,49 @@ pub fn Span.first_shared_day(self, other: Span) -> Day? {
 
 pub spec fn includes(span: Span, day: Int) -> Bool { span.first <= day <= span.last }
 
-// The animal has arrived and been exposed, and it's either still there or left recently enough.
-pub spec fn is_contaminated(stay: Span, exposed: Int, linger: Linger, day: Int) -> Bool {
-  stay.first <= day and exposed <= day and day - stay.last <= linger
+// The animal has arrived and is contagious, and it's either still there or left recently.
+pub spec fn is_contaminated(stay: Span, contagious: Int, linger: Linger, day: Int) -> Bool {
+  stay.first <= day and contagious <= day and day - stay.last <= linger
 }
 
 // The day on which a source's stay exposes a visitor's stay in the same paddock.
-pub spec fn exposure(source: Span, exposed: Day, linger: Linger, visitor: Span) -> Day? {
-  (try contaminated_days(source, exposed, linger)).first_shared_day(visitor)
+pub spec fn exposure(source: Span, contagious: Day, linger: Linger, visitor: Span) -> Day? {
+  (try contaminated_days(source, contagious, linger)).first_shared_day(visitor)
 }
 
-pub proof fn nobody_is_exposed_backward(source: Span, exposed: Day, linger: Linger, visitor: Span) {
-  claim if exposure(source, exposed, linger, visitor) is some(day) { day >= exposed }
-  claim if visitor.last < source.first { exposure(source, exposed, linger, visitor) is none }
+pub proof fn nobody_is_exposed_backward(
+  source: Span,
+  contagious: Day,
+  linger: Linger,
+  visitor: Span,
+) {
+  claim if exposure(source, contagious, linger, visitor) is some(day) { day >= contagious }
+  claim if visitor.last < source.first { exposure(source, contagious, linger, visitor) is none }
 }
 
 pub proof fn grazing_together_is_a_contact(
   source: Span,
-  exposed: Day,
+  contagious: Day,
   linger: Linger,
   visitor: Span,
   day: Day,
 ) {
-  require includes(source, day), includes(visitor, day), exposed <= day
+  require includes(source, day), includes(visitor, day), contagious <= day
 
-  claim exposure(source, exposed, linger, visitor) is some(first) and first <= day
+  claim exposure(source, contagious, linger, visitor) is some(first) and first <= day
 }
 
 pub proof fn a_more_cautious_assumption_loses_no_contact(
   source: Span,
   visitor: Span,
-  exposed: Day,
+  contagious: Day,
   linger: Linger,
   earlier: Day,
   longer: Linger,
 ) {
-  require earlier <= exposed, longer >= linger
+  require earlier <= contagious, longer >= linger
 
-  claim if exposure(source, exposed, linger, visitor) is some(day) {
+  claim if exposure(source, contagious, linger, visitor) is some(day) {
     exposure(source, earlier, longer, visitor) is some(other) and other <= day
   }
 }

@@ -1,7 +1,8 @@
 // What a trace knows about the animals and groups, as it goes forward through the days.
 //
-// Exposing an animal only sets a bit for each of its groups. A later one is dealt with on the day
-// that it arrives, and one that's already here is watched, so that it raises an alert at once.
+// An exposed animal waits in a queue until it's contagious, which only sets a bit for each of its
+// groups. A later one is dealt with on the day that it arrives, and one that's already here is
+// watched, so that it raises an alert at once.
 //
 // A search decides the order of a day's work. The `proved require` lines here stop it from exposing
 // an animal that no chain reaches, and from leaving a day with work undone: see `is_day_done`.
@@ -15,7 +16,7 @@ import ./herds { ExposedHerd, Tally, are_right }
 import ./index { Present, are_present, has_id }
 import ./legs { Leg, Legs, Member, is_member }
 import ./records { AnimalId, GroupId, PaddockId, Records }
-import ./stays { Day, Linger, includes }
+import ./stays { Day, Incubation, Linger, includes }
 
 // Returns each starting day in turn, with each lingering period.
 pub fn combinations(
@@ -49,14 +50,15 @@ pub type Sweep {
   pub readonly fouled_until: ProofOnly<List<Int>>,  // each paddock's last contaminated day so far
   pub readonly today: Day,
   pub readonly unexposed_count: Int,
-  states: List<State>,      // one for each animal
-  carrying: Bits,           // the groups that have an exposed member
-  reached: Bits,            // groups whose members have all been exposed
-  watched: Bits,            // groups that have arrived, and are reported if a member is exposed
-  passed: List<u32>,        // for each paddock, what `Index.present` needs
+  states: List<State>,  // one for each animal
+  carrying: Bits,  // the groups that have a contagious member
+  reached: Bits,  // groups whose members have all been exposed
+  watched: Bits,  // groups that have arrived, and are reported if a member turns contagious
+  passed: List<u32>,  // for each paddock, what `Index.present` needs
   needed_until: List<Day>,  // for each paddock, a day after which no unexposed animal is there
-  next_narrowing: Int,      // how few animals have to be left before it's worth doing again
+  next_narrowing: Int,  // how few animals have to be left before it's worth doing again
   pub readonly tally: Tally,
+  pub readonly incubating: Deque<Case> = Deque(),  // in order of exposure
   arrival_count: Int = 0,
   members: List<Member> = [],
   to_carry: List<AnimalId> = [],
@@ -86,7 +88,11 @@ pub type Sweep {
 
 type State = exposed | has_one_leg | has_several_legs
 
-// A newcomer is in a group that was being watched, and no longer is. The group may have left.
+// A contact that isn't contagious yet.
+pub data Case { animal: AnimalId, exposed: Day }
+
+// An animal that has just turned contagious is in a group that was being watched, and no longer is.
+// The group may have left.
 pub data Alert { newcomer: AnimalId, id: GroupId }
 
 // How many groups to pass to `reach`, so that what it loads for them stays in the cache.
@@ -113,7 +119,7 @@ pub spec fn Sweep.carries(self, id: Int) -> Bool { @carrying.holds(id) }
 pub spec fn Sweep.has_reached(self, id: Int) -> Bool { @reached.holds(id) }
 
 // The group is here, and its paddock isn't yet contaminated for as long as it would make it. It
-// has an exposed member, or could get one without an alert.
+// has a contagious member, or could get one without an alert.
 pub spec fn Sweep.must_contaminate(self, id: Int) -> Bool {
   @is_here(id)
     and @needs(@paddock_of(id))
@@ -253,8 +259,9 @@ fn present_groups(records: Records, day: Day) -> Bits {
   bits
 }
 
-// Moves to the next day on which a group arrives, since nobody is exposed on any other. Returns
-// false if the trace has no such day, or there's nobody left to expose.
+// Moves to the next day on which a group arrives or a contact turns contagious, since nobody is
+// exposed on any other, and leaves the alerts for those contacts. Returns false if the trace has no
+// such day, or there's nobody left to expose.
 pub fn Sweep.advance(edit self) -> Bool {
   proved require @is_day_done()
   claim identical(@records, old @records) and @states == old @states
@@ -264,12 +271,7 @@ pub fn Sweep.advance(edit self) -> Bool {
 
   claim if result { @today > old @today and @has_only_arrivals() }
 
-  next = if @unexposed_count == 0 {
-    none
-  } else {
-    @records.index.next_arrival(@today, @assumption.until)
-  }
-
+  next = if @unexposed_count == 0 { none } else { @next_busy_day() }
   day = next else {
     proof nobody_is_left(self)
     return false
@@ -277,9 +279,33 @@ pub fn Sweep.advance(edit self) -> Bool {
 
   proof next_day_is_up_to_date(self, day)
   @today = day
+  @to_carry = take_contagious(edit @incubating, @assumption.incubation, day)
+  @alerts.clear()
+  carry(@records.legs, @to_carry, edit @carrying, edit @watched, edit @alerts)
   @arrival_count += @records.index.arriving(day).size
   if @unexposed_count <= min(@next_narrowing, @arrival_count / arrivals_per_animal) { @narrow() }
   true
+}
+
+fn Sweep.next_busy_day(self) -> Day? {
+  if @incubating.first() is some(case)
+      and stays.onset(case.exposed, @assumption.incubation) is some(onset)
+      and onset <= @assumption.until {
+    return @records.index.next_arrival(@today, onset) else onset
+  }
+
+  @records.index.next_arrival(@today, @assumption.until)
+}
+
+// Removes and returns the contacts whose incubation is over by the day.
+fn take_contagious(edit cases: Deque<Case>, incubation: Incubation, day: Day) -> List<AnimalId> {
+  var animals = List<AnimalId>()
+  while cases.first() is some(case) and day - case.exposed >= incubation {
+    animals.push(case.animal)
+    cases.pop_front()
+  }
+
+  animals
 }
 
 // Once few animals are left to expose, most paddocks will never hold one of them again.
@@ -390,7 +416,7 @@ pub inline fn Sweep.watch(edit self, id: GroupId) {
 }
 
 // Notes, for the proofs, that the search has taken a group to contaminate its paddock from today.
-// A group that stands on contaminated ground will have an exposed member by the end of the day.
+// With no incubation, one on contaminated ground will have a contagious member by the day's end.
 pub inline fn Sweep.note_contamination(edit self, _id: GroupId) {
   proved require @is_here(Int(_id)), @carries(Int(_id)) or @is_foul(@paddock_of(Int(_id)))
   spec paddock = (old self).paddock_of(Int(_id))
@@ -405,7 +431,7 @@ pub inline fn Sweep.note_contamination(edit self, _id: GroupId) {
   @fouled_until = proof_only(@fouled_until.with_item_at(paddock, until))
 }
 
-// The last day on which a group with an exposed member contaminates its paddock.
+// The last day on which a group with a contagious member contaminates its paddock.
 pub spec fn last_fouled(records: Records, linger: Linger, id: Int) -> Int {
   group = records.groups.get(id) else return stays.last_day
   min(group.stay.last + linger, stays.last_day)
@@ -497,6 +523,11 @@ pub simd fn Sweep.reach(edit self, ids: [GroupId], in_row_order: Bool) {
   @unexposed_count -= @newcomers.size
 
   @tally.add(@records, @newcomers, @today)
+  if @assumption.incubation > 0 {
+    for animal in @newcomers { @incubating.push_back(Case { animal, exposed: @today }) }
+    @to_carry.clear()
+  }
+
   carry(legs, @to_carry, edit @carrying, edit @watched, edit @alerts)
   proof exposing_keeps_claims(start, @states, @newcomers, @to_carry, @carrying)
 }
@@ -599,7 +630,7 @@ inline fn expose(
   to_carry.truncate(carried)
 }
 
-// Notes that exposed animals are in their groups.
+// Notes that contagious animals are in their groups.
 simd fn carry(
   legs: Legs,
   animals: [AnimalId],

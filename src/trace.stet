@@ -119,7 +119,7 @@ pub proof fn each_link_follows_its_source(
   claim exposure.source < turn < trace.animals.size and source_day <= exposure.day
   claim leads_to(
     records,
-    assumption.linger,
+    assumption,
     Link { animal: Int(trace.animals[exposure.source]), paddock: 0, day: source_day },
     Link { animal: Int(trace.animals[turn]), paddock: Int(exposure.paddock), day: exposure.day },
   )
@@ -201,9 +201,9 @@ type Search {
   ranks: List<Rank>,                  // for each animal, its links and its turn among the exposed
   ground: List<List<Contamination>>,  // for each paddock, best first, and each outlasts the last
   contamination_count: Size = 0,
-  contaminating: List<Event> = [],  // today's arrivals that have an exposed member
+  contaminating: List<Event> = [],  // today's arrivals that have a contagious member
   meeting: List<Event> = [],        // today's arrivals on contaminated ground
-  knock_ons: List<Alert>,           // where the last round's contacts are
+  knock_ons: List<Alert>,           // where those that have just turned contagious are
   animals: List<AnimalId>,
   exposures: List<Exposure> = [],
 }
@@ -213,6 +213,7 @@ fn Search.arrive(edit self, records: Records, edit sweep: Sweep) {
   proved require @contaminating.is_empty(), @meeting.is_empty(), @knock_ons.is_empty()
   claim @is_sound(records, sweep) and @has_all_work(sweep, @contaminating, @meeting)
 
+  @knock_ons.extend(sweep.alerts)
   var carrying = List<GroupId>()
   arrivals = records.index.arriving(sweep.today)
   for Arrival { id, paddock } in arrivals {
@@ -249,11 +250,14 @@ fn Search.arrive(edit self, records: Records, edit sweep: Sweep) {
   }
 }
 
-inline fn Search.best_member(self, records: Records, _sweep: Sweep, id: GroupId) -> Rank {
-  proved require @is_sound(records, _sweep), _sweep.carries(Int(id))
+// Returns the best rank among the group's contagious members.
+inline fn Search.best_member(self, records: Records, sweep: Sweep, id: GroupId) -> Rank {
+  proved require @is_sound(records, sweep), sweep.carries(Int(id))
   claim @animals.get(result.turn()) is some(animal)
     and is_member(records.legs.all, Int(animal), Int(id))
 
+  // Contacts turn contagious in the order that they were exposed.
+  contagious_count = @animals.size - sweep.incubating.size
   var best = u64(unexposed)
   candidates = records.legs.candidates(id)
   for done, member in candidates {
@@ -261,20 +265,21 @@ inline fn Search.best_member(self, records: Records, _sweep: Sweep, id: GroupId)
       or @animals.get(Rank(best).turn()) is some(animal)
         and is_member(records.legs.all, Int(animal), Int(id))
     invariant every k in 0..done {
-      if candidates[k].covers(Int(id), Int(id)) and _sweep.is_exposed(Int(candidates[k].animal)) {
+      if candidates[k].covers(Int(id), Int(id)) and sweep.is_exposed(Int(candidates[k].animal)) {
         best < u64(unexposed)
       }
     }
 
-    // All ones if it isn't a member, since a branch here would be a guess.
-    rank = u64(@ranks[Int(member.animal)]) | (u64(Int(member.is_in(id))) -% 1)
-    prove rank
-      == u64(if member.covers(Int(id), Int(id)) { @ranks[Int(member.animal)] } else { unexposed })
+    // All ones if it isn't a contagious member, since a branch here would be a guess.
+    own = @ranks[Int(member.animal)]
+    is_source = member.is_in(id) & (own.turn() < contagious_count)
+    rank = u64(own) | (u64(Int(is_source)) -% 1)
+    prove rank == u64(if is_source { own } else { unexposed })
 
     best = min(best, rank)
   }
 
-  prove _sweep.is_carrying(id)
+  prove sweep.is_carrying(id)
   Rank(best)
 }
 
@@ -320,7 +325,10 @@ fn Search.finish_day(edit self, records: Records, edit sweep: Sweep) {
   claim @is_sound(records, sweep) and sweep.is_day_done()
   claim @contaminating.is_empty() and @meeting.is_empty() and @knock_ons.is_empty()
 
-  var contaminating = @contaminating.take(), meeting = @meeting.take(), alerted = List<GroupId>()
+  // Those whose incubation ends today may have chains of any length, so they wait for their rounds.
+  onsets = @take_knock_ons(records, sweep)
+  var contaminating = @contaminating.take() + onsets, meeting = @meeting.take()
+  var alerted = onsets.map(event => event.id)
   sort_contaminating(edit contaminating)
   sort_meeting(edit meeting)
   var later_contaminating = contaminating[..], later_meeting = meeting[..]
@@ -341,7 +349,7 @@ fn Search.finish_day(edit self, records: Records, edit sweep: Sweep) {
     later_meeting = later_meeting[meeting_count..]
   }
 
-  // On a later day, a member with a shorter chain may be exposed.
+  // On a later day, a member with a shorter chain may turn contagious.
   for id in alerted {
     invariant @is_sound(records, sweep) and sweep.is_day_done()
 

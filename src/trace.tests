@@ -1,5 +1,6 @@
 import ./helpers { Stay, World, records_of, stay }
 import ./model
+import ./stays { Incubation }
 
 type Contact { animal: AnimalId, day: Day, paddock: PaddockId, source: AnimalId, links: u32 }
 
@@ -13,10 +14,15 @@ fn Trace.contacts(self) -> List<Contact> {
 }
 
 // Traces from the animal A, and describes each contact as "source>animal paddock day".
-fn contacts_of(all: [Stay], since: Day = 0, linger: Linger = 0) -> List<Text> {
+fn contacts_of(
+  all: [Stay],
+  since: Day = 0,
+  linger: Linger = 0,
+  incubation: Incubation = 0,
+) -> List<Text> {
   records = records_of(all)
   sick = records.find_animal("A") else panic("A has a stay")
-  find_contacts(records, Assumption { sick, since, linger }).contacts().map(each => {
+  find_contacts(records, Assumption { sick, since, linger, incubation }).contacts().map(each => {
     place = records.paddock_name(each.paddock)
     "{records.tag(each.source)}>{records.tag(each.animal)} {place} {each.day}"
   })
@@ -76,13 +82,19 @@ test "lingering may outlast the calendar" {
 }
 
 // Checks each link against the stays, and each day and chain length against the model.
-fn check_against_model(all: [Stay], sick_tag: Str, since: Day, linger: Linger) {
+fn check_against_model(
+  all: [Stay],
+  sick_tag: Str,
+  since: Day,
+  linger: Linger,
+  incubation: Incubation = 0,
+) {
   records = records_of(all)
   sick = records.find_animal(sick_tag) else panic("the sick animal has a stay")
   var listed = Map<Text, model.Exposure>()
   var links = List<model.Link>()
   listed[sick_tag] = model.Exposure { day: since, links: 0 }
-  for contact in find_contacts(records, Assumption { sick, since, linger }).contacts() {
+  for contact in find_contacts(records, Assumption { sick, since, linger, incubation }).contacts() {
     tag = records.tag(contact.animal)
     source_tag = records.tag(contact.source)
     source = listed.get(source_tag) else panic("a source comes before its contacts")
@@ -92,7 +104,8 @@ fn check_against_model(all: [Stay], sick_tag: Str, since: Day, linger: Linger) {
     there = all.filter(each => each.paddock == paddock)
     expect there.any(
       from => from.animal == source_tag and there.any(to => {
-        to.animal == tag and model.exposes(from, source.day, to, contact.day, linger)
+        to.animal == tag
+          and model.exposes(from, source.contagious_from(incubation), to, contact.day, linger)
       })
     )
 
@@ -100,8 +113,8 @@ fn check_against_model(all: [Stay], sick_tag: Str, since: Day, linger: Linger) {
     links.push(model.Link { source: source_tag, animal: tag, paddock, day: contact.day })
   }
 
-  expect listed == model.exposures(all, sick_tag, since, linger)
-  expect links == model.links(all, sick_tag, since, linger)
+  expect listed == model.exposures(all, sick_tag, since, linger, incubation)
+  expect links == model.links(all, sick_tag, since, linger, incubation)
 }
 
 test "it agrees with the model" (world: World, since: u8, linger: u8) {
@@ -134,11 +147,74 @@ test "it agrees with the model once few animals are left to expose" {
 test "a last day keeps just the contacts that are exposed by then, with the same chains" {
   for seed in 0..40 {
     records = records_of(World { seed: u64(seed), size: 200 }.stays())
-    whole = Assumption { sick: AnimalId(0), since: -20, linger: seed % 4 }
+    whole = Assumption { sick: AnimalId(0), since: -20, linger: seed % 4, incubation: seed % 5 }
     all = find_contacts(records, whole).contacts()
     for until in i32(-22)..40 {
       expect find_contacts(records, Assumption { ..whole, until }).contacts()
         == all.filter(each => each.day <= until)
     }
+  }
+}
+
+test "a contact turns contagious on a day when nobody moves, even after the last arrival" {
+  all = [
+    stay("A", "creek", 0, 0),
+    stay("B", "creek", 0, 0),
+    stay("B", "home", 1, stays.last_day),
+    stay("C", "home", 1, stays.last_day),
+  ]
+
+  expect contacts_of(all, incubation: 7) == ["A>B creek 0", "B>C home 7"]
+  expect contacts_of(all, incubation: stays.last_day)
+    == ["A>B creek 0", "B>C home {stays.last_day}"]
+  expect contacts_of(all, incubation: each(stays.last_day + 1, Int.max_value())) == ["A>B creek 0"]
+}
+
+test "a stay lingers if it ends on the first contagious day, but not if it ends before" {
+  all = [
+    stay("A", "creek", 0, 0),
+    stay("B", "creek", 0, 0),
+    stay("B", "ridge", 1, 7),
+    stay("C", "ridge", 9, 9),
+  ]
+
+  expect contacts_of(all, linger: 2, incubation: 7) == ["A>B creek 0", "B>C ridge 9"]
+  expect contacts_of(all, linger: 99, incubation: 8) == ["A>B creek 0"]
+}
+
+test "an incubating animal isn't named as the source, even if its chain is shorter" {
+  all = [
+    stay("A", "home", 0, 0),
+    stay("B", "home", 0, 0),
+    stay("B", "ridge", 5, 5),
+    stay("C", "ridge", 5, 5),
+    stay("A", "pen", 9, 9),
+    stay("D", "pen", 9, 9),
+    stay("C", "creek", 10, 20),
+    stay("D", "creek", 10, 20),
+    stay("E", "creek", 12, 20),
+  ]
+
+  expect contacts_of(all, incubation: 5).last() == "C>E creek 12"
+}
+
+test "it agrees with the model under incubation" (world: World, since: u8, linger: u8, wait: u8) {
+  all = world.stays()
+  check_against_model(all, all[0].animal, i32(since % 80) - 35, linger % 40, wait % 20)
+}
+
+test "it agrees with the model under incubation, in busy worlds and in mobs" {
+  for seed in 0..200 {
+    all = World { seed: u64(seed), size: 200 }.stays()
+    check_against_model(all, all[0].animal, i32(seed % 50) - 35, seed % 4, 1 + seed % 7)
+    mobs = helpers.mob_stays(u64(seed))
+    check_against_model(mobs, mobs[0].animal, i32(seed % 4 * 6), seed % 3, 1 + seed % 11)
+  }
+}
+
+test "it agrees with the model under incubation, once few animals are left to expose" {
+  for seed in 0..20 {
+    all = helpers.crowded_stays(u64(seed))
+    check_against_model(all, all[0].animal, -40, seed % 3, 1 + seed)
   }
 }

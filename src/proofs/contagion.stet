@@ -74,8 +74,8 @@ proof fn caution_keeps_chain(
   claim is_exposed_by(records, cautious, animal, day)
 
   links = chain.links.with_item_at(0, Link { ..chain.links[0], day: cautious.since })
-  prove every k in 1..links.size { leads_to(records, cautious.linger, links[k - 1], links[k]) } by {
-    prove leads_to(records, assumption.linger, chain.links[k - 1], chain.links[k])
+  prove every k in 1..links.size { leads_to(records, cautious, links[k - 1], links[k]) } by {
+    prove leads_to(records, assumption, chain.links[k - 1], chain.links[k])
   }
 
   prove exposes(records, cautious, Chain { links }, animal, day)
@@ -95,7 +95,7 @@ pub spec fn is_closed(
       if marked.get(source.animal) == true
           and next.day <= until
           and is_exposed_by(records, assumption, source.animal, source.day)
-          and leads_to(records, assumption.linger, source, next) {
+          and leads_to(records, assumption, source, next) {
         marked.get(next.animal) == true
       }
     }

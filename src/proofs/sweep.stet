@@ -296,7 +296,7 @@ proof fn source_has_fouled(sweep: Sweep, source: Link, from: Int, day: Day) {
 proof fn link_is_followed(sweep: Sweep, source: Link, next: Link) {
   require sweep.is_day_done(), is_quiet(sweep, next.day), sweep.is_exposed(source.animal)
   require is_exposed_by(sweep.records, sweep.assumption, source.animal, source.day)
-  require leads_to(sweep.records, sweep.assumption.linger, source, next)
+  require leads_to(sweep.records, sweep.assumption, source, next)
   claim sweep.is_exposed(next.animal)
 
   records = sweep.records
@@ -339,7 +339,7 @@ proof fn quiet_days_expose_nobody(sweep: Sweep, until: Int) {
       if marked.get(source.animal) == true
           and next.day <= until
           and is_exposed_by(sweep.records, sweep.assumption, source.animal, source.day)
-          and leads_to(sweep.records, sweep.assumption.linger, source, next) {
+          and leads_to(sweep.records, sweep.assumption, source, next) {
         marked.get(next.animal) == true
       }
     }
