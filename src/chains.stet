@@ -4,7 +4,8 @@ import ./buckets { Buckets }
 import ./clashes
 import ./contagion { Assumption }
 import ./records { AnimalId, Records }
-import ./stays { date_of }
+import ./report { Given }
+import ./stays { Day, Incubation, date_of }
 import ./trace { Trace }
 
 // The chains can be far larger than the records, so they're passed on in pieces of about this size.
@@ -13,22 +14,29 @@ const pieces_at_once = 8
 
 pub fn write_contacts<E>(
   records: Records,
-  _assumption: Assumption,
+  assumption: Assumption,
   trace: Trace,
+  given: Given,
   write: nonblocking fn([u8]) fails E,
 ) {
-  proved require trace.is_right(records, _assumption), clashes.has_none(records)
+  proved require trace.is_right(records, assumption), clashes.has_none(records)
 
   if trace.herds.is_empty() { return }
-  var (lines, chains) =
-    parallel.both_complete(() => by_herd(records, trace), () => Chains.new(records, trace))
+  incubation = if given.incubation { some(assumption.incubation) } else { none }
+  onset_heading = if given.incubation { onset_title } else { "" }
+  var (lines, chains) = parallel.both_complete(
+    () => by_herd(records, trace),
+    () => Chains.new(records, trace, incubation),
+  )
   tag_widths = lines.map_each((edit own) => sort_and_measure(records, trace, edit own))
   widths = Widths {
     herd: widest(trace.herds.map(each => records.herds.width(u32(each.herd))), "herd".size),
     tag: widest(tag_widths, "animal".size),
+    onset: onset_heading.size,
   }
 
-  write("\n{"herd".pad_end(widths.herd)}  {"animal".pad_end(widths.tag)}  exposed     chain\n")
+  name_headings = "{"herd".pad_end(widths.herd)}  {"animal".pad_end(widths.tag)}"
+  write("\n{name_headings}  exposed     {onset_heading}chain\n")
   all = lines.items
   piece_size = max(piece_bytes / (chains.longest + widths.herd + 2 * widths.tag), 1)
   batch_size = piece_size * pieces_at_once
@@ -99,6 +107,7 @@ fn widest(widths: [Int], least: Int) -> Int { max(widths.max() else least, least
 type Link { start: Size, end: Size, size: Size, previous: u32 }
 
 // An exposure's own words, " (paddock, date)", are text[start..end], and `link` is its source's.
+// Its cell in the column of onsets comes next in the text, if there's such a column.
 type Ending { start: Size, end: Size, link: u32 }
 
 // The words that chains are made of. The first link is the sick animal's tag, and there's an ending
@@ -107,13 +116,22 @@ type Chains { text: List<u8>, links: List<Link>, endings: List<Ending> = [], lon
 
 const date_size = "YYYY-MM-DD".size
 
-fn Chains.new(records: Records, trace: Trace) -> Chains {
+const onset_title = "contagious from  "
+
+fn onset_cell(exposed: Day, incubation: Incubation) -> Text {
+  words = if stays.onset(exposed, incubation) is some(day) { "{date_of(day)}" } else { "never" }
+  words.pad_end(onset_title.size)
+}
+
+// `incubation` is none if the onsets aren't shown.
+fn Chains.new(records: Records, trace: Trace, incubation: Incubation?) -> Chains {
   sick = records.tags.spelling_bytes(u32(trace.animals[0]))
   first = Link { start: 0, end: sick.size, size: sick.size, previous: 0 }
   var chains = Chains { text: copy sick, links: [first] }, links = Map<u32, u32>()
   links[0] = 0
   for same_day in trace.exposures.chunks_by(exposure => exposure.day) {
     after_paddock = ", {date_of(same_day[0].day)})"
+    onset = incubation.map(days => onset_cell(same_day[0].day, days)) else ""
     for exposure in same_day {
       link = links.get_or_insert_by(
         exposure.source,
@@ -124,6 +142,7 @@ fn Chains.new(records: Records, trace: Trace) -> Chains {
       chains.text.extend(records.paddocks.spelling_bytes(u32(exposure.paddock)))
       chains.text.extend(after_paddock)
       chains.endings.push(Ending { start, end: chains.text.size, link })
+      chains.text.extend(onset)
       chains.longest = max(chains.longest, chains.links[link].size + chains.text.size - start)
     }
   }
@@ -153,7 +172,7 @@ inline fn Chains.fill(self, last: u32, edit out: [u8]) {
   }
 }
 
-type Widths { herd: Int, tag: Int }
+type Widths { herd: Int, tag: Int, onset: Int }
 
 simd fn add_lines(
   records: Records,
@@ -182,7 +201,8 @@ simd fn add_lines(
     name = records.herds.spelling_bytes(u32(herd))
     tag_start = name.size + widths.herd - records.herds.width(u32(herd)) + 2
     date_start = tag_start + tag.size + widths.tag - records.tags.width(u32(line.animal)) + 2
-    chain_start = date_start + date_size + 2
+    onset_start = date_start + date_size + 2
+    chain_start = onset_start + widths.onset
     chain_end = chain_start + chains.links[ending.link].size
 
     start = out.size
@@ -191,6 +211,7 @@ simd fn add_lines(
     text[..name.size].copy_from(name)
     text[tag_start..tag_start + tag.size].copy_from(tag)
     text[date_start..date_start + date_size].copy_from(words.last_items(date_size + 1)[..date_size])
+    text[onset_start..chain_start].copy_from(chains.text[ending.end..ending.end + widths.onset])
     text[chain_end + 1] = '>'
     text[chain_end + 3..chain_end + 3 + tag.size].copy_from(tag)
     text[chain_end + 3 + tag.size..text.size - 1].copy_from(words)

@@ -8,10 +8,16 @@ fn padded(text: Str, width: Int) -> Text {
 }
 
 // Words the model's links, one line at a time.
-fn plain_listing(records: Records, all: [Stay], herds: [Text], linger: Int) -> Text {
+fn plain_listing(
+  records: Records,
+  all: [Stay],
+  herds: [Text],
+  linger: Int,
+  incubation: Incubation?,
+) -> Text {
   var chains = Map<Text, Text>(), rows = List<(Int, Int, Text)>()
   chains[all[0].animal] = all[0].animal
-  for link in model.links(all, all[0].animal, 0, linger, 0) {
+  for link in model.links(all, all[0].animal, 0, linger, incubation else 0) {
     before = chains.get(link.source) else panic("a source comes before its contacts")
     chains[link.animal] = "{before} > {link.animal} ({link.paddock}, {date_of(i32(link.day))})"
     animal = records.find_animal(link.animal) else panic("a contact has a stay")
@@ -23,23 +29,26 @@ fn plain_listing(records: Records, all: [Stay], herds: [Text], linger: Int) -> T
   if rows.is_empty() { return "" }
   herd_width = (herds.map(name => unicode.display_width(name)) + [4]).max() else 0
   tag_width = (rows.map(row => unicode.display_width(row.2)) + [6]).max() else 0
-  var text = "\n{padded("herd", herd_width)}{padded("animal", tag_width)}exposed     chain\n"
+  var text = "\n{padded("herd", herd_width)}{padded("animal", tag_width)}exposed     "
+  text.add(if incubation is none { "chain\n" } else { "contagious from  chain\n" })
   for (place, day, tag) in rows.sorted() {
     text.add("{padded(herds[place], herd_width)}{padded(tag, tag_width)}{date_of(i32(day))}  ")
+    if incubation is some(days) { text.add(padded("{date_of(i32(day + days))}", 15)) }
     text.add("{chains.get(tag) else panic("each contact has a chain")}\n")
   }
 
   text
 }
 
-fn check(all: [Stay], linger: Linger) {
+fn check(all: [Stay], linger: Linger, incubation: Incubation? = none) {
   records = records_of(all)
-  assumption = Assumption { sick: AnimalId(0), since: 0, linger }
+  assumption = Assumption { sick: AnimalId(0), since: 0, linger, incubation: incubation else 0 }
+  given = Given { incubation: incubation is not none, until: false }
   found = trace.find_contacts(records, assumption)
   var listing = List<u8>()
-  write_contacts(records, assumption, found, bytes => listing.extend(bytes))
+  write_contacts(records, assumption, found, given, bytes => listing.extend(bytes))
   herds = found.herds.map(each => "{records.herd_name(each.herd)}")
-  expect listing == plain_listing(records, all, herds, linger).bytes
+  expect listing == plain_listing(records, all, herds, linger, incubation).bytes
 }
 
 test "it lists what a plain version does, whatever the names' widths" {
@@ -52,6 +61,7 @@ test "it lists what a plain version does, whatever the names' widths" {
     })
 
     check(all, seed % 3)
+    check(all, seed % 3, incubation: seed % 7)
   }
 }
 

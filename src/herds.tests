@@ -1,6 +1,7 @@
 import ./chains
 import ./contagion { Assumption }
 import ./helpers { records_of, stay }
+import ./report { Given }
 import ./spread
 import ./trace
 
@@ -23,7 +24,8 @@ test "herds go by earliest exposure, then by most contacts, and then by name" {
   expect spread.find_herds(records, assumption) == found.herds
 
   var listing = ""
-  chains.write_contacts(records, assumption, found, bytes => listing.add(bytes.utf8_lossy()))
+  given = Given { incubation: false, until: false }
+  chains.write_contacts(records, assumption, found, given, bytes => listing.add(bytes.utf8_lossy()))
   rows = listing.lines()[2..].map(line => line.words().list())
   ranked = found.herds.map(each => {
     name = records.herd_name(each.herd)

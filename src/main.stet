@@ -5,13 +5,12 @@ import system
 import time
 import ./chains
 import ./clashes
-import ./contagion { Assumption }
 import ./loading { BadRecord, Input }
-import ./records { AnimalId, Records }
+import ./records { Records }
 import ./report { Given }
 import ./spread
-import ./stays { Day, Linger }
-import ./sweep
+import ./stays { Incubation, Linger }
+import ./sweep { Choices }
 import ./trace
 
 type Files = List<cli.FileOrDash> where it.size > 0
@@ -19,20 +18,25 @@ type Lingers = List<Linger> where it.size > 0
 
 // Finds the cattle that shared ground with a sick animal, directly or through others.
 // Each FILE is CSV with the columns animal, herd, paddock, arrived and left.
-// Repeat --linger or --since to try every combination of them.
+// Repeat --since, --linger or --incubation to try every combination of them.
+// Incubation is the time until an animal is contagious, not until it looks sick.
 data Options {
-  files: Files,            // a list of stays, or - for standard input
-  sick: Text,              // the sick animal's tag
-  linger: Lingers,         // days that ground stays contaminated after an animal leaves
-  since: List<time.Date>,  // when it became contagious, as YYYY-MM-DD (default: its first stay)
-  until: time.Date?,       // the last day to trace, as YYYY-MM-DD (default: no limit)
-  herds_only: Bool,        // list the herds, without each contact and its chain
+  files: Files,     // a list of stays, or - for standard input
+  sick: Text,       // the sick animal's tag
+  linger: Lingers,  // days that ground stays contaminated after an animal leaves
+  // days from a contact's exposure until it's contagious (default: 0)
+  incubation: List<Incubation>,
+  // when the sick one became contagious, as YYYY-MM-DD (default: its first stay)
+  since: List<time.Date>,
+  until: time.Date?,  // the last day to trace, as YYYY-MM-DD (default: no limit)
+  herds_only: Bool,   // list the herds, without each contact and its chain
 }
 
 Options is cli.Cli {
   files as "FILE",
   sick as "--sick TAG",
   linger as "--linger DAYS",
+  incubation as "--incubation DAYS",
   since as "--since DATE",
   until as "--until DATE"
 }
@@ -69,42 +73,42 @@ fn run(options: Options) {
 
   var start_days = options.since.map(date => stays.day_of(date))
   if start_days.is_empty() { start_days.push(records.first_arrival(sick)) }
-  until = options.until.map(date => stays.day_of(date)) else stays.last_day
-  given = Given { until: options.until is not none }
+  choices = Choices {
+    sick,
+    start_days,
+    lingers: options.linger,
+    incubations: if options.incubation.is_empty() { [0] } else { options.incubation },
+    until: options.until.map(date => stays.day_of(date)) else stays.last_day,
+  }
+
+  given = Given { incubation: not options.incubation.is_empty(), until: options.until is not none }
   {
     if options.herds_only {
-      print_herds(records, sick, start_days, options.linger, until, given)
+      print_herds(records, choices, given)
     } else {
-      print_chains(records, sweep.combinations(sick, start_days, options.linger, until), given)
+      print_chains(records, choices, given)
     }
   } catch e {
     fail Failure { exit_code: output_lost, lines: ["the output is incomplete: {e}"] }
   }
 }
 
-fn print_herds(
-  records: Records,
-  sick: AnimalId,
-  start_days: [Day],
-  lingers: [Linger],
-  until: Day,
-  given: Given,
-) {
+fn print_herds(records: Records, choices: Choices, given: Given) {
   proved require clashes.has_none(records)
 
-  assumptions = sweep.combinations(sick, start_days, lingers, until)
-  found = spread.find_all_herds(records, sick, start_days, lingers, until)
+  assumptions = sweep.combinations(choices)
+  found = spread.find_all_herds(records, choices)
   print(report.summaries(records, assumptions, found, given))
 }
 
-fn print_chains(records: Records, assumptions: [Assumption], given: Given) {
+fn print_chains(records: Records, choices: Choices, given: Given) {
   proved require clashes.has_none(records)
 
-  for at, assumption in assumptions {
+  for at, assumption in sweep.combinations(choices) {
     if at > 0 { print("\n") }
     found = trace.find_contacts(records, assumption)
     print(report.summary(records, assumption, found.herds, given))
-    chains.write_contacts(records, assumption, found, bytes => print(bytes))
+    chains.write_contacts(records, assumption, found, given, bytes => print(bytes))
   }
 }
 

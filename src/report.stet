@@ -10,7 +10,7 @@ import ./stays { date_of }
 const max_clashes_shown = 20
 
 // Which options the vet gave. A report only mentions those, whatever their values.
-pub data Given { until: Bool }
+pub data Given { incubation: Bool, until: Bool }
 
 // Gives the summary for each assumption, with a blank line between them.
 pub fn summaries(
@@ -44,7 +44,12 @@ pub fn summary(
   linger = assumption.linger.with_noun("day", "days")
   var text = "Sick animal: {records.tag(sick)}, of {records.herd_name(sick.herd)}\n"
   if given.until { text.add("Traced until: {date_of(assumption.until)}\n") }
-  text.add("Assuming: contagious from {date_of(assumption.since)}, and lingering for {linger}\n")
+  text.add("Assuming: contagious from {date_of(assumption.since)}, ")
+  if given.incubation {
+    text.add("incubating for {assumption.incubation.with_noun("day", "days")}, ")
+  }
+
+  text.add("and lingering for {linger}\n")
   if not ranked.is_empty() {
     text.add(herd_table(records, ranked))
   } else if assumption.until < assumption.since {

@@ -9,32 +9,33 @@ import ./contagion { Assumption, is_contact }
 import ./groups { Group }
 import ./herds { ExposedHerd, are_right, contacts, has_right_counts, total }
 import ./index { Arrival }
-import ./records { AnimalId, GroupId, PaddockId, Records }
-import ./stays { Day, Linger }
-import ./sweep { Sweep, combinations, groups_at_once, has_arrived, last_fouled }
+import ./records { GroupId, PaddockId, Records }
+import ./stays { Linger }
+import ./sweep { Choices, Sweep, combinations, groups_at_once, has_arrived, last_fouled }
 
-// Returns the herds for each starting day in turn, with each lingering period.
+// Returns the herds for each combination in turn.
 //
-// An earlier start or a longer period never loses a contact. So if a start's shortest period finds
-// as many as the most cautious assumption of all, its other periods find just those animals. They
-// only have to be followed until each herd's first exposure, which comes early in a large outbreak.
-pub fn find_all_herds(
-  records: Records,
-  sick: AnimalId,
-  start_days: [Day],
-  lingers: [Linger],
-  until: Day,
-) -> List<List<ExposedHerd>> {
-  claim result.size == start_days.size * lingers.size
-  claim every at, assumption in combinations(sick, start_days, lingers, until) {
-    are_right(records, assumption, result[at])
+// An earlier start, a longer lingering period or a shorter incubation never loses a contact. So if
+// the shortest lingering period finds as many as the most cautious assumption of all, the other
+// periods find just those animals. They only have to be followed until each herd's first exposure,
+// which comes early in a large outbreak.
+pub fn find_all_herds(records: Records, choices: Choices) -> List<List<ExposedHerd>> {
+  claim result.size == combinations(choices).size
+  claim every at, assumption in combinations(choices) { are_right(records, assumption, result[at]) }
+
+  all = combinations(choices)
+  earliest = choices.start_days.min() else return []
+  shortest = choices.lingers.min() else return []
+  quickest = choices.incubations.min() else return []
+  most_cautious = Assumption {
+    sick: choices.sick,
+    since: earliest,
+    linger: choices.lingers.max() else shortest,
+    incubation: quickest,
+    until: choices.until,
   }
 
-  all = combinations(sick, start_days, lingers, until)
-  earliest = start_days.min() else return []
-  shortest = lingers.min() else return []
-  most_cautious = Assumption { sick, since: earliest, linger: lingers.max() else shortest, until }
-  var bounds = combinations(sick, start_days, [shortest], until)
+  var bounds = combinations(Choices { ..choices, lingers: [shortest] })
   bounds.push_unique(most_cautious)
   var found = Map<Assumption, List<ExposedHerd>>()
   for at, own in parallel.map(bounds, bound => find_herds(records, bound)) {

@@ -1,6 +1,6 @@
 import ./helpers { Stay, World, records_of }
 import ./model
-import ./stays { Incubation }
+import ./stays { Day, Incubation }
 
 // Each animal is given a herd of its own, so that the herds show every animal's day.
 fn check_against_model(given: [Stay], since: Int, linger: Linger, incubation: Incubation = 0) {
@@ -59,14 +59,21 @@ test "it agrees with the model under incubation, in busy worlds, mobs and crowds
 }
 
 // This also checks the counts and days of herds that have many animals.
-fn check_together(all: [Stay], start_days: [Day], lingers: [Linger], until: Day = stays.last_day) {
+fn check_together(
+  all: [Stay],
+  start_days: [Day],
+  lingers: [Linger],
+  incubations: [Incubation] = [0],
+  until: Day = stays.last_day,
+) {
   records = records_of(all)
   sick = records.find_animal(all[0].animal) else panic("the sick animal has a stay")
-  found = find_all_herds(records, sick, start_days, lingers, until)
-  expect found.size == start_days.size * lingers.size
-  for at, Assumption { since, linger, .. } in combinations(sick, start_days, lingers, until) {
+  choices = Choices { sick, start_days, lingers, incubations, until }
+  found = find_all_herds(records, choices)
+  expect found.size == start_days.size * lingers.size * incubations.size
+  for at, Assumption { since, linger, incubation, .. } in combinations(choices) {
     var days = Map<Text, List<Int>>()
-    for tag, exposure in model.exposures(all, all[0].animal, since, linger, 0) {
+    for tag, exposure in model.exposures(all, all[0].animal, since, linger, incubation) {
       animal = records.find_animal(tag) else panic("a contact has a stay")
       herd = records.herd_name(records.animals[animal].herd)
       if exposure.links > 0 and exposure.day <= until {
@@ -90,12 +97,20 @@ test "assumptions that are tried together each agree with the model" {
 
 test "a last day cuts each of them short, even if it's before some of their starts" {
   for seed in 0..25 {
-    check_together(helpers.mob_stays(u64(seed)), [12, 0, 25], [2, 0, 9], i32(seed * 2 - 2))
+    check_together(helpers.mob_stays(u64(seed)), [12, 0, 25], [2, 0, 9], until: i32(seed * 2 - 2))
     check_together(
       World { seed: u64(seed), size: 120 }.stays(),
       [-30, 0],
       [4, 1],
-      i32(seed * 3 - 31),
+      until: i32(seed * 3 - 31),
     )
+  }
+}
+
+test "incubations that are tried together each agree with the model" {
+  for seed in 0..25 {
+    until = if seed % 3 == 0 { stays.last_day } else { i32(seed * 2) }
+    check_together(helpers.mob_stays(u64(seed)), [12, 0], [2, 0, 9], [5, seed % 2, 5], until)
+    check_together(World { seed: u64(seed), size: 120 }.stays(), [-30], [30, 1], [0, 9], until)
   }
 }

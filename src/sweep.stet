@@ -18,27 +18,45 @@ import ./legs { Leg, Legs, Member, is_member }
 import ./records { AnimalId, GroupId, PaddockId, Records }
 import ./stays { Day, Incubation, Linger, includes }
 
-// Returns each starting day in turn, with each lingering period.
-pub fn combinations(
+// What the vet wants to try.
+pub data Choices {
   sick: AnimalId,
-  start_days: [Day],
-  lingers: [Linger],
+  start_days: List<Day>,
+  lingers: List<Linger>,
+  incubations: List<Incubation>,
   until: Day,
-) -> List<Assumption> {
-  claim result.size == start_days.size * lingers.size
+}
+
+// Returns each starting day in turn, with each lingering period, and that with each incubation.
+pub fn combinations(choices: Choices) -> List<Assumption> {
+  claim result.size == choices.start_days.size * choices.lingers.size * choices.incubations.size
   claim every each in result {
-    each.sick == sick
-      and each.until == until
-      and start_days.has(each.since)
-      and lingers.has(each.linger)
+    each.sick == choices.sick
+      and choices.start_days.has(each.since)
+      and choices.lingers.has(each.linger)
+      and choices.incubations.has(each.incubation)
+      and each.until == choices.until
   }
 
   // No assumption that the vet asked for is left out.
-  claim every since in start_days {
-    every linger in lingers { result.has(Assumption { sick, since, linger, until }) }
+  claim every since in choices.start_days {
+    every linger in choices.lingers {
+      every incubation in choices.incubations {
+        result.has(Assumption {
+          sick: choices.sick,
+          since,
+          linger,
+          incubation,
+          until: choices.until,
+        })
+      }
+    }
   }
 
-  start_days.flat_map(since => lingers.map(linger => Assumption { sick, since, linger, until }))
+  Choices { sick, start_days, lingers, incubations, until } = choices
+  start_days.flat_map(since => lingers.flat_map(linger => {
+    incubations.map(incubation => Assumption { sick, since, linger, incubation, until })
+  }))
 }
 
 // `narrow` waits until there have been this many arrivals for each animal that it would look at.
