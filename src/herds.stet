@@ -1,16 +1,37 @@
 // Decides which herds to examine first.
 part proofs/herds
 
-import ./contagion { Assumption, is_contact, is_exposed_by }
+import ./contagion { Assumption, is_contact, is_contagious, is_exposed_by }
 import ./records { Animal, AnimalId, HerdId, Records, count_in, is_in }
 import ./stays { Day }
 import ./sweep { has_animal, is_distinct }
 
-pub data ExposedHerd { herd: HerdId, first_exposed: Day, contact_count: u32 }
+// `contagious_count` is how many of the contacts are contagious by the last day traced.
+pub data ExposedHerd { herd: HerdId, first_exposed: Day, contact_count: u32, contagious_count: u32 }
 
 // Says, for each animal, whether it's a contact.
 pub spec fn contacts(records: Records, assumption: Assumption) -> [Bool] {
   range_list(0, records.animals.size).map(animal => is_contact(records, assumption, animal))
+}
+
+// Says, for each animal, whether it's a contact that's contagious by the last day traced.
+pub spec fn contagious_contacts(records: Records, assumption: Assumption) -> [Bool] {
+  range_list(0, records.animals.size).map(animal => {
+    animal != Int(assumption.sick) and is_contagious(records, assumption, animal, assumption.until)
+  })
+}
+
+pub spec fn has_contagious_counts(
+  records: Records,
+  assumption: Assumption,
+  herds: [ExposedHerd],
+) -> Bool {
+  opaque
+
+  every each in herds {
+    each.contagious_count
+      == count_in(records.animals, contagious_contacts(records, assumption), Int(each.herd))
+  }
 }
 
 // Each contact's herd is listed, no herd is listed twice, and each has its number of contacts.
@@ -67,6 +88,7 @@ pub spec fn are_right(records: Records, assumption: Assumption, herds: [ExposedH
   opaque
 
   has_right_counts(records.animals, contacts(records, assumption), herds)
+    and has_contagious_counts(records, assumption, herds)
     and is_ranked(herds)
     and every each in herds {
       is_first_exposure(records, assumption, Int(each.herd), each.first_exposed)
@@ -164,22 +186,31 @@ pub fn Tally.add(edit self, records: Records, newcomers: [AnimalId], day: Day) {
   }
 }
 
-// Returns the herds that have contacts, in the order to examine them.
-pub fn Tally.ranked(self, records: Records, unexposed: [AnimalId]) -> List<ExposedHerd> {
+// Returns the herds that have contacts, in the order to examine them. `incubating` has the contacts
+// that aren't contagious by the last day traced.
+pub fn Tally.ranked(
+  self,
+  records: Records,
+  unexposed: [AnimalId],
+  incubating: [AnimalId],
+) -> List<ExposedHerd> {
   proved require @is_for(records), @has_all_by(records, @assumption.until)
-  proved require is_distinct(unexposed), not has_animal(unexposed, Int(@assumption.sick))
-  proved require every number in 0..records.animals.size {
-    has_animal(unexposed, number) != is_exposed_by(records, @assumption, number, @assumption.until)
-  }
-
+  spec everyone = others(records, @assumption.sick)
+  spec exposed = contacts(records, @assumption)
+  spec contagious = contagious_contacts(records, @assumption)
+  proved require is_difference(unexposed, everyone, exposed)
+  proved require is_difference(incubating, exposed, contagious)
   claim are_right(records, @assumption, result)
 
-  counts = without(records, @sizes, unexposed, @assumption)
+  counts = without(records, @sizes, unexposed, proof_only(everyone), proof_only(exposed))
+  contagious_counts =
+    without(records, counts, incubating, proof_only(exposed), proof_only(contagious))
   var herds = List<ExposedHerd>()
   for at, day in @first_exposures {
     invariant every each in herds {
       Int(each.herd) < at
         and each.contact_count == counts[Int(each.herd)]
+        and each.contagious_count == contagious_counts[Int(each.herd)]
         and @first_exposures[Int(each.herd)] == each.first_exposed
     }
 
@@ -192,37 +223,36 @@ pub fn Tally.ranked(self, records: Records, unexposed: [AnimalId]) -> List<Expos
     }
 
     first_exposed = day else continue
-    herds.push(ExposedHerd { herd: HerdId(u32(at)), first_exposed, contact_count: counts[at] })
+    herds.push(ExposedHerd {
+      herd: HerdId(u32(at)),
+      first_exposed,
+      contact_count: counts[at],
+      contagious_count: contagious_counts[at],
+    })
   }
 
   rank(records, herds, @assumption)
 }
 
-// Takes the unexposed animals from their herds' sizes.
+// Takes the animals from their herds' counts.
 fn without(
   records: Records,
   sizes: [u32],
-  unexposed: [AnimalId],
-  _assumption: ProofOnly<Assumption>,
+  animals: [AnimalId],
+  _before: ProofOnly<List<Bool>>,
+  _after: ProofOnly<List<Bool>>,
 ) -> List<u32> {
-  proved require has_other_sizes(records, _assumption.sick, sizes)
-  proved require is_distinct(unexposed), not has_animal(unexposed, Int(_assumption.sick))
-  proved require every number in 0..records.animals.size {
-    has_animal(unexposed, number) != is_exposed_by(records, _assumption, number, _assumption.until)
-  }
-
+  proved require _before.size == records.animals.size, is_difference(animals, _before, _after)
+  proved require every herd, size in sizes { size == count_in(records.animals, _before, herd) }
   claim result.size == sizes.size
-  claim every herd, count in result {
-    count == count_in(records.animals, contacts(records, _assumption), herd)
-  }
+  claim every herd, count in result { count == count_in(records.animals, _after, herd) }
 
   var counts = copy sizes
-  spec var marked = others(records, _assumption.sick)
-  for done, animal in unexposed {
+  spec var marked = _before
+  for done, animal in animals {
     invariant every herd, count in counts { count == count_in(records.animals, marked, herd) }
-    invariant every number, is_marked in marked {
-      is_marked
-        == (number != Int(_assumption.sick) and every k in 0..done { Int(unexposed[k]) != number })
+    invariant marked.size == _before.size and every number, is_marked in marked {
+      is_marked == (_before[number] and every k in 0..done { Int(animals[k]) != number })
     }
 
     counts[Int(animal.herd)] -= 1
@@ -230,7 +260,7 @@ fn without(
     spec marked = marked.with_item_at(Int(animal), false)
   }
 
-  prove marked == contacts(records, _assumption)
+  prove marked == _after
   counts
 }
 
@@ -238,6 +268,7 @@ fn without(
 pub fn Tally.ranked_like(self, records: Records, other: [ExposedHerd]) -> List<ExposedHerd> {
   proved require @is_for(records)
   spec may_trust = has_right_counts(records.animals, contacts(records, @assumption), other)
+    and has_contagious_counts(records, @assumption, other)
   claim if may_trust { are_right(records, @assumption, result) }
 
   herds = other.map(each => {
@@ -256,6 +287,7 @@ fn rank(
   _assumption: ProofOnly<Assumption>,
 ) -> List<ExposedHerd> {
   spec has_counts = has_right_counts(records.animals, contacts(records, _assumption), herds)
+    and has_contagious_counts(records, _assumption, herds)
   proved require every each in herds {
     is_first_exposure(records, _assumption, Int(each.herd), each.first_exposed)
   }

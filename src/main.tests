@@ -641,3 +641,66 @@ test "a wrong --incubation gives 2, and is named" with scenarios {
     expect result.exit_code == 2 and result.stdout == "" and result.stderr.contains("--incubation")
   })
 }
+
+test "a contact that's still incubating is listed, but isn't counted as contagious" with scenarios {
+  report = """
+    Sick animal: S1, of Alder
+    Traced until: 2026-03-20
+    Assuming: contagious from 2026-03-01, incubating for 7 days, and lingering for 2 days
+    3 possible contacts in 2 herds, earliest exposure first.
+
+    herd   first exposed  contacts  contagious  herd size
+    Birch  2026-03-05            2           2          2
+    Cedar  2026-03-14            1           0          2
+
+    herd   animal  exposed     contagious from  chain
+    Birch  B1      2026-03-05  2026-03-12       S1 > B1 (Creek, 2026-03-05)
+    Birch  B2      2026-03-13  2026-03-20       S1 > B1 (Creek, 2026-03-05) > B2 (Birch home, 2026-03-13)
+    Cedar  C1      2026-03-14  2026-03-21       S1 > B1 (Creek, 2026-03-05) > C1 (Creek, 2026-03-14)
+
+    """
+  check_report("--linger 2 --incubation 7 --until 2026-03-20", report)
+}
+
+test "--herds-only counts the contagious for each combination" with scenarios {
+  report = """
+    Sick animal: S1, of Alder
+    Traced until: 2026-03-21
+    Assuming: contagious from 2026-03-01, incubating for 7 days, and lingering for 2 days
+    4 possible contacts in 2 herds, earliest exposure first.
+
+    herd   first exposed  contacts  contagious  herd size
+    Birch  2026-03-05            2           2          2
+    Cedar  2026-03-14            2           1          2
+
+    Sick animal: S1, of Alder
+    Traced until: 2026-03-21
+    Assuming: contagious from 2026-03-01, incubating for 0 days, and lingering for 2 days
+    4 possible contacts in 2 herds, earliest exposure first.
+
+    herd   first exposed  contacts  contagious  herd size
+    Birch  2026-03-05            2           2          2
+    Cedar  2026-03-14            2           2          2
+
+    Sick animal: S1, of Alder
+    Traced until: 2026-03-21
+    Assuming: contagious from 2026-03-01, incubating for 7 days, and lingering for 14 days
+    4 possible contacts in 2 herds, earliest exposure first.
+
+    herd   first exposed  contacts  contagious  herd size
+    Birch  2026-03-05            2           2          2
+    Cedar  2026-03-14            2           1          2
+
+    Sick animal: S1, of Alder
+    Traced until: 2026-03-21
+    Assuming: contagious from 2026-03-01, incubating for 0 days, and lingering for 14 days
+    4 possible contacts in 2 herds, earliest exposure first.
+
+    herd   first exposed  contacts  contagious  herd size
+    Birch  2026-03-05            2           2          2
+    Cedar  2026-03-14            2           2          2
+
+    """
+  options = "--linger 2 --linger 14 --incubation 7 --incubation 0 --until 2026-03-21"
+  check_report("{options} --herds-only", report)
+}

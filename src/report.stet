@@ -8,6 +8,7 @@ import ./records { Records }
 import ./stays { date_of }
 
 const max_clashes_shown = 20
+const contagious_column = 3
 
 // Which options the vet gave. A report only mentions those, whatever their values.
 pub data Given { incubation: Bool, until: Bool }
@@ -51,7 +52,7 @@ pub fn summary(
 
   text.add("and lingering for {linger}\n")
   if not ranked.is_empty() {
-    text.add(herd_table(records, ranked))
+    text.add(herd_table(records, ranked, given))
   } else if assumption.until < assumption.since {
     text.add("No possible contacts, but the trace ends before that day.\n")
   } else if records.groups_of(sick).all(group => group.stay.last < assumption.since) {
@@ -65,20 +66,25 @@ pub fn summary(
   text
 }
 
-fn herd_table(records: Records, ranked: [ExposedHerd]) -> Text {
-  var rows: List<List<Text>> = [["herd", "first exposed", "contacts", "herd size"]]
+fn herd_table(records: Records, ranked: [ExposedHerd], given: Given) -> Text {
+  var rows: List<List<Text>> = [["herd", "first exposed", "contacts", "contagious", "herd size"]]
   for each in ranked {
     rows.push([
       records.herd_name(each.herd),
       "{date_of(each.first_exposed)}",
       Int(each.contact_count).with_commas(),
+      Int(each.contagious_count).with_commas(),
       records.herd_size(each.herd).with_commas(),
     ])
   }
 
+  if not (given.incubation and given.until) {
+    for edit row in rows { _ = row.remove(contagious_column) }
+  }
+
   contacts = herds.contact_count(ranked).with_noun("possible contact", "possible contacts")
   heading = "{contacts} in {ranked.size.with_noun("herd", "herds")}, earliest exposure first."
-  "{heading}\n\n{unicode.format_table(rows, [:left, :left, :right, :right])}"
+  "{heading}\n\n{unicode.format_table(rows, [:left, :left, :right, :right, :right])}"
 }
 
 // Returns the lines that say which tags clash, and what to do about it.

@@ -62,7 +62,9 @@ fn find_between(
   least_cautious = Assumption { ..assumption, linger: shortest }
   fewest = found.get(least_cautious) else panic("it's one of the bounds")
   most = found.get(most_cautious) else panic("it's one of the bounds")
-  is_known = herds.contact_count(fewest) == herds.contact_count(most)
+
+  // Under incubation, the same contacts may turn contagious on other days.
+  is_known = assumption.incubation == 0 and herds.contact_count(fewest) == herds.contact_count(most)
   proof if is_bounded and is_known {
     equal_totals_settle_the_counts(records, least_cautious, fewest, assumption, most_cautious, most)
   }
@@ -78,6 +80,7 @@ pub fn find_herds(
 ) -> List<ExposedHerd> {
   spec may_trust = if known is some(expected) {
     has_right_counts(records.animals, contacts(records, assumption), expected)
+      and herds.has_contagious_counts(records, assumption, expected)
   } else {
     true
   }

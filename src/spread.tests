@@ -1,6 +1,7 @@
-import ./helpers { Stay, World, records_of }
+import ./helpers { Stay, World, records_of, stay }
 import ./model
 import ./stays { Day, Incubation }
+import ./trace
 
 // Each animal is given a herd of its own, so that the herds show every animal's day.
 fn check_against_model(given: [Stay], since: Int, linger: Linger, incubation: Incubation = 0) {
@@ -71,7 +72,8 @@ fn check_together(
   choices = Choices { sick, start_days, lingers, incubations, until }
   found = find_all_herds(records, choices)
   expect found.size == start_days.size * lingers.size * incubations.size
-  for at, Assumption { since, linger, incubation, .. } in combinations(choices) {
+  for at, assumption in combinations(choices) {
+    Assumption { since, linger, incubation, .. } = assumption
     var days = Map<Text, List<Int>>()
     for tag, exposure in model.exposures(all, all[0].animal, since, linger, incubation) {
       animal = records.find_animal(tag) else panic("a contact has a stay")
@@ -81,10 +83,16 @@ fn check_together(
       }
     }
 
-    expected = days.map((herd, own) => (own.sorted()[0], -own.size, "{herd}")).sorted()
-    expect expected == found[at].map(each => {
-      (Int(each.first_exposed), -Int(each.contact_count), "{records.herd_name(each.herd)}")
+    expected = days.map((herd, own) => {
+      (own.sorted()[0], -own.size, "{herd}", own.count(day => day + incubation <= until))
     })
+
+    expect expected.sorted() == found[at].map(each => {
+      name = "{records.herd_name(each.herd)}"
+      (Int(each.first_exposed), -Int(each.contact_count), name, Int(each.contagious_count))
+    })
+
+    expect trace.find_contacts(records, assumption).herds == found[at]
   }
 }
 
@@ -113,4 +121,16 @@ test "incubations that are tried together each agree with the model" {
     check_together(helpers.mob_stays(u64(seed)), [12, 0], [2, 0, 9], [5, seed % 2, 5], until)
     check_together(World { seed: u64(seed), size: 120 }.stays(), [-30], [30, 1], [0, 9], until)
   }
+}
+
+test "lingering periods that find the same contacts may differ in how many are contagious" {
+  all = [
+    stay("A", "creek", 0, 0),
+    stay("B", "creek", 0, 0),
+    stay("C", "creek", 2, 2),
+    stay("A", "ridge", 9, 9),
+    stay("C", "ridge", 9, 9),
+  ]
+
+  check_together(all, [0], [0, 1, 2, 3], [0, 5], until: i32(each(0..16)))
 }

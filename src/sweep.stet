@@ -377,7 +377,14 @@ pub fn Sweep.herds(self) -> List<ExposedHerd> {
   proved require @has_exposed_all()
   claim are_right(@records, @assumption, result)
 
-  @tally.ranked(@records, @unexposed())
+  @tally.ranked(@records, @unexposed(), @still_incubating())
+}
+
+// The sweep may have stopped early, so some in the queue may be contagious by the last day.
+fn Sweep.still_incubating(self) -> List<AnimalId> {
+  @incubating.filter_map(case => {
+    if @assumption.until - case.exposed < @assumption.incubation { case.animal } else { none }
+  })
 }
 
 simd fn Sweep.unexposed(self) -> List<AnimalId> {

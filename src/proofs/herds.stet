@@ -15,6 +15,16 @@ spec fn has_other_sizes(records: Records, sick: AnimalId, sizes: [u32]) -> Bool 
   }
 }
 
+// The list has each animal once that's marked before but not after, and no mark is new.
+spec fn is_difference(animals: [AnimalId], before: [Bool], after: [Bool]) -> Bool {
+  before.size == after.size
+    and is_distinct(animals)
+    and (every animal in animals { before.get(Int(animal)) == true })
+    and every number, is_marked in after {
+      is_marked == (before[number] and not has_animal(animals, number))
+    }
+}
+
 proof fn unmark(animals: [Animal], marked: [Bool], number: Int) {
   require marked.size == animals.size, 0 <= number < marked.size, marked[number]
   claim every herd: Int {
