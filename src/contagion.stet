@@ -115,7 +115,7 @@ pub proof fn chains_follow_each_pair_of_stays(
   records: Records,
   assumption: Assumption,
   source: Int,
-  exposed: Day,
+  contagious: Day,
   from: Size,
   animal: Int,
   to: Size,
@@ -123,14 +123,22 @@ pub proof fn chains_follow_each_pair_of_stays(
   require from < records.groups.size, is_member(records.legs.all, source, from)
   require to < records.groups.size, is_member(records.legs.all, animal, to)
   require records.groups[from].paddock == records.groups[to].paddock
-  require is_exposed_by(records, assumption, source, exposed)
+  require is_contagious(records, assumption, source, contagious)
 
   spec first =
-    exposure(records.groups[from].stay, exposed, assumption.linger, records.groups[to].stay)
+    exposure(records.groups[from].stay, contagious, assumption.linger, records.groups[to].stay)
   claim if first is some(day) { is_exposed_by(records, assumption, animal, day) }
 
   if first is some(day) {
-    link_extends(records, assumption, source, exposed, Int(records.groups[to].paddock), animal, day)
+    link_extends(
+      records,
+      assumption,
+      source,
+      contagious,
+      Int(records.groups[to].paddock),
+      animal,
+      day,
+    )
   }
 }
 
@@ -149,7 +157,8 @@ pub proof fn nobody_is_exposed_before_the_start(records: Records, assumption: As
   }
 }
 
-// Over a whole trace, an earlier start or a longer lingering period loses or delays no contact.
+// Over a whole trace, an earlier start, a longer lingering period or a shorter incubation loses or
+// delays no contact.
 pub proof fn caution_loses_no_contact(
   records: Records,
   assumption: Assumption,
@@ -159,6 +168,7 @@ pub proof fn caution_loses_no_contact(
 ) {
   require cautious.sick == assumption.sick
   require cautious.since <= assumption.since, cautious.linger >= assumption.linger
+  require cautious.incubation <= assumption.incubation
   require is_exposed_by(records, assumption, animal, day)
   claim is_exposed_by(records, cautious, animal, day)
 

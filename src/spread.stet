@@ -87,7 +87,11 @@ pub fn find_herds(
 
   claim if may_trust { are_right(records, assumption, result) }
 
-  if assumption.until < assumption.since { return [] }
+  if assumption.until < assumption.since {
+    proof herds.nobody_is_exposed_in_no_time(records, assumption)
+    return []
+  }
+
   var sweep = Sweep.new(records, assumption)
   var spread = Spread {
     linger: assumption.linger,
@@ -120,14 +124,15 @@ type Spread {
 }
 
 fn Spread.arrive(edit self, records: Records, edit sweep: Sweep) {
-  proved require @is_in_step(records, sweep), sweep.has_only_arrivals()
+  proved require @is_in_step(records, sweep), sweep.has_only_news(), sweep.has_true_alerts()
   proved require @contaminating.is_empty(), @reaching.is_empty()
   claim @has_all_work(records, sweep)
 
   @contaminating.extend(sweep.alerts.map(alert => alert.id))
   arrivals = records.index.arriving(sweep.today)
   for done, Arrival { id, paddock } in arrivals {
-    invariant @is_in_step(records, sweep) and sweep.has_only_arrivals()
+    invariant @is_in_step(records, sweep) and sweep.has_only_news()
+    invariant every alert in sweep.alerts { @contaminating.has(alert.id) }
     invariant may_contaminate(sweep, @contaminating) and sweep.may_reach(@reaching)
     invariant every k in 0..done {
       earlier = arrivals[k].id

@@ -10,7 +10,8 @@ part proofs/sweep
 
 import ./bits { Bits, has_bit }
 import ./contagion {
-  Assumption, Link, contaminates, is_earliest, is_exposed_by, leads_to, stands_in,
+  Assumption, Link, contaminates, is_contagious, is_earliest, is_exposed_by, leads_to, stands_in,
+  wait_of,
 }
 import ./herds { ExposedHerd, Tally, are_right }
 import ./index { Present, are_present, has_id }
@@ -53,10 +54,32 @@ pub fn combinations(choices: Choices) -> List<Assumption> {
     }
   }
 
-  Choices { sick, start_days, lingers, incubations, until } = choices
-  start_days.flat_map(since => lingers.flat_map(linger => {
-    incubations.map(incubation => Assumption { sick, since, linger, incubation, until })
-  }))
+  choices.start_days.flat_map(since => combinations_from(choices, since))
+}
+
+fn combinations_from(choices: Choices, since: Day) -> List<Assumption> {
+  claim result.size == choices.lingers.size * choices.incubations.size
+  claim every each in result { each.since == since and choices.allows(each) }
+  claim every linger in choices.lingers {
+    every incubation in choices.incubations {
+      result.has(choices.with_values(since, linger, incubation))
+    }
+  }
+
+  choices.lingers.flat_map(linger => {
+    choices.incubations.map(incubation => choices.with_values(since, linger, incubation))
+  })
+}
+
+fn Choices.with_values(self, since: Day, linger: Linger, incubation: Incubation) -> Assumption {
+  Assumption { sick: @sick, since, linger, incubation, until: @until }
+}
+
+spec fn Choices.allows(self, each: Assumption) -> Bool {
+  each.sick == @sick
+    and each.until == @until
+    and @lingers.has(each.linger)
+    and @incubations.has(each.incubation)
 }
 
 // `narrow` waits until there have been this many arrivals for each animal that it would look at.
@@ -98,7 +121,9 @@ pub type Sweep {
 
   // The rest mean what their comments say.
   claim knows_legs(@records.legs, @states)
-  claim are_carrying(@records.legs, @states, @carrying)
+  claim is_queue(@records, @assumption, @states, @incubating, @today)
+  claim @assumption.incubation > 0 or @incubating.is_empty()
+  claim are_carrying(@records.legs, @states, @incubating, @carrying)
   claim are_reached(@records.legs, @states, @reached)
   claim has_needs(@records, @states, @needed_until)
   claim have_arrived(@records, @watched, @today)
@@ -118,6 +143,10 @@ pub const groups_at_once = 32
 
 pub spec fn Sweep.is_exposed(self, animal: Int) -> Bool { is_marked(@states, animal) }
 
+pub spec fn Sweep.is_source(self, animal: Int) -> Bool {
+  is_spreading(@states, @incubating, animal)
+}
+
 pub spec fn Sweep.is_here(self, id: Int) -> Bool {
   @records.groups.get(id) is some(group) and includes(group.stay, @today)
 }
@@ -133,6 +162,12 @@ pub spec fn Sweep.is_foul(self, paddock: Int) -> Bool {
 pub spec fn Sweep.needs(self, paddock: Int) -> Bool { is_wanted(@needed_until, paddock, @today) }
 
 pub spec fn Sweep.carries(self, id: Int) -> Bool { @carrying.holds(id) }
+
+// The group has a contagious member. Or it's on contaminated ground and there's no incubation, so
+// it will have one by the end of the day.
+pub spec fn Sweep.may_foul(self, id: Int) -> Bool {
+  @carries(id) or @assumption.incubation == 0 and @is_foul(@paddock_of(id))
+}
 
 pub spec fn Sweep.has_reached(self, id: Int) -> Bool { @reached.holds(id) }
 
@@ -161,11 +196,12 @@ pub spec fn Sweep.is_day_done(self) -> Bool {
   }
 }
 
-// All of the day's work is about the groups that arrive on it.
-pub spec fn Sweep.has_only_arrivals(self) -> Bool {
-  includes(@records.index.days, @today) and every id, group in @records.groups {
+// All of the day's work is about the groups that arrive on it, or have an alert.
+pub spec fn Sweep.has_only_news(self) -> Bool {
+  every id, group in @records.groups {
     not @is_taken(id)
-      and (group.stay.first == @today or not @must_contaminate(id) and not @must_reach(id))
+      and (group.stay.first == @today
+        or (has_alert(@alerts, id) or not @must_contaminate(id)) and not @must_reach(id))
   }
 }
 
@@ -183,9 +219,10 @@ pub spec fn has_alert(alerts: [Alert], id: Int) -> Bool {
   any alert in alerts { Int(alert.id) == id }
 }
 
-// The alert is about an exposed animal, and a group of its own that has arrived.
+// The alert is about a contagious animal, and a group of its own that has arrived.
 pub spec fn Sweep.is_true_alert(self, alert: Alert) -> Bool {
   @is_exposed(Int(alert.newcomer))
+    and is_contagious(@records, @assumption, Int(alert.newcomer), @today)
     and @carries(Int(alert.id))
     and is_member(@records.legs.all, Int(alert.newcomer), Int(alert.id))
     and has_arrived(@records, Int(alert.id), @today)
@@ -203,7 +240,9 @@ pub spec fn has_arrived(records: Records, id: Int, today: Day) -> Bool {
 pub fn Sweep.new(records: Records, assumption: Assumption) -> Sweep {
   proved require assumption.since <= assumption.until
   claim identical(result.records, records) and result.assumption == assumption
-  claim result.today == assumption.since and result.has_true_alerts()
+  claim result.today == assumption.since
+    and result.has_true_alerts()
+    and result.incubating.is_empty()
   claim every animal: Int {
     result.is_exposed(animal) == (animal == Int(assumption.sick))
   }
@@ -287,7 +326,11 @@ pub fn Sweep.advance(edit self) -> Bool {
   // It only stops once every animal that a chain can reach in time has been exposed.
   claim result or @has_exposed_all()
 
-  claim if result { @today > old @today and @has_only_arrivals() }
+  claim if result {
+    @today > old @today and @has_only_news() and @has_true_alerts()
+  }
+
+  claim is_rest_of(@incubating, old @incubating)
 
   next = if @unexposed_count == 0 { none } else { @next_busy_day() }
   day = next else {
@@ -296,16 +339,23 @@ pub fn Sweep.advance(edit self) -> Bool {
   }
 
   proof next_day_is_up_to_date(self, day)
+  spec start = self
   @today = day
   @to_carry = take_contagious(edit @incubating, @assumption.incubation, day)
   @alerts.clear()
   carry(@records.legs, @to_carry, edit @carrying, edit @watched, edit @alerts)
+  proof onsets_keep_claims(start, @incubating, @to_carry, @carrying, day)
   @arrival_count += @records.index.arriving(day).size
   if @unexposed_count <= min(@next_narrowing, @arrival_count / arrivals_per_animal) { @narrow() }
   true
 }
 
 fn Sweep.next_busy_day(self) -> Day? {
+  claim match result {
+    some(day) => @today < day <= @assumption.until and is_quiet(self, day - 1)
+    none => is_quiet(self, @assumption.until)
+  }
+
   if @incubating.first() is some(case)
       and stays.onset(case.exposed, @assumption.incubation) is some(onset)
       and onset <= @assumption.until {
@@ -317,8 +367,13 @@ fn Sweep.next_busy_day(self) -> Day? {
 
 // Removes and returns the contacts whose incubation is over by the day.
 fn take_contagious(edit cases: Deque<Case>, incubation: Incubation, day: Day) -> List<AnimalId> {
+  claim have_left(old cases, cases, result, incubation, day)
+  claim cases.size == 0 or day < cases[0].exposed + incubation
+
   var animals = List<AnimalId>()
   while cases.first() is some(case) and day - case.exposed >= incubation {
+    invariant have_left(old cases, cases, animals, incubation, day)
+
     animals.push(case.animal)
     cases.pop_front()
   }
@@ -382,9 +437,36 @@ pub fn Sweep.herds(self) -> List<ExposedHerd> {
 
 // The sweep may have stopped early, so some in the queue may be contagious by the last day.
 fn Sweep.still_incubating(self) -> List<AnimalId> {
-  @incubating.filter_map(case => {
-    if @assumption.until - case.exposed < @assumption.incubation { case.animal } else { none }
-  })
+  proved require @has_exposed_all()
+  claim herds.is_difference(
+    result,
+    herds.contacts(@records, @assumption),
+    herds.contagious_contacts(@records, @assumption),
+  )
+
+  proof cases_wait(self, @assumption.until)
+  var animals = List<AnimalId>()
+  for done, case in @incubating {
+    invariant is_distinct(animals)
+    invariant every number: Int {
+      has_animal(animals, number) == any k in 0..done {
+        Int(@incubating[k].animal) == number
+          and @assumption.until - @incubating[k].exposed < @assumption.incubation
+      }
+    }
+
+    prove not has_animal(animals, Int(case.animal))
+    if @assumption.until - case.exposed < @assumption.incubation { animals.push(case.animal) }
+  }
+
+  proof others_are_contagious(self, @assumption.until)
+  prove every number: Int {
+    has_animal(animals, number)
+      == (@is_exposed(number)
+        and not is_contagious(@records, @assumption, number, @assumption.until))
+  }
+
+  animals
 }
 
 simd fn Sweep.unexposed(self) -> List<AnimalId> {
@@ -422,7 +504,7 @@ pub inline fn Sweep.is_carrying(self, id: GroupId) -> Bool {
   claim result == @carries(Int(id))
   claim if result {
     any animal in 0..@states.size {
-      @is_exposed(animal) and is_member(@records.legs.all, animal, Int(id))
+      @is_source(animal) and is_member(@records.legs.all, animal, Int(id))
     }
   }
 
@@ -441,9 +523,8 @@ pub inline fn Sweep.watch(edit self, id: GroupId) {
 }
 
 // Notes, for the proofs, that the search has taken a group to contaminate its paddock from today.
-// With no incubation, one on contaminated ground will have a contagious member by the day's end.
 pub inline fn Sweep.note_contamination(edit self, _id: GroupId) {
-  proved require @is_here(Int(_id)), @carries(Int(_id)) or @is_foul(@paddock_of(Int(_id)))
+  proved require @is_here(Int(_id)), @may_foul(Int(_id))
   spec paddock = (old self).paddock_of(Int(_id))
   claim identical(@records, old @records)
   claim @fouled_until == (old @fouled_until).with_item_at(
@@ -500,6 +581,7 @@ pub simd fn Sweep.reach(edit self, ids: [GroupId], in_row_order: Bool) {
   claim are_grouped(@records.legs, ids, @newcomers, @newcomer_ends)
     and @newcomer_ends.size == ids.size
 
+  claim @assumption.incubation == 0 or have_joined(old @incubating, @incubating, @newcomers, @today)
   claim @has_true_alerts()
   claim every id: Int { @carries(id) or not (old self).carries(id) }
   claim every id in 0..@records.groups.size {
@@ -549,12 +631,17 @@ pub simd fn Sweep.reach(edit self, ids: [GroupId], in_row_order: Bool) {
 
   @tally.add(@records, @newcomers, @today)
   if @assumption.incubation > 0 {
-    for animal in @newcomers { @incubating.push_back(Case { animal, exposed: @today }) }
+    for done, animal in @newcomers {
+      invariant have_joined(start.incubating, @incubating, @newcomers[..done], @today)
+
+      @incubating.push_back(Case { animal, exposed: @today })
+    }
+
     @to_carry.clear()
   }
 
   carry(legs, @to_carry, edit @carrying, edit @watched, edit @alerts)
-  proof exposing_keeps_claims(start, @states, @newcomers, @to_carry, @carrying)
+  proof exposing_keeps_claims(start, @states, @newcomers, @to_carry, @incubating, @carrying)
 }
 
 // Puts the group's unexposed members at the start of `members`, and returns how many there are.

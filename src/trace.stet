@@ -6,7 +6,8 @@
 part proofs/trace
 
 import ./contagion {
-  Assumption, Link, contaminates, is_contact, is_earliest, is_exposed_by, leads_to, stands_in,
+  Assumption, Link, contaminates, is_contact, is_contagious, is_earliest, is_exposed_by, leads_to,
+  stands_in,
 }
 import ./groups { Group }
 import ./herds { ExposedHerd, are_right }
@@ -78,9 +79,9 @@ spec fn has_fouled(
 ) -> Bool {
   opaque
 
-  any exposed: Day {
-    is_exposed_by(records, assumption, source, exposed)
-      and contaminates(records, assumption.linger, source, exposed, paddock, day)
+  any contagious: Day {
+    is_contagious(records, assumption, source, contagious)
+      and contaminates(records, assumption.linger, source, contagious, paddock, day)
   }
 }
 
@@ -97,7 +98,8 @@ pub spec fn Trace.is_right(self, records: Records, assumption: Assumption) -> Bo
     and are_right(records, assumption, @herds)
 }
 
-// Each link follows from the day that's shown for its source, so no chain runs backward.
+// Each link follows from the day that's shown for its source, so no chain runs backward, and no
+// contact passes the disease on before its incubation is over.
 pub proof fn each_link_follows_its_source(
   records: Records,
   assumption: Assumption,
@@ -117,6 +119,7 @@ pub proof fn each_link_follows_its_source(
   }
 
   claim exposure.source < turn < trace.animals.size and source_day <= exposure.day
+  claim exposure.source == 0 or source_day + assumption.incubation <= exposure.day
   claim leads_to(
     records,
     assumption,
@@ -142,6 +145,7 @@ pub fn find_contacts(records: Records, assumption: Assumption) -> Trace {
   claim result.is_right(records, assumption)
 
   if assumption.until < assumption.since {
+    proof herds.nobody_is_exposed_in_no_time(records, assumption)
     return Trace { herds: [], animals: [assumption.sick], exposures: [] }
   }
 
@@ -209,7 +213,7 @@ type Search {
 }
 
 fn Search.arrive(edit self, records: Records, edit sweep: Sweep) {
-  proved require @is_sound(records, sweep), sweep.has_only_arrivals()
+  proved require @is_sound(records, sweep), sweep.has_only_news(), sweep.has_true_alerts()
   proved require @contaminating.is_empty(), @meeting.is_empty(), @knock_ons.is_empty()
   claim @is_sound(records, sweep) and @has_all_work(sweep, @contaminating, @meeting)
 
@@ -221,7 +225,7 @@ fn Search.arrive(edit self, records: Records, edit sweep: Sweep) {
   }
 
   for done, Arrival { id, paddock } in arrivals {
-    invariant @is_sound(records, sweep) and sweep.has_only_arrivals()
+    invariant @is_sound(records, sweep) and sweep.has_only_news()
     invariant every each in carrying { sweep.is_here(Int(each)) and sweep.carries(Int(each)) }
     invariant are_meeting(sweep, @animals, @meeting)
     invariant every k in 0..done {
@@ -255,17 +259,20 @@ inline fn Search.best_member(self, records: Records, sweep: Sweep, id: GroupId) 
   proved require @is_sound(records, sweep), sweep.carries(Int(id))
   claim @animals.get(result.turn()) is some(animal)
     and is_member(records.legs.all, Int(animal), Int(id))
+    and is_contagious(records, sweep.assumption, Int(animal), sweep.today)
 
   // Contacts turn contagious in the order that they were exposed.
   contagious_count = @animals.size - sweep.incubating.size
+  proof first_turns_are_sources(sweep, @animals)
   var best = u64(unexposed)
   candidates = records.legs.candidates(id)
   for done, member in candidates {
     invariant best == u64(unexposed)
       or @animals.get(Rank(best).turn()) is some(animal)
         and is_member(records.legs.all, Int(animal), Int(id))
+        and sweep.is_source(Int(animal))
     invariant every k in 0..done {
-      if candidates[k].covers(Int(id), Int(id)) and sweep.is_exposed(Int(candidates[k].animal)) {
+      if candidates[k].covers(Int(id), Int(id)) and sweep.is_source(Int(candidates[k].animal)) {
         best < u64(unexposed)
       }
     }

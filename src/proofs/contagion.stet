@@ -23,18 +23,18 @@ pub proof fn link_extends(
   records: Records,
   assumption: Assumption,
   source: Int,
-  exposed: Int,
+  contagious: Int,
   paddock: Int,
   animal: Int,
   day: Int,
 ) {
-  require is_exposed_by(records, assumption, source, exposed)
-  require contaminates(records, assumption.linger, source, exposed, paddock, day)
+  require is_contagious(records, assumption, source, contagious)
+  require contaminates(records, assumption.linger, source, contagious, paddock, day)
   require stands_in(records, animal, paddock, day)
   claim is_exposed_by(records, assumption, animal, day)
 
   prove every chain: Chain {
-    if exposes(records, assumption, chain, source, exposed) {
+    if exposes(records, assumption, chain, source, contagious - wait_of(assumption, source)) {
       is_exposed_by(records, assumption, animal, day)
     }
   } by {
@@ -70,6 +70,7 @@ proof fn caution_keeps_chain(
 ) {
   require cautious.sick == assumption.sick
   require cautious.since <= assumption.since, cautious.linger >= assumption.linger
+  require cautious.incubation <= assumption.incubation
   require exposes(records, assumption, chain, animal, day)
   claim is_exposed_by(records, cautious, animal, day)
 

@@ -16,13 +16,22 @@ spec fn has_other_sizes(records: Records, sick: AnimalId, sizes: [u32]) -> Bool 
 }
 
 // The list has each animal once that's marked before but not after, and no mark is new.
-spec fn is_difference(animals: [AnimalId], before: [Bool], after: [Bool]) -> Bool {
+pub spec fn is_difference(animals: [AnimalId], before: [Bool], after: [Bool]) -> Bool {
   before.size == after.size
     and is_distinct(animals)
     and (every animal in animals { before.get(Int(animal)) == true })
     and every number, is_marked in after {
       is_marked == (before[number] and not has_animal(animals, number))
     }
+}
+
+pub proof fn nobody_is_exposed_in_no_time(records: Records, assumption: Assumption) {
+  require assumption.until < assumption.since
+  claim are_right(records, assumption, [])
+  claim every animal: Int { not is_contact(records, assumption, animal) }
+
+  contagion.nobody_is_exposed_before_the_start(records, assumption)
+  prove every animal: Int { not is_contact(records, assumption, animal) }
 }
 
 proof fn unmark(animals: [Animal], marked: [Bool], number: Int) {

@@ -14,8 +14,7 @@ spec fn has_group(ids: [GroupId], number: Int) -> Bool {
 
 spec fn may_contaminate(sweep: Sweep, ids: [GroupId]) -> Bool {
   every id in ids {
-    has_arrived(sweep.records, Int(id), sweep.today)
-      and (sweep.carries(Int(id)) or sweep.is_foul(sweep.paddock_of(Int(id))))
+    has_arrived(sweep.records, Int(id), sweep.today) and sweep.may_foul(Int(id))
   }
 }
 
@@ -36,7 +35,11 @@ spec fn are_all_right(records: Records, found: Map<Assumption, List<ExposedHerd>
 }
 
 spec fn is_as_cautious(cautious: Assumption, other: Assumption) -> Bool {
-  cautious.sick == other.sick and cautious.since <= other.since and cautious.linger >= other.linger
+  cautious.sick == other.sick
+    and cautious.since <= other.since
+    and cautious.linger >= other.linger
+    and cautious.incubation <= other.incubation
+    and cautious.until == other.until
 }
 
 spec fn is_within(assumption: Assumption, shortest: Linger, most_cautious: Assumption) -> Bool {
@@ -48,7 +51,7 @@ proof fn caution_keeps_contacts(records: Records, assumption: Assumption, cautio
   claim every animal in 0..records.animals.size {
     if is_contact(records, assumption, animal) { is_contact(records, cautious, animal) }
   } by {
-    contagion.caution_loses_no_contact(records, assumption, cautious, animal, stays.last_day)
+    contagion.caution_loses_no_contact(records, assumption, cautious, animal, assumption.until)
   }
 }
 
@@ -64,14 +67,24 @@ proof fn equal_totals_settle_the_counts(
 ) {
   require is_as_cautious(assumption, least_cautious), is_as_cautious(most_cautious, assumption)
   require are_right(records, least_cautious, fewest), are_right(records, most_cautious, most)
-  require total(fewest) == total(most)
+  require total(fewest) == total(most), assumption.incubation == 0
   claim has_right_counts(records.animals, contacts(records, assumption), most)
+  claim herds.has_contagious_counts(records, assumption, most)
 
   caution_keeps_contacts(records, least_cautious, assumption)
+  caution_keeps_contacts(records, assumption, most_cautious)
   (few, many) = (contacts(records, least_cautious), contacts(records, most_cautious))
   herds.counts_add_up(records.animals, few, fewest)
   herds.counts_add_up(records.animals, many, most)
   part_as_large_is_whole(few, many)
+  prove contacts(records, assumption) == many
+  all_contacts_are_contagious(records, assumption)
+  all_contacts_are_contagious(records, most_cautious)
+}
+
+proof fn all_contacts_are_contagious(records: Records, assumption: Assumption) {
+  require assumption.incubation == 0
+  claim herds.contagious_contacts(records, assumption) == contacts(records, assumption)
 }
 
 proof fn part_as_large_is_whole(few: [Bool], many: [Bool]) {

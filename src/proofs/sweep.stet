@@ -22,12 +22,89 @@ spec fn is_up_to_date(
     }
 }
 
+spec fn is_queued(cases: Deque<Case>, animal: Int) -> Bool {
+  any case in cases { Int(case.animal) == animal }
+}
+
+spec fn is_spreading(states: [State], cases: Deque<Case>, animal: Int) -> Bool {
+  is_marked(states, animal) and not is_queued(cases, animal)
+}
+
+// The queue has just the marked animals that aren't contagious yet, each with its earliest
+// exposure.
+spec fn is_queue(
+  records: Records,
+  assumption: Assumption,
+  states: [State],
+  cases: Deque<Case>,
+  today: Day,
+) -> Bool {
+  opaque
+
+  (every case in cases {
+    is_marked(states, Int(case.animal))
+      and case.animal != assumption.sick
+      and is_earliest(records, assumption, Int(case.animal), case.exposed)
+      and case.exposed <= today < case.exposed + assumption.incubation
+  })
+    and is_in_order(cases)
+    and every animal in 0..states.size {
+      if is_spreading(states, cases, animal) { is_contagious(records, assumption, animal, today) }
+    }
+}
+
+spec fn is_in_order(cases: Deque<Case>) -> Bool {
+  every j in 0..cases.size {
+    every i in 0..j {
+      cases[i].exposed <= cases[j].exposed and cases[i].animal != cases[j].animal
+    }
+  }
+}
+
+// The queue has only lost cases from its front.
+pub spec fn is_rest_of(cases: Deque<Case>, before: Deque<Case>) -> Bool {
+  cases.size <= before.size
+    and every k in 0..cases.size { cases[k] == before[before.size - cases.size + k] }
+}
+
+// The animals have joined the back of the queue.
+pub spec fn have_joined(
+  before: Deque<Case>,
+  cases: Deque<Case>,
+  animals: [AnimalId],
+  today: Day,
+) -> Bool {
+  cases.size == before.size + animals.size and every k in 0..cases.size {
+    cases[k]
+      == if k < before.size {
+        before[k]
+      } else {
+        Case { animal: animals[k - before.size], exposed: today }
+      }
+  }
+}
+
+// The animals are those at the front of the queue whose incubation is over by the day.
+spec fn have_left(
+  before: Deque<Case>,
+  cases: Deque<Case>,
+  animals: [AnimalId],
+  incubation: Incubation,
+  day: Day,
+) -> Bool {
+  is_rest_of(cases, before)
+    and animals.size == before.size - cases.size
+    and every k, animal in animals {
+      animal == before[k].animal and before[k].exposed + incubation <= day
+    }
+}
+
 // Some chain leads to an animal that has contaminated the paddock on the day.
 spec fn is_fouled(records: Records, assumption: Assumption, paddock: Int, day: Int) -> Bool {
   opaque
 
   any source: Link {
-    is_exposed_by(records, assumption, source.animal, source.day)
+    is_contagious(records, assumption, source.animal, source.day)
       and contaminates(records, assumption.linger, source.animal, source.day, paddock, day)
   }
 }
@@ -64,18 +141,18 @@ spec fn has_past_fouling(
   every id, group in records.groups {
     if group.stay.last < today <= last_fouled(records, assumption.linger, id)
         and is_wanted(needed_until, Int(group.paddock), today)
-        and has_left_exposed(records, assumption, id) {
+        and has_left_contagious(records, assumption, id) {
       is_covered(records, assumption.linger, fouled_until, id)
     }
   }
 }
 
-spec fn has_left_exposed(records: Records, assumption: Assumption, id: Int) -> Bool {
+spec fn has_left_contagious(records: Records, assumption: Assumption, id: Int) -> Bool {
   opaque
 
   records.groups.get(id) is some(group) and any animal: Int {
     is_member(records.legs.all, animal, id)
-      and is_exposed_by(records, assumption, animal, group.stay.last)
+      and is_contagious(records, assumption, animal, group.stay.last)
   }
 }
 
@@ -94,12 +171,12 @@ spec fn knows_legs(legs: Legs, states: [State]) -> Bool {
   every animal, state in states { state is not :has_one_leg or legs.has_one(animal) }
 }
 
-spec fn are_carrying(legs: Legs, states: [State], carrying: Bits) -> Bool {
+spec fn are_carrying(legs: Legs, states: [State], cases: Deque<Case>, carrying: Bits) -> Bool {
   opaque
 
   every id: Int {
     carrying.holds(id) == any animal in 0..states.size {
-      is_marked(states, animal) and is_member(legs.all, animal, id)
+      is_spreading(states, cases, animal) and is_member(legs.all, animal, id)
     }
   }
 }
@@ -261,15 +338,50 @@ proof fn start_is_up_to_date(
   prove every group in records.groups {
     every animal: Int {
       if group.stay.last < assumption.since {
-        not is_exposed_by(records, assumption, animal, group.stay.last)
+        not is_contagious(records, assumption, animal, group.stay.last)
       }
+    }
+  } by {
+    if is_contagious(records, assumption, animal, group.stay.last) {
+      contagion.exposure_lasts(
+        records,
+        assumption,
+        animal,
+        group.stay.last - wait_of(assumption, animal),
+        assumption.since - 1,
+      )
     }
   }
 }
 
-// Nothing arrives after today and up to the day `until`.
+// Nothing arrives, and no incubation ends, after today and up to the day `until`.
 spec fn is_quiet(sweep: Sweep, until: Int) -> Bool {
-  every group in sweep.records.groups { not sweep.today < group.stay.first <= until }
+  (every group in sweep.records.groups { not sweep.today < group.stay.first <= until })
+    and every case in sweep.incubating { until < case.exposed + sweep.assumption.incubation }
+}
+
+// A case isn't contagious until its incubation is over, whatever other chains reach it.
+proof fn cases_wait(sweep: Sweep, day: Int) {
+  claim every case in sweep.incubating {
+    is_contagious(sweep.records, sweep.assumption, Int(case.animal), day)
+      == (case.exposed + sweep.assumption.incubation <= day)
+  }
+}
+
+proof fn others_are_contagious(sweep: Sweep, day: Day) {
+  require sweep.today <= day
+  claim every animal in 0..sweep.states.size {
+    if sweep.is_source(animal) { is_contagious(sweep.records, sweep.assumption, animal, day) }
+  } by {
+    wait = wait_of(sweep.assumption, animal)
+    contagion.exposure_lasts(
+      sweep.records,
+      sweep.assumption,
+      animal,
+      sweep.today - wait,
+      day - wait,
+    )
+  }
 }
 
 // If a link's source is marked and the day's work is done, the paddock is known to be contaminated.
@@ -277,7 +389,7 @@ proof fn source_has_fouled(sweep: Sweep, source: Link, from: Int, day: Day) {
   require sweep.is_day_done(), is_quiet(sweep, day), sweep.today <= day
   require 0 <= from < sweep.records.groups.size, sweep.needs(sweep.paddock_of(from))
   require sweep.is_exposed(source.animal), is_member(sweep.records.legs.all, source.animal, from)
-  require is_exposed_by(sweep.records, sweep.assumption, source.animal, source.day)
+  require is_contagious(sweep.records, sweep.assumption, source.animal, source.day)
   require source.day <= sweep.records.groups[from].stay.last
   require stays.is_contaminated(
     sweep.records.groups[from].stay,
@@ -289,7 +401,19 @@ proof fn source_has_fouled(sweep: Sweep, source: Link, from: Int, day: Day) {
 
   stay = sweep.records.groups[from].stay
   if stay.last < sweep.today {
-    contagion.exposure_lasts(sweep.records, sweep.assumption, source.animal, source.day, stay.last)
+    wait = wait_of(sweep.assumption, source.animal)
+    contagion.exposure_lasts(
+      sweep.records,
+      sweep.assumption,
+      source.animal,
+      source.day - wait,
+      stay.last - wait,
+    )
+    prove has_left_contagious(sweep.records, sweep.assumption, from)
+  } else {
+    cases_wait(sweep, source.day)
+    prove not is_queued(sweep.incubating, source.animal)
+    prove sweep.carries(from)
   }
 }
 
@@ -300,9 +424,10 @@ proof fn link_is_followed(sweep: Sweep, source: Link, next: Link) {
   claim sweep.is_exposed(next.animal)
 
   records = sweep.records
+  contagious = source.day + wait_of(sweep.assumption, source.animal)
   if next.day < sweep.today {
     contagion.link_extends(
-      records, sweep.assumption, source.animal, source.day, next.paddock, next.animal, next.day,
+      records, sweep.assumption, source.animal, contagious, next.paddock, next.animal, next.day,
     )
     contagion.exposure_lasts(records, sweep.assumption, next.animal, next.day, sweep.today - 1)
   } else if not sweep.is_exposed(next.animal) {
@@ -310,12 +435,12 @@ proof fn link_is_followed(sweep: Sweep, source: Link, next: Link) {
     prove every from, group in records.groups {
       if is_member(records.legs.all, source.animal, from)
           and Int(group.paddock) == next.paddock
-          and source.day <= group.stay.last
-          and stays.is_contaminated(group.stay, source.day, sweep.assumption.linger, next.day) {
+          and contagious <= group.stay.last
+          and stays.is_contaminated(group.stay, contagious, sweep.assumption.linger, next.day) {
         sweep.is_foul(next.paddock)
       }
     } by {
-      source_has_fouled(sweep, source, from, i32(next.day))
+      source_has_fouled(sweep, Link { ..source, day: contagious }, from, i32(next.day))
     }
 
     prove every to, group in records.groups {
@@ -326,7 +451,7 @@ proof fn link_is_followed(sweep: Sweep, source: Link, next: Link) {
   }
 }
 
-// Once the day's work is done, no chain reaches anybody else before the next arrival.
+// Once the day's work is done, no chain reaches anybody else before the next arrival or onset.
 proof fn quiet_days_expose_nobody(sweep: Sweep, until: Int) {
   require sweep.is_day_done(), is_quiet(sweep, until)
   claim every animal: Int {
@@ -362,22 +487,25 @@ proof fn marks_last(sweep: Sweep, day: Day) {
 }
 
 proof fn nobody_is_left(sweep: Sweep) {
-  require sweep.is_day_done(), sweep.unexposed_count == 0 or is_quiet(sweep, stays.last_day)
+  require sweep.is_day_done(), sweep.unexposed_count == 0 or is_quiet(sweep, sweep.assumption.until)
   claim every animal: Int {
     sweep.is_exposed(animal)
-      == is_exposed_by(sweep.records, sweep.assumption, animal, stays.last_day)
+      == is_exposed_by(sweep.records, sweep.assumption, animal, sweep.assumption.until)
   }
 
+  marks_last(sweep, sweep.assumption.until)
   if sweep.unexposed_count == 0 {
     prove every animal: Int {
-      if is_exposed_by(sweep.records, sweep.assumption, animal, stays.last_day) {
+      if is_exposed_by(sweep.records, sweep.assumption, animal, sweep.assumption.until) {
         sweep.is_exposed(animal)
       }
     } by {
-      contagion.only_animals_are_exposed(sweep.records, sweep.assumption, animal, stays.last_day)
+      contagion.only_animals_are_exposed(
+        sweep.records, sweep.assumption, animal, sweep.assumption.until,
+      )
     }
   } else {
-    quiet_days_expose_nobody(sweep, stays.last_day)
+    quiet_days_expose_nobody(sweep, sweep.assumption.until)
   }
 }
 
@@ -395,11 +523,58 @@ proof fn next_day_is_up_to_date(sweep: Sweep, day: Day) {
     every animal: Int {
       if group.stay.last < day
           and is_member(records.legs.all, animal, id)
-          and is_exposed_by(records, sweep.assumption, animal, group.stay.last) {
+          and is_contagious(records, sweep.assumption, animal, group.stay.last) {
         sweep.carrying.holds(id)
       }
     }
+  } by {
+    contagion.exposure_lasts(
+      records,
+      sweep.assumption,
+      animal,
+      group.stay.last - wait_of(sweep.assumption, animal),
+      day - 1,
+    )
+    cases_wait(sweep, group.stay.last)
+    prove is_spreading(sweep.states, sweep.incubating, animal)
   }
+}
+
+proof fn onsets_keep_claims(
+  start: Sweep,
+  cases: Deque<Case>,
+  animals: [AnimalId],
+  carrying: Bits,
+  day: Day,
+) {
+  spec (records, assumption) = (start.records, start.assumption)
+
+  require start.today <= day,
+    have_left(start.incubating, cases, animals, assumption.incubation, day)
+  require cases.size == 0 or day < cases[0].exposed + assumption.incubation
+  require every id: Int {
+    carrying.holds(id) == (start.carrying.holds(id) or has_group(records.legs, animals, id))
+  }
+
+  claim is_queue(records, assumption, start.states, cases, day)
+  claim are_carrying(records.legs, start.states, cases, carrying)
+  claim every animal in animals {
+    start.is_exposed(Int(animal)) and is_contagious(records, assumption, Int(animal), day)
+  }
+
+  cases_wait(start, day)
+  prove is_in_order(start.incubating)
+  prove is_in_order(cases)
+  prove every k in animals.size..start.incubating.size {
+    start.incubating[k] == cases[k - animals.size]
+  }
+
+  prove every animal: Int {
+    is_queued(start.incubating, animal) == (is_queued(cases, animal) or has_animal(animals, animal))
+  }
+
+  prove every animal in animals { not is_queued(cases, Int(animal)) }
+  others_are_contagious(start, day)
 }
 
 proof fn members_are_exposed(sweep: Sweep, id: Int) {
@@ -425,7 +600,7 @@ proof fn fouled_ground_exposes(
   claim is_exposed_by(records, assumption, animal, day)
 
   prove every source: Link {
-    if is_exposed_by(records, assumption, source.animal, source.day)
+    if is_contagious(records, assumption, source.animal, source.day)
         and contaminates(records, assumption.linger, source.animal, source.day, paddock, day) {
       is_exposed_by(records, assumption, animal, day)
     }
@@ -435,7 +610,7 @@ proof fn fouled_ground_exposes(
 }
 
 proof fn group_fouls(sweep: Sweep, id: Int) {
-  require sweep.is_here(id), sweep.carries(id) or sweep.is_foul(sweep.paddock_of(id))
+  require sweep.is_here(id), sweep.may_foul(id)
   claim every day in Int(sweep.today)..last_fouled(sweep.records, sweep.assumption.linger, id) + 1 {
     is_fouled(sweep.records, sweep.assumption, sweep.paddock_of(id), day)
   }
@@ -449,13 +624,13 @@ proof fn group_fouls(sweep: Sweep, id: Int) {
 
   prove any animal in 0..records.animals.size {
     is_member(records.legs.all, animal, id)
-      and is_exposed_by(records, sweep.assumption, animal, sweep.today)
+      and is_contagious(records, sweep.assumption, animal, sweep.today)
   }
 
   prove every day in Int(sweep.today)..last_fouled(records, sweep.assumption.linger, id) + 1 {
     every animal in 0..records.animals.size {
       if is_member(records.legs.all, animal, id)
-          and is_exposed_by(records, sweep.assumption, animal, sweep.today) {
+          and is_contagious(records, sweep.assumption, animal, sweep.today) {
         is_fouled(records, sweep.assumption, sweep.paddock_of(id), day)
       }
     }
@@ -467,7 +642,7 @@ proof fn group_fouls(sweep: Sweep, id: Int) {
 proof fn source_fouls(records: Records, assumption: Assumption, source: Link, id: Int, day: Int) {
   require 0 <= id < records.groups.size, includes(records.groups[id].stay, source.day)
   require is_member(records.legs.all, source.animal, id),
-    is_exposed_by(records, assumption, source.animal, source.day)
+    is_contagious(records, assumption, source.animal, source.day)
   require source.day <= day <= last_fouled(records, assumption.linger, id)
   claim is_fouled(records, assumption, Int(records.groups[id].paddock), day)
 }
@@ -501,22 +676,48 @@ proof fn exposing_keeps_claims(
   states: [State],
   newcomers: [AnimalId],
   chosen: [AnimalId],
+  cases: Deque<Case>,
   carrying: Bits,
 ) {
   spec (records, assumption) = (start.records, start.assumption)
 
-  require has_exposed(start.states, states, newcomers), stand_for(records.legs, chosen, newcomers)
-  require every animal in newcomers { is_exposed_by(records, assumption, Int(animal), start.today) }
+  require has_exposed(start.states, states, newcomers)
+  require if assumption.incubation == 0 {
+    stand_for(records.legs, chosen, newcomers) and cases.size == 0
+  } else {
+    chosen.is_empty() and have_joined(start.incubating, cases, newcomers, start.today)
+  }
+
+  require every animal in newcomers { is_earliest(records, assumption, Int(animal), start.today) }
   require every id: Int {
     carrying.holds(id) == (start.carrying.holds(id) or has_group(records.legs, chosen, id))
   }
 
   claim is_up_to_date(records, assumption, states, start.today)
-  claim are_carrying(records.legs, states, carrying)
+  claim is_queue(records, assumption, states, cases, start.today)
+  claim are_carrying(records.legs, states, cases, carrying)
     and has_needs(records, states, start.needed_until)
   claim every animal: Int {
     is_marked(states, animal) == (is_marked(start.states, animal) or has_animal(newcomers, animal))
   }
 
-  claim every animal in chosen { is_marked(states, Int(animal)) }
+  claim every animal in chosen {
+    is_marked(states, Int(animal)) and is_contagious(records, assumption, Int(animal), start.today)
+  }
+
+  if assumption.incubation == 0 {
+    prove start.incubating.size == 0
+  } else {
+    prove every k, animal in newcomers { cases[start.incubating.size + k].animal == animal }
+    prove every animal: Int {
+      is_queued(cases, animal)
+        == (is_queued(start.incubating, animal) or has_animal(newcomers, animal))
+    }
+
+    prove every animal: Int {
+      is_spreading(states, cases, animal) == is_spreading(start.states, start.incubating, animal)
+    }
+
+    prove is_in_order(cases)
+  }
 }

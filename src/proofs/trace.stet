@@ -9,6 +9,7 @@ spec fn Search.is_sound(self, records: Records, sweep: Sweep) -> Bool {
     and @animals.size <= u32.max_value()
     and is_distinct(@animals)
     and (every animal: Int { has_animal(@animals, animal) == sweep.is_exposed(animal) })
+    and are_last(sweep.incubating, @animals)
     and @ranks.size == records.animals.size
     and have_turns(@ranks, @animals, @animals.size)
     and are_true(sweep, @animals, @exposures, @animals.size)
@@ -43,6 +44,14 @@ spec fn Search.has_moved_on(self, sweep: Sweep, before: Search, start: Sweep) ->
     and every id in 0..sweep.records.groups.size {
       if sweep.must_contaminate(id) { start.must_contaminate(id) or has_alert(@knock_ons, id) }
     }
+}
+
+// The animals that are incubating have the last turns.
+spec fn are_last(cases: Deque<sweep.Case>, animals: [AnimalId]) -> Bool {
+  opaque
+
+  cases.size <= animals.size
+    and every k in 0..cases.size { cases[k].animal == animals[animals.size - cases.size + k] }
 }
 
 spec fn is_waiting(sweep: Sweep, id: Int) -> Bool { sweep.must_reach(id) or sweep.is_taken(id) }
@@ -116,6 +125,7 @@ spec fn are_contaminating(sweep: Sweep, animals: [AnimalId], events: [Event]) ->
       and sweep.carries(Int(event.id))
       and animals.get(event.source) is some(source)
       and is_member(sweep.records.legs.all, Int(source), Int(event.id))
+      and is_contagious(sweep.records, sweep.assumption, Int(source), sweep.today)
   }
 }
 
@@ -161,10 +171,23 @@ proof fn links_stay_true(
   claim every each in exposures { is_borne_out(records, assumption, animals, each) }
 }
 
+proof fn first_turns_are_sources(sweep: Sweep, animals: [AnimalId]) {
+  require is_distinct(animals), are_last(sweep.incubating, animals)
+  require every animal: Int { has_animal(animals, animal) == sweep.is_exposed(animal) }
+  claim every turn, animal in animals {
+    sweep.is_source(Int(animal)) == (turn < animals.size - sweep.incubating.size)
+  }
+
+  first = animals.size - sweep.incubating.size
+  prove every turn in first..animals.size { sweep.incubating[turn - first].animal == animals[turn] }
+}
+
 proof fn member_fouls(sweep: Sweep, source: Int, id: Int) {
   spec (records, assumption) = (sweep.records, sweep.assumption)
 
-  require sweep.is_here(id), sweep.is_exposed(source), is_member(records.legs.all, source, id)
+  require sweep.is_here(id),
+    is_contagious(records, assumption, source, sweep.today),
+    is_member(records.legs.all, source, id)
 
   claim fouls_until(
     records,
@@ -186,9 +209,11 @@ proof fn fouls_from_its_earliest_day(
 ) {
   require has_fouled(records, assumption, source, paddock, day)
   require not is_exposed_by(records, assumption, source, earliest - 1)
-  claim contaminates(records, assumption.linger, source, earliest, paddock, day) and earliest <= day
 
-  prove every exposed: Day {
-    if is_exposed_by(records, assumption, source, exposed) { exposed >= earliest }
+  spec onset = earliest + contagion.wait_of(assumption, source)
+  claim contaminates(records, assumption.linger, source, onset, paddock, day) and onset <= day
+
+  prove every contagious: Day {
+    if is_contagious(records, assumption, source, contagious) { contagious >= onset }
   }
 }
