@@ -142,6 +142,32 @@ pub proof fn chains_follow_each_pair_of_stays(
   }
 }
 
+// Incubation hides nobody who grazes with a contact once it's over, or with the sick animal.
+pub proof fn grazing_together_after_incubation_exposes(
+  records: Records,
+  assumption: Assumption,
+  source: Int,
+  exposed: Day,
+  animal: Int,
+  paddock: Int,
+  day: Day,
+) {
+  require is_exposed_by(records, assumption, source, exposed), exposed <= day
+  require source == Int(assumption.sick) or day - exposed >= assumption.incubation
+  require stands_in(records, source, paddock, day), stands_in(records, animal, paddock, day)
+  claim is_exposed_by(records, assumption, animal, day)
+
+  link_extends(
+    records,
+    assumption,
+    source,
+    exposed + wait_of(assumption, source),
+    paddock,
+    animal,
+    day,
+  )
+}
+
 // Nobody is exposed before the sick animal is contagious.
 pub proof fn nobody_is_exposed_before_the_start(records: Records, assumption: Assumption) {
   claim every animal: Int {

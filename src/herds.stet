@@ -52,13 +52,15 @@ pub spec fn has_right_counts(animals: [Animal], marked: [Bool], herds: [ExposedH
 }
 
 // Leaving out the sick animal, one of the herd can have been exposed by the day, and none sooner.
+// The trace goes as far as that day.
 pub spec fn is_first_exposure(
   records: Records,
   assumption: Assumption,
   herd: Int,
   day: Int,
 ) -> Bool {
-  is_herd_exposed_by(records, assumption, herd, day)
+  day <= assumption.until
+    and is_herd_exposed_by(records, assumption, herd, day)
     and not is_herd_exposed_by(records, assumption, herd, day - 1)
 }
 
@@ -93,6 +95,36 @@ pub spec fn are_right(records: Records, assumption: Assumption, herds: [ExposedH
     and every each in herds {
       is_first_exposure(records, assumption, Int(each.herd), each.first_exposed)
     }
+}
+
+// Right answers have the same herds, days and counts, so the two searches can't disagree.
+pub proof fn right_answers_agree(
+  records: Records,
+  assumption: Assumption,
+  one: [ExposedHerd],
+  other: [ExposedHerd],
+) {
+  require are_right(records, assumption, one), are_right(records, assumption, other)
+  claim every each in one { other.has(each) } by {
+    prove any number, animal in records.animals {
+      animal.herd == each.herd and is_contact(records, assumption, number)
+    }
+
+    prove any same in other { same.herd == each.herd }
+    prove every same in other {
+      if same.herd == each.herd { same == each }
+    } by {
+      first_exposure_is_unique(
+        records,
+        assumption,
+        Int(each.herd),
+        each.first_exposed,
+        same.first_exposed,
+      )
+      prove same.contact_count == each.contact_count
+      prove same.contagious_count == each.contagious_count
+    }
+  }
 }
 
 pub fn contact_count(herds: [ExposedHerd]) -> Int {
@@ -148,7 +180,7 @@ pub fn Tally.new(records: Records, assumption: Assumption) -> Tally {
 
 // The days must come in order.
 pub fn Tally.add(edit self, records: Records, newcomers: [AnimalId], day: Day) {
-  proved require @is_for(records), @has_all_by(records, day - 1)
+  proved require @is_for(records), @has_all_by(records, day - 1), day <= @assumption.until
   proved require every animal in newcomers {
     Int(animal) < records.animals.size
       and animal != @assumption.sick

@@ -141,6 +141,34 @@ pub proof fn each_link_follows_its_source(
   )
 }
 
+spec fn Trace.lists(self, animal: AnimalId, day: Day) -> Bool {
+  any each in @exposures {
+    each.day == day and any turn in each.first_turn..each.end_turn { @animals.get(turn) == animal }
+  }
+}
+
+// A trace with a last day lists just the contacts that one without it exposes by then, on the same
+// days.
+pub proof fn a_last_day_only_cuts_a_trace_short(
+  records: Records,
+  assumption: Assumption,
+  short: Trace,
+  whole: Trace,
+  animal: AnimalId,
+  day: Day,
+) {
+  spec unlimited = Assumption { ..assumption, until: stays.last_day }
+
+  require short.is_right(records, assumption), whole.is_right(records, unlimited)
+
+  claim short.lists(animal, day) == (whole.lists(animal, day) and day <= assumption.until)
+
+  lists_earliest_exposures(records, assumption, short, animal, day)
+  lists_earliest_exposures(records, unlimited, whole, animal, day)
+  last_day_changes_no_chain(records, assumption, unlimited, Int(animal), day)
+  last_day_changes_no_chain(records, assumption, unlimited, Int(animal), day - 1)
+}
+
 pub fn find_contacts(records: Records, assumption: Assumption) -> Trace {
   claim result.is_right(records, assumption)
 

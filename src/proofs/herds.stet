@@ -34,6 +34,27 @@ pub proof fn nobody_is_exposed_in_no_time(records: Records, assumption: Assumpti
   prove every animal: Int { not is_contact(records, assumption, animal) }
 }
 
+proof fn first_exposure_is_unique(
+  records: Records,
+  assumption: Assumption,
+  herd: Int,
+  one: Day,
+  other: Day,
+) {
+  require is_first_exposure(records, assumption, herd, one)
+  require is_first_exposure(records, assumption, herd, other)
+  claim one == other
+
+  (earlier, later) = (min(one, other), max(one, other))
+  prove every number in 0..records.animals.size {
+    if earlier < later and is_exposed_by(records, assumption, number, earlier) {
+      is_exposed_by(records, assumption, number, later - 1)
+    }
+  } by {
+    contagion.exposure_lasts(records, assumption, number, earlier, later - 1)
+  }
+}
+
 proof fn unmark(animals: [Animal], marked: [Bool], number: Int) {
   require marked.size == animals.size, 0 <= number < marked.size, marked[number]
   claim every herd: Int {

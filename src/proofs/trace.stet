@@ -217,3 +217,76 @@ proof fn fouls_from_its_earliest_day(
     if is_contagious(records, assumption, source, contagious) { contagious >= onset }
   }
 }
+
+proof fn last_day_changes_no_chain(
+  records: Records,
+  one: Assumption,
+  other: Assumption,
+  animal: Int,
+  day: Int,
+) {
+  require one == Assumption { ..other, until: one.until }
+  claim is_exposed_by(records, one, animal, day) == is_exposed_by(records, other, animal, day)
+
+  if is_exposed_by(records, one, animal, day) {
+    contagion.caution_loses_no_contact(records, one, other, animal, day)
+  } else if is_exposed_by(records, other, animal, day) {
+    contagion.caution_loses_no_contact(records, other, one, animal, day)
+  }
+}
+
+proof fn turn_has_its_exposure(exposures: [Exposure], end_turn: Int, count: Int, turn: Int) {
+  require are_in_turn(exposures, end_turn), 0 <= count <= exposures.size
+  require 1 <= turn < turn_before(exposures, count)
+  decreases count
+  claim any each in exposures { each.first_turn <= turn < each.end_turn }
+
+  if turn < exposures[count - 1].first_turn {
+    turn_has_its_exposure(exposures, end_turn, count - 1, turn)
+  }
+}
+
+proof fn earliest_day_is_the_limit(
+  records: Records,
+  assumption: Assumption,
+  animal: Int,
+  day: Int,
+) {
+  require is_earliest(records, assumption, animal, day)
+  claim every other: Day {
+    is_exposed_by(records, assumption, animal, other) == (other >= day)
+  }
+}
+
+proof fn lists_earliest_exposures(
+  records: Records,
+  assumption: Assumption,
+  trace: Trace,
+  animal: AnimalId,
+  day: Day,
+) {
+  require trace.is_right(records, assumption)
+  claim trace.lists(animal, day)
+    == (animal != assumption.sick
+      and day <= assumption.until
+      and is_earliest(records, assumption, Int(animal), day))
+
+  prove every each in trace.exposures {
+    every turn in each.first_turn..each.end_turn {
+      0 < turn < trace.animals.size
+        and is_earliest(records, assumption, Int(trace.animals[turn]), each.day)
+    }
+  }
+
+  if is_earliest(records, assumption, Int(animal), day) {
+    earliest_day_is_the_limit(records, assumption, Int(animal), day)
+    prove every turn in 1..trace.animals.size {
+      if trace.animals[turn] == animal { trace.lists(animal, day) }
+    } by {
+      turn_has_its_exposure(trace.exposures, trace.animals.size, trace.exposures.size, turn)
+    }
+
+    prove has_animal(trace.animals, Int(animal))
+      == (animal == assumption.sick or day <= assumption.until)
+  }
+}
