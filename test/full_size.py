@@ -14,12 +14,16 @@ lists = ranches.ranch_lists(400)
 paths = ranches.write_files("ranches", lists)
 
 
-def check(title, arguments, digest):
+def run(title, arguments):
     start = time.monotonic()
     command = [os.environ["PROGRAM"], *paths, "--sick", lists[0][0][0], *arguments.split()]
     output = subprocess.run(command, check=True, stdout=subprocess.PIPE, timeout=60).stdout
     print(f"{title}: {len(output):,} bytes in {time.monotonic() - start:.2f} s")
-    assert hashlib.sha256(output).hexdigest() == digest
+    return output
+
+
+def check(title, arguments, digest):
+    assert hashlib.sha256(run(title, arguments)).hexdigest() == digest
 
 
 check(
@@ -33,6 +37,16 @@ check(
     "--since 2024-02-01 --linger 7",
     "608a4fe3f9356f8a8211eb865a0f6f65921908db6e5a1964cd23fcf4b2701aab",
 )
+
+dozen = (
+    "--since 2024-02-01 --since 2025-01-15 --linger 0 --linger 7"
+    " --incubation 0 --incubation 7 --incubation 30 --until 2025-03-15"
+)
+herds = run("twelve incubating", dozen + " --herds-only")
+paragraphs = run("and their chains", dozen).rstrip().split(b"\n\n")
+assert len(paragraphs) == 3 * 12
+del paragraphs[2::3]
+assert herds.rstrip().split(b"\n\n") == paragraphs
 
 # One more ranch uses every tag for an animal of its own.
 tags = list(dict.fromkeys(tag for own in lists for tag, _ in own))

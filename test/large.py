@@ -5,7 +5,7 @@ import os
 import random
 import subprocess
 import time
-from collections import defaultdict
+from collections import Counter, defaultdict
 
 DATES = [str(datetime.date(2025, 1, 1) + datetime.timedelta(day)) for day in range(60_000)]
 DAYS = {date: day for day, date in enumerate(DATES)}
@@ -50,18 +50,24 @@ def days(first, last):
     return (2 << last) - (1 << first)
 
 
-def check_report(output, stays, sick, since, linger):
-    exposed, chains = {sick: since}, {sick: sick}
+def check_report(output, stays, sick, since, linger, incubation=None, until=len(DATES)):
+    """Returns the day from which each contact is contagious."""
+    exposed, contagious, chains = {sick: since}, {sick: since}, {sick: sick}
     for line in output.split("\n\n")[2].splitlines()[1:]:
         herd, animal, date, chain = line.split(None, 3)
         assert animal not in exposed and animal.startswith(herd + "-"), line
+        contagious[animal] = DAYS[date] + (incubation or 0)
+        if incubation is not None:
+            onset, chain = chain.split(None, 1)
+            assert onset == DATES[contagious[animal]], line
         exposed[animal], chains[animal] = DAYS[date], chain
+        assert exposed[animal] <= until, line
 
     present, fouled_by, fouled = defaultdict(int), defaultdict(int), defaultdict(int)
     for animal, paddock, first, last in stays:
         present[animal, paddock] |= days(first, last)
-        if animal in exposed and exposed[animal] <= last:
-            window = days(max(first, exposed[animal]), last + linger)
+        if animal in exposed and contagious[animal] <= last:
+            window = days(max(first, contagious[animal]), last + linger)
             fouled_by[animal, paddock] |= window
             fouled[paddock] |= window
 
@@ -76,17 +82,27 @@ def check_report(output, stays, sick, since, linger):
         assert (fouled_by[source, paddock] & present[animal, paddock]) >> exposed[animal] & 1, chain
 
     # Nobody stood on contaminated ground without being listed, or before the day that's listed.
+    traced = days(0, until)
     for (animal, paddock), there in present.items():
-        if shared := there & fouled[paddock]:
+        if shared := there & fouled[paddock] & traced:
             assert shared & ((1 << exposed[animal]) - 1) == 0, animal
 
-    return len(exposed) - 1
+    del contagious[sick]
+    return contagious
 
 
 stays = region(900)
 output = run("a region", stays, "--sick", "h0-0", "--since", DATES[60], "--linger", "7")
-contact_count = check_report(output, stays, "h0-0", 60, 7)
+contact_count = len(check_report(output, stays, "h0-0", 60, 7))
 assert contact_count > 10_000 and f"\n{contact_count:,} possible contacts in " in output
+
+arguments = ["--sick", "h0-0", "--since", DATES[60], "--linger", "7"]
+output = run("incubation", stays, *arguments, "--incubation", "9", "--until", DATES[300])
+onsets = check_report(output, stays, "h0-0", 60, 7, incubation=9, until=300)
+counts = Counter(animal.split("-")[0] for animal, day in onsets.items() if day <= 300)
+rows = [line.split() for line in output.split("\n\n")[1].splitlines()[1:]]
+assert Counter({row[0]: int(row[3]) for row in rows}) == counts
+assert 1_000 < sum(counts.values()) < len(onsets)
 
 # Comparing every pair of visitors to this yard would take minutes.
 stays = [(f"h{n % 50}-{n}", "yard", n % 3650, n % 3650 + n // 3650) for n in range(300_000)]
@@ -98,6 +114,16 @@ assert output.count("\n299,999 possible contacts in 50 herds") == 2
 stays = [(f"h-{n}", "lane", n, n + 1) for n in range(50_001)]
 output = run("a relay", stays, "--sick", "h-0", "--herds-only", "--linger", "0")
 assert "\n50,000 possible contacts in 1 herd" in output
+
+# Each animal shares a pen with the next, so the disease moves a pen a day while no animal does.
+# Searching the rest of the calendar for an arrival on each of those days would take minutes.
+with open("latecomer.csv", "w") as file:
+    file.write("animal,herd,paddock,arrived,left\nlate,h,hill,9999-12-31,\n")
+
+stays = [(f"h-{n}", f"pen{n + k}", 0, 59_999) for n in range(55_000) for k in (0, 1)]
+arguments = ["--sick", "h-0", "--herds-only", "--linger", "0", "--incubation", "1"]
+output = run("a row of pens", stays, "latecomer.csv", *arguments)
+assert "\n54,999 possible contacts in 1 herd" in output
 
 # Comparing every pair of this bull's stays, to see if two herds had it at once, would take minutes.
 with open("bull.csv", "w") as file:
