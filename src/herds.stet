@@ -110,7 +110,6 @@ pub proof fn right_answers_agree(
       animal.herd == each.herd and is_contact(records, assumption, number)
     }
 
-    prove any same in other { same.herd == each.herd }
     prove every same in other {
       if same.herd == each.herd { same == each }
     } by {

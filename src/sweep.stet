@@ -372,8 +372,6 @@ fn take_contagious(edit cases: Deque<Case>, incubation: Incubation, day: Day) ->
 
   var animals = List<AnimalId>()
   while cases.first() is some(case) and day - case.exposed >= incubation {
-    invariant have_left(old cases, cases, animals, incubation, day)
-
     animals.push(case.animal)
     cases.pop_front()
   }
@@ -447,7 +445,6 @@ fn Sweep.still_incubating(self) -> List<AnimalId> {
   proof cases_wait(self, @assumption.until)
   var animals = List<AnimalId>()
   for done, case in @incubating {
-    invariant is_distinct(animals)
     invariant every number: Int {
       has_animal(animals, number) == any k in 0..done {
         Int(@incubating[k].animal) == number

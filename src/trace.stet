@@ -163,6 +163,7 @@ pub proof fn a_last_day_only_cuts_a_trace_short(
 
   claim short.lists(animal, day) == (whole.lists(animal, day) and day <= assumption.until)
 
+  // Both list earliest exposures, and those don't depend on the last day.
   lists_earliest_exposures(records, assumption, short, animal, day)
   lists_earliest_exposures(records, unlimited, whole, animal, day)
   last_day_changes_no_chain(records, assumption, unlimited, Int(animal), day)

@@ -31,7 +31,6 @@ pub proof fn nobody_is_exposed_in_no_time(records: Records, assumption: Assumpti
   claim every animal: Int { not is_contact(records, assumption, animal) }
 
   contagion.nobody_is_exposed_before_the_start(records, assumption)
-  prove every animal: Int { not is_contact(records, assumption, animal) }
 }
 
 proof fn first_exposure_is_unique(
@@ -50,8 +49,6 @@ proof fn first_exposure_is_unique(
     if earlier < later and is_exposed_by(records, assumption, number, earlier) {
       is_exposed_by(records, assumption, number, later - 1)
     }
-  } by {
-    contagion.exposure_lasts(records, assumption, number, earlier, later - 1)
   }
 }
 

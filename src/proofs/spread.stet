@@ -77,9 +77,7 @@ proof fn equal_totals_settle_the_counts(
   herds.counts_add_up(records.animals, few, fewest)
   herds.counts_add_up(records.animals, many, most)
   part_as_large_is_whole(few, many)
-  prove contacts(records, assumption) == many
   all_contacts_are_contagious(records, assumption)
-  all_contacts_are_contagious(records, most_cautious)
 }
 
 proof fn all_contacts_are_contagious(records: Records, assumption: Assumption) {

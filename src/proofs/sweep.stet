@@ -341,16 +341,6 @@ proof fn start_is_up_to_date(
         not is_contagious(records, assumption, animal, group.stay.last)
       }
     }
-  } by {
-    if is_contagious(records, assumption, animal, group.stay.last) {
-      contagion.exposure_lasts(
-        records,
-        assumption,
-        animal,
-        group.stay.last - wait_of(assumption, animal),
-        assumption.since - 1,
-      )
-    }
   }
 }
 
@@ -409,7 +399,6 @@ proof fn source_has_fouled(sweep: Sweep, source: Link, from: Int, day: Day) {
       source.day - wait,
       stay.last - wait,
     )
-    prove has_left_contagious(sweep.records, sweep.assumption, from)
   } else {
     cases_wait(sweep, source.day)
     prove not is_queued(sweep.incubating, source.animal)
@@ -493,7 +482,6 @@ proof fn nobody_is_left(sweep: Sweep) {
       == is_exposed_by(sweep.records, sweep.assumption, animal, sweep.assumption.until)
   }
 
-  marks_last(sweep, sweep.assumption.until)
   if sweep.unexposed_count == 0 {
     prove every animal: Int {
       if is_exposed_by(sweep.records, sweep.assumption, animal, sweep.assumption.until) {
@@ -536,7 +524,6 @@ proof fn next_day_is_up_to_date(sweep: Sweep, day: Day) {
       day - 1,
     )
     cases_wait(sweep, group.stay.last)
-    prove is_spreading(sweep.states, sweep.incubating, animal)
   }
 }
 

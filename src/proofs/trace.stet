@@ -228,6 +228,7 @@ proof fn last_day_changes_no_chain(
   require one == Assumption { ..other, until: one.until }
   claim is_exposed_by(records, one, animal, day) == is_exposed_by(records, other, animal, day)
 
+  // Each is as cautious as the other.
   if is_exposed_by(records, one, animal, day) {
     contagion.caution_loses_no_contact(records, one, other, animal, day)
   } else if is_exposed_by(records, other, animal, day) {
@@ -285,8 +286,5 @@ proof fn lists_earliest_exposures(
     } by {
       turn_has_its_exposure(trace.exposures, trace.animals.size, trace.exposures.size, turn)
     }
-
-    prove has_animal(trace.animals, Int(animal))
-      == (animal == assumption.sick or day <= assumption.until)
   }
 }
