@@ -29,15 +29,46 @@ In a chain, `> D1 (Ridge, 2026-03-27)` says where and when D1 was exposed by the
 |-|-|
 | `FILE...` | Lists of stays, such as one from each ranch. `-` is standard input. |
 | `--sick TAG` | The sick animal. Giving two is refused, so trace each in a run of its own. |
-| `--linger DAYS` | How long ground stays contaminated. With 2, an animal that leaves on the 25th exposes one that arrives by the 27th. |
+| `--linger DAYS` | How long ground stays contaminated. With 2, a contagious animal that leaves on the 25th exposes one that arrives by the 27th. |
 | `--since DATE` | When the sick animal became contagious. The default is the start of its first stay. |
+| `--incubation DAYS` | How long a contact takes to become contagious, from its earliest exposure. The default is 0. |
+| `--until DATE` | The last day traced, usually the day of the call. It may be given once, and applies to every report. |
 | `--herds-only` | Leaves out the contacts and their chains. |
 
-Repeat `--linger` or `--since` to get a report for every combination, with the files read only once:
+Repeat `--since`, `--linger` or `--incubation` to get a report for every combination, with the files read only once. Reports go by those options in that order, and by each one's values in the order given.
 
     tmp/pasture demo/stays.csv --sick A1 --linger 0 --linger 2 --linger 14 --herds-only
 
 The exit code is 0 for a report, even one with no contacts, 1 for a bad record, a tag that's in two herds at once or an unknown animal, 2 for a wrong argument or a file that can't be read, and 3 if output was lost. A reader that stops early, such as `head`, ends it with 141.
+
+## Incubation, and a last day
+Without these two options, every contact passes the disease on from the day that it's exposed, to the end of the records, so a trace may reach nearly every animal.
+
+    tmp/pasture demo/stays.csv --sick A1 --since 2026-03-04 --linger 2 --incubation 7 --until 2026-03-31
+
+```text
+Sick animal: A1, of Alder
+Traced until: 2026-03-31
+Assuming: contagious from 2026-03-04, incubating for 7 days, and lingering for 2 days
+3 possible contacts in 2 herds, earliest exposure first.
+
+herd     first exposed  contacts  contagious  herd size
+Birch    2026-03-08            2           2          3
+Dogwood  2026-03-27            1           0          2
+
+herd     animal  exposed     contagious from  chain
+Birch    B1      2026-03-08  2026-03-15       A1 > B1 (Creek, 2026-03-08)
+Birch    B2      2026-03-08  2026-03-15       A1 > B2 (Creek, 2026-03-08)
+Dogwood  D1      2026-03-27  2026-04-03       A1 > B1 (Creek, 2026-03-08) > D1 (Ridge, 2026-03-27)
+```
+
+**Incubation here means the time until an animal is contagious, not until it looks sick. If in doubt, give the shortest,** since one that's too long can miss contacts.
+
+A contact is contagious from that many days after its earliest exposure, wherever it then stands, and only from then does it contaminate ground. A stay that ended before that day contaminates nothing, however long the lingering period. The sick animal doesn't wait. `contagious from` gives the day, or `never` if it would be after 9999-12-31.
+
+`--until` only cuts a trace short. An exposure on that day counts, and a contact that's still incubating is listed. All the records are still read, so a later bad row or clashing tag refuses the run, and an animal that's sold later is listed under its latest herd. If the day is before a report's start, the report says so.
+
+With both options, `contagious` counts each herd's contacts that are contagious on or before the last day traced. The sick animal isn't counted.
 
 ## The files
 Each is comma-separated UTF-8, with a header and a row for each stay. Rows and columns may be in any order, and other columns are ignored.
@@ -59,17 +90,18 @@ A cell in quotes may have several lines. But two stray quote marks, such as ditt
 ## What's proved and what's tested
 The proofs of a whole trace start at the stored stays, and stop at the answer that's handed to the printer. Reading and storing the stays is proved in parts, and the steps between those are only tested. They cover every run that finishes. That a search finishes, and never panics, is only tested. src/contagion.stet says what a chain is, and the searches are proved against that. `stet prove --list-claims` lists the claims.
 
-**Proved of a whole trace,** for any stored stays, sick animal, starting day and lingering period:
-- The search with chains finds just the animals that some chain of contacts reaches. It has each once, with its earliest possible exposure.
-- Each link that it finds happened. The source was exposed first, by that day, and had contaminated the paddock where the animal stood. So every chain leads back to the sick animal, and none runs backward.
-- Both searches give just the herds that have contacts, each once, with its true number of contacts and its first exposure. They're in order of that day, and then of most contacts.
-- An earlier start or a longer lingering period never loses or delays a contact. So `--herds-only` is right when it takes its counts from another assumption.
-- The assumptions that are listed for tracing are just the combinations of the starting days and lingering periods, with none left out.
+**Proved of a whole trace,** for any stored stays, sick animal, starting day, lingering period, incubation and last day:
+- The search with chains finds just the animals that some chain of contacts reaches by the last day. It has each once, with its earliest possible exposure.
+- Each link that it finds happened. The source was exposed first, was contagious by that day, and had contaminated the paddock where the animal stood by a stay that hadn't ended before it was contagious. So every chain leads back to the sick animal, none runs backward, and no contact passes the disease on before its incubation is over.
+- With a last day, it finds just the contacts that it would otherwise find by that day, with the same dates.
+- Both searches give just the herds that have contacts, each once, with its first exposure, its true number of contacts, and how many of those are contagious by the last day. So they agree on all of those. The herds are in order of first exposure, and then of most contacts.
+- An earlier start, a longer lingering period or a shorter incubation never loses or delays a contact. So `--herds-only` is right when it takes its counts from another assumption.
+- The assumptions that are listed for tracing are just the combinations of the starting days, lingering periods and incubations, with none left out.
 - Only an answer that's proved right for an assumption can be passed to the printer with it.
 - No answer can be passed to the printer if an animal has two stays, under different herds, that share two days or more. The search for those finds just such animals, each once, with two such herds and a day that their stays share.
 
 **Proved of the parts:**
-- A stay contaminates its paddock on exactly the days from the animal's arrival or exposure, whichever is later, until the lingering period after it leaves. A visitor is exposed on the first of those days that it's there, and not at all if there's no such day.
+- A stay contaminates its paddock on exactly the days from the animal's arrival or its first contagious day, whichever is later, until the lingering period after it leaves, and not at all if it left before it was contagious. A visitor is exposed on the first of those days that it's there, and not at all if there's no such day.
 - The index finds just the groups that are in a paddock on a day, apart from those that an earlier search has passed. Its table of paddocks and weeks always has a free slot, so a lookup ends.
 - A batch keeps just the stays that it's given, each under its own tag, herd and paddock. Joining batches gives groups and legs with just those stays, under the numbers that the table of names gave.
 - An animal's first arrival, which is the default start, is the earliest among its stays.
@@ -84,7 +116,7 @@ The rest is **only tested**:
 - Turning a name into its key, as with accents, spaces and invisible characters (rule 8), keeping the same tables of names from one batch to the next, and finding the sick animal by its tag.
 - Which herd an animal that has changed hands is listed under. The proofs take that as given.
 - That a chain has the fewest links, and which of several equally short ones is shown. Both are compared with plain models, as are both searches.
-- Reading the arguments, the exit codes, and printing: that each assumption gets a report, its wording and that of a refusal, the order of the contacts and of herds that tie, and that each line shows the chain that was found. The lines are compared with a plain version's, test/large.py checks every printed chain for about a million stays, and test/full_size.py pins both reports on ten million.
+- Reading the arguments, the exit codes, and printing: that each assumption gets a report, the order of the reports, their columns, their wording and that of a refusal, the order of the contacts and of herds that tie, and that each line shows the chain that was found and the day that its animal is contagious from. The lines are compared with a plain version's, test/large.py checks every printed chain for about a million stays, with and without incubation, and test/full_size.py pins both reports on ten million, and compares their herds under incubation.
 
 ## How it works, and how fast
 | In src/ | Job |
@@ -102,12 +134,14 @@ The rest is **only tested**:
 
 To read a module without its proofs, run `stet doc src/sweep.stet --code`.
 
-These times are from a 4-core virtual machine, for whole runs with the files in its cache and the output thrown away. Each trace reaches nearly every animal. `python3 test/ranches.py FOLDER` writes the first row's files.
+These times are from a 4-core virtual machine, for whole runs with the files in its cache and the output thrown away. Each trace without incubation reaches nearly every animal. `python3 test/ranches.py FOLDER` writes the first row's files.
 
 | Records | Report | Time | Memory |
 |-|-|-|-|
 | 10.8 million stays of 200,000 cattle in 400 files (680 MB), listed animal by animal | The herds, under twelve assumptions | 0.09 s | 60 MB |
 | The same | Every chain (65 MB) | 0.10 s | 60 MB |
+| The same | The herds, under twelve assumptions with `--incubation` and `--until` | 0.12 s | 65 MB |
+| The same | Every chain, under those twelve | 0.5 s | 75 MB |
 | Half of those in one file, in order of date | Every chain | 0.3 s | 210 MB |
 | That half in random order | Every chain | 0.5 s | 210 MB |
 | A million separate stays that began over ten years and never ended | Every chain | 0.4 s | 165 MB |
