@@ -1,10 +1,11 @@
 # Notes
 
 ## Open questions
-None.
+- **Should `--direct-only` show when an animal met the sick one, if a chain through others had exposed it sooner?** For now it doesn't. The animal is listed with its earliest exposure and that exposure's chain, as rule 4 requires, and its herd's figures use that day.
+- **Is a contact direct if it's exposed through others by `--until`, and only shares ground with the sick animal after that day?** For now it is, since leaving it out would break rule 10.
 
 ## Rules that must always hold
-1. **No contact is missed.** Every animal that a chain of contacts can reach from the sick one, by the last day traced, is listed.
+1. **No contact is missed.** Every animal that a chain of contacts can reach from the sick one, by the last day traced, is listed, unless `--direct-only` leaves it out by rule 12.
 2. **A contact needs shared days.** An animal is listed only if it was in a paddock while a contagious animal was there, or within the lingering period after it left. Sharing a week, or a group on another stay, isn't enough.
 3. **Chains never run backward in time.** A contact exposes nobody before its incubation is over, and contaminates no ground that it left before then. The sick animal doesn't wait, and the same goes for it from the trace's start.
 4. **Each animal is listed once, with its earliest possible exposure.**
@@ -14,7 +15,8 @@ None.
 8. **Extra spaces in a name never change who is a contact,** and nor do the invisible characters that README.md lists.
 9. **No report is printed if a tag is in two herds at once,** which means that it has two stays, under different herds, that share two days or more. The order of rows and files doesn't matter.
 10. **`--until` only cuts a trace short.** It lists just the contacts that the same trace without it exposes by that day, with the same dates.
-11. **`--herds-only` gives the same herds, dates and counts as the full report,** for every combination.
+11. **`--herds-only` gives the same herds, dates and counts as the full report,** for every combination, with or without `--direct-only`.
+12. **`--direct-only` leaves out no contact that shared ground with the sick animal itself, and lists none that never did.** That's whichever animal exposed it first.
 
 ## Other rules
 - A contact's incubation runs from its earliest exposure, and a later exposure doesn't restart it. Nobody recovers.
