@@ -9,13 +9,14 @@ import ./records { AnimalId, Records }
 import ./stays { Day, Incubation, Linger, exposure, includes, is_contaminated }
 
 // The sick animal is taken to be contagious from the day `since`, and `until` is the last day
-// traced.
+// traced. `direct_only` changes which contacts are listed, and not who is exposed or when.
 pub data Assumption {
   sick: AnimalId,
   since: Day,
   linger: Linger,
   incubation: Incubation = 0,
   until: Day = stays.last_day,
+  direct_only: Bool = false,
 }
 
 // The days from an animal's exposure until it's contagious. The sick one doesn't wait.

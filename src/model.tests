@@ -56,6 +56,22 @@ pub fn exposures(
   exposed
 }
 
+// The animals that were in a paddock while the sick one was there and contagious, or within the
+// lingering period after such a stay.
+pub fn direct_contacts(all: [Stay], sick: Str, since: Int, linger: Int) -> Set<Text> {
+  var found = Set<Text>()
+  for source in all.filter(each => each.animal == sick) {
+    for visitor in all {
+      day = max(since, Int(max(source.first, visitor.first)))
+      if visitor.animal != sick and exposes(source, since, visitor, day, linger) {
+        found.add(visitor.animal)
+      }
+    }
+  }
+
+  found
+}
+
 pub data Link { source: Text, animal: Text, paddock: Text, day: Int }
 
 // Says which of several equally short chains is shown, by exposing one animal at a time. Of all the

@@ -1,0 +1,61 @@
+import ./helpers { Stay, World, records_of, stay }
+import ./model
+import ./records { AnimalId }
+import ./stays { Day, Linger }
+
+// The first stay is the sick animal's.
+fn direct_tags(all: [Stay], since: Day = 0, linger: Linger = 0) -> List<Text> {
+  records = records_of(all)
+  assumption = Assumption { sick: AnimalId(0), since, linger, direct_only: true }
+  var tags = List<Text>()
+  for number, is_listed in find_listable(records, assumption) {
+    if is_listed { tags.push(records.tag(AnimalId(number))) }
+  }
+
+  tags
+}
+
+fn check_against_model(all: [Stay], since: Int, linger: Linger) {
+  expect Set.of(direct_tags(all, i32(since), linger))
+    == model.direct_contacts(all, all[0].animal, since, linger)
+}
+
+test "one shared or lingering day is enough, if the sick animal's stay hadn't ended" {
+  all = [
+    stay("sick", "creek", 10, 20),
+    stay("before", "creek", 0, 9),
+    stay("first", "creek", 0, 10),
+    stay("last", "creek", 20, 30),
+    stay("after", "creek", 22, 30),
+    stay("mate", "home", 0, 30),
+  ]
+
+  expect direct_tags(all, linger: 1) == ["first", "last"]
+  expect direct_tags(all, linger: each(2, Int.max_value())) == ["first", "last", "after"]
+  expect direct_tags(all, since: 20, linger: 2) == ["last", "after"]
+  expect direct_tags(all, since: 21, linger: 2).is_empty()
+}
+
+test "a short stay inside a long one hides nobody, and a gap between stays exposes nobody" {
+  all = [
+    stay("sick", "creek", 40, 41),
+    stay("sick", "creek", 0, 30),
+    stay("sick", "creek", 5, 6),
+    stay("during", "creek", 20, 20),
+    stay("between", "creek", 31, 39),
+  ]
+
+  expect direct_tags(all) == ["during"]
+}
+
+test "it agrees with the model" (world: World, since: u8, linger: u8) {
+  check_against_model(world.stays(), Int(since % 80) - 35, linger % 40)
+}
+
+test "it agrees with the model in busy worlds, and in mobs that make many moves" {
+  for seed in 0..120 {
+    check_against_model(World { seed: u64(seed), size: 200 }.stays(), seed % 50 - 35, seed % 7)
+    mobs = helpers.mob_stays(u64(seed), if seed < 10 { 150 } else { 8 })
+    check_against_model(mobs, Int(mobs[mobs.size - 1].first) - seed % 5 * 6, seed % 3)
+  }
+}
