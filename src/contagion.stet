@@ -111,6 +111,28 @@ pub spec fn is_contact(records: Records, assumption: Assumption, animal: Int) ->
   animal != Int(assumption.sick) and is_exposed_by(records, assumption, animal, assumption.until)
 }
 
+// The animal stood on ground that the sick one had contaminated. That may be after the last day
+// traced, or else a last day would do more than cut a trace short.
+pub spec fn shares_ground(records: Records, assumption: Assumption, animal: Int) -> Bool {
+  opaque
+
+  Assumption { sick, since, linger, .. } = assumption
+  any paddock: Int, day: Int {
+    stands_in(records, animal, paddock, day)
+      and contaminates(records, linger, Int(sick), since, paddock, day)
+  }
+}
+
+// A report lists the animal if it's exposed in time.
+pub spec fn is_listable(records: Records, assumption: Assumption, animal: Int) -> Bool {
+  animal != Int(assumption.sick)
+    and (not assumption.direct_only or shares_ground(records, assumption, animal))
+}
+
+pub spec fn is_listed(records: Records, assumption: Assumption, animal: Int) -> Bool {
+  is_contact(records, assumption, animal) and is_listable(records, assumption, animal)
+}
+
 // Whenever the rule for one pair of stays gives a day, a chain that reaches the source goes on.
 pub proof fn chains_follow_each_pair_of_stays(
   records: Records,

@@ -1,7 +1,8 @@
 // Decides which herds to examine first.
 part proofs/herds
 
-import ./contagion { Assumption, is_contact, is_contagious, is_exposed_by }
+import ./contagion { Assumption, is_contact, is_contagious, is_exposed_by, is_listable, is_listed }
+import ./direct
 import ./records { Animal, AnimalId, HerdId, Records, count_in, is_in }
 import ./stays { Day }
 import ./sweep { has_animal, is_distinct }
@@ -9,15 +10,16 @@ import ./sweep { has_animal, is_distinct }
 // `contagious_count` is how many of the contacts are contagious by the last day traced.
 pub data ExposedHerd { herd: HerdId, first_exposed: Day, contact_count: u32, contagious_count: u32 }
 
-// Says, for each animal, whether it's a contact.
+// Says, for each animal, whether it's a contact that the report lists.
 pub spec fn contacts(records: Records, assumption: Assumption) -> [Bool] {
-  range_list(0, records.animals.size).map(animal => is_contact(records, assumption, animal))
+  range_list(0, records.animals.size).map(animal => is_listed(records, assumption, animal))
 }
 
-// Says, for each animal, whether it's a contact that's contagious by the last day traced.
+// Says, for each animal, whether it's one of those, and is contagious by the last day traced.
 pub spec fn contagious_contacts(records: Records, assumption: Assumption) -> [Bool] {
   range_list(0, records.animals.size).map(animal => {
-    animal != Int(assumption.sick) and is_contagious(records, assumption, animal, assumption.until)
+    is_listable(records, assumption, animal)
+      and is_contagious(records, assumption, animal, assumption.until)
   })
 }
 
@@ -51,7 +53,7 @@ pub spec fn has_right_counts(animals: [Animal], marked: [Bool], herds: [ExposedH
     }
 }
 
-// Leaving out the sick animal, one of the herd can have been exposed by the day, and none sooner.
+// Of the herd's animals that may be listed, one can have been exposed by the day, and none sooner.
 // The trace goes as far as that day.
 pub spec fn is_first_exposure(
   records: Records,
@@ -69,7 +71,7 @@ spec fn is_herd_exposed_by(records: Records, assumption: Assumption, herd: Int, 
 
   any number, animal in records.animals {
     Int(animal.herd) == herd
-      and number != Int(assumption.sick)
+      and is_listable(records, assumption, number)
       and is_exposed_by(records, assumption, number, day)
   }
 }
@@ -107,7 +109,7 @@ pub proof fn right_answers_agree(
   require are_right(records, assumption, one), are_right(records, assumption, other)
   claim every each in one { other.has(each) } by {
     prove any number, animal in records.animals {
-      animal.herd == each.herd and is_contact(records, assumption, number)
+      animal.herd == each.herd and is_listed(records, assumption, number)
     }
 
     prove every same in other {
@@ -132,9 +134,10 @@ pub fn contact_count(herds: [ExposedHerd]) -> Int {
   herds.sum(each => Int(each.contact_count))
 }
 
-// Finds each herd's first exposure. `sizes` leaves out the sick animal.
+// Finds each herd's first exposure. That and `sizes` are only of the animals that may be listed.
 pub type Tally {
   pub readonly assumption: ProofOnly<Assumption>,
+  pub readonly listable: List<Bool>,  // for each animal
   sizes: List<u32>,
   first_exposures: List<Day?>,
   possible_count: Int,
@@ -146,9 +149,11 @@ pub type Tally {
 
 // The sizes are those of the records, and each day that has been found is right.
 pub spec fn Tally.is_for(self, records: Records) -> Bool {
-  has_other_sizes(records, @assumption.sick, @sizes) and every herd, first in @first_exposures {
-    if first is some(day) { is_first_exposure(records, @assumption, herd, day) }
-  }
+  @listable == listables(records, @assumption)
+    and has_counts_of(records, @listable, @sizes)
+    and every herd, first in @first_exposures {
+      if first is some(day) { is_first_exposure(records, @assumption, herd, day) }
+    }
 }
 
 // The animal's herd has its day.
@@ -157,10 +162,11 @@ pub spec fn Tally.has(self, records: Records, number: Int) -> Bool {
     and @first_exposures.get(Int(animal.herd)) is some(some(_))
 }
 
-// Every contact that's exposed by the day is in a herd that has its day.
+// Every listed contact that's exposed by the day is in a herd that has its day.
 pub spec fn Tally.has_all_by(self, records: Records, day: Int) -> Bool {
   every number in 0..records.animals.size {
-    if number != Int(@assumption.sick) and is_exposed_by(records, @assumption, number, day) {
+    if is_listable(records, @assumption, number)
+        and is_exposed_by(records, @assumption, number, day) {
       @has(records, number)
     }
   }
@@ -169,25 +175,31 @@ pub spec fn Tally.has_all_by(self, records: Records, day: Int) -> Bool {
 pub fn Tally.new(records: Records, assumption: Assumption) -> Tally {
   claim result.assumption == assumption and result.is_for(records)
 
-  var sizes = copy records.herd_sizes
-  sizes[Int(assumption.sick.herd)] -= 1
-  proof unmark(records.animals, records.animals.map(_ => true), Int(assumption.sick))
+  listable = direct.find_listable(records, assumption)
+  var left_out = List<AnimalId>()
+  for number, may_list in listable {
+    if not may_list { left_out.push(AnimalId(number)) }
+  }
+
+  spec everyone = records.animals.map(_ => true)
+  sizes = without(records, records.herd_sizes, left_out, proof_only(everyone), proof_only(listable))
   possible_count = sizes.count(size => size > 0)
   first_exposures = List<Day?>.filled(sizes.size, none)
-  Tally { assumption: proof_only(assumption), first_exposures, sizes, possible_count }
+  Tally { assumption: proof_only(assumption), listable, first_exposures, sizes, possible_count }
 }
 
 // The days must come in order.
 pub fn Tally.add(edit self, records: Records, newcomers: [AnimalId], day: Day) {
   proved require @is_for(records), @has_all_by(records, day - 1), day <= @assumption.until
   proved require every animal in newcomers {
-    Int(animal) < records.animals.size
-      and animal != @assumption.sick
-      and is_exposed_by(records, @assumption, Int(animal), day)
+    Int(animal) < records.animals.size and is_exposed_by(records, @assumption, Int(animal), day)
   }
 
   claim @is_for(records)
-  claim every animal in newcomers { @has(records, Int(animal)) }
+  claim every animal in newcomers {
+    if is_listable(records, @assumption, Int(animal)) { @has(records, Int(animal)) }
+  }
+
   claim every number in 0..records.animals.size {
     @has(records, number) or not (old self).has(records, number)
   }
@@ -207,10 +219,11 @@ pub fn Tally.add(edit self, records: Records, newcomers: [AnimalId], day: Day) {
 
     invariant every k in 0..done {
       @first_exposures.get(Int(records.animals[Int(newcomers[k])].herd)) is some(some(_))
+        or not @listable[Int(newcomers[k])]
     }
 
     edit first = @first_exposures[Int(animal.herd)]
-    if first is none {
+    if first is none and @listable[Int(animal)] {
       prove is_first_exposure(records, @assumption, Int(records.animals[Int(animal)].herd), day)
       (first, @found_count) = (day, @found_count + 1)
     }
@@ -218,7 +231,7 @@ pub fn Tally.add(edit self, records: Records, newcomers: [AnimalId], day: Day) {
 }
 
 // Returns the herds that have contacts, in the order to examine them. `incubating` has the contacts
-// that aren't contagious by the last day traced.
+// that aren't contagious by the last day traced. Both lists have only animals that may be listed.
 pub fn Tally.ranked(
   self,
   records: Records,
@@ -226,7 +239,7 @@ pub fn Tally.ranked(
   incubating: [AnimalId],
 ) -> List<ExposedHerd> {
   proved require @is_for(records), @has_all_by(records, @assumption.until)
-  spec everyone = others(records, @assumption.sick)
+  spec everyone = listables(records, @assumption)
   spec exposed = contacts(records, @assumption)
   spec contagious = contagious_contacts(records, @assumption)
   proved require is_difference(unexposed, everyone, exposed)

@@ -79,6 +79,7 @@ fn run(options: Options) {
     lingers: options.linger,
     incubations: if options.incubation.is_empty() { [0] } else { options.incubation },
     until: options.until.map(date => stays.day_of(date)) else stays.last_day,
+    direct_only: false,
   }
 
   given = Given { incubation: not options.incubation.is_empty(), until: options.until is not none }

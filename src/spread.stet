@@ -33,6 +33,7 @@ pub fn find_all_herds(records: Records, choices: Choices) -> List<List<ExposedHe
     linger: choices.lingers.max() else shortest,
     incubation: quickest,
     until: choices.until,
+    direct_only: choices.direct_only,
   }
 
   var bounds = combinations(Choices { ..choices, lingers: [shortest] })

@@ -66,19 +66,21 @@ fn check_together(
   lingers: [Linger],
   incubations: [Incubation] = [0],
   until: Day = stays.last_day,
+  direct_only: Bool = false,
 ) {
   records = records_of(all)
   sick = records.find_animal(all[0].animal) else panic("the sick animal has a stay")
-  choices = Choices { sick, start_days, lingers, incubations, until }
+  choices = Choices { sick, start_days, lingers, incubations, until, direct_only }
   found = find_all_herds(records, choices)
   expect found.size == start_days.size * lingers.size * incubations.size
   for at, assumption in combinations(choices) {
     Assumption { since, linger, incubation, .. } = assumption
+    direct = model.direct_contacts(all, all[0].animal, since, linger)
     var days = Map<Text, List<Int>>()
     for tag, exposure in model.exposures(all, all[0].animal, since, linger, incubation) {
       animal = records.find_animal(tag) else panic("a contact has a stay")
       herd = records.herd_name(records.animals[animal].herd)
-      if exposure.links > 0 and exposure.day <= until {
+      if exposure.links > 0 and exposure.day <= until and (direct.has(tag) or not direct_only) {
         days.get_or_insert(herd, []).push(exposure.day)
       }
     }
@@ -133,4 +135,17 @@ test "lingering periods that find the same contacts may differ in how many are c
   ]
 
   check_together(all, [0], [0, 1, 2, 3], [0, 5], until: i32(each(0..16)))
+}
+
+test "both searches can count and rank the herds by their direct contacts alone" {
+  for seed in 0..40 {
+    until = if seed % 3 == 0 { stays.last_day } else { i32(seed * 2 - 4) }
+    mobs = helpers.mob_stays(u64(seed))
+    check_together(mobs, [12, 0], [2, 0, 9], [5, 0], until, direct_only: true)
+    world = World { seed: u64(seed), size: 120 }.stays()
+    check_together(world, [-30, 0], [30, 4, 1], [seed % 2 * 9], until, direct_only: true)
+    if seed < 10 {
+      check_together(helpers.crowded_stays(u64(seed)), [-40], [0, 1, 2], direct_only: true)
+    }
+  }
 }

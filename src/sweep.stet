@@ -10,8 +10,8 @@ part proofs/sweep
 
 import ./bits { Bits, has_bit }
 import ./contagion {
-  Assumption, Link, contaminates, is_contagious, is_earliest, is_exposed_by, leads_to, stands_in,
-  wait_of,
+  Assumption, Link, contaminates, is_contagious, is_earliest, is_exposed_by, is_listable, leads_to,
+  stands_in, wait_of,
 }
 import ./herds { ExposedHerd, Tally, are_right }
 import ./index { Present, are_present, has_id }
@@ -26,6 +26,7 @@ pub data Choices {
   lingers: List<Linger>,
   incubations: List<Incubation>,
   until: Day,
+  direct_only: Bool,
 }
 
 // Returns each starting day in turn, with each lingering period, and that with each incubation.
@@ -37,6 +38,7 @@ pub fn combinations(choices: Choices) -> List<Assumption> {
       and choices.lingers.has(each.linger)
       and choices.incubations.has(each.incubation)
       and each.until == choices.until
+      and each.direct_only == choices.direct_only
   }
 
   // No assumption that the vet asked for is left out.
@@ -49,6 +51,7 @@ pub fn combinations(choices: Choices) -> List<Assumption> {
           linger,
           incubation,
           until: choices.until,
+          direct_only: choices.direct_only,
         })
       }
     }
@@ -72,12 +75,13 @@ fn combinations_from(choices: Choices, since: Day) -> List<Assumption> {
 }
 
 fn Choices.with_values(self, since: Day, linger: Linger, incubation: Incubation) -> Assumption {
-  Assumption { sick: @sick, since, linger, incubation, until: @until }
+  Assumption { sick: @sick, since, linger, incubation, until: @until, direct_only: @direct_only }
 }
 
 spec fn Choices.allows(self, each: Assumption) -> Bool {
   each.sick == @sick
     and each.until == @until
+    and each.direct_only == @direct_only
     and @lingers.has(each.linger)
     and @incubations.has(each.incubation)
 }
@@ -430,7 +434,8 @@ pub fn Sweep.herds(self) -> List<ExposedHerd> {
   proved require @has_exposed_all()
   claim are_right(@records, @assumption, result)
 
-  @tally.ranked(@records, @unexposed(), @still_incubating())
+  unexposed = @unexposed().filter(animal => @tally.listable[Int(animal)])
+  @tally.ranked(@records, unexposed, @still_incubating())
 }
 
 // The sweep may have stopped early, so some in the queue may be contagious by the last day.
@@ -448,11 +453,13 @@ fn Sweep.still_incubating(self) -> List<AnimalId> {
     invariant every number: Int {
       has_animal(animals, number) == any k in 0..done {
         Int(@incubating[k].animal) == number
+          and is_listable(@records, @assumption, number)
           and @assumption.until - @incubating[k].exposed < @assumption.incubation
       }
     }
 
     prove not has_animal(animals, Int(case.animal))
+    if not @tally.listable[Int(case.animal)] { continue }
     if @assumption.until - case.exposed < @assumption.incubation { animals.push(case.animal) }
   }
 
@@ -460,6 +467,7 @@ fn Sweep.still_incubating(self) -> List<AnimalId> {
   prove every number: Int {
     has_animal(animals, number)
       == (@is_exposed(number)
+        and is_listable(@records, @assumption, number)
         and not is_contagious(@records, @assumption, number, @assumption.until))
   }
 

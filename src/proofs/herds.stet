@@ -3,16 +3,14 @@ part of herds
 
 pub spec fn total(herds: [ExposedHerd]) -> Int { herds.sum(each => Int(each.contact_count)) }
 
-// Marks every animal but the sick one.
-spec fn others(records: Records, sick: AnimalId) -> [Bool] {
-  everyone = records.animals.map(_ => true)
-  if Int(sick) < everyone.size { everyone.with_item_at(Int(sick), false) } else { everyone }
+// Marks the animals that may be listed.
+spec fn listables(records: Records, assumption: Assumption) -> [Bool] {
+  range_list(0, records.animals.size).map(animal => is_listable(records, assumption, animal))
 }
 
-spec fn has_other_sizes(records: Records, sick: AnimalId, sizes: [u32]) -> Bool {
-  sizes.size == records.herd_sizes.size and every herd, size in sizes {
-    size == count_in(records.animals, others(records, sick), herd)
-  }
+spec fn has_counts_of(records: Records, marked: [Bool], sizes: [u32]) -> Bool {
+  sizes.size == records.herd_sizes.size
+    and every herd, size in sizes { size == count_in(records.animals, marked, herd) }
 }
 
 // The list has each animal once that's marked before but not after, and no mark is new.
@@ -72,11 +70,11 @@ proof fn unmark(animals: [Animal], marked: [Bool], number: Int) {
 proof fn all_are_found(tally: Tally, records: Records) {
   require tally.is_for(records), tally.found_count == tally.possible_count
   claim every number in 0..records.animals.size {
-    number == Int(tally.assumption.sick) or tally.has(records, number)
+    if is_listable(records, tally.assumption, number) { tally.has(records, number) }
   }
 
   prove every number, animal in records.animals {
-    if number != Int(tally.assumption.sick) { tally.sizes[Int(animal.herd)] > 0 }
+    if is_listable(records, tally.assumption, number) { tally.sizes[Int(animal.herd)] > 0 }
   }
 }
 

@@ -163,7 +163,9 @@ spec fn is_tallied(
   tally: Tally,
 ) -> Bool {
   tally.assumption == assumption and tally.is_for(records) and every animal in 0..states.size {
-    animal == Int(assumption.sick) or not is_marked(states, animal) or tally.has(records, animal)
+    if is_listable(records, assumption, animal) and is_marked(states, animal) {
+      tally.has(records, animal)
+    }
   }
 }
 
