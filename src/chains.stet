@@ -75,7 +75,9 @@ fn by_herd(records: Records, trace: Trace) -> Buckets<Line> {
   var lines = List<Line>()
   lines.reserve(trace.animals.size)
   for at, exposure in trace.exposures {
-    for animal in trace.animals_of(exposure) { lines.push(Line { animal, exposure: u32(at) }) }
+    for animal in trace.animals_of(exposure) {
+      if trace.listable[Int(animal)] { lines.push(Line { animal, exposure: u32(at) }) }
+    }
   }
 
   Buckets.collect(

@@ -14,12 +14,15 @@ fn plain_listing(
   herds: [Text],
   linger: Int,
   incubation: Incubation?,
+  direct_only: Bool,
 ) -> Text {
+  direct = model.direct_contacts(all, all[0].animal, 0, linger)
   var chains = Map<Text, Text>(), rows = List<(Int, Int, Text)>()
   chains[all[0].animal] = all[0].animal
   for link in model.links(all, all[0].animal, 0, linger, incubation else 0) {
     before = chains.get(link.source) else panic("a source comes before its contacts")
     chains[link.animal] = "{before} > {link.animal} ({link.paddock}, {date_of(i32(link.day))})"
+    if direct_only and not direct.has(link.animal) { continue }
     animal = records.find_animal(link.animal) else panic("a contact has a stay")
     place =
       herds.find_where(name => name == records.herd_name(animal.herd)) else panic("it's listed")
@@ -40,15 +43,22 @@ fn plain_listing(
   text
 }
 
-fn check(all: [Stay], linger: Linger, incubation: Incubation? = none) {
+fn check(all: [Stay], linger: Linger, incubation: Incubation? = none, direct_only: Bool = false) {
   records = records_of(all)
-  assumption = Assumption { sick: AnimalId(0), since: 0, linger, incubation: incubation else 0 }
+  assumption = Assumption {
+    sick: AnimalId(0),
+    since: 0,
+    linger,
+    incubation: incubation else 0,
+    direct_only,
+  }
+
   given = Given { incubation: incubation is not none, until: false }
   found = trace.find_contacts(records, assumption)
   var listing = List<u8>()
   write_contacts(records, assumption, found, given, bytes => listing.extend(bytes))
   herds = found.herds.map(each => "{records.herd_name(each.herd)}")
-  expect listing == plain_listing(records, all, herds, linger, incubation).bytes
+  expect listing == plain_listing(records, all, herds, linger, incubation, direct_only).bytes
 }
 
 test "it lists what a plain version does, whatever the names' widths" {
@@ -62,6 +72,8 @@ test "it lists what a plain version does, whatever the names' widths" {
 
     check(all, seed % 3)
     check(all, seed % 3, incubation: seed % 7)
+    check(all, seed % 3, direct_only: true)
+    check(all, seed % 3, incubation: seed % 7, direct_only: true)
   }
 }
 

@@ -3,12 +3,19 @@
 // A trace's chains can't tell, since an animal may be exposed through others before it meets the
 // sick one.
 import ./bits { Bits }
-import ./contagion { Assumption }
+import ./contagion { Assumption, is_listable }
 import ./records { GroupId, Records }
 import ./stays { Span }
 
+// Marks the animals that may be listed.
+pub spec fn listables(records: Records, assumption: Assumption) -> [Bool] {
+  range_list(0, records.animals.size).map(animal => is_listable(records, assumption, animal))
+}
+
 // Says, for each animal, whether it's to be listed if the trace exposes it.
 pub fn find_listable(records: Records, assumption: Assumption) -> List<Bool> {
+  claim result == listables(records, assumption)
+
   var listable = if assumption.direct_only {
     find_sharers(records, assumption)
   } else {

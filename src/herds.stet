@@ -2,7 +2,7 @@
 part proofs/herds
 
 import ./contagion { Assumption, is_contact, is_contagious, is_exposed_by, is_listable, is_listed }
-import ./direct
+import ./direct { listables }
 import ./records { Animal, AnimalId, HerdId, Records, count_in, is_in }
 import ./stays { Day }
 import ./sweep { has_animal, is_distinct }

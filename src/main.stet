@@ -20,6 +20,7 @@ type Lingers = List<Linger> where it.size > 0
 // Each FILE is CSV with the columns animal, herd, paddock, arrived and left.
 // Repeat --since, --linger or --incubation to try every combination of them.
 // Incubation is the time until an animal is contagious, not until it looks sick.
+// With --direct-only, a contact keeps its earliest exposure, even if that came through others.
 data Options {
   files: Files,     // a list of stays, or - for standard input
   sick: Text,       // the sick animal's tag
@@ -30,6 +31,7 @@ data Options {
   since: List<time.Date>,
   until: time.Date?,  // the last day to trace, as YYYY-MM-DD (default: no limit)
   herds_only: Bool,   // list the herds, without each contact and its chain
+  direct_only: Bool,  // list only the contacts that shared ground with the sick animal itself
 }
 
 Options is cli.Cli {
@@ -79,7 +81,7 @@ fn run(options: Options) {
     lingers: options.linger,
     incubations: if options.incubation.is_empty() { [0] } else { options.incubation },
     until: options.until.map(date => stays.day_of(date)) else stays.last_day,
-    direct_only: false,
+    direct_only: options.direct_only,
   }
 
   given = Given { incubation: not options.incubation.is_empty(), until: options.until is not none }

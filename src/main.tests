@@ -704,3 +704,187 @@ test "--herds-only counts the contagious for each combination" with scenarios {
   options = "--linger 2 --linger 14 --incubation 7 --incubation 0 --until 2026-03-21"
   check_report("{options} --herds-only", report)
 }
+
+test "--direct-only leaves out the contacts that never met the sick animal" with scenarios {
+  report = """
+    Sick animal: A1, of Alder
+    Assuming: contagious from 2026-03-04, and lingering for 2 days
+    2 direct contacts in 1 herd, earliest exposure first.
+
+    herd   first exposed  contacts  herd size
+    Birch  2026-03-08            2          3
+
+    herd   animal  exposed     chain
+    Birch  B1      2026-03-08  A1 > B1 (Creek, 2026-03-08)
+    Birch  B2      2026-03-08  A1 > B2 (Creek, 2026-03-08)
+
+    """
+  with_tool(() => {
+    expect run_command("demo --sick A1 --since 2026-03-04 --linger 2 --direct-only")
+      == CommandResult { stdout: report }
+  })
+}
+
+test "each lingering period has its own direct contacts" with scenarios {
+  input = """
+    animal,herd,paddock,arrived,left
+    S1,Alder,Creek,2026-03-01,2026-03-10
+    B1,Birch,Creek,2026-03-10,2026-03-20
+    C1,Cedar,Creek,2026-03-12,2026-03-12
+    D1,Dogwood,Creek,2026-03-13,2026-03-15
+    A2,Alder,Alder home,2026-01-01,
+
+    """
+  report = """
+    Sick animal: S1, of Alder
+    Assuming: contagious from 2026-03-01, and lingering for 0 days
+    1 direct contact in 1 herd, earliest exposure first.
+
+    herd   first exposed  contacts  herd size
+    Birch  2026-03-10            1          1
+
+    herd   animal  exposed     chain
+    Birch  B1      2026-03-10  S1 > B1 (Creek, 2026-03-10)
+
+    Sick animal: S1, of Alder
+    Assuming: contagious from 2026-03-01, and lingering for 2 days
+    2 direct contacts in 2 herds, earliest exposure first.
+
+    herd   first exposed  contacts  herd size
+    Birch  2026-03-10            1          1
+    Cedar  2026-03-12            1          1
+
+    herd   animal  exposed     chain
+    Birch  B1      2026-03-10  S1 > B1 (Creek, 2026-03-10)
+    Cedar  C1      2026-03-12  S1 > C1 (Creek, 2026-03-12)
+
+    """
+  check_report("--linger 0 --linger 2 --direct-only", report, input)
+}
+
+const ranking_stays = """
+  animal,herd,paddock,arrived,left
+  S1,Alder,Creek,2026-03-01,2026-03-10
+  B1,Birch,Creek,2026-03-05,2026-03-08
+  B1,Birch,Birch home,2026-03-09,
+  B2,Birch,Birch home,2026-01-01,
+  B3,Birch,Birch home,2026-01-01,
+  C1,Cedar,Creek,2026-03-05,2026-03-06
+  C2,Cedar,Creek,2026-03-07,2026-03-08
+  D1,Dogwood,Birch home,2026-03-15,2026-03-16
+
+  """
+
+test "herds are ranked by their direct contacts alone" with scenarios {
+  report = """
+    Sick animal: S1, of Alder
+    Assuming: contagious from 2026-03-01, and lingering for 0 days
+    3 direct contacts in 2 herds, earliest exposure first.
+
+    herd   first exposed  contacts  herd size
+    Cedar  2026-03-05            2          2
+    Birch  2026-03-05            1          3
+
+    herd   animal  exposed     chain
+    Cedar  C1      2026-03-05  S1 > C1 (Creek, 2026-03-05)
+    Cedar  C2      2026-03-07  S1 > C2 (Creek, 2026-03-07)
+    Birch  B1      2026-03-05  S1 > B1 (Creek, 2026-03-05)
+
+    """
+  check_report("--linger 0 --direct-only", report, ranking_stays)
+}
+
+test "--herds-only gives the same table of direct contacts" with scenarios {
+  report = """
+    Sick animal: S1, of Alder
+    Assuming: contagious from 2026-03-01, and lingering for 0 days
+    3 direct contacts in 2 herds, earliest exposure first.
+
+    herd   first exposed  contacts  herd size
+    Cedar  2026-03-05            2          2
+    Birch  2026-03-05            1          3
+
+    """
+  check_report("--linger 0 --direct-only --herds-only", report, ranking_stays)
+}
+
+test "direct contacts incubate, stop at the last day, and are in their latest herds"
+    with scenarios {
+  input = """
+    animal,herd,paddock,arrived,left
+    S1,Alder,Creek,2026-03-01,2026-03-31
+    B1,Birch,Creek,2026-03-02,2026-03-04
+    B1,Elm,Elm home,2026-03-04,
+    E1,Elm,Elm home,2026-01-01,
+    C1,Cedar,Creek,2026-03-13,2026-03-14
+    C2,Cedar,Creek,2026-03-20,2026-03-22
+    D1,Dogwood,Creek,2026-03-21,2026-03-22
+
+    """
+  report = """
+    Sick animal: S1, of Alder
+    Traced until: 2026-03-20
+    Assuming: contagious from 2026-03-01, incubating for 7 days, and lingering for 1 day
+    3 direct contacts in 2 herds, earliest exposure first.
+
+    herd   first exposed  contacts  contagious  herd size
+    Elm    2026-03-02            1           1          2
+    Cedar  2026-03-13            2           1          2
+
+    herd   animal  exposed     contagious from  chain
+    Elm    B1      2026-03-02  2026-03-09       S1 > B1 (Creek, 2026-03-02)
+    Cedar  C1      2026-03-13  2026-03-20       S1 > C1 (Creek, 2026-03-13)
+    Cedar  C2      2026-03-20  2026-03-27       S1 > C2 (Creek, 2026-03-20)
+
+    """
+  check_report("--linger 1 --incubation 7 --until 2026-03-20 --direct-only", report, input)
+}
+
+test "--direct-only doesn't change a report with no contacts" with scenarios {
+  input = """
+    animal,herd,paddock,arrived,left
+    S1,Alder,Creek,2026-03-01,2026-03-10
+    S1,Alder,Pen,2026-03-11,2026-03-15
+    B1,Birch,Creek,2026-03-12,2026-03-14
+    B1,Birch,Birch home,2026-03-15,
+    B2,Birch,Birch home,2026-01-01,
+
+    """
+  report = """
+    Sick animal: S1, of Alder
+    Traced until: 2026-03-31
+    Assuming: contagious from 2026-03-10, and lingering for 5 days
+    1 direct contact in 1 herd, earliest exposure first.
+
+    herd   first exposed  contacts  herd size
+    Birch  2026-03-12            1          2
+
+    Sick animal: S1, of Alder
+    Traced until: 2026-03-31
+    Assuming: contagious from 2026-03-11, and lingering for 5 days
+    No possible contacts.
+
+    Sick animal: S1, of Alder
+    Traced until: 2026-03-31
+    Assuming: contagious from 2026-03-16, and lingering for 5 days
+    No possible contacts, but the sick animal has no recorded stay on or after that day.
+
+    Sick animal: S1, of Alder
+    Traced until: 2026-03-31
+    Assuming: contagious from 2026-04-01, and lingering for 5 days
+    No possible contacts, but the trace ends before that day.
+
+    """
+  options = "--since 2026-03-10 --since 2026-03-11 --since 2026-03-16 --since 2026-04-01"
+    + " --linger 5 --until 2026-03-31 --direct-only --herds-only"
+  check_report(options, report, input)
+}
+
+test "a bad row that's far from the sick animal still refuses --direct-only" with scenarios {
+  input = ranking_stays + "E1,Elm,Elm home,2026-02-30,\n"
+  with_tool(() => {
+    write_file("stays.csv", input)
+    result = run_command("stays.csv --sick S1 --linger 0 --direct-only")
+    expect result.exit_code == 1 and result.stdout == "" and result.stderr.contains("stays.csv:10")
+  })
+}

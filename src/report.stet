@@ -52,7 +52,7 @@ pub fn summary(
 
   text.add("and lingering for {linger}\n")
   if not ranked.is_empty() {
-    text.add(herd_table(records, ranked, given))
+    text.add(herd_table(records, assumption, ranked, given))
   } else if assumption.until < assumption.since {
     text.add("No possible contacts, but the trace ends before that day.\n")
   } else if records.groups_of(sick).all(group => group.stay.last < assumption.since) {
@@ -66,7 +66,12 @@ pub fn summary(
   text
 }
 
-fn herd_table(records: Records, ranked: [ExposedHerd], given: Given) -> Text {
+fn herd_table(
+  records: Records,
+  assumption: Assumption,
+  ranked: [ExposedHerd],
+  given: Given,
+) -> Text {
   var rows: List<List<Text>> = [["herd", "first exposed", "contacts", "contagious", "herd size"]]
   for each in ranked {
     rows.push([
@@ -82,7 +87,8 @@ fn herd_table(records: Records, ranked: [ExposedHerd], given: Given) -> Text {
     for edit row in rows { _ = row.remove(contagious_column) }
   }
 
-  contacts = herds.contact_count(ranked).with_noun("possible contact", "possible contacts")
+  kind = if assumption.direct_only { "direct" } else { "possible" }
+  contacts = herds.contact_count(ranked).with_noun("{kind} contact", "{kind} contacts")
   heading = "{contacts} in {ranked.size.with_noun("herd", "herds")}, earliest exposure first."
   "{heading}\n\n{unicode.format_table(rows, [:left, :left, :right, :right, :right])}"
 }

@@ -6,9 +6,10 @@
 part proofs/trace
 
 import ./contagion {
-  Assumption, Link, contaminates, is_contact, is_contagious, is_earliest, is_exposed_by, leads_to,
-  stands_in,
+  Assumption, Link, contaminates, is_contact, is_contagious, is_earliest, is_exposed_by,
+  is_listable, leads_to, stands_in,
 }
+import ./direct
 import ./groups { Group }
 import ./herds { ExposedHerd, are_right }
 import ./index { Arrival, Present }
@@ -32,7 +33,12 @@ pub data Exposure {
 }
 
 // Animals take turns as they're exposed, so the sick one is first. The exposures are in that order.
-pub data Trace { herds: List<ExposedHerd>, animals: List<AnimalId>, exposures: List<Exposure> }
+pub data Trace {
+  herds: List<ExposedHerd>,
+  animals: List<AnimalId>,
+  exposures: List<Exposure>,
+  listable: List<Bool>,  // by an animal's number; one that isn't may still be in another's chain
+}
 
 pub inline fn Trace.animals_of(self, exposure: Exposure) -> [AnimalId] {
   @animals[exposure.first_turn..exposure.end_turn]
@@ -85,7 +91,7 @@ spec fn has_fouled(
   }
 }
 
-// Rules 1 to 5 of NOTES.md.
+// Rules 1 to 5 and 12 of NOTES.md.
 pub spec fn Trace.is_right(self, records: Records, assumption: Assumption) -> Bool {
   @animals.first() == assumption.sick
     and is_distinct(@animals)
@@ -95,6 +101,7 @@ pub spec fn Trace.is_right(self, records: Records, assumption: Assumption) -> Bo
     })
     and are_in_turn(@exposures, @animals.size)
     and (every each in @exposures { is_borne_out(records, assumption, @animals, each) })
+    and @listable == direct.listables(records, assumption)
     and are_right(records, assumption, @herds)
 }
 
@@ -175,7 +182,8 @@ pub fn find_contacts(records: Records, assumption: Assumption) -> Trace {
 
   if assumption.until < assumption.since {
     proof herds.nobody_is_exposed_in_no_time(records, assumption)
-    return Trace { herds: [], animals: [assumption.sick], exposures: [] }
+    listable = direct.find_listable(records, assumption)
+    return Trace { herds: [], animals: [assumption.sick], exposures: [], listable }
   }
 
   var sweep = Sweep.new(records, assumption)
@@ -199,6 +207,7 @@ pub fn find_contacts(records: Records, assumption: Assumption) -> Trace {
         herds: sweep.herds(),
         animals: take search.animals,
         exposures: take search.exposures,
+        listable: sweep.tally.listable,
       }
     }
 

@@ -3,11 +3,6 @@ part of herds
 
 pub spec fn total(herds: [ExposedHerd]) -> Int { herds.sum(each => Int(each.contact_count)) }
 
-// Marks the animals that may be listed.
-spec fn listables(records: Records, assumption: Assumption) -> [Bool] {
-  range_list(0, records.animals.size).map(animal => is_listable(records, assumption, animal))
-}
-
 spec fn has_counts_of(records: Records, marked: [Bool], sizes: [u32]) -> Bool {
   sizes.size == records.herd_sizes.size
     and every herd, size in sizes { size == count_in(records.animals, marked, herd) }
