@@ -888,3 +888,56 @@ test "a bad row that's far from the sick animal still refuses --direct-only" wit
     expect result.exit_code == 1 and result.stdout == "" and result.stderr.contains("stays.csv:10")
   })
 }
+
+// C1 is exposed through B1 and B2 before it meets S1. B2 never does.
+const late_meeting_stays = """
+  animal,herd,paddock,arrived,left
+  S1,Alder,Creek,2026-03-01,2026-03-01
+  S1,Alder,Ridge,2026-03-09,2026-03-20
+  B1,Birch,Creek,2026-03-01,2026-03-01
+  B1,Birch,Lane,2026-03-02,2026-03-02
+  B2,Birch,Lane,2026-03-02,2026-03-02
+  B2,Birch,Yard,2026-03-03,2026-03-04
+  C1,Cedar,Yard,2026-03-03,2026-03-04
+  C1,Cedar,Ridge,2026-03-12,2026-03-13
+
+  """
+
+test "a direct contact that others exposed first is listed, with its earliest exposure"
+    with scenarios {
+  report = """
+    Sick animal: S1, of Alder
+    Assuming: contagious from 2026-03-01, and lingering for 0 days
+    2 direct contacts in 2 herds, earliest exposure first.
+
+    herd   first exposed  contacts  herd size
+    Birch  2026-03-01            1          2
+    Cedar  2026-03-03            1          1
+
+    herd   animal  exposed     chain
+    Birch  B1      2026-03-01  S1 > B1 (Creek, 2026-03-01)
+    Cedar  C1      2026-03-03  S1 > B1 (Creek, 2026-03-01) > B2 (Lane, 2026-03-02) > C1 (Yard, 2026-03-03)
+
+    """
+  check_report("--linger 0 --direct-only", report, late_meeting_stays)
+}
+
+test "a last day keeps a contact that's exposed by then, and meets the sick one later"
+    with scenarios {
+  report = """
+    Sick animal: S1, of Alder
+    Traced until: 2026-03-04
+    Assuming: contagious from 2026-03-01, incubating for 1 day, and lingering for 0 days
+    2 direct contacts in 2 herds, earliest exposure first.
+
+    herd   first exposed  contacts  contagious  herd size
+    Birch  2026-03-01            1           1          2
+    Cedar  2026-03-03            1           1          1
+
+    """
+  check_report(
+    "--linger 0 --incubation 1 --until 2026-03-04 --direct-only --herds-only",
+    report,
+    late_meeting_stays,
+  )
+}
