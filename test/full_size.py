@@ -42,11 +42,12 @@ dozen = (
     "--since 2024-02-01 --since 2025-01-15 --linger 0 --linger 7"
     " --incubation 0 --incubation 7 --incubation 30 --until 2025-03-15"
 )
-herds = run("twelve incubating", dozen + " --herds-only")
-paragraphs = run("and their chains", dozen).rstrip().split(b"\n\n")
-assert len(paragraphs) == 3 * 12
-del paragraphs[2::3]
-assert herds.rstrip().split(b"\n\n") == paragraphs
+for title, arguments in [("twelve incubating", dozen), ("twelve direct", dozen + " --direct-only")]:
+    herds = run(title, arguments + " --herds-only")
+    paragraphs = run("and their chains", arguments).rstrip().split(b"\n\n")
+    assert len(paragraphs) == 3 * 12
+    del paragraphs[2::3]
+    assert herds.rstrip().split(b"\n\n") == paragraphs
 
 # One more ranch uses every tag for an animal of its own.
 tags = list(dict.fromkeys(tag for own in lists for tag, _ in own))

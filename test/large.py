@@ -91,12 +91,29 @@ def check_report(output, stays, sick, since, linger, incubation=None, until=len(
     return contagious
 
 
+def direct_contacts(stays, sick, since, linger):
+    fouled = defaultdict(int)
+    for animal, paddock, first, last in stays:
+        if animal == sick and since <= last:
+            fouled[paddock] |= days(max(first, since), last + linger)
+
+    return {animal for animal, paddock, first, last in stays if fouled[paddock] & days(first, last)}
+
+
 stays = region(900)
 output = run("a region", stays, "--sick", "h0-0", "--since", DATES[60], "--linger", "7")
 contact_count = len(check_report(output, stays, "h0-0", 60, 7))
 assert contact_count > 10_000 and f"\n{contact_count:,} possible contacts in " in output
 
 arguments = ["--sick", "h0-0", "--since", DATES[60], "--linger", "7"]
+direct = direct_contacts(stays, "h0-0", 60, 7)
+rows = [line.split() for line in output.split("\n\n")[2].splitlines()[1:]]
+expected = sorted(row for row in rows if row[1] in direct)
+output = run("its direct contacts", stays, *arguments, "--direct-only")
+assert sorted(line.split() for line in output.split("\n\n")[2].splitlines()[1:]) == expected
+assert f"\n{len(expected):,} direct contacts in " in output
+assert any(row.count(">") > 1 for row in expected)
+
 output = run("incubation", stays, *arguments, "--incubation", "9", "--until", DATES[300])
 onsets = check_report(output, stays, "h0-0", 60, 7, incubation=9, until=300)
 counts = Counter(animal.split("-")[0] for animal, day in onsets.items() if day <= 300)
@@ -135,3 +152,9 @@ with open("bull.csv", "w") as file:
 stays = [("h-0", "pen0", 0, 0)]
 output = run("a lent bull", stays, "bull.csv", "--sick", "bull", "--linger", "0")
 assert "\n1 possible contact in 1 herd" in output
+
+# So would comparing each of its stays with each visitor's, to see who shared ground with it.
+stays = [(f"h-{n}", f"pen{n % 10}", n // 10, n // 10) for n in range(550_000)]
+arguments = ["--sick", "bull", "--linger", "0", "--direct-only", "--herds-only"]
+output = run("its visitors", stays, "bull.csv", *arguments)
+assert "\n500,010 direct contacts in 1 herd" in output
