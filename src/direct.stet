@@ -2,10 +2,13 @@
 //
 // A trace's chains can't tell, since an animal may be exposed through others before it meets the
 // sick one.
+part proofs/direct
+
 import ./bits { Bits }
-import ./contagion { Assumption, is_listable }
+import ./contagion { Assumption, contaminates, is_listable, shares_ground, stands_in }
+import ./legs { is_member }
 import ./records { GroupId, Records }
-import ./stays { Span }
+import ./stays { Day, Span, includes }
 
 // Marks the animals that may be listed.
 pub spec fn listables(records: Records, assumption: Assumption) -> [Bool] {
@@ -28,11 +31,36 @@ pub fn find_listable(records: Records, assumption: Assumption) -> List<Bool> {
 
 // Says, for each animal, whether it ever stood on ground that the sick one had contaminated.
 fn find_sharers(records: Records, assumption: Assumption) -> List<Bool> {
+  claim result.size == records.animals.size
+  claim every animal, is_sharer in result {
+    is_sharer == shares_ground(records, assumption, animal)
+  }
+
   ground = contaminated_ground(records, assumption).map(spans => outermost(spans))
   var sharers = List.filled(records.animals.size, false), done = Bits.new(records.groups.size)
   for id: GroupId, group in records.groups {
+    invariant sharers.size == records.animals.size
+    invariant every other: Int {
+      done.holds(other) == (other < Int(id) and meets_sick(records, assumption, other))
+    }
+
+    invariant every animal, is_sharer in sharers {
+      is_sharer == any other in 0..Int(id) {
+        done.holds(other) and is_member(records.legs.all, animal, other)
+      }
+    }
+
     if not overlaps(ground[Int(group.paddock)], group.stay) { continue }
-    for member in records.legs.candidates(id, done) {
+    candidates = records.legs.candidates(id, done)
+    spec before = sharers
+    for at, member in candidates {
+      invariant sharers.size == before.size and every animal, is_sharer in sharers {
+        is_sharer
+          == (before[animal] or any k in 0..at {
+            Int(candidates[k].animal) == animal and candidates[k].covers(Int(id), Int(id))
+          })
+      }
+
       if member.is_in(id) { sharers[Int(member.animal)] = true }
     }
 
@@ -44,8 +72,27 @@ fn find_sharers(records: Records, assumption: Assumption) -> List<Bool> {
 
 // Returns, for each paddock, the days on which the sick animal's stays contaminate it.
 fn contaminated_ground(records: Records, assumption: Assumption) -> List<List<Span>> {
+  claim result.size == records.paddock_count()
+  claim every paddock, spans in result {
+    every day: Day {
+      has_day(spans, day) == is_fouled_by_sick(records, assumption, paddock, day)
+    }
+  }
+
   var ground = List.filled(records.paddock_count(), List<Span>())
-  for group in records.groups_of(assumption.sick) {
+  own = records.groups_of(assumption.sick)
+  for at, group in own {
+    invariant ground.size == records.paddock_count()
+    invariant every paddock, spans in ground {
+      every day: Day {
+        has_day(spans, day) == any k in 0..at {
+          Int(own[k].paddock) == paddock
+            and assumption.since <= own[k].stay.last
+            and stays.is_contaminated(own[k].stay, assumption.since, assumption.linger, day)
+        }
+      }
+    }
+
     days = stays.contaminated_days(group.stay, assumption.since, assumption.linger) else continue
     ground[Int(group.paddock)].push(days)
   }
@@ -55,8 +102,23 @@ fn contaminated_ground(records: Records, assumption: Assumption) -> List<List<Sp
 
 // Sorts the spans, and drops each that's inside an earlier one, so that both ends are in order.
 fn outermost(spans: [Span]) -> List<Span> {
+  claim are_in_order(result)
+  claim every day: Day { has_day(result, day) == has_day(spans, day) }
+
   var kept = List<Span>()
-  for span in spans.sorted_by(each => each.first) {
+  sorted = spans.sorted_by(each => each.first)
+  for at, span in sorted {
+    invariant are_in_order(kept)
+    invariant every each in kept {
+      any k in 0..at { sorted[k] == each }
+    }
+
+    invariant every k in 0..at {
+      any each in kept {
+        each.first <= sorted[k].first and sorted[k].last <= each.last
+      }
+    }
+
     if kept.last() is some(latest) and span.last <= latest.last { continue }
     kept.push(span)
   }
@@ -66,6 +128,9 @@ fn outermost(spans: [Span]) -> List<Span> {
 
 // The sick animal may have been to a busy yard many times, so this is a binary search.
 fn overlaps(spans: [Span], stay: Span) -> Bool {
+  proved require are_in_order(spans)
+  claim result == any day: Day { includes(stay, day) and has_day(spans, day) }
+
   at = spans.partition_point(span => span.last < stay.first)
   spans.get(at) is some(span) and span.first <= stay.last
 }

@@ -80,6 +80,14 @@ pub fn Records.paddock_name(self, paddock: PaddockId) -> Str { @paddocks.spellin
 pub fn Records.paddock_count(self) -> Size { @paddocks.count() }
 
 pub fn Records.groups_of(self, animal: AnimalId) -> List<Group> {
+  claim every id, group in @groups {
+    if is_member(@legs.all, Int(animal), id) { result.has(group) }
+  }
+
+  claim every own in result {
+    any id, group in @groups { group == own and is_member(@legs.all, Int(animal), id) }
+  }
+
   @legs.of(animal).flat_map(leg => copy @groups[leg.first..leg.end()])
 }
 

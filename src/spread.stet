@@ -5,7 +5,7 @@
 part proofs/spread
 
 import parallel
-import ./contagion { Assumption, is_contact }
+import ./contagion { Assumption, is_listed }
 import ./groups { Group }
 import ./herds { ExposedHerd, are_right, contacts, has_right_counts, total }
 import ./index { Arrival }

@@ -465,6 +465,12 @@ fn Sweep.still_incubating(self) -> List<AnimalId> {
 
   proof others_are_contagious(self, @assumption.until)
   prove every number: Int {
+    if @is_exposed(number) and not is_contagious(@records, @assumption, number, @assumption.until) {
+      any k in 0..@incubating.size { Int(@incubating[k].animal) == number }
+    }
+  }
+
+  prove every number: Int {
     has_animal(animals, number)
       == (@is_exposed(number)
         and is_listable(@records, @assumption, number)

@@ -149,7 +149,7 @@ pub proof fn each_link_follows_its_source(
 }
 
 spec fn Trace.lists(self, animal: AnimalId, day: Day) -> Bool {
-  any each in @exposures {
+  @listable.get(Int(animal)) == true and any each in @exposures {
     each.day == day and any turn in each.first_turn..each.end_turn { @animals.get(turn) == animal }
   }
 }

@@ -40,6 +40,7 @@ spec fn is_as_cautious(cautious: Assumption, other: Assumption) -> Bool {
     and cautious.linger >= other.linger
     and cautious.incubation <= other.incubation
     and cautious.until == other.until
+    and cautious.direct_only == other.direct_only
 }
 
 spec fn is_within(assumption: Assumption, shortest: Linger, most_cautious: Assumption) -> Bool {
@@ -49,7 +50,7 @@ spec fn is_within(assumption: Assumption, shortest: Linger, most_cautious: Assum
 proof fn caution_keeps_contacts(records: Records, assumption: Assumption, cautious: Assumption) {
   require is_as_cautious(cautious, assumption)
   claim every animal in 0..records.animals.size {
-    if is_contact(records, assumption, animal) { is_contact(records, cautious, animal) }
+    if is_listed(records, assumption, animal) { is_listed(records, cautious, animal) }
   } by {
     contagion.caution_loses_no_contact(records, assumption, cautious, animal, assumption.until)
   }

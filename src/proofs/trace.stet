@@ -268,7 +268,7 @@ proof fn lists_earliest_exposures(
 ) {
   require trace.is_right(records, assumption)
   claim trace.lists(animal, day)
-    == (animal != assumption.sick
+    == (is_listable(records, assumption, Int(animal))
       and day <= assumption.until
       and is_earliest(records, assumption, Int(animal), day))
 
@@ -279,7 +279,9 @@ proof fn lists_earliest_exposures(
     }
   }
 
-  if is_earliest(records, assumption, Int(animal), day) {
+  if is_listable(records, assumption, Int(animal))
+      and is_earliest(records, assumption, Int(animal), day) {
+    contagion.only_animals_are_exposed(records, assumption, Int(animal), day)
     earliest_day_is_the_limit(records, assumption, Int(animal), day)
     prove every turn in 1..trace.animals.size {
       if trace.animals[turn] == animal { trace.lists(animal, day) }
