@@ -191,6 +191,20 @@ pub proof fn grazing_together_after_incubation_exposes(
   )
 }
 
+// Leaving out the others never makes a report say that there are no contacts when there are some.
+pub proof fn some_contact_is_listed(records: Records, assumption: Assumption, animal: Int) {
+  require is_contact(records, assumption, animal)
+  claim any other: Int { is_listed(records, assumption, other) }
+
+  prove every chain: Chain {
+    if exposes(records, assumption, chain, animal, assumption.until) {
+      any other: Int { is_listed(records, assumption, other) }
+    }
+  } by {
+    chain_has_a_direct_contact(records, assumption, chain.links, chain.links.size - 1)
+  }
+}
+
 // Nobody is exposed before the sick animal is contagious.
 pub proof fn nobody_is_exposed_before_the_start(records: Records, assumption: Assumption) {
   claim every animal: Int {

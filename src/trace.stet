@@ -177,6 +177,29 @@ pub proof fn a_last_day_only_cuts_a_trace_short(
   last_day_changes_no_chain(records, assumption, unlimited, Int(animal), day - 1)
 }
 
+// Whoever exposed it first, an animal that stood on the sick one's ground by the last day is
+// listed.
+pub proof fn sharing_ground_gets_an_animal_listed(
+  records: Records,
+  assumption: Assumption,
+  trace: Trace,
+  animal: AnimalId,
+  paddock: Int,
+  day: Day,
+) {
+  spec sick = Int(assumption.sick)
+
+  require trace.is_right(records, assumption), animal != assumption.sick, day <= assumption.until
+  require contaminates(records, assumption.linger, sick, assumption.since, paddock, day)
+  require stands_in(records, Int(animal), paddock, day)
+
+  claim trace.animals.has(animal) and trace.listable.get(Int(animal)) == true
+
+  contagion.sick_is_exposed(records, assumption)
+  contagion.link_extends(records, assumption, sick, assumption.since, paddock, Int(animal), day)
+  prove is_listable(records, assumption, Int(animal)) and has_animal(trace.animals, Int(animal))
+}
+
 pub fn find_contacts(records: Records, assumption: Assumption) -> Trace {
   claim result.is_right(records, assumption)
 

@@ -142,3 +142,25 @@ proof fn closed_has_link(
     prove is_exposed_by(records, assumption, source.animal, source.day)
   }
 }
+
+proof fn chain_has_a_direct_contact(
+  records: Records,
+  assumption: Assumption,
+  links: [Link],
+  k: Int,
+) {
+  require is_chain(records, assumption, links), 0 <= k < links.size
+  require links[k].animal != Int(assumption.sick), links[k].day <= assumption.until
+  decreases k
+  claim any other: Int { is_listed(records, assumption, other) }
+
+  (source, Link { animal, paddock, day }) = (links[k - 1].animal, links[k])
+  if source == Int(assumption.sick) {
+    chain_runs_forward(records, assumption, links)
+    sick_is_exposed(records, assumption)
+    link_extends(records, assumption, source, assumption.since, paddock, animal, day)
+    prove is_listed(records, assumption, animal)
+  } else {
+    chain_has_a_direct_contact(records, assumption, links, k - 1)
+  }
+}
