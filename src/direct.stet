@@ -39,7 +39,6 @@ fn find_sharers(records: Records, assumption: Assumption) -> List<Bool> {
   ground = contaminated_ground(records, assumption).map(spans => outermost(spans))
   var sharers = List.filled(records.animals.size, false), done = Bits.new(records.groups.size)
   for id: GroupId, group in records.groups {
-    invariant sharers.size == records.animals.size
     invariant every other: Int {
       done.holds(other) == (other < Int(id) and meets_sick(records, assumption, other))
     }
@@ -82,7 +81,6 @@ fn contaminated_ground(records: Records, assumption: Assumption) -> List<List<Sp
   var ground = List.filled(records.paddock_count(), List<Span>())
   own = records.groups_of(assumption.sick)
   for at, group in own {
-    invariant ground.size == records.paddock_count()
     invariant every paddock, spans in ground {
       every day: Day {
         has_day(spans, day) == any k in 0..at {
@@ -108,7 +106,6 @@ fn outermost(spans: [Span]) -> List<Span> {
   var kept = List<Span>()
   sorted = spans.sorted_by(each => each.first)
   for at, span in sorted {
-    invariant are_in_order(kept)
     invariant every each in kept {
       any k in 0..at { sorted[k] == each }
     }

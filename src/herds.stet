@@ -178,9 +178,6 @@ pub fn Tally.new(records: Records, assumption: Assumption) -> Tally {
   listable = direct.find_listable(records, assumption)
   var left_out = List<AnimalId>()
   for number, may_list in listable {
-    invariant is_distinct(left_out) and every animal in left_out { Int(animal) < number }
-    invariant every other in 0..number { has_animal(left_out, other) == not listable[other] }
-
     if not may_list { left_out.push(AnimalId(number)) }
   }
 

@@ -159,6 +159,8 @@ proof fn chain_has_a_direct_contact(
     chain_runs_forward(records, assumption, links)
     sick_is_exposed(records, assumption)
     link_extends(records, assumption, source, assumption.since, paddock, animal, day)
+
+    // The sick animal exposed this one itself, so it's the contact that the claim needs.
     prove is_listed(records, assumption, animal)
   } else {
     chain_has_a_direct_contact(records, assumption, links, k - 1)
