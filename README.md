@@ -34,6 +34,7 @@ In a chain, `> D1 (Ridge, 2026-03-27)` says where and when D1 was exposed by the
 | `--incubation DAYS` | How long a contact takes to become contagious, from its earliest exposure. The default is 0. |
 | `--until DATE` | The last day traced, usually the day of the call. It may be given once, and applies to every report. |
 | `--herds-only` | Leaves out the contacts and their chains. |
+| `--direct-only` | Lists and counts only the contacts that shared ground with the sick animal itself, in every report. |
 
 Repeat `--since`, `--linger` or `--incubation` to get a report for every combination, with the files read only once. Reports go by those options in that order, and by each one's values in the order given.
 
@@ -70,6 +71,28 @@ A contact is contagious from that many days after its earliest exposure, whereve
 
 With both options, `contagious` counts each herd's contacts that are contagious on or before the last day traced. The sick animal isn't counted.
 
+## Only the direct contacts
+The first calls go to the ranches whose cattle shared ground with the sick animal itself.
+
+    tmp/pasture demo/stays.csv --sick A1 --since 2026-03-04 --linger 2 --direct-only
+
+```text
+Sick animal: A1, of Alder
+Assuming: contagious from 2026-03-04, and lingering for 2 days
+2 direct contacts in 1 herd, earliest exposure first.
+
+herd   first exposed  contacts  herd size
+Birch  2026-03-08            2          3
+
+herd   animal  exposed     chain
+Birch  B1      2026-03-08  A1 > B1 (Creek, 2026-03-08)
+Birch  B2      2026-03-08  A1 > B2 (Creek, 2026-03-08)
+```
+
+A direct contact was in a paddock while the sick animal was there and contagious, or within the lingering period after such a stay. The table has only the herds with one. Their ranking, `first exposed`, `contacts` and `contagious` go by those animals alone, and `herd size` is still the whole herd's.
+
+**The option only leaves contacts out, and changes no contact's dates or chain.** An animal that was exposed through others before it met the sick one is listed with that earlier exposure, so its chain has several links, and may name animals that aren't listed. And since `--until` only cuts a trace short, such an animal is listed if it was exposed by that day, even if the records have it meet the sick one later.
+
 ## The files
 Each is comma-separated UTF-8, with a header and a row for each stay. Rows and columns may be in any order, and other columns are ignored.
 
@@ -90,11 +113,12 @@ A cell in quotes may have several lines. But two stray quote marks, such as ditt
 ## What's proved and what's tested
 The proofs of a whole trace start at the stored stays, and stop at the answer that's handed to the printer. Reading and storing the stays is proved in parts, and the steps between those are only tested. They cover every run that finishes. That a search finishes, and never panics, is only tested. src/contagion.stet says what a chain is, and the searches are proved against that. `stet prove --list-claims` lists the claims.
 
-**Proved of a whole trace,** for any stored stays, sick animal, starting day, lingering period, incubation and last day:
+**Proved of a whole trace,** for any stored stays, sick animal, starting day, lingering period, incubation and last day, with or without `--direct-only`:
 - The search with chains finds just the animals that some chain of contacts reaches by the last day. It has each once, with its earliest possible exposure.
 - Each link that it finds happened. The source was exposed first, was contagious by that day, and had contaminated the paddock where the animal stood by a stay that hadn't ended before it was contagious. So every chain leads back to the sick animal, none runs backward, and no contact passes the disease on before its incubation is over.
 - With a last day, it finds just the contacts that it would otherwise find by that day, with the same dates.
-- Both searches give just the herds that have contacts, each once, with its first exposure, its true number of contacts, and how many of those are contagious by the last day. So they agree on all of those. The herds are in order of first exposure, and then of most contacts.
+- With `--direct-only`, it marks for listing just the contacts that shared ground with the sick animal itself, and there's at least one if there are any contacts. Without it, it marks them all.
+- Both searches give just the herds that have marked contacts, each once, with those contacts' first exposure, their true number, and how many of them are contagious by the last day. So they agree on all of those. The herds are in order of first exposure, and then of most contacts.
 - An earlier start, a longer lingering period or a shorter incubation never loses or delays a contact. So `--herds-only` is right when it takes its counts from another assumption.
 - The assumptions that are listed for tracing are just the combinations of the starting days, lingering periods and incubations, with none left out.
 - Only an answer that's proved right for an assumption can be passed to the printer with it.
@@ -116,7 +140,7 @@ The rest is **only tested**:
 - Turning a name into its key, as with accents, spaces and invisible characters (rule 8), keeping the same tables of names from one batch to the next, and finding the sick animal by its tag.
 - Which herd an animal that has changed hands is listed under. The proofs take that as given.
 - That a chain has the fewest links, and which of several equally short ones is shown. Both are compared with plain models, as are both searches.
-- Reading the arguments, the exit codes, and printing: that each assumption gets a report, the order of the reports, their columns, their wording and that of a refusal, the order of the contacts and of herds that tie, and that each line shows the chain that was found and the day that its animal is contagious from. The lines are compared with a plain version's, test/large.py checks every printed chain for about a million stays, with and without incubation, and test/full_size.py pins both reports on ten million, and compares their herds under incubation.
+- Reading the arguments, the exit codes, and printing: that each assumption gets a report, the order of the reports, their columns, their wording and that of a refusal, that just the marked contacts get a line, the order of the contacts and of herds that tie, and that each line shows the chain that was found and the day that its animal is contagious from. The lines are compared with a plain version's, test/large.py checks every printed chain for about a million stays, with and without incubation, and with `--direct-only`, and test/full_size.py pins both reports on ten million, and compares their herds under incubation and `--direct-only`.
 
 ## How it works, and how fast
 | In src/ | Job |
@@ -128,6 +152,7 @@ The rest is **only tested**:
 | clashes | Find the tags that are in two herds at once |
 | index, week_table | List the groups by day, and find them by paddock and week in a hash table |
 | sweep, trace, spread | Follow overlapping stays a day at a time, with chains or without |
+| direct | Find the animals that shared ground with the sick one |
 | herds, report, chains | Rank the herds and print the chains |
 | stays, contagion | The rule for one pair of stays, and what a whole trace has to find |
 | proofs/ | Each module's lemmas |
@@ -142,6 +167,7 @@ These times are from a 4-core virtual machine, for whole runs with the files in 
 | The same | Every chain (65 MB) | 0.10 s | 60 MB |
 | The same | The herds, under twelve assumptions with `--incubation` and `--until` | 0.12 s | 65 MB |
 | The same | Every chain, under those twelve | 0.5 s | 75 MB |
+| The same | Those twelve with `--direct-only`, and their chains | 0.2 s | 65 MB |
 | Half of those in one file, in order of date | Every chain | 0.3 s | 210 MB |
 | That half in random order | Every chain | 0.5 s | 210 MB |
 | A million separate stays that began over ten years and never ended | Every chain | 0.4 s | 165 MB |
