@@ -111,36 +111,38 @@ One tag is one animal, so that a sale keeps its chain. The run is refused if any
 A cell in quotes may have several lines. But two stray quote marks, such as ditto marks in a column of notes, would make one cell of the rows between them. So a row that runs over several lines, even the header, is bad if its cells together hold at least as many commas as separate the header's columns: with six columns, five or more. A row on one line may hold any number. The rule can miss a swallowed row if it, or the row that swallows it, also has too few cells.
 
 ## What's proved and what's tested
-The proofs of a whole trace start at the stored stays, and stop at the answer that's handed to the printer. Reading and storing the stays is proved in parts, and the steps between those are only tested. They cover every run that finishes. That a search finishes, and never panics, is only tested. src/contagion.stet says what a chain is, and the searches are proved against that. `stet prove --list-claims` lists the claims.
+The search is proved, from the stays in memory to the answer that's ready to print. Reading the files is proved only in parts, and printing is only tested. The proofs cover every run that finishes. That a search does finish, and never crashes, is only tested.
 
-**Proved of a whole trace,** for any stored stays, sick animal, starting day, lingering period, incubation and last day, with or without `--direct-only`:
-- The search with chains finds just the animals that some chain of contacts reaches by the last day. It has each once, with its earliest possible exposure.
-- Each link that it finds happened. The source was exposed first, was contagious by that day, and had contaminated the paddock where the animal stood by a stay that hadn't ended before it was contagious. So every chain leads back to the sick animal, none runs backward, and no contact passes the disease on before its incubation is over.
-- With a last day, it finds just the contacts that it would otherwise find by that day, with the same dates.
-- With `--direct-only`, it marks for listing just the contacts that shared ground with the sick animal itself, and there's at least one if there are any contacts. Without it, it marks them all.
-- Both searches give just the herds that have marked contacts, each once, with those contacts' first exposure, their true number, and how many of them are contagious by the last day. So they agree on all of those. The herds are in order of first exposure, and then of most contacts.
-- An earlier start, a longer lingering period or a shorter incubation never loses or delays a contact. So `--herds-only` is right when it takes its counts from another assumption.
-- The assumptions that are listed for tracing are just the combinations of the starting days, lingering periods and incubations, with none left out.
-- Only an answer that's proved right for an assumption can be passed to the printer with it.
-- No answer can be passed to the printer if an animal has two stays, under different herds, that share two days or more. The search for those finds just such animals, each once, with two such herds and a day that their stays share.
+src/contagion.stet says what a chain of contacts is, and `stet prove --list-claims` lists the claims.
 
-**Proved of the parts:**
-- A stay contaminates its paddock on exactly the days from the animal's arrival or its first contagious day, whichever is later, until the lingering period after it leaves, and not at all if it left before it was contagious. A visitor is exposed on the first of those days that it's there, and not at all if there's no such day.
-- The index finds just the groups that are in a paddock on a day, apart from those that an earlier search has passed. Its table of paddocks and weeks always has a free slot, so a lookup ends.
-- A batch keeps just the stays that it's given, each under its own tag, herd and paddock. Joining batches gives groups and legs with just those stays, under the numbers that the table of names gave.
-- An animal's first arrival, which is the default start, is the earliest among its stays.
-- The table of names gives two keys the same number only if they're the same apart from ASCII capitals, and never gives one key two numbers.
-- A row is only accepted by comparison if it is, byte for byte, a row that was learned for that group and herd, with the tag of the row before it.
-- An input's parts are planned with no gap, and rows are only added if they start where the last ones ended, as the batch that came with them. If the full parser refuses a row's cells, reading that part fails, and the loader passes on any such failure that it meets.
+**Proved of the answer,** for any stays, any sick animal and any options:
+- The search finds every animal that a chain of contacts reaches by the last day, and no other. It finds each once, with its earliest possible exposure.
+- The records bear out every link. Each animal stood on ground that the one before it had contaminated while contagious. So every chain leads back to the sick animal, none runs backward in time, and no contact passes the disease on before its incubation is over.
+- `--until` keeps just the contacts that are exposed by that day, and changes none of their dates.
+- `--direct-only` keeps just the contacts that shared ground with the sick animal itself, even if that was after `--until`. If there are any contacts, it keeps at least one. Without the option, all are kept.
+- The table of herds has just the herds with a contact that's kept, each once. Its `first exposed`, `contacts` and `contagious` are right, and are the same with `--herds-only`. The herds are in order of first exposure, and then of most contacts.
+- An earlier start, a longer lingering period or a shorter incubation never loses a contact or delays its exposure.
+- The assumptions to trace are all the combinations of `--since`, `--linger` and `--incubation`, and no others. An answer is never paired with the wrong assumption.
+- No report is made if a tag has two stays, under different herds, that share two days or more. The check finds every such tag and no other, each once, with two of its herds and a day that they share.
 
-**Checked on every run:** that a file's size and modification time stay the same while it's read, that each part of a long file starts where the one before it ended, and that the last reaches the file's end, or else the file is refused. So are the indexes and arithmetic that the compiler can't prove safe, and that every group has a member.
+**Proved of single steps:**
+- A stay contaminates its paddock from the animal's arrival or its first contagious day, whichever is later, to the end of the lingering period. It contaminates nothing if the animal left before it was contagious. A visitor is exposed on the first contaminated day that it's there, and not at all if there's no such day.
+- Looking up a paddock and a day gives only animals that were there on that day, and misses none that the search hasn't already dealt with. A lookup in the table of paddocks and weeks always ends.
+- Storing the rows that have been read loses no stay and invents none. Each keeps its tag, herd and paddock, provided that names are matched rightly.
+- Once names have been tidied, two are stored as one exactly when they're the same apart from the capitals A to Z.
+- The day that's found for the default `--since` is the animal's earliest arrival.
+- The shortcut for repeated rows only accepts a row that is, byte for byte, an earlier one with the tag changed to that of the row above.
+- The pieces that a long file is read in are joined in order, with no gap or overlap. A piece in which a row's cells are found to be bad is refused.
+
+**Checked on every run:** a file, though not a pipe, is refused if its size or modification time changes while it's read, or if its pieces don't meet or don't reach its end. Indexes and arithmetic that the compiler can't prove safe are checked too, and so is that every stored stay has an animal.
 
 The rest is **only tested**:
-- Reading rows, and so rules 6 and 7 of NOTES.md as a whole: splitting lines, reading dates, which rows are bad, their line numbers, where in the file a part's rows lie, and handing each row to a batch and each batch to the loader. That includes that a good row with another good row's tag is good too, and that it's given the right stay. The parser is compared with a plain one that uses the CSV and date libraries, on good and damaged files that are cut in many places. Files with stray quote marks in any lines and columns have to be refused or keep every row.
-- Turning a name into its key, as with accents, spaces and invisible characters (rule 8), keeping the same tables of names from one batch to the next, and finding the sick animal by its tag.
-- Which herd an animal that has changed hands is listed under. The proofs take that as given.
-- That a chain has the fewest links, and which of several equally short ones is shown. Both are compared with plain models, as are both searches.
-- Reading the arguments, the exit codes, and printing: that each assumption gets a report, the order of the reports, their columns, their wording and that of a refusal, that just the marked contacts get a line, the order of the contacts and of herds that tie, and that each line shows the chain that was found and the day that its animal is contagious from. The lines are compared with a plain version's, test/large.py checks every printed chain for about a million stays, with and without incubation, and with `--direct-only`, and test/full_size.py pins both reports on ten million, and compares their herds under incubation and `--direct-only`.
+- Reading rows: splitting lines, reading dates, deciding which rows are bad, their line numbers, and passing each row from one of the steps above to the next. So it isn't proved that no bad record is skipped and no row vanishes (rules 6 and 7 of NOTES.md). The reader is compared with a plain one, on good and damaged files, and on files with stray quote marks.
+- Matching names: tidying their accents, spaces and invisible characters (rule 8), matching them from one file or piece to the next, and finding the sick animal by its tag.
+- Which herd a sold animal is listed under. The proofs about herds take that as given.
+- That a chain has the fewest links, and which of several equally short ones is shown. Both are compared with plain models.
+- Reading the options, and the exit codes.
+- Printing: that each assumption gets its report, that just the contacts that are kept get a line, and that each line shows the right chain and dates. The same goes for the columns, the wording, and the order of reports, contacts and herds that tie. test/large.py checks every printed chain for about a million stays, and test/full_size.py checks the reports on ten million.
 
 ## How it works, and how fast
 | In src/ | Job |
