@@ -38,3 +38,44 @@ README.md or NOTES.md allows each of these, apart from the lone CR in 3, which n
 
 7. **A sale after `--until` moves a contact to its buyer's herd.** If B1 is exposed on March 5 and is Birch's until its sale to Elm on June 1, `--until 2026-03-31` names only Elm. If that sale is only planned, the vet is sent to the wrong ranch.
 8. **A change that keeps a file's size and time is missed.** A file that was rewritten through a memory map during the run gave a report that mixed both versions. Replacing, appending to or emptying the file never did.
+
+## 2027-01-08, at d6fce27: one rare bug, and one trivial
+
+Unless it says otherwise, a run below is `a.csv b.csv --sick A1 --linger 0`, where a.csv is:
+
+    animal,herd,paddock,arrived,left
+    A1,Alder,Creek,2026-03-01,2026-03-10
+
+### Bugs
+1. **A short file's rows can vanish into its header, which hides an exposed herd.** In this b.csv, both lines were typed with all seven cells. The header has a stray quote mark, and the row has an inch mark:
+
+       animal,herd,paddock,arrived,left,horns,"note
+       B1,Birch,Creek,2026-03-05,2026-03-06,6",lame
+
+   - **The right answer** is to refuse b.csv at line 1, with exit code 1, as the program does if both marks are in one column. Rule 7 of NOTES.md says that a row with all its cells never vanishes into the header, and README.md's only exception is a row with too few cells. Without the marks, B1 is listed as exposed on 2026-03-05.
+   - **The program** printed "No possible contacts.", with exit code 0 and no warning, also with `--herds-only`.
+   - It's rare. Rows were lost in 244 of the 19,752 files below, and all the others were refused. Each of the 244 had one or two rows and lost them all, with one mark in the header and the other in the last row.
+2. **Lost help text gives the wrong exit code.** `pasture --help >/dev/full` should exit with 3, which README.md gives for lost output. It said that it couldn't write, and exited with 101. A lost report does give 3.
+
+### What was tried
+- Two stray quote marks in every pair of cells, the header's too, in files of one to three rows with eight layouts of columns. That's 19,752 files.
+- Every character of Unicode 14 apart from the private ones, inside a paddock's name and at its ends, and 270,000 mixes of accents, capitals, spaces and invisible characters. All matched as README.md says, and no control character from a name was printed.
+- 600 files of mobs listed animal by animal, 385 of them long enough to be read in pieces. They had routes and names with lengths around the limits of the shortcuts, rows in reverse, sales, and notes of several lines. In 3,600 runs, the herds, contacts, dates, counts and their order agreed with a separate model. The chains' links weren't compared.
+- A full disk, closed streams, pipes that stall for over 30 s, a named pipe, standard input that's given twice or is partly read, folders, odd file names, one core, and a limit of 20 open files.
+- For speed: 50,000 files, 16,384 columns, a line of 300 MB, a quote left open for five million rows, five million rows in Cyrillic, a million herds, and a chain of a million links, which wasn't printed. The slowest took 10 s, to print a dozen reports on the million herds.
+
+### More gaps for the owner to decide
+None of these breaks a rule. Each was seen, with exit code 0 and no warning. The worst are first, and the rows shown are b.csv's, under the usual header.
+
+1. **A one-day stay under another herd takes an animal from its owner for good.** B1 was lent for a day in February, and is exposed in March during a Birch stay that hasn't ended. The report names only Cedar, since the latest stay goes by arrival:
+
+       B1,Birch,Creek,2026-01-01,
+       B1,Cedar,Show ring,2026-02-01,2026-02-01
+
+2. **Tags that a spreadsheet has turned into numbers are accepted.** If the seller writes `0017` and the buyer's sheet makes it `17`, the chain ends at the sale, and the buyer's herd is missed. If one ranch's 15-digit tags are all saved as `8.40522E+14`, its cattle become one animal. It has a herd size of 1, and carries the disease between all their paddocks.
+3. **A mistyped year hides a contact.** `B1,Birch,Creek,0026-03-05,0026-03-06` is a good row, and the report is "No possible contacts."
+4. **Nothing shows that records are missing.** A file with only its header is accepted, so a ranch whose export came out empty looks clear. And `--since 2025-01-01` gives a plain "No possible contacts.", though nothing says where A1 was for the first fourteen months.
+5. **The order of the files can decide which ranch is named.** If a contact's last stay is a day at a sale yard, and both seller and buyer list it, the animal goes to the herd whose file is given last.
+6. **A full report can be too long to use.** Three years of one sale yard, with 100 arrivals a day that each stay a night, is under 5 MB. Its report is 1.7 GB, since every line has a whole chain. With `--herds-only` it's 17 KB.
+
+The owner has already ruled on parts of the first review's gaps. The tickets at cbd3c75 and 10f254c keep `North-Creek` and Turkish capitals apart (2), the swallowed row that's a cell short (3), the blank leaving date that lasts forever (5), and the sale after `--until` (7).
