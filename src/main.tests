@@ -941,3 +941,58 @@ test "a last day keeps a contact that's exposed by then, and meets the sick one 
     late_meeting_stays,
   )
 }
+
+const sick_in_creek = header + "A1,Alder,Creek,2026-03-01,2026-03-10\n"
+
+const rounded_tag = "\"animal\" is a number that a spreadsheet has rounded, "
+  + "so format that column as text and enter the tags again\n"
+
+test "a tag that a spreadsheet has rounded is refused, even far from the trace" with scenarios {
+  birch = header
+    + "8.40522E+14,Birch,Creek,2026-03-05,2026-03-06\n"
+    + "8.40522E+14,Birch,Ridge,2026-03-01,2026-03-20\n"
+  both = sick_in_creek
+    + "840522000000017,Birch,Ridge,2026-03-01,2026-03-20\n"
+    + " 9e+14 ,Birch,Ridge,2026-03-01,2026-03-20\n"
+  with_tool(() => {
+    write_file("alder.csv", sick_in_creek)
+    write_file("birch.csv", birch)
+    write_file("stays.csv", both)
+    expect run_command("alder.csv birch.csv --sick A1 --linger 0")
+      == CommandResult { exit_code: 1, stderr: "pasture: birch.csv:2: {rounded_tag}" }
+    expect run_command("stays.csv --sick A1 --linger 0 --herds-only")
+      == CommandResult { exit_code: 1, stderr: "pasture: stays.csv:4: {rounded_tag}" }
+  })
+}
+
+test "other tags may look like numbers, and so may a paddock" with scenarios {
+  input = """
+    animal,herd,paddock,arrived,left,"weight
+    in kg"
+    A1,Alder,Creek,2026-03-01,2026-03-10,410
+    840522000000017,Birch,Creek,2026-03-02,2026-03-06,
+    12E4,Birch,Creek,2026-03-03,2026-03-06,
+    E+14,Birch,Creek,2026-03-04,2026-03-06,
+    0017,Birch,Creek,2026-03-05,2026-03-06,
+    17,Cedar,1E+2,2026-03-01,,
+
+    """
+  report = """
+    Sick animal: A1, of Alder
+    Assuming: contagious from 2026-03-01, and lingering for 0 days
+    4 possible contacts in 1 herd, earliest exposure first.
+
+    herd   first exposed  contacts  herd size
+    Birch  2026-03-02            4          4
+
+    herd   animal           exposed     chain
+    Birch  840522000000017  2026-03-02  A1 > 840522000000017 (Creek, 2026-03-02)
+    Birch  12E4             2026-03-03  A1 > 12E4 (Creek, 2026-03-03)
+    Birch  E+14             2026-03-04  A1 > E+14 (Creek, 2026-03-04)
+    Birch  0017             2026-03-05  A1 > 0017 (Creek, 2026-03-05)
+
+    """
+  with_tool(() => {
+    expect run_command("- --sick A1 --linger 0", input: input) == CommandResult { stdout: report }
+  })
+}
