@@ -303,3 +303,37 @@ test "no stray quote marks make a row vanish, whichever lines and columns they'r
     }
   }
 }
+
+// Makes up a cell that holds a rounded number, or a name that's an edit or two away from one.
+fn numeric_cell(edit rng: random.Rng) -> Text {
+  fraction = ["", ".{rng.below(99_999)}", ",{rng.below(99)}"][rng.below(3)]
+  var chars = "{rng.below(10)}{fraction}{["E", "e"][rng.below(2)]}+{rng.below(120)}".char_list()
+  others = "09/:.,Ee+- é٣".char_list()
+  for _ in 0..rng.below(3) {
+    at = rng.below(chars.size + 1)
+    if at < chars.size and rng.below(2) == 0 { _ = chars.remove(at) }
+    if rng.below(3) > 0 { chars.insert(at, others[rng.below(others.size)]) }
+  }
+
+  name = chars.map(char => "{char}").join("")
+  if name.has(',') or rng.below(2) == 0 { "\"{helpers.respelled(name, edit rng)}\"" } else { name }
+}
+
+test "a name is refused just if it's a tag and a rounded number, in any row and spelling" (
+  seed: u64,
+) {
+  var rng = random.new(seed)
+  for _ in 0..10 {
+    var all = helpers.mob_stays(seed, 4)
+    (cell, first) = (numeric_cell(edit rng), rng.below(all.size))
+    for edit each in all[first..min(first + 1 + rng.below(4), all.size)] {
+      match rng.below(4) {
+        0 => each.herd = cell
+        1 => each.paddock = cell
+        else => each.animal = cell
+      }
+    }
+
+    check_against_plain(file_of(all), 100 + rng.below(2000))
+  }
+}

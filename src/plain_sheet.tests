@@ -62,6 +62,7 @@ fn stay_of(header: [Text], cells: [Text]) -> Stay {
     if cell.is_empty() and column is not :left { fail Problem.blank(column) }
     is_name = column is :animal | :herd | :paddock
     if is_name and helpers.tidied(cell).is_empty() { fail Problem.blank(column) }
+    if column is :animal and is_rounded(helpers.tidied(cell)) { fail Problem.rounded_tag }
     cell
   }) else panic("there are five columns")
 
@@ -70,4 +71,12 @@ fn stay_of(header: [Text], cells: [Text]) -> Stay {
     else fail Problem.not_a_date(:left)
   if last < first { fail Problem.left_before_arriving }
   Stay { animal, herd, paddock, first: i32(first.day_number()), last: i32(last.day_number()) }
+}
+
+// In the tag's shape, a 9 stands for each run of digits.
+fn is_rounded(tag: Str) -> Bool {
+  var shape = tag.bytes.map(byte => if byte.is_digit() { '9' } else { byte.lower_ascii() })
+  if shape.starts_with("99") { return false }
+  while shape.contains("99") { shape = shape.replace("99", "9") }
+  ["9e+9", "9.9e+9", "9,9e+9"].any(each => each.bytes == shape)
 }

@@ -19,6 +19,7 @@ pub type Problem =
   | may_hide_a_row
   | wrong_cell_count(found: Int, expected: Int)
   | blank(Column)
+  | rounded_tag
   | not_a_date(Column)
   | left_before_arriving
 
@@ -35,6 +36,8 @@ pub fn Problem.message(self) -> Text {
     :wrong_cell_count(found, expected) =>
       "the row has {found.with_noun("cell", "cells")}, but the header has {expected}"
     :blank(column) => "\"{column.name}\" is blank"
+    :rounded_tag => "\"animal\" is a number that a spreadsheet has rounded, "
+      + "so format that column as text and enter the tags again"
     :not_a_date(column) => "\"{column.name}\" isn't a date written as YYYY-MM-DD"
     :left_before_arriving => "\"left\" is before \"arrived\""
   }
