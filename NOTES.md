@@ -17,6 +17,7 @@
 10. **`--until` only cuts a trace short.** It lists just the contacts that the same trace without it exposes by that day, with the same dates.
 11. **`--herds-only` gives the same herds, dates and counts as the full report,** for every combination, with or without `--direct-only`.
 12. **`--direct-only` leaves out no contact that shared ground with the sick animal itself, and lists none that never did.** That's whichever animal exposed it first.
+13. **No report is printed if any tag is a number that a spreadsheet has rounded,** as README.md describes, since it may stand for many animals.
 
 ## Other rules
 - A contact's incubation runs from its earliest exposure, and a later exposure doesn't restart it. Nobody recovers.
@@ -30,6 +31,6 @@
 - Herds are in order of earliest exposure, then most contacts, and then name. Within a herd, contacts are in order of exposure and then tag.
 - Every link in a chain is that animal's earliest exposure. Of such chains, one with the fewest links is shown.
 - The sick animal is never listed as a contact, and neither is a herd-mate that shared no ground with it or with a contact.
-- A row is bad if it has more or fewer cells than the header, a blank name or arrival, a date that isn't YYYY-MM-DD, a leaving date before its arrival, or several lines and too many commas (see README.md). Empty rows and repeated stays are harmless.
+- A row is bad if it has more or fewer cells than the header, a blank name or arrival, a rounded tag, a date that isn't YYYY-MM-DD, a leaving date before its arrival, or several lines and too many commas (see README.md). Empty rows and repeated stays are harmless.
 - A file that changes while it's read, even by growing, is read again or else refused as a file that can't be read, so that two versions aren't mixed. A change is seen by the file's size and modification time, so one that keeps both may be missed.
 - A name is printed as it was first spelled, with any control character replaced. Accents count in matching names, but how they were typed doesn't.

@@ -108,6 +108,8 @@ A tag, a herd or a paddock must have the same name in every file, and so must th
 
 One tag is one animal, so that a sale keeps its chain. The run is refused if any tag has two stays, under different herds, that share two days or more, whether or not the trace would reach it. A stay with no leaving date lasts forever, and one shared day is a hand-over. The message counts those tags and shows up to 20, each with two herds and a shared day. Give the animals different tags, or correct the dates of the sale. Two animals with one tag whose stays never clash are taken for one.
 
+A spreadsheet may save many long tags as one rounded number, such as `8.40003E+14`. So a row is bad if its tag, as it's matched, is one digit, perhaps a point or comma and more digits, then `E+` or `e+`, and digits. Format that column as text, and enter the tags again. `12E4` and `E+14` are good tags, and herds and paddocks aren't checked. Lost zeros can't be seen: `0017` and `17` are two animals.
+
 A cell in quotes may have several lines. But two stray quote marks, such as ditto marks in a column of notes, would make one cell of the rows between them. So a row that runs over several lines, even the header, is bad if its cells together hold at least as many commas as separate the header's columns: with six columns, five or more. A row on one line may hold any number. The rule can miss a swallowed row if it, or the row that swallows it, also has too few cells.
 
 ## What's proved and what's tested

@@ -65,6 +65,25 @@ pub inline fn is_blank(name: [u8]) -> Bool {
   as_text(name).chars.all(char => char.is_space() or is_invisible(char))
 }
 
+// Says whether the name, as it's matched, is a number such as 8.40003E+14. It must be trimmed, and
+// in UTF-8.
+pub inline fn is_rounded_number(name: [u8]) -> Bool {
+  if not name.has('+') { return false }
+  if is_own_key(name) { is_scientific(name) } else { is_scientific(key_of(as_text(name))) }
+}
+
+fn is_scientific(key: [u8]) -> Bool {
+  (start, some(exponent)) = key.cut('+') else return false
+  number = start.strip_suffix("E") else start.strip_suffix("e") else return false
+  are_digits(exponent) and match number {
+    ['0'..='9'] => true
+    ['0'..='9', '.' | ',', ..] => are_digits(number[2..])
+    else => false
+  }
+}
+
+fn are_digits(bytes: [u8]) -> Bool { not bytes.is_empty() and bytes.all(byte => byte.is_digit()) }
+
 fn key_of(name: Str) -> Text {
   var visible = ""
   for char in name.chars {

@@ -74,3 +74,19 @@ test "spellings get the same number just if they're of the same name" (seed: u64
     expect names.find(helpers.respelled(name, edit rng)) == u32(number)
   }
 }
+
+test is_rounded_number {
+  "8.40003E+14"          => true
+  "8,4e+014"             => true
+  "0E+0"                 => true
+  "\u{200b} 9E\u{ad}+14" => true
+  "12E4"                 => false
+  "E+14"                 => false
+  "12E+4"                => false
+  "8.E+14"               => false
+  "8.4.1E+14"            => false
+  "8.4E+"                => false
+  "8.4E-14"              => false
+  "8.4 E+14"             => false
+  "8.4E+14a"             => false
+}

@@ -5,7 +5,7 @@ import unicode
 import ./batch { Added, Batch, Row }
 import ./cells
 import ./dates
-import ./names { is_blank }
+import ./names { is_blank, is_rounded_number }
 import ./repeats { Line, Repeats }
 import ./stays { Day, Span }
 
@@ -207,6 +207,7 @@ fn may_hide_a_row(row: [Text], column_count: Size) -> Bool {
 // `cell` returns a column's cell, trimmed.
 inline fn row_of(cell: fn(Column) -> [u8]) -> Row {
   animal = required_name(cell(:animal), :animal)
+  if is_rounded_number(animal) { fail Problem.rounded_tag }
   herd = required_name(cell(:herd), :herd)
   paddock = required_name(cell(:paddock), :paddock)
   first = parse_day(required(cell(:arrived), :arrived), :arrived)
