@@ -996,3 +996,36 @@ test "other tags may look like numbers, and so may a paddock" with scenarios {
     expect run_command("- --sick A1 --linger 0", input: input) == CommandResult { stdout: report }
   })
 }
+
+test "a day's loan doesn't take an animal from its owner, even the sick one" with scenarios {
+  input = sick_in_creek + """
+    A1,Fir,Clinic,2026-03-04,2026-03-04
+    B1,Birch,Creek,2026-01-01,
+    B1,Cedar,Show ring,2026-02-01,2026-02-01
+    B2,Birch,Birch home,2026-01-01,
+    D1,Elm,Yard,2026-03-06,2026-03-06
+    D1,Dogwood,Creek,2026-03-02,2026-03-06
+    G1,Cedar,Cedar home,2026-03-08,2026-03-20
+    G1,Gum,Creek,2026-03-08,2026-03-08
+
+    """
+  report = """
+    Sick animal: A1, of Alder
+    Assuming: contagious from 2026-03-01, and lingering for 0 days
+    3 possible contacts in 3 herds, earliest exposure first.
+
+    herd   first exposed  contacts  herd size
+    Birch  2026-03-01            1          2
+    Elm    2026-03-02            1          1
+    Cedar  2026-03-08            1          1
+
+    herd   animal  exposed     chain
+    Birch  B1      2026-03-01  A1 > B1 (Creek, 2026-03-01)
+    Elm    D1      2026-03-02  A1 > D1 (Creek, 2026-03-02)
+    Cedar  G1      2026-03-08  A1 > G1 (Creek, 2026-03-08)
+
+    """
+  with_tool(() => {
+    expect run_command("- --sick A1 --linger 0", input: input) == CommandResult { stdout: report }
+  })
+}
