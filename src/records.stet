@@ -7,7 +7,7 @@ import ./groups { Group, Groups }
 import ./index { Index }
 import ./legs { Leg, Legs, has_member, is_kept, is_member }
 import ./names { NameTable, Names }
-import ./stays { Day, Span }
+import ./stays { Day, Span, ends_no_later }
 
 pub type AnimalId = index of Records.animals
 pub type GroupId = index of Records.groups
@@ -33,6 +33,31 @@ pub type Records {
   claim every group in @groups { Int(group.paddock) < @paddocks.count() }
   claim every (animal, _) in @legs.all { Int(animal) < @animals.size }
   claim every group in 0..@groups.size { has_member(@legs.all, group) }
+  claim are_in_last_herds(@legs.all, @groups, @animals)
+
+// Each animal is in the herd of a stay of its own that ends last.
+spec fn are_in_last_herds(all: [(AnimalId, Leg)], groups: [Group], animals: [Animal]) -> Bool {
+  opaque
+
+  every number, animal in animals {
+    any stay: Span { is_last_stay(all, groups, number, animal.herd, stay) }
+  }
+}
+
+spec fn is_last_stay(
+  all: [(AnimalId, Leg)],
+  groups: [Group],
+  animal: Int,
+  herd: HerdId,
+  stay: Span,
+) -> Bool {
+  (any id, group in groups { is_kept(all, animal, herd, id) and group.stay == stay })
+    and every id, group in groups {
+      every other: HerdId {
+        if is_kept(all, animal, other, id) { ends_no_later(group.stay, stay) }
+      }
+    }
+}
 
 // How many of the marked animals are in the herd.
 pub spec fn count_in(animals: [Animal], marked: [Bool], herd: Int) -> Int {

@@ -1,3 +1,4 @@
+import random
 import ./helpers { Stay, World, records_of, stay }
 
 fn Records.describe(self, group: Group) -> Text {
@@ -53,8 +54,8 @@ fn check_grouping(all: [Stay], batch_size: Size) {
     }
 
     own = all.filter(each => each.animal == records.tag(id))
-    latest = own.sorted_by(each => (each.first, each.last))[own.size - 1]
-    expect records.herd_name(records.animals[id].herd) == latest.herd
+    last = own.sorted_by(each => (each.last, each.first))[own.size - 1]
+    expect records.herd_name(records.animals[id].herd) == last.herd
   }
 
   given = all.map(each => "{each.animal} {each.paddock} {each.first} {each.last}").sorted()
@@ -71,6 +72,19 @@ test "it also does for mobs that move more often than a leg can hold" {
   for seed in 0..12 {
     check_grouping(helpers.mob_stays(u64(seed), 150), 100 + 200 * seed)
   }
+}
+
+test "it also does for animals that are sold and lent, or listed by two herds at once" (
+  seed: u64,
+  batch_size: u8,
+) {
+  var rng = random.new(seed), all = helpers.sale_stays(seed)
+  for each in helpers.sale_stays(seed) {
+    if rng.below(3) == 0 { all.push(Stay { ..each, herd: "twin" }) }
+  }
+
+  rng.shuffle(edit all)
+  check_grouping(all, Int(batch_size) + 1)
 }
 
 test "an animal that stays with its mob takes one leg" {

@@ -66,6 +66,11 @@ pub fn Span.first_shared_day(self, other: Span) -> Day? {
 
 pub spec fn includes(span: Span, day: Int) -> Bool { span.first <= day <= span.last }
 
+// Of two stays that end on the same day, the one that began later counts as ending later.
+pub spec fn ends_no_later(stay: Span, other: Span) -> Bool {
+  stay.last < other.last or stay.last == other.last and stay.first <= other.first
+}
+
 // The animal has arrived and is contagious, and it's either still there or left recently.
 pub spec fn is_contaminated(stay: Span, contagious: Int, linger: Linger, day: Int) -> Bool {
   stay.first <= day and contagious <= day and day - stay.last <= linger
