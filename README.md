@@ -67,7 +67,7 @@ Dogwood  D1      2026-03-27  2026-04-03       A1 > B1 (Creek, 2026-03-08) > D1 (
 
 A contact is contagious from that many days after its earliest exposure, wherever it then stands, and only from then does it contaminate ground. A stay that ended before that day contaminates nothing, however long the lingering period. The sick animal doesn't wait. `contagious from` gives the day, or `never` if it would be after 9999-12-31.
 
-`--until` only cuts a trace short. An exposure on that day counts, and a contact that's still incubating is listed. All the records are still read, so a later bad row or clashing tag refuses the run, and an animal that's sold later is listed under its latest herd. If the day is before a report's start, the report says so.
+`--until` only cuts a trace short. An exposure on that day counts, and a contact that's still incubating is listed. All the records are still read, so a later bad row or clashing tag refuses the run, and an animal that's sold later is listed under its buyer's herd. If the day is before a report's start, the report says so.
 
 With both options, `contagious` counts each herd's contacts that are contagious on or before the last day traced. The sick animal isn't counted.
 
@@ -107,6 +107,8 @@ A stay includes both of its dates. Leave `left` blank if the animal is still the
 A tag, a herd or a paddock must have the same name in every file, and so must the tag given to `--sick`. Matching ignores capitals, and the invisible characters U+00AD, U+200B to U+200F, U+202A to U+202E, U+2060 and U+FEFF. It then takes any run of white space for one space, and ignores it at the ends. A name with nothing left is blank, so its row is bad. Nothing else is matched loosely: "NorthCreek" and "North-Creek" aren't "North Creek", and Turkish "IŞIK" isn't "Işık".
 
 One tag is one animal, so that a sale keeps its chain. The run is refused if any tag has two stays, under different herds, that share two days or more, whether or not the trace would reach it. A stay with no leaving date lasts forever, and one shared day is a hand-over. The message counts those tags and shows up to 20, each with two herds and a shared day. Give the animals different tags, or correct the dates of the sale. Two animals with one tag whose stays never clash are taken for one.
+
+An animal belongs to the herd of its stay that ends last, so a day's loan doesn't take it from its owner. No leaving date means forever. Ties go to the later arrival, and then to the last row read. So where two herds' last stays have the same dates, the order of rows and files decides.
 
 A spreadsheet may save many long tags as one rounded number, such as `8.40003E+14`. So a row is bad if its tag, as it's matched, is one digit, perhaps a point or comma and more digits, then `E+` or `e+`, and digits. Format that column as text, and enter the tags again. `12E4` and `E+14` are good tags, and herds and paddocks aren't checked. Lost zeros can't be seen: `0017` and `17` are two animals.
 

@@ -14,8 +14,9 @@ import ./stays { Span }
 // One animal's stay in one paddock. The names are trimmed UTF-8, and none is blank.
 pub data Row { animal: [u8], herd: [u8], paddock: [u8], stay: Span }
 
-// Rows that follow each other and have the same tag and herd. Their runs end at runs_end.
-pub data Listing { runs_end: u32, herd: HerdId, latest_stay: Span }
+// Rows that follow each other and have the same tag and herd. Their runs end at runs_end, and
+// last_stay is the one that ends last.
+pub data Listing { runs_end: u32, herd: HerdId, last_stay: Span }
 
 // Rows of one listing that follow the route through the stops first..end.
 pub data Run { first: u32, end: u32 }
@@ -107,7 +108,7 @@ pub inline fn Batch.add(edit self, row: Row) -> ignorable Added {
     listing.note_stay(row.stay)
   } else {
     @tags.push(row.animal)
-    @listings.push(Listing { runs_end: u32(@runs.size), herd, latest_stay: row.stay })
+    @listings.push(Listing { runs_end: u32(@runs.size), herd, last_stay: row.stay })
   }
 
   proof last_run_grows(listings, runs, @listings, @runs, @route, stop, stop + 1)
@@ -179,7 +180,7 @@ pub inline fn Batch.continue_run(edit self, count: Size) {
 }
 
 inline fn Listing.note_stay(edit self, stay: Span) {
-  if stay.sort_key() >= @latest_stay.sort_key() { @latest_stay = stay }
+  if stay.end_key() >= @last_stay.end_key() { @last_stay = stay }
 }
 
 inline fn add_stop(edit route: List<Stop>, groups: [Group], group: u32) -> u32 {

@@ -185,7 +185,7 @@ test "a run of repeats may be longer than a leg" {
   check_against_plain(file_of(helpers.mob_stays(each(1, 2), 150)), 1 << 20)
 }
 
-test "the herd is that of the latest stay, wherever that is among an animal's repeats" {
+test "the herd is that of the stay that ends last, wherever that is among an animal's repeats" {
   for seed in 0..30 {
     var rng = random.new(u64(seed)), all = List<helpers.Stay>()
     moves = List.filled_by(6, _ => (i32(rng.below(12)), i32(rng.below(9))))

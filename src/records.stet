@@ -14,7 +14,7 @@ pub type GroupId = index of Records.groups
 pub type HerdId = distinct u32
 pub type PaddockId = distinct u32
 
-// An animal that has changed hands is in the herd of its latest stay.
+// An animal that has changed hands is in the herd of its stay that ends last.
 pub data Animal { herd: HerdId }
 
 // Animals, herds and paddocks are numbered in the order of their first rows.
@@ -150,7 +150,7 @@ pub type Builder {
   paddocks: NameTable = NameTable.new(),
   groups: Groups = Groups.new(),
   animals: List<Animal> = [],
-  latest_stays: List<Span> = [],
+  last_stays: List<Span> = [],
   legs: List<(AnimalId, Leg)> = [],
   private: List<Private> = [],  // one for each batch
 }
@@ -228,7 +228,7 @@ pub fn Builder.add(edit self, batch: Batch) -> ignorable Numbering {
   animals = @tags.add_all(batch.tags)
   for number in animals {
     @animals.prefetch(number)
-    @latest_stays.prefetch(number)
+    @last_stays.prefetch(number)
   }
 
   herds = @herds.add_all(batch.herds.list)
@@ -243,9 +243,9 @@ pub fn Builder.add(edit self, batch: Batch) -> ignorable Numbering {
     animal = Animal { herd: HerdId(herds[Int(listing.herd)]) }
     if number == @animals.size {
       @animals.push(animal)
-      @latest_stays.push(listing.latest_stay)
-    } else if listing.latest_stay.sort_key() >= @latest_stays[number].sort_key() {
-      (@animals[number], @latest_stays[number]) = (animal, listing.latest_stay)
+      @last_stays.push(listing.last_stay)
+    } else if listing.last_stay.end_key() >= @last_stays[number].end_key() {
+      (@animals[number], @last_stays[number]) = (animal, listing.last_stay)
     }
 
     spec earlier = @legs
@@ -402,7 +402,7 @@ pub fn Builder.finish(take self) -> Records {
   }
 
   // What's only needed for adding is dropped first, so that the index can use its memory.
-  @latest_stays = []
+  @last_stays = []
   (tags, herds, paddocks) =
     ((take @tags).finish(), (take @herds).finish(), (take @paddocks).finish())
   (groups, animals, all_legs) = ((take @groups).into_list(), take @animals, take @legs)

@@ -27,16 +27,17 @@ test "animals share a group only if they share a paddock and both dates" {
   expect records.first_arrival(AnimalId(0)) == 1 and records.find_animal("E") is none
 }
 
-test "an animal that was sold is in the herd of its latest stay" {
+test "an animal is in the herd of its stay that ends last, and then of the one that began last" {
+  (left, herd) = each((i32(20), "breeder"), (i32(30), "buyer"), (stays.last_day, "buyer"))
   var all = [
     stay("A", "creek", 1, 30, "breeder"),
     stay("A", "yard", 9, 9, "dealer"),
-    stay("A", "ridge", 9, 20, "buyer"),
+    stay("A", "ridge", 9, left, "buyer"),
   ]
 
   all.swap(each(0..3), 2)
   records = records_of(all, each(1..=3))
-  expect records.herd_name(records.animals[0].herd) == "buyer"
+  expect records.herd_name(records.animals[0].herd) == herd
 }
 
 fn check_grouping(all: [Stay], batch_size: Size) {

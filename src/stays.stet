@@ -21,6 +21,9 @@ pub data Span { first: Day, last: Day } where first <= last
 // Orders stays by arrival, and then by leaving.
 pub fn Span.sort_key(self) -> Int { Int(@first) * (1 << 32) + @last }
 
+// Orders stays by leaving, and then by arrival.
+pub fn Span.end_key(self) -> Int { Int(@last) * (1 << 32) + @first }
+
 // Says whether the stay includes the day and the next one. One that hasn't ended always has a next.
 pub fn Span.includes_night_after(self, day: Day) -> Bool {
   @first <= day and (day < @last or @last == last_day)
