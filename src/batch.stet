@@ -9,7 +9,7 @@ part proofs/batch
 import ./groups { Group, Groups }
 import ./keys { KeyList, Keys, are_alike }
 import ./records { HerdId, PaddockId }
-import ./stays { Span }
+import ./stays { Span, ends_no_later }
 
 // One animal's stay in one paddock. The names are trimmed UTF-8, and none is blank.
 pub data Row { animal: [u8], herd: [u8], paddock: [u8], stay: Span }
@@ -43,6 +43,8 @@ pub type Batch {
   claim @tags.all.size == @listings.size
   claim is_route(@route, @places, @groups.all.size)
   claim are_runs(@listings, @runs, @route.size)
+  claim is_in_order(@route, @groups.all)
+  claim have_last_stays(@listings, @runs, @route, @groups.all)
 
 // The listing has a row for the group.
 pub spec fn Batch.holds(self, listing: Int, group: Group) -> Bool {
@@ -170,13 +172,18 @@ pub inline fn Batch.continue_run(edit self, count: Size) {
   var end = first + u32(count)
   @runs[@runs.size - 1].end = end
   edit listing = @listings[@listings.size - 1]
+  spec (earlier, run_end) = (listing.last_stay, end)
   while end > first {
+    invariant end <= run_end
+      and is_last_of(listing.last_stay, earlier, @route, @groups.all, max(first, end), run_end)
+
     stop = @route[end - 1]
     listing.note_stay(@groups.all[stop.group].stay)
     end = stop.in_order_from
   }
 
   proof last_run_grows(listings, runs, @listings, @runs, @route, first, first + count)
+  proof last_stay_moves_on(listings, runs, @listings, @runs, @route, @groups.all, first, run_end)
 }
 
 inline fn Listing.note_stay(edit self, stay: Span) {
@@ -184,8 +191,10 @@ inline fn Listing.note_stay(edit self, stay: Span) {
 }
 
 inline fn add_stop(edit route: List<Stop>, groups: [Group], group: u32) -> u32 {
+  proved require is_in_order(route, groups), group < groups.size
   claim result == old route.size and route.size == result + 1 and route[result].group == group
   claim (old route).is_prefix_of(route)
+  claim is_in_order(route, groups)
 
   stop = u32(route.size)
   var in_order_from = stop
@@ -241,7 +250,9 @@ inline fn lay_out(
   edit places: [Place],
 ) {
   proved require run.first <= run.end <= route.size, is_route(route, places, groups.size)
+  proved require is_in_order(route, groups)
   claim is_route(route, places, groups.size) and is_copied(old route, route, run.first, run.end)
+  claim is_in_order(route, groups)
 
   for stop in run.first..run.end {
     group = route[stop].group

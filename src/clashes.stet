@@ -52,6 +52,10 @@ pub fn find_all(records: Records) -> List<Clash> {
     }
   }
 
+  prove every number, each in found {
+    if each is some(clash) { Int(clash.animal) == number }
+  }
+
   found.filter_map(clash => clash)
 }
 

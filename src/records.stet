@@ -155,6 +155,7 @@ pub type Builder {
   private: List<Private> = [],  // one for each batch
 }
   claim every (_, leg) in @legs { leg.first + leg.length <= @groups.all.size }
+  claim are_last_stays(@legs, @groups.all, @animals, @last_stays)
 
 pub spec fn Builder.holds(self, animal: Int, herd: HerdId, group: Group) -> Bool {
   has_stay(@legs, @groups.all, animal, herd, group)
@@ -238,7 +239,9 @@ pub fn Builder.add(edit self, batch: Batch) -> ignorable Numbering {
   var first_run = 0
   for at, listing in batch.listings {
     invariant first_run == runs_start(batch.listings, at) and at <= animals.size
+    invariant are_last_stays(@legs, @groups.all, @animals, @last_stays)
 
+    spec (known, known_stays) = (@animals, @last_stays)
     number = animals[at]
     animal = Animal { herd: HerdId(herds[Int(listing.herd)]) }
     if number == @animals.size {
@@ -269,6 +272,13 @@ pub fn Builder.add(edit self, batch: Batch) -> ignorable Numbering {
         @groups.all.size,
       )
     }
+
+    proof listing_has_its_last_stay(batch, paddocks, @groups.all, renumbered, at)
+    prove has_joined(earlier, @legs, @groups.all, number, animal.herd, listing.last_stay)
+    proof later_stay_is_last(
+      earlier, known, known_stays, @legs, @animals, @last_stays, @groups.all, number, animal.herd,
+      listing.last_stay,
+    )
 
     first_run = listing.runs_end
   }

@@ -48,6 +48,33 @@ pub spec fn is_listed(
     and runs_pass(runs, route, runs_start(listings, listing), own.runs_end, number)
 }
 
+// No stay from a stop's `in_order_from` up to it ends later than its own.
+spec fn is_in_order(route: [Stop], groups: [Group]) -> Bool {
+  opaque
+
+  (every stop in route { stop.group < groups.size }) and every k, stop in route {
+    stop.in_order_from <= k and every j in stop.in_order_from..k {
+      ends_no_later(groups[route[j].group].stay, groups[stop.group].stay)
+    }
+  }
+}
+
+// Each listing's last_stay is one of its stays, and none of them ends later.
+spec fn have_last_stays(listings: [Listing], runs: [Run], route: [Stop], groups: [Group]) -> Bool {
+  opaque
+
+  every k, listing in listings {
+    (any number, group in groups {
+      is_listed(listings, runs, route, k, number) and group.stay == listing.last_stay
+    })
+      and every number, group in groups {
+        if is_listed(listings, runs, route, k, number) {
+          ends_no_later(group.stay, listing.last_stay)
+        }
+      }
+  }
+}
+
 spec fn Batch.lists_the_same(self, before: Batch) -> Bool {
   @listings.size == before.listings.size and every listing in 0..@listings.size {
     every number: Int {
@@ -131,4 +158,48 @@ proof fn last_runs_are_replaced(
         == is_listed(listings, runs, route, listing, number)
     }
   }
+}
+
+// Of `earlier` and the stays at the stops first..end, this is the one that ends last.
+spec fn is_last_of(
+  last: Span,
+  earlier: Span,
+  route: [Stop],
+  groups: [Group],
+  first: Int,
+  end: Int,
+) -> Bool {
+  (last == earlier
+      or any number, group in groups { passes(route, first, end, number) and group.stay == last })
+    and ends_no_later(earlier, last)
+    and every number, group in groups {
+      if passes(route, first, end, number) { ends_no_later(group.stay, last) }
+    }
+}
+
+proof fn last_stay_moves_on(
+  listings: [Listing],
+  runs: [Run],
+  new_listings: [Listing],
+  new_runs: [Run],
+  route: [Stop],
+  groups: [Group],
+  first: Int,
+  end: Int,
+) {
+  spec at = listings.size - 1
+
+  require have_last_stays(listings, runs, route, groups), groups.size <= 1 << 48
+  require new_listings.size == listings.size > 0
+  require every k in 0..at { new_listings[k].last_stay == listings[k].last_stay }
+  require is_last_of(new_listings[at].last_stay, listings[at].last_stay, route, groups, first, end)
+  require every listing in 0..listings.size {
+    every number: Int {
+      is_listed(new_listings, new_runs, route, listing, number)
+        == (is_listed(listings, runs, route, listing, number)
+          or listing == at and passes(route, first, end, number))
+    }
+  }
+
+  claim have_last_stays(new_listings, new_runs, route, groups)
 }

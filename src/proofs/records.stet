@@ -159,3 +159,94 @@ proof fn listing_has_stay(
       batch.holds(listing, own) and is_renamed(own, paddocks, group)
     }
 }
+
+spec fn are_last_stays(
+  all: [(AnimalId, Leg)],
+  groups: [Group],
+  animals: [Animal],
+  last_stays: [Span],
+) -> Bool {
+  opaque
+
+  last_stays.size == animals.size
+    and (every animal: Int {
+      every herd: HerdId, id: Int { animal < animals.size or not is_kept(all, animal, herd, id) }
+    })
+    and every number, animal in animals {
+      is_last_stay(all, groups, number, animal.herd, last_stays[number])
+    }
+}
+
+// Only this animal has new stays, all in this herd, and `last` is the one that ends last.
+spec fn has_joined(
+  before: [(AnimalId, Leg)],
+  all: [(AnimalId, Leg)],
+  groups: [Group],
+  animal: Int,
+  herd: HerdId,
+  last: Span,
+) -> Bool {
+  opaque
+
+  (any id, group in groups { is_kept(all, animal, herd, id) and group.stay == last })
+    and every other: Int {
+      every other_herd: HerdId, id: Int {
+        is_kept(all, other, other_herd, id) == is_kept(before, other, other_herd, id)
+          or is_kept(all, other, other_herd, id)
+            and other == animal
+            and groups.get(id) is some(group)
+            and ends_no_later(group.stay, last)
+      }
+    }
+}
+
+proof fn listing_has_its_last_stay(
+  batch: Batch,
+  paddocks: [u32],
+  groups: [Group],
+  renumbered: [Renumbered],
+  listing: Int,
+) {
+  require are_numbers_of(batch, paddocks, groups, renumbered), 0 <= listing < batch.listings.size
+
+  spec last = batch.listings[listing].last_stay
+  claim any id, group in groups {
+    listing_visits(batch, renumbered, listing, id) and group.stay == last
+  }
+
+  claim every id: Int {
+    if listing_visits(batch, renumbered, listing, id) {
+      groups.get(id) is some(group) and ends_no_later(group.stay, last)
+    }
+  }
+}
+
+proof fn later_stay_is_last(
+  old_legs: [(AnimalId, Leg)],
+  old_animals: [Animal],
+  old_stays: [Span],
+  all: [(AnimalId, Leg)],
+  animals: [Animal],
+  last_stays: [Span],
+  groups: [Group],
+  animal: u32,
+  herd: HerdId,
+  last: Span,
+) {
+  require are_last_stays(old_legs, groups, old_animals, old_stays)
+  require has_joined(old_legs, all, groups, animal, herd, last)
+  require groups.size <= 1 << 48, animals.size <= 1 << 48
+  require animal <= old_animals.size == old_stays.size
+  require animals.size == last_stays.size == max(old_animals.size, animal + 1)
+  require every k in 0..old_animals.size {
+    k == animal or animals[k] == old_animals[k] and last_stays[k] == old_stays[k]
+  }
+
+  require if animal == old_animals.size or ends_no_later(old_stays[animal], last) {
+    animals[animal].herd == herd and last_stays[animal] == last
+  } else {
+    animals[animal] == old_animals[animal] and last_stays[animal] == old_stays[animal]
+  }
+
+  claim are_last_stays(all, groups, animals, last_stays)
+}
