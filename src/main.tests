@@ -1029,3 +1029,21 @@ test "a day's loan doesn't take an animal from its owner, even the sick one" wit
     expect run_command("- --sick A1 --linger 0", input: input) == CommandResult { stdout: report }
   })
 }
+
+const no_stays = "the file has no stays, so look for a stray quote mark (\"), "
+  + "export it again or leave it out\n"
+
+test "a file that gives no stays is refused, even if another has some" with scenarios {
+  swallowed = "animal,herd,paddock,arrived,left,horns,\"note\n"
+    + "B1,Birch,Creek,2026-03-05,2026-03-06,6\",lame\n"
+  birch = each(swallowed, header, header + "\n,,,,\n")
+  with_tool(() => {
+    write_file("alder.csv", sick_in_creek)
+    write_file("birch.csv", birch)
+    refusal = CommandResult { exit_code: 1, stderr: "pasture: birch.csv:1: {no_stays}" }
+    expect run_command("alder.csv birch.csv --sick A1 --linger 0") == refusal
+    expect run_command("birch.csv alder.csv --sick A1 --linger 0 --herds-only") == refusal
+    expect run_command("alder.csv - --sick A1 --linger 0", input: birch)
+      == CommandResult { exit_code: 1, stderr: "pasture: -:1: {no_stays}" }
+  })
+}
