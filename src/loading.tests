@@ -273,12 +273,28 @@ test "a line may be longer than what's read ahead" {
   )
 }
 
+fn typed_lines(row_count: Size) -> List<List<Text>> {
+  var lines: List<List<Text>> = [["animal", "herd", "paddock", "arrived", "left"]]
+  for n in 0..row_count { lines.push(["A{n}", "H", "P", "2026-03-01", ""]) }
+  lines
+}
+
 // Every line here is typed as the header or as a stay, so the count of stays is known without
 // parsing the file.
+fn check_no_row_vanishes(lines: [List<Text>], ending: Str) {
+  file = lines.map(line => line.join(",") + ending).join("")
+  for part_bytes in [10, 1000] {
+    Stdin.input = copy file.bytes
+    for input in [file_input("a", file), Input { name: "-", path: none }] {
+      found = read_records([input], part_bytes) catch BadRecord(_) { continue }
+      expect helpers.describe(found).size == lines.size - 1
+    }
+  }
+}
+
 test "no stray quote marks make a row vanish, whichever lines and columns they're in" (seed: u64) {
   var rng = random.new(seed)
-  var lines: List<List<Text>> = [["animal", "herd", "paddock", "arrived", "left"]]
-  for n in 0..=rng.below(5) { lines.push(["A{n}", "H", "P", "2026-03-01", ""]) }
+  var lines = typed_lines(1 + rng.below(5))
   for _ in 0..rng.below(3) {
     at = rng.below(lines[0].size + 1)
     for edit line in lines { line.insert(at, "") }
@@ -293,15 +309,58 @@ test "no stray quote marks make a row vanish, whichever lines and columns they'r
     }
   }
 
-  ending = ["\n", "\r\n"][rng.below(2)]
-  file = lines.map(line => line.join(",") + ending).join("")
-  for part_bytes in [10, 1000] {
-    Stdin.input = copy file.bytes
-    for input in [file_input("a", file), Input { name: "-", path: none }] {
-      found = read_records([input], part_bytes) catch BadRecord(_) { continue }
-      expect helpers.describe(found).size == lines.size - 1
+  check_no_row_vanishes(lines, ["\n", "\r\n"][rng.below(2)])
+}
+
+test "nor do two marks in any cells of a short file" {
+  var lines = typed_lines(each(1..=2))
+  for at in each([5, 5], [0, 6], [2, 6]) {
+    for edit line in lines { line.insert(at, "x") }
+  }
+
+  width = lines[0].size
+  for closing in 0..lines.size * width {
+    for opening in 0..=closing {
+      var marked = copy lines
+      marked[opening / width][opening % width].insert(0, "\"")
+      marked[closing / width][closing % width].add("\"")
+      check_no_row_vanishes(marked, "\n")
     }
   }
+}
+
+test "the first input with no stay is refused at its header, wherever the empty rows and cuts are" (
+  seed: u64,
+) {
+  var rng = random.new(seed), inputs = List<Input>(), found = List<Text>(), refusals = List<Text>()
+  piped = rng.below(4)
+  for n in 0..=rng.below(3) {
+    (above, has_stay) = (empty_rows(edit rng), rng.below(3) > 0)
+    note = ["note", "\"a\nnote\""][rng.below(2)]
+    var file = "{above}{header.trim()},{note}\n{empty_rows(edit rng)}"
+    if has_stay {
+      file.add("A{n},H,P,2026-03-01,,{note}\n{empty_rows(edit rng)}")
+      found.push("A{n}|H|P|2026-03-01|9999-12-31")
+    } else {
+      refusals.push("f{n}:{above.count("\n") + 1}: {Problem.no_stays.message()}")
+    }
+
+    if rng.below(2) == 0 { file = "{file.trim_end()}" }
+    if n == piped { Stdin.input = copy file.bytes }
+    inputs.push(
+      if n == piped { Input { name: "f{n}", path: none } } else { file_input("f{n}", file) }
+    )
+  }
+
+  expect outcome(inputs, 1 + rng.below(100))
+    == if refusals.is_empty() { found[..] } else { refusals[..1] }
+}
+
+fn empty_rows(edit rng: random.Rng) -> Text {
+  count = rng.below(2) * rng.below(60)
+  List
+    .filled_by(count, _ => ["\n", "\r\n", ",,,,\n", " ,,,,,\n", "\"\n\"\n"][rng.below(5)])
+    .join("")
 }
 
 // Makes up a cell that holds a rounded number, or a name that's an edit or two away from one.

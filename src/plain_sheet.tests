@@ -8,7 +8,7 @@ import ./helpers { Stay }
 import ./sheet { BadLine, Column, Problem }
 
 pub fn stays_of(file: [u8]) -> List<Stay> {
-  var reader = csv.line_reader(','), header = List<Text>(), all = List<Stay>()
+  var reader = csv.line_reader(','), header = List<Text>(), header_line = 0, all = List<Stay>()
   reader.max_row_bytes = system.no_limit
   for line in file.split_inclusive('\n') {
     match reader.add_line(line.strip_prefix("\u{feff}") else line) {
@@ -24,7 +24,7 @@ pub fn stays_of(file: [u8]) -> List<Stay> {
           }
 
           if header.is_empty() {
-            header = header_of(reader.row)
+            (header, header_line) = (header_of(reader.row), reader.line)
           } else {
             all.push(stay_of(header, reader.row))
           }
@@ -40,6 +40,7 @@ pub fn stays_of(file: [u8]) -> List<Stay> {
   }
 
   if header.is_empty() { fail BadLine { line: 1, problem: :no_header } }
+  if all.is_empty() { fail BadLine { line: header_line, problem: :no_stays } }
   all
 }
 

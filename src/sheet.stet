@@ -14,6 +14,7 @@ pub type Column = animal | herd | paddock | arrived | left
 pub type Problem =
   | not_csv(csv.ErrorKind)
   | no_header
+  | no_stays
   | missing_column(Column)
   | repeated_column(Column)
   | may_hide_a_row
@@ -29,6 +30,8 @@ pub fn Problem.message(self) -> Text {
   match self {
     :not_csv(kind) => "{kind.message()}"
     :no_header => "expected the header animal,herd,paddock,arrived,left"
+    :no_stays => "the file has no stays, so look for a stray quote mark (\"), "
+      + "export it again or leave it out"
     :missing_column(column) => "the header has no \"{column.name}\" column"
     :repeated_column(column) => "the header has more than one \"{column.name}\" column"
     :may_hide_a_row => "the row runs over several lines and may have swallowed another, "
