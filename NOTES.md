@@ -19,6 +19,7 @@
 12. **`--direct-only` leaves out no contact that shared ground with the sick animal itself, and lists none that never did.** That's whichever animal exposed it first.
 13. **No report is printed if any tag is a number that a spreadsheet has rounded,** as README.md describes, since it may stand for many animals.
 14. **Every animal is listed and counted under the herd of a stay of its own that ends last,** since that's where it can be examined.
+15. **No report is printed if any file gives no stays,** since its ranch would look clear.
 
 ## Other rules
 - A contact's incubation runs from its earliest exposure, and a later exposure doesn't restart it. Nobody recovers.
@@ -27,7 +28,8 @@
 - If an animal is in two paddocks at once under one herd, both stays count.
 - A stay with no leaving date lasts forever, even if the animal has later stays. A leaving date of 9999-12-31 means the same.
 - A name means the same thing in every file, so private paddocks need names such as "Alder home".
-- Clashing tags are reported after any bad row, and before an unknown sick animal. They're in the order of their first rows.
+- Only the first bad row or file with no stays is reported, in the order that the files were given. A file with no header either is told that it needs one.
+- Clashing tags are reported after those, and before an unknown sick animal. They're in the order of their first rows.
 - A herd's size counts the animals that belong to it by rule 14, including the sick one.
 - Herds are in order of earliest exposure, then most contacts, and then name. Within a herd, contacts are in order of exposure and then tag.
 - Every link in a chain is that animal's earliest exposure. Of such chains, one with the fewest links is shown.

@@ -40,7 +40,7 @@ Repeat `--since`, `--linger` or `--incubation` to get a report for every combina
 
     tmp/pasture demo/stays.csv --sick A1 --linger 0 --linger 2 --linger 14 --herds-only
 
-The exit code is 0 for a report, even one with no contacts, 1 for a bad record, a tag that's in two herds at once or an unknown animal, 2 for a wrong argument or a file that can't be read, and 3 if output was lost. A reader that stops early, such as `head`, ends it with 141.
+The exit code is 0 for a report, even one with no contacts, 1 for a bad record, a file with no stays, a tag that's in two herds at once or an unknown animal, 2 for a wrong argument or a file that can't be read, and 3 if output was lost. A reader that stops early, such as `head`, ends it with 141.
 
 ## Incubation, and a last day
 Without these two options, every contact passes the disease on from the day that it's exposed, to the end of the records, so a trace may reach nearly every animal.
@@ -103,6 +103,8 @@ B3,Birch,Birch home,2026-02-01,
 ```
 
 A stay includes both of its dates. Leave `left` blank if the animal is still there. NOTES.md lists what the trace assumes.
+
+Every file, and standard input too, must have a stay under its header, or its ranch would look clear. Empty rows aren't stays. A file with none is refused like a bad row, at the header's first line. Look for a stray quote mark, export it again or leave it out.
 
 A tag, a herd or a paddock must have the same name in every file, and so must the tag given to `--sick`. Matching ignores capitals, and the invisible characters U+00AD, U+200B to U+200F, U+202A to U+202E, U+2060 and U+FEFF. It then takes any run of white space for one space, and ignores it at the ends. A name with nothing left is blank, so its row is bad. Nothing else is matched loosely: "NorthCreek" and "North-Creek" aren't "North Creek", and Turkish "IŞIK" isn't "Işık".
 

@@ -28,7 +28,7 @@ pub data Input { name: Text, path: Path? }
 
 pub data BadRecord { file: Text, line: Int, problem: Problem }
 
-// Fails with the first bad record, or file that can't be read or that changes meanwhile.
+// Fails with the first bad record, or file that has no stay, can't be read or changes meanwhile.
 pub fn read_records(inputs: [Input], part_bytes: PartBytes = default_part_bytes) -> Records {
   claim if succeeds { Loader.add never failed }
   claim never uses Builder.add except [Loader.add_rows]
@@ -49,7 +49,9 @@ pub fn read_records(inputs: [Input], part_bytes: PartBytes = default_part_bytes)
 // pipe, which can only be read once and in order.
 type Part { input: Size, file: system.Stat?, start: Size, end: Size }
 
-fn Part.is_whole(self) -> Bool { @start == 0 and @end == system.no_limit }
+fn Part.is_last(self) -> Bool { @end == system.no_limit }
+
+fn Part.is_whole(self) -> Bool { @start == 0 and @is_last() }
 
 type Planner {
   part_bytes: PartBytes,
@@ -103,8 +105,8 @@ fn regular_file(input: Input) -> system.Stat? {
   if stat.kind is :file { stat } else { none }
 }
 
-// The rows that were in the bytes start..end.
-type Rows { batch: Batch, start: Int, end: Int, line_count: Int }
+// The rows that were in the bytes start..end. header_line counts from the top of their input.
+type Rows { batch: Batch, start: Int, end: Int, line_count: Int, header_line: Int }
 
 // A failure may come from a wrong guess, so it's left for `Loader.add` to meet again.
 fn try_to_read(input: Input, part: Part) -> Rows? {
@@ -135,7 +137,13 @@ fn read_open_part(file: io.File, part: Part) -> Rows {
   }
 
   _ = read_rows(edit reader, edit sheet, part.end)
-  Rows { batch: sheet.take_batch(), start, end: reader.position(), line_count: sheet.line_count }
+  Rows {
+    batch: sheet.take_batch(),
+    start,
+    end: reader.position(),
+    line_count: sheet.line_count,
+    header_line: sheet.header_line,
+  }
 }
 
 // Reads the header if it hasn't been read, and the rows that begin before the offset `end`. Returns
@@ -164,19 +172,21 @@ fn read_rows(edit reader: io.Reader, edit sheet: Sheet, end: Int) -> Bool {
   true
 }
 
-// `position` and `line_count` say how much of the current input has been added.
+// The fields from `position` on are about what has been added of the current input.
 type Loader {
   part_bytes: PartBytes,
   builder: Builder = Builder.new(),
   position: Size = 0,
   line_count: Int = 0,
+  header_line: Int = 0,
+  has_stay: Bool = false,
 }
 
 fn Loader.add(edit self, input: Input, part: Part, take guess: Rows?) {
   // A bad row that's met here stops the run.
   claim if succeeds { read_rows never failed }
 
-  if part.start == 0 { (@position, @line_count) = (0, 0) }
+  if part.start == 0 { (@position, @line_count, @has_stay) = (0, 0, false) }
   {
     if input.path is some(path) and part.file is some(file) {
       @add_part(path, file, part, guess)
@@ -187,6 +197,10 @@ fn Loader.add(edit self, input: Input, part: Part, take guess: Rows?) {
     }
   } catch BadLine(bad) {
     fail BadRecord { file: input.name, line: @line_count + bad.line, problem: bad.problem }
+  }
+
+  if part.is_last() and not @has_stay {
+    fail BadRecord { file: input.name, line: @header_line, problem: :no_stays }
   }
 }
 
@@ -214,6 +228,8 @@ fn Loader.add_rows(edit self, rows: Rows) {
   @builder.add(rows.batch)
   @position = rows.end
   @line_count += rows.line_count
+  @header_line = rows.header_line
+  if not rows.batch.listings.is_empty() { @has_stay = true }
 }
 
 fn Loader.add_stream(edit self, take stream: io.Reader) {
@@ -227,7 +243,14 @@ fn Loader.add_stream(edit self, take stream: io.Reader) {
     // counting its own lines.
     start = reader.position()
     has_more = read_rows(edit reader, edit sheet, end)
-    @add_rows(Rows { batch: sheet.take_batch(), start, end: reader.position(), line_count: 0 })
+    @add_rows(Rows {
+      batch: sheet.take_batch(),
+      start,
+      end: reader.position(),
+      line_count: 0,
+      header_line: sheet.header_line,
+    })
+
     if not has_more { return }
     while @add_pieces(edit reader, sheet) {}
 
@@ -265,5 +288,5 @@ fn read_piece(sheet: Sheet, bytes: [u8], start: Int) -> Rows? {
   claim if result is some(rows) { rows.start == start and rows.end == start + bytes.size }
 
   (batch, line_count) = try sheet.read_piece(bytes)
-  Rows { batch, start, end: start + bytes.size, line_count }
+  Rows { batch, start, end: start + bytes.size, line_count, header_line: sheet.header_line }
 }

@@ -107,7 +107,7 @@ test "a bad record or an unknown animal gives 1, and no trace" with scenarios {
     write_file("bad", header + "E1,Elm,Creek,2026-03-09,2026-03-01\n")
     expect run_command("demo bad --sick A1 --linger 0")
       == CommandResult { exit_code: 1, stderr: "pasture: bad:2: \"left\" is before \"arrived\"\n" }
-    expect run_command("- --sick A1 --linger 0", input: header)
+    expect run_command("- --sick A1 --linger 0", input: header + "E1,Elm,Creek,2026-03-09,\n")
       == CommandResult { exit_code: 1, stderr: "pasture: no stay is recorded for \"A1\"\n" }
   })
 }

@@ -52,6 +52,7 @@ type Header { positions: [Size; 5], cell_count: Size }
 // The state of a file that's being read.
 pub unique type Sheet {
   pub readonly line_count: Int = 0,
+  pub readonly header_line: Int = 0,  // where the header begins, once it has been read
   header: Header? = none,
   batch: Batch = Batch.new(),
   repeats: Repeats = Repeats.new(),
@@ -176,7 +177,7 @@ fn Sheet.add_row(edit self) {
   if @reader.row.all(cell => cell.is_blank()) { return }
   match @header {
     some(header) => @batch.add(header.read_row(@reader.row))
-    none => @header = Header.parse(@reader.row)
+    none => (@header, @header_line) = (Header.parse(@reader.row), @reader.line)
   }
 }
 
