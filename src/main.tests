@@ -1047,3 +1047,77 @@ test "a file that gives no stays is refused, even if another has some" with scen
       == CommandResult { exit_code: 1, stderr: "pasture: -:1: {no_stays}" }
   })
 }
+
+// C1, E2 and F1 are exposed through B1 in March, and don't stand on A1's ground until later.
+const april_meeting_stays = """
+  animal,herd,paddock,arrived,left
+  A1,Alder,Creek,2026-03-01,2026-03-10
+  A1,Alder,Pen,2026-03-25,2026-03-29
+  A1,Alder,Yard,2026-03-30,2026-05-02
+  B1,Birch,Creek,2026-03-05,2026-03-06
+  B1,Birch,Ridge,2026-03-07,2026-03-10
+  C1,Cedar,Ridge,2026-03-07,2026-03-08
+  C1,Cedar,Yard,2026-04-01,2026-04-02
+  D1,Dogwood,Ridge,2026-03-08,2026-03-08
+  D1,Dogwood,Yard,2026-03-31,2026-04-02
+  E1,Elm,Ridge,2026-03-10,2026-03-10
+  E1,Elm,Pen,2026-03-31,2026-04-02
+  E2,Elm,Ridge,2026-03-09,2026-03-09
+  E2,Elm,Pen,2026-04-01,2026-04-02
+  F1,Fir,Ridge,2026-03-10,2026-03-10
+  F1,Fir,Hill,2026-03-11,
+  A1,Alder,Hill,2026-05-03,
+
+  """
+
+test "a contact isn't direct if it first meets the sick animal after the last day" with scenarios {
+  report = """
+    Sick animal: A1, of Alder
+    Traced until: 2026-03-31
+    Assuming: contagious from 2026-03-01, and lingering for 0 days
+    2 direct contacts in 2 herds, earliest exposure first.
+
+    herd     first exposed  contacts  herd size
+    Birch    2026-03-05            1          1
+    Dogwood  2026-03-08            1          1
+
+    herd     animal  exposed     chain
+    Birch    B1      2026-03-05  A1 > B1 (Creek, 2026-03-05)
+    Dogwood  D1      2026-03-08  A1 > B1 (Creek, 2026-03-05) > D1 (Ridge, 2026-03-08)
+
+    """
+  command = "- --sick A1 --linger 0 --until 2026-03-31 --direct-only"
+  with_tool(() => {
+    expect run_command(command, input: april_meeting_stays) == CommandResult { stdout: report }
+  })
+}
+
+test "lingering only makes a direct contact up to the last day, with --herds-only too"
+    with scenarios {
+  report = """
+    Sick animal: A1, of Alder
+    Traced until: 2026-03-31
+    Assuming: contagious from 2026-03-01, incubating for 2 days, and lingering for 1 day
+    2 direct contacts in 2 herds, earliest exposure first.
+
+    herd     first exposed  contacts  contagious  herd size
+    Birch    2026-03-05            1           1          1
+    Dogwood  2026-03-08            1           1          1
+
+    Sick animal: A1, of Alder
+    Traced until: 2026-03-31
+    Assuming: contagious from 2026-03-01, incubating for 2 days, and lingering for 7 days
+    3 direct contacts in 3 herds, earliest exposure first.
+
+    herd     first exposed  contacts  contagious  herd size
+    Birch    2026-03-05            1           1          1
+    Dogwood  2026-03-08            1           1          1
+    Elm      2026-03-10            1           1          2
+
+    """
+  command = "- --sick A1 --linger 1 --linger 7 --incubation 2 --until 2026-03-31"
+    + " --direct-only --herds-only"
+  with_tool(() => {
+    expect run_command(command, input: april_meeting_stays) == CommandResult { stdout: report }
+  })
+}
