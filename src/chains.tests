@@ -1,7 +1,7 @@
 import unicode
 import ./helpers { Stay, records_of, stay }
 import ./model
-import ./stays { Linger }
+import ./stays { Day, Linger }
 
 fn padded(text: Str, width: Int) -> Text {
   "{text}{" ".repeat(width + 2 - unicode.display_width(text))}"
@@ -15,14 +15,15 @@ fn plain_listing(
   linger: Int,
   incubation: Incubation?,
   direct_only: Bool,
+  until: Day,
 ) -> Text {
-  direct = model.direct_contacts(all, all[0].animal, 0, linger)
+  direct = model.direct_contacts(all, all[0].animal, 0, linger, until)
   var chains = Map<Text, Text>(), rows = List<(Int, Int, Text)>()
   chains[all[0].animal] = all[0].animal
   for link in model.links(all, all[0].animal, 0, linger, incubation else 0) {
     before = chains.get(link.source) else panic("a source comes before its contacts")
     chains[link.animal] = "{before} > {link.animal} ({link.paddock}, {date_of(i32(link.day))})"
-    if direct_only and not direct.has(link.animal) { continue }
+    if link.day > until or direct_only and not direct.has(link.animal) { continue }
     animal = records.find_animal(link.animal) else panic("a contact has a stay")
     place =
       herds.find_where(name => name == records.herd_name(animal.herd)) else panic("it's listed")
@@ -43,13 +44,20 @@ fn plain_listing(
   text
 }
 
-fn check(all: [Stay], linger: Linger, incubation: Incubation? = none, direct_only: Bool = false) {
+fn check(
+  all: [Stay],
+  linger: Linger,
+  incubation: Incubation? = none,
+  direct_only: Bool = false,
+  until: Day = stays.last_day,
+) {
   records = records_of(all)
   assumption = Assumption {
     sick: AnimalId(0),
     since: 0,
     linger,
     incubation: incubation else 0,
+    until,
     direct_only,
   }
 
@@ -58,7 +66,7 @@ fn check(all: [Stay], linger: Linger, incubation: Incubation? = none, direct_onl
   var listing = List<u8>()
   write_contacts(records, assumption, found, given, bytes => listing.extend(bytes))
   herds = found.herds.map(each => "{records.herd_name(each.herd)}")
-  expect listing == plain_listing(records, all, herds, linger, incubation, direct_only).bytes
+  expect listing == plain_listing(records, all, herds, linger, incubation, direct_only, until).bytes
 }
 
 test "it lists what a plain version does, whatever the names' widths" {
@@ -74,6 +82,7 @@ test "it lists what a plain version does, whatever the names' widths" {
     check(all, seed % 3, incubation: seed % 7)
     check(all, seed % 3, direct_only: true)
     check(all, seed % 3, incubation: seed % 7, direct_only: true)
+    check(all, seed % 3, direct_only: true, until: i32(seed))
   }
 }
 

@@ -111,14 +111,14 @@ pub spec fn is_contact(records: Records, assumption: Assumption, animal: Int) ->
   animal != Int(assumption.sick) and is_exposed_by(records, assumption, animal, assumption.until)
 }
 
-// The animal stood on ground that the sick one had contaminated. That may be after the last day
-// traced, or else a last day would do more than cut a trace short.
+// The animal stood on ground that the sick one had contaminated, by the last day traced.
 pub spec fn shares_ground(records: Records, assumption: Assumption, animal: Int) -> Bool {
   opaque
 
-  Assumption { sick, since, linger, .. } = assumption
+  Assumption { sick, since, linger, until, .. } = assumption
   any paddock: Int, day: Int {
-    stands_in(records, animal, paddock, day)
+    day <= until
+      and stands_in(records, animal, paddock, day)
       and contaminates(records, linger, Int(sick), since, paddock, day)
   }
 }

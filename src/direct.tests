@@ -4,9 +4,14 @@ import ./records { AnimalId }
 import ./stays { Day, Linger }
 
 // The first stay is the sick animal's.
-fn direct_tags(all: [Stay], since: Day = 0, linger: Linger = 0) -> List<Text> {
+fn direct_tags(
+  all: [Stay],
+  since: Day = 0,
+  linger: Linger = 0,
+  until: Day = stays.last_day,
+) -> List<Text> {
   records = records_of(all)
-  assumption = Assumption { sick: AnimalId(0), since, linger, direct_only: true }
+  assumption = Assumption { sick: AnimalId(0), since, linger, until, direct_only: true }
   var tags = List<Text>()
   for number, is_listed in find_listable(records, assumption) {
     if is_listed { tags.push(records.tag(AnimalId(number))) }
@@ -16,8 +21,10 @@ fn direct_tags(all: [Stay], since: Day = 0, linger: Linger = 0) -> List<Text> {
 }
 
 fn check_against_model(all: [Stay], since: Int, linger: Linger) {
-  expect Set.of(direct_tags(all, i32(since), linger))
-    == model.direct_contacts(all, all[0].animal, since, linger)
+  for until in [since - 1, since, since + 7, since + 30, Int(stays.last_day)] {
+    expect Set.of(direct_tags(all, i32(since), linger, i32(until)))
+      == model.direct_contacts(all, all[0].animal, since, linger, until)
+  }
 }
 
 test "one shared or lingering day is enough, if the sick animal's stay hadn't ended" {

@@ -57,13 +57,13 @@ pub fn exposures(
 }
 
 // The animals that were in a paddock while the sick one was there and contagious, or within the
-// lingering period after such a stay.
-pub fn direct_contacts(all: [Stay], sick: Str, since: Int, linger: Int) -> Set<Text> {
+// lingering period after such a stay, on or before the day `until`.
+pub fn direct_contacts(all: [Stay], sick: Str, since: Int, linger: Int, until: Int) -> Set<Text> {
   var found = Set<Text>()
   for source in all.filter(each => each.animal == sick) {
     for visitor in all {
       day = max(since, Int(max(source.first, visitor.first)))
-      if visitor.animal != sick and exposes(source, since, visitor, day, linger) {
+      if visitor.animal != sick and day <= until and exposes(source, since, visitor, day, linger) {
         found.add(visitor.animal)
       }
     }

@@ -75,7 +75,7 @@ fn check_together(
   expect found.size == start_days.size * lingers.size * incubations.size
   for at, assumption in combinations(choices) {
     Assumption { since, linger, incubation, .. } = assumption
-    direct = model.direct_contacts(all, all[0].animal, since, linger)
+    direct = model.direct_contacts(all, all[0].animal, since, linger, until)
     var days = Map<Text, List<Int>>()
     for tag, exposure in model.exposures(all, all[0].animal, since, linger, incubation) {
       animal = records.find_animal(tag) else panic("a contact has a stay")

@@ -155,8 +155,8 @@ spec fn Trace.lists(self, animal: AnimalId, day: Day) -> Bool {
 }
 
 // A trace with a last day lists just the contacts that one without it exposes by then, on the same
-// days.
-pub proof fn a_last_day_only_cuts_a_trace_short(
+// days. If it only lists direct contacts, they must also have met the sick animal by then.
+pub proof fn a_last_day_changes_no_dates(
   records: Records,
   assumption: Assumption,
   short: Trace,
@@ -168,7 +168,10 @@ pub proof fn a_last_day_only_cuts_a_trace_short(
 
   require short.is_right(records, assumption), whole.is_right(records, unlimited)
 
-  claim short.lists(animal, day) == (whole.lists(animal, day) and day <= assumption.until)
+  claim short.lists(animal, day)
+    == (whole.lists(animal, day)
+      and day <= assumption.until
+      and (not assumption.direct_only or contagion.shares_ground(records, assumption, Int(animal))))
 
   // Both list earliest exposures, and those don't depend on the last day.
   lists_earliest_exposures(records, assumption, short, animal, day)
