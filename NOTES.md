@@ -1,8 +1,7 @@
 # Notes
 
 ## Open questions
-- **Should `--direct-only` show when an animal met the sick one, if a chain through others had exposed it sooner?** For now it doesn't. The animal is listed with its earliest exposure and that exposure's chain, as rule 4 requires, and its herd's figures use that day.
-- **Is a contact direct if it's exposed through others by `--until`, and only shares ground with the sick animal after that day?** For now it is, since leaving it out would break rule 10.
+None.
 
 ## Rules that must always hold
 1. **No contact is missed.** Every animal that a chain of contacts can reach from the sick one, by the last day traced, is listed, unless `--direct-only` leaves it out by rule 12.
@@ -14,9 +13,9 @@
 7. **A stay's row never vanishes into another row's cell,** nor into the header's. That's of rows that were typed with all their cells.
 8. **Extra spaces in a name never change who is a contact,** and nor do the invisible characters that README.md lists.
 9. **No report is printed if a tag is in two herds at once,** which means that it has two stays, under different herds, that share two days or more. The order of rows and files doesn't matter.
-10. **`--until` only cuts a trace short.** It lists just the contacts that the same trace without it exposes by that day, with the same dates.
+10. **`--until` changes nobody's dates or chain.** It lists just the contacts that the same trace without it exposes by that day, unless `--direct-only` leaves them out by rule 12.
 11. **`--herds-only` gives the same herds, dates and counts as the full report,** for every combination, with or without `--direct-only`.
-12. **`--direct-only` leaves out no contact that shared ground with the sick animal itself, and lists none that never did.** That's whichever animal exposed it first.
+12. **`--direct-only` lists exactly the contacts that shared ground with the sick animal itself by the last day traced,** whichever animal exposed them first.
 13. **No report is printed if any tag is a number that a spreadsheet has rounded,** as README.md describes, since it may stand for many animals.
 14. **Every animal is listed and counted under the herd of a stay of its own that ends last,** since that's where it can be examined.
 15. **No report is printed if any file gives no stays,** since its ranch would look clear.

@@ -34,7 +34,7 @@ In a chain, `> D1 (Ridge, 2026-03-27)` says where and when D1 was exposed by the
 | `--incubation DAYS` | How long a contact takes to become contagious, from its earliest exposure. The default is 0. |
 | `--until DATE` | The last day traced, usually the day of the call. It may be given once, and applies to every report. |
 | `--herds-only` | Leaves out the contacts and their chains. |
-| `--direct-only` | Lists and counts only the contacts that shared ground with the sick animal itself, in every report. |
+| `--direct-only` | Lists and counts only the contacts that shared ground with the sick animal itself by the last day traced, in every report. |
 
 Repeat `--since`, `--linger` or `--incubation` to get a report for every combination, with the files read only once. Reports go by those options in that order, and by each one's values in the order given.
 
@@ -67,7 +67,7 @@ Dogwood  D1      2026-03-27  2026-04-03       A1 > B1 (Creek, 2026-03-08) > D1 (
 
 A contact is contagious from that many days after its earliest exposure, wherever it then stands, and only from then does it contaminate ground. A stay that ended before that day contaminates nothing, however long the lingering period. The sick animal doesn't wait. `contagious from` gives the day, or `never` if it would be after 9999-12-31.
 
-`--until` only cuts a trace short. An exposure on that day counts, and a contact that's still incubating is listed. All the records are still read, so a later bad row or clashing tag refuses the run, and an animal that's sold later is listed under its buyer's herd. If the day is before a report's start, the report says so.
+`--until` cuts a trace short, and changes nobody's dates or chain. An exposure on that day counts, and a contact that's still incubating is listed. All the records are still read, so a later bad row or clashing tag refuses the run, and an animal that's sold later is listed under its buyer's herd. If the day is before a report's start, the report says so.
 
 With both options, `contagious` counts each herd's contacts that are contagious on or before the last day traced. The sick animal isn't counted.
 
@@ -89,9 +89,9 @@ Birch  B1      2026-03-08  A1 > B1 (Creek, 2026-03-08)
 Birch  B2      2026-03-08  A1 > B2 (Creek, 2026-03-08)
 ```
 
-A direct contact was in a paddock while the sick animal was there and contagious, or within the lingering period after such a stay. The table has only the herds with one. Their ranking, `first exposed`, `contacts` and `contagious` go by those animals alone, and `herd size` is still the whole herd's.
+A direct contact was in a paddock while the sick animal was there and contagious, or within the lingering period after such a stay. With `--until`, it must have been there on or before that day. The table has only the herds with one. Their ranking, `first exposed`, `contacts` and `contagious` go by those animals alone, and `herd size` is still the whole herd's.
 
-**The option only leaves contacts out, and changes no contact's dates or chain.** An animal that was exposed through others before it met the sick one is listed with that earlier exposure, so its chain has several links, and may name animals that aren't listed. And since `--until` only cuts a trace short, such an animal is listed if it was exposed by that day, even if the records have it meet the sick one later.
+**The option only leaves contacts out, and changes no contact's dates or chain.** An animal that was exposed through others before it met the sick one is listed with that earlier exposure, so its chain has several links, and may name animals that aren't listed. The meeting itself isn't shown. If it first meets the sick one after `--until`, it's left out, however early it was exposed.
 
 ## The files
 Each is comma-separated UTF-8, with a header and a row for each stay. Rows and columns may be in any order, and other columns are ignored.
@@ -124,8 +124,8 @@ src/contagion.stet says what a chain of contacts is, and `stet prove --list-clai
 **Proved of the answer,** for any stays, any sick animal and any options:
 - The search finds every animal that a chain of contacts reaches by the last day, and no other. It finds each once, with its earliest possible exposure.
 - The records bear out every link. Each animal stood on ground that the one before it had contaminated while contagious. So every chain leads back to the sick animal, none runs backward in time, and no contact passes the disease on before its incubation is over.
-- `--until` keeps just the contacts that are exposed by that day, and changes none of their dates.
-- `--direct-only` keeps just the contacts that shared ground with the sick animal itself, even if that was after `--until`. If there are any contacts, it keeps at least one. Without the option, all are kept.
+- `--until` changes no contact's dates. Without `--direct-only`, it keeps just the contacts that are exposed by that day.
+- `--direct-only` keeps just the contacts that shared ground with the sick animal itself by the last day traced. If there are any contacts, it keeps at least one. Without the option, all are kept.
 - The table of herds has just the herds with a contact that's kept, each once. Its `first exposed`, `contacts` and `contagious` are right, and are the same with `--herds-only`. The herds are in order of first exposure, and then of most contacts.
 - An earlier start, a longer lingering period or a shorter incubation never loses a contact or delays its exposure.
 - The assumptions to trace are all the combinations of `--since`, `--linger` and `--incubation`, and no others. An answer is never paired with the wrong assumption.

@@ -29,7 +29,7 @@ pub fn find_listable(records: Records, assumption: Assumption) -> List<Bool> {
   listable
 }
 
-// Says, for each animal, whether it ever stood on ground that the sick one had contaminated.
+// Says, for each animal, whether it stood on the sick one's contaminated ground by the last day.
 fn find_sharers(records: Records, assumption: Assumption) -> List<Bool> {
   claim result.size == records.animals.size
   claim every animal, is_sharer in result {
@@ -69,7 +69,7 @@ fn find_sharers(records: Records, assumption: Assumption) -> List<Bool> {
   sharers
 }
 
-// Returns, for each paddock, the days on which the sick animal's stays contaminate it.
+// Returns, for each paddock, the traced days on which the sick animal's stays contaminate it.
 fn contaminated_ground(records: Records, assumption: Assumption) -> List<List<Span>> {
   claim result.size == records.paddock_count()
   claim every paddock, spans in result {
@@ -85,6 +85,7 @@ fn contaminated_ground(records: Records, assumption: Assumption) -> List<List<Sp
       every day: Day {
         has_day(spans, day) == any k in 0..at {
           Int(own[k].paddock) == paddock
+            and day <= assumption.until
             and assumption.since <= own[k].stay.last
             and stays.is_contaminated(own[k].stay, assumption.since, assumption.linger, day)
         }
@@ -92,7 +93,8 @@ fn contaminated_ground(records: Records, assumption: Assumption) -> List<List<Sp
     }
 
     days = stays.contaminated_days(group.stay, assumption.since, assumption.linger) else continue
-    ground[Int(group.paddock)].push(days)
+    last = min(days.last, assumption.until)
+    if days.first <= last { ground[Int(group.paddock)].push(Span { ..days, last }) }
   }
 
   ground

@@ -922,17 +922,16 @@ test "a direct contact that others exposed first is listed, with its earliest ex
   check_report("--linger 0 --direct-only", report, late_meeting_stays)
 }
 
-test "a last day keeps a contact that's exposed by then, and meets the sick one later"
+test "a last day leaves out a contact that's exposed by then, and meets the sick one later"
     with scenarios {
   report = """
     Sick animal: S1, of Alder
     Traced until: 2026-03-04
     Assuming: contagious from 2026-03-01, incubating for 1 day, and lingering for 0 days
-    2 direct contacts in 2 herds, earliest exposure first.
+    1 direct contact in 1 herd, earliest exposure first.
 
     herd   first exposed  contacts  contagious  herd size
     Birch  2026-03-01            1           1          2
-    Cedar  2026-03-03            1           1          1
 
     """
   check_report(

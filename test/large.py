@@ -91,11 +91,11 @@ def check_report(output, stays, sick, since, linger, incubation=None, until=len(
     return contagious
 
 
-def direct_contacts(stays, sick, since, linger):
+def direct_contacts(stays, sick, since, linger, until=len(DATES)):
     fouled = defaultdict(int)
     for animal, paddock, first, last in stays:
         if animal == sick and since <= last:
-            fouled[paddock] |= days(max(first, since), last + linger)
+            fouled[paddock] |= days(max(first, since), last + linger) & days(0, until)
 
     return {animal for animal, paddock, first, last in stays if fouled[paddock] & days(first, last)}
 
@@ -113,6 +113,13 @@ output = run("its direct contacts", stays, *arguments, "--direct-only")
 assert sorted(line.split() for line in output.split("\n\n")[2].splitlines()[1:]) == expected
 assert f"\n{len(expected):,} direct contacts in " in output
 assert any(row.count(">") > 1 for row in expected)
+
+# Some of those are exposed by day 200, but don't meet the sick animal until later.
+met = direct_contacts(stays, "h0-0", 60, 7, until=200)
+assert any(row[1] not in met and DAYS[row[2]] <= 200 for row in expected)
+output = run("those by a last day", stays, *arguments, "--direct-only", "--until", DATES[200])
+rows = sorted(line.split() for line in output.split("\n\n")[2].splitlines()[1:])
+assert rows == [row for row in expected if row[1] in met]
 
 output = run("incubation", stays, *arguments, "--incubation", "9", "--until", DATES[300])
 onsets = check_report(output, stays, "h0-0", 60, 7, incubation=9, until=300)

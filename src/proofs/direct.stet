@@ -19,10 +19,18 @@ spec fn is_fouled_by_sick(
   paddock: Int,
   day: Int,
 ) -> Bool {
-  contaminates(records, assumption.linger, Int(assumption.sick), assumption.since, paddock, day)
+  day <= assumption.until
+    and contaminates(
+      records,
+      assumption.linger,
+      Int(assumption.sick),
+      assumption.since,
+      paddock,
+      day,
+    )
 }
 
-// The group stands on ground that the sick animal has contaminated.
+// The group stands on ground that the sick animal has contaminated, by the last day traced.
 spec fn meets_sick(records: Records, assumption: Assumption, id: Int) -> Bool {
   opaque
 
