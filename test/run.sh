@@ -33,10 +33,13 @@ wait
 [ "$code" = 1 ]
 grep -qxF 'pasture: first:3: "left" is before "arrived"' err
 
-# A report that couldn't be written must not look like a success.
+# Output that couldn't be written must not look like a success, or like a crash.
 if [ -w /dev/full ]; then
-  code=0
-  "$PROGRAM" stays.csv --sick A1 --linger 2 > /dev/full 2> err || code=$?
-  [ "$code" = 3 ]
-  grep -qF 'the output is incomplete' err
+  trace='stays.csv --sick A1 --linger 2'
+  for arguments in "$trace" "$trace --herds-only" --help -h; do
+    code=0
+    "$PROGRAM" $arguments > /dev/full 2> err || code=$?
+    [ "$code" = 3 ]
+    grep -qF 'the output is incomplete' err
+  done
 fi
