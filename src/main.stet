@@ -13,6 +13,11 @@ import ./stays { Incubation, Linger }
 import ./sweep { Choices }
 import ./trace
 
+// All output goes through `print`, which fails if any is lost. So cli mustn't print the help.
+claim never uses Stdout except [print, cli.read, cli.report]
+claim before cli.read<Options>(_, _, _, _, prints_help) { not prints_help }
+claim before cli.report(e) { e.reason is not :help }
+
 type Files = List<cli.FileOrDash> where it.size > 0
 type Lingers = List<Linger> where it.size > 0
 
