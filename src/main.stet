@@ -90,14 +90,10 @@ fn run(options: Options) {
   }
 
   given = Given { incubation: not options.incubation.is_empty(), until: options.until is not none }
-  {
-    if options.herds_only {
-      print_herds(records, choices, given)
-    } else {
-      print_chains(records, choices, given)
-    }
-  } catch e {
-    fail Failure { exit_code: output_lost, lines: ["the output is incomplete: {e}"] }
+  if options.herds_only {
+    print_herds(records, choices, given)
+  } else {
+    print_chains(records, choices, given)
   }
 }
 
@@ -120,14 +116,26 @@ fn print_chains(records: Records, choices: Choices, given: Given) {
   }
 }
 
-fn print(bytes: [u8]) { io.with_stdout(write => write(bytes)) }
+fn print(bytes: [u8]) {
+  io.with_stdout(write => write(bytes)) catch e {
+    fail Failure { exit_code: output_lost, lines: ["the output is incomplete: {e}"] }
+  }
+}
 
-fn main() -> u8 {
-  options = cli.read<Options>("pasture", reject_repeats: true) catch e { return cli.report(e) }
-  run(options) catch failure {
-    for line in failure.lines { Log.line("pasture: {system.unquoted_line(line)}") }
-    return failure.exit_code
+fn run_command_line() -> u8 {
+  options = cli.read<Options>("pasture", reject_repeats: true, prints_help: false) catch e {
+    if e.reason is not :help { return cli.report(e) }
+    print(e.help.map(line => "{line}\n").join(""))
+    return 0
   }
 
+  run(options)
   0
+}
+
+fn main() -> u8 {
+  run_command_line() catch failure {
+    for line in failure.lines { Log.line("pasture: {system.unquoted_line(line)}") }
+    failure.exit_code
+  }
 }

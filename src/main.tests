@@ -141,9 +141,20 @@ test "a second sick animal is refused, and doesn't replace the first" with scena
   })
 }
 
-test "a reader that goes away ends the tool with 141" with scenarios {
+test "asking for help prints it, and gives 0" with scenarios {
+  arguments = each("--help", "-h", "demo --sick A1 --linger 0 --help")
   with_tool(() => {
-    process = start_command("demo --sick A1 --linger 0")
+    result = run_command(arguments)
+    expect result.exit_code == 0 and result.stderr == ""
+    expect result.stdout.starts_with("usage: pasture [options] FILE...\nFinds the cattle")
+    expect result.stdout.ends_with("\n  -h, --help\n")
+  })
+}
+
+test "a reader that goes away ends the tool with 141" with scenarios {
+  arguments = each("demo --sick A1 --linger 0", "--help")
+  with_tool(() => {
+    process = start_command(arguments)
     process.close_output()
     expect process.wait_for_exit(1m) == 141
   })
