@@ -126,6 +126,7 @@ src/contagion.stet says what a chain of contacts is, and `stet prove --list-clai
 - The records bear out every link. Each animal stood on ground that the one before it had contaminated while contagious. So every chain leads back to the sick animal, none runs backward in time, and no contact passes the disease on before its incubation is over.
 - `--until` changes no contact's dates. Without `--direct-only`, it keeps just the contacts that are exposed by that day.
 - `--direct-only` keeps just the contacts that shared ground with the sick animal itself by the last day traced. If there are any contacts, it keeps at least one. Without the option, all are kept.
+- Every animal is counted under the herd of a stay of its own that ends last, and of those, one that began last. Each herd's size counts just those animals.
 - The table of herds has just the herds with a contact that's kept, each once. Its `first exposed`, `contacts` and `contagious` are right, and are the same with `--herds-only`. The herds are in order of first exposure, and then of most contacts.
 - An earlier start, a longer lingering period or a shorter incubation never loses a contact or delays its exposure.
 - The assumptions to trace are all the combinations of `--since`, `--linger` and `--incubation`, and no others. An answer is never paired with the wrong assumption.
@@ -144,8 +145,9 @@ src/contagion.stet says what a chain of contacts is, and `stet prove --list-clai
 
 The rest is **only tested**:
 - Reading rows: splitting lines, reading dates, deciding which rows are bad, their line numbers, and passing each row from one of the steps above to the next. So it isn't proved that no bad record is skipped and no row vanishes (rules 6 and 7 of NOTES.md). The reader is compared with a plain one, on good and damaged files, and on files with stray quote marks.
+- That a rounded tag or a file with no stays refuses the run (rules 13 and 15).
 - Matching names: tidying their accents, spaces and invisible characters (rule 8), matching them from one file or piece to the next, and finding the sick animal by its tag.
-- Which herd a sold animal is listed under. The proofs about herds take that as given.
+- That the last row read decides an animal's herd, if two herds' last stays have the same dates.
 - That a chain has the fewest links, and which of several equally short ones is shown. Both are compared with plain models.
 - Reading the options, and the exit codes.
 - Printing: that each assumption gets its report, that just the contacts that are kept get a line, and that each line shows the right chain and dates. The same goes for the columns, the wording, and the order of reports, contacts and herds that tie. test/large.py checks every printed chain for about a million stays, and test/full_size.py checks the reports on ten million.
