@@ -145,7 +145,7 @@ src/contagion.stet says what a chain of contacts is, and `stet prove --list-clai
 
 The rest is **only tested**:
 - Reading rows: splitting lines, reading dates, deciding which rows are bad, their line numbers, and passing each row from one of the steps above to the next. So it isn't proved that no bad record is skipped and no row vanishes (rules 6 and 7 of NOTES.md). The reader is compared with a plain one, on good and damaged files, and on files with stray quote marks.
-- That a rounded tag or a file with no stays refuses the run (rules 13 and 15).
+- That a rounded tag or a file with no stays refuses the run (rule 6).
 - Matching names: tidying their accents, spaces and invisible characters (rule 8), matching them from one file or piece to the next, and finding the sick animal by its tag.
 - That the last row read decides an animal's herd, if two herds' last stays have the same dates.
 - That a chain has the fewest links, and which of several equally short ones is shown. Both are compared with plain models.

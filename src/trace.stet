@@ -91,7 +91,7 @@ spec fn has_fouled(
   }
 }
 
-// Rules 1 to 5 and 12 of NOTES.md.
+// Rules 1 to 5 of NOTES.md.
 pub spec fn Trace.is_right(self, records: Records, assumption: Assumption) -> Bool {
   @animals.first() == assumption.sick
     and is_distinct(@animals)
