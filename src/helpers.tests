@@ -25,13 +25,15 @@ pub fn records_of(all: [Stay], batch_size: Size = 40) -> Records {
   builder.finish()
 }
 
+pub const header = "animal,herd,paddock,arrived,left\n"
+
 pub fn file_of(all: [Stay]) -> Text {
   rows = all.map(each => {
     dates = "{stays.date_of(each.first)},{stays.date_of(each.last)}"
     "{each.animal},{each.herd},{each.paddock},{dates}\n"
   })
 
-  "animal,herd,paddock,arrived,left\n" + rows.join("")
+  header + rows.join("")
 }
 
 // Returns a line for each stay, in the order of the rows. It has the herd that the animal ends in.

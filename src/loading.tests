@@ -1,13 +1,11 @@
 import random
 import system { FakeDisk, FakeStdin }
 import tasks
-import ./helpers { file_of }
+import ./helpers { file_of, header }
 import ./plain_sheet
 import ./stays
 
 with Fs, Disk, FileInfo, FileControl = FakeDisk.new(), Stdin = FakeStdin.new("")
-
-const header = "animal,herd,paddock,arrived,left\n"
 
 fn file_input(name: Str, contents: [u8]) -> Input {
   Fs.files[name] = copy contents

@@ -1,11 +1,10 @@
 // These tests run the real main on a simulated machine.
 import random
 import server/scenarios { CommandResult, run_command, start_command, write_file }
-import ./helpers
+import ./helpers { header }
 import ./model
 
 const demo: [u8] = embed "../demo/stays.csv"
-const header = "animal,herd,paddock,arrived,left\n"
 
 fn with_tool(scene: fn()) {
   scenarios.run(main, autostart: false, () => {
@@ -14,27 +13,31 @@ fn with_tool(scene: fn()) {
   })
 }
 
-test "it prints the herds, and then each contact with its chain" with scenarios {
+// Runs the command, and expects just this report.
+fn check_report(command: Str, report: Str, input: Str = "") {
   with_tool(() => {
-    expect run_command("demo --sick a1 --since 2026-03-04 --linger 2") == CommandResult {
-      stdout: """
-        Sick animal: A1, of Alder
-        Assuming: contagious from 2026-03-04, and lingering for 2 days
-        4 possible contacts in 2 herds, earliest exposure first.
-
-        herd     first exposed  contacts  herd size
-        Birch    2026-03-08            2          3
-        Dogwood  2026-03-27            2          2
-
-        herd     animal  exposed     chain
-        Birch    B1      2026-03-08  A1 > B1 (Creek, 2026-03-08)
-        Birch    B2      2026-03-08  A1 > B2 (Creek, 2026-03-08)
-        Dogwood  D1      2026-03-27  A1 > B1 (Creek, 2026-03-08) > D1 (Ridge, 2026-03-27)
-        Dogwood  D2      2026-04-06  A1 > B1 (Creek, 2026-03-08) > D1 (Ridge, 2026-03-27) > D2 (Dogwood home, 2026-04-06)
-
-        """,
-    }
+    expect run_command(command, input: input) == CommandResult { stdout: report }
   })
+}
+
+test "it prints the herds, and then each contact with its chain" with scenarios {
+  report = """
+    Sick animal: A1, of Alder
+    Assuming: contagious from 2026-03-04, and lingering for 2 days
+    4 possible contacts in 2 herds, earliest exposure first.
+
+    herd     first exposed  contacts  herd size
+    Birch    2026-03-08            2          3
+    Dogwood  2026-03-27            2          2
+
+    herd     animal  exposed     chain
+    Birch    B1      2026-03-08  A1 > B1 (Creek, 2026-03-08)
+    Birch    B2      2026-03-08  A1 > B2 (Creek, 2026-03-08)
+    Dogwood  D1      2026-03-27  A1 > B1 (Creek, 2026-03-08) > D1 (Ridge, 2026-03-27)
+    Dogwood  D2      2026-04-06  A1 > B1 (Creek, 2026-03-08) > D1 (Ridge, 2026-03-27) > D2 (Dogwood home, 2026-04-06)
+
+    """
+  check_report("demo --sick a1 --since 2026-03-04 --linger 2", report)
 }
 
 test "--herds-only leaves out the chains" with scenarios {
@@ -181,19 +184,16 @@ test "a note may have several lines and a few commas, or one line and many" with
   input = header_with_notes
     + "A1,Alder,Creek,2026-03-01,2026-03-10,\"lame, thin, coughing,\noff feed, slow\"\n"
     + "B1,Birch,Creek,2026-03-05,2026-03-12,\"red, horned, calm, bred, tagged, weighed, dosed\"\n"
-  with_tool(() => {
-    expect run_command("- --sick A1 --linger 0 --herds-only", input: input) == CommandResult {
-      stdout: """
-        Sick animal: A1, of Alder
-        Assuming: contagious from 2026-03-01, and lingering for 0 days
-        1 possible contact in 1 herd, earliest exposure first.
+  report = """
+    Sick animal: A1, of Alder
+    Assuming: contagious from 2026-03-01, and lingering for 0 days
+    1 possible contact in 1 herd, earliest exposure first.
 
-        herd   first exposed  contacts  herd size
-        Birch  2026-03-05            1          1
+    herd   first exposed  contacts  herd size
+    Birch  2026-03-05            1          1
 
-        """,
-    }
-  })
+    """
+  check_report("- --sick A1 --linger 0 --herds-only", report, input)
 }
 
 test "a paddock is the same despite extra spaces and invisible characters" with scenarios {
@@ -205,26 +205,23 @@ test "a paddock is the same despite extra spaces and invisible characters" with 
     + "E1,Elm,NorthCreek,2026-03-07,2026-03-12\n"
     + "F1,Fir,North\u{200b}Creek,2026-03-07,2026-03-12\n"
     + "G1,Gum,North-Creek,2026-03-07,2026-03-12\n"
-  with_tool(() => {
-    expect run_command("- --sick A1 --linger 0", input: input) == CommandResult {
-      stdout: """
-        Sick animal: A1, of Alder
-        Assuming: contagious from 2026-03-01, and lingering for 0 days
-        3 possible contacts in 3 herds, earliest exposure first.
+  report = """
+    Sick animal: A1, of Alder
+    Assuming: contagious from 2026-03-01, and lingering for 0 days
+    3 possible contacts in 3 herds, earliest exposure first.
 
-        herd     first exposed  contacts  herd size
-        Birch    2026-03-05            1          1
-        Cedar    2026-03-06            1          1
-        Dogwood  2026-03-07            1          1
+    herd     first exposed  contacts  herd size
+    Birch    2026-03-05            1          1
+    Cedar    2026-03-06            1          1
+    Dogwood  2026-03-07            1          1
 
-        herd     animal  exposed     chain
-        Birch    B1      2026-03-05  A1 > B1 (North Creek, 2026-03-05)
-        Cedar    C1      2026-03-06  A1 > C1 (North Creek, 2026-03-06)
-        Dogwood  D1      2026-03-07  A1 > D1 (North Creek, 2026-03-07)
+    herd     animal  exposed     chain
+    Birch    B1      2026-03-05  A1 > B1 (North Creek, 2026-03-05)
+    Cedar    C1      2026-03-06  A1 > C1 (North Creek, 2026-03-06)
+    Dogwood  D1      2026-03-07  A1 > D1 (North Creek, 2026-03-07)
 
-        """,
-    }
-  })
+    """
+  check_report("- --sick A1 --linger 0", report, input)
 }
 
 test "so are a tag, a herd and the --sick tag, which are printed as first spelled" with scenarios {
@@ -233,24 +230,20 @@ test "so are a tag, a herd and the --sick tag, which are printed as first spelle
     + "UK 2,Birch  Farm,Creek,2026-03-05,2026-03-12\n"
     + "UK\t2\u{2060},Birch Farm,Ridge,2026-03-10,2026-03-20\n"
     + "UK 3,Birch\u{a0}Farm,Ridge,2026-03-18,2026-03-25\n"
-  with_tool(() => {
-    result = run_command("- --sick '\u{202a}UK\u{a0} 1\u{202c}' --linger 0", input: input)
-    expect result == CommandResult {
-      stdout: """
-        Sick animal: UK 1, of Alder
-        Assuming: contagious from 2026-03-01, and lingering for 0 days
-        2 possible contacts in 1 herd, earliest exposure first.
+  report = """
+    Sick animal: UK 1, of Alder
+    Assuming: contagious from 2026-03-01, and lingering for 0 days
+    2 possible contacts in 1 herd, earliest exposure first.
 
-        herd         first exposed  contacts  herd size
-        Birch  Farm  2026-03-05            2          2
+    herd         first exposed  contacts  herd size
+    Birch  Farm  2026-03-05            2          2
 
-        herd         animal  exposed     chain
-        Birch  Farm  UK 2    2026-03-05  UK 1 > UK 2 (Creek, 2026-03-05)
-        Birch  Farm  UK 3    2026-03-18  UK 1 > UK 2 (Creek, 2026-03-05) > UK 3 (Ridge, 2026-03-18)
+    herd         animal  exposed     chain
+    Birch  Farm  UK 2    2026-03-05  UK 1 > UK 2 (Creek, 2026-03-05)
+    Birch  Farm  UK 3    2026-03-18  UK 1 > UK 2 (Creek, 2026-03-05) > UK 3 (Ridge, 2026-03-18)
 
-        """,
-    }
-  })
+    """
+  check_report("- --sick '\u{202a}UK\u{a0} 1\u{202c}' --linger 0", report, input)
 }
 
 test "a tag of only spaces and invisible characters is blank" with scenarios {
@@ -313,25 +306,22 @@ test "a sale keeps its chain, and a bull may be lent and come back" with scenari
     + "X9,Birch,Birch home,2026-03-20,2026-04-20\n"
     + "X9,Dogwood,Dogwood home,2026-04-20,\n"
     + "X9,DOGWOOD,Ridge,2026-05-01,2026-05-09\n"
-  with_tool(() => {
-    expect run_command("- --sick S1 --linger 0", input: input) == CommandResult {
-      stdout: """
-        Sick animal: S1, of Cedar
-        Assuming: contagious from 2026-03-01, and lingering for 0 days
-        3 possible contacts in 2 herds, earliest exposure first.
+  report = """
+    Sick animal: S1, of Cedar
+    Assuming: contagious from 2026-03-01, and lingering for 0 days
+    3 possible contacts in 2 herds, earliest exposure first.
 
-        herd     first exposed  contacts  herd size
-        Birch    2026-03-05            2          2
-        Dogwood  2026-03-20            1          1
+    herd     first exposed  contacts  herd size
+    Birch    2026-03-05            2          2
+    Dogwood  2026-03-20            1          1
 
-        herd     animal  exposed     chain
-        Birch    101     2026-03-05  S1 > 101 (Creek, 2026-03-05)
-        Birch    102     2026-03-12  S1 > 101 (Creek, 2026-03-05) > 102 (Birch home, 2026-03-12)
-        Dogwood  X9      2026-03-20  S1 > 101 (Creek, 2026-03-05) > X9 (Birch home, 2026-03-20)
+    herd     animal  exposed     chain
+    Birch    101     2026-03-05  S1 > 101 (Creek, 2026-03-05)
+    Birch    102     2026-03-12  S1 > 101 (Creek, 2026-03-05) > 102 (Birch home, 2026-03-12)
+    Dogwood  X9      2026-03-20  S1 > 101 (Creek, 2026-03-05) > X9 (Birch home, 2026-03-20)
 
-        """,
-    }
-  })
+    """
+  check_report("- --sick S1 --linger 0", report, input)
 }
 
 test "a run is refused just if tags clash, however the rows are ordered and filed" (
@@ -423,14 +413,7 @@ const creek_stays = """
 
   """
 
-// Traces from S1, and expects just this report.
-fn check_report(options: Str, report: Str, input: Str = creek_stays) {
-  with_tool(() => {
-    expect run_command("- --sick S1 {options}", input: input) == CommandResult { stdout: report }
-  })
-}
-
-test "an exposure on the last day counts, and an animal that's sold later is in its latest herd"
+test "an exposure on the last day counts, and an animal that's sold later is in its buyer's herd"
     with scenarios {
   input = """
     animal,herd,paddock,arrived,left
@@ -458,7 +441,7 @@ test "an exposure on the last day counts, and an animal that's sold later is in 
     Birch    B2      2026-03-20  S1 > B1 (Creek, 2026-03-05) > B2 (Birch home, 2026-03-20)
 
     """
-  check_report("--linger 0 --until 2026-03-20", report, input)
+  check_report("- --sick S1 --linger 0 --until 2026-03-20", report, input)
 }
 
 test "a trace may end on the day that it starts, or before it" with scenarios {
@@ -480,7 +463,11 @@ test "a trace may end on the day that it starts, or before it" with scenarios {
     Birch  B1      2026-03-06  S1 > B1 (Creek, 2026-03-06)
 
     """
-  check_report("--linger 2 --since 2026-03-07 --since 2026-03-06 --until 2026-03-06", report)
+  check_report(
+    "- --sick S1 --linger 2 --since 2026-03-07 --since 2026-03-06 --until 2026-03-06",
+    report,
+    creek_stays,
+  )
 }
 
 test "ending before the start is the first reason for having no contacts" with scenarios {
@@ -555,7 +542,7 @@ test "a stay that ends on the first contagious day lingers, and an earlier one d
     Birch  B2      2026-03-13  2026-03-21       S1 > B1 (Creek, 2026-03-05) > B2 (Birch home, 2026-03-13)
 
     """
-  check_report("--linger 2 --incubation 7 --incubation 8", report)
+  check_report("- --sick S1 --linger 2 --incubation 7 --incubation 8", report, creek_stays)
 }
 
 test "a longer incubation may leave a contact to a later chain" with scenarios {
@@ -607,7 +594,7 @@ test "a longer incubation may leave a contact to a later chain" with scenarios {
     Cedar  C1      2026-03-12  2026-03-16       S1 > C1 (Ridge, 2026-03-12)
 
     """
-  check_report("--linger 0 --incubation 0 --incubation 1 --incubation 4", report, input)
+  check_report("- --sick S1 --linger 0 --incubation 0 --incubation 1 --incubation 4", report, input)
 }
 
 test "a contact whose incubation outlasts the calendar is never contagious" with scenarios {
@@ -623,7 +610,7 @@ test "a contact whose incubation outlasts the calendar is never contagious" with
     Birch  B1      2026-03-05  never            S1 > B1 (Creek, 2026-03-05)
 
     """
-  check_report("--linger 2 --incubation 3000000", report)
+  check_report("- --sick S1 --linger 2 --incubation 3000000", report, creek_stays)
 }
 
 test "reports go by --since, --linger and --incubation, each in the order given" with scenarios {
@@ -670,7 +657,7 @@ test "a contact that's still incubating is listed, but isn't counted as contagio
     Cedar  C1      2026-03-14  2026-03-21       S1 > B1 (Creek, 2026-03-05) > C1 (Creek, 2026-03-14)
 
     """
-  check_report("--linger 2 --incubation 7 --until 2026-03-20", report)
+  check_report("- --sick S1 --linger 2 --incubation 7 --until 2026-03-20", report, creek_stays)
 }
 
 test "--herds-only counts the contagious for each combination" with scenarios {
@@ -713,7 +700,7 @@ test "--herds-only counts the contagious for each combination" with scenarios {
 
     """
   options = "--linger 2 --linger 14 --incubation 7 --incubation 0 --until 2026-03-21"
-  check_report("{options} --herds-only", report)
+  check_report("- --sick S1 {options} --herds-only", report, creek_stays)
 }
 
 test "--direct-only leaves out the contacts that never met the sick animal" with scenarios {
@@ -730,10 +717,7 @@ test "--direct-only leaves out the contacts that never met the sick animal" with
     Birch  B2      2026-03-08  A1 > B2 (Creek, 2026-03-08)
 
     """
-  with_tool(() => {
-    expect run_command("demo --sick A1 --since 2026-03-04 --linger 2 --direct-only")
-      == CommandResult { stdout: report }
-  })
+  check_report("demo --sick A1 --since 2026-03-04 --linger 2 --direct-only", report)
 }
 
 test "each lingering period has its own direct contacts" with scenarios {
@@ -770,7 +754,7 @@ test "each lingering period has its own direct contacts" with scenarios {
     Cedar  C1      2026-03-12  S1 > C1 (Creek, 2026-03-12)
 
     """
-  check_report("--linger 0 --linger 2 --direct-only", report, input)
+  check_report("- --sick S1 --linger 0 --linger 2 --direct-only", report, input)
 }
 
 const ranking_stays = """
@@ -802,7 +786,7 @@ test "herds are ranked by their direct contacts alone" with scenarios {
     Birch  B1      2026-03-05  S1 > B1 (Creek, 2026-03-05)
 
     """
-  check_report("--linger 0 --direct-only", report, ranking_stays)
+  check_report("- --sick S1 --linger 0 --direct-only", report, ranking_stays)
 }
 
 test "--herds-only gives the same table of direct contacts" with scenarios {
@@ -816,10 +800,10 @@ test "--herds-only gives the same table of direct contacts" with scenarios {
     Birch  2026-03-05            1          3
 
     """
-  check_report("--linger 0 --direct-only --herds-only", report, ranking_stays)
+  check_report("- --sick S1 --linger 0 --direct-only --herds-only", report, ranking_stays)
 }
 
-test "direct contacts incubate, stop at the last day, and are in their latest herds"
+test "direct contacts incubate, stop at the last day, and are in their buyers' herds"
     with scenarios {
   input = """
     animal,herd,paddock,arrived,left
@@ -848,7 +832,11 @@ test "direct contacts incubate, stop at the last day, and are in their latest he
     Cedar  C2      2026-03-20  2026-03-27       S1 > C2 (Creek, 2026-03-20)
 
     """
-  check_report("--linger 1 --incubation 7 --until 2026-03-20 --direct-only", report, input)
+  check_report(
+    "- --sick S1 --linger 1 --incubation 7 --until 2026-03-20 --direct-only",
+    report,
+    input,
+  )
 }
 
 test "--direct-only doesn't change a report with no contacts" with scenarios {
@@ -888,7 +876,7 @@ test "--direct-only doesn't change a report with no contacts" with scenarios {
     """
   options = "--since 2026-03-10 --since 2026-03-11 --since 2026-03-16 --since 2026-04-01"
     + " --linger 5 --until 2026-03-31 --direct-only --herds-only"
-  check_report(options, report, input)
+  check_report("- --sick S1 {options}", report, input)
 }
 
 test "a bad row that's far from the sick animal still refuses --direct-only" with scenarios {
@@ -930,7 +918,7 @@ test "a direct contact that others exposed first is listed, with its earliest ex
     Cedar  C1      2026-03-03  S1 > B1 (Creek, 2026-03-01) > B2 (Lane, 2026-03-02) > C1 (Yard, 2026-03-03)
 
     """
-  check_report("--linger 0 --direct-only", report, late_meeting_stays)
+  check_report("- --sick S1 --linger 0 --direct-only", report, late_meeting_stays)
 }
 
 test "a last day leaves out a contact that's exposed by then, and meets the sick one later"
@@ -946,7 +934,7 @@ test "a last day leaves out a contact that's exposed by then, and meets the sick
 
     """
   check_report(
-    "--linger 0 --incubation 1 --until 2026-03-04 --direct-only --herds-only",
+    "- --sick S1 --linger 0 --incubation 1 --until 2026-03-04 --direct-only --herds-only",
     report,
     late_meeting_stays,
   )
@@ -1002,9 +990,7 @@ test "other tags may look like numbers, and so may a paddock" with scenarios {
     Birch  0017             2026-03-05  A1 > 0017 (Creek, 2026-03-05)
 
     """
-  with_tool(() => {
-    expect run_command("- --sick A1 --linger 0", input: input) == CommandResult { stdout: report }
-  })
+  check_report("- --sick A1 --linger 0", report, input)
 }
 
 test "a day's loan doesn't take an animal from its owner, even the sick one" with scenarios {
@@ -1035,9 +1021,7 @@ test "a day's loan doesn't take an animal from its owner, even the sick one" wit
     Cedar  G1      2026-03-08  A1 > G1 (Creek, 2026-03-08)
 
     """
-  with_tool(() => {
-    expect run_command("- --sick A1 --linger 0", input: input) == CommandResult { stdout: report }
-  })
+  check_report("- --sick A1 --linger 0", report, input)
 }
 
 const no_stays = "the file has no stays, so look for a stray quote mark (\"), "
@@ -1097,9 +1081,7 @@ test "a contact isn't direct if it first meets the sick animal after the last da
 
     """
   command = "- --sick A1 --linger 0 --until 2026-03-31 --direct-only"
-  with_tool(() => {
-    expect run_command(command, input: april_meeting_stays) == CommandResult { stdout: report }
-  })
+  check_report(command, report, april_meeting_stays)
 }
 
 test "lingering only makes a direct contact up to the last day, with --herds-only too"
@@ -1127,7 +1109,5 @@ test "lingering only makes a direct contact up to the last day, with --herds-onl
     """
   command = "- --sick A1 --linger 1 --linger 7 --incubation 2 --until 2026-03-31"
     + " --direct-only --herds-only"
-  with_tool(() => {
-    expect run_command(command, input: april_meeting_stays) == CommandResult { stdout: report }
-  })
+  check_report(command, report, april_meeting_stays)
 }

@@ -1,7 +1,5 @@
-import ./helpers
+import ./helpers { header }
 import ./records
-
-const header = "animal,herd,paddock,arrived,left\n"
 
 // Returns a line for each stay in the file, which arrives chunk_bytes at a time.
 fn rows_of(file: [u8], chunk_bytes: Size = 1000) -> List<Text> {
