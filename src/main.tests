@@ -62,8 +62,11 @@ test "a wrong command line gives 2" with scenarios {
 }
 
 test "a second sick animal is refused, and doesn't replace the first" with scenarios {
+  arguments =
+    each("demo --sick A1 --sick B3 --linger 2", "stays.csv --sick A1 --sick B1 --linger 0")
   with_tool(() => {
-    expect run_command("demo --sick A1 --sick B3 --linger 2")
+    write_file("stays.csv", sick_in_creek + "B1,Birch,Creek,2026-03-05,\n")
+    expect run_command(arguments)
       == CommandResult { exit_code: 2, stderr: "pasture: --sick was given twice (see --help)\n" }
   })
 }

@@ -14,10 +14,40 @@ test "ranches' files are joined, whatever their columns and line endings" with s
   })
 }
 
+test "a spreadsheet's export may have notes, empty rows and stays that haven't ended"
+    with scenarios {
+  input = "\u{feff}Left,Paddock,Note,Animal,Arrived,Herd\r\n"
+    + "2026-03-12,CREEK,\"lame, thin\",B1,2026-03-10,Birch\r\n"
+    + ",,,,,\r\n"
+    + ",Birch home,,B1,2026-03-13,Birch\r\n"
+    + "9999-12-31,birch home,,B2,2026-01-01,BIRCH\r\n"
+  report = """
+    Sick animal: A1, of Alder
+    Assuming: contagious from 2026-03-01, and lingering for 0 days
+    2 possible contacts in 1 herd, earliest exposure first.
+
+    herd   first exposed  contacts  herd size
+    Birch  2026-03-10            2          2
+
+    herd   animal  exposed     chain
+    Birch  B1      2026-03-10  A1 > B1 (Creek, 2026-03-10)
+    Birch  B2      2026-03-13  A1 > B1 (Creek, 2026-03-10) > B2 (Birch home, 2026-03-13)
+
+    """
+  with_tool(() => {
+    write_file("alder.csv", sick_in_creek)
+    expect run_command("alder.csv - --sick a1 --linger 0", input: input)
+      == CommandResult { stdout: report }
+  })
+}
+
 test "a missing file gives 2" with scenarios {
   with_tool(() => {
     expect run_command("demo x --sick A1 --linger 0")
       == CommandResult { exit_code: 2, stderr: "pasture: \"x\": no such file or folder\n" }
+    write_file("alder.csv", sick_in_creek)
+    expect run_command("alder.csv birch.csv --sick A1 --linger 0")
+      == CommandResult { exit_code: 2, stderr: "pasture: \"birch.csv\": no such file or folder\n" }
   })
 }
 
@@ -28,6 +58,9 @@ test "a bad record or an unknown animal gives 1, and no trace" with scenarios {
       == CommandResult { exit_code: 1, stderr: "pasture: bad:2: \"left\" is before \"arrived\"\n" }
     expect run_command("- --sick A1 --linger 0", input: header + "E1,Elm,Creek,2026-03-09,\n")
       == CommandResult { exit_code: 1, stderr: "pasture: no stay is recorded for \"A1\"\n" }
+    write_file("stays.csv", sick_in_creek)
+    expect run_command("stays.csv --sick Z9 --linger 0")
+      == CommandResult { exit_code: 1, stderr: "pasture: no stay is recorded for \"Z9\"\n" }
   })
 }
 
@@ -63,6 +96,14 @@ test "a file that gives no stays is refused, even if another has some" with scen
     expect run_command("birch.csv alder.csv --sick A1 --linger 0 --herds-only") == refusal
     expect run_command("alder.csv - --sick A1 --linger 0", input: birch)
       == CommandResult { exit_code: 1, stderr: "pasture: -:1: {no_stays}" }
+  })
+}
+
+test "the refusal names the header's line, below any empty rows" with scenarios {
+  with_tool(() => {
+    write_file("alder.csv", sick_in_creek)
+    expect run_command("alder.csv - --sick A1 --linger 0", input: "\n,,,,\n{header},,,,\n")
+      == CommandResult { exit_code: 1, stderr: "pasture: -:3: {no_stays}" }
   })
 }
 

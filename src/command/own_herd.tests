@@ -1,6 +1,7 @@
 // An animal is in the herd of its stay that ends last.
-import server/scenarios
-import ../main { check_report, sick_in_creek }
+import server/scenarios { CommandResult, run_command, write_file }
+import ../helpers { header }
+import ../main { check_report, sick_in_creek, with_tool }
 
 test "a day's loan doesn't take an animal from its owner, even the sick one" with scenarios {
   input = sick_in_creek + """
@@ -31,6 +32,28 @@ test "a day's loan doesn't take an animal from its owner, even the sick one" wit
 
     """
   check_report("- --sick A1 --linger 0", report, input)
+}
+
+test "if two herds' last stays have the same dates, the last row read decides" with scenarios {
+  report = """
+    Sick animal: A1, of Alder
+    Assuming: contagious from 2026-03-01, and lingering for 0 days
+    1 possible contact in 1 herd, earliest exposure first.
+
+    herd   first exposed  contacts  herd size
+    Birch  2026-03-05            1          1
+
+    herd   animal  exposed     chain
+    Birch  X1      2026-03-05  A1 > X1 (Creek, 2026-03-05)
+
+    """
+  with_tool(() => {
+    write_file("alder.csv", sick_in_creek)
+    write_file("birch.csv", header + "X1,Birch,Creek,2026-03-05,2026-03-05\n")
+    write_file("cedar.csv", header + "X1,Cedar,Creek,2026-03-05,2026-03-05\n")
+    expect run_command("alder.csv cedar.csv birch.csv --sick A1 --linger 0")
+      == CommandResult { stdout: report }
+  })
 }
 
 test "an exposure on the last day counts, and an animal that's sold later is in its buyer's herd"

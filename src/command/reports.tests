@@ -37,6 +37,78 @@ test "--herds-only leaves out the chains" with scenarios {
   })
 }
 
+test "herds that tie go by most contacts and then name, and a day's contacts by tag"
+    with scenarios {
+  input = """
+    animal,herd,paddock,arrived,left
+    A1,Alder,Creek,2026-03-01,2026-03-10
+    E1,Elm,Creek,2026-03-05,2026-03-05
+    D1,Dogwood,Creek,2026-03-05,2026-03-05
+    F9,Fir,Creek,2026-03-05,2026-03-05
+    F10,Fir,Creek,2026-03-05,2026-03-05
+    F1,Fir,Creek,2026-03-08,2026-03-08
+    Y1,Yew,Creek,2026-03-04,2026-03-04
+
+    """
+  report = """
+    Sick animal: A1, of Alder
+    Assuming: contagious from 2026-03-01, and lingering for 0 days
+    6 possible contacts in 4 herds, earliest exposure first.
+
+    herd     first exposed  contacts  herd size
+    Yew      2026-03-04            1          1
+    Fir      2026-03-05            3          3
+    Dogwood  2026-03-05            1          1
+    Elm      2026-03-05            1          1
+
+    herd     animal  exposed     chain
+    Yew      Y1      2026-03-04  A1 > Y1 (Creek, 2026-03-04)
+    Fir      F10     2026-03-05  A1 > F10 (Creek, 2026-03-05)
+    Fir      F9      2026-03-05  A1 > F9 (Creek, 2026-03-05)
+    Fir      F1      2026-03-08  A1 > F1 (Creek, 2026-03-08)
+    Dogwood  D1      2026-03-05  A1 > D1 (Creek, 2026-03-05)
+    Elm      E1      2026-03-05  A1 > E1 (Creek, 2026-03-05)
+
+    """
+  check_report("- --sick A1 --linger 0", report, input)
+}
+
+test "a chain may have several links on one day, and the shortest is shown" with scenarios {
+  input = """
+    animal,herd,paddock,arrived,left
+    A1,Alder,Creek,2026-03-01,2026-03-10
+    B1,Birch,Ridge,2026-02-20,2026-03-04
+    G1,Gum,Ridge,2026-02-20,2026-03-31
+    B1,Birch,Creek,2026-03-05,2026-03-05
+    B1,Birch,Yard,2026-03-05,2026-03-05
+    C1,Cedar,Yard,2026-03-05,2026-03-05
+    C1,Cedar,Lane,2026-03-05,2026-03-09
+    D1,Dogwood,Lane,2026-03-05,2026-03-05
+    E1,Elm,Lane,2026-03-09,2026-03-09
+    E1,Elm,Creek,2026-03-09,2026-03-09
+
+    """
+  report = """
+    Sick animal: A1, of Alder
+    Assuming: contagious from 2026-03-01, and lingering for 3 days
+    4 possible contacts in 4 herds, earliest exposure first.
+
+    herd     first exposed  contacts  herd size
+    Birch    2026-03-05            1          1
+    Cedar    2026-03-05            1          1
+    Dogwood  2026-03-05            1          1
+    Elm      2026-03-09            1          1
+
+    herd     animal  exposed     chain
+    Birch    B1      2026-03-05  A1 > B1 (Creek, 2026-03-05)
+    Cedar    C1      2026-03-05  A1 > B1 (Creek, 2026-03-05) > C1 (Yard, 2026-03-05)
+    Dogwood  D1      2026-03-05  A1 > B1 (Creek, 2026-03-05) > C1 (Yard, 2026-03-05) > D1 (Lane, 2026-03-05)
+    Elm      E1      2026-03-09  A1 > E1 (Creek, 2026-03-09)
+
+    """
+  check_report("- --sick A1 --linger 3", report, input)
+}
+
 test "with no --since, the trace starts at the sick animal's first stay" with scenarios {
   with_tool(() => {
     output = run_command("demo --sick A1 --linger 0").stdout
