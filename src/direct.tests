@@ -1,7 +1,8 @@
-import ./helpers { Stay, World, records_of, stay }
+import ./helpers { Stay, records_of, stay }
 import ./model
 import ./records { AnimalId }
 import ./stays { Day, Linger }
+import ./trials { Draw, Kind, Trial }
 
 // The first stay is the sick animal's.
 fn direct_tags(
@@ -18,13 +19,6 @@ fn direct_tags(
   }
 
   tags
-}
-
-fn check_against_model(all: [Stay], since: Int, linger: Linger) {
-  for until in [since - 1, since, since + 7, since + 30, Int(stays.last_day)] {
-    expect Set.of(direct_tags(all, i32(since), linger, i32(until)))
-      == model.direct_contacts(all, all[0].animal, since, linger, until)
-  }
 }
 
 test "one shared or lingering day is enough, if the sick animal's stay hadn't ended" {
@@ -55,14 +49,19 @@ test "a short stay inside a long one hides nobody, and a gap between stays expos
   expect direct_tags(all) == ["during"]
 }
 
-test "it agrees with the model" (world: World, since: u8, linger: u8) {
-  check_against_model(world.stays(), Int(since % 80) - 35, linger % 40)
+// Incubation doesn't change who shared ground with the sick animal.
+fn check_against_model(trial: Trial) {
+  Trial { all, since, linger, .. } = trial
+  for until in [since - 1, since, since + 7, since + 30, stays.last_day] {
+    expect Set.of(direct_tags(all, since, linger, until))
+      == model.direct_contacts(all, trial.sick_tag(), since, linger, until)
+  }
 }
 
-test "it agrees with the model in busy worlds, and in mobs that make many moves" {
-  for seed in 0..120 {
-    check_against_model(World { seed: u64(seed), size: 200 }.stays(), seed % 50 - 35, seed % 7)
-    mobs = helpers.mob_stays(u64(seed), if seed < 10 { 150 } else { 8 })
-    check_against_model(mobs, Int(mobs[mobs.size - 1].first) - seed % 5 * 6, seed % 3)
-  }
+test "it agrees with the model" (draw: Draw) {
+  for trial in draw.trials() { check_against_model(trial) }
+}
+
+test "it agrees with the model in busy worlds, mobs and crowds" {
+  for trial in each(Kind.all).trials() { check_against_model(trial) }
 }

@@ -2,18 +2,19 @@ import ./helpers { Stay, World, records_of, stay }
 import ./model
 import ./stays { Day, Incubation }
 import ./trace
+import ./trials { Draw, Kind, Trial }
 
 // Each animal is given a herd of its own, so that the herds show every animal's day.
-fn check_against_model(given: [Stay], since: Int, linger: Linger, incubation: Incubation = 0) {
-  all = given.map(each => Stay { ..each, herd: each.animal })
+fn check_against_model(trial: Trial) {
+  Trial { since, linger, incubation, .. } = trial
+  all = trial.all.map(each => Stay { ..each, herd: each.animal })
   records = records_of(all)
-  sick = records.find_animal(all[0].animal) else panic("the sick animal has a stay")
-  found = find_herds(records, Assumption { sick, since: i32(since), linger, incubation })
-    .map(each => {
-      "{records.herd_name(each.herd)} {each.first_exposed} {each.contact_count}"
-    })
+  sick = records.find_animal(trial.sick_tag()) else panic("the sick animal has a stay")
+  found = find_herds(records, Assumption { sick, since, linger, incubation }).map(each => {
+    "{records.herd_name(each.herd)} {each.first_exposed} {each.contact_count}"
+  })
 
-  expected = model.exposures(all, all[0].animal, since, linger, incubation)
+  expected = model.exposures(all, trial.sick_tag(), since, linger, incubation)
     .filter_map((tag, exposure) => {
       if exposure.links > 0 { "{tag} {exposure.day} 1" } else { none }
     })
@@ -21,42 +22,12 @@ fn check_against_model(given: [Stay], since: Int, linger: Linger, incubation: In
   expect found.sorted() == expected.sorted()
 }
 
-test "it agrees with the model" (world: World, since: u8, linger: u8) {
-  check_against_model(world.stays(), Int(since % 80) - 35, linger % 40)
+test "it agrees with the model" (draw: Draw) {
+  for trial in draw.trials() { check_against_model(trial) }
 }
 
-test "it agrees with the model in busy worlds" {
-  for seed in 0..300 {
-    all = World { seed: u64(seed), size: 200 }.stays()
-    check_against_model(all, seed % 50 - 35, seed % 4 * (seed % 7))
-  }
-}
-
-test "it agrees with the model when mobs are listed animal by animal" {
-  for seed in 0..120 {
-    check_against_model(helpers.mob_stays(u64(seed)), seed % 5 * 6, seed % 3 * (seed % 7))
-  }
-}
-
-test "it agrees with the model once few animals are left to expose" {
-  for seed in 0..40 {
-    check_against_model(helpers.crowded_stays(u64(seed)), -40, seed % 3)
-  }
-}
-
-test "it agrees with the model under incubation" (world: World, since: u8, linger: u8, wait: u8) {
-  check_against_model(world.stays(), Int(since % 80) - 35, linger % 40, wait % 20)
-}
-
-test "it agrees with the model under incubation, in busy worlds, mobs and crowds" {
-  for seed in 0..200 {
-    all = World { seed: u64(seed), size: 200 }.stays()
-    check_against_model(all, seed % 50 - 35, seed % 4, 1 + seed % 7)
-    check_against_model(helpers.mob_stays(u64(seed)), seed % 4 * 6, seed % 3, 1 + seed % 11)
-    if seed < 20 {
-      check_against_model(helpers.crowded_stays(u64(seed)), -40, seed % 3, 1 + seed)
-    }
-  }
+test "it agrees with the model in busy worlds, mobs and crowds" {
+  for trial in each(Kind.all).trials() { check_against_model(trial) }
 }
 
 // This also checks the counts and days of herds that have many animals.

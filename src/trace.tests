@@ -1,6 +1,7 @@
 import ./helpers { Stay, World, records_of, stay }
 import ./model
 import ./stays { Incubation }
+import ./trials { Draw, Kind, Trial }
 
 type Contact { animal: AnimalId, day: Day, paddock: PaddockId, source: AnimalId, links: u32 }
 
@@ -81,81 +82,6 @@ test "lingering may outlast the calendar" {
   expect contacts_of(all, stays.first_day, Int.max_value()) == ["A>B creek {stays.last_day}"]
 }
 
-// Checks each link against the stays, and each day and chain length against the model.
-fn check_against_model(
-  all: [Stay],
-  sick_tag: Str,
-  since: Day,
-  linger: Linger,
-  incubation: Incubation = 0,
-) {
-  records = records_of(all)
-  sick = records.find_animal(sick_tag) else panic("the sick animal has a stay")
-  var listed = Map<Text, model.Exposure>()
-  var links = List<model.Link>()
-  listed[sick_tag] = model.Exposure { day: since, links: 0 }
-  for contact in find_contacts(records, Assumption { sick, since, linger, incubation }).contacts() {
-    tag = records.tag(contact.animal)
-    source_tag = records.tag(contact.source)
-    source = listed.get(source_tag) else panic("a source comes before its contacts")
-    expect not listed.has(tag) and contact.links == source.links + 1 and contact.day >= source.day
-
-    paddock = records.paddock_name(contact.paddock)
-    there = all.filter(each => each.paddock == paddock)
-    expect there.any(
-      from => from.animal == source_tag and there.any(to => {
-        to.animal == tag
-          and model.exposes(from, source.contagious_from(incubation), to, contact.day, linger)
-      })
-    )
-
-    listed[tag] = model.Exposure { day: contact.day, links: contact.links }
-    links.push(model.Link { source: source_tag, animal: tag, paddock, day: contact.day })
-  }
-
-  expect listed == model.exposures(all, sick_tag, since, linger, incubation)
-  expect links == model.links(all, sick_tag, since, linger, incubation)
-}
-
-test "it agrees with the model" (world: World, since: u8, linger: u8) {
-  all = world.stays()
-  check_against_model(all, all[0].animal, i32(since % 80) - 35, linger % 40)
-}
-
-// Generated worlds lean toward small ones, where few chains compete.
-test "it agrees with the model in busy worlds" {
-  for seed in 0..300 {
-    all = World { seed: u64(seed), size: 200 }.stays()
-    check_against_model(all, all[0].animal, i32(seed % 50) - 35, seed % 4 * (seed % 7))
-  }
-}
-
-test "it agrees with the model when mobs are listed animal by animal" {
-  for seed in 0..120 {
-    all = helpers.mob_stays(u64(seed))
-    check_against_model(all, all[0].animal, i32(seed % 5 * 6), seed % 3 * (seed % 7))
-  }
-}
-
-test "it agrees with the model once few animals are left to expose" {
-  for seed in 0..20 {
-    all = helpers.crowded_stays(u64(seed))
-    check_against_model(all, all[0].animal, -40, seed % 3)
-  }
-}
-
-test "a last day keeps just the contacts that are exposed by then, with the same chains" {
-  for seed in 0..40 {
-    records = records_of(World { seed: u64(seed), size: 200 }.stays())
-    whole = Assumption { sick: AnimalId(0), since: -20, linger: seed % 4, incubation: seed % 5 }
-    all = find_contacts(records, whole).contacts()
-    for until in i32(-22)..40 {
-      expect find_contacts(records, Assumption { ..whole, until }).contacts()
-        == all.filter(each => each.day <= until)
-    }
-  }
-}
-
 test "a contact turns contagious on a day when nobody moves, even after the last arrival" {
   all = [
     stay("A", "creek", 0, 0),
@@ -198,23 +124,54 @@ test "an incubating animal isn't named as the source, even if its chain is short
   expect contacts_of(all, incubation: 5).last() == "C>E creek 12"
 }
 
-test "it agrees with the model under incubation" (world: World, since: u8, linger: u8, wait: u8) {
-  all = world.stays()
-  check_against_model(all, all[0].animal, i32(since % 80) - 35, linger % 40, wait % 20)
-}
-
-test "it agrees with the model under incubation, in busy worlds and in mobs" {
-  for seed in 0..200 {
-    all = World { seed: u64(seed), size: 200 }.stays()
-    check_against_model(all, all[0].animal, i32(seed % 50) - 35, seed % 4, 1 + seed % 7)
-    mobs = helpers.mob_stays(u64(seed))
-    check_against_model(mobs, mobs[0].animal, i32(seed % 4 * 6), seed % 3, 1 + seed % 11)
+test "a last day keeps just the contacts that are exposed by then, with the same chains" {
+  for seed in 0..40 {
+    records = records_of(World { seed: u64(seed), size: 200 }.stays())
+    whole = Assumption { sick: AnimalId(0), since: -20, linger: seed % 4, incubation: seed % 5 }
+    all = find_contacts(records, whole).contacts()
+    for until in i32(-22)..40 {
+      expect find_contacts(records, Assumption { ..whole, until }).contacts()
+        == all.filter(each => each.day <= until)
+    }
   }
 }
 
-test "it agrees with the model under incubation, once few animals are left to expose" {
-  for seed in 0..20 {
-    all = helpers.crowded_stays(u64(seed))
-    check_against_model(all, all[0].animal, -40, seed % 3, 1 + seed)
+// Checks each link against the stays, and each day and chain length against the model.
+fn check_against_model(trial: Trial) {
+  Trial { all, since, linger, incubation } = trial
+  sick_tag = trial.sick_tag()
+  records = records_of(all)
+  sick = records.find_animal(sick_tag) else panic("the sick animal has a stay")
+  var listed = Map<Text, model.Exposure>()
+  var links = List<model.Link>()
+  listed[sick_tag] = model.Exposure { day: since, links: 0 }
+  for contact in find_contacts(records, Assumption { sick, since, linger, incubation }).contacts() {
+    tag = records.tag(contact.animal)
+    source_tag = records.tag(contact.source)
+    source = listed.get(source_tag) else panic("a source comes before its contacts")
+    expect not listed.has(tag) and contact.links == source.links + 1 and contact.day >= source.day
+
+    paddock = records.paddock_name(contact.paddock)
+    there = all.filter(each => each.paddock == paddock)
+    expect there.any(
+      from => from.animal == source_tag and there.any(to => {
+        to.animal == tag
+          and model.exposes(from, source.contagious_from(incubation), to, contact.day, linger)
+      })
+    )
+
+    listed[tag] = model.Exposure { day: contact.day, links: contact.links }
+    links.push(model.Link { source: source_tag, animal: tag, paddock, day: contact.day })
   }
+
+  expect listed == model.exposures(all, sick_tag, since, linger, incubation)
+  expect links == model.links(all, sick_tag, since, linger, incubation)
+}
+
+test "it agrees with the model" (draw: Draw) {
+  for trial in draw.trials() { check_against_model(trial) }
+}
+
+test "it agrees with the model in busy worlds, mobs and crowds" {
+  for trial in each(Kind.all).trials() { check_against_model(trial) }
 }
