@@ -4,13 +4,13 @@ import io
 import system
 import time
 import ./chains
+import ./choices { Choices, combinations }
 import ./clashes
 import ./loading { BadRecord, Input }
 import ./records { Records }
 import ./report { Given }
 import ./spread
 import ./stays { Incubation, Linger }
-import ./sweep { Choices }
 import ./trace
 
 // All output goes through `print`, which fails if any is lost. So cli mustn't print the help.
@@ -100,7 +100,7 @@ fn run(options: Options) {
 fn print_herds(records: Records, choices: Choices, given: Given) {
   proved require clashes.has_none(records)
 
-  assumptions = sweep.combinations(choices)
+  assumptions = combinations(choices)
   found = spread.find_all_herds(records, choices)
   print(report.summaries(records, assumptions, found, given))
 }
@@ -108,7 +108,7 @@ fn print_herds(records: Records, choices: Choices, given: Given) {
 fn print_chains(records: Records, choices: Choices, given: Given) {
   proved require clashes.has_none(records)
 
-  for at, assumption in sweep.combinations(choices) {
+  for at, assumption in combinations(choices) {
     if at > 0 { print("\n") }
     found = trace.find_contacts(records, assumption)
     print(report.summary(records, assumption, found.herds, given))

@@ -5,13 +5,14 @@
 part proofs/spread
 
 import parallel
+import ./choices { Choices, combinations }
 import ./contagion { Assumption, is_listed }
 import ./groups { Group }
 import ./herds { ExposedHerd, are_right, contacts, has_right_counts, total }
 import ./index { Arrival }
 import ./records { GroupId, PaddockId, Records }
 import ./stays { Linger }
-import ./sweep { Choices, Sweep, combinations, groups_at_once, has_arrived, last_fouled }
+import ./sweep { Sweep, groups_at_once, has_arrived, last_fouled }
 
 // Returns the herds for each combination in turn.
 //
