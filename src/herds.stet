@@ -3,9 +3,8 @@ part proofs/herds
 
 import ./contagion { Assumption, is_contact, is_contagious, is_exposed_by, is_listable, is_listed }
 import ./direct { listables }
-import ./records { Animal, AnimalId, HerdId, Records, count_in, is_in }
+import ./records { Animal, AnimalId, HerdId, Records, count_in, has_animal, is_distinct, is_in }
 import ./stays { Day }
-import ./sweep { has_animal, is_distinct }
 
 // `contagious_count` is how many of the contacts are contagious by the last day traced.
 pub data ExposedHerd { herd: HerdId, first_exposed: Day, contact_count: u32, contagious_count: u32 }

@@ -75,6 +75,16 @@ pub spec fn has_sizes(animals: [Animal], sizes: [u32]) -> Bool {
     and every herd, size in sizes { size == count_in(animals, animals.map(_ => true), herd) }
 }
 
+pub spec fn has_animal(animals: [AnimalId], number: Int) -> Bool {
+  any animal in animals { Int(animal) == number }
+}
+
+pub spec fn is_distinct(animals: [AnimalId]) -> Bool {
+  every j in 0..animals.size {
+    every i in 0..j { animals[i] != animals[j] }
+  }
+}
+
 // The animal has this stay under this herd.
 pub spec fn Records.holds(self, animal: Int, herd: HerdId, group: Group) -> Bool {
   has_stay(@legs.all, @groups, animal, herd, group)

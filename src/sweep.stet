@@ -16,7 +16,7 @@ import ./contagion {
 import ./herds { ExposedHerd, Tally, are_right }
 import ./index { Present, are_present, has_id }
 import ./legs { Leg, Legs, Member, is_member }
-import ./records { AnimalId, GroupId, PaddockId, Records }
+import ./records { AnimalId, GroupId, PaddockId, Records, has_animal, is_distinct }
 import ./stays { Day, Incubation, Linger, includes }
 
 // `narrow` waits until there have been this many arrivals for each animal that it would look at.

@@ -14,12 +14,9 @@ import ./groups { Group }
 import ./herds { ExposedHerd, are_right }
 import ./index { Arrival, Present }
 import ./legs { is_member }
-import ./records { AnimalId, GroupId, PaddockId, Records }
+import ./records { AnimalId, GroupId, PaddockId, Records, has_animal, is_distinct }
 import ./stays { Day, Linger }
-import ./sweep {
-  Alert, Sweep, end_before, groups_at_once, has_alert, has_animal, has_arrived, is_distinct,
-  last_fouled,
-}
+import ./sweep { Alert, Sweep, end_before, groups_at_once, has_alert, has_arrived, last_fouled }
 
 // The animals with the turns first_turn..end_turn were exposed together by the one whose turn is
 // `source`. That's the last link of a chain that has `links` in all.

@@ -234,16 +234,6 @@ spec fn lists_unexposed(states: [State], end: Int, found: [AnimalId]) -> Bool {
     }
 }
 
-pub spec fn has_animal(animals: [AnimalId], number: Int) -> Bool {
-  any animal in animals { Int(animal) == number }
-}
-
-pub spec fn is_distinct(animals: [AnimalId]) -> Bool {
-  every j in 0..animals.size {
-    every i in 0..j { animals[i] != animals[j] }
-  }
-}
-
 // The newcomers before ends[0] are in the group ids[0], those from there to ends[1] in ids[1], and
 // so on to the last.
 pub spec fn are_grouped(legs: Legs, ids: [GroupId], newcomers: [AnimalId], ends: [Size]) -> Bool {
