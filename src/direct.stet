@@ -74,7 +74,8 @@ fn contaminated_ground(records: Records, assumption: Assumption) -> List<List<Sp
   claim result.size == records.paddock_count()
   claim every paddock, spans in result {
     every day: Day {
-      has_day(spans, day) == is_fouled_by_sick(records, assumption, paddock, day)
+      has_day(spans, day)
+        == (day <= assumption.until and sick_contaminates(records, assumption, paddock, day))
     }
   }
 

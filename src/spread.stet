@@ -12,7 +12,7 @@ import ./herds { ExposedHerd, are_right, contacts, has_right_counts, total }
 import ./index { Arrival }
 import ./records { GroupId, PaddockId, Records }
 import ./stays { Linger }
-import ./sweep { Sweep, groups_at_once, has_arrived, last_fouled }
+import ./sweep { Sweep, contamination_end, groups_at_once, has_arrived }
 
 // Returns the herds for each combination in turn.
 //
@@ -135,7 +135,7 @@ fn Spread.arrive(edit self, records: Records, edit sweep: Sweep) {
   for done, Arrival { id, paddock } in arrivals {
     invariant @is_in_step(records, sweep) and sweep.has_only_news()
     invariant every alert in sweep.alerts { @contaminating.has(alert.id) }
-    invariant may_contaminate(sweep, @contaminating) and sweep.may_reach(@reaching)
+    invariant all_may_contaminate(sweep, @contaminating) and sweep.may_reach(@reaching)
     invariant every k in 0..done {
       earlier = arrivals[k].id
       (@contaminating.has(earlier) or not sweep.must_contaminate(Int(earlier)))
@@ -154,12 +154,12 @@ fn Spread.contaminate(edit self, records: Records, edit sweep: Sweep) {
   proved require @has_all_work(records, sweep)
   claim @has_all_work(records, sweep) and @contaminating.is_empty()
 
-  var fouled = List<PaddockId>()  // the paddocks that were clean until now
+  var were_clean = List<PaddockId>()
   for id in @contaminating { records.groups.prefetch(Int(id)) }
   for done, id in @contaminating {
     invariant @is_in_step(records, sweep)
-    invariant may_contaminate(sweep, @contaminating) and sweep.may_reach(@reaching)
-    invariant every paddock in fouled { sweep.is_foul(Int(paddock)) }
+    invariant all_may_contaminate(sweep, @contaminating) and sweep.may_reach(@reaching)
+    invariant every paddock in were_clean { sweep.is_contaminated(Int(paddock)) }
     invariant every other in 0..records.groups.size {
       if sweep.must_contaminate(other) {
         any k in done..@contaminating.size { Int(@contaminating[k]) == other }
@@ -167,7 +167,7 @@ fn Spread.contaminate(edit self, records: Records, edit sweep: Sweep) {
     }
 
     invariant every other, group in records.groups {
-      if sweep.is_taken(other) or sweep.must_reach(other) and not fouled.has(group.paddock) {
+      if sweep.is_taken(other) or sweep.must_reach(other) and not were_clean.has(group.paddock) {
         has_group(@reaching, other)
       }
     }
@@ -175,13 +175,13 @@ fn Spread.contaminate(edit self, records: Records, edit sweep: Sweep) {
     Group { paddock, stay } = records.groups[id]
     days = stays.contaminated_days(stay, sweep.today, @linger) else continue
     edit clean_from = @clean_from[Int(paddock)]
-    if clean_from <= sweep.today and sweep.is_needed(paddock) { fouled.push(paddock) }
+    if clean_from <= sweep.today and sweep.is_needed(paddock) { were_clean.push(paddock) }
     clean_from = max(clean_from, days.last + 1)
     sweep.note_contamination(id)
   }
 
   spec before = @reaching
-  present = sweep.take_present(fouled)
+  present = sweep.take_present(were_clean)
   @reaching.extend(present.map(each => each.id))
   prove every k, each in present { @reaching[before.size + k] == each.id }
   @contaminating.clear()

@@ -25,7 +25,8 @@ const arrivals_per_animal = 8
 pub type Sweep {
   pub readonly records: read Records,
   pub readonly assumption: Assumption,
-  pub readonly fouled_until: ProofOnly<List<Int>>,  // each paddock's last contaminated day so far
+  // each paddock's last contaminated day so far
+  pub readonly last_contaminated: ProofOnly<List<Int>>,
   pub readonly today: Day,
   pub readonly unexposed_count: Int,
   states: List<State>,  // one for each animal
@@ -45,14 +46,15 @@ pub type Sweep {
   pub readonly alerts: List<Alert> = [],
 }
   claim @states.size == @records.animals.size
-  claim @needed_until.size == @records.paddock_count() and @fouled_until.size == @needed_until.size
+  claim @needed_until.size == @records.paddock_count()
+    and @last_contaminated.size == @needed_until.size
   claim @unexposed_count == count_unexposed(@states)
   claim @today <= @assumption.until
 
   // An animal is marked once a chain can have exposed it, and no sooner.
   claim is_up_to_date(@records, @assumption, @states, @today)
-  claim is_truly_fouled(@records, @assumption, @fouled_until, @today)
-  claim has_past_fouling(@records, @assumption, @needed_until, @fouled_until, @today)
+  claim is_truly_contaminated(@records, @assumption, @last_contaminated, @today)
+  claim has_past_contamination(@records, @assumption, @needed_until, @last_contaminated, @today)
 
   claim is_tallied(@records, @assumption, @states, @tally)
 
@@ -92,8 +94,8 @@ pub spec fn Sweep.paddock_of(self, id: Int) -> Int {
   if @records.groups.get(id) is some(group) { Int(group.paddock) } else { -1 }
 }
 
-pub spec fn Sweep.is_foul(self, paddock: Int) -> Bool {
-  @fouled_until.get(paddock) is some(until) and until >= @today
+pub spec fn Sweep.is_contaminated(self, paddock: Int) -> Bool {
+  @last_contaminated.get(paddock) is some(until) and until >= @today
 }
 
 pub spec fn Sweep.needs(self, paddock: Int) -> Bool { is_wanted(@needed_until, paddock, @today) }
@@ -102,8 +104,8 @@ pub spec fn Sweep.carries(self, id: Int) -> Bool { @carrying.holds(id) }
 
 // The group has a contagious member. Or it's on contaminated ground and there's no incubation, so
 // it will have one by the end of the day.
-pub spec fn Sweep.may_foul(self, id: Int) -> Bool {
-  @carries(id) or @assumption.incubation == 0 and @is_foul(@paddock_of(id))
+pub spec fn Sweep.may_contaminate(self, id: Int) -> Bool {
+  @carries(id) or @assumption.incubation == 0 and @is_contaminated(@paddock_of(id))
 }
 
 pub spec fn Sweep.has_reached(self, id: Int) -> Bool { @reached.holds(id) }
@@ -113,13 +115,16 @@ pub spec fn Sweep.has_reached(self, id: Int) -> Bool { @reached.holds(id) }
 pub spec fn Sweep.must_contaminate(self, id: Int) -> Bool {
   @is_here(id)
     and @needs(@paddock_of(id))
-    and not is_covered(@records, @assumption.linger, @fouled_until, id)
+    and not is_covered(@records, @assumption.linger, @last_contaminated, id)
     and (@carrying.holds(id) or not @watched.holds(id))
 }
 
 // The group stands on contaminated ground, and hasn't been reached.
 pub spec fn Sweep.must_reach(self, id: Int) -> Bool {
-  @is_here(id) and @needs(@paddock_of(id)) and @is_foul(@paddock_of(id)) and not @reached.holds(id)
+  @is_here(id)
+    and @needs(@paddock_of(id))
+    and @is_contaminated(@paddock_of(id))
+    and not @reached.holds(id)
 }
 
 // The group is here and hasn't been reached, but `take_present` won't return it again.
@@ -143,7 +148,7 @@ pub spec fn Sweep.has_only_news(self) -> Bool {
 }
 
 pub spec fn Sweep.may_reach(self, ids: [GroupId]) -> Bool {
-  every id in ids { @is_here(Int(id)) and @is_foul(@paddock_of(Int(id))) }
+  every id in ids { @is_here(Int(id)) and @is_contaminated(@paddock_of(Int(id))) }
 }
 
 pub spec fn Sweep.has_exposed_all(self) -> Bool {
@@ -184,7 +189,7 @@ pub fn Sweep.new(records: Records, assumption: Assumption) -> Sweep {
     result.is_exposed(animal) == (animal == Int(assumption.sick))
   }
 
-  claim every until in result.fouled_until { until == stays.first_day - 1 }
+  claim every until in result.last_contaminated { until == stays.first_day - 1 }
   claim every id in 0..records.groups.size {
     not result.is_taken(id) and (has_alert(result.alerts, id) or not result.must_contaminate(id))
   }
@@ -196,13 +201,13 @@ pub fn Sweep.new(records: Records, assumption: Assumption) -> Sweep {
   passed = List.filled(records.paddock_count(), u32(0))
   needed_until = List.filled(records.paddock_count(), stays.last_day)
   reached = Bits.new(records.groups.size)
-  spec fouled_until = needed_until.map(_ => Int(stays.first_day) - 1)
+  spec last_contaminated = needed_until.map(_ => Int(stays.first_day) - 1)
   proof index.nothing_is_passed(records.index, passed)
-  proof start_is_up_to_date(records, assumption, states, needed_until, fouled_until)
+  proof start_is_up_to_date(records, assumption, states, needed_until, last_contaminated)
   Sweep {
     records,
     assumption,
-    fouled_until: proof_only(fouled_until),
+    last_contaminated: proof_only(last_contaminated),
     today: assumption.since,
     unexposed_count: records.animals.size - 1,
     states,
@@ -468,21 +473,25 @@ pub inline fn Sweep.watch(edit self, id: GroupId) {
 
 // Notes, for the proofs, that the search has taken a group to contaminate its paddock from today.
 pub inline fn Sweep.note_contamination(edit self, _id: GroupId) {
-  proved require @is_here(Int(_id)), @may_foul(Int(_id))
+  proved require @is_here(Int(_id)), @may_contaminate(Int(_id))
   spec paddock = (old self).paddock_of(Int(_id))
   claim identical(@records, old @records)
-  claim @fouled_until == (old @fouled_until).with_item_at(
+  claim @last_contaminated == (old @last_contaminated).with_item_at(
     paddock,
-    max((old @fouled_until)[paddock], last_fouled(@records, @assumption.linger, Int(_id))),
+    max(
+      (old @last_contaminated)[paddock],
+      contamination_end(@records, @assumption.linger, Int(_id)),
+    ),
   )
 
-  spec until = max(@fouled_until[paddock], last_fouled(@records, @assumption.linger, Int(_id)))
-  proof group_fouls(self, Int(_id))
-  @fouled_until = proof_only(@fouled_until.with_item_at(paddock, until))
+  spec until =
+    max(@last_contaminated[paddock], contamination_end(@records, @assumption.linger, Int(_id)))
+  proof group_contaminates(self, Int(_id))
+  @last_contaminated = proof_only(@last_contaminated.with_item_at(paddock, until))
 }
 
 // The last day on which a group with a contagious member contaminates its paddock.
-pub spec fn last_fouled(records: Records, linger: Linger, id: Int) -> Int {
+pub spec fn contamination_end(records: Records, linger: Linger, id: Int) -> Int {
   group = records.groups.get(id) else return stays.last_day
   min(group.stay.last + linger, stays.last_day)
 }

@@ -16,7 +16,9 @@ import ./index { Arrival, Present }
 import ./legs { is_member }
 import ./records { AnimalId, GroupId, PaddockId, Records, has_animal, is_distinct }
 import ./stays { Day, Linger }
-import ./sweep { Alert, Sweep, end_before, groups_at_once, has_alert, has_arrived, last_fouled }
+import ./sweep {
+  Alert, Sweep, contamination_end, end_before, groups_at_once, has_alert, has_arrived,
+}
 
 // The animals with the turns first_turn..end_turn were exposed together by the one whose turn is
 // `source`. That's the last link of a chain that has `links` in all.
@@ -65,7 +67,7 @@ spec fn is_borne_out(
 
   Exposure { first_turn, end_turn, day, paddock, source, .. } = exposure
   source < first_turn <= end_turn <= animals.size
-    and has_fouled(records, assumption, Int(animals[source]), Int(paddock), day)
+    and has_contaminated(records, assumption, Int(animals[source]), Int(paddock), day)
     and every turn in first_turn..end_turn {
       stands_in(records, Int(animals[turn]), Int(paddock), day)
         and is_earliest(records, assumption, Int(animals[turn]), day)
@@ -73,7 +75,7 @@ spec fn is_borne_out(
 }
 
 // Some chain exposes the source in time for it to have contaminated the paddock on the day.
-spec fn has_fouled(
+spec fn has_contaminated(
   records: Records,
   assumption: Assumption,
   source: Int,
@@ -135,7 +137,7 @@ pub proof fn each_link_follows_its_source(
 
   source = Int(trace.animals[exposure.source])
   contagion.nobody_is_exposed_before_the_start(records, assumption)
-  fouls_from_its_earliest_day(
+  contaminates_from_its_earliest_day(
     records,
     assumption,
     source,
@@ -364,7 +366,7 @@ fn best_contamination(
 ) -> Contamination? {
   proved require are_grounds(sweep, _animals, grounds)
   claim are_grounds(sweep, _animals, grounds)
-  claim (result is not none) == sweep.is_foul(Int(paddock))
+  claim (result is not none) == sweep.is_contaminated(Int(paddock))
   claim if result is some(best) { is_cause(sweep, _animals, best.source, paddock) }
 
   edit ground = grounds[Int(paddock)]
@@ -465,7 +467,10 @@ fn Search.contaminate(
 ) -> List<Event> {
   proved require @is_sound(records, sweep), are_contaminating(sweep, @animals, events)
   claim @is_sound(records, sweep) and are_meeting(sweep, @animals, result)
-  claim every paddock: Int { sweep.is_foul(paddock) or not (old sweep).is_foul(paddock) }
+  claim every paddock: Int {
+    sweep.is_contaminated(paddock) or not (old sweep).is_contaminated(paddock)
+  }
+
   claim every id in 0..records.groups.size {
     if sweep.must_contaminate(id) {
       (old sweep).must_contaminate(id) and not has_event(events, id)
@@ -481,7 +486,7 @@ fn Search.contaminate(
   for done, Event { rank, source, id, group } in events {
     invariant @is_sound(records, sweep)
     invariant causes.size == paddocks.size and every k, paddock in paddocks {
-      sweep.is_foul(Int(paddock)) and is_cause(start, @animals, causes[k].source, paddock)
+      sweep.is_contaminated(Int(paddock)) and is_cause(start, @animals, causes[k].source, paddock)
     }
 
     invariant every other in 0..records.groups.size {
@@ -496,8 +501,8 @@ fn Search.contaminate(
 
     if not sweep.is_needed(group.paddock) { continue }
     days = stays.contaminated_days(group.stay, sweep.today, @linger) else panic("it's here today")
-    prove days.last == last_fouled(records, @linger, Int(id))
-    proof member_fouls(sweep, Int(@animals[source]), Int(id))
+    prove days.last == contamination_end(records, @linger, Int(id))
+    proof member_contaminates(sweep, Int(@animals[source]), Int(id))
     added = Contamination {
       until: days.last,
       rank: rank_of(rank.links(), @contamination_count),

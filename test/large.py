@@ -63,13 +63,13 @@ def check_report(output, stays, sick, since, linger, incubation=None, until=len(
         exposed[animal], chains[animal] = DAYS[date], chain
         assert exposed[animal] <= until, line
 
-    present, fouled_by, fouled = defaultdict(int), defaultdict(int), defaultdict(int)
+    present, contaminated_by, contaminated = defaultdict(int), defaultdict(int), defaultdict(int)
     for animal, paddock, first, last in stays:
         present[animal, paddock] |= days(first, last)
         if animal in exposed and contagious[animal] <= last:
             window = days(max(first, contagious[animal]), last + linger)
-            fouled_by[animal, paddock] |= window
-            fouled[paddock] |= window
+            contaminated_by[animal, paddock] |= window
+            contaminated[paddock] |= window
 
     # Each chain is its source's chain and one more link, which the stays bear out.
     for animal, chain in chains.items():
@@ -79,12 +79,12 @@ def check_report(output, stays, sick, since, linger, incubation=None, until=len(
         source, paddock = before.split(" > ")[-1].split()[0], link.split()[1].strip("(,")
         assert before == chains[source], chain
         assert link == f"{animal} ({paddock}, {DATES[exposed[animal]]})", chain
-        assert (fouled_by[source, paddock] & present[animal, paddock]) >> exposed[animal] & 1, chain
+        assert (contaminated_by[source, paddock] & present[animal, paddock]) >> exposed[animal] & 1, chain
 
     # Nobody stood on contaminated ground without being listed, or before the day that's listed.
     traced = days(0, until)
     for (animal, paddock), there in present.items():
-        if shared := there & fouled[paddock] & traced:
+        if shared := there & contaminated[paddock] & traced:
             assert shared & ((1 << exposed[animal]) - 1) == 0, animal
 
     del contagious[sick]
@@ -92,12 +92,12 @@ def check_report(output, stays, sick, since, linger, incubation=None, until=len(
 
 
 def direct_contacts(stays, sick, since, linger, until=len(DATES)):
-    fouled = defaultdict(int)
+    contaminated = defaultdict(int)
     for animal, paddock, first, last in stays:
         if animal == sick and since <= last:
-            fouled[paddock] |= days(max(first, since), last + linger) & days(0, until)
+            contaminated[paddock] |= days(max(first, since), last + linger) & days(0, until)
 
-    return {animal for animal, paddock, first, last in stays if fouled[paddock] & days(first, last)}
+    return {animal for animal, paddock, first, last in stays if contaminated[paddock] & days(first, last)}
 
 
 stays = region(900)

@@ -13,21 +13,13 @@ spec fn are_in_order(spans: [Span]) -> Bool {
   }
 }
 
-spec fn is_fouled_by_sick(
+spec fn sick_contaminates(
   records: Records,
   assumption: Assumption,
   paddock: Int,
   day: Int,
 ) -> Bool {
-  day <= assumption.until
-    and contaminates(
-      records,
-      assumption.linger,
-      Int(assumption.sick),
-      assumption.since,
-      paddock,
-      day,
-    )
+  contaminates(records, assumption.linger, Int(assumption.sick), assumption.since, paddock, day)
 }
 
 // The group stands on ground that the sick animal has contaminated, by the last day traced.
@@ -35,6 +27,8 @@ spec fn meets_sick(records: Records, assumption: Assumption, id: Int) -> Bool {
   opaque
 
   records.groups.get(id) is some(group) and any day: Day {
-    includes(group.stay, day) and is_fouled_by_sick(records, assumption, Int(group.paddock), day)
+    includes(group.stay, day)
+      and day <= assumption.until
+      and sick_contaminates(records, assumption, Int(group.paddock), day)
   }
 }

@@ -100,7 +100,12 @@ spec fn have_left(
 }
 
 // Some chain leads to an animal that has contaminated the paddock on the day.
-spec fn is_fouled(records: Records, assumption: Assumption, paddock: Int, day: Int) -> Bool {
+spec fn chain_contaminates(
+  records: Records,
+  assumption: Assumption,
+  paddock: Int,
+  day: Int,
+) -> Bool {
   opaque
 
   any source: Link {
@@ -109,14 +114,14 @@ spec fn is_fouled(records: Records, assumption: Assumption, paddock: Int, day: I
   }
 }
 
-spec fn is_truly_fouled(
+spec fn is_truly_contaminated(
   records: Records,
   assumption: Assumption,
-  fouled_until: [Int],
+  last_contaminated: [Int],
   today: Day,
 ) -> Bool {
-  every paddock, until in fouled_until {
-    every day in Int(today)..until + 1 { is_fouled(records, assumption, paddock, day) }
+  every paddock, until in last_contaminated {
+    every day in Int(today)..until + 1 { chain_contaminates(records, assumption, paddock, day) }
   }
 }
 
@@ -124,25 +129,25 @@ spec fn is_wanted(needed_until: [Day], paddock: Int, today: Day) -> Bool {
   needed_until.get(paddock) is some(until) and until >= today
 }
 
-spec fn is_covered(records: Records, linger: Linger, fouled_until: [Int], id: Int) -> Bool {
+spec fn is_covered(records: Records, linger: Linger, last_contaminated: [Int], id: Int) -> Bool {
   records.groups.get(id) is some(group)
-    and fouled_until.get(Int(group.paddock)) is some(until)
-    and until >= last_fouled(records, linger, id)
+    and last_contaminated.get(Int(group.paddock)) is some(until)
+    and until >= contamination_end(records, linger, id)
 }
 
 // What lingers from the groups that have left is known, wherever it could matter.
-spec fn has_past_fouling(
+spec fn has_past_contamination(
   records: Records,
   assumption: Assumption,
   needed_until: [Day],
-  fouled_until: [Int],
+  last_contaminated: [Int],
   today: Day,
 ) -> Bool {
   every id, group in records.groups {
-    if group.stay.last < today <= last_fouled(records, assumption.linger, id)
+    if group.stay.last < today <= contamination_end(records, assumption.linger, id)
         and is_wanted(needed_until, Int(group.paddock), today)
         and has_left_contagious(records, assumption, id) {
-      is_covered(records, assumption.linger, fouled_until, id)
+      is_covered(records, assumption.linger, last_contaminated, id)
     }
   }
 }
@@ -312,7 +317,7 @@ proof fn start_is_up_to_date(
   assumption: Assumption,
   states: [State],
   needed_until: [Day],
-  fouled_until: [Int],
+  last_contaminated: [Int],
 ) {
   require every animal in 0..states.size {
     is_marked(states, animal) == (animal == Int(assumption.sick))
@@ -322,7 +327,9 @@ proof fn start_is_up_to_date(
   require needed_until.size == records.paddock_count(),
     every until in needed_until { until == stays.last_day }
   claim is_up_to_date(records, assumption, states, assumption.since)
-  claim has_past_fouling(records, assumption, needed_until, fouled_until, assumption.since)
+  claim has_past_contamination(
+    records, assumption, needed_until, last_contaminated, assumption.since,
+  )
   claim has_needs(records, states, needed_until)
 
   contagion.sick_is_exposed(records, assumption)
@@ -367,7 +374,7 @@ proof fn others_are_contagious(sweep: Sweep, day: Day) {
 }
 
 // If a link's source is marked and the day's work is done, the paddock is known to be contaminated.
-proof fn source_has_fouled(sweep: Sweep, source: Link, from: Int, day: Day) {
+proof fn source_has_contaminated(sweep: Sweep, source: Link, from: Int, day: Day) {
   require sweep.is_day_done(), is_quiet(sweep, day), sweep.today <= day
   require 0 <= from < sweep.records.groups.size, sweep.needs(sweep.paddock_of(from))
   require sweep.is_exposed(source.animal), is_member(sweep.records.legs.all, source.animal, from)
@@ -379,7 +386,7 @@ proof fn source_has_fouled(sweep: Sweep, source: Link, from: Int, day: Day) {
     sweep.assumption.linger,
     day,
   )
-  claim sweep.is_foul(sweep.paddock_of(from))
+  claim sweep.is_contaminated(sweep.paddock_of(from))
 
   stay = sweep.records.groups[from].stay
   if stay.last < sweep.today {
@@ -418,10 +425,10 @@ proof fn link_is_followed(sweep: Sweep, source: Link, next: Link) {
           and Int(group.paddock) == next.paddock
           and contagious <= group.stay.last
           and stays.is_contaminated(group.stay, contagious, sweep.assumption.linger, next.day) {
-        sweep.is_foul(next.paddock)
+        sweep.is_contaminated(next.paddock)
       }
     } by {
-      source_has_fouled(sweep, Link { ..source, day: contagious }, from, i32(next.day))
+      source_has_contaminated(sweep, Link { ..source, day: contagious }, from, i32(next.day))
     }
 
     prove every to, group in records.groups {
@@ -492,8 +499,8 @@ proof fn nobody_is_left(sweep: Sweep) {
 proof fn next_day_is_up_to_date(sweep: Sweep, day: Day) {
   require sweep.is_day_done(), sweep.today < day, is_quiet(sweep, day - 1)
   claim is_up_to_date(sweep.records, sweep.assumption, sweep.states, day)
-  claim has_past_fouling(
-    sweep.records, sweep.assumption, sweep.needed_until, sweep.fouled_until, day,
+  claim has_past_contamination(
+    sweep.records, sweep.assumption, sweep.needed_until, sweep.last_contaminated, day,
   )
 
   records = sweep.records
@@ -557,25 +564,26 @@ proof fn onsets_keep_claims(
 }
 
 proof fn members_are_exposed(sweep: Sweep, id: Int) {
-  require sweep.is_here(id), sweep.is_foul(sweep.paddock_of(id))
+  require sweep.is_here(id), sweep.is_contaminated(sweep.paddock_of(id))
   claim every animal: Int {
     if is_member(sweep.records.legs.all, animal, id) {
       is_exposed_by(sweep.records, sweep.assumption, animal, sweep.today)
     }
   } by {
     paddock = sweep.paddock_of(id)
-    fouled_ground_exposes(sweep.records, sweep.assumption, animal, paddock, sweep.today)
+    contaminated_ground_exposes(sweep.records, sweep.assumption, animal, paddock, sweep.today)
   }
 }
 
-proof fn fouled_ground_exposes(
+proof fn contaminated_ground_exposes(
   records: Records,
   assumption: Assumption,
   animal: Int,
   paddock: Int,
   day: Int,
 ) {
-  require is_fouled(records, assumption, paddock, day), stands_in(records, animal, paddock, day)
+  require chain_contaminates(records, assumption, paddock, day),
+    stands_in(records, animal, paddock, day)
   claim is_exposed_by(records, assumption, animal, day)
 
   prove every source: Link {
@@ -588,10 +596,12 @@ proof fn fouled_ground_exposes(
   }
 }
 
-proof fn group_fouls(sweep: Sweep, id: Int) {
-  require sweep.is_here(id), sweep.may_foul(id)
-  claim every day in Int(sweep.today)..last_fouled(sweep.records, sweep.assumption.linger, id) + 1 {
-    is_fouled(sweep.records, sweep.assumption, sweep.paddock_of(id), day)
+proof fn group_contaminates(sweep: Sweep, id: Int) {
+  require sweep.is_here(id), sweep.may_contaminate(id)
+
+  spec last = contamination_end(sweep.records, sweep.assumption.linger, id)
+  claim every day in Int(sweep.today)..last + 1 {
+    chain_contaminates(sweep.records, sweep.assumption, sweep.paddock_of(id), day)
   }
 
   records = sweep.records
@@ -606,24 +616,36 @@ proof fn group_fouls(sweep: Sweep, id: Int) {
       and is_contagious(records, sweep.assumption, animal, sweep.today)
   }
 
-  prove every day in Int(sweep.today)..last_fouled(records, sweep.assumption.linger, id) + 1 {
+  prove every day in Int(sweep.today)..last + 1 {
     every animal in 0..records.animals.size {
       if is_member(records.legs.all, animal, id)
           and is_contagious(records, sweep.assumption, animal, sweep.today) {
-        is_fouled(records, sweep.assumption, sweep.paddock_of(id), day)
+        chain_contaminates(records, sweep.assumption, sweep.paddock_of(id), day)
       }
     }
   } by {
-    source_fouls(records, sweep.assumption, Link { animal, paddock: 0, day: sweep.today }, id, day)
+    source_contaminates(
+      records,
+      sweep.assumption,
+      Link { animal, paddock: 0, day: sweep.today },
+      id,
+      day,
+    )
   }
 }
 
-proof fn source_fouls(records: Records, assumption: Assumption, source: Link, id: Int, day: Int) {
+proof fn source_contaminates(
+  records: Records,
+  assumption: Assumption,
+  source: Link,
+  id: Int,
+  day: Int,
+) {
   require 0 <= id < records.groups.size, includes(records.groups[id].stay, source.day)
   require is_member(records.legs.all, source.animal, id),
     is_contagious(records, assumption, source.animal, source.day)
-  require source.day <= day <= last_fouled(records, assumption.linger, id)
-  claim is_fouled(records, assumption, Int(records.groups[id].paddock), day)
+  require source.day <= day <= contamination_end(records, assumption.linger, id)
+  claim chain_contaminates(records, assumption, Int(records.groups[id].paddock), day)
 }
 
 // `model` is an earlier newcomer with the same leg, if this one has no other.

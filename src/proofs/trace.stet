@@ -84,12 +84,13 @@ spec fn latest(ground: [Contamination]) -> Int {
 
 // A paddock's list lasts just as long as the sweep's contamination, and each source is a true one.
 spec fn are_grounds(sweep: Sweep, animals: [AnimalId], grounds: [List<Contamination>]) -> Bool {
-  grounds.size == sweep.fouled_until.size and every paddock, ground in grounds {
+  grounds.size == sweep.last_contaminated.size and every paddock, ground in grounds {
     outlast(ground)
-      and max(latest(ground), sweep.today - 1) == max(sweep.fouled_until[paddock], sweep.today - 1)
+      and max(latest(ground), sweep.today - 1)
+        == max(sweep.last_contaminated[paddock], sweep.today - 1)
       and every each in ground {
         each.source < animals.size
-          and fouls_until(
+          and contaminates_through(
             sweep.records,
             sweep.assumption,
             Int(animals[each.source]),
@@ -101,7 +102,7 @@ spec fn are_grounds(sweep: Sweep, animals: [AnimalId], grounds: [List<Contaminat
   }
 }
 
-spec fn fouls_until(
+spec fn contaminates_through(
   records: Records,
   assumption: Assumption,
   source: Int,
@@ -109,13 +110,13 @@ spec fn fouls_until(
   today: Int,
   until: Int,
 ) -> Bool {
-  every day in today..until + 1 { has_fouled(records, assumption, source, paddock, day) }
+  every day in today..until + 1 { has_contaminated(records, assumption, source, paddock, day) }
 }
 
 // The animal with this turn has contaminated the paddock today.
 spec fn is_cause(sweep: Sweep, animals: [AnimalId], source: u32, paddock: PaddockId) -> Bool {
   animals.get(source) is some(animal)
-    and has_fouled(sweep.records, sweep.assumption, Int(animal), Int(paddock), sweep.today)
+    and has_contaminated(sweep.records, sweep.assumption, Int(animal), Int(paddock), sweep.today)
 }
 
 spec fn are_contaminating(sweep: Sweep, animals: [AnimalId], events: [Event]) -> Bool {
@@ -133,7 +134,7 @@ spec fn are_meeting(sweep: Sweep, animals: [AnimalId], events: [Event]) -> Bool 
   every event in events {
     sweep.records.groups.get(Int(event.id)) == event.group
       and sweep.is_here(Int(event.id))
-      and sweep.is_foul(Int(event.group.paddock))
+      and sweep.is_contaminated(Int(event.group.paddock))
       and is_cause(sweep, animals, event.source, event.group.paddock)
   }
 }
@@ -182,24 +183,24 @@ proof fn first_turns_are_sources(sweep: Sweep, animals: [AnimalId]) {
   prove every turn in first..animals.size { sweep.incubating[turn - first].animal == animals[turn] }
 }
 
-proof fn member_fouls(sweep: Sweep, source: Int, id: Int) {
+proof fn member_contaminates(sweep: Sweep, source: Int, id: Int) {
   spec (records, assumption) = (sweep.records, sweep.assumption)
 
   require sweep.is_here(id),
     is_contagious(records, assumption, source, sweep.today),
     is_member(records.legs.all, source, id)
 
-  claim fouls_until(
+  claim contaminates_through(
     records,
     assumption,
     source,
     sweep.paddock_of(id),
     sweep.today,
-    last_fouled(records, assumption.linger, id),
+    contamination_end(records, assumption.linger, id),
   )
 }
 
-proof fn fouls_from_its_earliest_day(
+proof fn contaminates_from_its_earliest_day(
   records: Records,
   assumption: Assumption,
   source: Int,
@@ -207,7 +208,7 @@ proof fn fouls_from_its_earliest_day(
   paddock: Int,
   day: Day,
 ) {
-  require has_fouled(records, assumption, source, paddock, day)
+  require has_contaminated(records, assumption, source, paddock, day)
   require not is_exposed_by(records, assumption, source, earliest - 1)
 
   spec onset = earliest + contagion.wait_of(assumption, source)
