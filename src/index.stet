@@ -264,14 +264,14 @@ pub fn Index.arriving(self, day: Day) -> [Arrival] {
   @by_day.bucket(day - @days.first)
 }
 
-// Returns the first day after this one on which a group arrives, unless it's later than `until`.
-pub fn Index.next_arrival(self, today: Day, until: Day) -> Day? {
-  claim if result is some(day) { today < day <= until and includes(@days, day) }
+// Returns the first day after this one on which a group arrives, unless it's later than `last`.
+pub fn Index.next_arrival(self, today: Day, last: Day) -> Day? {
+  claim if result is some(day) { today < day <= last and includes(@days, day) }
   claim every group in @groups {
-    if today < group.stay.first <= until { result is some(day) and day <= group.stay.first }
+    if today < group.stay.first <= last { result is some(day) and day <= group.stay.first }
   }
 
-  for day in max(today + 1, @days.first)..min(until, @days.last) + 1 {
+  for day in max(today + 1, @days.first)..min(last, @days.last) + 1 {
     if not @arriving(day).is_empty() { return day }
   }
 

@@ -34,7 +34,7 @@ pub type Sweep {
   reached: Bits,  // groups whose members have all been exposed
   watched: Bits,  // groups that have arrived, and are reported if a member turns contagious
   passed: List<u32>,  // for each paddock, what `Index.present` needs
-  needed_until: List<Day>,  // for each paddock, a day after which no unexposed animal is there
+  last_needed: List<Day>,  // for each paddock, a day after which no unexposed animal is there
   next_narrowing: Int,  // how few animals have to be left before it's worth doing again
   pub readonly tally: Tally,
   pub readonly incubating: Deque<Case> = Deque(),  // in order of exposure
@@ -46,15 +46,15 @@ pub type Sweep {
   pub readonly alerts: List<Alert> = [],
 }
   claim @states.size == @records.animals.size
-  claim @needed_until.size == @records.paddock_count()
-    and @last_contaminated.size == @needed_until.size
+  claim @last_needed.size == @records.paddock_count()
+    and @last_contaminated.size == @last_needed.size
   claim @unexposed_count == count_unexposed(@states)
   claim @today <= @assumption.until
 
   // An animal is marked once a chain can have exposed it, and no sooner.
   claim is_up_to_date(@records, @assumption, @states, @today)
   claim is_truly_contaminated(@records, @assumption, @last_contaminated, @today)
-  claim has_past_contamination(@records, @assumption, @needed_until, @last_contaminated, @today)
+  claim has_past_contamination(@records, @assumption, @last_needed, @last_contaminated, @today)
 
   claim is_tallied(@records, @assumption, @states, @tally)
 
@@ -64,7 +64,7 @@ pub type Sweep {
   claim @assumption.incubation > 0 or @incubating.is_empty()
   claim are_carrying(@records.legs, @states, @incubating, @carrying)
   claim are_reached(@records.legs, @states, @reached)
-  claim has_needs(@records, @states, @needed_until)
+  claim has_needs(@records, @states, @last_needed)
   claim have_arrived(@records, @watched, @today)
   claim only_passes_arrivals(@records, @passed, @today)
 
@@ -95,10 +95,10 @@ pub spec fn Sweep.paddock_of(self, id: Int) -> Int {
 }
 
 pub spec fn Sweep.is_contaminated(self, paddock: Int) -> Bool {
-  @last_contaminated.get(paddock) is some(until) and until >= @today
+  @last_contaminated.get(paddock) is some(last) and last >= @today
 }
 
-pub spec fn Sweep.needs(self, paddock: Int) -> Bool { is_wanted(@needed_until, paddock, @today) }
+pub spec fn Sweep.needs(self, paddock: Int) -> Bool { is_wanted(@last_needed, paddock, @today) }
 
 pub spec fn Sweep.carries(self, id: Int) -> Bool { @carrying.holds(id) }
 
@@ -189,7 +189,7 @@ pub fn Sweep.new(records: Records, assumption: Assumption) -> Sweep {
     result.is_exposed(animal) == (animal == Int(assumption.sick))
   }
 
-  claim every until in result.last_contaminated { until == stays.first_day - 1 }
+  claim every last in result.last_contaminated { last == stays.first_day - 1 }
   claim every id in 0..records.groups.size {
     not result.is_taken(id) and (has_alert(result.alerts, id) or not result.must_contaminate(id))
   }
@@ -199,11 +199,11 @@ pub fn Sweep.new(records: Records, assumption: Assumption) -> Sweep {
   states[Int(assumption.sick)] = :exposed
   carry(records.legs, [assumption.sick], edit carrying, edit watched, edit alerts)
   passed = List.filled(records.paddock_count(), u32(0))
-  needed_until = List.filled(records.paddock_count(), stays.last_day)
+  last_needed = List.filled(records.paddock_count(), stays.last_day)
   reached = Bits.new(records.groups.size)
-  spec last_contaminated = needed_until.map(_ => Int(stays.first_day) - 1)
+  spec last_contaminated = last_needed.map(_ => Int(stays.first_day) - 1)
   proof index.nothing_is_passed(records.index, passed)
-  proof start_is_up_to_date(records, assumption, states, needed_until, last_contaminated)
+  proof start_is_up_to_date(records, assumption, states, last_needed, last_contaminated)
   Sweep {
     records,
     assumption,
@@ -215,7 +215,7 @@ pub fn Sweep.new(records: Records, assumption: Assumption) -> Sweep {
     reached,
     watched,
     passed,
-    needed_until,
+    last_needed,
     next_narrowing: records.animals.size / 2,
     tally: Tally.new(records, assumption),
     alerts,
@@ -324,45 +324,45 @@ fn take_contagious(edit cases: Deque<Case>, incubation: Incubation, day: Day) ->
 // Once few animals are left to expose, most paddocks will never hold one of them again.
 fn Sweep.narrow(edit self) {
   claim identical(@records, old @records)
-  claim @needed_until.size == old @needed_until.size
-  claim every paddock, until in @needed_until { until <= (old @needed_until)[paddock] }
+  claim @last_needed.size == old @last_needed.size
+  claim every paddock, last in @last_needed { last <= (old @last_needed)[paddock] }
 
   @next_narrowing = @unexposed_count / 2
   animals = @unexposed()
-  var needed_until = List.filled(@needed_until.size, stays.first_day)
+  var last_needed = List.filled(@last_needed.size, stays.first_day)
   for done, animal in animals {
-    invariant every k in 0..done { has_needs_of(@records, Int(animals[k]), needed_until) }
+    invariant every k in 0..done { has_needs_of(@records, Int(animals[k]), last_needed) }
 
-    add_needs(@records, animal, edit needed_until, proof_only(@needed_until))
+    add_needs(@records, animal, edit last_needed, proof_only(@last_needed))
   }
 
-  @needed_until = needed_until
+  @last_needed = last_needed
 }
 
 inline fn add_needs(
   records: Records,
   animal: AnimalId,
-  edit needed_until: [Day],
+  edit last_needed: [Day],
   _limits: ProofOnly<List<Day>>,
 ) {
-  proved require is_below(needed_until, _limits), has_needs_of(records, Int(animal), _limits)
-  claim is_below(old needed_until, needed_until) and is_below(needed_until, _limits)
-  claim has_needs_of(records, Int(animal), needed_until)
+  proved require is_below(last_needed, _limits), has_needs_of(records, Int(animal), _limits)
+  claim is_below(old last_needed, last_needed) and is_below(last_needed, _limits)
+  claim has_needs_of(records, Int(animal), last_needed)
 
   own = records.legs.of(animal)
   for done, leg in own {
     invariant every k in 0..done {
       every id in Int(own[k].first)..Int(own[k].first) + own[k].length {
-        has_need(records, id, needed_until)
+        has_need(records, id, last_needed)
       }
     }
 
-    spec earlier = needed_until
+    spec earlier = last_needed
     for group in records.groups[leg.first..leg.end()] {
-      invariant is_below(earlier, needed_until) and is_below(needed_until, _limits)
+      invariant is_below(earlier, last_needed) and is_below(last_needed, _limits)
 
-      edit until = needed_until[Int(group.paddock)]
-      until = max(until, group.stay.last)
+      edit last = last_needed[Int(group.paddock)]
+      last = max(last, group.stay.last)
     }
   }
 }
@@ -446,7 +446,7 @@ simd fn Sweep.unexposed(self) -> List<AnimalId> {
 pub inline fn Sweep.is_needed(self, paddock: PaddockId) -> Bool {
   claim result == @needs(Int(paddock))
 
-  @needed_until[Int(paddock)] >= @today
+  @last_needed[Int(paddock)] >= @today
 }
 
 pub inline fn Sweep.is_carrying(self, id: GroupId) -> Bool {
@@ -484,10 +484,10 @@ pub inline fn Sweep.note_contamination(edit self, _id: GroupId) {
     ),
   )
 
-  spec until =
+  spec last =
     max(@last_contaminated[paddock], contamination_end(@records, @assumption.linger, Int(_id)))
   proof group_contaminates(self, Int(_id))
-  @last_contaminated = proof_only(@last_contaminated.with_item_at(paddock, until))
+  @last_contaminated = proof_only(@last_contaminated.with_item_at(paddock, last))
 }
 
 // The last day on which a group with a contagious member contaminates its paddock.

@@ -255,9 +255,9 @@ fn Rank.links(self) -> u32 { u32(u64(self) >> 32) }
 
 fn Rank.turn(self) -> u32 { u32.wrap(u64(self)) }
 
-// The source contaminates a paddock until a day. Its rank has the links of an animal that it
-// exposes, and contaminations take turns in the order that they begin.
-type Contamination { until: Day, rank: Rank, source: u32 }
+// The source contaminates a paddock up to the day `last`. Its rank has the links of an animal that
+// it exposes, and contaminations take turns in the order that they begin.
+type Contamination { last: Day, rank: Rank, source: u32 }
 
 // A group starts to contaminate its paddock, and the rank has the source's turn. Or it meets
 // contaminated ground, and the rank is that contamination's.
@@ -370,7 +370,7 @@ fn best_contamination(
   claim if result is some(best) { is_cause(sweep, _animals, best.source, paddock) }
 
   edit ground = grounds[Int(paddock)]
-  stale = ground.find_where(each => each.until >= sweep.today) else ground.size
+  stale = ground.find_where(each => each.last >= sweep.today) else ground.size
   ground.remove_range(0, stale)
   try ground.first()
 }
@@ -504,7 +504,7 @@ fn Search.contaminate(
     prove days.last == contamination_end(records, @linger, Int(id))
     proof member_contaminates(sweep, Int(@animals[source]), Int(id))
     added = Contamination {
-      until: days.last,
+      last: days.last,
       rank: rank_of(rank.links(), @contamination_count),
       source,
     }
@@ -532,11 +532,11 @@ fn Search.contaminate(
 fn insert(edit ground: List<Contamination>, added: Contamination) -> Bool {
   proved require outlast(ground)
   claim outlast(ground) and every each in ground { each == added or (old ground).has(each) }
-  claim latest(ground) == max(latest(old ground), added.until)
+  claim latest(ground) == max(latest(old ground), added.last)
 
   at = ground.partition_point(each => each.rank < added.rank)
-  if at > 0 and ground[at - 1].until >= added.until { return false }
-  end = at + ground[at..].partition_point(each => each.until <= added.until)
+  if at > 0 and ground[at - 1].last >= added.last { return false }
+  end = at + ground[at..].partition_point(each => each.last <= added.last)
   ground.remove_range(at, end)
   ground.insert(at, added)
 

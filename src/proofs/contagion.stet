@@ -82,19 +82,14 @@ proof fn caution_keeps_chain(
   prove exposes(records, cautious, Chain { links }, animal, day)
 }
 
-// Up to the day `until`, no link leads from a marked animal to one that isn't.
-pub spec fn is_closed(
-  records: Records,
-  assumption: Assumption,
-  marked: [Bool],
-  until: Int,
-) -> Bool {
+// Up to the day `last`, no link leads from a marked animal to one that isn't.
+pub spec fn is_closed(records: Records, assumption: Assumption, marked: [Bool], last: Int) -> Bool {
   opaque
 
   every source: Link {
     every next: Link {
       if marked.get(source.animal) == true
-          and next.day <= until
+          and next.day <= last
           and is_exposed_by(records, assumption, source.animal, source.day)
           and leads_to(records, assumption, source, next) {
         marked.get(next.animal) == true
@@ -108,17 +103,17 @@ pub proof fn closed_has_all(
   records: Records,
   assumption: Assumption,
   marked: [Bool],
-  until: Int,
+  last: Int,
   animal: Int,
 ) {
-  require marked.get(Int(assumption.sick)) == true, is_closed(records, assumption, marked, until)
-  require is_exposed_by(records, assumption, animal, until)
+  require marked.get(Int(assumption.sick)) == true, is_closed(records, assumption, marked, last)
+  require is_exposed_by(records, assumption, animal, last)
   claim marked.get(animal) == true
 
   prove every chain: Chain {
-    if exposes(records, assumption, chain, animal, until) { marked.get(animal) == true }
+    if exposes(records, assumption, chain, animal, last) { marked.get(animal) == true }
   } by {
-    closed_has_link(records, assumption, marked, until, chain.links, chain.links.size - 1)
+    closed_has_link(records, assumption, marked, last, chain.links, chain.links.size - 1)
   }
 }
 
@@ -126,18 +121,18 @@ proof fn closed_has_link(
   records: Records,
   assumption: Assumption,
   marked: [Bool],
-  until: Int,
+  last: Int,
   links: [Link],
   k: Int,
 ) {
-  require marked.get(Int(assumption.sick)) == true, is_closed(records, assumption, marked, until)
-  require is_chain(records, assumption, links), 0 <= k < links.size, links[k].day <= until
+  require marked.get(Int(assumption.sick)) == true, is_closed(records, assumption, marked, last)
+  require is_chain(records, assumption, links), 0 <= k < links.size, links[k].day <= last
   decreases k
   claim marked.get(links[k].animal) == true
 
   if k > 0 {
     source = links[k - 1]
-    closed_has_link(records, assumption, marked, until, links, k - 1)
+    closed_has_link(records, assumption, marked, last, links, k - 1)
     prove exposes(records, assumption, Chain { links: links[..k] }, source.animal, source.day)
     prove is_exposed_by(records, assumption, source.animal, source.day)
   }

@@ -120,32 +120,32 @@ spec fn is_truly_contaminated(
   last_contaminated: [Int],
   today: Day,
 ) -> Bool {
-  every paddock, until in last_contaminated {
-    every day in Int(today)..until + 1 { chain_contaminates(records, assumption, paddock, day) }
+  every paddock, last in last_contaminated {
+    every day in Int(today)..last + 1 { chain_contaminates(records, assumption, paddock, day) }
   }
 }
 
-spec fn is_wanted(needed_until: [Day], paddock: Int, today: Day) -> Bool {
-  needed_until.get(paddock) is some(until) and until >= today
+spec fn is_wanted(last_needed: [Day], paddock: Int, today: Day) -> Bool {
+  last_needed.get(paddock) is some(last) and last >= today
 }
 
 spec fn is_covered(records: Records, linger: Linger, last_contaminated: [Int], id: Int) -> Bool {
   records.groups.get(id) is some(group)
-    and last_contaminated.get(Int(group.paddock)) is some(until)
-    and until >= contamination_end(records, linger, id)
+    and last_contaminated.get(Int(group.paddock)) is some(last)
+    and last >= contamination_end(records, linger, id)
 }
 
 // What lingers from the groups that have left is known, wherever it could matter.
 spec fn has_past_contamination(
   records: Records,
   assumption: Assumption,
-  needed_until: [Day],
+  last_needed: [Day],
   last_contaminated: [Int],
   today: Day,
 ) -> Bool {
   every id, group in records.groups {
     if group.stay.last < today <= contamination_end(records, assumption.linger, id)
-        and is_wanted(needed_until, Int(group.paddock), today)
+        and is_wanted(last_needed, Int(group.paddock), today)
         and has_left_contagious(records, assumption, id) {
       is_covered(records, assumption.linger, last_contaminated, id)
     }
@@ -196,22 +196,22 @@ spec fn are_reached(legs: Legs, states: [State], reached: Bits) -> Bool {
   }
 }
 
-spec fn has_need(records: Records, id: Int, needed_until: [Day]) -> Bool {
+spec fn has_need(records: Records, id: Int, last_needed: [Day]) -> Bool {
   records.groups.get(id) is some(group)
-    and is_wanted(needed_until, Int(group.paddock), group.stay.last)
+    and is_wanted(last_needed, Int(group.paddock), group.stay.last)
 }
 
-spec fn has_needs_of(records: Records, animal: Int, needed_until: [Day]) -> Bool {
+spec fn has_needs_of(records: Records, animal: Int, last_needed: [Day]) -> Bool {
   opaque
 
   every id in 0..records.groups.size {
-    if is_member(records.legs.all, animal, id) { has_need(records, id, needed_until) }
+    if is_member(records.legs.all, animal, id) { has_need(records, id, last_needed) }
   }
 }
 
-spec fn has_needs(records: Records, states: [State], needed_until: [Day]) -> Bool {
+spec fn has_needs(records: Records, states: [State], last_needed: [Day]) -> Bool {
   every animal in 0..states.size {
-    is_marked(states, animal) or has_needs_of(records, animal, needed_until)
+    is_marked(states, animal) or has_needs_of(records, animal, last_needed)
   }
 }
 
@@ -316,7 +316,7 @@ proof fn start_is_up_to_date(
   records: Records,
   assumption: Assumption,
   states: [State],
-  needed_until: [Day],
+  last_needed: [Day],
   last_contaminated: [Int],
 ) {
   require every animal in 0..states.size {
@@ -324,13 +324,13 @@ proof fn start_is_up_to_date(
   }
 
   require Int(assumption.sick) < states.size
-  require needed_until.size == records.paddock_count(),
-    every until in needed_until { until == stays.last_day }
+  require last_needed.size == records.paddock_count(),
+    every last in last_needed { last == stays.last_day }
   claim is_up_to_date(records, assumption, states, assumption.since)
   claim has_past_contamination(
-    records, assumption, needed_until, last_contaminated, assumption.since,
+    records, assumption, last_needed, last_contaminated, assumption.since,
   )
-  claim has_needs(records, states, needed_until)
+  claim has_needs(records, states, last_needed)
 
   contagion.sick_is_exposed(records, assumption)
   contagion.nobody_is_exposed_before_the_start(records, assumption)
@@ -343,10 +343,10 @@ proof fn start_is_up_to_date(
   }
 }
 
-// Nothing arrives, and no incubation ends, after today and up to the day `until`.
-spec fn is_quiet(sweep: Sweep, until: Int) -> Bool {
-  (every group in sweep.records.groups { not sweep.today < group.stay.first <= until })
-    and every case in sweep.incubating { until < case.exposed + sweep.assumption.incubation }
+// Nothing arrives, and no incubation ends, after today and up to the day `last`.
+spec fn is_quiet(sweep: Sweep, last: Int) -> Bool {
+  (every group in sweep.records.groups { not sweep.today < group.stay.first <= last })
+    and every case in sweep.incubating { last < case.exposed + sweep.assumption.incubation }
 }
 
 // A case isn't contagious until its incubation is over, whatever other chains reach it.
@@ -419,7 +419,7 @@ proof fn link_is_followed(sweep: Sweep, source: Link, next: Link) {
     )
     contagion.exposure_lasts(records, sweep.assumption, next.animal, next.day, sweep.today - 1)
   } else if not sweep.is_exposed(next.animal) {
-    prove has_needs_of(records, next.animal, sweep.needed_until)
+    prove has_needs_of(records, next.animal, sweep.last_needed)
     prove every from, group in records.groups {
       if is_member(records.legs.all, source.animal, from)
           and Int(group.paddock) == next.paddock
@@ -440,17 +440,17 @@ proof fn link_is_followed(sweep: Sweep, source: Link, next: Link) {
 }
 
 // Once the day's work is done, no chain reaches anybody else before the next arrival or onset.
-proof fn quiet_days_expose_nobody(sweep: Sweep, until: Int) {
-  require sweep.is_day_done(), is_quiet(sweep, until)
+proof fn quiet_days_expose_nobody(sweep: Sweep, last: Int) {
+  require sweep.is_day_done(), is_quiet(sweep, last)
   claim every animal: Int {
-    if is_exposed_by(sweep.records, sweep.assumption, animal, until) { sweep.is_exposed(animal) }
+    if is_exposed_by(sweep.records, sweep.assumption, animal, last) { sweep.is_exposed(animal) }
   }
 
   marked = sweep.states.map(state => state is :exposed)
   prove every source: Link {
     every next: Link {
       if marked.get(source.animal) == true
-          and next.day <= until
+          and next.day <= last
           and is_exposed_by(sweep.records, sweep.assumption, source.animal, source.day)
           and leads_to(sweep.records, sweep.assumption, source, next) {
         marked.get(next.animal) == true
@@ -461,9 +461,9 @@ proof fn quiet_days_expose_nobody(sweep: Sweep, until: Int) {
   }
 
   prove every animal: Int {
-    if is_exposed_by(sweep.records, sweep.assumption, animal, until) { sweep.is_exposed(animal) }
+    if is_exposed_by(sweep.records, sweep.assumption, animal, last) { sweep.is_exposed(animal) }
   } by {
-    contagion.closed_has_all(sweep.records, sweep.assumption, marked, until, animal)
+    contagion.closed_has_all(sweep.records, sweep.assumption, marked, last, animal)
   }
 }
 
@@ -500,7 +500,7 @@ proof fn next_day_is_up_to_date(sweep: Sweep, day: Day) {
   require sweep.is_day_done(), sweep.today < day, is_quiet(sweep, day - 1)
   claim is_up_to_date(sweep.records, sweep.assumption, sweep.states, day)
   claim has_past_contamination(
-    sweep.records, sweep.assumption, sweep.needed_until, sweep.last_contaminated, day,
+    sweep.records, sweep.assumption, sweep.last_needed, sweep.last_contaminated, day,
   )
 
   records = sweep.records
@@ -697,7 +697,7 @@ proof fn exposing_keeps_claims(
   claim is_up_to_date(records, assumption, states, start.today)
   claim is_queue(records, assumption, states, cases, start.today)
   claim are_carrying(records.legs, states, cases, carrying)
-    and has_needs(records, states, start.needed_until)
+    and has_needs(records, states, start.last_needed)
   claim every animal: Int {
     is_marked(states, animal) == (is_marked(start.states, animal) or has_animal(newcomers, animal))
   }

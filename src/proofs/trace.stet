@@ -74,12 +74,12 @@ spec fn are_true(sweep: Sweep, animals: [AnimalId], exposures: [Exposure], end_t
 
 spec fn outlast(ground: [Contamination]) -> Bool {
   every j in 0..ground.size {
-    every i in 0..j { ground[i].until < ground[j].until }
+    every i in 0..j { ground[i].last < ground[j].last }
   }
 }
 
 spec fn latest(ground: [Contamination]) -> Int {
-  if ground.last() is some(last) { last.until } else { Int(stays.first_day) - 1 }
+  if ground.last() is some(longest) { longest.last } else { Int(stays.first_day) - 1 }
 }
 
 // A paddock's list lasts just as long as the sweep's contamination, and each source is a true one.
@@ -96,7 +96,7 @@ spec fn are_grounds(sweep: Sweep, animals: [AnimalId], grounds: [List<Contaminat
             Int(animals[each.source]),
             paddock,
             sweep.today,
-            each.until,
+            each.last,
           )
       }
   }
@@ -108,9 +108,9 @@ spec fn contaminates_through(
   source: Int,
   paddock: Int,
   today: Int,
-  until: Int,
+  last: Int,
 ) -> Bool {
-  every day in today..until + 1 { has_contaminated(records, assumption, source, paddock, day) }
+  every day in today..last + 1 { has_contaminated(records, assumption, source, paddock, day) }
 }
 
 // The animal with this turn has contaminated the paddock today.
