@@ -49,7 +49,7 @@ pub type Batch {
 // The listing has a row for the group.
 pub spec fn Batch.holds(self, listing: Int, group: Group) -> Bool {
   any number, each in @groups.all {
-    each == group and is_listed(@listings, @runs, @route, listing, number)
+    each == group and is_in_listing(@listings, @runs, @route, listing, number)
   }
 }
 
@@ -120,7 +120,7 @@ pub inline fn Batch.add(edit self, row: Row) -> ignorable Added {
 
   prove every listing in 0..@listings.size {
     every number: Int {
-      if is_listed(before.listings, before.runs, before.route, listing, number) {
+      if is_in_listing(before.listings, before.runs, before.route, listing, number) {
         0 <= number < before.groups.all.size
       }
     }

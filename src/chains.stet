@@ -24,11 +24,11 @@ pub fn write_contacts<E>(
   if trace.herds.is_empty() { return }
   incubation = if given.incubation { some(assumption.incubation) } else { none }
   onset_heading = if given.incubation { onset_title } else { "" }
-  var (lines, chains) = parallel.both_complete(
+  var (contacts, chains) = parallel.both_complete(
     () => by_herd(records, trace),
     () => Chains.new(records, trace, incubation),
   )
-  tag_widths = lines.map_each((edit own) => sort_and_measure(records, trace, edit own))
+  tag_widths = contacts.map_each((edit own) => sort_and_measure(records, trace, edit own))
   widths = Widths {
     herd: widest(trace.herds.map(each => records.herds.width(u32(each.herd))), "herd".size),
     tag: widest(tag_widths, "animal".size),
@@ -37,7 +37,7 @@ pub fn write_contacts<E>(
 
   name_headings = "{"herd".pad_end(widths.herd)}  {"animal".pad_end(widths.tag)}"
   write("\n{name_headings}  exposed     {onset_heading}chain\n")
-  all = lines.items
+  all = contacts.items
   piece_size = max(piece_bytes / (chains.longest + widths.herd + 2 * widths.tag), 1)
   batch_size = piece_size * pieces_at_once
 
@@ -66,47 +66,48 @@ pub fn write_contacts<E>(
 }
 
 // `exposure` is a position in the trace's list of them.
-type Line { animal: AnimalId, exposure: u32 }
+type ListedContact { animal: AnimalId, exposure: u32 }
 
 // Has a bucket for each of the trace's herds in turn, with its contacts in order of exposure.
-fn by_herd(records: Records, trace: Trace) -> Buckets<Line> {
+fn by_herd(records: Records, trace: Trace) -> Buckets<ListedContact> {
   var places = List.filled(records.herd_count(), u32(0))
   for place, each in trace.herds { places[Int(each.herd)] = u32(place) }
-  var lines = List<Line>()
-  lines.reserve(trace.animals.size)
+  var contacts = List<ListedContact>()
+  contacts.reserve(trace.animals.size)
   for at, exposure in trace.exposures {
     for animal in trace.animals_of(exposure) {
-      if trace.listable[Int(animal)] { lines.push(Line { animal, exposure: u32(at) }) }
+      if trace.listable[Int(animal)] { contacts.push(ListedContact { animal, exposure: u32(at) }) }
     }
   }
 
   Buckets.collect(
     trace.herds.size,
-    lines,
-    Line { animal: AnimalId(0), exposure: 0 },
-    line => places[Int(records.animals[line.animal].herd)],
-    (_, line) => line,
+    contacts,
+    ListedContact { animal: AnimalId(0), exposure: 0 },
+    contact => places[Int(records.animals[contact.animal].herd)],
+    (_, contact) => contact,
   )
 }
 
 // Puts each day's contacts in order of tag, and returns the width of the widest.
-fn sort_and_measure(records: Records, trace: Trace, edit lines: [Line]) -> Int {
-  for line in lines { records.tags.prefetch(u32(line.animal)) }
-  var keyed = lines.map(line => (records.tags.spelling_bytes(u32(line.animal)), line)), start = 0
+fn sort_and_measure(records: Records, trace: Trace, edit contacts: [ListedContact]) -> Int {
+  for contact in contacts { records.tags.prefetch(u32(contact.animal)) }
+  var keyed = contacts.map(contact => (records.tags.spelling_bytes(u32(contact.animal)), contact))
+  var start = 0
   for (tag, _) in keyed { tag.prefetch(0) }
-  for same_day in lines.chunks_by(line => trace.exposures[line.exposure].day) {
+  for same_day in contacts.chunks_by(contact => trace.exposures[contact.exposure].day) {
     keyed[start..start + same_day.size].sort_by(each => each.0)
     start += same_day.size
   }
 
-  for at, (_, line) in keyed { lines[at] = line }
-  widest(lines.map(line => records.tags.width(u32(line.animal))), 0)
+  for at, (_, contact) in keyed { contacts[at] = contact }
+  widest(contacts.map(contact => records.tags.width(u32(contact.animal))), 0)
 }
 
 fn widest(widths: [Int], least: Int) -> Int { max(widths.max() else least, least) }
 
 // A source's link is text[start..end], and the chain that ends with it has `size` bytes.
-type Link { start: Size, end: Size, size: Size, previous: u32 }
+type LinkText { start: Size, end: Size, size: Size, previous: u32 }
 
 // An exposure's own words, " (paddock, date)", are text[start..end], and `link` is its source's.
 // Its cell in the column of onsets comes next in the text, if there's such a column.
@@ -114,7 +115,7 @@ type Ending { start: Size, end: Size, link: u32 }
 
 // The words that chains are made of. The first link is the sick animal's tag, and there's an ending
 // for each exposure. Few contacts are sources, so all this tends to stay in the cache.
-type Chains { text: List<u8>, links: List<Link>, endings: List<Ending> = [], longest: Size = 0 }
+type Chains { text: List<u8>, links: List<LinkText>, endings: List<Ending> = [], longest: Size = 0 }
 
 const date_size = "YYYY-MM-DD".size
 
@@ -128,7 +129,7 @@ fn onset_cell(exposed: Day, incubation: Incubation) -> Text {
 // `incubation` is none if the onsets aren't shown.
 fn Chains.new(records: Records, trace: Trace, incubation: Incubation?) -> Chains {
   sick = records.tags.spelling_bytes(u32(trace.animals[0]))
-  first = Link { start: 0, end: sick.size, size: sick.size, previous: 0 }
+  first = LinkText { start: 0, end: sick.size, size: sick.size, previous: 0 }
   var chains = Chains { text: copy sick, links: [first] }, links = Map<u32, u32>()
   links[0] = 0
   for same_day in trace.exposures.chunks_by(exposure => exposure.day) {
@@ -159,7 +160,7 @@ fn Chains.add_link(edit self, records: Records, trace: Trace, turn: u32) -> u32 
   @text.extend(records.tags.spelling_bytes(u32(trace.animals[turn])))
   @text.extend(copy @text[ending.start..ending.end])
   size = @links[ending.link].size + @text.size - start
-  @links.push(Link { start, end: @text.size, size, previous: ending.link })
+  @links.push(LinkText { start, end: @text.size, size, previous: ending.link })
   u32(@links.size - 1)
 }
 
@@ -180,29 +181,29 @@ simd fn add_lines(
   records: Records,
   chains: Chains,
   widths: Widths,
-  lines: [Line],
+  contacts: [ListedContact],
   edit out: List<u8>,
 ) {
-  for line in lines {
-    records.tags.prefetch(u32(line.animal))
-    chains.endings.prefetch(line.exposure)
+  for contact in contacts {
+    records.tags.prefetch(u32(contact.animal))
+    chains.endings.prefetch(contact.exposure)
   }
 
-  for line in lines {
-    records.tags.spelling_bytes(u32(line.animal)).prefetch(0)
-    chains.text.prefetch(chains.endings[line.exposure].start)
+  for contact in contacts {
+    records.tags.spelling_bytes(u32(contact.animal)).prefetch(0)
+    chains.text.prefetch(chains.endings[contact.exposure].start)
   }
 
   // Mob-mates have the same source, so its chain can often be copied from the line before.
   var last_link: u32? = none, last_chain = 0
-  for line in lines {
-    herd = records.animals[line.animal].herd
-    tag = records.tags.spelling_bytes(u32(line.animal))
-    ending = chains.endings[line.exposure]
+  for contact in contacts {
+    herd = records.animals[contact.animal].herd
+    tag = records.tags.spelling_bytes(u32(contact.animal))
+    ending = chains.endings[contact.exposure]
     words = chains.text[ending.start..ending.end]
     name = records.herds.spelling_bytes(u32(herd))
     tag_start = name.size + widths.herd - records.herds.width(u32(herd)) + 2
-    date_start = tag_start + tag.size + widths.tag - records.tags.width(u32(line.animal)) + 2
+    date_start = tag_start + tag.size + widths.tag - records.tags.width(u32(contact.animal)) + 2
     onset_start = date_start + date_size + 2
     chain_start = onset_start + widths.onset
     chain_end = chain_start + chains.links[ending.link].size

@@ -14,8 +14,8 @@ fn direct_tags(
   records = records_of(all)
   assumption = Assumption { sick: AnimalId(0), since, linger, until, direct_only: true }
   var tags = List<Text>()
-  for number, is_listed in find_listable(records, assumption) {
-    if is_listed { tags.push(records.tag(AnimalId(number))) }
+  for number, may_list in find_listable(records, assumption) {
+    if may_list { tags.push(records.tag(AnimalId(number))) }
   }
 
   tags

@@ -179,10 +179,10 @@ pub fn respelled(name: Str, edit rng: random.Rng) -> Text {
   text
 }
 
-pub table Line | text: Str {
-  plain        | "A1,Alder,Creek,2026-03-01,2026-03-09\n"
-  windows      | "B1,Birch,Cañada,2026-03-09,\r\n"
-  quoted       | "C1,\"Cedar \"\"C\"\"\",\"Two\nlines\",2026-03-09,\n"
-  empty        | "\n"
-  commas       | ",,,,\n"
+pub table SampleRow | text: Str {
+  plain             | "A1,Alder,Creek,2026-03-01,2026-03-09\n"
+  windows           | "B1,Birch,Cañada,2026-03-09,\r\n"
+  quoted            | "C1,\"Cedar \"\"C\"\"\",\"Two\nlines\",2026-03-09,\n"
+  empty             | "\n"
+  commas            | ",,,,\n"
 }

@@ -277,6 +277,22 @@ pub fn Tally.ranked(
   rank(records, herds, @assumption)
 }
 
+// Returns the herds in the order to examine them, with this tally's days and the counts of another
+// trace that has the same contacts.
+pub fn Tally.ranked_like(self, records: Records, other: [ExposedHerd]) -> List<ExposedHerd> {
+  proved require @is_for(records)
+  spec may_trust = has_right_counts(records.animals, contacts(records, @assumption), other)
+    and has_contagious_counts(records, @assumption, other)
+  claim if may_trust { are_right(records, @assumption, result) }
+
+  herds = other.map(each => {
+    first_exposed = @first_exposures[Int(each.herd)] else panic("the traces have the same herds")
+    ExposedHerd { ..each, first_exposed }
+  })
+
+  rank(records, herds, @assumption)
+}
+
 // Takes the animals from their herds' counts.
 fn without(
   records: Records,
@@ -305,21 +321,6 @@ fn without(
 
   prove marked == _after
   counts
-}
-
-// Does the same, with the counts of another trace that has the same contacts.
-pub fn Tally.ranked_like(self, records: Records, other: [ExposedHerd]) -> List<ExposedHerd> {
-  proved require @is_for(records)
-  spec may_trust = has_right_counts(records.animals, contacts(records, @assumption), other)
-    and has_contagious_counts(records, @assumption, other)
-  claim if may_trust { are_right(records, @assumption, result) }
-
-  herds = other.map(each => {
-    first_exposed = @first_exposures[Int(each.herd)] else panic("the traces have the same herds")
-    ExposedHerd { ..each, first_exposed }
-  })
-
-  rank(records, herds, @assumption)
 }
 
 // The disease has had longest to spread in the herd that was exposed first, so that one leads. A

@@ -32,7 +32,7 @@ fn check_against_plain(file: [u8], part_bytes: Size) {
 }
 
 test "the rows and the first refusal don't depend on where the file is cut" (
-  lines: List<helpers.Line>,
+  lines: List<helpers.SampleRow>,
   damage: (u16, u8)?,
   part_bytes: u8,
 ) {

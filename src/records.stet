@@ -2,7 +2,7 @@
 part proofs/records
 
 import parallel
-import ./batch { Batch, Run, is_listed, runs_start }
+import ./batch { Batch, Run, is_in_listing, runs_start }
 import ./groups { Group, Groups }
 import ./index { Index }
 import ./legs { Leg, Legs, has_member, is_kept, is_member }

@@ -43,17 +43,17 @@ pub fn Repeats.new() -> Repeats {
 }
 
 // A valid row is bytes[start..end], with its LF, and its tag's cell is bytes[tag_start..tag_end].
-pub data Line { start: Size, tag_start: Size, tag_end: Size, end: Size }
+pub data RowBounds { start: Size, tag_start: Size, tag_end: Size, end: Size }
   where start <= tag_start < tag_end < end
 
-pub spec fn lesson_of(group: u32, herd: HerdId, bytes: [u8], line: Line) -> Lesson {
-  require line.end <= bytes.size
+pub spec fn lesson_of(group: u32, herd: HerdId, bytes: [u8], bounds: RowBounds) -> Lesson {
+  require bounds.end <= bytes.size
 
   Lesson {
     group,
     herd: Int(herd),
-    before: bytes[line.start..line.tag_start],
-    after: bytes[line.tag_end..line.end],
+    before: bytes[bounds.start..bounds.tag_start],
+    after: bytes[bounds.tag_end..bounds.end],
   }
 }
 
@@ -82,35 +82,37 @@ pub spec fn are_repeats(
   }
 }
 
-pub inline fn Repeats.learn(edit self, group: u32, herd: HerdId, bytes: [u8], line: Line) {
-  require line.end <= bytes.size
-  claim @lessons == old @lessons + [lesson_of(group, herd, bytes, line)]
+pub inline fn Repeats.learn(edit self, group: u32, herd: HerdId, bytes: [u8], bounds: RowBounds) {
+  require bounds.end <= bytes.size
+  claim @lessons == old @lessons + [lesson_of(group, herd, bytes, bounds)]
 
-  spec lesson = lesson_of(group, herd, bytes, line)
+  spec lesson = lesson_of(group, herd, bytes, bounds)
   @lessons = proof_only(@lessons + [lesson])
-  size = line.end - line.tag_end
-  if line.tag_start > line.start or line.tag_end - line.start > tag_step or size > rest_step {
-    return @learn_pattern(group, herd, bytes, line)
+  size = bounds.end - bounds.tag_end
+  if bounds.tag_start > bounds.start
+      or bounds.tag_end - bounds.start > tag_step
+      or size > rest_step {
+    return @learn_pattern(group, herd, bytes, bounds)
   }
 
-  if line.tag_end + rest_step > bytes.size { return }
+  if bounds.tag_end + rest_step > bytes.size { return }
   while @rests.size <= group {
     @rests.push(Rest { bytes: [0; rest_step], ignored: 0, size: 0, herd: no_herd })
   }
 
   edit rest = @rests[group]
-  rest.bytes[..].copy_from(bytes[line.tag_end..line.tag_end + rest_step])
+  rest.bytes[..].copy_from(bytes[bounds.tag_end..bounds.tag_end + rest_step])
   (rest.ignored, rest.size, rest.herd) = (~(u64.max_value() >> (64 - size)), u8(size), u32(herd))
 }
 
-fn Repeats.learn_pattern(edit self, group: u32, herd: HerdId, bytes: [u8], line: Line) {
-  proved require line.end <= bytes.size, @lessons.has(lesson_of(group, herd, bytes, line))
+fn Repeats.learn_pattern(edit self, group: u32, herd: HerdId, bytes: [u8], bounds: RowBounds) {
+  proved require bounds.end <= bytes.size, @lessons.has(lesson_of(group, herd, bytes, bounds))
 
   @patterns.grow_to(Int(group) + 1, Pattern { start: 0, tag: 0, end: 0, herd: no_herd })
   start = @text.size
-  @text.extend(bytes[line.start..line.tag_start])
+  @text.extend(bytes[bounds.start..bounds.tag_start])
   tag = @text.size
-  @text.extend(bytes[line.tag_end..line.end])
+  @text.extend(bytes[bounds.tag_end..bounds.end])
   @patterns[group] = Pattern { start, tag, end: @text.size, herd: u32(herd) }
 }
 
@@ -119,33 +121,41 @@ fn Repeats.learn_pattern(edit self, group: u32, herd: HerdId, bytes: [u8], line:
 pub inline fn Repeats.follow(
   self,
   bytes: [u8],
-  line: Line,
+  bounds: RowBounds,
   herd: HerdId,
   route: [Stop],
 ) -> (Size, Size) {
   require u32(herd) != no_herd
-  claim result == (line.end, 0)
-    or line.end <= bytes.size
+  claim result == (bounds.end, 0)
+    or bounds.end <= bytes.size
       and are_repeats(
         @lessons,
-        bytes[line.tag_start..line.tag_end],
+        bytes[bounds.tag_start..bounds.tag_end],
         Int(herd),
         route,
         bytes,
-        line.end,
+        bounds.end,
         result.0,
         result.1,
       )
 
-  if route.is_empty() or line.end + margin > bytes.size { return (line.end, 0) }
-  tag_size = line.tag_end - line.tag_start
+  if route.is_empty() or bounds.end + margin > bytes.size { return (bounds.end, 0) }
+  tag_size = bounds.tag_end - bounds.tag_start
   if tag_size <= tag_step {
-    (end, count) =
-      follow_rests(@rests, bytes, line.end, line.tag_start, tag_size, u32(herd), route, @lessons)
+    (end, count) = follow_rests(
+      @rests,
+      bytes,
+      bounds.end,
+      bounds.tag_start,
+      tag_size,
+      u32(herd),
+      route,
+      @lessons,
+    )
     if count > 0 or @patterns.is_empty() { return (end, count) }
   }
 
-  @follow_patterns(bytes, line, u32(herd), route)
+  @follow_patterns(bytes, bounds, u32(herd), route)
 }
 
 simd fn follow_rests(
@@ -188,24 +198,24 @@ simd fn follow_rests(
 fn Repeats.follow_patterns(
   self,
   bytes: [u8],
-  line: Line,
+  bounds: RowBounds,
   herd: u32,
   route: [Stop],
 ) -> (Size, Size) {
-  proved require line.end <= bytes.size, herd != no_herd
+  proved require bounds.end <= bytes.size, herd != no_herd
   claim are_repeats(
     @lessons,
-    bytes[line.tag_start..line.tag_end],
+    bytes[bounds.tag_start..bounds.tag_end],
     herd,
     route,
     bytes,
-    line.end,
+    bounds.end,
     result.0,
     result.1,
   )
 
-  tag = bytes[line.tag_start..line.tag_end]
-  var at = line.end
+  tag = bytes[bounds.tag_start..bounds.tag_end]
+  var at = bounds.end
   for count, stop in route {
     pattern = @patterns.get(stop.group) else return (at, count)
     tag_start = at + (pattern.tag - pattern.start)

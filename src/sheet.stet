@@ -6,7 +6,7 @@ import ./batch { Added, Batch, Row }
 import ./cells
 import ./dates
 import ./names { is_blank, is_rounded_number }
-import ./repeats { Line, Repeats }
+import ./repeats { Repeats, RowBounds }
 import ./stays { Day, Span }
 
 pub type Column = animal | herd | paddock | arrived | left
@@ -145,9 +145,9 @@ simd fn Sheet.read_ordinary_lines(edit self, bytes: [u8], start: Size, enough: I
 
     Added { herd, group, is_same_listing } = @batch.add(row)
     tag = header.positions[Int(Column.animal)]
-    line = Line { start: at, tag_start: starts[tag], tag_end: starts[tag + 1] - 1, end }
-    if is_same_listing { @repeats.learn(group, herd, bytes, line) }
-    (next, repeat_count) = @repeats.follow(allowed, line, herd, @batch.route_ahead())
+    bounds = RowBounds { start: at, tag_start: starts[tag], tag_end: starts[tag + 1] - 1, end }
+    if is_same_listing { @repeats.learn(group, herd, bytes, bounds) }
+    (next, repeat_count) = @repeats.follow(allowed, bounds, herd, @batch.route_ahead())
     @batch.continue_run(repeat_count)
     (at, count) = (next, count + 1 + repeat_count)
   }

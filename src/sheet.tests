@@ -105,7 +105,7 @@ test "damage never loses a row without a refusal" (position: u8, new_byte: u8) {
 }
 
 test "the rows and the first refusal don't depend on where the file is cut" (
-  lines: List<helpers.Line>,
+  lines: List<helpers.SampleRow>,
   damage: (u16, u8)?,
   chunk_bytes: u8,
 ) {
@@ -123,8 +123,9 @@ test "the rows and the first refusal don't depend on where the file is cut" (
 }
 
 test "a stray quote is reported on its own line, wherever the file is cut" {
-  file =
-    header + "A,H,P,2026-03-01,\nA,H,6\" pen,2026-03-01,\n" + helpers.Line.quoted.text.repeat(3)
+  file = header
+    + "A,H,P,2026-03-01,\nA,H,6\" pen,2026-03-01,\n"
+    + helpers.SampleRow.quoted.text.repeat(3)
   expect rows_of(file, each(1, 20, 30, 50, 1000)) fails BadLine {
     line: 3,
     problem: :not_csv(:bare_quote),
@@ -132,7 +133,7 @@ test "a stray quote is reported on its own line, wherever the file is cut" {
 }
 
 test "a quote that runs into the next row gets one verdict, wherever the file is cut" {
-  file = header + "C1,Cedar,\"Two\nlines,2026-03-09,\n" + helpers.Line.quoted.text
+  file = header + "C1,Cedar,\"Two\nlines,2026-03-09,\n" + helpers.SampleRow.quoted.text
   expect rows_of(file, each(1, 1000)) fails BadLine {
     line: 4,
     problem: :not_csv(:text_after_quote),

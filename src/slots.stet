@@ -9,10 +9,13 @@ const width = 8
 const initial_lines = 16
 
 // With the hash in the slot, a search seldom reads a key that doesn't match. It's 0 if that's free.
-type Line { hashes: [u32; width] = [0; width], numbers: [u32; width] = [0; width] }
+type CacheLine { hashes: [u32; width] = [0; width], numbers: [u32; width] = [0; width] }
 
 // The number of lines is a power of two, and at least a fifth of the slots are free.
-pub type Slots { lines: List<Line> = List.filled(initial_lines, Line {}), count: Size = 0 }
+pub type Slots {
+  lines: List<CacheLine> = List.filled(initial_lines, CacheLine {}),
+  count: Size = 0,
+}
   claim is_searchable(@lines)
 
 // The number was entered under this hash, or one that differs only in its lowest bit.
@@ -120,7 +123,7 @@ inline fn next_line(line_count: Size, at: Int) -> Int {
   (at + 1) & (line_count - 1)
 }
 
-inline fn Line.slots_with(self, hash: u32) -> u32 {
+inline fn CacheLine.slots_with(self, hash: u32) -> u32 {
   claim every k in 0..32 { has_lane(result, k) == (k < width and @hashes[k] == hash) }
 
   var found = u32(0)
@@ -132,7 +135,7 @@ inline fn Line.slots_with(self, hash: u32) -> u32 {
 }
 
 // Returns false if the line is full.
-inline fn Line.put(edit self, hash: u32, number: u32) -> Bool {
+inline fn CacheLine.put(edit self, hash: u32, number: u32) -> Bool {
   claim if result {
     is_put(old self, self, hash | 1, number)
   } else {
@@ -155,13 +158,13 @@ simd fn Slots.grow(edit self) {
 
   // While the table is small, moving its keys costs more than the room does.
   factor = if @lines.size < 256 { 16 } else if @lines.size < 8192 { 4 } else { 2 }
-  var lines = List.filled(factor * @lines.size, Line {})
+  var lines = List.filled(factor * @lines.size, CacheLine {})
   for line in @lines { move_line(line, edit lines) }
 
   @lines = lines
 }
 
-inline fn move_line(line: Line, edit lines: [Line]) {
+inline fn move_line(line: CacheLine, edit lines: [CacheLine]) {
   proved require is_searchable(lines), is_packed(line)
   claim is_searchable(lines)
   claim every hash: u32 {

@@ -35,7 +35,7 @@ pub spec fn runs_pass(runs: [Run], route: [Stop], first: Int, end: Int, number: 
   }
 }
 
-pub spec fn is_listed(
+pub spec fn is_in_listing(
   listings: [Listing],
   runs: [Run],
   route: [Stop],
@@ -65,10 +65,10 @@ spec fn have_last_stays(listings: [Listing], runs: [Run], route: [Stop], groups:
 
   every k, listing in listings {
     (any number, group in groups {
-      is_listed(listings, runs, route, k, number) and group.stay == listing.last_stay
+      is_in_listing(listings, runs, route, k, number) and group.stay == listing.last_stay
     })
       and every number, group in groups {
-        if is_listed(listings, runs, route, k, number) {
+        if is_in_listing(listings, runs, route, k, number) {
           ends_no_later(group.stay, listing.last_stay)
         }
       }
@@ -78,8 +78,8 @@ spec fn have_last_stays(listings: [Listing], runs: [Run], route: [Stop], groups:
 spec fn Batch.lists_the_same(self, before: Batch) -> Bool {
   @listings.size == before.listings.size and every listing in 0..@listings.size {
     every number: Int {
-      is_listed(@listings, @runs, @route, listing, number)
-        == is_listed(before.listings, before.runs, before.route, listing, number)
+      is_in_listing(@listings, @runs, @route, listing, number)
+        == is_in_listing(before.listings, before.runs, before.route, listing, number)
     }
   }
 }
@@ -123,8 +123,8 @@ proof fn last_run_grows(
   claim are_runs(new_listings, new_runs, route.size)
   claim every listing in 0..new_listings.size {
     every number: Int {
-      is_listed(new_listings, new_runs, route, listing, number)
-        == (is_listed(listings, runs, route, listing, number)
+      is_in_listing(new_listings, new_runs, route, listing, number)
+        == (is_in_listing(listings, runs, route, listing, number)
           or listing == new_listings.size - 1 and passes(route, first, end, number))
     }
   }
@@ -154,8 +154,8 @@ proof fn last_runs_are_replaced(
   claim are_runs(new_listings, new_runs, new_route.size)
   claim every listing in 0..listings.size {
     every number: Int {
-      is_listed(new_listings, new_runs, new_route, listing, number)
-        == is_listed(listings, runs, route, listing, number)
+      is_in_listing(new_listings, new_runs, new_route, listing, number)
+        == is_in_listing(listings, runs, route, listing, number)
     }
   }
 }
@@ -195,8 +195,8 @@ proof fn last_stay_moves_on(
   require is_last_of(new_listings[at].last_stay, listings[at].last_stay, route, groups, first, end)
   require every listing in 0..listings.size {
     every number: Int {
-      is_listed(new_listings, new_runs, route, listing, number)
-        == (is_listed(listings, runs, route, listing, number)
+      is_in_listing(new_listings, new_runs, route, listing, number)
+        == (is_in_listing(listings, runs, route, listing, number)
           or listing == at and passes(route, first, end, number))
     }
   }
