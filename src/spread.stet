@@ -144,7 +144,10 @@ fn Spread.arrive(edit self, records: Records, edit sweep: Sweep) {
 
     if not sweep.is_needed(paddock) { continue }
     is_contaminated = sweep.today < @clean_from[Int(paddock)]
-    is_source = is_contaminated and sweep.assumption.incubation == 0 or sweep.is_carrying(id)
+
+    // The group will be exposed today if its ground is contaminated. With no incubation that makes
+    // it contagious too, so there's no need to watch it for an alert.
+    is_source = is_contaminated and sweep.spreads_at_once() or sweep.is_carrying(id)
     if is_source { @contaminating.push(id) } else { sweep.watch(id) }
     if is_contaminated { @reaching.push(id) }
   }

@@ -39,10 +39,7 @@ pub type Sweep {
   pub readonly tally: Tally,
   pub readonly incubating: Deque<Case> = Deque(),  // in order of exposure
   arrival_count: Int = 0,
-  members: List<Member> = [],
-  to_carry: List<AnimalId> = [],
-  pub readonly newcomers: List<AnimalId> = [],  // whom the last `reach` exposed, in order
-  pub readonly newcomer_ends: List<Size> = [],  // where each of its groups' newcomers end
+  pub readonly newcomers: Newcomers = Newcomers {},
   pub readonly alerts: List<Alert> = [],
 }
   claim @states.size == @records.animals.size
@@ -69,6 +66,14 @@ pub type Sweep {
   claim only_passes_arrivals(@records, @passed, @today)
 
 type State = exposed | has_one_leg | has_several_legs
+
+// The animals that the last `reach` exposed.
+pub type Newcomers {
+  pub readonly animals: List<AnimalId> = [],  // in order
+  pub readonly ends: List<Size> = [],  // where each of its groups' animals end
+  carriers: List<AnimalId> = [],  // if they were wanted, a few that are in all the animals' groups
+  members: List<Member> = [],  // room for `pick_unexposed`
+}
 
 // A contact that isn't contagious yet.
 pub data Case { animal: AnimalId, exposed: Day }
@@ -283,10 +288,10 @@ pub fn Sweep.advance(edit self) -> Bool {
   proof next_day_is_up_to_date(self, day)
   spec start = self
   @today = day
-  @to_carry = take_contagious(edit @incubating, @assumption.incubation, day)
+  contagious = take_contagious(edit @incubating, @assumption.incubation, day)
   @alerts.clear()
-  carry(@records.legs, @to_carry, edit @carrying, edit @watched, edit @alerts)
-  proof onsets_keep_claims(start, @incubating, @to_carry, @carrying, day)
+  carry(@records.legs, contagious, edit @carrying, edit @watched, edit @alerts)
+  proof onsets_keep_claims(start, @incubating, contagious, @carrying, day)
   @arrival_count += @records.index.arriving(day).size
   if @unexposed_count <= min(@next_narrowing, @arrival_count / arrivals_per_animal) { @narrow() }
   true
@@ -442,6 +447,9 @@ simd fn Sweep.unexposed(self) -> List<AnimalId> {
   found
 }
 
+// Says whether a contact is contagious on the day that it's exposed.
+pub inline fn Sweep.spreads_at_once(self) -> Bool { @assumption.incubation == 0 }
+
 // Says whether contaminating the paddock could still expose anybody.
 pub inline fn Sweep.is_needed(self, paddock: PaddockId) -> Bool {
   claim result == @needs(Int(paddock))
@@ -522,79 +530,119 @@ pub simd fn Sweep.reach(edit self, ids: [GroupId], in_row_order: Bool) {
 
   // The newcomers are those that were exposed, each once, and today is the earliest that it can be.
   claim every animal: Int {
-    @is_exposed(animal) == ((old self).is_exposed(animal) or has_animal(@newcomers, animal))
+    @is_exposed(animal) == ((old self).is_exposed(animal) or has_animal(@newcomers.animals, animal))
   }
 
-  claim is_distinct(@newcomers)
-  claim every animal in @newcomers {
+  claim is_distinct(@newcomers.animals)
+  claim every animal in @newcomers.animals {
     not (old self).is_exposed(Int(animal))
       and is_earliest(@records, @assumption, Int(animal), @today)
   }
 
-  claim are_grouped(@records.legs, ids, @newcomers, @newcomer_ends)
-    and @newcomer_ends.size == ids.size
+  claim are_grouped(@records.legs, ids, @newcomers.animals, @newcomers.ends)
+    and @newcomers.ends.size == ids.size
 
-  claim @assumption.incubation == 0 or have_joined(old @incubating, @incubating, @newcomers, @today)
+  claim @assumption.incubation == 0
+    or have_joined(old @incubating, @incubating, @newcomers.animals, @today)
   claim @has_true_alerts()
   claim every id: Int { @carries(id) or not (old self).carries(id) }
   claim every id in 0..@records.groups.size {
     if @must_contaminate(id) { (old self).must_contaminate(id) or has_alert(@alerts, id) }
   }
 
-  @newcomers.clear()
-  @newcomer_ends.clear()
-  @to_carry.clear()
-  @alerts.clear()
-  legs = @records.legs
-  legs.prefetch_candidates(ids, @reached)
   spec start = old self
-  for done, id in ids {
-    invariant are_reached(legs, @states, @reached)
-    invariant are_grouped(legs, ids, @newcomers, @newcomer_ends) and @newcomer_ends.size == done
+  is_at_once = @spreads_at_once()
+  @newcomers.expose_groups(
+    @records.legs,
+    ids,
+    edit @states,
+    edit @reached,
+    in_row_order,
+    wants_carriers: is_at_once,
+  )
+  proof newcomers_are_exposed(start, ids, @newcomers.animals, @newcomers.ends)
+  @unexposed_count -= @newcomers.animals.size
+  @tally.add(@records, @newcomers.animals, @today)
 
-    if not @reached.has(Int(id)) {
-      count = pick_unexposed(
-        id,
-        legs.candidates(id, @reached),
-        @states,
-        edit @members,
-        legs,
-        in_row_order,
-      )
+  @alerts.clear()
+  if is_at_once {
+    carry(@records.legs, @newcomers.carriers, edit @carrying, edit @watched, edit @alerts)
+  } else {
+    join_queue(edit @incubating, @newcomers.animals, @today)
+  }
+
+  proof exposing_keeps_claims(
+    start,
+    @states,
+    @newcomers.animals,
+    if is_at_once { @newcomers.carriers[..] } else { [] },
+    @incubating,
+    @carrying,
+  )
+}
+
+inline fn join_queue(edit cases: Deque<Case>, animals: [AnimalId], today: Day) {
+  claim have_joined(old cases, cases, animals, today)
+
+  spec before = cases
+  for done, animal in animals {
+    invariant have_joined(before, cases, animals[..done], today)
+
+    cases.push_back(Case { animal, exposed: today })
+  }
+}
+
+// Marks the groups as reached and their members as exposed. Those that weren't already become the
+// newcomers.
+inline fn Newcomers.expose_groups(
+  edit self,
+  legs: Legs,
+  ids: [GroupId],
+  edit states: [State],
+  edit reached: Bits,
+  in_row_order: Bool,
+  wants_carriers: Bool,
+) {
+  proved require knows_legs(legs, states), are_reached(legs, states, reached)
+  claim has_exposed(old states, states, @animals) and knows_legs(legs, states)
+  claim are_reached(legs, states, reached)
+  claim every id: Int {
+    reached.holds(id) == ((old reached).holds(id) or any each in ids { Int(each) == id })
+  }
+
+  claim are_grouped(legs, ids, @animals, @ends) and @ends.size == ids.size
+  claim not wants_carriers or stand_for(legs, @carriers, @animals)
+
+  @animals.clear()
+  @ends.clear()
+  @carriers.clear()
+  legs.prefetch_candidates(ids, reached)
+  spec start = states
+  for done, id in ids {
+    invariant are_reached(legs, states, reached)
+    invariant are_grouped(legs, ids, @animals, @ends) and @ends.size == done
+
+    if not reached.has(Int(id)) {
+      candidates = legs.candidates(id, reached)
+      count = pick_unexposed(id, candidates, states, edit @members, legs, in_row_order)
       if count > 0 {
         expose(
           id,
           @members[..count],
-          edit @states,
-          edit @newcomers,
-          edit @to_carry,
+          edit states,
+          edit @animals,
+          edit @carriers,
+          wants_carriers,
           legs,
-          proof_only(start.states),
+          proof_only(start),
         )
       }
 
-      @reached.add(Int(id))
+      reached.add(Int(id))
     }
 
-    proof members_are_exposed(start, Int(id))
-    @newcomer_ends.push(@newcomers.size)
+    @ends.push(@animals.size)
   }
-
-  @unexposed_count -= @newcomers.size
-
-  @tally.add(@records, @newcomers, @today)
-  if @assumption.incubation > 0 {
-    for done, animal in @newcomers {
-      invariant have_joined(start.incubating, @incubating, @newcomers[..done], @today)
-
-      @incubating.push_back(Case { animal, exposed: @today })
-    }
-
-    @to_carry.clear()
-  }
-
-  carry(legs, @to_carry, edit @carrying, edit @watched, edit @alerts)
-  proof exposing_keeps_claims(start, @states, @newcomers, @to_carry, @incubating, @carrying)
 }
 
 // Puts the group's unexposed members at the start of `members`, and returns how many there are.
@@ -635,34 +683,33 @@ inline fn pick_unexposed(
   count
 }
 
-// Adds each newcomer to `to_carry` too, unless its only leg is that of one before it.
+// If carriers are wanted, each newcomer is one, unless its only leg is that of one before it.
 inline fn expose(
   _id: GroupId,
   members: [Member],
   edit states: [State],
   edit newcomers: List<AnimalId>,
-  edit to_carry: List<AnimalId>,
+  edit carriers: List<AnimalId>,
+  wants_carriers: Bool,
   _legs: Legs,
   _start: ProofOnly<List<State>>,
 ) {
   proved require every member in members { is_picked(_legs, Int(_id), member) }
   proved require has_exposed(_start, states, newcomers), knows_legs(_legs, states)
-  proved require stand_for(_legs, to_carry, newcomers)
+  proved require not wants_carriers or stand_for(_legs, carriers, newcomers)
   claim has_exposed(_start, states, newcomers) and knows_legs(_legs, states)
-  claim stand_for(_legs, to_carry, newcomers)
+  claim not wants_carriers or stand_for(_legs, carriers, newcomers)
   claim are_added(_legs, Int(_id), old newcomers, newcomers)
   claim every member in members { is_marked(states, Int(member.animal)) }
   claim every animal: Int {
     if is_marked(old states, animal) { is_marked(states, animal) }
   }
 
-  var only_leg = 0, carried = to_carry.size
-  spec var kept = to_carry
+  var only_leg = 0
   spec var model: Member? = none
-  to_carry.grow_by(members.size, AnimalId(0))
   for member in members {
     invariant has_exposed(_start, states, newcomers) and knows_legs(_legs, states)
-    invariant 0 <= carried <= to_carry.size and kept == to_carry[..carried]
+    invariant not wants_carriers or stand_for(_legs, carriers, newcomers)
 
     invariant match model {
       some(other) => only_leg == other.leg_code()
@@ -673,26 +720,27 @@ inline fn expose(
 
     state = replace(edit states[Int(member.animal)], :exposed)
     if state is :exposed { continue }
+    spec earlier = newcomers
+    newcomers.push(member.animal)
+    if not wants_carriers { continue }
 
     has_one_leg = state is :has_one_leg
     is_known = has_one_leg & (member.leg_code() == only_leg)
     proof one_more_to_carry(
       _legs,
       Int(_id),
-      kept,
-      newcomers,
+      carriers,
+      earlier,
       member,
       if is_known { model } else { none },
     )
-    newcomers.push(member.animal)
-    to_carry[carried] = member.animal
-    carried += Int(not is_known)
+
+    // It's added and then taken back, since a branch would be a guess.
+    carriers.push(member.animal)
+    carriers.truncate(carriers.size - Int(is_known))
     only_leg += Int(has_one_leg) * (member.leg_code() - only_leg)
-    spec kept = if is_known { kept } else { kept + [member.animal] }
     spec model = if has_one_leg { some(member) } else { model }
   }
-
-  to_carry.truncate(carried)
 }
 
 // Notes that contagious animals are in their groups.

@@ -562,17 +562,17 @@ inline fn Search.reach_some(edit self, _records: Records, edit sweep: Sweep, eve
   spec (before, start) = (self, sweep)
   ids = events.map(event => event.id)
   sweep.reach(ids, in_row_order: true)
-  for animal in sweep.newcomers { @ranks.prefetch(Int(animal)) }
+  for animal in sweep.newcomers.animals { @ranks.prefetch(Int(animal)) }
   turns_before = u32(@animals.size)
-  @animals.extend(sweep.newcomers)
-  proof animals_grow(before.animals, sweep.newcomers)
+  @animals.extend(sweep.newcomers.animals)
+  proof animals_grow(before.animals, sweep.newcomers.animals)
   proof links_stay_true(_records, sweep.assumption, before.animals, @animals, @exposures)
   var first_turn = turns_before
   for at, Event { rank, source, group, .. } in events {
-    invariant first_turn == turns_before + end_before(sweep.newcomer_ends, at)
+    invariant first_turn == turns_before + end_before(sweep.newcomers.ends, at)
     invariant are_true(sweep, @animals, @exposures, first_turn)
 
-    end_turn = turns_before + u32(sweep.newcomer_ends[at])
+    end_turn = turns_before + u32(sweep.newcomers.ends[at])
     if first_turn == end_turn { continue }
     (day, paddock, links) = (sweep.today, group.paddock, rank.links())
     exposure = Exposure { first_turn, end_turn, day, paddock, source, links }
@@ -581,7 +581,7 @@ inline fn Search.reach_some(edit self, _records: Records, edit sweep: Sweep, eve
         and stands_in(_records, Int(@animals[turn]), Int(paddock), day)
         and is_earliest(_records, sweep.assumption, Int(@animals[turn]), day)
     } by {
-      prove @animals[turn] == sweep.newcomers[turn - turns_before]
+      prove @animals[turn] == sweep.newcomers.animals[turn - turns_before]
     }
 
     prove is_borne_out(_records, sweep.assumption, @animals, exposure)

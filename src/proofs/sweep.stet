@@ -575,6 +575,27 @@ proof fn members_are_exposed(sweep: Sweep, id: Int) {
   }
 }
 
+proof fn newcomers_are_exposed(sweep: Sweep, ids: [GroupId], newcomers: [AnimalId], ends: [Size]) {
+  require sweep.may_reach(ids), are_grouped(sweep.records.legs, ids, newcomers, ends)
+  claim every animal in newcomers {
+    is_exposed_by(sweep.records, sweep.assumption, Int(animal), sweep.today)
+  }
+
+  prove every k, end in ends {
+    every j in end_before(ends, k)..end {
+      is_exposed_by(sweep.records, sweep.assumption, Int(newcomers[j]), sweep.today)
+    }
+  } by {
+    members_are_exposed(sweep, Int(ids[k]))
+  }
+
+  prove every count in 0..ends.size + 1 {
+    every j in 0..end_before(ends, count) {
+      is_exposed_by(sweep.records, sweep.assumption, Int(newcomers[j]), sweep.today)
+    }
+  }
+}
+
 proof fn contaminated_ground_exposes(
   records: Records,
   assumption: Assumption,
