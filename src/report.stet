@@ -1,6 +1,6 @@
 // Sums up the result of a trace, or says why the records can't be traced.
 import parallel
-import unicode
+import unicode { Align }
 import ./clashes { Clash }
 import ./contagion { Assumption }
 import ./herds { ExposedHerd, are_right }
@@ -8,7 +8,6 @@ import ./records { Records }
 import ./stays { date_of }
 
 const max_clashes_shown = 20
-const contagious_column = 3
 
 // Which options the vet gave. A report only mentions those, whatever their values.
 pub data Given { incubation: Bool, until: Bool }
@@ -66,31 +65,42 @@ pub fn summary(
   text
 }
 
+table HerdColumn | title: Str      | align: Align {
+  herd           | "herd"          | :left
+  first_exposed  | "first exposed" | :left
+  contacts       | "contacts"      | :right
+  contagious     | "contagious"    | :right
+  herd_size      | "herd size"     | :right
+}
+
+fn HerdColumn.is_shown(self, given: Given) -> Bool {
+  self is not :contagious or given.incubation and given.until
+}
+
+fn HerdColumn.cell(self, records: Records, row: ExposedHerd) -> Text {
+  match self {
+    :herd => records.herd_name(row.herd)
+    :first_exposed => "{date_of(row.first_exposed)}"
+    :contacts => Int(row.contact_count).with_commas()
+    :contagious => Int(row.contagious_count).with_commas()
+    :herd_size => records.herd_size(row.herd).with_commas()
+  }
+}
+
 fn herd_table(
   records: Records,
   assumption: Assumption,
   ranked: [ExposedHerd],
   given: Given,
 ) -> Text {
-  var rows: List<List<Text>> = [["herd", "first exposed", "contacts", "contagious", "herd size"]]
-  for each in ranked {
-    rows.push([
-      records.herd_name(each.herd),
-      "{date_of(each.first_exposed)}",
-      Int(each.contact_count).with_commas(),
-      Int(each.contagious_count).with_commas(),
-      records.herd_size(each.herd).with_commas(),
-    ])
-  }
-
-  if not (given.incubation and given.until) {
-    for edit row in rows { _ = row.remove(contagious_column) }
-  }
+  columns = HerdColumn.all.filter(column => column.is_shown(given))
+  var rows: List<List<Text>> = [columns.map(column => "{column.title}")]
+  for each in ranked { rows.push(columns.map(column => column.cell(records, each))) }
 
   kind = if assumption.direct_only { "direct" } else { "possible" }
   contacts = herds.contact_count(ranked).with_noun("{kind} contact", "{kind} contacts")
   heading = "{contacts} in {ranked.size.with_noun("herd", "herds")}, earliest exposure first."
-  "{heading}\n\n{unicode.format_table(rows, [:left, :left, :right, :right, :right])}"
+  "{heading}\n\n{unicode.format_table(rows, columns.map(column => column.align))}"
 }
 
 // Returns the lines that say which tags clash, and what to do about it.
