@@ -12,6 +12,9 @@ import ./trace { Trace }
 const piece_bytes = 128 << 10
 const pieces_at_once = 8
 
+const column_gap = 2
+const arrow = " > "
+
 pub fn write_contacts<E>(
   records: Records,
   assumption: Assumption,
@@ -22,21 +25,20 @@ pub fn write_contacts<E>(
   proved require trace.is_right(records, assumption), clashes.has_none(records)
 
   if trace.herds.is_empty() { return }
-  incubation = if given.incubation { some(assumption.incubation) } else { none }
-  onset_heading = if given.incubation { onset_title } else { "" }
+  date_columns = DateColumn.all.filter(column => column.is_shown(given))
   var (contacts, chains) = parallel.both_complete(
     () => by_herd(records, trace),
-    () => Chains.new(records, trace, incubation),
+    () => Chains.new(records, trace, date_columns, assumption.incubation),
   )
   tag_widths = contacts.map_each((edit own) => sort_and_measure(records, trace, edit own))
   widths = Widths {
-    herd: widest(trace.herds.map(each => records.herds.width(u32(each.herd))), "herd".size),
-    tag: widest(tag_widths, "animal".size),
-    onset: onset_heading.size,
+    herd: column_width("herd", trace.herds.map(each => records.herds.width(u32(each.herd)))),
+    tag: column_width("animal", tag_widths),
   }
 
-  name_headings = "{"herd".pad_end(widths.herd)}  {"animal".pad_end(widths.tag)}"
-  write("\n{name_headings}  exposed     {onset_heading}chain\n")
+  name_titles = "herd".pad_end(widths.herd) + "animal".pad_end(widths.tag)
+  date_titles = date_columns.map(column => column.padded(column.title)).join("")
+  write("\n{name_titles}{date_titles}chain\n")
   all = contacts.items
   piece_size = max(piece_bytes / (chains.longest + widths.herd + 2 * widths.tag), 1)
   batch_size = piece_size * pieces_at_once
@@ -101,40 +103,70 @@ fn sort_and_measure(records: Records, trace: Trace, edit contacts: [ListedContac
   }
 
   for at, (_, contact) in keyed { contacts[at] = contact }
-  widest(contacts.map(contact => records.tags.width(u32(contact.animal))), 0)
+  contacts.map(contact => records.tags.width(u32(contact.animal))).max() else 0
 }
 
-fn widest(widths: [Int], least: Int) -> Int { max(widths.max() else least, least) }
+// The widths of the columns of names.
+type Widths { herd: Int, tag: Int }
+
+// This includes the gap after the column.
+fn column_width(title: Str, cell_widths: [Int]) -> Int {
+  max(title.size, cell_widths.max() else 0) + column_gap
+}
+
+// The columns between a contact's tag and its chain.
+table DateColumn | title: Str {
+  exposed        | "exposed"
+  onset          | "contagious from"
+}
+
+fn DateColumn.is_shown(self, given: Given) -> Bool { self is not :onset or given.incubation }
+
+fn DateColumn.cell(self, exposed: Day, incubation: Incubation) -> Text {
+  day = match self {
+    :exposed => some(exposed)
+    :onset => stays.onset(exposed, incubation)
+  }
+
+  @padded(if day is some(known) { "{date_of(known)}" } else { "never" })
+}
+
+fn DateColumn.padded(self, text: Str) -> Text {
+  text.pad_end(column_width(@title, ["YYYY-MM-DD".size]))
+}
 
 // A source's link is text[start..end], and the chain that ends with it has `size` bytes.
 type LinkText { start: Size, end: Size, size: Size, previous: u32 }
 
-// An exposure's own words, " (paddock, date)", are text[start..end], and `link` is its source's.
-// Its cell in the column of onsets comes next in the text, if there's such a column.
-type Ending { start: Size, end: Size, link: u32 }
+// An exposure's own words, " (paddock, date)", are text[start..end]. `link` is its source's, and
+// `dates` is a position in the list of date cells.
+type Ending { start: Size, end: Size, link: u32, dates: u32 }
 
 // The words that chains are made of. The first link is the sick animal's tag, and there's an ending
 // for each exposure. Few contacts are sources, so all this tends to stay in the cache.
-type Chains { text: List<u8>, links: List<LinkText>, endings: List<Ending> = [], longest: Size = 0 }
-
-const date_size = "YYYY-MM-DD".size
-
-const onset_title = "contagious from  "
-
-fn onset_cell(exposed: Day, incubation: Incubation) -> Text {
-  words = if stays.onset(exposed, incubation) is some(day) { "{date_of(day)}" } else { "never" }
-  words.pad_end(onset_title.size)
+type Chains {
+  text: List<u8>,
+  links: List<LinkText>,
+  endings: List<Ending> = [],
+  date_cells: List<Text> = [],  // for each day with an exposure, its cells in all the date columns
+  longest: Size = 0,  // the most bytes that a line's dates, source's chain and ending take
 }
 
-// `incubation` is none if the onsets aren't shown.
-fn Chains.new(records: Records, trace: Trace, incubation: Incubation?) -> Chains {
+fn Chains.new(
+  records: Records,
+  trace: Trace,
+  date_columns: [DateColumn],
+  incubation: Incubation,
+) -> Chains {
   sick = records.tags.spelling_bytes(u32(trace.animals[0]))
   first = LinkText { start: 0, end: sick.size, size: sick.size, previous: 0 }
   var chains = Chains { text: copy sick, links: [first] }, links = Map<u32, u32>()
   links[0] = 0
   for same_day in trace.exposures.chunks_by(exposure => exposure.day) {
-    after_paddock = ", {date_of(same_day[0].day)})"
-    onset = incubation.map(days => onset_cell(same_day[0].day, days)) else ""
+    day = same_day[0].day
+    after_paddock = ", {date_of(day)})"
+    cells = date_columns.map(column => column.cell(day, incubation)).join("")
+    dates = u32(chains.date_cells.size)
     for exposure in same_day {
       link = links.get_or_insert_by(
         exposure.source,
@@ -144,10 +176,12 @@ fn Chains.new(records: Records, trace: Trace, incubation: Incubation?) -> Chains
       chains.text.extend(" (")
       chains.text.extend(records.paddocks.spelling_bytes(u32(exposure.paddock)))
       chains.text.extend(after_paddock)
-      chains.endings.push(Ending { start, end: chains.text.size, link })
-      chains.text.extend(onset)
-      chains.longest = max(chains.longest, chains.links[link].size + chains.text.size - start)
+      chains.endings.push(Ending { start, end: chains.text.size, link, dates })
+      size = cells.size + chains.links[link].size + chains.text.size - start
+      chains.longest = max(chains.longest, size)
     }
+
+    chains.date_cells.push(cells)
   }
 
   chains
@@ -156,7 +190,7 @@ fn Chains.new(records: Records, trace: Trace, incubation: Incubation?) -> Chains
 fn Chains.add_link(edit self, records: Records, trace: Trace, turn: u32) -> u32 {
   ending = @endings[trace.exposures.partition_point(exposure => exposure.end_turn <= turn)]
   start = @text.size
-  @text.extend(" > ")
+  @text.extend(arrow)
   @text.extend(records.tags.spelling_bytes(u32(trace.animals[turn])))
   @text.extend(copy @text[ending.start..ending.end])
   size = @links[ending.link].size + @text.size - start
@@ -174,8 +208,6 @@ inline fn Chains.fill(self, last: u32, edit out: [u8]) {
     (end, at) = (start, link.previous)
   }
 }
-
-type Widths { herd: Int, tag: Int, onset: Int }
 
 simd fn add_lines(
   records: Records,
@@ -200,31 +232,24 @@ simd fn add_lines(
     herd = records.animals[contact.animal].herd
     tag = records.tags.spelling_bytes(u32(contact.animal))
     ending = chains.endings[contact.exposure]
-    words = chains.text[ending.start..ending.end]
-    name = records.herds.spelling_bytes(u32(herd))
-    tag_start = name.size + widths.herd - records.herds.width(u32(herd)) + 2
-    date_start = tag_start + tag.size + widths.tag - records.tags.width(u32(contact.animal)) + 2
-    onset_start = date_start + date_size + 2
-    chain_start = onset_start + widths.onset
-    chain_end = chain_start + chains.links[ending.link].size
+    out.extend(records.herds.spelling_bytes(u32(herd)))
+    out.grow_by(widths.herd - records.herds.width(u32(herd)), ' ')
+    out.extend(tag)
+    out.grow_by(widths.tag - records.tags.width(u32(contact.animal)), ' ')
+    out.extend(chains.date_cells[ending.dates])
 
-    start = out.size
-    out.grow_by(chain_end + " > ".size + tag.size + words.size + 1, ' ')
-    edit text = out[start..]
-    text[..name.size].copy_from(name)
-    text[tag_start..tag_start + tag.size].copy_from(tag)
-    text[date_start..date_start + date_size].copy_from(words.last_items(date_size + 1)[..date_size])
-    text[onset_start..chain_start].copy_from(chains.text[ending.end..ending.end + widths.onset])
-    text[chain_end + 1] = '>'
-    text[chain_end + 3..chain_end + 3 + tag.size].copy_from(tag)
-    text[chain_end + 3 + tag.size..text.size - 1].copy_from(words)
-    text[text.size - 1] = '\n'
+    (chain_start, chain_size) = (out.size, chains.links[ending.link].size)
+    out.grow_by(chain_size, ' ')
     if last_link == ending.link {
-      out.copy_items(last_chain, start + chain_start, chain_end - chain_start)
+      out.copy_items(last_chain, chain_start, chain_size)
     } else {
-      chains.fill(ending.link, edit out[start + chain_start..start + chain_end])
+      chains.fill(ending.link, edit out[chain_start..])
     }
 
-    (last_link, last_chain) = (ending.link, start + chain_start)
+    out.extend(arrow)
+    out.extend(tag)
+    out.extend(chains.text[ending.start..ending.end])
+    out.push('\n')
+    (last_link, last_chain) = (ending.link, chain_start)
   }
 }
