@@ -10,7 +10,7 @@ import system
 import csv/split
 import ./batch { Batch }
 import ./records { Builder, Records }
-import ./sheet { BadLine, Problem, Sheet }
+import ./sheet { BadLine, Problem, Rows, Sheet }
 
 // With no bytes in a part, a file would be cut into parts forever.
 type PartBytes = Size where it > 0
@@ -105,9 +105,6 @@ fn regular_file(input: Input) -> system.Stat? {
   if stat.kind is :file { stat } else { none }
 }
 
-// The rows that were in the bytes start..end. header_line counts from the top of their input.
-type Rows { batch: Batch, start: Int, end: Int, line_count: Int, header_line: Int }
-
 // A failure may come from a wrong guess, so it's left for `Loader.add` to meet again.
 fn try_to_read(input: Input, part: Part) -> Rows? {
   read_part(try input.path, try part.file, part) catch _ { none }
@@ -137,13 +134,7 @@ fn read_open_part(file: io.File, part: Part) -> Rows {
   }
 
   _ = read_rows(edit reader, edit sheet, part.end)
-  Rows {
-    batch: sheet.take_batch(),
-    start,
-    end: reader.position(),
-    line_count: sheet.line_count,
-    header_line: sheet.header_line,
-  }
+  sheet.take_rows(start, reader.position())
 }
 
 // Reads the header if it hasn't been read, and the rows that begin before the offset `end`. Returns
@@ -228,7 +219,7 @@ fn Loader.add_rows(edit self, rows: Rows) {
   @builder.add(rows.batch)
   @position = rows.end
   @line_count += rows.line_count
-  @header_line = rows.header_line
+  if rows.header_line is some(line) { @header_line = line }
   if not rows.batch.listings.is_empty() { @has_stay = true }
 }
 
@@ -239,18 +230,10 @@ fn Loader.add_stream(edit self, take stream: io.Reader) {
     // Every byte that has been taken from the stream has been added.
     invariant @position == reader.position()
 
-    // This reads the header, and after that whatever the pieces couldn't. The sheet goes on
-    // counting its own lines.
+    // This reads the header, and after that whatever the pieces couldn't.
     start = reader.position()
     has_more = read_rows(edit reader, edit sheet, end)
-    @add_rows(Rows {
-      batch: sheet.take_batch(),
-      start,
-      end: reader.position(),
-      line_count: 0,
-      header_line: sheet.header_line,
-    })
-
+    @add_rows(sheet.take_rows(start, reader.position()))
     if not has_more { return }
     while @add_pieces(edit reader, sheet) {}
 
@@ -268,7 +251,7 @@ fn Loader.add_pieces(edit self, edit reader: io.Reader, sheet: Sheet) -> Bool {
   (bytes, offset) = (reader.buffered(), reader.position())
   bounds = [0] + split.split_offsets(bytes, @part_bytes / 4 + 1)
   pieces = parallel.filled_by(bounds.size - 1, k => {
-    read_piece(sheet, bytes[bounds[k]..bounds[k + 1]], offset + bounds[k])
+    sheet.read_piece(bytes[bounds[k]..bounds[k + 1]], offset + bounds[k])
   })
 
   var count = 0
@@ -282,11 +265,4 @@ fn Loader.add_pieces(edit self, edit reader: io.Reader, sheet: Sheet) -> Bool {
 
   reader.skip(bounds[count])
   count > 0
-}
-
-fn read_piece(sheet: Sheet, bytes: [u8], start: Int) -> Rows? {
-  claim if result is some(rows) { rows.start == start and rows.end == start + bytes.size }
-
-  (batch, line_count) = try sheet.read_piece(bytes)
-  Rows { batch, start, end: start + bytes.size, line_count, header_line: sheet.header_line }
 }

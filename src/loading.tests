@@ -121,7 +121,7 @@ test "a file that ends early while its last part is read is refused" {
   input = file_input("a", header + "A,H,P,2026-03-01,\n".repeat(9))
   part = Part { input: 0, file: regular_file(input), start: 40, end: system.no_limit }
   var loader = Loader { part_bytes: 40, position: 51 }
-  rows = Rows { batch: Batch.new(), start: 51, end: 69, line_count: 1, header_line: 1 }
+  rows = Rows { batch: Batch.new(), start: 51, end: 69, line_count: 1, header_line: none }
   expect loader.add(input, part, rows) fails io.Error { reason: :changed, .. }
 }
 

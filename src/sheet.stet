@@ -49,10 +49,14 @@ pub fn Problem.message(self) -> Text {
 // positions has the place of each Column among a row's cells.
 type Header { positions: [Size; 5], cell_count: Size }
 
-// The state of a file that's being read.
+// The rows that were in the bytes start..end of a file. If the header was among those lines,
+// header_line is where it began.
+pub data Rows { batch: Batch, start: Int, end: Int, line_count: Int, header_line: Int? }
+
+// The state of a file that's being read. Its lines are numbered from 1 again at each restart.
 pub unique type Sheet {
-  pub readonly line_count: Int = 0,
-  pub readonly header_line: Int = 0,  // where the header begins, once it has been read
+  line_count: Int = 0,
+  header_line: Int? = none,
   header: Header? = none,
   batch: Batch = Batch.new(),
   repeats: Repeats = Repeats.new(),
@@ -69,16 +73,21 @@ pub fn Sheet.new() -> Sheet {
 // Keeps the header, and numbers the lines from 1 again, to go on from elsewhere in the file.
 pub fn Sheet.restart(edit self) {
   @line_offset -= @line_count
-  @line_count = 0
+  (@line_count, @header_line) = (0, none)
 }
 
 // Says whether the header has been read, and the next line begins a row.
 pub fn Sheet.can_stop(self) -> Bool { @header is not none and not @reader.is_mid_row() }
 
-// Removes the rows that have been read.
-pub fn Sheet.take_batch(edit self) -> Batch {
+// Removes the rows that have been read, which were in the bytes start..end, and restarts.
+pub fn Sheet.take_rows(edit self, start: Int, end: Int) -> Rows {
+  claim result.start == start and result.end == end
+
+  batch = replace(edit @batch, Batch.new())
+  rows = Rows { batch, start, end, line_count: @line_count, header_line: @header_line }
   @repeats = Repeats.new()
-  replace(edit @batch, Batch.new())
+  @restart()
+  rows
 }
 
 // Reads whole lines, and returns how many bytes it used. The next call has to begin with the rest.
@@ -104,9 +113,10 @@ pub fn Sheet.read(edit self, bytes: [u8], is_end: Bool, enough: Int) -> Size {
   at
 }
 
-// Reads rows from later in the file, and returns them with their count of lines. Returns none
-// unless they're all whole and good.
-pub fn Sheet.read_piece(self, bytes: [u8]) -> (Batch, Int)? {
+// Reads rows from later in the file, at the offset `start`. Returns none unless they're all whole
+// and good.
+pub fn Sheet.read_piece(self, bytes: [u8], start: Int) -> Rows? {
+  claim if result is some(rows) { rows.start == start and rows.end == start + bytes.size }
   claim if result is not none { Sheet.read never failed and Sheet.finish returned _ }
 
   var sheet = Sheet.new()
@@ -120,7 +130,7 @@ pub fn Sheet.read_piece(self, bytes: [u8]) -> (Batch, Int)? {
     return none
   }
 
-  (sheet.take_batch(), sheet.line_count)
+  sheet.take_rows(start, start + bytes.size)
 }
 
 // Call this at the end of the file.

@@ -11,7 +11,7 @@ fn rows_of(file: [u8], chunk_bytes: Size = 1000) -> List<Text> {
   }
 
   sheet.finish()
-  builder.add(sheet.take_batch())
+  builder.add(sheet.take_rows(0, file.size).batch)
   helpers.describe(builder.finish())
 }
 
@@ -150,7 +150,7 @@ test "what was learned about one batch's rows isn't used for the next" {
   var sheet = Sheet.new(), builder = records.Builder.new()
   for bytes in [first, second] {
     _ = sheet.read(bytes, false, bytes.size)
-    builder.add(sheet.take_batch())
+    builder.add(sheet.take_rows(0, bytes.size).batch)
   }
 
   paddocks = helpers.describe(builder.finish()).map(line => "{line[..6]}")
@@ -160,6 +160,6 @@ test "what was learned about one batch's rows isn't used for the next" {
 test "a piece that ends inside quotes is refused" {
   var sheet = Sheet.new()
   _ = sheet.read(header, false, header.size)
-  expect sheet.read_piece("A,H,P,2026-03-01,\n") is some((_, 1))
-  expect sheet.read_piece("A,H,P,2026-03-01,\nB,H,\"Two\n") is none
+  expect sheet.read_piece("A,H,P,2026-03-01,\n", header.size)?.line_count == 1
+  expect sheet.read_piece("A,H,P,2026-03-01,\nB,H,\"Two\n", header.size) is none
 }
