@@ -8,7 +8,6 @@ import io
 import parallel
 import system
 import csv/split
-import ./batch { Batch }
 import ./records { Builder, Records }
 import ./sheet { BadLine, Problem, Rows, Sheet }
 
@@ -49,9 +48,11 @@ pub fn read_records(inputs: [Input], part_bytes: PartBytes = default_part_bytes)
 // pipe, which can only be read once and in order.
 type Part { input: Size, file: system.Stat?, start: Size, end: Size }
 
+fn Part.is_first(self) -> Bool { @start == 0 }
+
 fn Part.is_last(self) -> Bool { @end == system.no_limit }
 
-fn Part.is_whole(self) -> Bool { @start == 0 and @is_last() }
+fn Part.is_whole(self) -> Bool { @is_first() and @is_last() }
 
 type Planner {
   part_bytes: PartBytes,
@@ -125,7 +126,7 @@ fn read_open_part(file: io.File, part: Part) -> Rows {
   claim if succeeds { read_rows never failed }
 
   var reader = file.reader(), sheet = Sheet.new(), start = 0
-  if part.start > 0 {
+  if not part.is_first() {
     _ = read_rows(edit reader, edit sheet, 0)
     sheet.restart()
     _ = reader.seek(part.start - 1)
@@ -163,72 +164,90 @@ fn read_rows(edit reader: io.Reader, edit sheet: Sheet, end: Int) -> Bool {
   true
 }
 
-// The fields from `position` on are about what has been added of the current input.
-type Loader {
-  part_bytes: PartBytes,
-  builder: Builder = Builder.new(),
+// What has been added of one input.
+type Progress {
   position: Size = 0,
   line_count: Int = 0,
   header_line: Int = 0,
   has_stay: Bool = false,
 }
 
-fn Loader.add(edit self, input: Input, part: Part, take guess: Rows?) {
-  // A bad row that's met here stops the run.
-  claim if succeeds { read_rows never failed }
+fn Progress.add(edit self, rows: Rows) {
+  if rows.header_line is some(line) { @header_line = @line_count + line }
+  if not rows.batch.listings.is_empty() { @has_stay = true }
+  @line_count += rows.line_count
+  @position = rows.end
+}
 
-  if part.start == 0 { (@position, @line_count, @has_stay) = (0, 0, false) }
-  {
-    if input.path is some(path) and part.file is some(file) {
-      @add_part(path, file, part, guess)
-    } else if input.path is none and io.open_stdin() is some(file) {
-      file.fail_if_changed(() => @add_stream(file.reader()))
-    } else {
-      @add_stream(io.reader_or_stdin(input.path))
-    }
-  } catch BadLine(bad) {
-    fail BadRecord { file: input.name, line: @line_count + bad.line, problem: bad.problem }
-  }
+// A sheet numbers its lines from the end of those that have been added.
+fn Progress.bad_record(self, input: Input, bad: BadLine) -> BadRecord {
+  BadRecord { file: input.name, line: @line_count + bad.line, problem: bad.problem }
+}
 
-  if part.is_last() and not @has_stay {
+// Call this at the end of the input.
+fn Progress.finish(self, input: Input) {
+  if not @has_stay {
     fail BadRecord { file: input.name, line: @header_line, problem: :no_stays }
   }
 }
 
+type Loader {
+  part_bytes: PartBytes,
+  builder: Builder = Builder.new(),
+  progress: Progress = Progress {},  // of the current input
+}
+
+fn Loader.add(edit self, input: Input, part: Part, take guess: Rows?) {
+  // A bad row that's met here stops the run.
+  claim if succeeds { read_rows never failed }
+
+  if part.is_first() { @progress = Progress {} }
+  @add_by_kind(input, part, guess) catch BadLine(bad) { fail @progress.bad_record(input, bad) }
+  if part.is_last() { @progress.finish(input) }
+}
+
+// Adds a part of a file, or the whole of a stream.
+fn Loader.add_by_kind(edit self, input: Input, part: Part, take guess: Rows?) {
+  if input.path is some(path) and part.file is some(file) {
+    @add_part(path, file, part, guess)
+  } else if input.path is none and io.open_stdin() is some(file) {
+    file.fail_if_changed(() => @add_stream(file.reader()))
+  } else {
+    @add_stream(io.reader_or_stdin(input.path))
+  }
+}
+
 fn Loader.add_part(edit self, path: Path, file: system.Stat, part: Part, take guess: Rows?) {
-  claim if succeeds and not part.is_whole() { @position >= min(part.end, file.size) }
+  claim if succeeds and not part.is_whole() { @progress.position >= min(part.end, file.size) }
 
   rows = match take guess {
-    some(guessed) if guessed.start == @position => guessed
-    else => read_part(path, file, Part { ..part, start: @position })
+    some(guessed) if guessed.start == @progress.position => guessed
+    else => read_part(path, file, Part { ..part, start: @progress.position })
   }
 
   // Either of these means that the file was changed, in a way that kept its size and time.
   is_short = not part.is_whole() and rows.end < min(part.end, file.size)
-  if rows.start != @position or is_short { fail io.error(path, :changed) }
+  if rows.start != @progress.position or is_short { fail io.error(path, :changed) }
   @add_rows(rows)
 }
 
 // Nothing is added in any other way, so no bytes of an input are left out or read twice.
 fn Loader.add_rows(edit self, rows: Rows) {
-  proved require rows.start == @position
-  claim @position == rows.end
+  proved require rows.start == @progress.position
+  claim @progress.position == rows.end
   claim Builder.add.calls.size == 1
   claim before Builder.add(_, batch) { batch == rows.batch }
 
   @builder.add(rows.batch)
-  @position = rows.end
-  @line_count += rows.line_count
-  if rows.header_line is some(line) { @header_line = line }
-  if not rows.batch.listings.is_empty() { @has_stay = true }
+  @progress.add(rows)
 }
 
 fn Loader.add_stream(edit self, take stream: io.Reader) {
   var reader = stream, sheet = Sheet.new(), end = 0
-  @position = reader.position()
+  @progress.position = reader.position()
   loop {
     // Every byte that has been taken from the stream has been added.
-    invariant @position == reader.position()
+    invariant @progress.position == reader.position()
 
     // This reads the header, and after that whatever the pieces couldn't.
     start = reader.position()
@@ -244,8 +263,8 @@ fn Loader.add_stream(edit self, take stream: io.Reader) {
 // Reads some of a stream, and parses that on all cores. It stops before a piece that has a bad row.
 // Returns whether it added any.
 fn Loader.add_pieces(edit self, edit reader: io.Reader, sheet: Sheet) -> Bool {
-  proved require @position == reader.position()
-  claim if succeeds { @position == reader.position() }
+  proved require @progress.position == reader.position()
+  claim if succeeds { @progress.position == reader.position() }
 
   _ = reader.fill(2 * @part_bytes)
   (bytes, offset) = (reader.buffered(), reader.position())
@@ -256,7 +275,7 @@ fn Loader.add_pieces(edit self, edit reader: io.Reader, sheet: Sheet) -> Bool {
 
   var count = 0
   for done, piece in pieces {
-    invariant count == done and @position == offset + bounds[count]
+    invariant count == done and @progress.position == offset + bounds[count]
 
     rows = piece else break
     @add_rows(rows)

@@ -1,6 +1,7 @@
 import random
 import system { FakeDisk, FakeStdin }
 import tasks
+import ./batch { Batch }
 import ./helpers { file_of, header }
 import ./plain_sheet
 import ./stays
@@ -81,7 +82,7 @@ test "a file that shrinks or grows between its parts is refused" {
   input = file_input("a", header + row.repeat(9))
   part = Part { input: 0, file: regular_file(input), start: 40, end: 80 }
   Fs.files["a"] = concat([header, row.repeat(each(0, 10))])
-  var loader = Loader { part_bytes: 40, position: 51 }
+  var loader = Loader { part_bytes: 40, progress: Progress { position: 51 } }
   expect loader.add(input, part, try_to_read(input, part)) fails io.Error { reason: :changed, .. }
 }
 
@@ -90,7 +91,7 @@ test "a file that's replaced between its parts is refused" {
   input = file_input("a", contents)
   part = Part { input: 0, file: regular_file(input), start: 40, end: 80 }
   io.save("./a", contents.replace("P", "Q"))
-  var loader = Loader { part_bytes: 40, position: 51 }
+  var loader = Loader { part_bytes: 40, progress: Progress { position: 51 } }
   expect loader.add(input, part, try_to_read(input, part)) fails io.Error { reason: :changed, .. }
 }
 
@@ -100,7 +101,7 @@ test "a file that's rewritten in place between its parts is refused" {
   part = Part { input: 0, file: regular_file(input), start: 40, end: 80 }
   _ = tasks.sleep(1s)
   io.open_to_write("./a").write_at(0, contents.replace("P", "Q"))
-  var loader = Loader { part_bytes: 40, position: 51 }
+  var loader = Loader { part_bytes: 40, progress: Progress { position: 51 } }
   expect loader.add(input, part, try_to_read(input, part)) fails io.Error { reason: :changed, .. }
 }
 
@@ -120,7 +121,7 @@ test "a file whose rows shift between its parts is refused, and doesn't lose a r
 test "a file that ends early while its last part is read is refused" {
   input = file_input("a", header + "A,H,P,2026-03-01,\n".repeat(9))
   part = Part { input: 0, file: regular_file(input), start: 40, end: system.no_limit }
-  var loader = Loader { part_bytes: 40, position: 51 }
+  var loader = Loader { part_bytes: 40, progress: Progress { position: 51 } }
   rows = Rows { batch: Batch.new(), start: 51, end: 69, line_count: 1, header_line: none }
   expect loader.add(input, part, rows) fails io.Error { reason: :changed, .. }
 }
