@@ -6,7 +6,7 @@ part proofs/contagion
 
 import ./legs { is_member }
 import ./records { AnimalId, Records }
-import ./stays { Day, Incubation, Linger, exposure, includes, is_contaminated }
+import ./stays { Day, Incubation, Linger, includes, is_contaminated }
 
 // The sick animal is taken to be contagious from the day `since`, and `until` is the last day
 // traced. `direct_only` changes which contacts are listed, and not who is exposed or when.
@@ -131,38 +131,6 @@ pub spec fn is_listable(records: Records, assumption: Assumption, animal: Int) -
 
 pub spec fn is_listed(records: Records, assumption: Assumption, animal: Int) -> Bool {
   is_contact(records, assumption, animal) and is_listable(records, assumption, animal)
-}
-
-// Whenever the rule for one pair of stays gives a day, a chain that reaches the source goes on.
-pub proof fn chains_follow_each_pair_of_stays(
-  records: Records,
-  assumption: Assumption,
-  source: Int,
-  contagious: Day,
-  from: Size,
-  animal: Int,
-  to: Size,
-) {
-  require from < records.groups.size, is_member(records.legs.all, source, from)
-  require to < records.groups.size, is_member(records.legs.all, animal, to)
-  require records.groups[from].paddock == records.groups[to].paddock
-  require is_contagious(records, assumption, source, contagious)
-
-  spec first =
-    exposure(records.groups[from].stay, contagious, assumption.linger, records.groups[to].stay)
-  claim if first is some(day) { is_exposed_by(records, assumption, animal, day) }
-
-  if first is some(day) {
-    link_extends(
-      records,
-      assumption,
-      source,
-      contagious,
-      Int(records.groups[to].paddock),
-      animal,
-      day,
-    )
-  }
 }
 
 // Incubation hides nobody who grazes with a contact once it's over, or with the sick animal.

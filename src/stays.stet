@@ -1,4 +1,4 @@
-// Stays, and the rule that says when one exposes another.
+// Stays, and the rule that says when one contaminates its paddock.
 import time
 
 // A count of days from 1970-01-01, for a date in the years 0 to 9999.
@@ -51,20 +51,12 @@ pub fn contaminated_days(stay: Span, contagious: Day, linger: Linger) -> Span? {
     }
   }
 
+  // Whatever the rule says, ground is never contaminated backward in time.
+  claim if result is some(days) { days.first >= stay.first and days.first >= contagious }
+
   if stay.last < contagious { return none }
   last = if linger < last_day - stay.last { i32(stay.last + linger) } else { last_day }
   Span { first: max(stay.first, contagious), last }
-}
-
-// Returns the first day that's in both spans.
-pub fn Span.first_shared_day(self, other: Span) -> Day? {
-  claim if result is some(day) { includes(self, day) and includes(other, day) }
-  claim every day: Day {
-    if includes(self, day) and includes(other, day) { result is some(first) and first <= day }
-  }
-
-  day = max(@first, other.first)
-  if day <= min(@last, other.last) { day } else { none }
 }
 
 pub spec fn includes(span: Span, day: Int) -> Bool { span.first <= day <= span.last }
@@ -77,46 +69,4 @@ pub spec fn ends_no_later(stay: Span, other: Span) -> Bool {
 // The animal has arrived and is contagious, and it's either still there or left recently.
 pub spec fn is_contaminated(stay: Span, contagious: Int, linger: Linger, day: Int) -> Bool {
   stay.first <= day and contagious <= day and day - stay.last <= linger
-}
-
-// The day on which a source's stay exposes a visitor's stay in the same paddock.
-pub spec fn exposure(source: Span, contagious: Day, linger: Linger, visitor: Span) -> Day? {
-  (try contaminated_days(source, contagious, linger)).first_shared_day(visitor)
-}
-
-pub proof fn nobody_is_exposed_backward(
-  source: Span,
-  contagious: Day,
-  linger: Linger,
-  visitor: Span,
-) {
-  claim if exposure(source, contagious, linger, visitor) is some(day) { day >= contagious }
-  claim if visitor.last < source.first { exposure(source, contagious, linger, visitor) is none }
-}
-
-pub proof fn grazing_together_is_a_contact(
-  source: Span,
-  contagious: Day,
-  linger: Linger,
-  visitor: Span,
-  day: Day,
-) {
-  require includes(source, day), includes(visitor, day), contagious <= day
-
-  claim exposure(source, contagious, linger, visitor) is some(first) and first <= day
-}
-
-pub proof fn a_more_cautious_assumption_loses_no_contact(
-  source: Span,
-  visitor: Span,
-  contagious: Day,
-  linger: Linger,
-  earlier: Day,
-  longer: Linger,
-) {
-  require earlier <= contagious, longer >= linger
-
-  claim if exposure(source, contagious, linger, visitor) is some(day) {
-    exposure(source, earlier, longer, visitor) is some(other) and other <= day
-  }
 }

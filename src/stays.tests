@@ -16,13 +16,6 @@ test "lingering ends with the calendar" {
     == days(first_day, last_day)
 }
 
-test "spans share a day only if they overlap" {
-  expect days(10, 20).first_shared_day(days(20, 30)) == 20
-  expect days(10, 20).first_shared_day(days(0, 10)) == 10
-  expect days(10, 20).first_shared_day(days(21, 30)) is none
-  expect days(10, 20).first_shared_day(days(0, 9)) is none
-}
-
 test "days cover the whole calendar" {
   expect "{date_of(first_day)} {date_of(0)} {date_of(last_day)}"
     == "0000-01-01 1970-01-01 9999-12-31"

@@ -29,6 +29,14 @@ fn contacts_of(
   })
 }
 
+test "stays share a day only if they overlap" {
+  sick = stay("A", "creek", 10, 20)
+  expect contacts_of([sick, stay("B", "creek", 20, 30)]) == ["A>B creek 20"]
+  expect contacts_of([sick, stay("B", "creek", 0, 10)]) == ["A>B creek 10"]
+  expect contacts_of([sick, stay("B", "creek", 21, 30)]).is_empty()
+  expect contacts_of([sick, stay("B", "creek", 0, 9)]).is_empty()
+}
+
 test "sharing a week isn't enough, but lingering bridges the gap" {
   start = i32(each(0..7))
   all = [stay("A", "creek", start, start + 1), stay("B", "creek", start + 3, start + 4)]
