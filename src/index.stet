@@ -114,15 +114,13 @@ fn sort_by_day(groups: [Group], days: Span) -> Buckets<Arrival> {
     are_arrivals(groups, day, result.items_in(day - days.first))
   }
 
-  by_day = Buckets.collect(
+  Buckets.collect(
     days.last - days.first + 1,
     groups,
     Arrival { id: GroupId(0), paddock: PaddockId(0) },
     group => group.stay.first - days.first,
     (id, group) => Arrival { id: GroupId(id), paddock: group.paddock },
   )
-
-  by_day
 }
 
 fn sort_by_paddock(

@@ -132,8 +132,7 @@ fn sort_by_animal(all: [(AnimalId, Leg)], animal_count: Size) -> Buckets<Leg> {
   claim every (animal, _) in all { Int(animal) < animal_count }
 
   blank = Leg { first: 0, length: 1, herd: HerdId(0) }
-  sorted = Buckets.collect(animal_count, all, blank, row => Int(row.0), (_, row) => row.1)
-  sorted
+  Buckets.collect(animal_count, all, blank, row => Int(row.0), (_, row) => row.1)
 }
 
 fn continued_groups(all: [(AnimalId, Leg)], group_count: Size) -> Bits {

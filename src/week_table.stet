@@ -76,9 +76,7 @@ pub fn Shard.new(entries: [List<Entry>]) -> Shard {
     add_entries(edit all, PaddockId(u32(number)), own)
   }
 
-  made = Shard.of(all)
-
-  made
+  Shard.of(all)
 }
 
 fn add_entries(edit all: List<Slot>, paddock: PaddockId, entries: [Entry]) {
