@@ -584,12 +584,7 @@ pub simd fn Sweep.reach(edit self, ids: [GroupId], in_row_order: Bool) {
 inline fn join_queue(edit cases: Deque<Case>, animals: [AnimalId], today: Day) {
   claim have_joined(old cases, cases, animals, today)
 
-  spec before = cases
-  for done, animal in animals {
-    invariant have_joined(before, cases, animals[..done], today)
-
-    cases.push_back(Case { animal, exposed: today })
-  }
+  for animal in animals { cases.push_back(Case { animal, exposed: today }) }
 }
 
 // Marks the groups as reached and their members as exposed. Those that weren't already become the
@@ -619,6 +614,7 @@ inline fn Newcomers.expose_groups(
   legs.prefetch_candidates(ids, reached)
   spec start = states
   for done, id in ids {
+    // The groups so far have no unexposed members, and each has its own run of newcomers.
     invariant are_reached(legs, states, reached)
     invariant are_grouped(legs, ids, @animals, @ends) and @ends.size == done
 
@@ -709,7 +705,6 @@ inline fn expose(
   spec var model: Member? = none
   for member in members {
     invariant has_exposed(_start, states, newcomers) and knows_legs(_legs, states)
-    invariant not wants_carriers or stand_for(_legs, carriers, newcomers)
 
     invariant match model {
       some(other) => only_leg == other.leg_code()
