@@ -37,7 +37,7 @@ pub fn write_contacts<E>(
   }
 
   name_titles = "herd".pad_end(widths.herd) + "animal".pad_end(widths.tag)
-  date_titles = date_columns.map(column => column.padded(column.title)).join("")
+  date_titles = date_columns.map(column => column.title.pad_end(column.width())).join("")
   write("\n{name_titles}{date_titles}chain\n")
   all = contacts.items
   piece_size = max(piece_bytes / (chains.longest + widths.herd + 2 * widths.tag), 1)
@@ -122,25 +122,25 @@ table DateColumn | title: Str {
 
 fn DateColumn.is_shown(self, given: Given) -> Bool { self is not :onset or given.incubation }
 
-fn DateColumn.cell(self, exposed: Day, incubation: Incubation) -> Text {
+fn DateColumn.width(self) -> Int { column_width(@title, ["YYYY-MM-DD".size]) }
+
+fn DateColumn.add_cell(self, exposed: Day, incubation: Incubation, edit out: Text) {
   day = match self {
     :exposed => some(exposed)
     :onset => stays.onset(exposed, incubation)
   }
 
-  @padded(if day is some(known) { "{date_of(known)}" } else { "never" })
-}
-
-fn DateColumn.padded(self, text: Str) -> Text {
-  text.pad_end(column_width(@title, ["YYYY-MM-DD".size]))
+  end = out.size + @width()
+  if day is some(known) { out.add("{date_of(known)}") } else { out.add("never") }
+  while out.size < end { out.push(' ') }
 }
 
 // A source's link is text[start..end], and the chain that ends with it has `size` bytes.
 type LinkText { start: Size, end: Size, size: Size, previous: u32 }
 
 // An exposure's own words, " (paddock, date)", are text[start..end]. `link` is its source's, and
-// `dates` is a position in the list of date cells.
-type Ending { start: Size, end: Size, link: u32, dates: u32 }
+// `day_number` counts the earlier days that have an exposure.
+type Ending { start: Size, end: Size, link: u32, day_number: u32 }
 
 // The words that chains are made of. The first link is the sick animal's tag, and there's an ending
 // for each exposure. Few contacts are sources, so all this tends to stay in the cache.
@@ -148,7 +148,8 @@ type Chains {
   text: List<u8>,
   links: List<LinkText>,
   endings: List<Ending> = [],
-  date_cells: List<Text> = [],  // for each day with an exposure, its cells in all the date columns
+  dates: Text = "",   // the cells of the date columns, for each day that has an exposure
+  dates_size: Size,   // the bytes that one day takes there
   longest: Size = 0,  // the most bytes that a line's dates, source's chain and ending take
 }
 
@@ -160,13 +161,14 @@ fn Chains.new(
 ) -> Chains {
   sick = records.tags.spelling_bytes(u32(trace.animals[0]))
   first = LinkText { start: 0, end: sick.size, size: sick.size, previous: 0 }
-  var chains = Chains { text: copy sick, links: [first] }, links = Map<u32, u32>()
+  dates_size = date_columns.sum(column => column.width())
+  var chains = Chains { text: copy sick, links: [first], dates_size }, links = Map<u32, u32>()
   links[0] = 0
   for same_day in trace.exposures.chunks_by(exposure => exposure.day) {
     day = same_day[0].day
     after_paddock = ", {date_of(day)})"
-    cells = date_columns.map(column => column.cell(day, incubation)).join("")
-    dates = u32(chains.date_cells.size)
+    day_number = u32(chains.dates.size / dates_size)
+    for column in date_columns { column.add_cell(day, incubation, edit chains.dates) }
     for exposure in same_day {
       link = links.get_or_insert_by(
         exposure.source,
@@ -176,12 +178,10 @@ fn Chains.new(
       chains.text.extend(" (")
       chains.text.extend(records.paddocks.spelling_bytes(u32(exposure.paddock)))
       chains.text.extend(after_paddock)
-      chains.endings.push(Ending { start, end: chains.text.size, link, dates })
-      size = cells.size + chains.links[link].size + chains.text.size - start
+      chains.endings.push(Ending { start, end: chains.text.size, link, day_number })
+      size = dates_size + chains.links[link].size + chains.text.size - start
       chains.longest = max(chains.longest, size)
     }
-
-    chains.date_cells.push(cells)
   }
 
   chains
@@ -196,6 +196,11 @@ fn Chains.add_link(edit self, records: Records, trace: Trace, turn: u32) -> u32 
   size = @links[ending.link].size + @text.size - start
   @links.push(LinkText { start, end: @text.size, size, previous: ending.link })
   u32(@links.size - 1)
+}
+
+inline fn Chains.dates_of(self, ending: Ending) -> [u8] {
+  start = Int(ending.day_number) * @dates_size
+  @dates.bytes[start..start + @dates_size]
 }
 
 // Fills `out`, from its end, with the chain that ends with a link.
@@ -236,7 +241,7 @@ simd fn add_lines(
     out.grow_by(widths.herd - records.herds.width(u32(herd)), ' ')
     out.extend(tag)
     out.grow_by(widths.tag - records.tags.width(u32(contact.animal)), ' ')
-    out.extend(chains.date_cells[ending.dates])
+    out.extend(chains.dates_of(ending))
 
     (chain_start, chain_size) = (out.size, chains.links[ending.link].size)
     out.grow_by(chain_size, ' ')
