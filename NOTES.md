@@ -22,15 +22,13 @@ None.
 - If `--until` is before a report's start, that's given in place of any other reason for having no contacts.
 - Records have dates and no times, so an animal that arrives on the day that another leaves is a contact, and with no incubation a chain may have several links on one day.
 - If an animal is in two paddocks at once under one herd, both stays count.
-- A stay with no leaving date lasts forever, even if the animal has later stays. A leaving date of 9999-12-31 means the same.
-- A name means the same thing in every file, so private paddocks need names such as "Alder home".
+- A leaving date of 9999-12-31 means the same as none.
 - Only the first bad row or file with no stays is reported, in the order that the files were given. A file with no header either is told that it needs one.
 - Clashing tags are reported after those, and before an unknown sick animal. They're in the order of their first rows.
-- A herd's size counts the animals that belong to it by rule 12, including the sick one.
-- Herds are in order of earliest exposure, then most contacts, and then name. Within a herd, contacts are in order of exposure and then tag.
+- A herd's size includes the sick animal.
+- Herds that tie on first exposure and on contacts are in order of name. Within a herd, contacts are in order of exposure and then tag.
 - Every link in a chain is that animal's earliest exposure. Of such chains, one with the fewest links is shown.
 - The sick animal is never listed as a contact.
 - A row ends with a line feed, with or without a carriage return before it. A lone carriage return doesn't end one.
-- A row is bad if it has more or fewer cells than the header, a blank name or arrival, a date that isn't YYYY-MM-DD or a leaving date before its arrival. Empty rows and repeated stays are harmless.
 - A file that changes while it's read, even by growing, is read again or else refused as a file that can't be read, so that two versions aren't mixed. A change is seen by the file's size and modification time, so one that keeps both may be missed.
 - A name is printed as it was first spelled, with any control character replaced. Accents count in matching names, but how they were typed doesn't.
